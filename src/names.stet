@@ -1,0 +1,48 @@
+// What a file's name says about it.
+import unicode
+
+// In the order in which a picture's files are listed. `developed` is a JPEG, a movie or any other
+// file that holds the picture, and a sidecar only describes one.
+pub type Kind = raw | developed | sidecar
+
+// For a/b/IMG_1.CR3.xmp, the folder is a/b/, the stem is img_1, and it describes a cr3.
+pub data Name { folder: Text, stem: Text, extension: Text, kind: Kind, describes: Text? = none }
+
+table kind_of(extension: Str) -> Kind? {
+  "3fr" or "arw" or "cr2" or "cr3" or "crw" or "dng" or "erf" or "fff" => :raw
+  "gpr" or "iiq" or "mrw" or "nef" or "nrw" or "orf" or "pef" or "raf" => :raw
+  "raw" or "rw2" or "rwl" or "sr2" or "srf" or "srw" or "x3f" => :raw
+  "avif" or "heic" or "heif" or "hif" or "jpeg" or "jpg" or "jxl" => :developed
+  "mov" or "mp4" or "png" or "psd" or "tif" or "tiff" or "webp" => :developed
+  "aae" or "acr" or "arp" or "cof" or "cop" or "cos" or "cot" or "dop" => :sidecar
+  "json" or "nksc" or "on1" or "pp3" or "thm" or "txt" or "wav" or "xmp" => :sidecar
+  else => none
+}
+
+// Folders may be separated by / or \. Case is ignored, except in the folder.
+pub fn parse(path: Str) -> Name {
+  slashed = path.replace("\\", "/")
+  folder_size = if slashed.find_last('/') is some(slash) { slash + 1 } else { 0 }
+  folder = slashed[..folder_size]
+  file = unicode.name_key(slashed[folder_size..])
+
+  (stem, suffix) = file.cut_last('.')
+  extension = suffix else ""
+  kind = kind_of(extension)
+  if kind is none | some(:sidecar)
+      and stem.cut_last('.') is (inner_stem, some(inner))
+      and kind_of(inner) is some(:raw | :developed) {
+    return Name { folder, stem: inner_stem, extension, kind: :sidecar, describes: inner }
+  }
+
+  Name { folder, stem, extension, kind: kind else :developed }
+}
+
+expect parse("a/b/IMG_1.CR3")
+  == Name { folder: "a/b/", stem: "img_1", extension: "cr3", kind: :raw }
+
+expect parse(`a\IMG_1.CR3.xmp`)
+  == Name { folder: "a/", stem: "img_1", extension: "xmp", kind: :sidecar, describes: "cr3" }
+
+expect parse("IMG_1.CR3.unheard-of").kind == :sidecar and parse("IMG_1.bmp").kind == :developed
+expect parse("2026.06.13-1.jpg").stem == "2026.06.13-1" and parse("v1.2/scan").stem == "scan"
