@@ -1,0 +1,71 @@
+// Each row is a camera and its time, and then another camera and its time.
+fn pairs_of(rows: [(Size, Time, Size, Time)]) -> List<Pair> {
+  var pairs = List<Pair>()
+  for line, (a, a_time, b, b_time) in rows {
+    pairs.push(Pair {
+      line,
+      first: Reading { camera: a, own: a_time },
+      second: Reading { camera: b, own: b_time },
+    })
+  }
+
+  pairs
+}
+
+fn leads(alignment: Alignment) -> List<Size> { alignment.settings.map(setting => setting.lead) }
+
+test "a camera is set through a chain, whichever way round its pairs are written" {
+  alignment = align(4, pairs_of([(2, 70, 1, 1000), (0, 100, 1, 400)]), reference: 0)
+  expect leads(alignment) == [0, 0, 0, 3]
+  expect alignment.correct(Reading { camera: 2, own: 75 }) == 705
+  expect alignment.correct(Reading { camera: 3, own: 75 }) == 75
+}
+
+test "cameras that are cut off from the reference are lined up with each other" {
+  alignment = align(3, pairs_of([(1, 100, 2, 900)]), reference: 0)
+  expect leads(alignment) == [0, 1, 1]
+  expect alignment.correct(Reading { camera: 2, own: 900 }) == 100
+}
+
+test "of two pairs that would reorder a camera's pictures, the later line is set aside" {
+  alignment = align(2, pairs_of([(0, 100, 1, 500), (0, 200, 1, 400)]), reference: 0)
+  expect alignment.set_aside.map(pair => pair.line) == [1]
+  expect alignment.correct(Reading { camera: 1, own: 400 }) == 0
+}
+
+test "a camera with one pair doesn't pass its drift on to a camera with two" {
+  // Only camera 1 drifts, by 1 in 100.
+  pairs = pairs_of([(0, 0, 1, 0), (0, 0, 2, 0), (0, 2000, 2, 2000), (1, 1010, 2, 1000)])
+  alignment = align(3, pairs, reference: 0)
+  expect alignment.correct(Reading { camera: 2, own: 1000 }) == 1000
+  expect alignment.correct(Reading { camera: 1, own: 1010 }) == 1000
+}
+
+type Camera = Size where it < 5
+
+test "clocks that are only offset are recovered exactly, for just the linked cameras" (
+  moments: List<(Camera, Camera, u16)>,
+  offsets: [i32; 5],
+  reference: Camera,
+) {
+  links = moments.filter(((a, b, _)) => a != b)
+  rows = links.map(
+    ((a, b, truth)) => (Size(a), Int(truth) + offsets[a], Size(b), Int(truth) + offsets[b])
+  )
+  alignment = align(5, pairs_of(rows), reference)
+  expect alignment.set_aside.is_empty()
+
+  var linked = Set.of([reference])
+  for _ in 0..5 {
+    for (a, b, _) in links {
+      if linked.has(a) or linked.has(b) { linked.extend([a, b]) }
+    }
+  }
+
+  for camera in 0..5 {
+    expect (alignment.settings[camera].lead == reference) == linked.has(camera)
+    if linked.has(camera) {
+      expect alignment.correct(Reading { camera, own: offsets[camera] }) == offsets[reference]
+    }
+  }
+}
