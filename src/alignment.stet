@@ -24,18 +24,57 @@ pub fn align(camera_count: Size, pairs: [Pair], reference: Size) -> Alignment {
   require reference < camera_count
   require pairs.all(pair => pair.first.camera < camera_count and pair.second.camera < camera_count)
 
+  // The reference keeps its own time.
+  claim result.settings.size == camera_count
+  claim result.settings[reference].lead == reference
+    and result.settings[reference].clock.anchors.is_empty()
+
+  // A pair's cameras have the same lead, so a camera with a chain to the reference is led by it.
+  claim every pair in pairs { shares_a_lead(result.settings, pair) }
+
+  // Only such a camera is led by it, since pairs lead back from each camera to its lead.
+  claim every other in 0..camera_count { leads_back(result.settings, pairs, other) }
+
   var settings = List.filled(camera_count, Setting { clock: Clock.new(), lead: 0, turn: 0 })
   var is_set = List.filled(camera_count, false), set_aside = List<Pair>()
   var camera = reference, lead = reference, turn = 0
   loop {
-    var fitted = Clock.new()
-    for pair in pairs {
-      (mine, theirs) = pair.seen_from(camera) else continue
-      if not is_set[theirs.camera] { continue }
-      truth = settings[theirs.camera].clock.correct(theirs.own)
-      if not fitted.add(Anchor { own: mine.own, truth }) { set_aside.push(pair) }
+    invariant settings.size == camera_count and is_set.size == camera_count
+    invariant camera < camera_count and not is_set[camera]
+    invariant if is_set[reference] {
+      settings[reference].lead == reference and settings[reference].clock.anchors.is_empty()
+    } else {
+      camera == reference
+        and lead == reference
+        and every other in 0..camera_count { not is_set[other] }
     }
 
+    invariant every other in 0..camera_count {
+      if is_set[other] { settings[other].turn < turn }
+    }
+
+    invariant every pair in pairs {
+      if is_set[pair.first.camera] and is_set[pair.second.camera] { shares_a_lead(settings, pair) }
+    }
+
+    invariant every pair in pairs {
+      if is_set[pair.first.camera] != is_set[pair.second.camera] {
+        settings[set_end(is_set, pair)].lead == lead
+      }
+    }
+
+    invariant lead == camera or any pair in pairs { waits_on(is_set, pair, camera) }
+    invariant every other in 0..camera_count {
+      if is_set[other] {
+        settings[other].lead == other or any pair in pairs {
+          is_set[pair.first.camera]
+            and is_set[pair.second.camera]
+            and was_set_by(settings, pair, other)
+        }
+      }
+    }
+
+    fitted = fit(camera, pairs, settings, is_set, edit set_aside)
     settings[camera] = Setting { clock: fitted, lead, turn }
     is_set[camera] = true
     turn += 1
@@ -49,6 +88,50 @@ pub fn align(camera_count: Size, pairs: [Pair], reference: Size) -> Alignment {
   }
 }
 
+spec fn shares_a_lead(settings: [Setting], pair: Pair) -> Bool {
+  settings[pair.first.camera].lead == settings[pair.second.camera].lead
+}
+
+spec fn leads_back(settings: [Setting], pairs: [Pair], camera: Int) -> Bool {
+  settings[camera].lead == camera or any pair in pairs { was_set_by(settings, pair, camera) }
+}
+
+// The pair links this camera to one that was set before it.
+spec fn was_set_by(settings: [Setting], pair: Pair, camera: Int) -> Bool {
+  (pair.first.camera == camera and settings[pair.second.camera].turn < settings[camera].turn)
+    or (pair.second.camera == camera and settings[pair.first.camera].turn < settings[camera].turn)
+}
+
+spec fn set_end(is_set: [Bool], pair: Pair) -> Int {
+  if is_set[pair.first.camera] { pair.first.camera } else { pair.second.camera }
+}
+
+spec fn waits_on(is_set: [Bool], pair: Pair, camera: Int) -> Bool {
+  (pair.first.camera == camera and is_set[pair.second.camera])
+    or (pair.second.camera == camera and is_set[pair.first.camera])
+}
+
+// Gives the camera an anchor for each of its pairs with a camera that's already set.
+fn fit(
+  camera: Size,
+  pairs: [Pair],
+  settings: [Setting],
+  is_set: [Bool],
+  edit set_aside: List<Pair>,
+) -> Clock {
+  claim if is_set.all(done => not done) { result.anchors.is_empty() }
+
+  var fitted = Clock.new()
+  for pair in pairs {
+    (mine, theirs) = pair.seen_from(camera) else continue
+    if not is_set[theirs.camera] { continue }
+    truth = settings[theirs.camera].clock.correct(theirs.own)
+    if not fitted.add(Anchor { own: mine.own, truth }) { set_aside.push(pair) }
+  }
+
+  fitted
+}
+
 // This camera's reading and then the other's, if it's one of the two.
 fn Pair.seen_from(self, camera: Size) -> (Reading, Reading)? {
   if @first.camera == camera { return (@first, @second) }
@@ -58,6 +141,16 @@ fn Pair.seen_from(self, camera: Size) -> (Reading, Reading)? {
 // The camera that has the most pairs with those that are set. Its drift is the best known, so it
 // passes on the least error to the cameras that are set after it.
 fn best_linked(is_set: [Bool], pairs: [Pair]) -> Size? {
+  require pairs.all(pair => pair.first.camera < is_set.size and pair.second.camera < is_set.size)
+
+  claim if result is some(camera) {
+    camera < is_set.size
+      and not is_set[camera]
+      and any pair in pairs { waits_on(is_set, pair, camera) }
+  } else {
+    every pair in pairs { is_set[pair.first.camera] == is_set[pair.second.camera] }
+  }
+
   waiting = pairs
     .filter(pair => is_set[pair.first.camera] != is_set[pair.second.camera])
     .map(pair => if is_set[pair.first.camera] { pair.second.camera } else { pair.first.camera })
