@@ -15,6 +15,8 @@ pub data Setting { clock: Clock, lead: Size, turn: Size }
 pub data Alignment { settings: List<Setting>, set_aside: List<Pair> }
 
 pub fn Alignment.correct(self, reading: Reading) -> Time {
+  claim result == truth_of(@settings, reading)
+
   @settings[reading.camera].clock.correct(reading.own)
 }
 
@@ -34,6 +36,9 @@ pub fn align(camera_count: Size, pairs: [Pair], reference: Size) -> Alignment {
 
   // Only such a camera is led by it, since pairs lead back from each camera to its lead.
   claim every other in 0..camera_count { leads_back(result.settings, pairs, other) }
+
+  // Both pictures of a pair get the same time, unless the pair is set aside.
+  claim every pair in pairs { result.set_aside.has(pair) or is_met(result.settings, pair) }
 
   var settings = List.filled(camera_count, Setting { clock: Clock.new(), lead: 0, turn: 0 })
   var is_set = List.filled(camera_count, false), set_aside = List<Pair>()
@@ -74,7 +79,14 @@ pub fn align(camera_count: Size, pairs: [Pair], reference: Size) -> Alignment {
       }
     }
 
+    invariant every pair in pairs {
+      if is_set[pair.first.camera] and is_set[pair.second.camera] {
+        set_aside.has(pair) or is_met(settings, pair)
+      }
+    }
+
     fitted = fit(camera, pairs, settings, is_set, edit set_aside)
+    proof clock.meets_its_anchors(fitted)
     settings[camera] = Setting { clock: fitted, lead, turn }
     is_set[camera] = true
     turn += 1
@@ -90,6 +102,26 @@ pub fn align(camera_count: Size, pairs: [Pair], reference: Size) -> Alignment {
 
 spec fn shares_a_lead(settings: [Setting], pair: Pair) -> Bool {
   settings[pair.first.camera].lead == settings[pair.second.camera].lead
+}
+
+spec fn is_met(settings: [Setting], pair: Pair) -> Bool {
+  truth_of(settings, pair.first) == truth_of(settings, pair.second)
+}
+
+spec fn truth_of(settings: [Setting], reading: Reading) -> Int {
+  clock.true_time(settings[reading.camera].clock, reading.own)
+}
+
+spec fn has_anchor(fitted: Clock, settings: [Setting], pair: Pair, camera: Int) -> Bool {
+  (mine, theirs) = if pair.first.camera == camera {
+    (pair.first, pair.second)
+  } else {
+    (pair.second, pair.first)
+  }
+
+  any anchor in fitted.anchors {
+    anchor.own == mine.own and anchor.truth == truth_of(settings, theirs)
+  }
 }
 
 spec fn leads_back(settings: [Setting], pairs: [Pair], camera: Int) -> Bool {
@@ -119,10 +151,25 @@ fn fit(
   is_set: [Bool],
   edit set_aside: List<Pair>,
 ) -> Clock {
+  require settings.size == is_set.size
+  require pairs.all(pair => pair.first.camera < is_set.size and pair.second.camera < is_set.size)
+
   claim if is_set.all(done => not done) { result.anchors.is_empty() }
+  claim every pair in old set_aside { set_aside.has(pair) }
+  claim every pair in pairs {
+    if waits_on(is_set, pair, camera) {
+      set_aside.has(pair) or has_anchor(result, settings, pair, camera)
+    }
+  }
 
   var fitted = Clock.new()
-  for pair in pairs {
+  for at, pair in pairs {
+    invariant every done in pairs[..at] {
+      if waits_on(is_set, done, camera) {
+        set_aside.has(done) or has_anchor(fitted, settings, done, camera)
+      }
+    }
+
     (mine, theirs) = pair.seen_from(camera) else continue
     if not is_set[theirs.camera] { continue }
     truth = settings[theirs.camera].clock.correct(theirs.own)

@@ -42,12 +42,27 @@ pub fn Clock.correct(self, own: Time) -> Time {
   }
 
   claim if @anchors.is_empty() { result == own }
+  claim result == true_time(self, own)
 
   if @anchors.is_empty() { return own }
   next = @anchors.find_where(anchor => own < anchor.own) else @anchors.size
   if next == 0 { return shifted(@anchors[0], own) }
   if next == @anchors.size { return shifted(@anchors[next - 1], own) }
   between(@anchors[next - 1], @anchors[next], own)
+}
+
+// What `correct` gives, in exact arithmetic, for claims about several clocks.
+pub spec fn true_time(clock: Clock, own: Int) -> Int {
+  if clock.anchors.size == 0 { return own }
+  next = clock.anchors.find_where(anchor => own < anchor.own) else clock.anchors.size
+  from = clock.anchors[max(next - 1, 0)]
+  if next == 0 or next == clock.anchors.size { return from.truth + own - from.own }
+  to = clock.anchors[next]
+  from.truth + (to.truth - from.truth) * (own - from.own) / (to.own - from.own)
+}
+
+pub proof fn meets_its_anchors(clock: Clock) {
+  claim every anchor in clock.anchors { true_time(clock, anchor.own) == anchor.truth }
 }
 
 fn shifted(anchor: Anchor, own: Time) -> Time { anchor.truth + (own - anchor.own) }
