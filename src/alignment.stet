@@ -108,7 +108,7 @@ spec fn is_met(settings: [Setting], pair: Pair) -> Bool {
   truth_of(settings, pair.first) == truth_of(settings, pair.second)
 }
 
-spec fn truth_of(settings: [Setting], reading: Reading) -> Int {
+pub spec fn truth_of(settings: [Setting], reading: Reading) -> Int {
   clock.true_time(settings[reading.camera].clock, reading.own)
 }
 

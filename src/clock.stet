@@ -76,8 +76,6 @@ fn between(from: Anchor, to: Anchor, own: Time) -> Time {
 }
 
 // Whatever its anchors are, a corrected clock never runs backward.
-pub proof fn never_runs_backward(clock: Clock, earlier: Time, later: Time) {
-  require earlier <= later
-
-  claim clock.correct(earlier) <= clock.correct(later)
+pub proof fn never_runs_backward(clock: Clock, earlier: Int, later: Int) {
+  claim if earlier <= later { true_time(clock, earlier) <= true_time(clock, later) }
 }

@@ -38,6 +38,16 @@ pub fn parse(path: Str) -> Name {
   Name { folder, stem, extension, kind: kind else :developed }
 }
 
+// A key by which stems sort as people expect, with P9 before P10.
+pub fn sort_key(path: Str) -> List<(Size, List<u8>)> {
+  stem = parse(path).stem
+  stem.bytes.chunks_by(byte => byte.is_digit()).map(run => {
+    if not run[0].is_digit() { return (Size(0), copy run) }
+    digits = run[run.skip(0, "0")..]
+    (digits.size, copy digits)
+  })
+}
+
 expect parse("a/b/IMG_1.CR3")
   == Name { folder: "a/b/", stem: "img_1", extension: "cr3", kind: :raw }
 

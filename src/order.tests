@@ -1,0 +1,31 @@
+import ./alignment { Pair }
+
+fn first_files(rows: [(Str, Time?)]) -> Text {
+  unsorted = rows.map(((path, taken)) => Picture { files: [path], camera: "R5", taken })
+  by_own_clock(unsorted).map(picture => picture.files[0]).join(" ")
+}
+
+test "time comes before the name, and undated pictures come last" {
+  expect first_files([("0.jpg", none), ("1.jpg", 9), ("2.jpg", -8)]) == "2.jpg 1.jpg 0.jpg"
+}
+
+test "frames in one second are in order of their numbers" {
+  expect first_files([("a/P10.jpg", 5), ("b/P9.jpg", 5), ("a/P10_2.jpg", 5)])
+    == "b/P9.jpg a/P10.jpg a/P10_2.jpg"
+}
+
+test "a burst stays in order when the counter rolls over" {
+  expect first_files([("I_0001.jpg", 5), ("I_9999.jpg", 5), ("I_9998.jpg", 5), ("I_0002.jpg", 5)])
+    == "I_9998.jpg I_9999.jpg I_0001.jpg I_0002.jpg"
+}
+
+test "two cameras are interleaved by true time" {
+  readings = [(0, 10), (0, 30), (1, 1000), (1, 1010), (1, 1030)].map(((camera, own)) => Reading {
+    camera,
+    own,
+  })
+
+  clocks = alignment.align(2, [Pair { line: 2, first: readings[0], second: readings[2] }], 0)
+  expect by_true_time(readings, clocks).map(placed => (placed.picture, placed.time))
+    == [(0, 10), (2, 10), (3, 20), (1, 30), (4, 40)]
+}
