@@ -1,6 +1,5 @@
 // Puts pictures in order: first as each camera took them, and then all together by true time.
 import ./alignment { Alignment, Reading }
-import ./clock
 import ./names
 import ./pictures { Picture }
 import ./times { Time }
