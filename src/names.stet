@@ -19,12 +19,16 @@ table kind_of(extension: Str) -> Kind? {
   else => none
 }
 
-// Folders may be separated by / or \. Case is ignored, except in the folder.
+// The path without its folders, which may be separated by / or \.
+pub fn file_name(path: Str) -> Str {
+  slash = path.bytes.find_last_where(byte => byte is '/' | '\\') else return path
+  path[slash + 1..]
+}
+
+// Case is ignored, except in the folder.
 pub fn parse(path: Str) -> Name {
-  slashed = path.replace("\\", "/")
-  folder_size = if slashed.find_last('/') is some(slash) { slash + 1 } else { 0 }
-  folder = slashed[..folder_size]
-  file = unicode.name_key(slashed[folder_size..])
+  folder = path[..path.size - file_name(path).size].replace("\\", "/")
+  file = unicode.name_key(file_name(path))
 
   (stem, suffix) = file.cut_last('.')
   extension = suffix else ""

@@ -1,0 +1,40 @@
+// How cameras, ratings and groups are written and colored, wherever they're shown.
+import extra/tui { Color, Run, Style }
+import ./groups { Group }
+import ./listing { Rating }
+import ./shoot { Shoot }
+
+pub const plain = Style {}
+pub const muted = Style { dim: true }
+pub const strong = Style { bold: true }
+pub const warning = Style { color: :yellow }
+
+// Yellow is kept for warnings.
+const camera_colors: [Color; 5] = [:cyan, :magenta, :green, :blue, :red]
+
+pub fn run(text: Str, style: Style = plain) -> Run { Run { text, style } }
+
+pub fn camera_style(camera: Size) -> Style {
+  Style { color: camera_colors[camera % camera_colors.size] }
+}
+
+// A camera's letter, with a question mark if it's unaligned.
+pub fn camera_tag(whole: Shoot, camera: Size) -> Text {
+  letter = if camera < 26 { "{Char(u8(65 + camera))}" } else { "{camera + 1}" }
+  if whole.is_aligned(camera) { letter } else { "{letter}?" }
+}
+
+pub fn camera_label(whole: Shoot, camera: Size) -> Text {
+  "{camera_tag(whole, camera)} {whole.catalog.cameras[camera].title()}"
+}
+
+pub fn stars(rating: Rating) -> Text {
+  if rating < 0 { "✗" } else { "★".repeat(rating) }
+}
+
+pub fn group_title(group: Group) -> Text {
+  match group.level {
+    :season | :undated => group.level.title
+    :event | :scene | :burst | :picture => "{group.level.title} {group.number}"
+  }
+}

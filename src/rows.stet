@@ -1,0 +1,70 @@
+// The table of what's in the open group.
+import extra/term_ui as ui
+import extra/tui { Run }
+import ./app { App }
+import ./groups { Group }
+import ./look { muted, run }
+import ./names
+import ./times
+
+type Column = name | starts | lasts | holds | cameras | rating
+
+fn heading(column: Column, state: App) -> ui.TableColumn {
+  match column {
+    :name => ui.TableColumn { title: "", width: :weighted(3) }
+    :starts => ui.TableColumn {
+      title: "True time",
+      width: :fixed(if state.opened.is_empty() { 20 } else { 12 }),
+    }
+    :lasts => ui.TableColumn { title: "Lasts", width: :fixed(8) }
+    :holds => ui.TableColumn { title: "", width: :weighted(3) }
+    :cameras => ui.TableColumn { title: "Cameras", width: :weighted(2) }
+    :rating => ui.TableColumn { title: "Best", width: :fixed(5) }
+  }
+}
+
+// Returns the row that's selected now.
+pub fn show(state: App, rows: [Group], selected: Size) -> Size {
+  columns = Column.all.map(column => heading(column, state))
+  ui.table_list("rows", columns, rows.size, selected, (row, column) => {
+    ui.styled_text(cell(state, rows[row], Column.all[column]), wraps: false)
+  })
+}
+
+fn cell(state: App, row: Group, column: Column) -> List<Run> {
+  whole = state.shoot.value
+  first = whole.placed.get(row.span.start)
+  is_picture = row.level is :picture
+  match column {
+    :name if is_picture => {
+      files = whole.picture_at(row.span.start).files
+      companions = if files.size > 1 { " +{files.size - 1}" } else { "" }
+      [run("  {names.file_name(files[0])}"), run(companions, muted)]
+    }
+    :name => [run("▸ {look.group_title(row)}", look.strong)]
+    :starts => {
+      start = first?.time else return []
+      if row.level is :event {
+        return [run("{times.day(start)} {times.of_day(start)[..5]}")]
+      }
+
+      [run(if row.level is :scene { times.of_day(start) } else { times.of_day_exactly(start) })]
+    }
+    :lasts if is_picture or first is none => []
+    :lasts => [
+      run(times.length(whole.placed[row.span.end - 1].time - whole.placed[row.span.start].time)),
+    ]
+    :holds if is_picture => [run(whole.picture_at(row.span.start).lens)]
+    :holds => [run(row.span.size().with_noun("picture", "pictures"))]
+    :cameras if is_picture => {
+      camera = first?.reading.camera else return [run(whole.picture_at(row.span.start).camera)]
+      [run(look.camera_label(whole, camera), look.camera_style(camera))]
+    }
+    :cameras => state.cameras_in(row)
+      .map(camera => run("{look.camera_tag(whole, camera)} ", look.camera_style(camera)))
+    :rating => {
+      best = state.shown_in(row).map(position => whole.picture_at(position).rating).max()
+      [run(look.stars(best else panic("a row has a picture")))]
+    }
+  }
+}
