@@ -45,6 +45,32 @@ test "going back selects the group that was open" {
   expect selected_after("{down}\r\r{left}{left}{left}").starts_with("▸ Event 2")
 }
 
+test "the timeline has a lane for each camera, and marks the selected row" {
+  var state = App.new(shoot_of())
+  lines = frame_after("\r\r{down}", edit state).text().lines().map(line => Text(line.trim_end()))
+  expect lines[1..5] == [
+    "A R5          ▂                                                                ▁",
+    "B Z6          ▁                                          ▁",
+    "              ───────────────────────────────────────────▲──────────────────────",
+    "2026-06-13    14:00:00                                                  14:03:00",
+  ]
+  expect screen_after("\r").contains("┗━━┛───")
+}
+
+test "cameras beyond the fourth share a lane" {
+  var text = "file,camera,time\n"
+  for camera in 0..30 { text.add("{camera}.jpg,c{camera},2026-06-13 14:00:00\n") }
+  var state = App.new(shoot_of(text, "first,second"))
+  expect frame_after("", edit state).text().contains("27 others     █")
+}
+
+test "a picture shows its files, and how its time was corrected" {
+  expect screen_after("\r\r\r").contains("r5/IMG_0001.CR3 r5/IMG_0001.JPG r5/IMG_0001.xmp")
+  expect screen_after("\r\r{down}").contains("said 2026-06-13 15:02:00.000, corrected by -1h 00m.")
+  expect screen_after("\r{down}\r{down}").contains("Unaligned. The camera said 2026-06-13 15:01:00")
+  expect screen_after("{down}{down}\r").contains("It has no capture time")
+}
+
 test "an empty listing says so" {
   var state = App.new(shoot_of("file,camera,time", "first,second"))
   expect frame_after("\r{left}", edit state).text().contains("The listing has no files.")
