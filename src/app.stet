@@ -1,6 +1,20 @@
 // Where the user is in the shoot, and what she can do there. Nothing here knows about the screen.
 import ./groups { Group, Pauses }
+import ./pictures { Picture }
 import ./shoot { Shoot }
+
+pub type Stars = Int where 0 <= it <= 5
+
+// A filter only hides pictures. The groups stay as they are, and so do their numbers.
+pub data Filter { lens: Text? = none, min_stars: Stars = 0 }
+
+// With no stars asked for, even a rejected picture is shown.
+fn Filter.shows(self, picture: Picture) -> Bool {
+  (@lens is none or @lens == picture.lens) and (@min_stars == 0 or picture.rating >= @min_stars)
+}
+
+// A list in a dialog has the row that's selected.
+pub type Dialog = lenses(Size)
 
 // The state is copied at each key, so what's large is Frozen.
 pub type App {
@@ -10,6 +24,8 @@ pub type App {
   pub readonly opened: List<Group> = [],
   // A position in the true order and not a row, so that it keeps its meaning when the rows change.
   cursor: Size = 0,
+  pub filter: Filter = Filter {},
+  pub dialog: Dialog? = none,
 }
 
 pub fn App.new(take whole: Shoot, pauses: Pauses = Pauses {}) -> App {
@@ -19,7 +35,10 @@ pub fn App.new(take whole: Shoot, pauses: Pauses = Pauses {}) -> App {
 // The innermost open group.
 pub fn App.current(self) -> Group { @opened.last() else groups.season(@shoot.value) }
 
-pub fn App.rows(self) -> List<Group> { @current().parts(@shoot.value, @pauses) }
+// The parts of the open group that have a picture to show.
+pub fn App.rows(self) -> List<Group> {
+  @current().parts(@shoot.value, @pauses).filter(part => not @shown_in(part).is_empty())
+}
 
 // The row that has the cursor, or else the nearest one.
 pub fn App.selected_row(self, rows: [Group]) -> Size {
@@ -34,12 +53,14 @@ pub fn App.open(edit self, row: Group) {
 
 pub fn App.go_back(edit self) { _ = @opened.pop() }
 
-// The positions of the group's pictures.
+// The positions of the group's pictures that pass the filter.
 pub fn App.shown_in(self, group: Group) -> List<Size> {
-  List.filled_by(group.span.size(), at => group.span.start + at)
+  List
+    .filled_by(group.span.size(), at => Size(group.span.start + at))
+    .filter(position => @filter.shows(@shoot.picture_at(position)))
 }
 
-// The cameras that took the group's dated pictures.
+// The cameras that took the group's dated pictures that pass the filter.
 pub fn App.cameras_in(self, group: Group) -> List<Size> {
   var found = Set<Size>()
   for position in @shown_in(group) {

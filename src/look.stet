@@ -1,5 +1,6 @@
 // How cameras, ratings and groups are written and colored, wherever they're shown.
 import extra/tui { Color, Run, Style }
+import ./app { App }
 import ./groups { Group }
 import ./listing { Rating }
 import ./shoot { Shoot }
@@ -30,6 +31,20 @@ pub fn camera_label(whole: Shoot, camera: Size) -> Text {
 
 pub fn stars(rating: Rating) -> Text {
   if rating < 0 { "✗" } else { "★".repeat(rating) }
+}
+
+pub fn lens_title(lens: Str) -> Str {
+  if lens.is_empty() { "(no lens)" } else { lens }
+}
+
+// Such as "7 pictures", or "2 of 7" if the filter hides some.
+pub fn picture_count(state: App, group: Group) -> Text {
+  (shown, all) = (state.shown_in(group).size, group.span.size())
+  if shown == all {
+    all.with_noun("picture", "pictures")
+  } else {
+    "{shown.with_commas()} of {all.with_commas()}"
+  }
 }
 
 pub fn group_title(group: Group) -> Text {

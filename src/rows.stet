@@ -55,7 +55,7 @@ fn cell(state: App, row: Group, column: Column) -> List<Run> {
       run(times.length(whole.placed[row.span.end - 1].time - whole.placed[row.span.start].time)),
     ]
     :holds if is_picture => [run(whole.picture_at(row.span.start).lens)]
-    :holds => [run(row.span.size().with_noun("picture", "pictures"))]
+    :holds => [run(look.picture_count(state, row))]
     :cameras if is_picture => {
       camera = first?.reading.camera else return [run(whole.picture_at(row.span.start).camera)]
       [run(look.camera_label(whole, camera), look.camera_style(camera))]

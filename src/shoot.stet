@@ -5,6 +5,7 @@ import ./order { Placed }
 import ./pictures { Picture }
 
 pub data Camera { name: Text, picture_count: Size }
+pub data Lens { name: Text, picture_count: Size }
 
 // What the listing says, before any clock is corrected. A picture or a camera is known by its
 // position here. The dated pictures come first, and `readings` has an item for each of those.
@@ -12,6 +13,7 @@ pub type Catalog {
   pub readonly pictures: List<Picture>,
   pub readonly cameras: List<Camera>,
   pub readonly readings: List<Reading>,
+  pub readonly lenses: List<Lens>,
 }
 
 // The busiest camera comes first. Pictures that name no camera count as one more, which is last.
@@ -33,7 +35,16 @@ pub fn Catalog.new(records: [Record]) -> Catalog {
     own,
   }))
 
-  Catalog { pictures: sorted, cameras, readings }
+  Catalog { pictures: sorted, cameras, readings, lenses: lenses_of(sorted) }
+}
+
+// The most used comes first.
+fn lenses_of(all: [Picture]) -> List<Lens> {
+  var counts = Map<Text, Int>()
+  for picture in all { counts.increment(picture.lens) }
+  counts
+    .map((name, picture_count) => Lens { name, picture_count })
+    .sorted_by(lens => (-lens.picture_count, lens.name[..]))
 }
 
 pub fn Camera.title(self) -> Str {

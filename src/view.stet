@@ -1,6 +1,7 @@
 // The screen as a whole, and what each key does.
 import extra/term_ui as ui
-import ./app { App }
+import ./app { App, Filter }
+import ./dialogs
 import ./groups { Group }
 import ./look { muted, run }
 import ./rows
@@ -12,7 +13,13 @@ pub fn show(edit state: App) {
   selected = state.selected_row(listed)
   header(state)
   if listed.is_empty() {
-    ui.text("The listing has no files.")
+    ui.text(
+      if state.shoot.size() == 0 {
+        "The listing has no files."
+      } else {
+        "Nothing here passes the filter. Press f to clear it."
+      }
+    )
     ui.spacer()
   } else {
     timeline.show(state, listed[selected])
@@ -24,16 +31,40 @@ pub fn show(edit state: App) {
   }
 
   ui.separator()
-  ui.label("enter open  ← back  q quit", style: muted)
+  ui.label("enter open  ← back  l lens  0-5 stars  q quit", style: muted)
   if ui.is_pressed(:left) or ui.is_pressed(:escape) or ui.is_pressed(:backspace) { state.go_back() }
   if ui.is_pressed(:char('q')) { ui.quit() }
+  filter_keys(edit state)
+  dialogs.show(edit state)
 }
 
 fn header(state: App) {
   var trail = "Season"
   for group in state.opened { trail.add(" › {look.group_title(group)}") }
-  count = state.current().span.size().with_noun("picture", "pictures")
-  ui.styled_text([run(trail, look.strong), run("  {count}", muted)], wraps: false)
+  count = look.picture_count(state, state.current())
+  ui.styled_text(
+    [
+      run(trail, look.strong),
+      run("  {count}", muted),
+      run(filter_text(state.filter), look.warning),
+    ],
+    wraps: false,
+  )
+}
+
+fn filter_text(filter: Filter) -> Text {
+  var text = ""
+  if filter.min_stars > 0 { text.add("  {look.stars(filter.min_stars)}+") }
+  if filter.lens is some(lens) { text.add("  {look.lens_title(lens)}") }
+  text
+}
+
+fn filter_keys(edit state: App) {
+  if ui.is_pressed(:char('l')) { dialogs.open_lenses(edit state) }
+  if ui.is_pressed(:char('f')) { state.filter = Filter {} }
+  for stars, digit in "012345".char_list() {
+    if ui.is_pressed(:char(digit)) { state.filter.min_stars = stars }
+  }
 }
 
 // The selected picture's files, and what was done to its time.

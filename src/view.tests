@@ -71,6 +71,26 @@ test "a picture shows its files, and how its time was corrected" {
   expect screen_after("{down}{down}\r").contains("It has no capture time")
 }
 
+test "a digit hides the pictures with fewer stars, and the groups that have no others" {
+  screen = screen_after("4")
+  expect screen.contains("Season 3 of 9 ★★★★+") and screen.contains("3 of 7 A B ★★★★★")
+  expect not screen.contains("Event 2") and not screen.contains("Undated")
+  expect screen_after("40").contains("Season 9 pictures")
+}
+
+test "a lens is picked from a list, and works together with the stars" {
+  expect screen_after("l{down}\r").contains("Season 3 of 9 50mm")
+  expect screen_after("l{down}\r3").contains("Season 1 of 9 ★★★+ 50mm")
+  expect screen_after("l{down}{down}\r").contains("Season 2 of 9 (no lens)")
+  expect screen_after("l{down}\rl{down}\r").contains("Season 2 of 9 (no lens)")
+  expect screen_after("l{down}q").contains("Season 9 pictures")
+}
+
+test "a filter that hides the whole group says so, and clearing it brings the selection back" {
+  expect screen_after("\r{down}\r{down}1").contains("Nothing here passes the filter.")
+  expect selected_after("\r{down}\r{down}1f").starts_with("IMG_0002.HEIC")
+}
+
 test "an empty listing says so" {
   var state = App.new(shoot_of("file,camera,time", "first,second"))
   expect frame_after("\r{left}", edit state).text().contains("The listing has no files.")
