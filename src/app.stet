@@ -1,4 +1,5 @@
 // Where the user is in the shoot, and what she can do there. Nothing here knows about the screen.
+import ./choice { Choice }
 import ./groups { Group, Pauses }
 import ./pictures { Picture }
 import ./shoot { Shoot }
@@ -14,7 +15,7 @@ fn Filter.shows(self, picture: Picture) -> Bool {
 }
 
 // A list in a dialog has the row that's selected.
-pub type Dialog = lenses(Size)
+pub type Dialog = lenses(Size) | quitting | nothing_chosen
 
 // The state is copied at each key, so what's large is Frozen.
 pub type App {
@@ -26,6 +27,9 @@ pub type App {
   cursor: Size = 0,
   pub filter: Filter = Filter {},
   pub dialog: Dialog? = none,
+  pub readonly chosen: Frozen<Choice> = Frozen.of(Choice.new()),
+  earlier_choices: List<Frozen<Choice>> = [],
+  pub wants_printing: Bool = false,
 }
 
 pub fn App.new(take whole: Shoot, pauses: Pauses = Pauses {}) -> App {
@@ -58,6 +62,26 @@ pub fn App.shown_in(self, group: Group) -> List<Size> {
   List
     .filled_by(group.span.size(), at => Size(group.span.start + at))
     .filter(position => @filter.shows(@shoot.picture_at(position)))
+}
+
+fn App.ids_shown_in(self, group: Group) -> List<Size> {
+  @shown_in(group).map(position => @shoot.id_at(position))
+}
+
+// Pictures that the filter hides are left as they are.
+pub fn App.toggle(edit self, group: Group) {
+  ids = @ids_shown_in(group)
+  if ids.is_empty() { return }
+  @earlier_choices.push(@chosen)
+  @chosen.edit_value(chosen => chosen.toggle(ids))
+}
+
+pub fn App.undo(edit self) {
+  if @earlier_choices.pop() is some(earlier) { @chosen = earlier }
+}
+
+pub fn App.chosen_count_in(self, group: Group) -> Size {
+  @ids_shown_in(group).count(id => @chosen.has(id))
 }
 
 // The cameras that took the group's dated pictures that pass the filter.

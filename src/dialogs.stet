@@ -6,7 +6,30 @@ import ./look { muted }
 pub fn show(edit state: App) {
   match state.dialog else return {
     :lenses(selected) => lenses(edit state, selected)
+    :quitting => quitting(edit state)
+    :nothing_chosen => nothing_chosen(edit state)
   }
+}
+
+pub fn print_and_quit(edit state: App) {
+  state.wants_printing = true
+  ui.quit()
+}
+
+fn quitting(edit state: App) {
+  ui.dialog("quitting", "Quit without printing?", () => {
+    ui.text("Your choice of {state.chosen.size().with_noun("picture", "pictures")} will be lost.")
+    footer(edit state, "y quit  p print and quit  esc stay")
+    if ui.is_pressed(:char('y')) { ui.quit() }
+    if ui.is_pressed(:char('p')) { print_and_quit(edit state) }
+  })
+}
+
+fn nothing_chosen(edit state: App) {
+  ui.dialog("nothing chosen", "Nothing to print", () => {
+    ui.text("Choose some pictures first. Space chooses a row, and a chooses every row.")
+    footer(edit state, "esc close")
+  })
 }
 
 // A dialog's last line, and the keys that close it.

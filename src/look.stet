@@ -9,6 +9,7 @@ pub const plain = Style {}
 pub const muted = Style { dim: true }
 pub const strong = Style { bold: true }
 pub const warning = Style { color: :yellow }
+pub const chosen = Style { color: :green, bold: true }
 
 // Yellow is kept for warnings.
 const camera_colors: [Color; 5] = [:cyan, :magenta, :green, :blue, :red]

@@ -1,6 +1,7 @@
 // shoot LISTING [--pairs FILE]
 //
-// Loads a listing of photographs, and shows it on the terminal until the user quits.
+// Loads a listing of photographs, and shows it on the terminal until the user quits. The
+// files that she chose go to standard output, which may be a pipe or a file.
 import cli
 import io
 import screen_io { ScreenIo }
@@ -10,6 +11,7 @@ import extra/term_ui as ui
 import ./app { App }
 import ./groups { Pauses }
 import ./listing
+import ./output
 import ./pairs
 import ./sheet { BadLine }
 import ./shoot { Catalog, Shoot }
@@ -63,13 +65,15 @@ fn load(options: Options) -> App {
 
 // Takes over the terminal, runs the view until it ends, and then puts the terminal back.
 fn run_on_screen(edit state: App) -> ui.Ending {
-  (ending, received) = terminal.full_screen(time_to_stop, screen => with ScreenIo = screen.io() {
-    ui.run(
-      edit state,
-      ui.Options { uses_alt: false },
-      (edit draft, edit provider) => with ui.View = edit provider { view.show(edit draft) },
-    )
-  }) catch e {
+  (ending, received) = terminal.take_over_output(
+    () => terminal.full_screen(time_to_stop, screen => with ScreenIo = screen.io() {
+      ui.run(
+        edit state,
+        ui.Options { uses_alt: false },
+        (edit draft, edit provider) => with ui.View = edit provider { view.show(edit draft) },
+      )
+    })
+  ) catch e {
     fail Failure { message: "can't use the terminal: {e}" }
   }
 
@@ -80,9 +84,20 @@ fn run_on_screen(edit state: App) -> ui.Ending {
 
 fn run(options: Options) -> u8 {
   var state = load(options)
-  match run_on_screen(edit state) {
-    :quit => 0
-    :interrupted => 130  // as a shell reports Ctrl-C
+  if run_on_screen(edit state) is :interrupted { return 130 }  // as a shell reports Ctrl-C
+  if state.wants_printing { print_chosen(state) }
+  0
+}
+
+fn print_chosen(state: App) {
+  whole = state.shoot.value
+  positions = state.chosen.positions(whole)
+  io.write_stdout(output.file_list(whole, positions)) catch e {
+    fail Failure { message: "the list wasn't printed in full: {e}" }
+  }
+
+  for caution in output.cautions(whole, positions) {
+    Log.line("shoot: {system.unquoted_line(caution)}")
   }
 }
 

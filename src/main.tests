@@ -69,3 +69,37 @@ test "pauses that make no sense are refused" {
   Env.arguments.push(each("--burst-pause=-1s", "--scene-pause=4h"))
   expect main() == 2
 }
+
+// What's printed after the screen has closed.
+fn printed_after(keys: Str) -> Text {
+  Stdin.after(1s, keys)
+  expect main() == 0
+  Stdout.out.utf8_lossy().split_text("\x1b[?1049l").last() else panic("there's always one part")
+}
+
+test "p prints the chosen files in true order, whatever order they were chosen in" {
+  run_as_written()
+  expect printed_after("\x1b[B \x1b[A5 p")
+    == "r5/IMG_0001.CR3\nr5/IMG_0001.JPG\nr5/IMG_0001.xmp\nz6/DSC_0002.NEF\njuly/IMG_0001.CR3\n"
+  expect Log.lines.is_empty()
+}
+
+test "printing warns of unaligned and undated pictures" {
+  run_as_written()
+  expect printed_after("ap").lines().size == 11
+  expect Log.lines == [
+    "shoot: Phone is unaligned, so its 1 picture may be out of place",
+    "shoot: the list ends with 1 undated picture",
+  ]
+}
+
+test "quitting with a choice asks first" {
+  run_as_written()
+  (keys, line_count) = each(("aqy", 0), ("aqp", 11), ("aqqp", 11))
+  expect printed_after(keys).lines().size == line_count
+}
+
+test "p with nothing chosen doesn't quit" {
+  run_as_written()
+  expect printed_after("pqap").lines().size == 11
+}

@@ -7,10 +7,11 @@ import ./look { muted, run }
 import ./names
 import ./times
 
-type Column = name | starts | lasts | holds | cameras | rating
+type Column = mark | name | starts | lasts | holds | cameras | rating
 
 fn heading(column: Column, state: App) -> ui.TableColumn {
   match column {
+    :mark => ui.TableColumn { title: "", width: :fixed(1) }
     :name => ui.TableColumn { title: "", width: :weighted(3) }
     :starts => ui.TableColumn {
       title: "True time",
@@ -36,12 +37,17 @@ fn cell(state: App, row: Group, column: Column) -> List<Run> {
   first = whole.placed.get(row.span.start)
   is_picture = row.level is :picture
   match column {
+    :mark => match state.chosen_count_in(row) {
+      0 => [run("○", muted)]
+      count if count < state.shown_in(row).size => [run("◐", look.chosen)]
+      else => [run("●", look.chosen)]
+    }
     :name if is_picture => {
       files = whole.picture_at(row.span.start).files
       companions = if files.size > 1 { " +{files.size - 1}" } else { "" }
-      [run("  {names.file_name(files[0])}"), run(companions, muted)]
+      [run("{names.file_name(files[0])}"), run(companions, muted)]
     }
-    :name => [run("▸ {look.group_title(row)}", look.strong)]
+    :name => [run("{look.group_title(row)} ▸", look.strong)]
     :starts => {
       start = first?.time else return []
       if row.level is :event {

@@ -1,5 +1,6 @@
 // The screen as a whole, and what each key does.
 import extra/term_ui as ui
+import extra/tui { Run }
 import ./app { App, Filter }
 import ./dialogs
 import ./groups { Group }
@@ -31,9 +32,9 @@ pub fn show(edit state: App) {
   }
 
   ui.separator()
-  ui.label("enter open  ← back  l lens  0-5 stars  q quit", style: muted)
+  ui.label("enter open  ← back  space choose  l lens  0-5 stars  p print  q quit", style: muted)
   if ui.is_pressed(:left) or ui.is_pressed(:escape) or ui.is_pressed(:backspace) { state.go_back() }
-  if ui.is_pressed(:char('q')) { ui.quit() }
+  choice_keys(edit state)
   filter_keys(edit state)
   dialogs.show(edit state)
 }
@@ -42,14 +43,22 @@ fn header(state: App) {
   var trail = "Season"
   for group in state.opened { trail.add(" › {look.group_title(group)}") }
   count = look.picture_count(state, state.current())
-  ui.styled_text(
-    [
-      run(trail, look.strong),
-      run("  {count}", muted),
-      run(filter_text(state.filter), look.warning),
-    ],
-    wraps: false,
-  )
+  runs: List<Run> = [
+    run(trail, look.strong),
+    run("  {count}", muted),
+    run(filter_text(state.filter), look.warning),
+  ]
+  ui.row(gap: 1, () => {
+    ui.styled_text(runs, wraps: false, width: :fill)
+    if state.chosen.size() > 0 { ui.label(chosen_text(state), style: look.chosen) }
+  })
+}
+
+// Hidden pictures are printed too, so the user has to be able to see that there are some.
+fn chosen_text(state: App) -> Text {
+  hidden = state.chosen.size() - state.chosen_count_in(groups.season(state.shoot.value))
+  text = "{state.chosen.size().with_commas()} chosen"
+  if hidden == 0 { text } else { "{text}, {hidden.with_commas()} hidden" }
 }
 
 fn filter_text(filter: Filter) -> Text {
@@ -57,6 +66,22 @@ fn filter_text(filter: Filter) -> Text {
   if filter.min_stars > 0 { text.add("  {look.stars(filter.min_stars)}+") }
   if filter.lens is some(lens) { text.add("  {look.lens_title(lens)}") }
   text
+}
+
+fn choice_keys(edit state: App) {
+  if ui.is_pressed(:char('a')) { state.toggle(state.current()) }
+  if ui.is_pressed(:char('u')) { state.undo() }
+  if ui.is_pressed(:char('q')) {
+    if state.chosen.size() == 0 { ui.quit() } else { state.dialog = :quitting }
+  }
+
+  if ui.is_pressed(:char('p')) {
+    if state.chosen.size() == 0 {
+      state.dialog = :nothing_chosen
+    } else {
+      dialogs.print_and_quit(edit state)
+    }
+  }
 }
 
 fn filter_keys(edit state: App) {
@@ -88,4 +113,5 @@ fn details(state: App, position: Size) {
 
 fn row_keys(edit state: App, row: Group) {
   if ui.is_pressed(:enter) or ui.is_pressed(:right) { state.open(row) }
+  if ui.is_pressed(:char(' ')) { state.toggle(row) }
 }

@@ -28,21 +28,21 @@ fn selected_after(keys: Str) -> Text {
 
 test "the season is listed as events" {
   screen = screen_after("")
-  expect screen.contains("▸ Event 1 Sat 2026-06-13 14:00 1h 01m 7 pictures A B C? ★★★★★")
-  expect screen.contains("▸ Undated 1 picture")
+  expect screen.contains("Event 1 ▸ Sat 2026-06-13 14:00 1h 01m 7 pictures A B C? ★★★★★")
+  expect screen.contains("Undated ▸ 1 picture")
 }
 
 test "Enter opens a group, down to the pictures of a burst" {
-  expect screen_after("\r").contains("▸ Scene 2 15:00:00 1m 00s 2 pictures A C?")
+  expect screen_after("\r").contains("Scene 2 ▸ 15:00:00 1m 00s 2 pictures A C?")
   screen = screen_after("\r\r\r\r")
   expect screen.contains("Season › Event 1 › Scene 1 › Burst 1")
   expect screen.contains(
-    "IMG_0001.CR3 +2 14:00:00.000 50mm A R5 ★★★★★\nDSC_0001.NEF 14:00:00.000 24mm B Z6"
+    "IMG_0001.CR3 +2 14:00:00.000 50mm A R5 ★★★★★\n○ DSC_0001.NEF 14:00:00.000 24mm B Z6"
   )
 }
 
 test "going back selects the group that was open" {
-  expect selected_after("{down}\r\r{left}{left}{left}").starts_with("▸ Event 2")
+  expect selected_after("{down}\r\r{left}{left}{left}").starts_with("○ Event 2")
 }
 
 test "the timeline has a lane for each camera, and marks the selected row" {
@@ -88,7 +88,24 @@ test "a lens is picked from a list, and works together with the stars" {
 
 test "a filter that hides the whole group says so, and clearing it brings the selection back" {
   expect screen_after("\r{down}\r{down}1").contains("Nothing here passes the filter.")
-  expect selected_after("\r{down}\r{down}1f").starts_with("IMG_0002.HEIC")
+  expect selected_after("\r{down}\r{down}1f").starts_with("○ IMG_0002.HEIC")
+}
+
+test "Space chooses a row, and a group shows whether some or all of it is chosen" {
+  expect selected_after(" ").starts_with("● Event 1") and screen_after(" ").contains("7 chosen")
+  expect selected_after("\r {left}").starts_with("◐ Event 1")
+  expect screen_after("\r {left} ").contains("7 chosen")
+  expect not screen_after("  ").contains("chosen")
+}
+
+test "choosing leaves hidden pictures as they are, and they're counted" {
+  expect screen_after("5a0").contains("2 chosen")
+  expect screen_after("a5a").contains("7 chosen, 7 hidden")
+}
+
+test "u undoes one choice at a time" {
+  expect screen_after(" aau").contains("9 chosen") and screen_after(" aauu").contains("7 chosen")
+  expect not screen_after(" uu").contains("chosen")
 }
 
 test "an empty listing says so" {

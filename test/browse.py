@@ -17,5 +17,5 @@ program = Program("listing.csv", "--pairs", "pairs.csv")
 program.wait_for("Event 1")
 program.press("\r\r")
 program.wait_for("2.NEF")
-program.press("q")
-assert program.finish() == (0, "", "")
+program.press("ap")
+assert program.finish() == (0, "a/1.CR3\nb/1.NEF\nb/2.NEF\na/2.CR3\n", "")

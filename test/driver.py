@@ -19,7 +19,7 @@ class Program:
         self.process = subprocess.Popen(
             [os.environ["PROGRAM"], *arguments],
             stdin=inner,
-            stdout=inner,
+            stdout=self.output,
             stderr=self.errors,
             env={**os.environ, "TERM": "xterm"},
             start_new_session=True,
