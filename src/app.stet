@@ -15,7 +15,7 @@ fn Filter.shows(self, picture: Picture) -> Bool {
 }
 
 // A list in a dialog has the row that's selected.
-pub type Dialog = lenses(Size) | quitting | nothing_chosen
+pub type Dialog = lenses(Size) | cameras(Size) | keys | quitting | nothing_chosen
 
 // The state is copied at each key, so what's large is Frozen.
 pub type App {
@@ -34,6 +34,16 @@ pub type App {
 
 pub fn App.new(take whole: Shoot, pauses: Pauses = Pauses {}) -> App {
   App { shoot: Frozen.of(whole), pauses }
+}
+
+// The groups are made afresh from the new order, so none stays open.
+pub fn App.set_reference(edit self, camera: Size) {
+  require camera < @shoot.catalog.cameras.size
+
+  if camera == @shoot.reference { return }
+  @shoot = Frozen.of(Shoot.new(copy @shoot.catalog, copy @shoot.pairs, camera))
+  @opened.clear()
+  @cursor = 0
 }
 
 // The innermost open group.

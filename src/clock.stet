@@ -7,6 +7,8 @@ import ./times { Time }
 // The camera's clock showed `own` when the true time was `truth`.
 pub data Anchor { own: Time, truth: Time }
 
+pub fn Anchor.correction(self) -> Int { @truth - @own }
+
 pub type Clock { pub readonly anchors: List<Anchor> }
   // Of two anchors, the one that's later by the camera's clock is truly later.
   claim every j in 0..@anchors.size {

@@ -1,11 +1,31 @@
 // The boxes that open over the screen.
 import extra/term_ui as ui
 import ./app { App }
+import ./doubts
 import ./look { muted }
+import ./shoot { Shoot }
+import ./times
+
+const key_meanings: [(Str, Str); 12] = [
+  ("↑ ↓", "move, as do Page Up, Page Down, Home and End"),
+  ("enter →", "open the group"),
+  ("esc ←", "go back"),
+  ("space", "choose the row's pictures, or let them go"),
+  ("a", "the same, for every row"),
+  ("u", "undo a choice"),
+  ("l", "show one lens"),
+  ("0-5", "show pictures with at least that many stars"),
+  ("f", "clear the filter"),
+  ("c", "see the cameras, and pick the reference"),
+  ("p", "print the chosen files and quit"),
+  ("q", "quit"),
+]
 
 pub fn show(edit state: App) {
   match state.dialog else return {
     :lenses(selected) => lenses(edit state, selected)
+    :cameras(selected) => cameras(edit state, selected)
+    :keys => keys(edit state)
     :quitting => quitting(edit state)
     :nothing_chosen => nothing_chosen(edit state)
   }
@@ -33,9 +53,9 @@ fn nothing_chosen(edit state: App) {
 }
 
 // A dialog's last line, and the keys that close it.
-fn footer(edit state: App, keys: Str) {
+fn footer(edit state: App, help: Str) {
   ui.separator()
-  ui.label(keys, style: muted)
+  ui.label(help, style: muted)
   if ui.is_pressed(:escape) or ui.is_pressed(:char('q')) { state.dialog = none }
 }
 
@@ -62,5 +82,65 @@ fn lenses(edit state: App, selected: Size) {
       state.filter.lens = all.get(row - 1)?.name
       state.dialog = none
     }
+  })
+}
+
+fn cameras(edit state: App, selected: Size) {
+  whole = copy state.shoot
+  all = whole.catalog.cameras
+  ui.dialog("cameras", "Cameras", width: :fixed(76), () => {
+    row = ui.list(
+      "camera",
+      all.size,
+      selected,
+      height: :at_most(8),
+      camera => ui.row(gap: 2, () => {
+        ui.label(
+          look.camera_label(whole.value, camera),
+          style: look.camera_style(camera),
+          width: :fill,
+        )
+        ui.label(all[camera].picture_count.with_commas(), style: muted)
+        style = if whole.is_aligned(camera) { look.plain } else { look.warning }
+        ui.label(standing(whole.value, camera), style: style, width: :fixed(40))
+      }),
+    )
+    if row != selected { state.dialog = :cameras(row) }
+
+    for doubt in doubts.about_pairs(whole.value) {
+      ui.separator()
+      ui.text(doubt, style: look.warning)
+    }
+
+    footer(edit state, "enter make it the reference  esc close")
+    if row < all.size and ui.is_pressed(:enter) { state.set_reference(row) }
+  })
+}
+
+// How the camera's clock was set.
+fn standing(whole: Shoot, camera: Size) -> Text {
+  setting = whole.clocks.settings[camera]
+  if camera == whole.reference { return "the reference" }
+  if setting.lead == camera { return "unaligned: no chain to the reference" }
+  if not whole.is_aligned(camera) {
+    return "unaligned: follows {whole.catalog.cameras[setting.lead].name}"
+  }
+
+  anchors = setting.clock.anchors
+  (first, last) = (anchors[0].correction(), anchors[anchors.size - 1].correction())
+  drift = if first == last { "" } else { ", then {times.shift(last - first)} more" }
+  "corrected by {times.shift(first)}{drift}"
+}
+
+fn keys(edit state: App) {
+  ui.dialog("keys", "Keys", width: :fixed(60), () => {
+    for (key, meaning) in key_meanings {
+      ui.row(() => {
+        ui.label(key, style: look.strong, width: :fixed(9))
+        ui.label(meaning)
+      })
+    }
+
+    footer(edit state, "esc close")
   })
 }

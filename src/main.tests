@@ -88,8 +88,8 @@ test "printing warns of unaligned and undated pictures" {
   run_as_written()
   expect printed_after("ap").lines().size == 11
   expect Log.lines == [
-    "shoot: Phone is unaligned, so its 1 picture may be out of place",
-    "shoot: the list ends with 1 undated picture",
+    "shoot: Phone is unaligned, so 1 picture may be out of place.",
+    "shoot: The list ends with 1 undated picture.",
   ]
 }
 

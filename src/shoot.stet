@@ -87,3 +87,12 @@ pub fn Shoot.picture_at(self, position: Size) -> read Picture {
 }
 
 pub fn Shoot.is_aligned(self, camera: Size) -> Bool { @clocks.settings[camera].lead == @reference }
+
+pub fn Shoot.unaligned_cameras(self) -> List<Text> {
+  var names = List<Text>()
+  for at, camera in @catalog.cameras {
+    if not @is_aligned(at) { names.push(camera.title()) }
+  }
+
+  names
+}

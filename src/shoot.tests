@@ -1,14 +1,5 @@
 import ./fixtures { shoot_of, wedding }
 
-fn Shoot.unaligned(self) -> List<Text> {
-  var names = List<Text>()
-  for at, camera in @catalog.cameras {
-    if not @is_aligned(at) { names.push(camera.title()) }
-  }
-
-  names
-}
-
 test "the pictures are in true order, with the undated ones last" {
   whole = shoot_of()
   expect List.filled_by(whole.size(), at => whole.picture_at(at).files[0]) == [
@@ -22,18 +13,18 @@ test "the pictures are in true order, with the undated ones last" {
     "july/IMG_0001.CR3",
     "lost/IMG_0009.xmp",
   ]
-  expect whole.unaligned() == ["Phone"]
+  expect whole.unaligned_cameras() == ["Phone"]
 }
 
 test "the reference is the busiest camera that's in a pair" {
-  expect shoot_of(wedding, "first,second\nIMG_0002.HEIC,DSC_0001.NEF").unaligned() == ["R5"]
-  expect shoot_of(wedding, "first,second").unaligned() == ["Z6", "Phone"]
+  expect shoot_of(wedding, "first,second\nIMG_0002.HEIC,DSC_0001.NEF").unaligned_cameras() == ["R5"]
+  expect shoot_of(wedding, "first,second").unaligned_cameras() == ["Z6", "Phone"]
 }
 
 test "pictures with no camera don't become the reference" {
   rows =
     "file,camera,time\n1,,2026-06-13 14:00:00\n2,,2026-06-13 14:00:00\n3,R5,2026-06-13 14:00:00"
-  expect shoot_of(rows, "first,second").unaligned() == ["(no camera)"]
+  expect shoot_of(rows, "first,second").unaligned_cameras() == ["(no camera)"]
 }
 
 test "a listing may be empty, or have no times" {

@@ -3,6 +3,7 @@ import extra/term_ui as ui
 import extra/tui { Run }
 import ./app { App, Filter }
 import ./dialogs
+import ./doubts
 import ./groups { Group }
 import ./look { muted, run }
 import ./rows
@@ -32,7 +33,13 @@ pub fn show(edit state: App) {
   }
 
   ui.separator()
-  ui.label("enter open  ← back  space choose  l lens  0-5 stars  p print  q quit", style: muted)
+  clock_warning(state)
+  ui.label(
+    "enter open  ← back  space choose  l lens  0-5 stars  p print  ? keys  q quit",
+    style: muted,
+  )
+  if ui.is_pressed(:char('c')) { state.dialog = :cameras(state.shoot.reference) }
+  if ui.is_pressed(:char('?')) { state.dialog = :keys }
   if ui.is_pressed(:left) or ui.is_pressed(:escape) or ui.is_pressed(:backspace) { state.go_back() }
   choice_keys(edit state)
   filter_keys(edit state)
@@ -59,6 +66,17 @@ fn chosen_text(state: App) -> Text {
   hidden = state.chosen.size() - state.chosen_count_in(groups.season(state.shoot.value))
   text = "{state.chosen.size().with_commas()} chosen"
   if hidden == 0 { text } else { "{text}, {hidden.with_commas()} hidden" }
+}
+
+// This stays on the screen, since the order can't be trusted without it.
+fn clock_warning(state: App) {
+  var text = ""
+  unaligned = state.shoot.unaligned_cameras()
+  if not unaligned.is_empty() { text.add("Unaligned: {unaligned.join(", ")}. ") }
+  if not doubts.about_pairs(state.shoot.value).is_empty() { text = "Some pairs disagree. {text}" }
+  if not text.is_empty() {
+    ui.label("{text}Press c for the cameras.", style: look.warning)
+  }
 }
 
 fn filter_text(filter: Filter) -> Text {

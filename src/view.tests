@@ -1,6 +1,6 @@
 // A Session runs the view with no terminal.
 import extra/tui { Frame }
-import ./fixtures { shoot_of }
+import ./fixtures { shoot_of, wedding }
 
 const down = "\x1b[B"
 const left = "\x1b[D"
@@ -108,9 +108,38 @@ test "u undoes one choice at a time" {
   expect not screen_after(" uu").contains("chosen")
 }
 
+test "the cameras are listed with their corrections, and an unaligned one is always named" {
+  expect screen_after("").contains("Unaligned: Phone. Press c")
+  screen = screen_after("c")
+  expect screen.contains("A R5 5 the reference") and screen.contains("B Z6 2 corrected by -1h 00m")
+  expect screen.contains("C? Phone 1 unaligned: no chain to the reference")
+}
+
+test "another camera can be made the reference" {
+  expect screen_after("\rc{down}\rq").contains("Event 1 ▸ Sat 2026-06-13 15:00")
+  expect screen_after("c{down}{down}\r").contains("B? Z6 2 unaligned: follows R5")
+}
+
+test "the same pictures stay chosen when the order changes" {
+  // The phone's picture moves from seventh to fourth.
+  var state = App.new(shoot_of())
+  _ = frame_after("\r{down}\r{down} c{down}\r", edit state)
+  expect state.chosen.positions(state.shoot.value) == [3]
+  expect state.shoot.picture_at(3).camera == "Phone"
+}
+
+test "a pair that's set aside is pointed out" {
+  contradicting = "first,second\nIMG_0003.CR3,DSC_0001.NEF\nIMG_0002.CR3,DSC_0002.NEF"
+  var state = App.new(shoot_of(wedding, contradicting))
+  expect frame_after("", edit state).text().contains("Some pairs disagree.")
+  expect frame_after("c", edit state).text().contains("The pair on line 3 contradicts")
+}
+
+test "? lists the keys" { expect screen_after("?").contains("u undo a choice") }
+
 test "an empty listing says so" {
   var state = App.new(shoot_of("file,camera,time", "first,second"))
-  expect frame_after("\r{left}", edit state).text().contains("The listing has no files.")
+  expect frame_after("\r{left}ac\rq", edit state).text().contains("The listing has no files.")
 }
 
 test "no keys or clicks break the screen, at any size" (

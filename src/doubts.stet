@@ -1,0 +1,40 @@
+// Finds the signs that a pair is wrong, or that a clock was reset.
+import ./alignment { Pair }
+import ./clock { Anchor }
+import ./shoot { Shoot }
+import ./times
+
+// Two photographers never press at quite the same instant.
+const pair_slack_ms = 5000
+
+// One part in this many is 17 seconds a day, which is far more than a quartz clock drifts.
+const drift_ratio = 5000
+
+// A sentence for each sign.
+pub fn about_pairs(whole: Shoot) -> List<Text> {
+  var found =
+    whole.clocks.set_aside.sorted_by(pair => pair.line).map(pair => set_aside(whole, pair))
+  for camera, setting in whole.clocks.settings {
+    anchors = setting.clock.anchors
+    for at in 1..anchors.size {
+      if jump(anchors[at - 1], anchors[at]) is some(text) {
+        found.push("{whole.catalog.cameras[camera].name}'s {text}")
+      }
+    }
+  }
+
+  found
+}
+
+fn set_aside(whole: Shoot, pair: Pair) -> Text {
+  apart = (whole.clocks.correct(pair.first) - whole.clocks.correct(pair.second)).abs()
+  "The pair on line {pair.line} contradicts the others, so it isn't used. Its pictures end up {times.length(apart)} apart."
+}
+
+fn jump(from: Anchor, to: Anchor) -> Text? {
+  change = to.correction() - from.correction()
+  if change.abs() <= pair_slack_ms + (to.own - from.own) / drift_ratio { return none }
+
+  period = "{times.date(from.truth)} {times.of_day(from.truth)} and {times.date(to.truth)} {times.of_day(to.truth)}"
+  "correction changes by {times.shift(change)} between {period}. A pair is wrong, or a clock was reset and needs a pair on each side of that."
+}
