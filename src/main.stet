@@ -25,6 +25,7 @@ const usual = Pauses {}
 data Options {
   listing: cli.File,  // a CSV file with the columns file, camera, time, and perhaps lens and rating
   pairs: cli.File?,  // a CSV file whose columns first and second name pictures of the same moment
+  csv: Bool,  // print each file with its picture's number, camera and true time
   event_pause: Pause = usual.event,  // a longer pause starts a new event
   scene_pause: Pause = usual.scene,  // a longer pause starts a new scene
   burst_pause: Pause = usual.burst,  // a longer pause ends a burst
@@ -85,14 +86,20 @@ fn run_on_screen(edit state: App) -> ui.Ending {
 fn run(options: Options) -> u8 {
   var state = load(options)
   if run_on_screen(edit state) is :interrupted { return 130 }  // as a shell reports Ctrl-C
-  if state.wants_printing { print_chosen(state) }
+  if state.wants_printing { print_chosen(state, options.csv) }
   0
 }
 
-fn print_chosen(state: App) {
+fn print_chosen(state: App, as_csv: Bool) {
   whole = state.shoot.value
   positions = state.chosen.positions(whole)
-  io.write_stdout(output.file_list(whole, positions)) catch e {
+  text = if as_csv {
+    output.file_table(whole, positions)
+  } else {
+    output.file_list(whole, positions)
+  }
+
+  io.write_stdout(text) catch e {
     fail Failure { message: "the list wasn't printed in full: {e}" }
   }
 

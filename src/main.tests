@@ -84,6 +84,17 @@ test "p prints the chosen files in true order, whatever order they were chosen i
   expect Log.lines.is_empty()
 }
 
+test "with --csv, companions share a number and each clock's standing is given" {
+  run_as_written()
+  Env.arguments.push("--csv")
+  lines = printed_after("ap").lines().map(line => Text(line))
+  expect lines[0] == "number,file,camera,time,clock"
+  expect lines[3] == "1,r5/IMG_0001.xmp,R5,2026-06-13 14:00:00.000,aligned"
+  expect lines[4] == "2,z6/DSC_0001.NEF,Z6,2026-06-13 14:00:00.000,aligned"
+  expect lines[9] == "7,phone/IMG_0002.HEIC,Phone,2026-06-13 15:01:00.000,unaligned"
+  expect lines[11] == "9,lost/IMG_0009.xmp,,,undated"
+}
+
 test "printing warns of unaligned and undated pictures" {
   run_as_written()
   expect printed_after("ap").lines().size == 11

@@ -1,6 +1,8 @@
 // What's printed once the screen has closed, for the pictures at these positions.
+import csv
 import ./doubts
 import ./shoot { Shoot }
+import ./times
 
 // A line for each file, with each picture's files together.
 pub fn file_list(whole: Shoot, positions: [Size]) -> Text {
@@ -10,6 +12,27 @@ pub fn file_list(whole: Shoot, positions: [Size]) -> Text {
   }
 
   text
+}
+
+// The same files as CSV. Companions share a number, so a script can give them one new name.
+pub fn file_table(whole: Shoot, positions: [Size]) -> Text {
+  var writer = csv.Writer.for_programs(',', line_ending: :lf)
+  writer.write_row(["number", "file", "camera", "time", "clock"])
+  for at, position in positions {
+    picture = whole.picture_at(position)
+    (time, clock) = time_cells(whole, position)
+    for path in picture.files {
+      writer.write_row(["{at + 1}", path, picture.camera, time, clock])
+    }
+  }
+
+  writer.take_text()
+}
+
+fn time_cells(whole: Shoot, position: Size) -> (Text, Text) {
+  placed = whole.placed.get(position) else return ("", "undated")
+  clock = if whole.is_aligned(placed.reading.camera) { "aligned" } else { "unaligned" }
+  ("{times.date(placed.time)} {times.of_day_exactly(placed.time)}", clock)
 }
 
 // What a user should know before she relies on that order.
