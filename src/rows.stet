@@ -2,12 +2,14 @@
 import extra/term_ui as ui
 import extra/tui { Run }
 import ./app { App }
-import ./groups { Group }
+import ./groups { Group, Level }
 import ./look { muted, run }
 import ./names
 import ./times
 
 type Column = mark | name | starts | lasts | holds | cameras | rating
+
+const full_width = 72
 
 fn heading(column: Column, state: App) -> ui.TableColumn {
   match column {
@@ -18,18 +20,32 @@ fn heading(column: Column, state: App) -> ui.TableColumn {
       width: :fixed(if state.opened.is_empty() { 20 } else { 12 }),
     }
     :lasts => ui.TableColumn { title: "Lasts", width: :fixed(8) }
-    :holds => ui.TableColumn { title: "", width: :weighted(3) }
+    :holds => ui.TableColumn { title: holds_title(state.current().level), width: :weighted(3) }
     :cameras => ui.TableColumn { title: "Cameras", width: :weighted(2) }
-    :rating => ui.TableColumn { title: "Best", width: :fixed(5) }
+    :rating => ui.TableColumn { title: "Stars", width: :fixed(5) }
   }
+}
+
+// That column has a group's size, and a picture's lens.
+table holds_title(open: Level) -> Str {
+  :season or :event              => "Size"
+  :scene                         => "Size or lens"
+  :burst or :undated or :picture => "Lens"
 }
 
 // Returns the row that's selected now.
 pub fn show(state: App, rows: [Group], selected: Size) -> Size {
-  columns = Column.all.map(column => heading(column, state))
-  ui.table_list("rows", columns, rows.size, selected, (row, column) => {
-    ui.styled_text(cell(state, rows[row], Column.all[column]), wraps: false)
+  var now_selected = selected
+  ui.with_size((width, _) => {
+    // On a narrow screen, the names need the room more.
+    columns = Column.all.filter(column => width >= full_width or column is not :lasts | :holds)
+    headings = columns.map(column => heading(column, state))
+    now_selected = ui.table_list("rows", headings, rows.size, selected, (row, column) => {
+      ui.styled_text(cell(state, rows[row], columns[column]), wraps: false)
+    })
   })
+
+  now_selected
 }
 
 fn cell(state: App, row: Group, column: Column) -> List<Run> {

@@ -115,7 +115,7 @@ fn details(state: App, position: Size) {
   ui.separator()
   ui.text(state.shoot.picture_at(position).files.join("  "))
   placed = state.shoot.placed.get(position) else return ui.label(
-    "It has no capture time, and no one dated picture is clearly its own.",
+    "It has no capture time, and can't be matched to just one dated picture.",
     style: look.warning,
   )
 

@@ -137,6 +137,13 @@ test "a pair that's set aside is pointed out" {
 
 test "? lists the keys" { expect screen_after("?").contains("u undo a choice") }
 
+test "a narrow screen leaves out two columns, and keeps the names whole" {
+  var state = App.new(shoot_of()), session = ui.Session.new((56, 20))
+  session.send_keys("\r\r\r")
+  screen = render(edit session, edit state).text()
+  expect screen.contains("○ IMG_0001.CR3 +2") and not screen.contains("Lasts")
+}
+
 test "an empty listing says so" {
   var state = App.new(shoot_of("file,camera,time", "first,second"))
   expect frame_after("\r{left}ac\rq", edit state).text().contains("The listing has no files.")
