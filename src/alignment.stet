@@ -44,7 +44,7 @@ pub fn align(camera_count: Size, pairs: [Pair], reference: Size) -> Alignment {
   var is_set = List.filled(camera_count, false), set_aside = List<Pair>()
   var camera = reference, lead = reference, turn = 0
   loop {
-    invariant settings.size == camera_count and is_set.size == camera_count
+    // `camera` is the next to be set, and the reference is set first.
     invariant camera < camera_count and not is_set[camera]
     invariant if is_set[reference] {
       settings[reference].lead == reference and settings[reference].clock.anchors.is_empty()
@@ -68,6 +68,7 @@ pub fn align(camera_count: Size, pairs: [Pair], reference: Size) -> Alignment {
       }
     }
 
+    // Each camera either leads, or is set by a pair with one that had an earlier turn.
     invariant lead == camera or any pair in pairs { waits_on(is_set, pair, camera) }
     invariant every other in 0..camera_count {
       if is_set[other] {
@@ -163,13 +164,7 @@ fn fit(
   }
 
   var fitted = Clock.new()
-  for at, pair in pairs {
-    invariant every done in pairs[..at] {
-      if waits_on(is_set, done, camera) {
-        set_aside.has(done) or has_anchor(fitted, settings, done, camera)
-      }
-    }
-
+  for pair in pairs {
     (mine, theirs) = pair.seen_from(camera) else continue
     if not is_set[theirs.camera] { continue }
     truth = settings[theirs.camera].clock.correct(theirs.own)

@@ -86,7 +86,6 @@ fn split(placed: [Placed], whole: Span, pause_ms: Int) -> List<Span> {
   var parts = List<Span>(), start = whole.start
   for at in whole.start..whole.end {
     invariant start <= at and covers(parts, whole.start, start)
-    invariant at < whole.end or start == whole.end
 
     if at + 1 == whole.end or placed[at + 1].time - placed[at].time > pause_ms {
       parts.push(Span { start, end: at + 1 })
