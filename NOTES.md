@@ -15,3 +15,33 @@
 5. A camera is marked as unaligned exactly when no chain of pairs links it to the reference.
 6. Every picture is in one event, one scene and one burst, and groups are split only at pauses.
 7. What's printed is every file that I chose, once, in true order, and nothing else.
+
+## Other rules
+**Companions**
+- Companions have the same name apart from folder, case and extensions, so IMG_1-Edit.tif is a
+  picture of its own. Files that name different cameras are never companions.
+- Files with the same camera, and times within 2 seconds, are companions in any folders.
+- A file with no time or no camera joins a picture with the same time, or else one in its own
+  folder. A sidecar also joins one in a folder above it, and its own time never rules that out.
+- A file that fits no picture, or two equally well, stands alone. With no time, or if it's a
+  sidecar, it's listed under Undated and printed last.
+- A picture's time and lens are its raw file's if that has them, and a sidecar's rating wins.
+
+**Clocks**
+- The reference starts as the camera with the most pictures, of those that are in a pair.
+- Before a camera's first pair and after its last, its correction stays as it was there.
+- Of two pairs that contradict each other in setting one camera, the later line is set aside.
+- A correction that changes by more than 5 seconds plus 17 a day is used, with a warning.
+- Unaligned cameras are placed by their own clocks, or by each other's if pairs link them.
+- Pictures with no camera count as one camera, which can't be in a pair.
+- Times with zones are moved to the first zone that's listed for their camera.
+- One camera's pictures with the same time are in order of their numbers, and 0001 follows 9999.
+  Between cameras, the one with more pictures goes first.
+
+**Browsing and printing**
+- A filter hides pictures but doesn't regroup them. Space and `a` leave hidden pictures alone, and
+  chosen ones are printed even while they're hidden.
+- A group's stars are its best picture's. A lone frame is listed as a picture, and not as a burst.
+- Printing warns on standard error of unaligned cameras, undated pictures and doubtful pairs.
+- A row that's repeated exactly counts once. A bad row, or a pair that doesn't name two dated
+  pictures from two cameras, stops the program with its line number and exit code 1.
