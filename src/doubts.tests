@@ -18,3 +18,26 @@ test "a minute in a month is only drift" {
   expect jump(Anchor { own: 0, truth: 0 }, Anchor { own: 2_592_000_000, truth: 2_592_060_000 })
     is none
 }
+
+test "a correction may rise or fall by 5 seconds plus 17 a day, and no more" {
+  (period, allowed) = each((10_000, 5002), (86_400_000, 22_280))
+  sign = each(1, -1)
+  start = Anchor { own: 0, truth: 700 }
+  expect jump(start, Anchor { own: period, truth: 700 + period + sign * allowed }) is none
+  expect jump(start, Anchor { own: period, truth: 700 + period + sign * (allowed + 1) }) is not none
+}
+
+test "a clock that's put forward by an hour is reported, whichever pairs it falls between" {
+  rows = """
+    file,camera,time
+    a1,A,2026-03-27 12:00:00
+    a2,A,2026-03-28 12:00:00
+    a3,A,2026-03-29 12:00:00
+    b1,B,2026-03-27 12:00:00
+    b2,B,2026-03-28 12:00:00
+    b3,B,2026-03-29 13:00:00
+    """
+  expect about_pairs(shoot_of(rows, "first,second\na1,b1\na2,b2\na3,b3")) == [
+    "B's correction changes by -1h 00m between 2026-03-28 12:00:00 and 2026-03-29 12:00:00. A pair is wrong, or a clock was reset and needs a pair on each side of that.",
+  ]
+}

@@ -28,6 +28,18 @@ test "a phone's pictures stay in order when summer time ends" {
   expect records.filter_map(record => record.taken).map(times.of_day) == ["02:50:00", "03:10:00"]
 }
 
+test "each camera keeps its own first zone" {
+  records = parse("""
+    file,camera,time
+    1.jpg,Phone,2026-06-13 14:00:00+02:00
+    2.jpg,R5,2026-06-13 09:00:00-04:00
+    3.jpg,Phone,2026-06-13 10:00:00-04:00
+    4.jpg,R5,2026-06-13 17:00:00+02:00
+    """)
+  expect records.filter_map(record => record.taken).map(times.of_day)
+    == ["14:00:00", "09:00:00", "16:00:00", "11:00:00"]
+}
+
 test "a mistake is reported with its line" {
   (row, message) = each(
     ("1.NEF,Z6,noon,,", "noon isn't a time like 2026-06-13 14:02:11"),

@@ -104,6 +104,30 @@ test "printing warns of unaligned and undated pictures" {
   ]
 }
 
+test "printing warns of a pair that was set aside, and of a correction that jumps" {
+  run_as_written()
+  (second_pair, warning) = each(
+    (
+      "IMG_0002.CR3,DSC_0002.NEF",
+      "The pair on line 3 contradicts the others, so it isn't used. Its pictures end up 4m 59s apart.",
+    ),
+    ("IMG_0004.CR3,DSC_0002.NEF", "Z6's correction changes by +55m 00s between"),
+  )
+  Fs.files["pairs.csv"] = copy "first,second\nIMG_0003.CR3,DSC_0001.NEF\n{second_pair}".bytes
+
+  // The one picture that's chosen is in neither pair.
+  expect printed_after("\x1b[B p") == "july/IMG_0001.CR3\n"
+  expect Log.lines.size == 1 and Log.lines[0].starts_with("shoot: {warning}")
+}
+
+test "a file that's listed twice, with two ratings, is printed once" {
+  run_as_written()
+  again = "r5/IMG_0001.CR3,R5,2026-06-13 14:00:00,50mm,1"
+  Fs.files["listing.csv"] = copy "{fixtures.wedding}\n{again}".bytes
+  lines = printed_after("ap").lines().map(line => Text(line))
+  expect lines.size == 11 and Set.of(lines).size == 11
+}
+
 test "quitting with a choice asks first" {
   run_as_written()
   (keys, line_count) = each(("aqy", 0), ("aqp", 11), ("aqqp", 11))

@@ -1,0 +1,21 @@
+// These lists are written out again here, so that an extension can't drop out of the table unseen.
+const raws =
+  "3fr arw cr2 cr3 crw dng erf fff gpr iiq mrw nef nrw orf pef raf raw rw2 rwl sr2 srf srw x3f"
+
+const developed = "avif heic heif hif jpeg jpg jxl mov mp4 png psd tif tiff webp"
+const sidecars = "aae acr arp cof cop cos cot dop json nksc on1 pp3 thm txt wav xmp"
+
+test "each extension has its kind, in either case" {
+  (extensions, kind) = each((raws, Kind.raw), (developed, Kind.developed), (sidecars, Kind.sidecar))
+  for extension in extensions.words() {
+    expect parse("IMG_1.{extension}").kind == kind
+    expect parse("IMG_1.{extension.upper_ascii()}").kind == kind
+  }
+}
+
+test "a sidecar may keep the extension of any file that holds a picture" {
+  for extension in each(raws, developed).words() {
+    name = parse("IMG_1.{extension}.xmp")
+    expect name.stem == "img_1" and name.describes == extension
+  }
+}
