@@ -40,6 +40,18 @@ pub fn align(camera_count: Size, pairs: [Pair], reference: Size) -> Alignment {
   // Both pictures of a pair get the same time, unless the pair is set aside.
   claim every pair in pairs { result.set_aside.has(pair) or is_met(result.settings, pair) }
 
+  // A pair is only set aside if it contradicts an earlier one that's used.
+  claim every pair in result.set_aside { is_overruled(result.settings, pairs, pair) }
+
+  // A clock has no anchors but those that pairs gave it.
+  claim every other in 0..camera_count {
+    every anchor in result.settings[other].clock.anchors {
+      any pair in pairs {
+        was_set_by(result.settings, pair, other) and gives(result.settings, pair, other, anchor)
+      }
+    }
+  }
+
   var settings = List.filled(camera_count, Setting { clock: Clock.new(), lead: 0, turn: 0 })
   var is_set = List.filled(camera_count, false), set_aside = List<Pair>()
   var camera = reference, lead = reference, turn = 0
@@ -86,6 +98,29 @@ pub fn align(camera_count: Size, pairs: [Pair], reference: Size) -> Alignment {
       }
     }
 
+    invariant every other in 0..camera_count {
+      if is_set[other] {
+        every anchor in settings[other].clock.anchors {
+          any pair in pairs {
+            is_set[pair.first.camera]
+              and is_set[pair.second.camera]
+              and was_set_by(settings, pair, other)
+              and gives(settings, pair, other, anchor)
+          }
+        }
+      }
+    }
+
+    invariant every pair in set_aside {
+      any j in 0..pairs.size {
+        pairs[j] == pair and any i in 0..j {
+          are_set(is_set, pairs[i])
+            and are_set(is_set, pair)
+            and overrules(settings, pairs[i], pair)
+        }
+      }
+    }
+
     fitted = fit(camera, pairs, settings, is_set, edit set_aside)
     proof clock.meets_its_anchors(fitted)
     settings[camera] = Setting { clock: fitted, lead, turn }
@@ -113,16 +148,53 @@ pub spec fn truth_of(settings: [Setting], reading: Reading) -> Int {
   clock.true_time(settings[reading.camera].clock, reading.own)
 }
 
+// What this camera's clock showed at the pair's moment.
+spec fn own_time(pair: Pair, camera: Int) -> Int {
+  if pair.first.camera == camera { pair.first.own } else { pair.second.own }
+}
+
+// The true time of that moment, according to the pair's other camera.
+spec fn told_time(settings: [Setting], pair: Pair, camera: Int) -> Int {
+  truth_of(settings, if pair.first.camera == camera { pair.second } else { pair.first })
+}
+
+spec fn gives(settings: [Setting], pair: Pair, camera: Int, anchor: Anchor) -> Bool {
+  anchor.own == own_time(pair, camera) and anchor.truth == told_time(settings, pair, camera)
+}
+
 spec fn has_anchor(fitted: Clock, settings: [Setting], pair: Pair, camera: Int) -> Bool {
-  (mine, theirs) = if pair.first.camera == camera {
-    (pair.first, pair.second)
+  any anchor in fitted.anchors { gives(settings, pair, camera, anchor) }
+}
+
+// To meet both pairs, this camera's clock would have had to stop, jump or run backward.
+spec fn contradict(settings: [Setting], a: Pair, b: Pair, camera: Int) -> Bool {
+  (own_time(a, camera) < own_time(b, camera))
+      != (told_time(settings, a, camera) < told_time(settings, b, camera))
+    or (own_time(a, camera) == own_time(b, camera))
+      != (told_time(settings, a, camera) == told_time(settings, b, camera))
+}
+
+// Both pairs bear on one camera's clock, and it meets `used`, which contradicts `pair`.
+spec fn overrules(settings: [Setting], used: Pair, pair: Pair) -> Bool {
+  camera = if was_set_by(settings, pair, pair.first.camera) {
+    pair.first.camera
   } else {
-    (pair.second, pair.first)
+    pair.second.camera
   }
 
-  any anchor in fitted.anchors {
-    anchor.own == mine.own and anchor.truth == truth_of(settings, theirs)
+  was_set_by(settings, used, camera)
+    and is_met(settings, used)
+    and contradict(settings, used, pair, camera)
+}
+
+pub spec fn is_overruled(settings: [Setting], pairs: [Pair], pair: Pair) -> Bool {
+  any j in 0..pairs.size {
+    pairs[j] == pair and any i in 0..j { overrules(settings, pairs[i], pair) }
   }
+}
+
+spec fn are_set(is_set: [Bool], pair: Pair) -> Bool {
+  is_set[pair.first.camera] and is_set[pair.second.camera]
 }
 
 spec fn leads_back(settings: [Setting], pairs: [Pair], camera: Int) -> Bool {
@@ -144,6 +216,24 @@ spec fn waits_on(is_set: [Bool], pair: Pair, camera: Int) -> Bool {
     or (pair.second.camera == camera and is_set[pair.first.camera])
 }
 
+// The clock has an anchor from an earlier pair, which contradicts this one.
+spec fn is_refused(
+  fitted: Clock,
+  settings: [Setting],
+  is_set: [Bool],
+  pairs: [Pair],
+  pair: Pair,
+  camera: Int,
+) -> Bool {
+  any j in 0..pairs.size {
+    pairs[j] == pair and waits_on(is_set, pair, camera) and any i in 0..j {
+      waits_on(is_set, pairs[i], camera)
+        and has_anchor(fitted, settings, pairs[i], camera)
+        and contradict(settings, pairs[i], pair, camera)
+    }
+  }
+}
+
 // Gives the camera an anchor for each of its pairs with a camera that's already set.
 fn fit(
   camera: Size,
@@ -163,8 +253,28 @@ fn fit(
     }
   }
 
+  claim every anchor in result.anchors {
+    any pair in pairs {
+      waits_on(is_set, pair, camera) and gives(settings, pair, camera, anchor)
+    }
+  }
+
+  claim every pair in set_aside {
+    (old set_aside).has(pair) or is_refused(result, settings, is_set, pairs, pair, camera)
+  }
+
   var fitted = Clock.new()
-  for pair in pairs {
+  for at, pair in pairs {
+    invariant every anchor in fitted.anchors {
+      any i in 0..at {
+        waits_on(is_set, pairs[i], camera) and gives(settings, pairs[i], camera, anchor)
+      }
+    }
+
+    invariant every refused in set_aside {
+      (old set_aside).has(refused) or is_refused(fitted, settings, is_set, pairs, refused, camera)
+    }
+
     (mine, theirs) = pair.seen_from(camera) else continue
     if not is_set[theirs.camera] { continue }
     truth = settings[theirs.camera].clock.correct(theirs.own)

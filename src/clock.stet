@@ -29,6 +29,7 @@ pub fn Clock.add(edit self, anchor: Anchor) -> Bool {
 
   claim if result { @anchors.has(anchor) } else { @anchors == old @anchors }
   claim every other in old @anchors { @anchors.has(other) }
+  claim every other in @anchors { other == anchor or (old @anchors).has(other) }
 
   if @anchors.has(anchor) { return true }
   if not @anchors.all(other => precedes(other, anchor) or precedes(anchor, other)) { return false }
