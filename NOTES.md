@@ -23,6 +23,8 @@
 - Files with the same camera, and times within 2 seconds, are companions in any folders.
 - A file with no time or no camera joins a picture with the same time, or else one in its own
   folder. A sidecar also joins one in a folder above it, and its own time never rules that out.
+- A file is never matched to a sidecar's time, and a sidecar only follows another sidecar in its
+  folder if no picture fits it.
 - A file that fits no picture, or two equally well, stands alone. With no time, or if it's a
   sidecar, it's listed under Undated and printed last.
 - A picture's time and lens are its raw file's if that has them, and a sidecar's rating wins.
@@ -43,5 +45,7 @@
   chosen ones are printed even while they're hidden.
 - A group's stars are its best picture's. A lone frame is listed as a picture, and not as a burst.
 - Printing warns on standard error of unaligned cameras, undated pictures and doubtful pairs.
-- A row that's repeated exactly counts once. A bad row, or a pair that doesn't name two dated
-  pictures from two cameras, stops the program with its line number and exit code 1.
+- Rows with the same path, camera and time are one file, with the first rating that they give. A
+  path that's listed for two pictures is printed with each.
+- A bad row, or a pair that doesn't name two dated pictures from two cameras, stops the program with
+  its line number and exit code 1.

@@ -122,7 +122,11 @@ test "printing warns of a pair that was set aside, and of a correction that jump
 
 test "a file that's listed twice, with two ratings, is printed once" {
   run_as_written()
-  again = "r5/IMG_0001.CR3,R5,2026-06-13 14:00:00,50mm,1"
+  again = each(
+    "r5/IMG_0001.CR3,R5,2026-06-13 14:00:00,50mm,1",
+    "r5/IMG_0001.xmp,,,,1",
+    "lost/IMG_0009.xmp,,,,1",
+  )
   Fs.files["listing.csv"] = copy "{fixtures.wedding}\n{again}".bytes
   lines = printed_after("ap").lines().map(line => Text(line))
   expect lines.size == 11 and Set.of(lines).size == 11

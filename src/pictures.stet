@@ -20,7 +20,7 @@ type File { record: Record, name: Name }
 // The files that have been found to belong to one picture.
 type Family = List<File>
 
-// The result doesn't depend on the order of the rows, apart from its own order.
+// Which files go together doesn't depend on the order of the rows.
 pub fn gather(records: [Record]) -> List<Picture> {
   files = records.map(record => File { record, name: names.parse(record.path) })
   var pictures = List<Picture>()
@@ -43,6 +43,17 @@ fn File.is_taken_with(self, other: File) -> Bool {
     and (mine - theirs).abs() <= companion_tolerance_ms
 }
 
+// A sidecar's time may be when it was written, and an editor writes many at once. So it can be
+// matched to a picture's time, but nothing is matched to it.
+fn File.has_time_of(self, other: File) -> Bool { not other.is_sidecar() and @is_taken_with(other) }
+
+// Two rows that differ in no more than the lens or the rating are one file.
+fn File.repeats(self, other: File) -> Bool {
+  @record.path == other.record.path
+    and @record.camera == other.record.camera
+    and @record.taken == other.record.taken
+}
+
 // Files that give their camera and time are settled first, and the vaguer ones then join them.
 fn families_among(namesakes: [File]) -> List<Family> {
   var families = List<Family>()
@@ -56,9 +67,18 @@ fn families_among(namesakes: [File]) -> List<Family> {
     if is_companion { families[families.size - 1].push(file) } else { families.push([file]) }
   }
 
+  // The surer a file's match, the sooner it's placed.
   vague = namesakes
     .filter(file => not file.is_fully_known())
-    .sorted_by(file => (file.is_sidecar(), file.record.taken is none, file.record.path[..]))
+    .sorted_by(
+      file => (
+        file.is_sidecar(),
+        file.record.taken is none or not namesakes.any(other => file.has_time_of(other)),
+        file.record.path[..],
+        file.record.camera[..],
+        file.record.taken else Int.max_value(),
+      )
+    )
   for file in vague {
     if likeliest_family(file, families) is some(at) {
       families[at].push(file)
@@ -71,8 +91,15 @@ fn families_among(namesakes: [File]) -> List<Family> {
 }
 
 // Why a file may belong to a family, with the weightiest reason first. `folder_size` is the length
-// of the family's nearest folder that holds the file, or -1 if none does.
-type Evidence { has_same_time: Bool, folder_size: Int, is_described: Bool }
+// of the nearest folder that holds both the file and one of the family's pictures, or -1 if none
+// does. The folders of its sidecars don't count, since other pictures' sidecars are kept there too.
+type Evidence {
+  is_repeat: Bool = false,
+  has_same_time: Bool = false,
+  folder_size: Int = -1,
+  is_described: Bool = false,
+}
+
 Evidence is Ordered
 
 // A file that fits two families equally well joins neither, since a wrong guess would go unnoticed.
@@ -91,15 +118,18 @@ fn likeliest_family(file: File, families: [Family]) -> Size? {
 }
 
 fn evidence_for(file: File, family: Family) -> Evidence? {
-  var evidence = Evidence { has_same_time: false, folder_size: -1, is_described: false }
-  var has_same_path = false, has_time = false
+  var evidence = Evidence {}, is_near = false, has_same_path = false, has_time = false
   for member in family {
     if are_different_cameras(file.record.camera, member.record.camera) { return none }
     if is_stored_with(file, member) {
-      evidence.folder_size = max(evidence.folder_size, member.name.folder.size)
+      is_near = true
+      if not member.is_sidecar() {
+        evidence.folder_size = max(evidence.folder_size, member.name.folder.size)
+      }
     }
 
-    if file.is_taken_with(member) { evidence.has_same_time = true }
+    if file.repeats(member) { evidence.is_repeat = true }
+    if file.has_time_of(member) { evidence.has_same_time = true }
     if file.name.describes == member.name.extension { evidence.is_described = true }
     if file.record.path == member.record.path { has_same_path = true }
     if member.record.taken is not none { has_time = true }
@@ -107,8 +137,8 @@ fn evidence_for(file: File, family: Family) -> Evidence? {
 
   // A sidecar's time may be when it was written, so only a picture's own time can rule it out.
   has_other_time = has_time and file.record.taken is not none and not file.is_sidecar()
-  fits_by_place = evidence.folder_size >= 0 and not has_other_time and not has_same_path
-  if evidence.has_same_time or fits_by_place { evidence } else { none }
+  fits_by_place = is_near and not has_other_time and not has_same_path
+  if evidence.is_repeat or evidence.has_same_time or fits_by_place { evidence } else { none }
 }
 
 fn are_different_cameras(a: Str, b: Str) -> Bool {

@@ -41,6 +41,13 @@ test "a name that's listed again without a time is another picture" {
   expect grouped([shot("1.CR3", "R5", 0), bare("1.CR3")]) == ["1.CR3", "1.CR3"]
 }
 
+test "a row that only gives another rating is the same file" {
+  again = each(shot("1.CR3", "R5", 0), bare("1.JPG"), bare("1.xmp"), shot("1.xmp", "", 500))
+  [picture] = gather([shot("1.CR3", "R5", 0), again, Record { ..again, rating: 4 }])
+    else panic("there should be one")
+  expect picture.files.count(path => path == again.path) == 1 and picture.rating == 4
+}
+
 test "in one folder, a sidecar is placed by its camera, its time or the file that it names" {
   sidecar = each(Record { path: "1.xmp", camera: "Z6" }, shot("1.xmp", "", 50), bare("1.NEF.xmp"))
   expect grouped([shot("1.CR3", "R5", 0), shot("1.NEF", "Z6", 50), sidecar])
@@ -50,6 +57,29 @@ test "in one folder, a sidecar is placed by its camera, its time or the file tha
 test "a sidecar that could be either picture's is left by itself" {
   expect grouped([shot("1.CR3", "R5", 0), shot("1.NEF", "Z6", 50), bare("1.xmp")])
     == ["1.CR3", "1.NEF", "1.xmp"]
+}
+
+test "sidecars that were written at the same moment stay with their own pictures" {
+  expect grouped([
+    shot("a/1.CR3", "R5", 0),
+    shot("b/1.CR3", "R5", 99),
+    shot("a/1.xmp", "", 500),
+    shot("b/1.xmp", "", 500),
+  ]) == ["a/1.CR3 a/1.xmp", "b/1.CR3 b/1.xmp"]
+}
+
+test "one picture's sidecar doesn't draw in another's from the folder that they share" {
+  raws = [shot("1.CR3", "R5", 0), shot("1.NEF", "Z6", 50)]
+  expect grouped(raws + [bare("s/1.CR3.cos"), bare("s/1.NEF.cos")])
+    == ["1.CR3 s/1.CR3.cos", "1.NEF s/1.NEF.cos"]
+  expect grouped(raws + [bare("s/1.CR3.cos"), bare("s/1.xmp")])
+    == ["1.CR3 s/1.CR3.cos", "1.NEF", "s/1.xmp"]
+}
+
+test "a sidecar with nothing else to go by follows one in its folder that has the picture's time" {
+  other = each(bare("s/1.dop"), shot("s/1.dop", "", 500))
+  expect grouped([shot("a/1.CR3", "R5", 0), shot("s/1.xmp", "", 0), other])
+    == ["a/1.CR3 s/1.dop s/1.xmp"]
 }
 
 test "a picture has its raw file's time and lens, and its sidecar's rating" {
@@ -67,6 +97,17 @@ test "a picture has its raw file's time and lens, and its sidecar's rating" {
         rating: 5,
       },
     ]
+}
+
+test "of two sidecars with one name, the picture gets the one that has its time" {
+  records = [
+    shot("1.CR3", "R5", 10),
+    Record { path: "1.xmp", taken: 0, rating: 1 },
+    Record { path: "1.xmp", taken: 10_000, rating: 5 },
+  ]
+  found = gather(if each(true, false) { records.reversed() } else { copy records })
+  expect found.map(picture => (picture.files.join(" "), picture.rating))
+    == [("1.CR3 1.xmp", 5), ("1.xmp", 1)]
 }
 
 test "a sidecar by itself has no capture time" {
@@ -125,4 +166,50 @@ test "whatever a listing says, each file is in one picture, and no picture mixes
       expect record.camera.is_empty() or record.camera == picture.camera
     }
   }
+}
+
+// Where a sidecar is kept, and which time its row gives. An editor writes all of its at one moment.
+type Sidecar = absent | beside | below | beside_as_edited | below_as_edited | elsewhere_as_taken
+type Frame { camera: Few, day: Few, number: Few, has_jpeg: Bool, sidecar: Sidecar }
+
+// Two cameras share each day's folder, and the third has its own. The first file is the raw one.
+fn rows_of(frame: Frame) -> List<(Text, Text)> {
+  folder = if frame.camera == 2 { "{frame.day}/second/" } else { "{frame.day}/" }
+  (stem, extension) = ("IMG_{frame.number}", ["CR3", "NEF", "CR3"][frame.camera])
+  (camera, raw) = ("camera {frame.camera}", "{stem}.{extension}")
+  minute = "2026-06-1{frame.day} 14:{frame.camera}{frame.number}"
+  (taken, edited) = (",{minute}:00", ",2026-09-01 20:00:00")
+
+  var rows: List<(Text, Text)> = [("{folder}{raw}", "{camera}{taken}")]
+  if frame.has_jpeg {
+    rows.push(("jpeg/{frame.day}/{frame.camera}/{stem}.JPG", "{camera},{minute}:01"))
+  }
+
+  match frame.sidecar {
+    :absent => {}
+    :beside => rows.push(("{folder}{raw}.xmp", ","))
+    :below => rows.push(("{folder}settings/{raw}.cos", ","))
+    :beside_as_edited => rows.push(("{folder}{raw}.xmp", edited))
+    :below_as_edited => rows.push(("{folder}settings/{raw}.cos", "{camera}{edited}"))
+    :elsewhere_as_taken => rows.push(("xmp/{frame.day}/{frame.camera}/{stem}.xmp", taken))
+  }
+
+  rows
+}
+
+test "the pictures that were taken are found from a listing's text" (
+  frames: List<Frame>,
+  seed: u64,
+) {
+  var lines = List<Text>(), expected = List<Text>(), seen = Set<(Int, Int, Int)>()
+  for frame in frames {
+    if not seen.add((frame.camera, frame.day, frame.number)) { continue }
+    rows = rows_of(frame)
+    lines.append(rows.map(((path, cells)) => "{path},{cells}"))
+    expected.push(rows.map(((path, _)) => path).join(" "))
+  }
+
+  var rng = random.new(seed)
+  rng.shuffle(edit lines)
+  expect grouped(listing.parse("file,camera,time\n{lines.join("\n")}")) == expected.sorted()
 }
