@@ -6,6 +6,9 @@
   camera is unaligned if no chain of pairs leads from it to the reference.
 - **What is a natural pause?** A fixed length for each kind of group, which the user can set. Groups
   are made by pauses alone, so a burst can hold frames from several cameras.
+- **Whose is a sidecar that has lost its picture?** A bare IMG_1.xmp beside another picture's
+  IMG_1.CR3, or in a folder of sidecars below it, looks just like that picture's own. It's taken
+  for that, although rule 2 then fails, since refusing it would break rule 1 for every edited picture.
 
 ## Rules that must always hold
 1. A raw file and its companions are shown, chosen and printed together.
@@ -22,7 +25,10 @@
   picture of its own. Files that name different cameras are never companions.
 - Files with the same camera, and times within 2 seconds, are companions in any folders.
 - A file with no time or no camera joins a picture with the same time, or else one in its own
-  folder. A sidecar also joins one in a folder above it, and its own time never rules that out.
+  folder. A sidecar also joins one in a folder above it, but not above the nearest folder that has
+  any dated pictures. Its own time never rules that out.
+- Such a file never joins a picture in another raw format than the one that it has or names, so
+  IMG_1.NEF.xmp isn't IMG_1.CR3's. A DNG goes with any format.
 - A file is never matched to a sidecar's time, and a sidecar only follows another sidecar in its
   folder if no picture fits it.
 - A file that fits no picture, or two equally well, stands alone. With no time, or if it's a

@@ -42,6 +42,13 @@ pub fn parse(path: Str) -> Name {
   Name { folder, stem, extension, kind: kind else :developed }
 }
 
+// The camera maker's raw format that the file has or describes, or else blank. DNG isn't one, since
+// any raw file can be converted to it.
+pub fn Name.raw_format(self) -> Str {
+  extension: Str = if @describes is some(inner) { inner } else { @extension }
+  if kind_of(extension) is some(:raw) and extension != "dng" { extension } else { "" }
+}
+
 // A key by which stems sort as people expect, with P9 before P10.
 pub fn sort_key(path: Str) -> List<(Size, List<u8>)> {
   stem = parse(path).stem

@@ -15,20 +15,40 @@ pub data Picture {
 // Companions' times can differ a little, as when one is rounded to FAT's two seconds.
 const companion_tolerance_ms = 2000
 
-type File { record: Record, name: Name }
+// `home_size` is the length of the nearest folder that holds both this file and any dated picture.
+type File { record: Record, name: Name, home_size: Size = 0 }
 
 // The files that have been found to belong to one picture.
 type Family = List<File>
 
 // Which files go together doesn't depend on the order of the rows.
 pub fn gather(records: [Record]) -> List<Picture> {
-  files = records.map(record => File { record, name: names.parse(record.path) })
+  files = files_of(records)
   var pictures = List<Picture>()
   for _, namesakes in files.group_by(file => file.name.stem) {
     for family in families_among(namesakes) { pictures.push(picture_of(family)) }
   }
 
   pictures
+}
+
+fn files_of(records: [Record]) -> List<File> {
+  var files = records.map(record => File { record, name: names.parse(record.path) })
+  var homes = Set<Text>()
+  for file in files {
+    if not file.is_sidecar() and file.record.taken is not none { _ = homes.add(file.name.folder) }
+  }
+
+  for edit file in files { file.home_size = nearest_home(file.name.folder, homes) }
+  files
+}
+
+fn nearest_home(folder: Str, homes: Set<Text>) -> Size {
+  for at in reverse 0..folder.size {
+    if folder[at] == '/' and homes.has(folder[..at + 1]) { return at + 1 }
+  }
+
+  0
 }
 
 fn File.is_sidecar(self) -> Bool { @name.kind is :sidecar }
@@ -120,7 +140,8 @@ fn likeliest_family(file: File, families: [Family]) -> Size? {
 fn evidence_for(file: File, family: Family) -> Evidence? {
   var evidence = Evidence {}, is_near = false, has_same_path = false, has_time = false
   for member in family {
-    if are_different_cameras(file.record.camera, member.record.camera) { return none }
+    if disagree(file.record.camera, member.record.camera) { return none }
+    if disagree(file.name.raw_format(), member.name.raw_format()) { return none }
     if is_stored_with(file, member) {
       is_near = true
       if not member.is_sidecar() {
@@ -141,14 +162,16 @@ fn evidence_for(file: File, family: Family) -> Evidence? {
   if evidence.is_repeat or evidence.has_same_time or fits_by_place { evidence } else { none }
 }
 
-fn are_different_cameras(a: Str, b: Str) -> Bool {
-  not a.is_empty() and not b.is_empty() and a != b
-}
+// What's blank isn't known, so it agrees with anything.
+fn disagree(a: Str, b: Str) -> Bool { not a.is_empty() and not b.is_empty() and a != b }
 
-// Some editors keep their sidecars in a folder below the pictures.
+// Some editors keep their sidecars in a folder below the pictures. But a folder with pictures of
+// its own isn't one of those, and a sidecar there that fits none of them has lost its picture.
 fn is_stored_with(file: File, member: File) -> Bool {
   file.name.folder == member.name.folder
-    or (file.is_sidecar() and file.name.folder.starts_with(member.name.folder))
+    or (file.is_sidecar()
+      and file.name.folder.starts_with(member.name.folder)
+      and member.name.folder.size >= file.home_size)
 }
 
 // The raw file is trusted most, except that a sidecar has the latest rating.

@@ -37,6 +37,28 @@ test "what's left of a deleted picture doesn't join one in another folder" {
   expect gather([shot("a/1.CR3", "R5", 0), bare(leftover)]).size == 2
 }
 
+test "a sidecar whose picture is gone doesn't reach past its own folder's pictures" {
+  leftover = each(bare("july/1.xmp"), shot("july/1.xmp", "R5", 99), bare("july/s/1.CR3.cos"))
+  expect grouped([shot("1.CR3", "R5", 0), shot("july/2.JPG", "R5", 100), leftover])
+    == ["1.CR3", leftover.path, "july/2.JPG"].map(path => Text(path)).sorted()
+}
+
+test "a stray file doesn't make a folder of sidecars into one of pictures" {
+  expect grouped([shot("1.CR3", "R5", 0), bare("s/1.xmp"), bare("s/Thumbs.db")])
+    == ["1.CR3 s/1.xmp", "s/Thumbs.db"]
+}
+
+test "another maker's raw file, or what's left of one, is another picture" {
+  other = each(bare("1.NEF.xmp"), shot("1.NEF.xmp", "", 0), bare("1.NEF"), shot("1.NEF", "", 0))
+  expect grouped([shot("1.CR3", "R5", 0), other]) == ["1.CR3", other.path]
+}
+
+test "a sidecar stays with what's left of its picture, and a DNG may be any raw file's" {
+  (kept, other) =
+    each(("1.JPG", "1.CR3.xmp"), ("1.CR3", "1.JPG.xmp"), ("1.DNG", "1.CR3.xmp"), ("1.CR3", "1.DNG"))
+  expect grouped([shot(kept, "R5", 0), bare(other)]) == ["{kept} {other}"]
+}
+
 test "a name that's listed again without a time is another picture" {
   expect grouped([shot("1.CR3", "R5", 0), bare("1.CR3")]) == ["1.CR3", "1.CR3"]
 }
@@ -170,9 +192,18 @@ test "whatever a listing says, each file is in one picture, and no picture mixes
 
 // Where a sidecar is kept, and which time its row gives. An editor writes all of its at one moment.
 type Sidecar = absent | beside | below | beside_as_edited | below_as_edited | elsewhere_as_taken
-type Frame { camera: Few, day: Few, number: Few, has_jpeg: Bool, sidecar: Sidecar }
 
-// Two cameras share each day's folder, and the third has its own. The first file is the raw one.
+type Frame {
+  camera: Few,
+  day: Few,
+  number: Few,
+  has_jpeg: Bool,
+  sidecar: Sidecar,
+  is_deleted: Bool,
+}
+
+// Two cameras share each day's folder, and the third has its own below that. A picture that's been
+// deleted leaves its sidecar behind.
 fn rows_of(frame: Frame) -> List<(Text, Text)> {
   folder = if frame.camera == 2 { "{frame.day}/second/" } else { "{frame.day}/" }
   (stem, extension) = ("IMG_{frame.number}", ["CR3", "NEF", "CR3"][frame.camera])
@@ -184,6 +215,8 @@ fn rows_of(frame: Frame) -> List<(Text, Text)> {
   if frame.has_jpeg {
     rows.push(("jpeg/{frame.day}/{frame.camera}/{stem}.JPG", "{camera},{minute}:01"))
   }
+
+  if frame.is_deleted { rows.clear() }
 
   match frame.sidecar {
     :absent => {}
@@ -202,9 +235,16 @@ test "the pictures that were taken are found from a listing's text" (
   seed: u64,
 ) {
   var lines = List<Text>(), expected = List<Text>(), seen = Set<(Int, Int, Int)>()
+
+  // The third camera's folder would pass for an editor's if it had nothing but sidecars.
+  for day in 0..=2 {
+    lines.push("{day}/second/kept.CR3,camera 2,2026-06-1{day} 09:00:00")
+    expected.push("{day}/second/kept.CR3")
+  }
+
   for frame in frames {
-    if not seen.add((frame.camera, frame.day, frame.number)) { continue }
     rows = rows_of(frame)
+    if rows.is_empty() or not seen.add((frame.camera, frame.day, frame.number)) { continue }
     lines.append(rows.map(((path, cells)) => "{path},{cells}"))
     expected.push(rows.map(((path, _)) => path).join(" "))
   }
