@@ -23,7 +23,8 @@
 **Companions**
 - Companions have the same name apart from folder, case and extensions, so IMG_1-Edit.tif is a
   picture of its own. Files that name different cameras are never companions.
-- Files with the same camera, and times within 2 seconds, are companions in any folders.
+- Files with the same camera, and times within 2 seconds, are companions in any folders. Two
+  times are compared as instants if both give a zone, and otherwise as they're written.
 - A file with no time or no camera joins a picture with the same time, or else one in its own
   folder. A sidecar also joins one in a folder above it, but not above the nearest folder that has
   any dated pictures. Its own time never rules that out.
@@ -42,7 +43,8 @@
 - A correction that changes by more than 5 seconds plus 17 a day is used, with a warning.
 - Unaligned cameras are placed by their own clocks, or by each other's if pairs link them.
 - Pictures with no camera count as one camera, which can't be in a pair.
-- Times with zones are moved to the first zone that's listed for their camera.
+- Times with zones are moved to the first zone that's listed for their camera, not counting
+  sidecars. A file with no zone is moved as its companion is.
 - One camera's pictures with the same time are in order of their numbers, and 0001 follows 9999.
   Between cameras, the one with more pictures goes first.
 

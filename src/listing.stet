@@ -1,18 +1,30 @@
 // Reads the listing, which has a row for each file.
 import csv
 import ./sheet { BadLine }
-import ./times { Time }
+import ./times { Stamp, Time }
+import ./zones
 
 // Stars, as photo editors write them: 0 is unrated and -1 is rejected.
 pub type Rating = Int where -1 <= it <= 5
 
-// A camera or a lens that isn't known is blank.
+// A camera or a lens that isn't known is blank. `zone` is the one that the row gives, and `taken`
+// is the row's time plus `moved_ms`, which puts it in its camera's first zone.
 pub data Record {
   path: Text,
   camera: Text = "",
   taken: Time? = none,
   lens: Text = "",
   rating: Rating? = none,
+  zone: Duration? = none,
+  moved_ms: Int = 0,
+}
+
+// The time as the row gives it.
+pub fn Record.stamp(self) -> Stamp? { Stamp { time: (try @taken) - @moved_ms, zone: @zone } }
+
+pub fn Record.move_by(edit self, ms: Int) {
+  @taken = @taken.map(time => time + ms)
+  @moved_ms += ms
 }
 
 // What a camera writes if its clock has never been set.
@@ -20,18 +32,22 @@ const unset_clock = "0000:00:00 00:00:00"
 
 // A row that repeats an earlier one is left out, so that its file isn't printed twice.
 pub fn parse(text: Str) -> List<Record> {
-  var records = Set<Record>(), first_zones = Map<Text, Duration>()
+  var rows = Set<Record>()
   sheet.each_row(text, ["file", "camera", "time"], row => {
-    records.add(Record {
-      path: read_path(row),
+    (path, stamp) = (read_path(row), read_time(row))
+    rows.add(Record {
+      path,
       camera: sheet.cell(row, "camera"),
-      taken: read_time(row, edit first_zones),
+      taken: stamp?.time,
       lens: sheet.cell(row, "lens"),
       rating: read_rating(row),
+      zone: stamp?.zone,
     })
   })
 
-  records.keys()
+  var records = rows.keys()
+  zones.move_to_first(edit records)
+  records
 }
 
 // A name is printed exactly as it's listed, on a line of its own, so it isn't trimmed.
@@ -48,15 +64,13 @@ fn read_path(row: csv.Reader) -> Text {
   path
 }
 
-// A phone changes its zone by itself, so each camera's times are moved to the first zone it names.
-fn read_time(row: csv.Reader, edit first_zones: Map<Text, Duration>) -> Time? {
+fn read_time(row: csv.Reader) -> Stamp? {
   text = sheet.cell(row, "time")
   if text.is_empty() or text == unset_clock { return none }
 
   stamp = times.parse(text)
     else fail BadLine { line: row.line, message: "{text} isn't a time like 2026-06-13 14:02:11" }
-  zone = stamp.zone else return stamp.time
-  stamp.time + (first_zones.get_or_insert(sheet.cell(row, "camera"), zone) - zone).ms()
+  stamp
 }
 
 fn read_rating(row: csv.Reader) -> Rating? {

@@ -40,6 +40,12 @@ test "each camera keeps its own first zone" {
     == ["14:00:00", "09:00:00", "16:00:00", "11:00:00"]
 }
 
+test "a sidecar's zone isn't its camera's, since it may be the editor's" {
+  records =
+    parse("{header}1.xmp,R5,2026-09-01 20:00:00+09:00,,\n1.CR3,R5,2026-06-13 14:00:00+02:00,,\n")
+  expect records[1].taken.map(times.of_day) == "14:00:00"
+}
+
 test "a mistake is reported with its line" {
   (row, message) = each(
     ("1.NEF,Z6,noon,,", "noon isn't a time like 2026-06-13 14:02:11"),

@@ -13,7 +13,7 @@ pub data Picture {
 } where files.size > 0
 
 // Companions' times can differ a little, as when one is rounded to FAT's two seconds.
-const companion_tolerance_ms = 2000
+pub const companion_tolerance_ms = 2000
 
 // `home_size` is the length of the nearest folder that holds both this file and any dated picture.
 type File { record: Record, name: Name, home_size: Size = 0 }
@@ -57,11 +57,15 @@ fn File.is_fully_known(self) -> Bool {
   not @is_sidecar() and not @record.camera.is_empty() and @record.taken is not none
 }
 
+// A file that's not fully known hasn't been moved to its camera's zone, so this goes by the times
+// as they were written.
 fn File.is_taken_with(self, other: File) -> Bool {
-  @record.taken is some(mine)
-    and other.record.taken is some(theirs)
-    and (mine - theirs).abs() <= companion_tolerance_ms
+  @record.stamp() is some(mine)
+    and other.record.stamp() is some(theirs)
+    and mine.since(theirs).abs() <= companion_tolerance_ms
 }
+
+fn File.time(self) -> Time { @record.taken else 0 }
 
 // A sidecar's time may be when it was written, and an editor writes many at once. So it can be
 // matched to a picture's time, but nothing is matched to it.
@@ -71,7 +75,7 @@ fn File.has_time_of(self, other: File) -> Bool { not other.is_sidecar() and @is_
 fn File.repeats(self, other: File) -> Bool {
   @record.path == other.record.path
     and @record.camera == other.record.camera
-    and @record.taken == other.record.taken
+    and @record.stamp() == other.record.stamp()
 }
 
 // Files that give their camera and time are settled first, and the vaguer ones then join them.
@@ -79,11 +83,11 @@ fn families_among(namesakes: [File]) -> List<Family> {
   var families = List<Family>()
   known = namesakes
     .filter(file => file.is_fully_known())
-    .sorted_by(file => (file.record.camera[..], file.record.taken else 0))
+    .sorted_by(file => (file.record.camera[..], file.time()))
   for at, file in known {
     is_companion = at > 0
       and file.record.camera == known[at - 1].record.camera
-      and file.is_taken_with(known[at - 1])
+      and file.time() - known[at - 1].time() <= companion_tolerance_ms
     if is_companion { families[families.size - 1].push(file) } else { families.push([file]) }
   }
 
@@ -185,10 +189,15 @@ fn picture_of(family: Family) -> Picture {
   Picture {
     files: paths,
     camera: files.first_where(file => not file.record.camera.is_empty())?.record.camera else "",
-    taken: files.first_where(
-      file => not file.is_sidecar() and file.record.taken is not none
-    )?.record.taken,
+    taken: capture_time(files),
     lens: files.first_where(file => not file.record.lens.is_empty())?.record.lens else "",
     rating: rated?.record.rating else 0,
   }
+}
+
+// The first picture file's time, in the zone that the picture's camera keeps.
+fn capture_time(files: [File]) -> Time? {
+  first = try files.first_where(file => not file.is_sidecar() and file.record.taken is not none)
+  known = files.first_where(file => file.is_fully_known()) else return first.record.taken
+  known.time() + (try first.record.stamp()).since(try known.record.stamp())
 }

@@ -136,6 +136,38 @@ test "a sidecar by itself has no capture time" {
   expect gather([shot("1.xmp", "R5", 7)]) == [Picture { files: ["1.xmp"], camera: "R5" }]
 }
 
+// The first row fixes the R5's zone, and its clock has been put back an hour since.
+fn pictures_in_winter(rows: Str) -> List<(Text, Text)> {
+  gather(listing.parse("file,camera,time\n0.JPG,R5,2026-06-13 12:00:00+02:00\n{rows}"))[1..]
+    .map(picture => (picture.files.join(" "), times.of_day(picture.taken else 0)))
+}
+
+test "companions stay together, whichever give the camera or the zone" {
+  (raw_zone, jpeg_zone) = each(("", "+01:00"), ("+01:00", ""), ("+01:00", "+01:00"))
+  (raw_camera, jpeg_camera) = each(("R5", "R5"), ("R5", ""), ("", "R5"))
+  found = pictures_in_winter("""
+    1.CR3,{raw_camera},2026-12-01 14:00:00{raw_zone}
+    j/1.JPG,{jpeg_camera},2026-12-01 14:00:01{jpeg_zone}
+    2.JPG,R5,2026-12-01 14:00:09+01:00
+    """)
+  expect found.map(picture => picture.0) == ["1.CR3 j/1.JPG", "2.JPG"]
+}
+
+test "two zones are compared by the instant" {
+  camera = each("R5", "")
+  raw = "1.CR3,R5,2026-12-01 14:00:00+01:00"
+  expect pictures_in_winter("{raw}\n1.MOV,{camera},2026-12-01 13:00:01Z")
+    == [("1.CR3 1.MOV", "15:00:00")]
+  expect pictures_in_winter("{raw}\n1.MOV,{camera},2026-12-01 14:00:00Z").size == 2
+  expect pictures_in_winter("a/{raw}\ns/1.xmp,{camera},2026-12-01 13:00:00Z")
+    == [("a/1.CR3 s/1.xmp", "15:00:00")]
+}
+
+test "a raw file with no camera has its own time, moved as its JPEG's is" {
+  rows = "1.CR3,,2026-12-01 14:00:00{each("", "+01:00")}\n1.JPG,R5,2026-12-01 14:00:01+01:00"
+  expect pictures_in_winter(rows) == [("1.CR3 1.JPG", "15:00:00")]
+}
+
 type Few = Int where 0 <= it <= 2
 type Exposure { camera: Few, day: Few, number: Few, has_jpeg: Bool, sidecar: Few }
 
@@ -200,6 +232,25 @@ type Frame {
   has_jpeg: Bool,
   sidecar: Sidecar,
   is_deleted: Bool,
+  raw_has_zone: Bool,
+  jpeg_zone: Zone,
+  jpeg_has_camera: Bool,
+  sidecar_zone: Zone,
+}
+
+type Zone = left_out | local | utc
+
+// The photographers are in another zone each day. Nothing could match a time in UTC to a local one
+// that doesn't give its zone, so a companion is only in UTC if the raw file has a zone.
+fn time_of(frame: Frame, zone: Zone, second: Int) -> Text {
+  (hour, offset) = [(12, "+02:00"), (13, "+01:00"), (18, "-04:00")][frame.day]
+  rest = "{frame.camera}{frame.number}:0{second}"
+  day = "2026-06-1{frame.day}"
+  match zone {
+    :left_out => "{day} 14:{rest}"
+    :utc if frame.raw_has_zone => "{day} {hour}:{rest}Z"
+    :local | :utc => "{day} 14:{rest}{offset}"
+  }
 }
 
 // Two cameras share each day's folder, and the third has its own below that. A picture that's been
@@ -208,12 +259,18 @@ fn rows_of(frame: Frame) -> List<(Text, Text)> {
   folder = if frame.camera == 2 { "{frame.day}/second/" } else { "{frame.day}/" }
   (stem, extension) = ("IMG_{frame.number}", ["CR3", "NEF", "CR3"][frame.camera])
   (camera, raw) = ("camera {frame.camera}", "{stem}.{extension}")
-  minute = "2026-06-1{frame.day} 14:{frame.camera}{frame.number}"
-  (taken, edited) = (",{minute}:00", ",2026-09-01 20:00:00")
+  edited = ",2026-09-01 20:00:00{if frame.sidecar_zone is :left_out { "" } else { "+09:00" }}"
+  taken = ",{time_of(frame, frame.sidecar_zone, 0)}"
 
-  var rows: List<(Text, Text)> = [("{folder}{raw}", "{camera}{taken}")]
+  raw_zone = if frame.raw_has_zone { Zone.local } else { Zone.left_out }
+  var rows: List<(Text, Text)> = [("{folder}{raw}", "{camera},{time_of(frame, raw_zone, 0)}")]
   if frame.has_jpeg {
-    rows.push(("jpeg/{frame.day}/{frame.camera}/{stem}.JPG", "{camera},{minute}:01"))
+    rows.push(
+      (
+        "jpeg/{frame.day}/{frame.camera}/{stem}.JPG",
+        "{if frame.jpeg_has_camera { camera[..] } else { "" }},{time_of(frame, frame.jpeg_zone, 1)}",
+      )
+    )
   }
 
   if frame.is_deleted { rows.clear() }

@@ -8,6 +8,12 @@ pub type Time = Int
 // A capture time as it was written. `zone` is how far it's ahead of UTC, if it says.
 pub data Stamp { time: Time, zone: Duration? = none }
 
+// Zones only count if both give one. Otherwise the two are taken to be in the same zone.
+pub fn Stamp.since(self, other: Stamp) -> Int {
+  ahead = if @zone is some(mine) and other.zone is some(theirs) { (mine - theirs).ms() } else { 0 }
+  @time - other.time - ahead
+}
+
 const weekdays: [Str; 7] = ["Mon", "Tue", "Wed", "Thu", "Fri", "Sat", "Sun"]
 
 // Reads 2026-06-13 14:02:11 or Exif's 2026:06:13 14:02:11, with any fraction and zone.
