@@ -42,6 +42,8 @@ pub fn parse(path: Str) -> Name {
   Name { folder, stem, extension, kind: kind else :developed }
 }
 
+pub fn Name.is_movie(self) -> Bool { @extension is "mov" | "mp4" }
+
 // The camera maker's raw format that the file has or describes, or else blank. DNG isn't one, since
 // any raw file can be converted to it.
 pub fn Name.raw_format(self) -> Str {

@@ -1,0 +1,75 @@
+import random
+import ./fixtures { shoot_of }
+
+fn times_of(rows: Str) -> List<Text> {
+  listing.parse("file,camera,time\n{rows}").filter_map(record => record.taken).map(times.of_day)
+}
+
+test "a picture with no zone is moved with the pictures around it" {
+  expect times_of("""
+    1.JPG,R5,2026-06-13 12:00:00+02:00
+    2.CR3,R5,2026-06-13 12:05:00
+    3.CR3,R5,2026-12-01 13:55:00
+    4.JPG,R5,2026-12-01 14:00:00+01:00
+    5.CR3,R5,2026-12-01 14:05:00
+    6.CR3,R5,2026-06-13 11:55:00
+    7.CR3,Z6,2026-12-01 14:05:00
+    """)
+    == ["12:00:00", "12:05:00", "14:55:00", "15:00:00", "15:05:00", "11:55:00", "14:05:00"]
+}
+
+test "the zone changes in the longest pause, and not partway through an event" {
+  expect times_of("""
+    1.JPG,R5,2026-06-01 12:00:00+02:00
+    2.CR3,R5,2026-06-04 11:59:00
+    3.CR3,R5,2026-06-04 12:01:00
+    4.CR3,R5,2026-06-05 12:00:00
+    5.JPG,R5,2026-06-07 12:00:00+01:00
+    """)
+    == ["12:00:00", "12:59:00", "13:01:00", "13:00:00", "13:00:00"]
+}
+
+test "a movie in UTC doesn't move the pictures around it" {
+  expect times_of("""
+    1.JPG,R5,2026-06-01 12:00:00+02:00
+    2.{each("MP4", "MOV")},R5,2026-06-13 12:00:00Z
+    3.CR3,R5,2026-06-13 14:01:00
+    """)
+    == ["12:00:00", "14:00:00", "14:01:00"]
+}
+
+test "in the hour that comes twice, a raw file goes by its own JPEG" {
+  expect times_of("""
+    1.JPG,R5,2026-10-25 02:10:00+02:00
+    2.CR3,R5,2026-10-25 02:10:00
+    2.JPG,R5,2026-10-25 02:10:02+01:00
+    1.CR3,R5,2026-10-25 02:10:03
+    """)
+    == ["02:10:00", "03:10:00", "03:10:02", "03:10:03"]
+}
+
+type Format = raw | jpeg | both
+type Day { zone: Hours, before: List<Format>, after: List<Format> }
+type Hours = Int where 0 <= it <= 9
+
+// Only JPEGs give their zone, and each day has at least one.
+test "a camera that travels keeps its pictures in the order that they were taken" (
+  days: List<Day>,
+  seed: u64,
+) {
+  var lines = List<Text>(), expected = List<Text>()
+  for number, day in days.first_items(9) {
+    for minute, format in day.before.first_items(9) + [Format.both] + day.after.first_items(9) {
+      (stem, time) = ("{number}-{minute}", "2026-06-1{number} 14:{minute.zero_pad(2)}:00")
+      if format is not :jpeg { lines.push("{stem}.CR3,R5,{time}") }
+      if format is not :raw { lines.push("{stem}.JPG,R5,{time}+0{day.zone}:00") }
+      expected.push(stem)
+    }
+  }
+
+  var rng = random.new(seed)
+  rng.shuffle(edit lines)
+  whole = shoot_of("file,camera,time\n{lines.join("\n")}", "first,second")
+  expect List.filled_by(whole.size(), at => names.parse(whole.picture_at(at).files[0]).stem)
+    == expected
+}
