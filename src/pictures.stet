@@ -1,4 +1,6 @@
 // Decides which files are one picture. A shared name is never enough, since cameras reuse numbers.
+part picture_rules
+
 import ./listing { Rating, Record }
 import ./names { Name }
 import ./times { Time }
@@ -17,22 +19,96 @@ pub const companion_tolerance_ms = 2000
 
 // `home_size` is the length of the nearest folder that holds both this file and any dated picture.
 type File { record: Record, name: Name, home_size: Size = 0 }
+  claim names.parse(@record.path) returns _ and @name == names.parse(@record.path)
 
 // The files that have been found to belong to one picture.
 type Family = List<File>
 
 // Which files go together doesn't depend on the order of the rows.
-pub fn gather(records: [Record]) -> List<Picture> {
-  files = files_of(records)
+pub fn gather(records: [Record]) -> List<Picture> { pictures_of(files_of(records)) }
+
+fn pictures_of(files: [File]) -> List<Picture> {
+  // No file is lost.
+  claim every file in files { share_a_picture(file, file, result) }
+
+  // Companions are in one picture.
+  claim every a in files {
+    every b in files {
+      if a.name.stem == b.name.stem
+          and are_companions(a, b, files.filter(file => file.name.stem == a.name.stem)) {
+        share_a_picture(a, b, result)
+      }
+    }
+  }
+
+  // A picture's files are one family of namesakes, and it names each of them once.
+  claim every picture in result { is_a_family(picture, files) }
+
   var pictures = List<Picture>()
-  for _, namesakes in files.group_by(file => file.name.stem) {
-    for family in families_among(namesakes) { pictures.push(picture_of(family)) }
+  by_stem = files.group_by(file => file.name.stem)
+  for stem, namesakes in by_stem {
+    invariant every file in files {
+      _rest.has(file.name.stem) or share_a_picture(file, file, pictures)
+    }
+
+    invariant every a in files {
+      every b in files {
+        if not _rest.has(a.name.stem)
+            and a.name.stem == b.name.stem
+            and are_companions(a, b, files.filter(file => file.name.stem == a.name.stem)) {
+          share_a_picture(a, b, pictures)
+        }
+      }
+    }
+
+    invariant every picture in pictures { is_a_family(picture, files) }
+
+    prove identical(namesakes, files.filter(file => file.name.stem == stem))
+    prove every file in files { namesakes.has(file) == (file.name.stem == stem) }
+    prove every file in namesakes { files.has(file) and file.name.stem == stem }
+    found = pictures_among(namesakes)
+    prove every picture in found { is_a_family(picture, files) }
+    pictures.append(found)
   }
 
   pictures
 }
 
+fn pictures_among(namesakes: [File]) -> List<Picture> {
+  proved require every file in namesakes { file.name.stem == namesakes[0].name.stem }
+
+  claim every file in namesakes { share_a_picture(file, file, result) }
+  claim every a in namesakes {
+    every b in namesakes {
+      if are_companions(a, b, namesakes) { share_a_picture(a, b, result) }
+    }
+  }
+
+  claim every picture in result { is_a_family(picture, namesakes) }
+
+  families = families_among(namesakes)
+  found = families.map(family => picture_of(family))
+  prove every i in 0..found.size { has_files_of(found[i], families[i]) }
+  prove every file in namesakes { are_together(file, file, families) }
+  prove every a in namesakes {
+    every b in namesakes {
+      if are_companions(a, b, namesakes) { are_together(a, b, families) }
+    }
+  }
+
+  prove every a in namesakes {
+    every b in namesakes {
+      if are_together(a, b, families) { share_a_picture(a, b, found) }
+    }
+  }
+
+  found
+}
+
 fn files_of(records: [Record]) -> List<File> {
+  claim result.size == records.size
+  claim every at, file in result { file.record == records[at] }
+
   var files = records.map(record => File { record, name: names.parse(record.path) })
   var homes = Set<Text>()
   for file in files {
@@ -80,16 +156,29 @@ fn File.repeats(self, other: File) -> Bool {
 
 // Files that give their camera and time are settled first, and the vaguer ones then join them.
 fn families_among(namesakes: [File]) -> List<Family> {
-  var families = List<Family>()
-  known = namesakes
-    .filter(file => file.is_fully_known())
-    .sorted_by(file => (file.record.camera[..], file.time()))
-  for at, file in known {
-    is_companion = at > 0
-      and file.record.camera == known[at - 1].record.camera
-      and file.time() - known[at - 1].time() <= companion_tolerance_ms
-    if is_companion { families[families.size - 1].push(file) } else { families.push([file]) }
+  // Each file is in one family.
+  claim every file: File { places_of(file, result) == namesakes.count_of(file) }
+  claim every family in result {
+    family.size > 0 and every file in family { namesakes.has(file) }
   }
+
+  // Files that one camera made at one moment are together, wherever they're kept.
+  claim every a in namesakes {
+    every b in namesakes {
+      if are_one_exposure(a, b) { are_together(a, b, result) }
+    }
+  }
+
+  // So are the files in one folder, however little they give, if nothing tells them apart.
+  claim if nothing_tells_apart(namesakes) { result.size <= 1 }
+
+  // No file is in a family for its name alone.
+  claim every family in result { is_tied_together(family) }
+
+  // No family has two cameras' files, or two pictures that were taken some time apart.
+  claim every family in result { is_one_picture(family) }
+
+  var families = families_by_time(namesakes.filter(file => file.is_fully_known()))
 
   // The surer a file's match, the sooner it's placed.
   vague = namesakes
@@ -103,12 +192,104 @@ fn families_among(namesakes: [File]) -> List<Family> {
         file.record.taken else Int.max_value(),
       )
     )
-  for file in vague {
+  for done, file in vague {
+    invariant every each: File {
+      places_of(each, families)
+        == (if is_known(each) { namesakes.count_of(each) } else { 0 })
+          + vague[..done].count_of(each)
+    }
+
+    invariant every family in families {
+      family.size > 0 and every each in family { namesakes.has(each) }
+    }
+
+    invariant every a in namesakes {
+      every b in namesakes {
+        if are_one_exposure(a, b) { are_together(a, b, families) }
+      }
+    }
+
+    invariant if nothing_tells_apart(namesakes) { families.size <= 1 }
+    invariant every family in families { is_tied_together(family) }
+    invariant every family in families { is_one_picture(family) }
+
+    prove namesakes.has(file) and not is_known(file)
+    proof if nothing_tells_apart(namesakes) and families.size == 1 {
+      fits_its_namesakes(file, families[0], namesakes)
+    }
+
     if likeliest_family(file, families) is some(at) {
       families[at].push(file)
     } else {
       families.push([file])
     }
+  }
+
+  families
+}
+
+fn families_by_time(unsorted: [File]) -> List<Family> {
+  proved require every file in unsorted { is_known(file) }
+
+  claim every file: File { places_of(file, result) == unsorted.count_of(file) }
+  claim every family in result {
+    family.size > 0 and every file in family { unsorted.has(file) }
+  }
+
+  claim every a in unsorted {
+    every b in unsorted {
+      if are_one_exposure(a, b) { are_together(a, b, result) }
+    }
+  }
+
+  claim if every a in unsorted {
+    every b in unsorted { are_one_exposure(a, b) }
+  } {
+    result.size <= 1
+  }
+
+  claim every family in result { is_tied_together(family) }
+  claim every family in result { is_one_picture(family) }
+
+  var families = List<Family>()
+  known = unsorted.sorted_by(file => (file.record.camera[..], file.time()))
+  for at, file in known {
+    invariant every each: File { places_of(each, families) == known[..at].count_of(each) }
+    invariant every family in families {
+      family.size > 0 and every each in family { known[..at].has(each) }
+    }
+
+    invariant if at == 0 {
+      families.size == 0
+    } else {
+      families.size > 0 and families[families.size - 1].has(known[at - 1])
+    }
+
+    invariant if at > 0 {
+      every i in 0..at {
+        if are_one_exposure(known[i], known[at - 1]) { families[families.size - 1].has(known[i]) }
+      }
+    }
+
+    invariant every i in 0..at {
+      every j in 0..at {
+        if are_one_exposure(known[i], known[j]) { are_together(known[i], known[j], families) }
+      }
+    }
+
+    invariant if every a in unsorted {
+      every b in unsorted { are_one_exposure(a, b) }
+    } {
+      families.size <= 1
+    }
+
+    invariant every family in families { is_tied_together(family) }
+    invariant every family in families { is_one_picture(family) }
+
+    is_companion = at > 0
+      and file.record.camera == known[at - 1].record.camera
+      and file.time() - known[at - 1].time() <= companion_tolerance_ms
+    if is_companion { families[families.size - 1].push(file) } else { families.push([file]) }
   }
 
   families
@@ -128,8 +309,25 @@ Evidence is Ordered
 
 // A file that fits two families equally well joins neither, since a wrong guess would go unnoticed.
 fn likeliest_family(file: File, families: [Family]) -> Size? {
+  claim if result is some(at) { at < families.size and fits(file, families[at]) }
+  claim every at in 0..families.size {
+    if fits(file, families[at])
+        and every other in 0..families.size { other == at or not fits(file, families[other]) } {
+      result == at
+    }
+  }
+
   var best: Evidence? = none, found: Size? = none
   for at, family in families {
+    invariant if found is some(i) { i < at and fits(file, families[i]) }
+    invariant (best is none) == every i in 0..at { not fits(file, families[i]) }
+    invariant every i in 0..at {
+      if fits(file, families[i])
+          and every other in 0..at { other == i or not fits(file, families[other]) } {
+        found == i
+      }
+    }
+
     evidence = evidence_for(file, family) else continue
     if best == evidence {
       found = none
@@ -142,8 +340,17 @@ fn likeliest_family(file: File, families: [Family]) -> Size? {
 }
 
 fn evidence_for(file: File, family: Family) -> Evidence? {
+  claim (result is not none) == fits(file, family)
+
   var evidence = Evidence {}, is_near = false, has_same_path = false, has_time = false
-  for member in family {
+  for at, member in family {
+    invariant every each in family[..at] { not clash(file, each) }
+    invariant is_near == any each in family[..at] { is_kept_near(file, each) }
+    invariant has_same_path == any each in family[..at] { each.record.path == file.record.path }
+    invariant has_time == any each in family[..at] { is_dated_picture(each) }
+    invariant evidence.is_repeat == any each in family[..at] { is_same_file(file, each) }
+    invariant evidence.has_same_time == any each in family[..at] { gives_time_of(file, each) }
+
     if disagree(file.record.camera, member.record.camera) { return none }
     if disagree(file.name.raw_format(), member.name.raw_format()) { return none }
     if is_stored_with(file, member) {
@@ -157,7 +364,7 @@ fn evidence_for(file: File, family: Family) -> Evidence? {
     if file.has_time_of(member) { evidence.has_same_time = true }
     if file.name.describes == member.name.extension { evidence.is_described = true }
     if file.record.path == member.record.path { has_same_path = true }
-    if member.record.taken is not none { has_time = true }
+    if not member.is_sidecar() and member.record.taken is not none { has_time = true }
   }
 
   // A sidecar's time may be when it was written, so only a picture's own time can rule it out.
@@ -180,8 +387,26 @@ fn is_stored_with(file: File, member: File) -> Bool {
 
 // The raw file is trusted most, except that a sidecar has the latest rating.
 fn picture_of(family: Family) -> Picture {
+  claim has_files_of(result, family)
+
   files = family.sorted_by(file => (Int(file.name.kind), file.record.path[..]))
   var paths = files.map(file => file.record.path)
+  prove every a in files {
+    every b in files {
+      if a.record.path == b.record.path { a.name.kind == b.name.kind }
+    }
+  }
+
+  prove every j in 0..files.size {
+    every i in 0..j {
+      Int(files[i].name.kind) <= Int(files[j].name.kind)
+        and (files[i].name.kind != files[j].name.kind
+          or files[i].record.path <= files[j].record.path)
+    }
+  }
+
+  prove repeats_are_adjacent(paths)
+  proof dedup_leaves_one_of_each(paths)
   paths.dedup()
 
   rated = files.first_where(file => file.is_sidecar() and file.record.rating is not none)

@@ -1,0 +1,160 @@
+// The terms in which pictures.stet states its claims. They're written apart from its code, limits
+// and all, so that one slip can't change both.
+part of pictures
+
+spec fn places_of(file: File, families: [Family]) -> Int {
+  families.sum(family => family.count_of(file))
+}
+
+spec fn are_together(a: File, b: File, families: [Family]) -> Bool {
+  any family in families { family.has(a) and family.has(b) }
+}
+
+spec fn is_dated_picture(file: File) -> Bool {
+  file.name.kind is not :sidecar and file.record.taken is not none
+}
+
+spec fn is_known(file: File) -> Bool { is_dated_picture(file) and file.record.camera.size > 0 }
+
+spec fn ms_after(a: File, b: File) -> Int { (a.record.taken else 0) - (b.record.taken else 0) }
+
+spec fn are_one_exposure(a: File, b: File) -> Bool {
+  is_known(a)
+    and is_known(b)
+    and a.record.camera == b.record.camera
+    and -2000 <= ms_after(a, b) <= 2000
+}
+
+// The rows' own times are compared, as instants if both have a zone.
+spec fn gives_time_of(file: File, picture: File) -> Bool {
+  (mine, theirs) = (file.record, picture.record)
+  ahead = if mine.zone is some(a) and theirs.zone is some(b) { (a - b).ms() } else { 0 }
+  apart = ms_after(file, picture) - mine.moved_ms + theirs.moved_ms - ahead
+  mine.taken is not none and is_dated_picture(picture) and -2000 <= apart <= 2000
+}
+
+spec fn is_same_file(a: File, b: File) -> Bool {
+  a.record.path == b.record.path
+    and a.record.camera == b.record.camera
+    and if a.record.taken is some(mine) and b.record.taken is some(theirs) {
+      mine - a.record.moved_ms == theirs - b.record.moved_ms and a.record.zone == b.record.zone
+    } else {
+      a.record.taken == b.record.taken
+    }
+}
+
+spec fn is_kept_near(file: File, other: File) -> Bool {
+  (mine, theirs) = (file.name.folder, other.name.folder)
+  mine == theirs
+    or (file.name.kind is :sidecar and mine.starts_with(theirs) and theirs.size >= file.home_size)
+}
+
+spec fn differ(a: Str, b: Str) -> Bool { a.size > 0 and b.size > 0 and a != b }
+
+spec fn clash(a: File, b: File) -> Bool {
+  differ(a.record.camera, b.record.camera) or differ(a.name.raw_format(), b.name.raw_format())
+}
+
+spec fn fits(file: File, family: [File]) -> Bool {
+  fits_by_place = (any member in family { is_kept_near(file, member) })
+    and (every member in family { member.record.path != file.record.path })
+    and not (is_dated_picture(file) and any member in family { is_dated_picture(member) })
+  (every member in family { not clash(file, member) })
+    and (fits_by_place
+      or (any member in family { is_same_file(file, member) })
+      or any member in family { gives_time_of(file, member) })
+}
+
+spec fn nothing_tells_apart(files: [File]) -> Bool {
+  every a in files {
+    every b in files {
+      a.name.folder == b.name.folder
+        and not clash(a, b)
+        and (a.record.path != b.record.path or is_same_file(a, b))
+        and if is_known(a) and is_known(b) {
+          are_one_exposure(a, b)
+        } else {
+          not is_dated_picture(a) or not is_dated_picture(b) or gives_time_of(a, b)
+        }
+    }
+  }
+}
+
+spec fn is_tied(file: File, other: File) -> Bool {
+  are_one_exposure(file, other)
+    or gives_time_of(file, other)
+    or is_same_file(file, other)
+    or (is_kept_near(file, other) and not (is_dated_picture(file) and is_dated_picture(other)))
+}
+
+// Each file after the first has the time or the place of one before it.
+spec fn is_tied_together(family: [File]) -> Bool {
+  every j in 1..family.size {
+    any i in 0..j { is_tied(family[j], family[i]) }
+  }
+}
+
+// Three files can span 4 seconds, if the one in the middle is close to both the others.
+spec fn is_one_picture(family: [File]) -> Bool {
+  every a in family {
+    every b in family {
+      not differ(a.record.camera, b.record.camera)
+        and if is_known(a) and is_known(b) {
+          ms_after(a, b) <= 2000 * (family.size - 1)
+        } else {
+          true
+        }
+    }
+  }
+}
+
+proof fn fits_its_namesakes(file: File, family: [File], namesakes: [File]) {
+  require nothing_tells_apart(namesakes), namesakes.has(file), not is_known(file)
+  require family.size > 0, every member in family { namesakes.has(member) }
+
+  claim fits(file, family)
+
+  prove is_kept_near(file, family[0])
+}
+
+spec fn has_files_of(picture: Picture, family: [File]) -> Bool {
+  (every file in family { picture.files.has(file.record.path) })
+    and picture.files.all_distinct(path => path)
+    and every path in picture.files {
+      any file in family { file.record.path == path }
+    }
+}
+
+spec fn is_a_family(picture: Picture, files: [File]) -> Bool {
+  any family: Family {
+    has_files_of(picture, family)
+      and (every file in family { files.has(file) and file.name.stem == family[0].name.stem })
+      and is_tied_together(family)
+      and is_one_picture(family)
+  }
+}
+
+spec fn are_companions(a: File, b: File, namesakes: [File]) -> Bool {
+  are_one_exposure(a, b) or nothing_tells_apart(namesakes)
+}
+
+spec fn share_a_picture(a: File, b: File, pictures: [Picture]) -> Bool {
+  any picture in pictures {
+    picture.files.has(a.record.path) and picture.files.has(b.record.path)
+  }
+}
+
+spec fn repeats_are_adjacent(paths: [Text]) -> Bool {
+  every j in 1..paths.size {
+    every i in 0..j { paths[i] != paths[j] or paths[j - 1] == paths[j] }
+  }
+}
+
+proof fn dedup_leaves_one_of_each(paths: [Text]) {
+  require repeats_are_adjacent(paths)
+
+  claim paths.deduped().all_distinct(path => path)
+  claim every path in paths.deduped() { paths.has(path) }
+
+  if paths.size > 0 { dedup_leaves_one_of_each(paths[..paths.size - 1]) }
+}
