@@ -26,31 +26,10 @@ pub fn align(camera_count: Size, pairs: [Pair], reference: Size) -> Alignment {
   require reference < camera_count
   require pairs.all(pair => pair.first.camera < camera_count and pair.second.camera < camera_count)
 
-  // The reference keeps its own time.
   claim result.settings.size == camera_count
-  claim result.settings[reference].lead == reference
-    and result.settings[reference].clock.anchors.is_empty()
-
-  // A pair's cameras have the same lead, so a camera with a chain to the reference is led by it.
-  claim every pair in pairs { shares_a_lead(result.settings, pair) }
-
-  // Only such a camera is led by it, since pairs lead back from each camera to its lead.
-  claim every other in 0..camera_count { leads_back(result.settings, pairs, other) }
-
-  // Both pictures of a pair get the same time, unless the pair is set aside.
-  claim every pair in pairs { result.set_aside.has(pair) or is_met(result.settings, pair) }
-
-  // A pair is only set aside if it contradicts an earlier one that's used.
-  claim every pair in result.set_aside { is_overruled(result.settings, pairs, pair) }
-
-  // A clock has no anchors but those that pairs gave it.
-  claim every other in 0..camera_count {
-    every anchor in result.settings[other].clock.anchors {
-      any pair in pairs {
-        was_set_by(result.settings, pair, other) and gives(result.settings, pair, other, anchor)
-      }
-    }
-  }
+  claim follows_chains(result.settings, pairs, reference)
+  claim meets_pairs(result, pairs)
+  claim has_only_given_anchors(result.settings, pairs)
 
   var settings = List.filled(camera_count, Setting { clock: Clock.new(), lead: 0, turn: 0 })
   var is_set = List.filled(camera_count, false), set_aside = List<Pair>()
@@ -136,6 +115,34 @@ pub fn align(camera_count: Size, pairs: [Pair], reference: Size) -> Alignment {
   }
 }
 
+pub spec fn follows_chains(settings: [Setting], pairs: [Pair], reference: Size) -> Bool {
+  // The reference keeps its own time.
+  settings[reference].lead == reference
+    and settings[reference].clock.anchors.size == 0
+    // A pair's cameras have the same lead, so a camera with a chain to the reference is led by it.
+    and (every pair in pairs { shares_a_lead(settings, pair) })
+    // Only such a camera is led by it, since pairs lead back from each camera to its lead.
+    and every camera in 0..settings.size { leads_back(settings, pairs, camera) }
+}
+
+// Both pictures of a pair get the same time, unless the pair is set aside. It's only set aside if
+// it contradicts an earlier one that's used.
+pub spec fn meets_pairs(clocks: Alignment, pairs: [Pair]) -> Bool {
+  (every pair in pairs { clocks.set_aside.has(pair) or is_met(clocks.settings, pair) })
+    and every pair in clocks.set_aside { is_overruled(clocks.settings, pairs, pair) }
+}
+
+// Each anchor of a clock is from a pair with a camera that was set before it.
+pub spec fn has_only_given_anchors(settings: [Setting], pairs: [Pair]) -> Bool {
+  every camera in 0..settings.size {
+    every anchor in settings[camera].clock.anchors {
+      any pair in pairs {
+        was_set_by(settings, pair, camera) and gives(settings, pair, camera, anchor)
+      }
+    }
+  }
+}
+
 spec fn shares_a_lead(settings: [Setting], pair: Pair) -> Bool {
   settings[pair.first.camera].lead == settings[pair.second.camera].lead
 }
@@ -187,7 +194,7 @@ spec fn overrules(settings: [Setting], used: Pair, pair: Pair) -> Bool {
     and contradict(settings, used, pair, camera)
 }
 
-pub spec fn is_overruled(settings: [Setting], pairs: [Pair], pair: Pair) -> Bool {
+spec fn is_overruled(settings: [Setting], pairs: [Pair], pair: Pair) -> Bool {
   any j in 0..pairs.size {
     pairs[j] == pair and any i in 0..j { overrules(settings, pairs[i], pair) }
   }
@@ -202,7 +209,7 @@ spec fn leads_back(settings: [Setting], pairs: [Pair], camera: Int) -> Bool {
 }
 
 // The pair links this camera to one that was set before it.
-spec fn was_set_by(settings: [Setting], pair: Pair, camera: Int) -> Bool {
+pub spec fn was_set_by(settings: [Setting], pair: Pair, camera: Int) -> Bool {
   (pair.first.camera == camera and settings[pair.second.camera].turn < settings[camera].turn)
     or (pair.second.camera == camera and settings[pair.first.camera].turn < settings[camera].turn)
 }

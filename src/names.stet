@@ -51,14 +51,19 @@ pub fn Name.raw_format(self) -> Str {
   if kind_of(extension) is some(:raw) and extension != "dng" { extension } else { "" }
 }
 
-// A key by which stems sort as people expect, with P9 before P10.
-pub fn sort_key(path: Str) -> List<(Size, List<u8>)> {
+// A key by which stems sort as people expect, with P9 before P10. Each run of digits or of other
+// characters comes after its count of digits, and ends with a zero byte, which no listed name has.
+pub fn sort_key(path: Str) -> List<u8> {
+  var key = List<u8>()
   stem = parse(path).stem
-  stem.bytes.chunks_by(byte => byte.is_digit()).map(run => {
-    if not run[0].is_digit() { return (Size(0), copy run) }
-    digits = run[run.skip(0, "0")..]
-    (digits.size, copy digits)
-  })
+  for run in stem.bytes.chunks_by(byte => byte.is_digit()) {
+    significant = run[run.skip(0, "0")..]
+    key.put_be64(u64(if run[0].is_digit() { significant.size } else { 0 }))
+    key.extend(significant)
+    key.push(0)
+  }
+
+  key
 }
 
 expect parse("a/b/IMG_1.CR3")

@@ -19,3 +19,24 @@ test "a sidecar may keep the extension of any file that holds a picture" {
     expect name.stem == "img_1" and name.describes == extension
   }
 }
+
+fn plain_sort_key(stem: Str) -> List<(Size, List<u8>)> {
+  stem.bytes.chunks_by(byte => byte.is_digit()).map(run => {
+    if not run[0].is_digit() { return (Size(0), copy run) }
+    digits = run[run.skip(0, "0")..]
+    (digits.size, copy digits)
+  })
+}
+
+fn stem_of(picks: [u8]) -> Text {
+  picks.map(pick => ["0", "1", "9", "a", "_"][pick % 5]).join("")
+}
+
+test "stems sort run by run, with numbers by their value" (
+  start: List<u8>,
+  a: List<u8>,
+  b: List<u8>,
+) {
+  (first, second) = (stem_of(start + a), stem_of(start + b))
+  expect (sort_key(first) < sort_key(second)) == (plain_sort_key(first) < plain_sort_key(second))
+}

@@ -7,6 +7,13 @@ import ./times { Time }
 // Sorts by each camera's own clock, with the undated pictures last. Many cameras only record whole
 // seconds, so the frames of a burst are then told apart by their numbers.
 pub fn by_own_clock(unsorted: [Picture]) -> List<Picture> {
+  claim is_permutation(result, unsorted)
+  claim every j in 0..result.size {
+    every i in 0..j {
+      if result[j].taken is some(later) { result[i].taken is some(earlier) and earlier <= later }
+    }
+  }
+
   var rollovers = Set<(Text, Time?)>()
   for picture in unsorted {
     if counter(picture) is some(9900..=9999) { rollovers.add((picture.camera, picture.taken)) }
@@ -41,23 +48,7 @@ pub data Placed { picture: Size, reading: Reading, time: Time }
 
 // Pictures of one camera that have the same time of their own stay as they are in `readings`.
 pub fn by_true_time(readings: [Reading], clocks: Alignment) -> List<Placed> {
-  // Each picture is there once, with its corrected time.
-  claim result.size == readings.size and result.all_distinct(placed => placed.picture)
-  claim every placed in result {
-    placed.picture < readings.size
-      and placed.reading == readings[placed.picture]
-      and placed.time == alignment.truth_of(clocks.settings, placed.reading)
-  }
-
-  // They're in order of that time.
-  claim every j in 0..result.size {
-    every i in 0..j { result[i].time <= result[j].time }
-  }
-
-  // No camera's own pictures are reordered.
-  claim every j in 0..result.size {
-    every i in 0..j { keeps_own_order(result[i], result[j]) }
-  }
+  claim is_true_order(result, readings, clocks)
 
   var order = List.filled_by(readings.size, picture => Placed {
     picture,
@@ -68,6 +59,24 @@ pub fn by_true_time(readings: [Reading], clocks: Alignment) -> List<Placed> {
   // A slow clock can give two of its times the same true one, so its own time breaks the tie.
   order.sort_by(placed => (placed.time, placed.reading.camera, placed.reading.own, placed.picture))
   order
+}
+
+pub spec fn is_true_order(order: [Placed], readings: [Reading], clocks: Alignment) -> Bool {
+  // Each picture is there once, with its corrected time.
+  order.size == readings.size
+    and order.all_distinct(placed => placed.picture)
+    and (every placed in order {
+      placed.picture < readings.size
+        and placed.reading == readings[placed.picture]
+        and placed.reading.camera < clocks.settings.size
+        and placed.time == alignment.truth_of(clocks.settings, placed.reading)
+    })
+    // They're in order of that time, and no camera's own pictures are reordered.
+    and every j in 0..order.size {
+      every i in 0..j {
+        order[i].time <= order[j].time and keeps_own_order(order[i], order[j])
+      }
+    }
 }
 
 spec fn keeps_own_order(earlier: Placed, later: Placed) -> Bool {

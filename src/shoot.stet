@@ -15,9 +15,21 @@ pub type Catalog {
   pub readonly readings: List<Reading>,
   pub readonly lenses: List<Lens>,
 }
+  // A reading is its picture's camera and time, and only undated pictures have none.
+  claim @readings.size <= @pictures.size and every id, reading in @readings {
+    reading.camera < @cameras.size
+      and @cameras[reading.camera].name == @pictures[id].camera
+      and @pictures[id].taken == reading.own
+  }
+  claim every id, picture in @pictures { (picture.taken is none) == (id >= @readings.size) }
+
+  // Pictures that name the same camera are on the same clock.
+  claim @cameras.all_distinct(camera => camera.name)
 
 // The busiest camera comes first. Pictures that name no camera count as one more, which is last.
 pub fn Catalog.new(records: [Record]) -> Catalog {
+  claim is_permutation(result.pictures, pictures.gather(records))
+
   sorted = order.by_own_clock(pictures.gather(records))
   var counts = Map<Text, Int>()
   for picture in sorted {
@@ -28,12 +40,18 @@ pub fn Catalog.new(records: [Record]) -> Catalog {
     .map((name, picture_count) => Camera { name, picture_count })
     .sorted_by(camera => (camera.name.is_empty(), -camera.picture_count, camera.name[..]))
   var positions = Map<Text, Size>()
-  for position, camera in cameras { positions[camera.name] = position }
+  for position, camera in cameras {
+    invariant every name, at in positions { at < cameras.size and cameras[at].name == name }
 
-  readings = sorted.filter_map(picture => picture.taken.map(own => Reading {
-    camera: positions.get(picture.camera) else panic("every dated picture's camera was counted"),
-    own,
-  }))
+    positions[camera.name] = position
+  }
+
+  var readings = List<Reading>()
+  for picture in sorted {
+    own = picture.taken else break
+    camera = positions.get(picture.camera) else panic("every dated picture's camera was counted")
+    readings.push(Reading { camera, own })
+  }
 
   Catalog { pictures: sorted, cameras, readings, lenses: lenses_of(sorted) }
 }
@@ -64,8 +82,24 @@ pub type Shoot {
   pub readonly clocks: Alignment,
   pub readonly placed: List<Placed>,
 }
+  // Whatever makes or changes a Shoot, its clocks follow from its own pairs and reference, and its
+  // order from those clocks.
+  claim @clocks.settings.size == @catalog.cameras.size
+  claim every pair in @pairs {
+    max(pair.first.camera, pair.second.camera) < @catalog.cameras.size
+  }
+  claim @catalog.cameras.is_empty()
+    or (@reference < @catalog.cameras.size
+      and alignment.follows_chains(@clocks.settings, @pairs, @reference))
+  claim alignment.meets_pairs(@clocks, @pairs)
+  claim alignment.has_only_given_anchors(@clocks.settings, @pairs)
+  claim order.is_true_order(@placed, @catalog.readings, @clocks)
 
 pub fn Shoot.new(take catalog: Catalog, take pairs: List<Pair>, reference: Size) -> Shoot {
+  require pairs.all(pair => max(pair.first.camera, pair.second.camera) < catalog.cameras.size)
+
+  claim result.catalog == catalog and result.pairs == pairs and result.reference == reference
+
   clocks = if catalog.cameras.is_empty() {
     Alignment { settings: [], set_aside: [] }
   } else {
@@ -82,11 +116,47 @@ pub fn Shoot.id_at(self, position: Size) -> Size {
   if position < @placed.size { @placed[position].picture } else { position }
 }
 
+// Each picture has one position.
+pub proof fn has_each_picture_once(whole: Shoot) {
+  claim every position in 0..whole.size() { whole.id_at(position) < whole.size() }
+  claim every j in 0..whole.size() {
+    every i in 0..j { whole.id_at(i) != whole.id_at(j) }
+  }
+
+  claim every id in 0..whole.size() {
+    any position in 0..whole.size() { whole.id_at(position) == id }
+  }
+
+  pigeonhole_in_range(whole.placed, placed => placed.picture, 0, whole.placed.size)
+  prove every position in 0..whole.placed.size {
+    whole.id_at(position) == whole.placed[position].picture
+  }
+
+  prove every id in whole.placed.size..whole.size() { whole.id_at(id) == id }
+}
+
 pub fn Shoot.picture_at(self, position: Size) -> read Picture {
   @catalog.pictures[@id_at(position)]
 }
 
 pub fn Shoot.is_aligned(self, camera: Size) -> Bool { @clocks.settings[camera].lead == @reference }
+
+// Together these say that a camera is aligned exactly when a chain of pairs links it to the
+// reference.
+pub proof fn is_aligned_by_chains(whole: Shoot) {
+  require not whole.catalog.cameras.is_empty()
+
+  claim whole.is_aligned(whole.reference)
+  claim every pair in whole.pairs {
+    whole.is_aligned(pair.first.camera) == whole.is_aligned(pair.second.camera)
+  }
+
+  claim every camera in 0..whole.catalog.cameras.size {
+    if whole.is_aligned(camera) and camera != whole.reference {
+      any pair in whole.pairs { alignment.was_set_by(whole.clocks.settings, pair, camera) }
+    }
+  }
+}
 
 pub fn Shoot.unaligned_cameras(self) -> List<Text> {
   var names = List<Text>()
