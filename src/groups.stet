@@ -26,6 +26,29 @@ pub fn season(whole: Shoot) -> Group {
 
 // What a group opens into. A lone frame isn't a burst, so it stands in its scene as a picture.
 pub fn Group.parts(self, whole: Shoot, pauses: Pauses) -> List<Group> {
+  // A group's parts cover it, end to end.
+  claim if @level is not :picture and (@level is not :season or self == season(whole)) {
+    covers(result.map(part => part.span), @span.start, @span.end)
+  }
+
+  // They're cut at the pauses that are too long for their own level, and nowhere else.
+  claim every part in result {
+    match @level {
+      :season => part.level is :undated
+        or (part.level is :event
+          and ends_at_pause(part.span, whole.placed.size, whole.placed, pauses.event.ms()))
+      :event => part.level is :scene
+        and ends_at_pause(part.span, @span.end, whole.placed, pauses.scene.ms())
+      :scene => (if part.span.size() == 1 { part.level is :picture } else { part.level is :burst })
+        and ends_at_pause(part.span, @span.end, whole.placed, pauses.burst.ms())
+      :burst | :undated | :picture => part.level is :picture and part.span.size() == 1
+    }
+  }
+
+  claim every part in result {
+    if part.level is :undated { part.span.start == whole.placed.size }
+  }
+
   match @level {
     :season => {
       dated = Span { start: 0, end: whole.placed.size }
@@ -55,6 +78,13 @@ fn picture_at(position: Size) -> Group {
 }
 
 fn numbered(spans: [Span], level: Level) -> List<Group> {
+  claim result.size == spans.size
+  claim every at, group in result {
+    group.span == spans[at]
+      and group.level
+        == if level is :burst and group.span.size() == 1 { Level.picture } else { level }
+  }
+
   var found = List<Group>(), number = 0
   for span in spans {
     if level is :burst and span.size() == 1 {
@@ -94,6 +124,13 @@ fn split(placed: [Placed], whole: Span, pause_ms: Int) -> List<Span> {
   }
 
   parts
+}
+
+// The part has no long pause inside it, and has one after it unless it's the last.
+spec fn ends_at_pause(part: Span, end: Int, placed: [Placed], pause_ms: Int) -> Bool {
+  part.start < part.end <= end <= placed.size
+    and (every at in part.start + 1..part.end { placed[at].time - placed[at - 1].time <= pause_ms })
+    and (part.end == end or placed[part.end].time - placed[part.end - 1].time > pause_ms)
 }
 
 spec fn covers(parts: [Span], start: Int, end: Int) -> Bool {
