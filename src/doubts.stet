@@ -12,6 +12,13 @@ const drift_ratio = 5000
 
 // A sentence for each sign.
 pub fn about_pairs(whole: Shoot) -> List<Text> {
+  // Each pair whose pictures don't get the same time is reported.
+  claim every pair in whole.pairs {
+    alignment.truth_of(whole.clocks.settings, pair.first)
+        == alignment.truth_of(whole.clocks.settings, pair.second)
+      or result.has(set_aside(whole, pair))
+  }
+
   var found =
     whole.clocks.set_aside.sorted_by(pair => pair.line).map(pair => set_aside(whole, pair))
   for camera, setting in whole.clocks.settings {

@@ -6,13 +6,30 @@ import ./times
 
 // A line for each file, with each picture's files together.
 pub fn file_list(whole: Shoot, positions: [Size]) -> Text {
+  claim result.bytes == positions.flat_map(position => lines_of(files_at(whole, position)))
+
   var text = ""
-  for position in positions {
-    for path in whole.picture_at(position).files { text.add("{path}\n") }
+  for done, position in positions {
+    invariant text.bytes == positions[..done].flat_map(each => lines_of(files_at(whole, each)))
+
+    spec before = text
+    files = whole.picture_at(position).files
+    for at, path in files {
+      invariant text.bytes == before.bytes + lines_of(files[..at])
+
+      text.add("{path}\n")
+    }
   }
 
   text
 }
+
+spec fn files_at(whole: Shoot, position: Size) -> [Text] {
+  id = whole.placed.get(position)?.picture else position
+  if id < whole.catalog.pictures.size { whole.catalog.pictures[id].files } else { [] }
+}
+
+spec fn lines_of(paths: [Text]) -> List<u8> { paths.flat_map(path => path.bytes + ['\n']) }
 
 // The same files as CSV. Companions share a number, so a script can give them one new name.
 pub fn file_table(whole: Shoot, positions: [Size]) -> Text {
@@ -37,6 +54,9 @@ fn time_cells(whole: Shoot, position: Size) -> (Text, Text) {
 
 // What a user should know before she relies on that order.
 pub fn cautions(whole: Shoot, positions: [Size]) -> List<Text> {
+  // Whatever was chosen, no doubt about a pair is left out.
+  claim every doubt in doubts.about_pairs(whole) { result.has(doubt) }
+
   var found = doubts.about_pairs(whole)
   dated = positions.filter_map(position => whole.placed.get(position))
   for camera, placed in dated.group_by(placed => placed.reading.camera) {
