@@ -1,0 +1,82 @@
+import ./fixtures { shoot_of }
+import ./output
+
+type Step =
+  | toggle_all
+  | toggle(u8)
+  | open(u8)
+  | back
+  | undo
+  | stars(Stars)
+  | lens(u8)
+  | reference(u8)
+
+// The wedding's pictures, written out by hand.
+data Known { files: Text, lens: Text, rating: Int }
+
+const known: List<Known> = [
+  Known { files: "r5/IMG_0001.CR3\nr5/IMG_0001.JPG\nr5/IMG_0001.xmp\n", lens: "50mm", rating: 5 },
+  Known { files: "z6/DSC_0001.NEF\n", lens: "24mm", rating: 0 },
+  Known { files: "r5/IMG_0002.CR3\n", lens: "50mm", rating: 2 },
+  Known { files: "z6/DSC_0002.NEF\n", lens: "24mm", rating: 5 },
+  Known { files: "r5/IMG_0003.CR3\n", lens: "85mm", rating: 4 },
+  Known { files: "r5/IMG_0004.CR3\n", lens: "85mm", rating: -1 },
+  Known { files: "phone/IMG_0002.HEIC\n", lens: "", rating: 0 },
+  Known { files: "july/IMG_0001.CR3\n", lens: "50mm", rating: 1 },
+  Known { files: "lost/IMG_0009.xmp\n", lens: "", rating: 0 },
+]
+
+// Their true order with the R5, the Z6 or the phone as the reference. Only the Z6 is an hour fast.
+const orders = [
+  [0, 1, 2, 3, 4, 5, 6, 7, 8],
+  [0, 1, 2, 6, 3, 4, 5, 7, 8],
+  [0, 1, 2, 3, 4, 5, 6, 7, 8],
+]
+
+// The choice that follows when these pictures' row is pressed.
+fn toggled(chosen: Set<Int>, pictures: [Int], filter: Filter) -> Set<Int> {
+  shown = Set.of(pictures.filter(at => {
+    has_lens = filter.lens is not some(lens) or lens == known[at].lens
+    has_lens and max(known[at].rating, 0) >= filter.min_stars
+  }))
+
+  if chosen.has_all(shown) { chosen.difference(shown) } else { chosen.union(shown) }
+}
+
+test "whatever the user does, what's printed is the files that she chose, in true order" (
+  steps: List<Step>,
+) {
+  var state = App.new(shoot_of())
+  var chosen = Set<Int>(), earlier = List<Set<Int>>(), filter = Filter {}, reference = 0
+  for step in steps.first_items(40) {
+    rows = state.rows()
+    var pressed: Group? = none
+    match step {
+      :toggle_all => pressed = state.current()
+      :toggle(row) => pressed = rows.get(row % max(rows.size, 1))
+      :open(row) => if rows.get(row % max(rows.size, 1)) is some(group) { state.open(group) }
+      :back => state.go_back()
+      :stars(stars) => filter.min_stars = stars
+      :lens(pick) => filter.lens = known.get(pick % 12)?.lens
+      :undo => {
+        state.undo()
+        chosen = earlier.pop() else Set()
+      }
+      :reference(camera) => {
+        reference = Int(camera % 3)
+        state.set_reference(reference)
+      }
+    }
+
+    state.filter = filter
+    if pressed is some(group) {
+      state.toggle(group)
+      next = toggled(chosen, orders[reference][group.span.start..group.span.end], filter)
+      if next != chosen { earlier.push(chosen) }
+      chosen = next
+    }
+
+    expect output.file_list(state.shoot.value, state.chosen.positions(state.shoot.value))
+      == orders[reference].filter(at => chosen.has(at)).map(at => known[at].files).join("")
+  }
+}
