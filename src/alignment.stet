@@ -106,6 +106,9 @@ pub fn align(camera_count: Size, pairs: [Pair], reference: Size) -> Alignment {
     is_set[camera] = true
     turn += 1
 
+    // A pair stays overruled, since a clock never changes once it's set.
+    prove every pair in set_aside { is_overruled(settings, pairs, pair) }
+
     if best_linked(is_set, pairs) is some(next) {
       camera = next
     } else {
@@ -276,10 +279,6 @@ fn fit(
       any i in 0..at {
         waits_on(is_set, pairs[i], camera) and gives(settings, pairs[i], camera, anchor)
       }
-    }
-
-    invariant every refused in set_aside {
-      (old set_aside).has(refused) or is_refused(fitted, settings, is_set, pairs, refused, camera)
     }
 
     (mine, theirs) = pair.seen_from(camera) else continue

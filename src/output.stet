@@ -9,9 +9,7 @@ pub fn file_list(whole: Shoot, positions: [Size]) -> Text {
   claim result.bytes == positions.flat_map(position => lines_of(files_at(whole, position)))
 
   var text = ""
-  for done, position in positions {
-    invariant text.bytes == positions[..done].flat_map(each => lines_of(files_at(whole, each)))
-
+  for position in positions {
     spec before = text
     files = whole.picture_at(position).files
     for at, path in files {

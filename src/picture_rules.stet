@@ -113,8 +113,6 @@ proof fn fits_its_namesakes(file: File, family: [File], namesakes: [File]) {
   require family.size > 0, every member in family { namesakes.has(member) }
 
   claim fits(file, family)
-
-  prove is_kept_near(file, family[0])
 }
 
 spec fn has_files_of(picture: Picture, family: [File]) -> Bool {

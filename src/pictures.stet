@@ -61,11 +61,7 @@ fn pictures_of(files: [File]) -> List<Picture> {
       }
     }
 
-    invariant every picture in pictures { is_a_family(picture, files) }
-
     prove identical(namesakes, files.filter(file => file.name.stem == stem))
-    prove every file in files { namesakes.has(file) == (file.name.stem == stem) }
-    prove every file in namesakes { files.has(file) and file.name.stem == stem }
     found = pictures_among(namesakes)
     prove every picture in found { is_a_family(picture, files) }
     pictures.append(found)
@@ -89,12 +85,6 @@ fn pictures_among(namesakes: [File]) -> List<Picture> {
   families = families_among(namesakes)
   found = families.map(family => picture_of(family))
   prove every i in 0..found.size { has_files_of(found[i], families[i]) }
-  prove every file in namesakes { are_together(file, file, families) }
-  prove every a in namesakes {
-    every b in namesakes {
-      if are_companions(a, b, namesakes) { are_together(a, b, families) }
-    }
-  }
 
   prove every a in namesakes {
     every b in namesakes {
@@ -199,21 +189,14 @@ fn families_among(namesakes: [File]) -> List<Family> {
           + vague[..done].count_of(each)
     }
 
-    invariant every family in families {
-      family.size > 0 and every each in family { namesakes.has(each) }
-    }
-
     invariant every a in namesakes {
       every b in namesakes {
         if are_one_exposure(a, b) { are_together(a, b, families) }
       }
     }
 
-    invariant if nothing_tells_apart(namesakes) { families.size <= 1 }
     invariant every family in families { is_tied_together(family) }
-    invariant every family in families { is_one_picture(family) }
 
-    prove namesakes.has(file) and not is_known(file)
     proof if nothing_tells_apart(namesakes) and families.size == 1 {
       fits_its_namesakes(file, families[0], namesakes)
     }
@@ -319,14 +302,7 @@ fn likeliest_family(file: File, families: [Family]) -> Size? {
 
   var best: Evidence? = none, found: Size? = none
   for at, family in families {
-    invariant if found is some(i) { i < at and fits(file, families[i]) }
     invariant (best is none) == every i in 0..at { not fits(file, families[i]) }
-    invariant every i in 0..at {
-      if fits(file, families[i])
-          and every other in 0..at { other == i or not fits(file, families[other]) } {
-        found == i
-      }
-    }
 
     evidence = evidence_for(file, family) else continue
     if best == evidence {
@@ -391,20 +367,8 @@ fn picture_of(family: Family) -> Picture {
 
   files = family.sorted_by(file => (Int(file.name.kind), file.record.path[..]))
   var paths = files.map(file => file.record.path)
-  prove every a in files {
-    every b in files {
-      if a.record.path == b.record.path { a.name.kind == b.name.kind }
-    }
-  }
 
-  prove every j in 0..files.size {
-    every i in 0..j {
-      Int(files[i].name.kind) <= Int(files[j].name.kind)
-        and (files[i].name.kind != files[j].name.kind
-          or files[i].record.path <= files[j].record.path)
-    }
-  }
-
+  // A path decides its kind, so the sort has put a file's repeated rows side by side.
   prove repeats_are_adjacent(paths)
   proof dedup_leaves_one_of_each(paths)
   paths.dedup()

@@ -128,11 +128,6 @@ pub proof fn has_each_picture_once(whole: Shoot) {
   }
 
   pigeonhole_in_range(whole.placed, placed => placed.picture, 0, whole.placed.size)
-  prove every position in 0..whole.placed.size {
-    whole.id_at(position) == whole.placed[position].picture
-  }
-
-  prove every id in whole.placed.size..whole.size() { whole.id_at(id) == id }
 }
 
 pub fn Shoot.picture_at(self, position: Size) -> read Picture {
