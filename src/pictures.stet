@@ -320,7 +320,7 @@ fn evidence_for(file: File, family: Family) -> Evidence? {
 
   var evidence = Evidence {}, is_near = false, has_same_path = false, has_time = false
   for at, member in family {
-    invariant every each in family[..at] { not clash(file, each) }
+    invariant every each in family[..at] { not differ(file.record.camera, each.record.camera) }
     invariant is_near == any each in family[..at] { is_kept_near(file, each) }
     invariant has_same_path == any each in family[..at] { each.record.path == file.record.path }
     invariant has_time == any each in family[..at] { is_dated_picture(each) }
@@ -328,7 +328,6 @@ fn evidence_for(file: File, family: Family) -> Evidence? {
     invariant evidence.has_same_time == any each in family[..at] { gives_time_of(file, each) }
 
     if disagree(file.record.camera, member.record.camera) { return none }
-    if disagree(file.name.raw_format(), member.name.raw_format()) { return none }
     if is_stored_with(file, member) {
       is_near = true
       if not member.is_sidecar() {
@@ -336,17 +335,27 @@ fn evidence_for(file: File, family: Family) -> Evidence? {
       }
     }
 
-    if file.repeats(member) { evidence.is_repeat = true }
     if file.has_time_of(member) { evidence.has_same_time = true }
     if file.name.describes == member.name.extension { evidence.is_described = true }
-    if file.record.path == member.record.path { has_same_path = true }
+    if file.record.path == member.record.path {
+      has_same_path = true
+      if file.repeats(member) { evidence.is_repeat = true }
+    }
+
     if not member.is_sidecar() and member.record.taken is not none { has_time = true }
   }
 
   // A sidecar's time may be when it was written, so only a picture's own time can rule it out.
   has_other_time = has_time and file.record.taken is not none and not file.is_sidecar()
   fits_by_place = is_near and not has_other_time and not has_same_path
-  if evidence.is_repeat or evidence.has_same_time or fits_by_place { evidence } else { none }
+  if not (evidence.is_repeat or evidence.has_same_time or fits_by_place) { return none }
+
+  // This is slower, and few families get so far.
+  if family.any(member => disagree(file.name.raw_format(), member.name.raw_format())) {
+    return none
+  }
+
+  evidence
 }
 
 // What's blank isn't known, so it agrees with anything.
