@@ -64,6 +64,13 @@ test "the pauses can be set" {
   expect main() == 0 and Stdout.out.contains("Event 3")
 }
 
+test "the pauses may be equal or zero, and the pairs may be left out" {
+  run_as_written()
+  Env.arguments = ["listing.csv", "--event-pause=0s", "--scene-pause=0s", "--burst-pause=0s"]
+  Stdin.after(1s, "q")
+  expect main() == 0 and Stdout.out.contains("Event 7")
+}
+
 test "pauses that make no sense are refused" {
   run_as_written()
   Env.arguments.push(each("--burst-pause=-1s", "--scene-pause=4h"))

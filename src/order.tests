@@ -14,6 +14,10 @@ test "frames in one second are in order of their numbers" {
     == "b/P9.jpg a/P10.jpg a/P10_2.jpg"
 }
 
+test "frames with one time and one number are in order of their paths" {
+  expect first_files([("b/P1.jpg", 5), ("a/P1.jpg", 5)]) == "a/P1.jpg b/P1.jpg"
+}
+
 test "a burst stays in order when the counter rolls over" {
   expect first_files([("I_0001.jpg", 5), ("I_9999.jpg", 5), ("I_9998.jpg", 5), ("I_0002.jpg", 5)])
     == "I_9998.jpg I_9999.jpg I_0001.jpg I_0002.jpg"

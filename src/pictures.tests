@@ -76,6 +76,22 @@ test "in one folder, a sidecar is placed by its camera, its time or the file tha
     == ["1.CR3", "1.NEF {sidecar.path}"]
 }
 
+test "a sidecar that names a JPEG isn't the raw file's that shares its number" {
+  records = [shot("1.CR3", "R5", 0), shot("1.JPG", "Phone", 50)]
+  expect grouped(records + [bare("1.JPG.xmp"), bare("1.CR3.xmp")])
+    == ["1.CR3 1.CR3.xmp", "1.JPG 1.JPG.xmp"]
+}
+
+test "a picture with no time still gets its sidecar from the folder below" {
+  expect grouped([bare("Cache/P1.cos"), bare("P1.CR3")]) == ["P1.CR3 Cache/P1.cos"]
+}
+
+test "companions' times may be 2 seconds apart, and no more" {
+  (apart, count) = each((2000, 1), (-2000, 1), (2001, 2), (-2001, 2))
+  jpeg = Record { path: "j/1.JPG", camera: each("R5", ""), taken: apart }
+  expect gather([shot("1.CR3", "R5", 0), jpeg]).size == count
+}
+
 test "a sidecar that could be either picture's is left by itself" {
   expect grouped([shot("1.CR3", "R5", 0), shot("1.NEF", "Z6", 50), bare("1.xmp")])
     == ["1.CR3", "1.NEF", "1.xmp"]
@@ -119,6 +135,14 @@ test "a picture has its raw file's time and lens, and its sidecar's rating" {
         rating: 5,
       },
     ]
+}
+
+test "the rating is the first that's given, by a sidecar or else by the raw file" {
+  jpeg = Record { ..shot("1.JPG", "R5", 0), rating: 1 }
+  first = each(shot("1.CR3", "R5", 0), bare("1.xmp"))
+  [picture] = gather([jpeg, Record { ..first, rating: 4 }, Record { ..first, rating: 2 }])
+    else panic("there should be one")
+  expect picture.rating == 4
 }
 
 test "of two sidecars with one name, the picture gets the one that has its time" {
@@ -220,6 +244,30 @@ test "whatever a listing says, each file is in one picture, and no picture mixes
       expect record.camera.is_empty() or record.camera == picture.camera
     }
   }
+}
+
+type Clue { folder: Few, extension: Few, camera: Few, time: Few? }
+
+fn described(records: [Record]) -> List<Text> {
+  gather(records)
+    .map(picture => "{picture.files} {picture.camera} {picture.taken else -1}")
+    .sorted()
+}
+
+test "the order of the rows doesn't matter, even if paths are listed more than once" (
+  clues: List<Clue>,
+  seed: u64,
+) {
+  var records = clues.map(clue => Record {
+    path: "{["", "a/", "a/b/"][clue.folder]}1.{["CR3", "JPG", "xmp"][clue.extension]}",
+    camera: ["", "R5", "Z6"][clue.camera],
+    taken: clue.time.map(time => time * 1500),
+  })
+
+  expected = described(records)
+  var rng = random.new(seed)
+  rng.shuffle(edit records)
+  expect described(records) == expected
 }
 
 // Where a sidecar is kept, and which time its row gives. An editor writes all of its at one moment.

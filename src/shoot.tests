@@ -18,6 +18,8 @@ test "the pictures are in true order, with the undated ones last" {
 
 test "the reference is the busiest camera that's in a pair" {
   expect shoot_of(wedding, "first,second\nIMG_0002.HEIC,DSC_0001.NEF").unaligned_cameras() == ["R5"]
+  chain = "first,second\nIMG_0002.HEIC,DSC_0001.NEF\nDSC_0002.NEF,IMG_0003.CR3"
+  expect shoot_of(wedding, chain).reference == 0 and shoot_of().catalog.cameras[0].name == "R5"
   expect shoot_of(wedding, "first,second").unaligned_cameras() == ["Z6", "Phone"]
 }
 

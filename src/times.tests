@@ -2,6 +2,7 @@ expect parse("1970-01-01 00:00:01") == Stamp { time: 1000 }
 expect parse("1970:01:02 00:00:00.25") == Stamp { time: 86_400_250 }
 expect parse("1970-01-01T00:01:00Z") == Stamp { time: 60_000, zone: 0s }
 expect parse("1970:01:01 00:00:00-03:30") == Stamp { time: 0, zone: -210m }
+expect parse("1970-01-01 00:00:00 +02:00") == Stamp { time: 0, zone: 2h }
 
 test "what isn't a time is refused" {
   expect parse(

@@ -120,6 +120,16 @@ test "another camera can be made the reference" {
   expect screen_after("c{down}{down}\r").contains("B? Z6 2 unaligned: follows R5")
 }
 
+test "a new reference goes back to the top, and the same one changes nothing" {
+  expect selected_after("{down}c{down}\rq").starts_with("○ Event 1")
+  expect screen_after("\rc\rq").contains("Season › Event 1")
+}
+
+test "a clock's drift is listed after its first correction" {
+  var state = App.new(shoot_of(wedding, "{fixtures.wedding_pairs}IMG_0003.CR3,DSC_0002.NEF"))
+  expect frame_after("c", edit state).text().contains("corrected by -1h 00m, then +1m 00s more")
+}
+
 test "the same pictures stay chosen when the order changes" {
   // The phone's picture moves from seventh to fourth.
   var state = App.new(shoot_of())
