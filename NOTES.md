@@ -7,8 +7,9 @@
 - **What is a natural pause?** A fixed length for each kind of group, which the user can set. Groups
   are made by pauses alone, so a burst can hold frames from several cameras.
 - **Whose is a sidecar that has lost its picture?** A bare IMG_1.xmp beside another picture's
-  IMG_1.CR3, or in a folder of sidecars below it, looks just like that picture's own. It's taken
-  for that, although rule 2 then fails, since refusing it would break rule 1 for every edited picture.
+  IMG_1.CR3, or in a folder of sidecars below it, looks just like that picture's own, even if it
+  gives another time. It's taken for that, although rule 2 then fails, since refusing it would break
+  rule 1 for every edited picture.
 
 ## Rules that must always hold
 1. A raw file and its companions are shown, chosen and printed together.

@@ -57,18 +57,44 @@ One pair corrects how far off a clock is, and a second one also corrects its dri
 camera with no chain of pairs to the reference is *unaligned*, and is marked with a `?`.
 
 ## What's proved
-- Sorting by true time keeps every dated picture, once, and never reorders one camera's own
-  pictures, whatever the pairs say.
-- The two pictures of a pair get the same time, unless the pair is set aside. A clock refuses a
-  pair only if it contradicts one that it has taken.
-- A camera keeps the reference's time exactly when a chain of pairs links them.
-- Splitting a group covers all of it, and cuts it at every pause that's too long, and nowhere else.
-- Choosing some pictures changes no others, and the list for printing has just the chosen
-  pictures, once each, in the shoot's order.
+The proofs start from the rows once they've been read and moved to one zone, and are about the calls
+that finish. Indexes and arithmetic are checked at run time.
+
+**Companions**
+- Every listed file is in a picture, and no picture names a file twice.
+- Files other than sidecars that have the same name and camera, and times within 2 seconds, are one
+  picture, in any folders. If all the files with one name are in one folder, and no camera, time,
+  raw format or reused path tells them apart, they're one picture, sidecars included.
+- A picture never mixes two names or two cameras, and each of its files is tied to another by its
+  time or its place. Files that give a camera and a time, other than sidecars, span at most 2
+  seconds for each further file in the picture.
+- A file that gives less, and fits just one of the pictures found so far, joins it. *Choosing among
+  several that fit is only tested,* as is telling a file's name, kind and raw format from its path,
+  and finding how far up a sidecar may look.
+
+**Clocks**
+- The true order has every picture once, with the undated ones last. It never reorders one camera's
+  own pictures, whatever the pairs say. *Ordering one camera's frames that have the same time is only
+  tested,* as is moving times between zones.
+- The two pictures of a pair get the same time, unless the pair is set aside. It's only set aside if
+  it contradicts an earlier pair that's met, and a clock is corrected by nothing but pairs.
+- If a pair's pictures don't get the same time, the warnings for printing include one about it.
+  *Its wording, showing it and the other warnings are only tested.*
+- A camera counts as aligned exactly when a chain of pairs links it to the reference.
+
+**Groups and printing**
+- A group's parts cover all of it. Events, scenes and bursts are cut at every pause that's too long
+  for them, and nowhere else.
+- Choosing some pictures changes no others, and the list for printing has just the chosen pictures,
+  once each, in true order. The plain text for that list is a line for each of their files, and
+  nothing else. *Which pictures a key chooses, writing the text out and `--csv` are only tested.*
 
 ## What's only tested
-Which files are companions, and which only share a number, is tested on examples and on generated
-listings. Also only tested are reading the two files, ordering frames with the same time, passing
-the results from each proved step to the next, filtering, the warnings, the screen and the printed
-text. test/season.py runs a shuffled season of 100,000 files through the built program, and checks
-the order against the one that it was shot in. Indexes and arithmetic are checked at run time.
+Besides what's named above: reading the two files, finding the pictures that a pair names, picking
+the reference, which file gives a picture its camera, time, lens and rating, filtering, undoing and
+the screen. Generated listings whose pictures are known check the companions and the zones, and a
+plain model checks choosing, filtering and undoing. test/season.py runs a shuffled season of 100,000
+files through the built program, and checks the order against the one that it was shot in.
+
+No check can show that a sidecar which has lost its picture is never given to another with the same
+number, since a listing may have nothing to tell them apart. NOTES.md has that case.
