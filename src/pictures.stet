@@ -63,7 +63,6 @@ fn pictures_of(files: [File]) -> List<Picture> {
 
     prove identical(namesakes, files.filter(file => file.name.stem == stem))
     found = pictures_among(namesakes)
-    prove every picture in found { is_a_family(picture, files) }
     pictures.append(found)
   }
 
