@@ -102,11 +102,34 @@ pub fn align(camera_count: Size, pairs: [Pair], reference: Size) -> Alignment {
 
     fitted = fit(camera, pairs, settings, is_set, edit set_aside)
     proof clock.meets_its_anchors(fitted)
+    spec before = settings
+    spec was_set = is_set
     settings[camera] = Setting { clock: fitted, lead, turn }
     is_set[camera] = true
     turn += 1
 
+    // A pair that was just refused is overruled by the one whose anchor it contradicts.
+    prove every used in pairs {
+      every pair in pairs {
+        if waits_on(was_set, used, camera)
+            and waits_on(was_set, pair, camera)
+            and has_anchor(settings[camera].clock, before, used, camera)
+            and contradict(before, used, pair, camera) {
+          overrules(settings, used, pair)
+        }
+      }
+    }
+
     // A pair stays overruled, since a clock never changes once it's set.
+    prove every used in pairs {
+      every pair in pairs {
+        if are_set(was_set, used) and are_set(was_set, pair) and overrules(before, used, pair) {
+          overrules(settings, used, pair)
+        }
+      }
+    }
+
+    // That covers all the pairs that are set aside.
     prove every pair in set_aside { is_overruled(settings, pairs, pair) }
 
     if best_linked(is_set, pairs) is some(next) {
