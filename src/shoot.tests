@@ -33,3 +33,26 @@ test "a listing may be empty, or have no times" {
   expect shoot_of("file,camera,time", "first,second").size() == 0
   expect shoot_of("file,camera,time\n1.jpg,R5,", "first,second").size() == 1
 }
+
+test "a drifting clock is corrected by a pair with a camera that's paired with the reference" {
+  // Only B is ever wrong, and it gains a second a day.
+  rows = """
+    file,camera,time
+    a1,A,2026-05-01 12:00:00
+    a2,A,2026-08-19 12:01:00
+    a3,A,2026-08-29 12:00:00
+    a4,A,2026-08-29 12:01:00
+    b1,B,2026-05-01 12:00:00
+    b2,B,2026-08-19 12:01:50
+    b3,B,2026-08-29 12:02:00
+    c2,C,2026-08-19 12:00:00
+    c3,C,2026-08-29 12:00:00
+    """
+
+  // After its last pair, B's drift isn't known.
+  (pair, expected) =
+    each(("b3,c3", "a1 b1 b2 c2 a2 a3 b3 c3 a4"), ("b2,c2", "a1 b1 b2 c2 a2 a3 c3 b3 a4"))
+  whole = shoot_of(rows, "first,second\na1,b1\na3,c3\n{pair}")
+  expect List.filled_by(whole.size(), at => whole.picture_at(at).files[0]).join(" ") == expected
+  expect whole.clocks.set_aside.is_empty()
+}
