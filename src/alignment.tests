@@ -1,3 +1,5 @@
+import random
+
 // Each row is a camera and its time, and then another camera and its time.
 fn pairs_of(rows: [(Size, Time, Size, Time)]) -> List<Pair> {
   var pairs = List<Pair>()
@@ -66,6 +68,55 @@ test "clocks that are only offset are recovered exactly, for just the linked cam
     expect (alignment.settings[camera].lead == reference) == linked.has(camera)
     if linked.has(camera) {
       expect alignment.correct(Reading { camera, own: offsets[camera] }) == offsets[reference]
+    }
+  }
+}
+
+const day = 86_400_000
+
+type Drift = Int where -2 <= it <= 2
+type Day = Int where 1 <= it <= 99
+
+// A clock that's off by `offset`, and gains `drift` seconds a day.
+type Quartz { offset: i32, drift: Drift }
+
+fn Quartz.shows(self, truth: Time) -> Time { truth + @offset + truth * @drift * 1000 / day }
+
+// Enough pairs to link every camera, in any pattern, made `step` apart.
+fn session(clocks: [Quartz], start: Time, step: Int, edit rng: random.Rng) -> List<Pair> {
+  var cameras = List.filled_by(clocks.size, at => Size(at))
+  rng.shuffle(edit cameras)
+  var rows = List<(Size, Time, Size, Time)>()
+  for at in 1..cameras.size {
+    (a, b, truth) = (cameras[at], cameras[rng.below(at)], start + at * step)
+    rows.push((a, clocks[a].shows(truth), b, clocks[b].shows(truth)))
+  }
+
+  pairs_of(rows)
+}
+
+test "drifting clocks are recovered from true pairs, whichever cameras each one links" (
+  clocks: [Quartz; 5],
+  further: List<(Camera, Camera, Day)>,
+  is_one_moment: Bool,
+  reference: Camera,
+  seed: u64,
+) {
+  var rng = random.new(seed)
+  step = if is_one_moment { 0 } else { 10_000 }
+  var pairs = session(clocks, 0, step, edit rng) + session(clocks, 100 * day, step, edit rng)
+  for (a, b, on) in further.first_items(9) {
+    if a == b { continue }
+    pairs.append(pairs_of([(a, clocks[a].shows(on * day), b, clocks[b].shows(on * day))]))
+  }
+
+  rng.shuffle(edit pairs)
+  alignment = align(5, pairs, reference)
+  expect alignment.set_aside.is_empty()
+  for camera, quartz in clocks {
+    for on in 0..=100 {
+      found = alignment.correct(Reading { camera, own: quartz.shows(on * day) })
+      expect (found - clocks[reference].shows(on * day)).abs() <= 20  // Only rounding is left.
     }
   }
 }
