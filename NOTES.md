@@ -40,6 +40,8 @@
 **Clocks**
 - The reference starts as the camera with the most pictures, of those that are in a pair.
 - Before a camera's first pair and after its last, its correction stays as it was there.
+- If pairs link cameras in a loop, a pair corrects whichever of its two clocks is less well known
+  there, which is the one that's been longer without a pair.
 - Of two pairs that contradict each other in setting one camera, the later line is set aside.
 - A correction that changes by more than 5 seconds plus 17 a day is used, with a warning.
 - Unaligned cameras are placed by their own clocks, or by each other's if pairs link them.

@@ -77,7 +77,9 @@ that finish. Indexes and arithmetic are checked at run time.
   own pictures, whatever the pairs say. *Ordering one camera's frames that have the same time is only
   tested,* as is moving times between zones.
 - The two pictures of a pair get the same time, unless the pair is set aside. It's only set aside if
-  it contradicts an earlier pair that's met, and a clock is corrected by nothing but pairs.
+  one camera's clock couldn't meet both it and an earlier pair, given the other cameras' corrections.
+  A correction runs evenly from one of its camera's pairs to the next. *That true pairs give the
+  right corrections is only tested.*
 - If a pair's pictures don't get the same time, the warnings for printing include one about it.
   *Its wording, showing it and the other warnings are only tested.*
 - A camera counts as aligned exactly when a chain of pairs links it to the reference.

@@ -1,5 +1,6 @@
 // Sets every camera's clock by following pairs outward from the reference camera.
 import ./clock { Anchor, Clock }
+import ./relay
 import ./times { Time }
 
 // What one camera's clock showed at some moment. A camera is known by its position.
@@ -81,10 +82,8 @@ pub fn align(camera_count: Size, pairs: [Pair], reference: Size) -> Alignment {
       if is_set[other] {
         every anchor in settings[other].clock.anchors {
           any pair in pairs {
-            is_set[pair.first.camera]
-              and is_set[pair.second.camera]
-              and was_set_by(settings, pair, other)
-              and gives(settings, pair, other, anchor)
+            relay.is_open_at(is_set, pair, other, anchor.own)
+              or (are_set(is_set, pair) and accounts_for(settings, pair, other, anchor))
           }
         }
       }
@@ -100,7 +99,8 @@ pub fn align(camera_count: Size, pairs: [Pair], reference: Size) -> Alignment {
       }
     }
 
-    fitted = fit(camera, pairs, settings, is_set, edit set_aside)
+    var fitted = fit(camera, pairs, settings, is_set, edit set_aside)
+    relay.refine(edit fitted, camera, pairs, settings, is_set)
     proof clock.meets_its_anchors(fitted)
     spec before = settings
     spec was_set = is_set
@@ -158,15 +158,21 @@ pub spec fn meets_pairs(clocks: Alignment, pairs: [Pair]) -> Bool {
     and every pair in clocks.set_aside { is_overruled(clocks.settings, pairs, pair) }
 }
 
-// Each anchor of a clock is from a pair with a camera that was set before it.
+// Each anchor of a clock is at one of its camera's pairs.
 pub spec fn has_only_given_anchors(settings: [Setting], pairs: [Pair]) -> Bool {
   every camera in 0..settings.size {
     every anchor in settings[camera].clock.anchors {
-      any pair in pairs {
-        was_set_by(settings, pair, camera) and gives(settings, pair, camera, anchor)
-      }
+      any pair in pairs { accounts_for(settings, pair, camera, anchor) }
     }
   }
+}
+
+// If the pair's other camera was set first, it gave the anchor its true time. Otherwise that was
+// relayed, and `meets_pairs` says that the other camera agrees with it.
+spec fn accounts_for(settings: [Setting], pair: Pair, camera: Int, anchor: Anchor) -> Bool {
+  (pair.first.camera == camera or pair.second.camera == camera)
+    and anchor.own == own_time(pair, camera)
+    and (not was_set_by(settings, pair, camera) or gives(settings, pair, camera, anchor))
 }
 
 spec fn shares_a_lead(settings: [Setting], pair: Pair) -> Bool {
