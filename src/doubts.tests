@@ -41,3 +41,16 @@ test "a clock that's put forward by an hour is reported, whichever pairs it fall
     "B's correction changes by -1h 00m between 2026-03-28 12:00:00 and 2026-03-29 12:00:00. A pair is wrong, or a clock was reset and needs a pair on each side of that.",
   ]
 }
+
+test "summer time is reported in a season that's seven months long" {
+  rows = """
+    file,camera,time
+    a1,A,2026-03-01 12:00:00
+    a2,A,2026-10-10 12:00:00
+    b1,B,2026-03-01 12:00:00
+    b2,B,2026-10-10 13:00:00
+    """
+  [doubt] =
+    about_pairs(shoot_of(rows, "first,second\na1,b1\na2,b2")) else panic("there should be one")
+  expect doubt.starts_with("B's correction changes by -1h 00m between 2026-03-01")
+}
