@@ -54,3 +54,17 @@ test "summer time is reported in a season that's seven months long" {
     about_pairs(shoot_of(rows, "first,second\na1,b1\na2,b2")) else panic("there should be one")
   expect doubt.starts_with("B's correction changes by -1h 00m between 2026-03-01")
 }
+
+type Days = Int where 1 <= it <= 400
+type MsPerDay = Int where -4000 <= it <= 4000
+
+test "however far apart two pairs are, drift passes and an hour on top of it is reported" (
+  days: Days,
+  drift: MsPerDay,
+) {
+  (start, period) = (Anchor { own: 0, truth: 0 }, days * 86_400_000)
+  expect jump(start, Anchor { own: period + days * drift, truth: period }) is none
+  for hour in [3_600_000, -3_600_000] {
+    expect jump(start, Anchor { own: period + days * drift + hour, truth: period }) is not none
+  }
+}
