@@ -43,7 +43,8 @@
 - If pairs link cameras in a loop, a pair corrects whichever of its two clocks is less well known
   there, which is the one that's been longer without a pair.
 - Of two pairs that contradict each other in setting one camera, the later line is set aside.
-- A correction that changes by more than 5 seconds plus 17 a day is used, with a warning.
+- A correction that changes by more than 5 seconds plus 17 a day, or by more than half an hour, is
+  used, with a warning.
 - Unaligned cameras are placed by their own clocks, or by each other's if pairs link them.
 - Pictures with no camera count as one camera, which can't be in a pair.
 - Times with zones are moved to the first zone that's listed for their camera, not counting

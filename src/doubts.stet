@@ -10,6 +10,9 @@ const pair_slack_ms = 5000
 // One part in this many is 17 seconds a day, which is far more than a quartz clock drifts.
 const drift_ratio = 5000
 
+// Over a long season that allowance would grow to hide summer time, so it stops at half an hour.
+const max_allowed_ms = 1_800_000
+
 // A sentence for each sign.
 pub fn about_pairs(whole: Shoot) -> List<Text> {
   // Each pair whose pictures don't get the same time is reported.
@@ -40,7 +43,8 @@ fn set_aside(whole: Shoot, pair: Pair) -> Text {
 
 fn jump(from: Anchor, to: Anchor) -> Text? {
   change = to.correction() - from.correction()
-  if change.abs() <= pair_slack_ms + (to.own - from.own) / drift_ratio { return none }
+  allowed = min(pair_slack_ms + (to.own - from.own) / drift_ratio, max_allowed_ms)
+  if change.abs() <= allowed { return none }
 
   period = "{times.date(from.truth)} {times.of_day(from.truth)} and {times.date(to.truth)} {times.of_day(to.truth)}"
   "correction changes by {times.shift(change)} between {period}. A pair is wrong, or a clock was reset and needs a pair on each side of that."
