@@ -20,6 +20,17 @@ test "a raw file keeps its JPEG and sidecars, whatever their case and folder" {
   ]) == ["raw/IMG_1.CR3 jpeg/IMG_1.JPG raw/CaptureOne/Settings/IMG_1.CR3.cos raw/img_1.xmp"]
 }
 
+test "a companion may keep the raw file's extension, or have several of its own" {
+  other = each(
+    shot("IMG_1.CR3.jpg", "R5", 10),
+    bare("IMG_1.jpg.out.pp3"),
+    bare("IMG_1.JPG.supplemental-metadata.json"),
+    bare("IMG_1.CR3.xmp.bak"),
+    shot("IMG_1.dr4", "", 500),
+  )
+  expect grouped([shot("IMG_1.CR3", "R5", 10), other]) == ["IMG_1.CR3 {other.path}"]
+}
+
 test "a number that's reused later, or by another camera, is another picture" {
   other = each(shot("1.JPG", "R5", 13), shot("1.JPG", "R6", 10), shot("1.JPG", "", 500))
   expect grouped([shot("1.CR3", "R5", 10), other]) == ["1.CR3", "1.JPG"]
