@@ -3,7 +3,7 @@ const raws =
   "3fr arw cr2 cr3 crw dng erf fff gpr iiq mrw nef nrw orf pef raf raw rw2 rwl sr2 srf srw x3f"
 
 const developed = "avif heic heif hif jpeg jpg jxl mov mp4 png psd tif tiff webp"
-const sidecars = "aae acr arp cof cop cos cot dop json nksc on1 pp3 thm txt wav xmp"
+const sidecars = "aae acr arp cof cop cos cot dop dr4 json nksc on1 out pp3 supplemental-metadata thm txt vrd wav xml xmp"
 
 test "each extension has its kind, in either case" {
   (extensions, kind) = each((raws, Kind.raw), (developed, Kind.developed), (sidecars, Kind.sidecar))
@@ -18,6 +18,17 @@ test "a sidecar may keep the extension of any file that holds a picture" {
     name = parse("IMG_1.{extension}.xmp")
     expect name.stem == "img_1" and name.describes == extension
   }
+}
+
+test "a name is all that comes before its extensions, however many it has" (
+  inner: List<u8>,
+  last: u8,
+) {
+  known = "{raws} {developed} {sidecars}".words().map(word => Text(word))
+  stem = each("img_1", "2026.06.13-1", "shoot.raw.001", "raw")
+  extensions = inner.first_items(3).map(pick => known[pick % known.size])
+    + [(known + ["bak"])[last % (known.size + 1)]]
+  expect parse("a.cr3/{stem}.{extensions.join(".")}").stem == stem
 }
 
 fn plain_sort_key(stem: Str) -> List<(Size, List<u8>)> {
