@@ -23,7 +23,8 @@
 ## Other rules
 **Companions**
 - Companions have the same name apart from folder, case and extensions, so IMG_1-Edit.tif is a
-  picture of its own. Files that name different cameras are never companions.
+  picture of its own. Before the last extension only known ones count, as in IMG_1.CR3.jpg.
+  Files that name different cameras are never companions.
 - Files with the same camera, and times within 2 seconds, are companions in any folders. Two
   times are compared as instants if both give a zone, and otherwise as they're written.
 - A file with no time or no camera joins a picture with the same time, or else one in its own

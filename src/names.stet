@@ -16,6 +16,7 @@ table kind_of(extension: Str) -> Kind? {
   "mov" or "mp4" or "png" or "psd" or "tif" or "tiff" or "webp" => :developed
   "aae" or "acr" or "arp" or "cof" or "cop" or "cos" or "cot" or "dop" => :sidecar
   "json" or "nksc" or "on1" or "pp3" or "thm" or "txt" or "wav" or "xmp" => :sidecar
+  "dr4" or "out" or "supplemental-metadata" or "vrd" or "xml" => :sidecar
   else => none
 }
 
@@ -30,16 +31,18 @@ pub fn parse(path: Str) -> Name {
   folder = path[..path.size - file_name(path).size].replace("\\", "/")
   file = unicode.name_key(file_name(path))
 
-  (stem, suffix) = file.cut_last('.')
+  (rest, suffix) = file.cut_last('.')
   extension = suffix else ""
-  kind = kind_of(extension)
-  if kind is none | some(:sidecar)
-      and stem.cut_last('.') is (inner_stem, some(inner))
-      and kind_of(inner) is some(:raw | :developed) {
-    return Name { folder, stem: inner_stem, extension, kind: :sidecar, describes: inner }
+
+  // Only known extensions come off after the last, since a name may have dots of its own.
+  var stem = rest, describes: Text? = none
+  while stem.cut_last('.') is (before, some(inner)) and kind_of(inner) is some(inner_kind) {
+    if inner_kind is not :sidecar { describes = inner }
+    stem = before
   }
 
-  Name { folder, stem, extension, kind: kind else :developed }
+  kind = kind_of(extension) else if stem.size < rest.size { Kind.sidecar } else { Kind.developed }
+  Name { folder, stem, extension, kind, describes }
 }
 
 pub fn Name.is_movie(self) -> Bool { @extension is "mov" | "mp4" }

@@ -60,7 +60,13 @@ test "a stray file doesn't make a folder of sidecars into one of pictures" {
 }
 
 test "another maker's raw file, or what's left of one, is another picture" {
-  other = each(bare("1.NEF.xmp"), shot("1.NEF.xmp", "", 0), bare("1.NEF"), shot("1.NEF", "", 0))
+  other = each(
+    bare("1.NEF.xmp"),
+    shot("1.NEF.xmp", "", 0),
+    bare("1.NEF"),
+    shot("1.NEF", "", 0),
+    bare("1.NEF.jpg"),
+  )
   expect grouped([shot("1.CR3", "R5", 0), other]) == ["1.CR3", other.path]
 }
 
