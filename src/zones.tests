@@ -48,6 +48,23 @@ test "in the hour that comes twice, a raw file goes by its own JPEG" {
     == ["02:10:00", "03:10:00", "03:10:02", "03:10:03"]
 }
 
+// Each picture's first file and its true time, in true order.
+fn placed(rows: Str) -> List<Text> {
+  whole = shoot_of("file,camera,time\n{rows}", "first,second")
+  whole.placed.map(
+    entry => "{whole.catalog.pictures[entry.picture].files[0]} {times.of_day(entry.time)}"
+  )
+}
+
+test "a picture is moved by its zone, though another of its files names the camera" {
+  picture = each(
+    "2.CR3,,2026-06-14 14:05:00+01:00\n2.xmp,R5,",
+    "2.CR3,R5,2026-06-14 14:05:00\n2.JPG,,2026-06-14 14:05:00+01:00",
+  )
+  expect placed("1.JPG,R5,2026-06-13 12:00:00+02:00\n{picture}\n3.JPG,R5,2026-12-01 14:00:00+01:00")
+    == ["1.JPG 12:00:00", "2.CR3 15:05:00", "3.JPG 15:00:00"]
+}
+
 type Format = raw | jpeg | both
 type Day { zone: Hours, before: List<Format>, after: List<Format> }
 type Hours = Int where 0 <= it <= 9
