@@ -90,3 +90,34 @@ test "a camera that travels keeps its pictures in the order that they were taken
   expect List.filled_by(whole.size(), at => names.parse(whole.picture_at(at).files[0]).stem)
     == expected
 }
+
+type Giver = raw | jpeg | sidecar
+
+// A raw file, a JPEG and a sidecar, of which just one names the camera, and at most one the zone.
+type Spread { camera: Giver, has_zone_in_raw: Bool, is_zoned: Bool }
+type Stay { zone: Hours, first: Spread, others: List<Spread> }
+
+test "a picture has its time in the camera's first zone, however its files share what's known" (
+  stays: List<Stay>,
+  seed: u64,
+) {
+  var lines = List<Text>(), expected = List<Text>()
+  for number, stay in stays.first_items(9) {
+    for minute, spread in [Spread { ..stay.first, is_zoned: true }] + stay.others.first_items(9) {
+      (stem, rest) = ("{number}-{minute}", "{minute.zero_pad(2)}:00")
+      for (giver, extension) in [(Giver.raw, "CR3"), (Giver.jpeg, "JPG"), (Giver.sidecar, "xmp")] {
+        has_zone = spread.is_zoned and spread.has_zone_in_raw == (giver is :raw)
+        time = "2026-06-1{number} 14:{rest}{if has_zone { "+0{stay.zone}:00" } else { "" }}"
+        camera = if spread.camera == giver { "R5" } else { "" }
+        lines.push("{stem}.{extension},{camera},{if giver is :sidecar { "" } else { time }}")
+      }
+
+      expected.push("{stem}.CR3 {(14 + stays[0].zone - stay.zone).zero_pad(2)}:{rest}")
+    }
+  }
+
+  // The first picture's rows stay at the top, since they fix the zone.
+  var rng = random.new(seed)
+  if not lines.is_empty() { rng.shuffle(edit lines[3..]) }
+  expect placed(lines.join("\n")) == expected
+}
