@@ -36,7 +36,8 @@
   folder if no picture fits it.
 - A file that fits no picture, or two equally well, stands alone. With no time, or if it's a
   sidecar, it's listed under Undated and printed last.
-- A picture's time and lens are its raw file's if that has them, and a sidecar's rating wins.
+- A picture's time and lens are its raw file's if that has them, and a sidecar's rating wins. A
+  still picture's time is preferred to a movie's.
 
 **Clocks**
 - The reference starts as the camera with the most pictures, of those that are in a pair.

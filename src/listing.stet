@@ -46,7 +46,7 @@ pub fn parse(text: Str) -> List<Record> {
   })
 
   var records = rows.keys()
-  zones.move_to_first(edit records)
+  zones.move_rows(edit records)
   records
 }
 

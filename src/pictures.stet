@@ -3,16 +3,29 @@ part picture_rules
 
 import ./listing { Rating, Record }
 import ./names { Name }
-import ./times { Time }
+import ./times { Stamp, Time }
+import ./zones
 
-// A raw file comes first in `files`, and sidecars come last.
+// A raw file comes first in `files`, and sidecars come last. `taken` is the time that one of them
+// gives plus `moved_ms`, as in a Record, and `is_movie` says whether that file is a movie.
 pub data Picture {
   files: List<Text>,
   camera: Text = "",
   taken: Time? = none,
   lens: Text = "",
   rating: Rating = 0,
+  zone: Duration? = none,
+  moved_ms: Int = 0,
+  is_movie: Bool = false,
 } where files.size > 0
+
+// The time as the listing gives it.
+pub fn Picture.stamp(self) -> Stamp? { Stamp { time: (try @taken) - @moved_ms, zone: @zone } }
+
+pub fn Picture.move_by(edit self, ms: Int) {
+  @taken = @taken.map(time => time + ms)
+  @moved_ms += ms
+}
 
 // Companions' times can differ a little, as when one is rounded to FAT's two seconds.
 pub const companion_tolerance_ms = 2000
@@ -25,7 +38,15 @@ type File { record: Record, name: Name, home_size: Size = 0 }
 type Family = List<File>
 
 // Which files go together doesn't depend on the order of the rows.
-pub fn gather(records: [Record]) -> List<Picture> { pictures_of(files_of(records)) }
+pub fn gather(records: [Record]) -> List<Picture> {
+  claim every record in records {
+    any picture in result { picture.files.has(record.path) }
+  }
+
+  var pictures = pictures_of(files_of(records))
+  zones.move_pictures(edit pictures)
+  pictures
+}
 
 fn pictures_of(files: [File]) -> List<Picture> {
   // No file is lost.
@@ -383,18 +404,19 @@ fn picture_of(family: Family) -> Picture {
 
   rated = files.first_where(file => file.is_sidecar() and file.record.rating is not none)
     else files.first_where(file => file.record.rating is not none)
+
+  // A movie may be stamped in UTC, so a still picture's time is preferred.
+  dated = files.filter(file => not file.is_sidecar() and file.record.taken is not none)
+  timed_by = dated.min_by(file => file.name.is_movie())
+  stamps = dated.filter_map(file => file.record.stamp())
+  stamp = timed_by?.record.stamp().map(own => zones.with_companions_zone(own, stamps))
   Picture {
     files: paths,
     camera: files.first_where(file => not file.record.camera.is_empty())?.record.camera else "",
-    taken: capture_time(files),
+    taken: stamp?.time,
     lens: files.first_where(file => not file.record.lens.is_empty())?.record.lens else "",
     rating: rated?.record.rating else 0,
+    zone: stamp?.zone,
+    is_movie: timed_by?.name.is_movie() else false,
   }
-}
-
-// The first picture file's time, in the zone that the picture's camera keeps.
-fn capture_time(files: [File]) -> Time? {
-  first = try files.first_where(file => not file.is_sidecar() and file.record.taken is not none)
-  known = files.first_where(file => file.is_fully_known()) else return first.record.taken
-  known.time() + (try first.record.stamp()).since(try known.record.stamp())
 }

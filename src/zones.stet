@@ -1,52 +1,95 @@
 // A phone changes its zone by itself, so each camera's times are moved to the first zone it names.
+//
+// Rows are moved only so that companions can be found. A picture's camera and its zone may come
+// from different files, so each picture is then moved afresh, from the time that was written.
 import ./listing { Record }
-import ./names { Name }
-import ./pictures
+import ./names
+import ./pictures { Picture }
 import ./times { Stamp }
 
-// The file at this position in the listing, with the time that's written there.
-type Dated { at: Size, name: Name, stamp: Stamp }
+// The row or the picture at this position, with the time that's written for it.
+type Dated { at: Size, stamp: Stamp, is_movie: Bool }
 
 // Sidecars are left as they are, since their zone may be that of the computer that wrote them.
-pub fn move_to_first(edit records: List<Record>) {
-  for positions in positions_of_travelers(records) {
-    var files = positions.filter_map(at => dated(at, records[at]))
-    first = files.first_where(file => file.stamp.zone is not none)?.stamp.zone else continue
-    files.sort_by(file => file.stamp.time)
-    for at, zone in likely_zones(files) {
-      if zone is some(known) { records[files[at].at].move_by((first - known).ms()) }
-    }
+pub fn move_rows(edit records: List<Record>) {
+  for positions in positions_of_travelers(records.map(record => (record.camera[..], record.zone))) {
+    for (at, ms) in moves(dated_rows(positions, records)) { records[at].move_by(ms) }
   }
 }
 
-// The rows of each camera that names more than one zone.
-fn positions_of_travelers(records: [Record]) -> List<List<Size>> {
-  List
-    .filled_by(records.size, at => Size(at))
-    .group_by(at => records[at].camera[..])
-    .values()
-    .filter(positions => Set.of(positions.filter_map(at => records[at].zone)).size > 1)
+pub fn move_pictures(edit all: List<Picture>) {
+  claim all.size == (old all).size
+  claim every at, picture in all { picture.files == (old all)[at].files }
+
+  for positions in positions_of_travelers(all.map(picture => (picture.camera[..], picture.zone))) {
+    dated = positions.filter_map(at => Dated {
+      at,
+      stamp: try all[at].stamp(),
+      is_movie: all[at].is_movie,
+    })
+
+    for (at, ms) in moves(dated) { all[at].move_by(ms) }
+  }
 }
 
-fn dated(at: Size, record: Record) -> Dated? {
-  name = names.parse(record.path)
-  if name.kind is :sidecar { none } else { Dated { at, name, stamp: try record.stamp() } }
+// Of these cameras and zones, the positions of each camera that names more than one zone.
+fn positions_of_travelers(given: [(Str, Duration?)]) -> List<List<Size>> {
+  List
+    .filled_by(given.size, at => Size(at))
+    .group_by(at => given[at].0)
+    .values()
+    .filter(positions => Set.of(positions.filter_map(at => given[at].1)).size > 1)
+}
+
+// A raw file often leaves out the zone that its JPEG gives, and the two have to be moved alike.
+fn dated_rows(positions: [Size], records: [Record]) -> List<Dated> {
+  files = positions
+    .filter_map(at => (at, names.parse(records[at].path), try records[at].stamp()))
+    .filter(((_, name, _)) => name.kind is not :sidecar)
+  var namesakes = Map<Text, List<Stamp>>()
+  for (_, name, stamp) in files { namesakes.get_or_insert(name.stem, []).push(stamp) }
+
+  files.map(((at, name, stamp)) => {
+    others = namesakes.get(name.stem) else panic("every file's name was added")
+    Dated { at, stamp: with_companions_zone(stamp, others), is_movie: name.is_movie() }
+  })
+}
+
+// A time that gives no zone has that of any of these which was written with the same time.
+pub fn with_companions_zone(stamp: Stamp, others: [Stamp]) -> Stamp {
+  if stamp.zone is not none { return stamp }
+  companion = others.first_where(
+    other => other.zone is not none and other.since(stamp).abs() <= pictures.companion_tolerance_ms
+  )
+  Stamp { ..stamp, zone: companion?.zone }
+}
+
+// For one camera, each position that has to be moved, and by how many milliseconds.
+fn moves(listed: [Dated]) -> List<(Size, Int)> {
+  first = listed.first_where(item => item.stamp.zone is not none)?.stamp.zone else return []
+  items = listed.sorted_by(item => item.stamp.time)
+  var found = List<(Size, Int)>()
+  for at, zone in likely_zones(items) {
+    if zone is some(known) { found.push((items[at].at, (first - known).ms())) }
+  }
+
+  found
 }
 
 // A picture with no zone has to be moved with those around it, or it would change places with them.
 // So each known zone spreads as far as the longest pause before the next. A movie's doesn't, since
 // movies are often stamped in UTC wherever they were made.
-fn likely_zones(files: [Dated]) -> List<Duration?> {
-  var zones = own_or_companions_zones(files)
+fn likely_zones(items: [Dated]) -> List<Duration?> {
+  var zones = items.map(item => item.stamp.zone)
   sources = List
-    .filled_by(files.size, at => Size(at))
-    .filter(at => zones[at] is not none and not files[at].name.is_movie())
+    .filled_by(items.size, at => Size(at))
+    .filter(at => zones[at] is not none and not items[at].is_movie)
   var start = 0
   for number, source in sources {
     end = if sources.get(number + 1) is some(next) {
-      source + after_longest_pause(files[source..next + 1])
+      source + after_longest_pause(items[source..next + 1])
     } else {
-      files.size
+      items.size
     }
 
     for at in start..end { zones[at] = zones[at] else zones[source] }
@@ -56,24 +99,9 @@ fn likely_zones(files: [Dated]) -> List<Duration?> {
   zones
 }
 
-fn after_longest_pause(files: [Dated]) -> Size {
-  require files.size >= 2
+fn after_longest_pause(items: [Dated]) -> Size {
+  require items.size >= 2
 
-  pauses = List.filled_by(files.size - 1, at => files[at + 1].stamp.time - files[at].stamp.time)
-  1 + (pauses.find_max_by(pause => pause) else panic("two files have a pause between them"))
-}
-
-// A raw file often leaves out the zone that its JPEG gives, and the two have to be moved alike.
-fn own_or_companions_zones(files: [Dated]) -> List<Duration?> {
-  var zoned = Map<Text, List<Stamp>>()
-  for file in files {
-    if file.stamp.zone is not none { zoned.get_or_insert(file.name.stem, []).push(file.stamp) }
-  }
-
-  files.map(file => {
-    if file.stamp.zone is some(zone) { return zone }
-    (try zoned.get(file.name.stem)).first_where(
-      other => other.since(file.stamp).abs() <= pictures.companion_tolerance_ms
-    )?.zone
-  })
+  pauses = List.filled_by(items.size - 1, at => items[at + 1].stamp.time - items[at].stamp.time)
+  1 + (pauses.find_max_by(pause => pause) else panic("two items have a pause between them"))
 }
