@@ -65,6 +65,15 @@ test "a picture is moved by its zone, though another of its files names the came
     == ["1.JPG 12:00:00", "2.CR3 15:05:00", "3.JPG 15:00:00"]
 }
 
+test "a movie in UTC doesn't put its camera's pictures in UTC by being listed first" {
+  expect placed("""
+    2.MP4,R5,2026-06-13 10:00:00Z
+    1.JPG,R5,2026-06-13 11:55:00+02:00
+    3.JPG,R5,2026-06-13 12:05:00+02:00
+    """)
+    == ["1.JPG 11:55:00", "2.MP4 12:00:00", "3.JPG 12:05:00"]
+}
+
 type Format = raw | jpeg | both
 type Day { zone: Hours, before: List<Format>, after: List<Format> }
 type Hours = Int where 0 <= it <= 9
