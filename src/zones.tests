@@ -104,7 +104,7 @@ type Giver = raw | jpeg | sidecar
 
 // A raw file, a JPEG and a sidecar, of which just one names the camera, and at most one the zone.
 type Spread { camera: Giver, has_zone_in_raw: Bool, is_zoned: Bool }
-type Stay { zone: Hours, first: Spread, others: List<Spread> }
+type Stay { zone: Hours, has_movie: Bool, first: Spread, others: List<Spread> }
 
 test "a picture has its time in the camera's first zone, however its files share what's known" (
   stays: List<Stay>,
@@ -112,8 +112,14 @@ test "a picture has its time in the camera's first zone, however its files share
 ) {
   var lines = List<Text>(), expected = List<Text>()
   for number, stay in stays.first_items(9) {
+    hour = (14 + stays[0].zone - stay.zone).zero_pad(2)
+    if stay.has_movie {
+      lines.push("{number}.MP4,R5,2026-06-1{number} {(14 - stay.zone).zero_pad(2)}:00:00Z")
+      expected.push("{number}.MP4 {hour}:00:00")
+    }
+
     for minute, spread in [Spread { ..stay.first, is_zoned: true }] + stay.others.first_items(9) {
-      (stem, rest) = ("{number}-{minute}", "{minute.zero_pad(2)}:00")
+      (stem, rest) = ("{number}-{minute}", "{minute.zero_pad(2)}:30")
       for (giver, extension) in [(Giver.raw, "CR3"), (Giver.jpeg, "JPG"), (Giver.sidecar, "xmp")] {
         has_zone = spread.is_zoned and spread.has_zone_in_raw == (giver is :raw)
         time = "2026-06-1{number} 14:{rest}{if has_zone { "+0{stay.zone}:00" } else { "" }}"
@@ -121,12 +127,11 @@ test "a picture has its time in the camera's first zone, however its files share
         lines.push("{stem}.{extension},{camera},{if giver is :sidecar { "" } else { time }}")
       }
 
-      expected.push("{stem}.CR3 {(14 + stays[0].zone - stay.zone).zero_pad(2)}:{rest}")
+      expected.push("{stem}.CR3 {hour}:{rest}")
     }
   }
 
-  // The first picture's rows stay at the top, since they fix the zone.
   var rng = random.new(seed)
-  if not lines.is_empty() { rng.shuffle(edit lines[3..]) }
+  rng.shuffle(edit lines)
   expect placed(lines.join("\n")) == expected
 }
