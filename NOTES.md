@@ -49,9 +49,9 @@
   used, with a warning.
 - Unaligned cameras are placed by their own clocks, or by each other's if pairs link them.
 - Pictures with no camera count as one camera, which can't be in a pair.
-- Times with zones are moved to the first zone that's listed for their camera, not counting
-  sidecars. A file with no zone is moved as its companion is, or else as its camera's still pictures
-  around it are. Between two zones, the change is taken to fall in the longest pause.
+- A camera's times are moved to the zone of its earliest still picture that gives one. A sidecar's
+  zone never counts. A file with no zone is moved as its companion is, or else as its camera's still
+  pictures around it are. Between two zones, the change is taken to fall in the longest pause.
 - One camera's pictures with the same time are in order of their numbers, and 0001 follows 9999.
   Between cameras, the one with more pictures goes first.
 

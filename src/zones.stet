@@ -1,4 +1,4 @@
-// A phone changes its zone by itself, so each camera's times are moved to the first zone it names.
+// A phone changes its zone by itself, so each camera's times are moved to the zone it began in.
 //
 // Rows are moved only so that companions can be found. A picture's camera and its zone may come
 // from different files, so each picture is then moved afresh, from the time that was written.
@@ -65,9 +65,17 @@ pub fn with_companions_zone(stamp: Stamp, others: [Stamp]) -> Stamp {
 }
 
 // For one camera, each position that has to be moved, and by how many milliseconds.
-fn moves(listed: [Dated]) -> List<(Size, Int)> {
-  first = listed.first_where(item => item.stamp.zone is not none)?.stamp.zone else return []
-  items = listed.sorted_by(item => item.stamp.time)
+fn moves(unsorted: [Dated]) -> List<(Size, Int)> {
+  // The first zone is that of the earliest instant, and a movie's only if no still picture has one.
+  (_, _, first) = unsorted
+      .filter_map(item => {
+        zone = try item.stamp.zone
+        (item.is_movie, item.stamp.time - zone.ms(), zone)
+      })
+      .min()
+    else return []
+
+  items = unsorted.sorted_by(item => item.stamp.time)
   var found = List<(Size, Int)>()
   for at, zone in likely_zones(items) {
     if zone is some(known) { found.push((items[at].at, (first - known).ms())) }
