@@ -71,6 +71,14 @@ test "a picture shows its files, and how its time was corrected" {
   expect screen_after("{down}{down}\r").contains("It has no capture time")
 }
 
+test "a picture from another zone shows what its camera really said" {
+  rows = "1.jpg,Phone,2026-06-13 14:00:00+02:00\n2.jpg,Phone,2026-07-13 09:00:00-04:00"
+  var state = App.new(shoot_of("file,camera,time\n{rows}", "first,second"))
+  expect frame_after("{down}\r\r", edit state)
+    .text()
+    .contains("The camera said 2026-07-13 09:00:00.000, corrected by +6h 00m.")
+}
+
 test "a digit hides the pictures with fewer stars, and the groups that have no others" {
   screen = screen_after("4")
   expect screen.contains("Season 3 of 9 ★★★★+") and screen.contains("3 of 7 A B ★★★★★")
