@@ -79,6 +79,28 @@ test "a picture from another zone shows what its camera really said" {
     .contains("The camera said 2026-07-13 09:00:00.000, corrected by +6h 00m.")
 }
 
+type Hours = Int where 0 <= it <= 9
+
+test "what a camera said is the listed time, and the correction leads from it to the true one" (
+  home: Hours,
+  away: Hours,
+  hours_fast: Hours,
+) {
+  rows = """
+    file,camera,time
+    1.jpg,A,2026-06-13 10:00:00
+    2.jpg,B,2026-06-13 1{hours_fast}:00:00+0{home}:00
+    3.jpg,B,2026-07-13 12:00:00+0{away}:00
+    4.jpg,A,2026-08-13 10:00:00
+    """
+  var state = App.new(shoot_of(rows, "first,second\n1.jpg,2.jpg"))
+  hours = home - away - hours_fast
+  correction = if hours == 0 { "" } else { ", corrected by {times.shift(hours * 3_600_000)}" }
+  expect frame_after("{down}\r\r", edit state)
+    .text()
+    .contains("The camera said 2026-07-13 12:00:00.000{correction}.")
+}
+
 test "a digit hides the pictures with fewer stars, and the groups that have no others" {
   screen = screen_after("4")
   expect screen.contains("Season 3 of 9 ★★★★+") and screen.contains("3 of 7 A B ★★★★★")
