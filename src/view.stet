@@ -113,13 +113,14 @@ fn filter_keys(edit state: App) {
 // The selected picture's files, and what was done to its time.
 fn details(state: App, position: Size) {
   ui.separator()
-  ui.text(state.shoot.picture_at(position).files.join("  "))
+  picture = state.shoot.picture_at(position)
+  ui.text(picture.files.join("  "))
   placed = state.shoot.placed.get(position) else return ui.label(
     "It has no capture time, and can't be matched to just one dated picture.",
     style: look.warning,
   )
 
-  own = placed.reading.own
+  own = placed.reading.own - picture.moved_ms
   said = "The camera said {times.date(own)} {times.of_day_exactly(own)}"
   moved = if placed.time == own { "" } else { ", corrected by {times.shift(placed.time - own)}" }
   if state.shoot.is_aligned(placed.reading.camera) {
