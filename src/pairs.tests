@@ -13,6 +13,17 @@ test "a camera tells two pictures with one name apart" {
     == Reading { camera: 1, own: 2000 }
 }
 
+test "a time tells apart two pictures that one camera gave the same name" {
+  catalog = catalog_of("""
+    file,camera,time
+    1.CR3,A,1970-01-01 00:00:01
+    1.CR3,A,1970-01-01 00:01:00
+    1.NEF,B,1970-01-01 00:00:02
+    """)
+  expect parse("first,first_time,second\n1.CR3,1970-01-01 00:01:00,1.NEF", catalog)[0].first
+    == Reading { camera: 0, own: 60_000 }
+}
+
 test "a pair that can't be used is refused" {
   (name, message) = each(
     ("", "first is blank"),
