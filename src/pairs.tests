@@ -1,4 +1,5 @@
 import ./fixtures { catalog_of, wedding }
+import ./times
 
 test "a picture is named by any of its files, with as much of the folder as it takes" {
   catalog = catalog_of(wedding)
@@ -36,4 +37,32 @@ test "a pair that can't be used is refused" {
   catalog = catalog_of("{wedding}\nscan.tif,,2026-06-13 14:00:00,,")
   expect parse("first,second\n{name},DSC_0001.NEF", catalog) fails BadLine(bad)
     and bad == BadLine { line: 2, message }
+}
+
+type Few = Int where 0 <= it <= 2
+type Shot { folder: Few, number: Few, camera: Few, day: Few }
+
+// The photographers are in another zone each day.
+fn Shot.row(self) -> Text {
+  "{["", "a/", "b/a/"][@folder]}{@number}.CR3,camera {@camera},2026-06-1{@day} 14:00:0{@folder * 3}+0{@day}:00"
+}
+
+test "any picture can be named by copying the file, camera and time from its row" (
+  shots: List<Shot>,
+) {
+  rows = shots.first_items(20).map(shot => shot.row())
+  catalog = catalog_of("file,camera,time\nx.NEF,X,2026-06-13 14:00:00\n{rows.join("\n")}")
+  for row in rows {
+    [pair] = parse("first,first_camera,first_time,second\n{row},x.NEF", catalog)
+      else panic("there's one row")
+    picture = catalog.pictures.first_where(picture => {
+      written = picture.stamp()?.time else panic("every row has a time")
+      row.starts_with(
+        "{picture.files[0]},{picture.camera},{times.date(written)} {times.of_day(written)}"
+      )
+    }) else panic("every row is a picture")
+
+    expect catalog.cameras[pair.first.camera].name == picture.camera
+      and picture.taken == pair.first.own
+  }
 }
