@@ -48,7 +48,8 @@ any cell but `file` may be blank. **Give each camera body its own name,** even t
     z6/DSC_0001.NEF,Nikon Z6,2026:06:13 15:02:11,,
 
 Each pair is two pictures of the same moment. If a name has been reused, give its folder too, or
-add the columns `first_camera` and `second_camera`.
+add the columns `first_camera` and `second_camera`, or `first_time` and `second_time` with the times
+that the listing gives.
 
     first,second
     IMG_0001.CR3,DSC_0001.NEF

@@ -27,14 +27,11 @@ pub fn Record.move_by(edit self, ms: Int) {
   @moved_ms += ms
 }
 
-// What a camera writes if its clock has never been set.
-const unset_clock = "0000:00:00 00:00:00"
-
 // A row that repeats an earlier one is left out, so that its file isn't printed twice.
 pub fn parse(text: Str) -> List<Record> {
   var rows = Set<Record>()
   sheet.each_row(text, ["file", "camera", "time"], row => {
-    (path, stamp) = (read_path(row), read_time(row))
+    (path, stamp) = (read_path(row), sheet.time(row, "time"))
     rows.add(Record {
       path,
       camera: sheet.cell(row, "camera"),
@@ -62,15 +59,6 @@ fn read_path(row: csv.Reader) -> Text {
   }
 
   path
-}
-
-fn read_time(row: csv.Reader) -> Stamp? {
-  text = sheet.cell(row, "time")
-  if text.is_empty() or text == unset_clock { return none }
-
-  stamp = times.parse(text)
-    else fail BadLine { line: row.line, message: "{text} isn't a time like 2026-06-13 14:02:11" }
-  stamp
 }
 
 fn read_rating(row: csv.Reader) -> Rating? {

@@ -1,8 +1,10 @@
 // Reads the pairs file, each of whose rows names two pictures of the same moment.
 import csv
 import ./alignment { Pair, Reading }
+import ./pictures { Picture }
 import ./sheet { BadLine }
 import ./shoot { Catalog }
+import ./times { Stamp }
 
 pub fn parse(text: Str, catalog: Catalog) -> List<Pair> {
   var pairs = List<Pair>()
@@ -25,16 +27,18 @@ fn find(row: csv.Reader, column: Str, catalog: Catalog) -> Reading {
   (name, line) = (sheet.cell(row, column), row.line)
   if name.is_empty() { fail BadLine { line, message: "{column} is blank" } }
 
-  camera = sheet.cell(row, "{column}_camera")
-  found = pictures_named(name, camera, catalog)
-  described = if camera.is_empty() { "{name}" } else { "{name} from {camera}" }
+  (camera, time) = (sheet.cell(row, "{column}_camera"), sheet.time(row, "{column}_time"))
+  found = pictures_named(name, camera, time, catalog)
+  var described = "{name}"
+  if not camera.is_empty() { described.add(" from {camera}") }
+  if time is not none { described.add(" at {sheet.cell(row, "{column}_time")}") }
   if found.is_empty() {
     fail BadLine { line, message: "{described} isn't in the listing" }
   }
 
   [id] = found else fail BadLine {
     line,
-    message: "{described} could be any of {found.size} pictures, so give its folder or {column}_camera",
+    message: "{described} could be any of {found.size} pictures, so give its folder, {column}_camera or {column}_time",
   }
 
   reading = catalog.readings.get(id) else fail BadLine { line, message: "{described} has no time" }
@@ -46,15 +50,21 @@ fn find(row: csv.Reader, column: Str, catalog: Catalog) -> Reading {
 }
 
 // A file's whole path is preferred to the end of another's.
-fn pictures_named(name: Str, camera: Str, catalog: Catalog) -> List<Size> {
+fn pictures_named(name: Str, camera: Str, time: Stamp?, catalog: Catalog) -> List<Size> {
   var exact = List<Size>(), partial = List<Size>()
   for id, picture in catalog.pictures {
     if not camera.is_empty() and picture.camera != camera { continue }
+    if time is some(given) and not was_taken_at(picture, given) { continue }
     if picture.files.any(path => path == name) { exact.push(id) }
     if picture.files.any(path => is_end_of(path, name)) { partial.push(id) }
   }
 
   if exact.is_empty() { partial } else { exact }
+}
+
+// The time may have been copied from a companion's row.
+fn was_taken_at(picture: Picture, time: Stamp) -> Bool {
+  picture.stamp() is some(own) and own.since(time).abs() <= pictures.companion_tolerance_ms
 }
 
 fn is_end_of(path: Str, name: Str) -> Bool {

@@ -29,7 +29,10 @@ test "a pair that can't be used is refused" {
   (name, message) = each(
     ("", "first is blank"),
     ("_0003.CR3", "_0003.CR3 isn't in the listing"),
-    ("IMG_0001.CR3", "IMG_0001.CR3 could be any of 2 pictures, so give its folder or first_camera"),
+    (
+      "IMG_0001.CR3",
+      "IMG_0001.CR3 could be any of 2 pictures, so give its folder, first_camera or first_time",
+    ),
     ("IMG_0009.xmp", "IMG_0009.xmp has no time"),
     ("scan.tif", "scan.tif has no camera"),
     ("DSC_0002.NEF", "both pictures are from Z6"),
@@ -65,4 +68,12 @@ test "any picture can be named by copying the file, camera and time from its row
     expect catalog.cameras[pair.first.camera].name == picture.camera
       and picture.taken == pair.first.own
   }
+}
+
+test "a time that no such picture has is refused, and a companion's will do" {
+  (catalog, header) = (catalog_of(wedding), "first,first_time,second")
+  expect parse("{header}\nIMG_0003.CR3,2026-06-13 14:03:02,DSC_0001.NEF", catalog).size == 1
+  expect parse("{header}\nIMG_0003.CR3,2026-06-13 14:03:03,DSC_0001.NEF", catalog) fails BadLine(
+    bad
+  ) and bad.message == "IMG_0003.CR3 at 2026-06-13 14:03:03 isn't in the listing"
 }

@@ -1,5 +1,6 @@
 // What the listing and the pairs have in common: each is a CSV file with named columns.
 import csv
+import ./times { Stamp }
 
 // Something wrong on one line of an input file.
 pub data BadLine { line: Size, message: Text }
@@ -23,3 +24,16 @@ pub fn each_row(text: Str, needed_columns: [Str], read_row: fn(csv.Reader) fails
 
 // The cell without the spaces around it. A column that was left out reads as blank.
 pub fn cell(row: csv.Reader, column: Str) -> Str { (row.get(column) else "").trim() }
+
+// What a camera writes if its clock has never been set.
+const unset_clock = "0000:00:00 00:00:00"
+
+// The time in a cell, or none if it's blank.
+pub fn time(row: csv.Reader, column: Str) -> Stamp? {
+  text = cell(row, column)
+  if text.is_empty() or text == unset_clock { return none }
+
+  stamp = times.parse(text)
+    else fail BadLine { line: row.line, message: "{text} isn't a time like 2026-06-13 14:02:11" }
+  stamp
+}
