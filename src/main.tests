@@ -127,6 +127,16 @@ test "printing warns of a pair that was set aside, and of a correction that jump
   expect Log.lines.size == 1 and Log.lines[0].starts_with("shoot: {warning}")
 }
 
+test "printing warns of a sidecar that may have been left behind" {
+  run_as_written()
+  Env.arguments = ["listing.csv"]
+  Fs.files["listing.csv"] = copy "file,camera,time\n1.CR3,R5,2026-06-13 14:00:00\n1.CR3,R5,2026-09-01 10:00:00\n1.xmp,,".bytes
+  expect printed_after(" p") == "1.CR3\n"
+  expect Log.lines == [
+    "shoot: A chosen picture may be missing a companion. Left under Undated with such a name: 1.xmp.",
+  ]
+}
+
 test "a file that's listed twice, with two ratings, is printed once" {
   run_as_written()
   again = each(
