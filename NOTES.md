@@ -59,7 +59,8 @@
 - A filter hides pictures but doesn't regroup them. Space and `a` leave hidden pictures alone, and
   chosen ones are printed even while they're hidden.
 - A group's stars are its best picture's. A lone frame is listed as a picture, and not as a burst.
-- Printing warns on standard error of unaligned cameras, undated pictures and doubtful pairs.
+- Printing warns on standard error of unaligned cameras, undated pictures and doubtful pairs. It
+  also warns if an undated file is left out that has the name of a picture that's printed.
 - Rows with the same path, camera and time are one file, with the first rating that they give. A
   path that's listed for two pictures is printed with each.
 - A bad row, or a pair that doesn't name two dated pictures from two cameras, stops the program with

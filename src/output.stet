@@ -1,6 +1,7 @@
 // What's printed once the screen has closed, for the pictures at these positions.
 import csv
 import ./doubts
+import ./names
 import ./shoot { Shoot }
 import ./times
 
@@ -68,6 +69,28 @@ pub fn cautions(whole: Shoot, positions: [Size]) -> List<Text> {
   undated = positions.size - dated.size
   if undated > 0 {
     found.push("The list ends with {undated.with_noun("undated picture", "undated pictures")}.")
+  }
+
+  left = left_behind(whole, positions)
+  if left.first() is some(first) {
+    more = if left.size == 1 { "" } else { " and {(left.size - 1).with_commas()} more" }
+    found.push(
+      "A chosen picture may be missing a companion. Left under Undated with such a name: {first}{more}."
+    )
+  }
+
+  found
+}
+
+// The undated files that aren't printed, but have the name of one that is. They couldn't be matched
+// to a picture, so they may well be its companions.
+fn left_behind(whole: Shoot, positions: [Size]) -> List<Text> {
+  printed = Set.of(positions)
+  stems = Set.of(positions.map(position => names.parse(whole.picture_at(position).files[0]).stem))
+  var found = List<Text>()
+  for position in whole.placed.size..whole.size() {
+    files = whole.picture_at(position).files
+    if not printed.has(position) and stems.has(names.parse(files[0]).stem) { found.extend(files) }
   }
 
   found
