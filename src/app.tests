@@ -80,3 +80,14 @@ test "whatever the user does, what's printed is the files that she chose, in tru
       == orders[reference].filter(at => chosen.has(at)).map(at => known[at].files).join("")
   }
 }
+
+// How many pictures' ids are stored so that choices can be undone.
+fn App.kept_for_undo(self) -> Int { @earlier_choices.sum(choice => choice.size()) }
+
+test "letting go of one picture doesn't store the whole choice again" {
+  var state = App.new(shoot_of())
+  state.toggle(state.current())
+  lone = state.rows()[1]
+  for _ in 0..100 { state.toggle(lone) }
+  expect state.kept_for_undo() <= known.size + 100
+}
