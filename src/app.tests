@@ -78,6 +78,14 @@ test "whatever the user does, what's printed is the files that she chose, in tru
 
     expect output.file_list(state.shoot.value, state.chosen.positions(state.shoot.value))
       == orders[reference].filter(at => chosen.has(at)).map(at => known[at].files).join("")
+
+    // Undoing needs no more memory than there have been changes.
+    history = earlier + [chosen]
+    changes = List.filled_by(earlier.size, at => {
+      history[at].difference(history[at + 1]).size + history[at + 1].difference(history[at]).size
+    })
+
+    expect state.kept_for_undo() <= changes.sum()
   }
 }
 
