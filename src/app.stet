@@ -28,7 +28,8 @@ pub type App {
   pub filter: Filter = Filter {},
   pub dialog: Dialog? = none,
   pub readonly chosen: Frozen<Choice> = Frozen.of(Choice.new()),
-  earlier_choices: List<Frozen<Choice>> = [],
+  // The pictures that each press chose or let go, so that it can be undone.
+  changes: List<Frozen<List<Size>>> = [],
   pub wants_printing: Bool = false,
 }
 
@@ -82,12 +83,16 @@ fn App.ids_shown_in(self, group: Group) -> List<Size> {
 pub fn App.toggle(edit self, group: Group) {
   ids = @ids_shown_in(group)
   if ids.is_empty() { return }
-  @earlier_choices.push(@chosen)
-  @chosen.edit_value(chosen => chosen.toggle(ids))
+
+  // Toggling just those that change has the same effect, and toggling them again undoes it.
+  unchosen = ids.filter(id => not @chosen.has(id))
+  changed = if unchosen.is_empty() { ids } else { unchosen }
+  @chosen.edit_value(chosen => chosen.toggle(changed))
+  @changes.push(Frozen.of(changed))
 }
 
 pub fn App.undo(edit self) {
-  if @earlier_choices.pop() is some(earlier) { @chosen = earlier }
+  if @changes.pop() is some(changed) { @chosen.edit_value(chosen => chosen.toggle(changed.value)) }
 }
 
 pub fn App.chosen_count_in(self, group: Group) -> Size {

@@ -90,7 +90,7 @@ test "whatever the user does, what's printed is the files that she chose, in tru
 }
 
 // How many pictures' ids are stored so that choices can be undone.
-fn App.kept_for_undo(self) -> Int { @earlier_choices.sum(choice => choice.size()) }
+fn App.kept_for_undo(self) -> Int { @changes.sum(ids => ids.size) }
 
 test "letting go of one picture doesn't store the whole choice again" {
   var state = App.new(shoot_of())
