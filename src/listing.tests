@@ -57,6 +57,14 @@ test "a mistake is reported with its line" {
     and bad == BadLine { line: 3, message }
 }
 
+test "stray quotes don't swallow the rows between them" {
+  expect parse("{header}1.NEF,Z6,,\"50mm,1\n2.NEF,Z6,,50mm,1\n3.NEF,Z6,,50mm\",1\n") fails BadLine(
+    bad
+  )
+    and bad
+      == BadLine { line: 2, message: "lens runs over several lines, so look for a stray quote" }
+}
+
 expect parse("{header}1.NEF,Z6\n") fails BadLine { line: 2, .. }
 expect parse("file,time\n") fails BadLine { message: "the header has no column named camera", .. }
 expect parse("") fails BadLine { line: 1, .. }
