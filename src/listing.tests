@@ -72,3 +72,21 @@ expect parse("") fails BadLine { line: 1, .. }
 test "no text makes the reader panic" (text: Text) {
   _ = parse("{header}{text}") catch BadLine(_) { [] }
 }
+
+type Column = Int where 0 <= it <= 4
+
+test "wherever two quotes stray, every file is read or the listing is refused" (
+  opens: (Column, Column),
+  closes: (Column, Column),
+) {
+  var text: Text = header
+  for row in 0..5 {
+    var cells: List<Text> = ["{row}.NEF", "Z6", "2026-06-13 14:00:00", "50mm", "1"]
+    if opens.0 == row { cells[opens.1].insert(0, "\"") }
+    if closes.0 == row { cells[closes.1].add("\"") }
+    text.add("{cells.join(",")}\n")
+  }
+
+  records = parse(text) catch BadLine(_) { return }
+  expect records.size == 5
+}
