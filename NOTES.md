@@ -64,4 +64,4 @@
 - Rows with the same path, camera and time are one file, with the first rating that they give. A
   path that's listed for two pictures is printed with each.
 - A bad row, or a pair that doesn't name two dated pictures from two cameras, stops the program with
-  its line number and exit code 1.
+  its line number and exit code 1. So does a line break in a cell that the program reads.

@@ -23,7 +23,19 @@ pub fn each_row(text: Str, needed_columns: [Str], read_row: fn(csv.Reader) fails
 }
 
 // The cell without the spaces around it. A column that was left out reads as blank.
-pub fn cell(row: csv.Reader, column: Str) -> Str { (row.get(column) else "").trim() }
+pub fn cell(row: csv.Reader, column: Str) -> Str {
+  text = (row.get(column) else "").trim()
+
+  // CSV allows this, but here it means that two stray quotes have swallowed the rows between them.
+  if text.has('\n') {
+    fail BadLine {
+      line: row.line,
+      message: "{column} runs over several lines, so look for a stray quote",
+    }
+  }
+
+  text
+}
 
 // What a camera writes if its clock has never been set.
 const unset_clock = "0000:00:00 00:00:00"
