@@ -175,6 +175,28 @@ test "a pair that's set aside is pointed out" {
   expect frame_after("c", edit state).text().contains("The pair on line 3 contradicts")
 }
 
+// One wrong pair on line 2, and this many after it that it contradicts.
+fn with_doubts(count: Int) -> App {
+  var rows = "file,camera,time\n", pairs = "first,second\na0,b{count + 1}\n"
+  for at in 0..=count + 1 {
+    rows.add(
+      "a{at},A,2026-06-13 14:{at.zero_pad(2)}:00\nb{at},B,2026-06-13 14:{at.zero_pad(2)}:00\n"
+    )
+    if 1 <= at <= count { pairs.add("a{at},b{at}\n") }
+  }
+
+  App.new(shoot_of(rows, pairs))
+}
+
+test "the last of many doubts can be reached, and they leave room for the cameras" {
+  count = each(1, 4, 10, 30)
+  var state = with_doubts(count)
+  screen = frame_after("c\t{down.repeat(100)}", edit state).text()
+  expect screen.contains("The pair on line {count + 2} contradicts")
+  expect screen.contains("the reference  ") and screen.contains("corrected by")
+  expect screen.contains("esc close")
+}
+
 test "? lists the keys" { expect screen_after("?").contains("u undo a choice") }
 
 test "a narrow screen leaves out two columns, and keeps the names whole" {
