@@ -107,12 +107,18 @@ fn cameras(edit state: App, selected: Size) {
     )
     if row != selected { state.dialog = :cameras(row) }
 
-    for doubt in doubts.about_pairs(whole.value) {
-      ui.separator()
-      ui.text(doubt, style: look.warning)
+    warnings = doubts.about_pairs(whole.value)
+    if not warnings.is_empty() {
+      ui.scroll("doubts", height: :at_most(10), () => {
+        for doubt in warnings {
+          ui.separator()
+          ui.text(doubt, style: look.warning)
+        }
+      })
     }
 
-    footer(edit state, "enter make it the reference  esc close")
+    scrolling = if warnings.size > 1 { "tab ↑ ↓ scroll the warnings  " } else { "" }
+    footer(edit state, "enter make it the reference  {scrolling}esc close")
     if row < all.size and ui.is_pressed(:enter) { state.set_reference(row) }
   })
 }
