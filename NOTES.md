@@ -3,13 +3,28 @@
 ## Open questions
 - **What does the listing look like?** The spec doesn't say. It's a CSV file, and so are the pairs.
 - **Whose clock is the true one?** One camera is the reference, and the others are set by it. A
-  camera is unaligned if no chain of pairs leads from it to the reference.
+  camera is unaligned if no chain of pairs leads from it to the reference. The reference itself is
+  never marked, even if there are no pairs at all.
 - **What is a natural pause?** A fixed length for each kind of group, which the user can set. Groups
   are made by pauses alone, so a burst can hold frames from several cameras.
 - **Whose is a sidecar that has lost its picture?** A bare IMG_1.xmp beside another picture's
   IMG_1.CR3, or in a folder of sidecars below it, looks just like that picture's own, even if it
   gives another time. It's taken for that, although rule 2 then fails, since refusing it would break
-  rule 1 for every edited picture.
+  rule 1 for every edited picture. Its rating then wins, and there's no warning. IMG_1.CR3.xmp joins
+  a phone's IMG_1.JPG in the same way, even if the raw file is listed in some other folder. If a
+  sidecar's time in your listings is always the capture time, one with another time could be refused.
+- **Are these companions?** Today they're kept apart: a Live Photo's movie or a JPEG whose time is
+  over 2 seconds from its picture's, with no warning; names that differ by more than extensions, like
+  darktable's IMG_1_01.CR3.xmp or a Pixel's PXL_1.MP.jpg; and files whose camera is spelled in two
+  ways, like R5 and r5. Joining them would risk joining unrelated pictures.
+- **What if a clock starts from the same time every day,** as with a dead battery? If the numbers
+  start again too, two pictures can have one name, camera and time. They're taken for one, in any
+  folders, as a picture and its backup are. They could be kept apart, but then so would backups.
+- **Should a guessed zone be warned of?** Today it isn't. A picture with no zone, taken between two
+  zones, is hours out if the journey wasn't the longest pause. And if a camera's stills give no zone
+  while its movies are in UTC, the movies are placed hours from the stills.
+- **What if only some of a camera's files give fractions of a second?** A frame with none goes first
+  in its second, even if its number is higher. Numbers could decide instead, within such a second.
 
 ## Rules that must always hold
 1. A raw file and its companions are shown, chosen and printed together.
@@ -43,7 +58,7 @@
 - The reference starts as the camera with the most pictures, of those that are in a pair.
 - Before a camera's first pair and after its last, its correction stays as it was there.
 - If pairs link cameras in a loop, a pair corrects whichever of its two clocks is less well known
-  there, which is the one that's been longer without a pair.
+  there, which is usually the one that's further from its other pairs.
 - Of two pairs that contradict each other in setting one camera, the later line is set aside.
 - A correction that changes by more than 5 seconds plus 17 a day, or by more than half an hour, is
   used, with a warning.
@@ -59,6 +74,7 @@
 - A filter hides pictures but doesn't regroup them. Space and `a` leave hidden pictures alone, and
   chosen ones are printed even while they're hidden.
 - A group's stars are its best picture's. A lone frame is listed as a picture, and not as a burst.
+- The screen needs about 20 rows. With fewer than 16, the timeline can leave no room for the list.
 - Printing warns on standard error of unaligned cameras, undated pictures and doubtful pairs. It
   also warns if an undated file is left out that has the name of a picture that's printed.
 - Rows with the same path, camera and time are one file, with the first rating that they give. A

@@ -69,9 +69,9 @@ that finish. Indexes and arithmetic are checked at run time.
 - A picture never mixes two names or two cameras, and each of its files is tied to another by its
   time or its place. Files that give a camera and a time, other than sidecars, span at most 2
   seconds for each further file in the picture.
-- A file that gives less, and fits just one of the pictures found so far, joins it. *Choosing among
-  several that fit is only tested,* as is telling a file's name, kind and raw format from its path,
-  and finding how far up a sidecar may look.
+- If a file that gives less fits just one of the pictures found so far, that one is picked for it.
+  *Adding it there, and choosing among several that fit, are only tested,* as is telling a file's
+  name, kind and raw format from its path, and finding how far up a sidecar may look.
 
 **Clocks**
 - The true order has every picture once, with the undated ones last. It never reorders one camera's
@@ -79,8 +79,8 @@ that finish. Indexes and arithmetic are checked at run time.
   tested,* as is moving times between zones.
 - The two pictures of a pair get the same time, unless the pair is set aside. It's only set aside if
   one camera's clock couldn't meet both it and an earlier pair, given the other cameras' corrections.
-  A correction runs evenly from one of its camera's pairs to the next. *That true pairs give the
-  right corrections is only tested.*
+  A clock's correction only changes course at one of its camera's pairs. *That true pairs give the
+  right corrections, and are never set aside, is only tested.*
 - If a pair's pictures don't get the same time, the warnings for printing include one about it.
   *Its wording, showing it and the other warnings are only tested.*
 - A camera counts as aligned exactly when a chain of pairs links it to the reference.
@@ -95,9 +95,10 @@ that finish. Indexes and arithmetic are checked at run time.
 ## What's only tested
 Besides what's named above: reading the two files, finding the pictures that a pair names, picking
 the reference, which file gives a picture its camera, time, lens and rating, filtering, undoing and
-the screen. Generated listings whose pictures are known check the companions and the zones, and a
-plain model checks choosing, filtering and undoing. test/season.py runs a shuffled season of 100,000
-files through the built program, and checks the order against the one that it was shot in.
+the screen. Generated listings whose pictures are known check the companions and the zones,
+generated clocks that drift check the corrections, and a plain model checks choosing, filtering and
+undoing. test/season.py runs a shuffled season of 100,000 files through the built program, and checks
+the order against the one that it was shot in. All of that data is made up.
 
 No check can show that a sidecar which has lost its picture is never given to another with the same
 number, since a listing may have nothing to tell them apart. NOTES.md has that case.
