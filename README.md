@@ -79,8 +79,9 @@ that finish. Indexes and arithmetic are checked at run time.
   tested,* as is moving times between zones.
 - The two pictures of a pair get the same time, unless the pair is set aside. It's only set aside if
   one camera's clock couldn't meet both it and an earlier pair, given the other cameras' corrections.
-  A clock's correction only changes course at one of its camera's pairs. *That true pairs give the
-  right corrections, and are never set aside, is only tested.*
+  *That true pairs give the right corrections, and are never set aside, is only tested.*
+- A clock's correction only changes course at one of its camera's pairs. Unless that pair is in a
+  loop of cameras, the time there is the one given by a camera that was set before.
 - If a pair's pictures don't get the same time, the warnings for printing include one about it.
   *Its wording, showing it and the other warnings are only tested.*
 - A camera counts as aligned exactly when a chain of pairs links it to the reference.

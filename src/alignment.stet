@@ -1,5 +1,6 @@
 // Sets every camera's clock by following pairs outward from the reference camera.
 import ./clock { Anchor, Clock }
+import ./links
 import ./relay
 import ./times { Time }
 
@@ -82,12 +83,18 @@ pub fn align(camera_count: Size, pairs: [Pair], reference: Size) -> Alignment {
       if is_set[other] {
         every anchor in settings[other].clock.anchors {
           any pair in pairs {
-            relay.is_open_at(is_set, pair, other, anchor.own)
-              or (are_set(is_set, pair) and accounts_for(settings, pair, other, anchor))
+            (relay.is_open_at(is_set, pair, other, anchor.own) and links.is_in_a_loop(pairs, pair))
+              or (are_set(is_set, pair) and accounts_for(settings, pairs, pair, other, anchor))
           }
         }
       }
     }
+
+    invariant every other in 0..camera_count {
+      is_set[other] or settings[other].clock.anchors.size == 0
+    }
+
+    invariant are_linked_to_leads(settings, is_set, pairs)
 
     invariant every pair in set_aside {
       any j in 0..pairs.size {
@@ -102,6 +109,7 @@ pub fn align(camera_count: Size, pairs: [Pair], reference: Size) -> Alignment {
     var fitted = fit(camera, pairs, settings, is_set, edit set_aside)
     relay.refine(edit fitted, camera, pairs, settings, is_set)
     proof clock.meets_its_anchors(fitted)
+    proof if lead != camera { relays_only_in_loops(settings, is_set, pairs, camera, lead) }
     spec before = settings
     spec was_set = is_set
     settings[camera] = Setting { clock: fitted, lead, turn }
@@ -158,21 +166,74 @@ pub spec fn meets_pairs(clocks: Alignment, pairs: [Pair]) -> Bool {
     and every pair in clocks.set_aside { is_overruled(clocks.settings, pairs, pair) }
 }
 
-// Each anchor of a clock is at one of its camera's pairs.
+// Each anchor of a clock is at one of its camera's pairs, and has the time given by a camera that
+// was set before, unless that pair is in a loop.
 pub spec fn has_only_given_anchors(settings: [Setting], pairs: [Pair]) -> Bool {
   every camera in 0..settings.size {
     every anchor in settings[camera].clock.anchors {
-      any pair in pairs { accounts_for(settings, pair, camera, anchor) }
+      any pair in pairs { accounts_for(settings, pairs, pair, camera, anchor) }
     }
   }
 }
 
 // If the pair's other camera was set first, it gave the anchor its true time. Otherwise that was
-// relayed, and `meets_pairs` says that the other camera agrees with it.
-spec fn accounts_for(settings: [Setting], pair: Pair, camera: Int, anchor: Anchor) -> Bool {
-  (pair.first.camera == camera or pair.second.camera == camera)
+// relayed around a loop, and `meets_pairs` says that the other camera agrees with it.
+spec fn accounts_for(
+  settings: [Setting],
+  pairs: [Pair],
+  pair: Pair,
+  camera: Int,
+  anchor: Anchor,
+) -> Bool {
+  links.has_camera(pair, camera)
     and anchor.own == own_time(pair, camera)
-    and (not was_set_by(settings, pair, camera) or gives(settings, pair, camera, anchor))
+    and if was_set_by(settings, pair, camera) {
+      gives(settings, pair, camera, anchor)
+    } else {
+      links.is_in_a_loop(pairs, pair)
+    }
+}
+
+// Pairs between the cameras that are set link each of them to its lead.
+spec fn are_linked_to_leads(settings: [Setting], is_set: [Bool], pairs: [Pair]) -> Bool {
+  every sides: List<Size> {
+    if every pair in pairs { not (are_set(is_set, pair) and links.crosses(sides, pair)) } {
+      every camera, setting in settings {
+        if is_set[camera] { sides.get(camera) == sides.get(setting.lead) }
+      }
+    }
+  }
+}
+
+// The relay's chain and this camera both lead back to `lead`, which closes the loop.
+proof fn relays_only_in_loops(
+  settings: [Setting],
+  is_set: [Bool],
+  pairs: [Pair],
+  camera: Size,
+  lead: Size,
+) {
+  require settings.size == is_set.size, camera < is_set.size, not is_set[camera]
+  require every pair in pairs {
+    pair.first.camera < is_set.size and pair.second.camera < is_set.size
+  }
+
+  require are_linked_to_leads(settings, is_set, pairs)
+  require any pair in pairs { waits_on(is_set, pair, camera) }
+  require every pair in pairs {
+    if is_set[pair.first.camera] != is_set[pair.second.camera] {
+      settings[set_end(is_set, pair)].lead == lead
+    }
+  }
+
+  claim every pair in pairs {
+    if links.has_camera(pair, camera)
+        and not is_set[pair.first.camera]
+        and not is_set[pair.second.camera]
+        and relay.is_reached(is_set, pairs, pair, camera) {
+      links.is_in_a_loop(pairs, pair)
+    }
+  }
 }
 
 spec fn shares_a_lead(settings: [Setting], pair: Pair) -> Bool {
@@ -246,7 +307,7 @@ pub spec fn was_set_by(settings: [Setting], pair: Pair, camera: Int) -> Bool {
     or (pair.second.camera == camera and settings[pair.first.camera].turn < settings[camera].turn)
 }
 
-spec fn set_end(is_set: [Bool], pair: Pair) -> Int {
+pub spec fn set_end(is_set: [Bool], pair: Pair) -> Int {
   if is_set[pair.first.camera] { pair.first.camera } else { pair.second.camera }
 }
 

@@ -120,3 +120,37 @@ test "drifting clocks are recovered from true pairs, whichever cameras each one 
     }
   }
 }
+
+// Each camera is only paired with its parent, so there's no loop. The times can be anything.
+fn tree_of(parents: [u8; 5], moments: [(Camera, u8, u8)]) -> List<Pair> {
+  pairs_of(
+    moments
+      .filter(((camera, _, _)) => camera > 0)
+      .map(
+        ((camera, own, other)) => (
+          Size(camera),
+          Int(own),
+          Size(parents[camera] % camera),
+          Int(other),
+        )
+      )
+  )
+}
+
+test "with no loop, each anchor has the time given by a camera that was set before" (
+  parents: [u8; 5],
+  moments: List<(Camera, u8, u8)>,
+  reference: Camera,
+) {
+  pairs = tree_of(parents, moments)
+  alignment = align(5, pairs, reference)
+  for camera, setting in alignment.settings {
+    for anchor in setting.clock.anchors {
+      expect pairs.any(pair => {
+        pair.seen_from(camera) is some((mine, theirs))
+          and alignment.settings[theirs.camera].turn < setting.turn
+          and anchor == Anchor { own: mine.own, truth: alignment.correct(theirs) }
+      })
+    }
+  }
+}

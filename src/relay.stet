@@ -3,6 +3,7 @@
 // tell how far B has drifted. So the time is relayed to B through C, though C isn't set yet.
 import ./alignment { Pair, Reading, Setting }
 import ./clock { Anchor, Clock }
+import ./links
 
 // A pair, as used to pass the time from one of its cameras to the other.
 type Hop { from: Reading, to: Reading }
@@ -18,12 +19,16 @@ pub fn refine(
 ) {
   require settings.size == is_set.size
   require pairs.all(pair => pair.first.camera < is_set.size and pair.second.camera < is_set.size)
+  proved require every other, setting in settings {
+    is_set[other] or setting.clock.anchors.size == 0
+  }
 
   claim every anchor in old fitted.anchors { fitted.anchors.has(anchor) }
   claim if (old fitted.anchors).is_empty() { fitted.anchors.is_empty() }
   claim every anchor in fitted.anchors {
-    (old fitted.anchors).has(anchor)
-      or any pair in pairs { is_open_at(is_set, pair, camera, anchor.own) }
+    (old fitted.anchors).has(anchor) or any pair in pairs {
+      is_open_at(is_set, pair, camera, anchor.own) and is_reached(is_set, pairs, pair, camera)
+    }
   }
 
   if fitted.anchors.is_empty() { return }
@@ -45,6 +50,15 @@ pub fn refine(
       }
     }
 
+    invariant every hop in hops { hop.from.camera != camera and not is_set[hop.to.camera] }
+    invariant every sides: List<Size> {
+      if bounds_the_relay(sides, is_set, pairs, camera) {
+        every other, draft in clocks {
+          is_set[other] or draft.anchors.size == 0 or sides.get(other) == sides.get(camera)
+        }
+      }
+    }
+
     Hop { from, to } = hops.remove(at)
     worst = max(worst, doubt)
     anchor = Anchor { own: to.own, truth: clocks[from.camera].correct(from.own) }
@@ -62,8 +76,29 @@ pub spec fn is_open_at(is_set: [Bool], pair: Pair, camera: Int, own: Int) -> Boo
     or (pair.second.camera == camera and pair.second.own == own and not is_set[pair.first.camera])
 }
 
+// A chain that avoids this camera leads to the pair's other one, from a camera that's set.
+pub spec fn is_reached(is_set: [Bool], pairs: [Pair], pair: Pair, camera: Int) -> Bool {
+  every sides: List<Size> {
+    if bounds_the_relay(sides, is_set, pairs, camera) { not links.crosses(sides, pair) }
+  }
+}
+
+// Every hop from a camera that's set starts on this camera's side, and only its own pairs leave it.
+pub spec fn bounds_the_relay(sides: [Size], is_set: [Bool], pairs: [Pair], camera: Int) -> Bool {
+  every pair in pairs {
+    (links.has_camera(pair, camera) or not links.crosses(sides, pair))
+      and (is_set[pair.first.camera] == is_set[pair.second.camera]
+        or sides.get(alignment.set_end(is_set, pair)) == sides.get(camera))
+  }
+}
+
 // The position and the doubt of the hop whose start is best known, if any is known at all.
 fn surest(hops: [Hop], clocks: [Clock], is_set: [Bool]) -> (Size, Int)? {
+  claim if result is some((at, _)) {
+    at < hops.size
+      and (is_set[hops[at].from.camera] or clocks[hops[at].from.camera].anchors.size > 0)
+  }
+
   doubts = hops.map(hop => {
     if is_set[hop.from.camera] { 0 } else { doubt_at(clocks[hop.from.camera], hop.from.own) }
   })
