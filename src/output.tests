@@ -40,3 +40,41 @@ test "a raw file is printed with its companion, or else with a warning" (drawn: 
   expect cautions(whole, List.filled_by(whole.size(), at => Size(at)))
     .all(text => not text.contains("missing a companion"))
 }
+
+fn everything(whole: Shoot) -> List<Size> { List.filled_by(whole.size(), at => Size(at)) }
+
+const three_cameras = """
+  file,camera,time
+  A1.CR3,A,2026-05-02 10:00:00
+  B1.NEF,B,2026-05-02 10:00:00
+  A2.CR3,A,2026-06-20 10:01:00
+  B2.NEF,B,2026-06-20 10:02:00
+  A3.CR3,A,2026-08-08 10:00:00
+  C1.RAF,C,2026-08-08 10:00:00
+  C2.RAF,C,2026-08-08 11:50:00
+  B3.NEF,B,2026-08-08 12:00:00
+  C3.RAF,C,2026-08-08 12:00:00
+  B4.NEF,B,2026-08-08 12:10:00
+  A4.CR3,A,2026-08-08 18:00:00
+  A5.CR3,A,2026-08-08 19:00:00
+  """
+
+const two_pairs = "first,second\nA1.CR3,B1.NEF\nA3.CR3,C1.RAF"
+
+test "a pair that isn't used moves no pictures" {
+  whole = shoot_of(three_cameras, "{two_pairs}\nB3.NEF,C3.RAF\nB4.NEF,C2.RAF")
+  var expected = "number,file,camera,time,clock\n"
+  for at, row in three_cameras.lines()[1..] { expected.add("{at + 1},{row}.000,aligned\n") }
+  expect file_table(whole, everything(whole)) == expected
+  expect cautions(whole, everything(whole)) == [
+    "The pair on line 5 contradicts the others, so it isn't used. Its pictures end up 20m 00s apart.",
+  ]
+}
+
+test "the later line isn't used, though it's the true one, and the list is as if it were deleted" {
+  used = "{two_pairs}\nB4.NEF,C2.RAF"
+  (whole, without) =
+    (shoot_of(three_cameras, "{used}\nB3.NEF,C3.RAF"), shoot_of(three_cameras, used))
+  expect whole.clocks.set_aside.map(pair => pair.line) == [5]
+  expect file_table(whole, everything(whole)) == file_table(without, everything(without))
+}
