@@ -1,3 +1,4 @@
+import random
 import ./fixtures { shoot_of }
 
 type Few = Int where 0 <= it <= 2
@@ -77,4 +78,36 @@ test "the later line isn't used, though it's the true one, and the list is as if
     (shoot_of(three_cameras, "{used}\nB3.NEF,C3.RAF"), shoot_of(three_cameras, used))
   expect whole.clocks.set_aside.map(pair => pair.line) == [5]
   expect file_table(whole, everything(whole)) == file_table(without, everything(without))
+}
+
+// A listing, and pairs between any of five cameras on three days. One in three is wrong.
+fn doubtful_season(count: Int, edit rng: random.Rng) -> (Text, List<Text>) {
+  var rows = "file,camera,time\n", pairs = List<Text>()
+  for at in 0..count {
+    (day, camera, minute) = (1 + rng.below(3), rng.below(5), 10 + rng.below(50))
+    other = (camera + 1 + rng.below(4)) % 5
+    other_minute = if rng.below(3) == 0 { 10 + rng.below(50) } else { minute }
+    rows.add("a{at},{camera},2026-0{day}-01 1{camera}:{minute}:00\n")
+    rows.add("b{at},{other},2026-0{day}-01 1{other}:{other_minute}:00\n")
+    pairs.push("a{at},b{at}")
+  }
+
+  (rows, pairs)
+}
+
+test "whatever the pairs say, all is as if the lines that aren't used had been deleted" (
+  seed: u64,
+) {
+  var rng = random.new(seed)
+  (rows, pairs) = doubtful_season(4 + rng.below(20), edit rng)
+  whole = shoot_of(rows, "first,second\n{pairs.join("\n")}")
+  var kept = copy pairs
+  for pair in whole.clocks.set_aside.sorted_by(pair => -pair.line) {
+    _ = kept.remove(pair.line - 2)
+  }
+
+  without = shoot_of(rows, "first,second\n{kept.join("\n")}")
+  expect file_table(whole, everything(whole)) == file_table(without, everything(without))
+  expect cautions(whole, everything(whole)).filter(text => not text.contains("isn't used"))
+    == cautions(without, everything(without))
 }
