@@ -34,6 +34,8 @@
 5. A camera is marked as unaligned exactly when no chain of pairs links it to the reference.
 6. Every picture is in one event, one scene and one burst, and groups are split only at pauses.
 7. What's printed is every file that I chose, once, in true order, and nothing else.
+8. A pair that I'm told isn't used changes nothing. The times, the order and the other warnings are
+   just as if the lines that aren't used had been deleted.
 
 ## Other rules
 **Companions**
@@ -57,9 +59,13 @@
 **Clocks**
 - The reference starts as the camera with the most pictures, of those that are in a pair.
 - Before a camera's first pair and after its last, its correction stays as it was there.
+- The camera that's set next is the one that has the most pairs with those that are already set. Of
+  two with as many, it's the one with the earliest such line. That only matters in a loop.
 - If pairs link cameras in a loop, a pair corrects whichever of its two clocks is less well known
   there, which is usually the one that's further from its other pairs.
-- Of two pairs that contradict each other in setting one camera, the later line is set aside.
+- Of two pairs that contradict each other in setting one camera, the later line is set aside, and
+  all the clocks are set again without it. In the end it's used after all if it agrees with the
+  pairs that are left.
 - A correction that changes by more than 5 seconds plus 17 a day, or by more than half an hour, is
   used, with a warning.
 - Unaligned cameras are placed by their own clocks, or by each other's if pairs link them.

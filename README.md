@@ -77,9 +77,13 @@ that finish. Indexes and arithmetic are checked at run time.
 - The true order has every picture once, with the undated ones last. It never reorders one camera's
   own pictures, whatever the pairs say. *Ordering one camera's frames that have the same time is only
   tested,* as is moving times between zones.
-- The two pictures of a pair get the same time, unless the pair is set aside. It's only set aside if
-  one camera's clock couldn't meet both it and an earlier pair, given the other cameras' corrections.
-  *That true pairs give the right corrections, and are never set aside, is only tested.*
+- The two pictures of a pair get the same time, unless the pair is set aside. It's only set aside if,
+  in some try at setting the clocks, one camera's couldn't meet both it and an earlier pair, and if
+  putting it back among the pairs that are used would bring back a contradiction. *That true pairs
+  give the right corrections, and are never set aside, is only tested.*
+- For the same reference, the clocks are just what they'd be if the pairs that are set aside had been
+  deleted, and no other pair would then be set aside. *That the reference, the printed list and the
+  other warnings stay the same too is only tested.*
 - A clock's correction only changes course at one of its camera's pairs. Unless that pair is in a
   loop of cameras, the time there is the one given by a camera that was set before.
 - If a pair's pictures don't get the same time, the warnings for printing include one about it.

@@ -23,7 +23,8 @@ pub fn Alignment.correct(self, reading: Reading) -> Time {
 }
 
 // Cameras that are linked to each other but not to the reference are still lined up among
-// themselves, and the first of them leads.
+// themselves, and the first of them leads. A pair that's set aside here may still have moved the
+// clocks, so the program calls this through `sifting.sift`.
 pub fn align(camera_count: Size, pairs: [Pair], reference: Size) -> Alignment {
   require reference < camera_count
   require pairs.all(pair => pair.first.camera < camera_count and pair.second.camera < camera_count)
@@ -32,6 +33,7 @@ pub fn align(camera_count: Size, pairs: [Pair], reference: Size) -> Alignment {
   claim follows_chains(result.settings, pairs, reference)
   claim meets_pairs(result, pairs)
   claim has_only_given_anchors(result.settings, pairs)
+  claim every pair in result.set_aside { links.is_spare(pairs, pair) }
 
   var settings = List.filled(camera_count, Setting { clock: Clock.new(), lead: 0, turn: 0 })
   var is_set = List.filled(camera_count, false), set_aside = List<Pair>()
@@ -95,6 +97,7 @@ pub fn align(camera_count: Size, pairs: [Pair], reference: Size) -> Alignment {
     }
 
     invariant are_linked_to_leads(settings, is_set, pairs)
+    invariant every pair in set_aside { links.is_spare(pairs, pair) }
 
     invariant every pair in set_aside {
       any j in 0..pairs.size {
@@ -162,8 +165,12 @@ pub spec fn follows_chains(settings: [Setting], pairs: [Pair], reference: Size) 
 // Both pictures of a pair get the same time, unless the pair is set aside. It's only set aside if
 // it contradicts an earlier one that's used.
 pub spec fn meets_pairs(clocks: Alignment, pairs: [Pair]) -> Bool {
-  (every pair in pairs { clocks.set_aside.has(pair) or is_met(clocks.settings, pair) })
+  meets_used_pairs(clocks, pairs)
     and every pair in clocks.set_aside { is_overruled(clocks.settings, pairs, pair) }
+}
+
+pub spec fn meets_used_pairs(clocks: Alignment, pairs: [Pair]) -> Bool {
+  every pair in pairs { clocks.set_aside.has(pair) or is_met(clocks.settings, pair) }
 }
 
 // Each anchor of a clock is at one of its camera's pairs, and has the time given by a camera that

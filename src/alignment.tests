@@ -1,4 +1,5 @@
 import random
+import ./sifting
 
 // Each row is a camera and its time, and then another camera and its time.
 fn pairs_of(rows: [(Size, Time, Size, Time)]) -> List<Pair> {
@@ -153,4 +154,22 @@ test "with no loop, each anchor has the time given by a camera that was set befo
       })
     }
   }
+}
+
+test "with no loop, sifting keeps the same pairs and clocks, so each unused pair stays overruled" (
+  parents: [u8; 5],
+  moments: List<(Camera, u8, u8)>,
+  reference: Camera,
+) {
+  pairs = tree_of(parents, moments)
+  (sifted, first_try) = (sifting.sift(5, pairs, reference), align(5, pairs, reference))
+  expect Set.of(sifted.set_aside) == Set.of(first_try.set_aside)
+  expect sifted.settings.map(setting => setting.clock)
+    == first_try.settings.map(setting => setting.clock)
+}
+
+test "a true pair is used, though it was overruled by a wrong one that isn't" {
+  pairs = pairs_of([(0, 80, 2, 80), (1, 60, 2, 60), (0, 50, 1, 90), (0, 70, 1, 70)])
+  expect align(3, pairs, reference: 0).set_aside.first() == pairs[3]
+  expect sifting.sift(3, pairs, reference: 0).set_aside == [pairs[2]]
 }

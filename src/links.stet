@@ -22,3 +22,21 @@ pub spec fn is_in_a_loop(pairs: [Pair], pair: Pair) -> Bool {
 pub spec fn has_camera(pair: Pair, camera: Int) -> Bool {
   pair.first.camera == camera or pair.second.camera == camera
 }
+
+// Any two cameras that `all` link are linked by `fewer`.
+pub spec fn link_as_much(fewer: [Pair], all: [Pair]) -> Bool {
+  every sides: List<Size> {
+    if every pair in fewer { not crosses(sides, pair) } {
+      every pair in all { not crosses(sides, pair) }
+    }
+  }
+}
+
+// The pair's two cameras are linked without it.
+pub spec fn is_spare(pairs: [Pair], pair: Pair) -> Bool {
+  every sides: List<Size> {
+    if crosses(sides, pair) {
+      any other in pairs { other != pair and crosses(sides, other) }
+    }
+  }
+}

@@ -3,6 +3,7 @@ import ./alignment { Alignment, Pair, Reading }
 import ./listing { Record }
 import ./order { Placed }
 import ./pictures { Picture }
+import ./sifting
 
 pub data Camera { name: Text, picture_count: Size }
 pub data Lens { name: Text, picture_count: Size }
@@ -91,8 +92,13 @@ pub type Shoot {
   claim @catalog.cameras.is_empty()
     or (@reference < @catalog.cameras.size
       and alignment.follows_chains(@clocks.settings, @pairs, @reference))
-  claim alignment.meets_pairs(@clocks, @pairs)
-  claim alignment.has_only_given_anchors(@clocks.settings, @pairs)
+  claim @catalog.cameras.is_empty()
+    or @clocks == sifting.sift(@catalog.cameras.size, @pairs, @reference)
+  claim alignment.meets_used_pairs(@clocks, @pairs)
+  claim alignment.has_only_given_anchors(
+    @clocks.settings,
+    sifting.without(@pairs, @clocks.set_aside),
+  )
   claim order.is_true_order(@placed, @catalog.readings, @clocks)
 
 pub fn Shoot.new(take catalog: Catalog, take pairs: List<Pair>, reference: Size) -> Shoot {
@@ -103,7 +109,7 @@ pub fn Shoot.new(take catalog: Catalog, take pairs: List<Pair>, reference: Size)
   clocks = if catalog.cameras.is_empty() {
     Alignment { settings: [], set_aside: [] }
   } else {
-    alignment.align(catalog.cameras.size, pairs, reference)
+    sifting.sift(catalog.cameras.size, pairs, reference)
   }
 
   placed = order.by_true_time(catalog.readings, clocks)
