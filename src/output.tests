@@ -111,3 +111,13 @@ test "whatever the pairs say, all is as if the lines that aren't used had been d
   expect cautions(whole, everything(whole)).filter(text => not text.contains("isn't used"))
     == cautions(without, everything(without))
 }
+
+test "printing warns of a second edit that could be either picture's" {
+  whole = shoot_of(
+    "file,camera,time\n1.CR3,R5,2026-06-13 14:00:00\n1.CR3,R5,2026-09-01 10:00:00\n1_01.CR3.xmp,,",
+    "first,second",
+  )
+  expect cautions(whole, [0]) == [
+    "A chosen picture may be missing a companion. Left under Undated with such a name: 1_01.CR3.xmp.",
+  ]
+}

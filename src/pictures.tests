@@ -375,3 +375,17 @@ test "the pictures that were taken are found from a listing's text" (
   rng.shuffle(edit lines)
   expect grouped(listing.parse("file,camera,time\n{lines.join("\n")}")) == expected.sorted()
 }
+
+fn rated(path: Str, rating: Rating) -> Record { Record { path, rating } }
+
+// Each picture's files and its rating.
+fn with_ratings(records: [Record]) -> List<(Text, Rating)> {
+  gather(records).map(picture => (picture.files.join(" "), picture.rating)).sorted()
+}
+
+test "darktable's second edit is a companion, unless a picture has its name" {
+  records = [shot("IMG_1.CR3", "A", 0), rated("IMG_1.CR3.xmp", 2), rated("IMG_1_01.CR3.xmp", 5)]
+  expect with_ratings(records) == [("IMG_1.CR3 IMG_1.CR3.xmp IMG_1_01.CR3.xmp", 2)]
+  expect with_ratings(records + [shot("IMG_1_01.CR3", "A", 3600)])
+    == [("IMG_1.CR3 IMG_1.CR3.xmp", 2), ("IMG_1_01.CR3 IMG_1_01.CR3.xmp", 5)]
+}
