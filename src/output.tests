@@ -4,7 +4,7 @@ import ./fixtures { shoot_of }
 type Few = Int where 0 <= it <= 2
 
 // The companions give no time, so some can be matched to their raw file and some can't.
-type Companion = absent | beside | elsewhere | jpeg_elsewhere
+type Companion = absent | beside | elsewhere | jpeg_elsewhere | second_edit | second_edit_elsewhere
 type Shot { number: Few, companion: Companion, is_chosen: Bool }
 
 fn companion_of(shot: Shot) -> Text? {
@@ -13,6 +13,8 @@ fn companion_of(shot: Shot) -> Text? {
     :beside => "raw/{shot.number}.xmp"
     :elsewhere => "xmp/{shot.number}.CR3.xmp"
     :jpeg_elsewhere => "jpeg/{shot.number}.JPG"
+    :second_edit => "raw/{shot.number}_01.CR3.xmp"
+    :second_edit_elsewhere => "xmp/{shot.number}_01.CR3.xmp"
   }
 }
 

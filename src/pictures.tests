@@ -389,3 +389,47 @@ test "darktable's second edit is a companion, unless a picture has its name" {
   expect with_ratings(records + [shot("IMG_1_01.CR3", "A", 3600)])
     == [("IMG_1.CR3 IMG_1.CR3.xmp", 2), ("IMG_1_01.CR3 IMG_1_01.CR3.xmp", 5)]
 }
+
+// A further edit may give its picture's camera or another's, and any time.
+type Edit { is_of_jpeg: Bool, camera: Few, second: u8?, rating: Rating? }
+type Edited { folder: Few, number: Few, rating: Rating?, has_sidecar: Bool, edits: List<Edit> }
+
+test "each further edit is with its own picture, and only rates one that has no other rating" (
+  drawn: List<Edited>,
+  seed: u64,
+) {
+  var records = List<Record>(), expected = List<(Text, Rating)>(), seen = Set<Text>()
+  for taken in drawn.first_items(9) {
+    stem = "{["", "a/", "a/b/"][taken.folder]}IMG_{taken.number}"
+    if not seen.add(stem) { continue }
+
+    // An edit's time may happen to be that of a namesake in another folder.
+    second = taken.folder * 10
+    var files: List<Record> = [shot("{stem}.CR3", "R5", second), shot("{stem}.JPG", "R5", second)]
+    if taken.has_sidecar { files.push(bare("{stem}.CR3.xmp")) }
+    files[files.size - 1].rating = taken.rating
+    for at, further in taken.edits.first_items(3) {
+      file = Record {
+        path: "{stem}_0{at + 1}.{if further.is_of_jpeg { "jpg" } else { "CR3" }}.xmp",
+        camera: ["", "R5", "Z6"][further.camera],
+        taken: further.second.map(time => Int(time) % 3 * 10_000),
+        rating: further.rating,
+      }
+
+      if file.camera == "Z6" {
+        records.push(file)
+        expected.push((file.path, file.rating else 0))
+      } else {
+        files.push(file)
+      }
+    }
+
+    rating = files.filter_map(file => file.rating).first() else 0
+    expected.push((files.map(file => file.path).join(" "), rating))
+    records.append(files)
+  }
+
+  var rng = random.new(seed)
+  rng.shuffle(edit records)
+  expect with_ratings(records) == expected.sorted()
+}
