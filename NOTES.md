@@ -15,7 +15,7 @@
   sidecar's time in your listings is always the capture time, one with another time could be refused.
 - **Are these companions?** Today they're kept apart: a Live Photo's movie or a JPEG whose time is
   over 2 seconds from its picture's, with no warning; names that differ by more than extensions, like
-  darktable's IMG_1_01.CR3.xmp or a Pixel's PXL_1.MP.jpg; and files whose camera is spelled in two
+  a Pixel's PXL_1.MP.jpg; and files whose camera is spelled in two
   ways, like R5 and r5. Joining them would risk joining unrelated pictures.
 - **What if a clock starts from the same time every day,** as with a dead battery? If the numbers
   start again too, two pictures can have one name, camera and time. They're taken for one, in any
@@ -42,6 +42,10 @@
 - Companions have the same name apart from folder, case and extensions, so IMG_1-Edit.tif is a
   picture of its own. Before the last extension only known ones count, as in IMG_1.CR3.jpg.
   Files that name different cameras are never companions.
+- darktable's further edit NAME_NN.EXT.xmp, where NN is two digits, is a companion of NAME.EXT in
+  its own folder, unless a file other than a sidecar, in any folder, has the name NAME_NN. It never
+  joins another camera's picture. Its rating counts only if no other file of the picture gives one,
+  and of several such edits, the first by path counts.
 - Files with the same camera, and times within 2 seconds, are companions in any folders. Two
   times are compared as instants if both give a zone, and otherwise as they're written.
 - A file with no time or no camera joins a picture with the same time, or else one in its own
@@ -82,7 +86,8 @@
 - A group's stars are its best picture's. A lone frame is listed as a picture, and not as a burst.
 - The screen needs about 20 rows. With fewer than 16, the timeline can leave no room for the list.
 - Printing warns on standard error of unaligned cameras, undated pictures and doubtful pairs. It
-  also warns if an undated file is left out that has the name of a picture that's printed.
+  also warns if an undated file is left out that has the name of a picture that's printed, or of a
+  further edit of one.
 - Rows with the same path, camera and time are one file, with the first rating that they give. A
   path that's listed for two pictures is printed with each.
 - A bad row, or a pair that doesn't name two dated pictures from two cameras, stops the program with

@@ -71,7 +71,8 @@ that finish. Indexes and arithmetic are checked at run time.
   seconds for each further file in the picture.
 - If a file that gives less fits just one of the pictures found so far, that one is picked for it.
   *Adding it there, and choosing among several that fit, are only tested,* as is telling a file's
-  name, kind and raw format from its path, and finding how far up a sidecar may look.
+  name, kind and raw format from its path, and finding how far up a sidecar may look. So is telling
+  that darktable's IMG_1_01.CR3.xmp is a further edit of IMG_1.CR3, whose name it then counts as having.
 
 **Clocks**
 - The true order has every picture once, with the undated ones last. It never reorders one camera's

@@ -45,6 +45,19 @@ pub fn parse(path: Str) -> Name {
   Name { folder, stem, extension, kind, describes }
 }
 
+// darktable keeps a further edit of IMG_1.CR3 in IMG_1_01.CR3.xmp. This is the name of the file
+// that such a path would be an edit of, unless a picture's stem really is img_1_01.
+pub fn original_of(path: Str, picture_stems: Set<Text>) -> Name? {
+  (described, last) = path.cut_last('.')
+  if not (try last).equals_no_case_ascii("xmp") { return none }
+
+  (numbered, some(extension)) = described.cut_last('.') else return none
+  (start, some(number)) = numbered.cut_last('_') else return none
+  if number.size != 2 or not number.bytes.all(byte => byte.is_digit()) { return none }
+  if picture_stems.has(parse(described).stem) { return none }
+  parse("{start}.{extension}")
+}
+
 pub fn Name.is_movie(self) -> Bool { @extension is "mov" | "mp4" }
 
 // The camera maker's raw format that the file has or describes, or else blank. DNG isn't one, since

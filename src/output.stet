@@ -82,15 +82,24 @@ pub fn cautions(whole: Shoot, positions: [Size]) -> List<Text> {
   found
 }
 
-// The undated files that aren't printed, but have the name of one that is. They couldn't be matched
-// to a picture, so they may well be its companions.
+// The undated files that aren't printed, but have the name of one that is, or of a further edit of
+// it. They couldn't be matched to a picture, so they may well be its companions.
 fn left_behind(whole: Shoot, positions: [Size]) -> List<Text> {
   printed = Set.of(positions)
   stems = Set.of(positions.map(position => names.parse(whole.picture_at(position).files[0]).stem))
+  picture_stems = Set.of(whole.catalog.pictures.filter_map(picture => {
+    name = names.parse(picture.files[0])
+    if name.kind is :sidecar { none } else { name.stem }
+  }))
+
   var found = List<Text>()
   for position in whole.placed.size..whole.size() {
+    if printed.has(position) { continue }
     files = whole.picture_at(position).files
-    if not printed.has(position) and stems.has(names.parse(files[0]).stem) { found.extend(files) }
+    original = names.original_of(files[0], picture_stems)
+    if stems.has(names.parse(files[0]).stem) or (original is some(name) and stems.has(name.stem)) {
+      found.extend(files)
+    }
   }
 
   found

@@ -123,3 +123,8 @@ test "printing warns of a second edit that could be either picture's" {
     "A chosen picture may be missing a companion. Left under Undated with such a name: 1_01.CR3.xmp.",
   ]
 }
+
+test "another picture's sidecar isn't warned of as a further edit" {
+  rows = "file,camera,time\n1.CR3,R5,2026-06-13 14:00:00\n1_01.CR3,R5,2026-06-13 15:00:00\nx/y/1_01.CR3.xmp,Z6,"
+  expect cautions(shoot_of(rows, "first,second"), [0]).is_empty()
+}

@@ -44,6 +44,8 @@ spec fn is_same_file(a: File, b: File) -> Bool {
 }
 
 spec fn is_kept_near(file: File, other: File) -> Bool {
+  if file.original is not none { return file.original == other.name }
+
   (mine, theirs) = (file.name.folder, other.name.folder)
   mine == theirs
     or (file.name.kind is :sidecar and mine.starts_with(theirs) and theirs.size >= file.home_size)
@@ -60,14 +62,23 @@ spec fn fits(file: File, family: [File]) -> Bool {
     and (every member in family { member.record.path != file.record.path })
     and not (is_dated_picture(file) and any member in family { is_dated_picture(member) })
   (every member in family { not clash(file, member) })
+    and (file.original is none
+      or any member in family { file.original == member.name or is_same_file(file, member) })
     and (fits_by_place
       or (any member in family { is_same_file(file, member) })
       or any member in family { gives_time_of(file, member) })
 }
 
+spec fn has_its_original(file: File, files: [File]) -> Bool {
+  file.original is none
+    or (file.name.kind is :sidecar and any other in files {
+      other.name.kind is not :sidecar and file.original == other.name
+    })
+}
+
 spec fn nothing_tells_apart(files: [File]) -> Bool {
   every a in files {
-    every b in files {
+    has_its_original(a, files) and every b in files {
       a.name.folder == b.name.folder
         and not clash(a, b)
         and (a.record.path != b.record.path or is_same_file(a, b))
@@ -111,6 +122,8 @@ spec fn is_one_picture(family: [File]) -> Bool {
 proof fn fits_its_namesakes(file: File, family: [File], namesakes: [File]) {
   require nothing_tells_apart(namesakes), namesakes.has(file), not is_known(file)
   require family.size > 0, every member in family { namesakes.has(member) }
+  require file.name.kind is not :sidecar
+    or every other in namesakes { other.name.kind is :sidecar or family.has(other) }
 
   claim fits(file, family)
 }

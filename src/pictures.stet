@@ -31,8 +31,13 @@ pub fn Picture.move_by(edit self, ms: Int) {
 pub const companion_tolerance_ms = 2000
 
 // `home_size` is the length of the nearest folder that holds both this file and any dated picture.
-type File { record: Record, name: Name, home_size: Size = 0 }
-  claim names.parse(@record.path) returns _ and @name == names.parse(@record.path)
+// A further edit has its `original`, which is a listed file, and takes that one's stem.
+type File { record: Record, name: Name, home_size: Size = 0, original: Name? = none }
+  claim names.parse(@record.path) returns _
+    and @name == Name {
+      ..names.parse(@record.path),
+      stem: @original?.stem else names.parse(@record.path).stem,
+    }
 
 // The files that have been found to belong to one picture.
 type Family = List<File>
@@ -120,12 +125,22 @@ fn files_of(records: [Record]) -> List<File> {
   claim every at, file in result { file.record == records[at] }
 
   var files = records.map(record => File { record, name: names.parse(record.path) })
-  var homes = Set<Text>()
+  var homes = Set<Text>(), picture_names = Set<Name>(), picture_stems = Set<Text>()
   for file in files {
-    if not file.is_sidecar() and file.record.taken is not none { _ = homes.add(file.name.folder) }
+    if file.is_sidecar() { continue }
+    if file.record.taken is not none { _ = homes.add(file.name.folder) }
+    _ = picture_names.add(file.name)
+    _ = picture_stems.add(file.name.stem)
   }
 
-  for edit file in files { file.home_size = nearest_home(file.name.folder, homes) }
+  for edit file in files {
+    file.home_size = nearest_home(file.name.folder, homes)
+    if names.original_of(file.record.path, picture_stems) is some(original)
+        and picture_names.has(original) {
+      file = File { ..file, name: Name { ..file.name, stem: original.stem }, original }
+    }
+  }
+
   files
 }
 
@@ -196,6 +211,7 @@ fn families_among(namesakes: [File]) -> List<Family> {
     .sorted_by(
       file => (
         file.is_sidecar(),
+        file.original is not none,
         file.record.taken is none or not namesakes.any(other => file.has_time_of(other)),
         file.record.path[..],
         file.record.camera[..],
@@ -216,6 +232,21 @@ fn families_among(namesakes: [File]) -> List<Family> {
     }
 
     invariant every family in families { is_tied_together(family) }
+
+    // Sidecars are placed after all the other files.
+    prove if file.name.kind is :sidecar {
+      every each in vague[done..] { each.name.kind is :sidecar }
+    }
+
+    prove if file.name.kind is :sidecar {
+      every each in namesakes {
+        each.name.kind is :sidecar or is_known(each) or vague[..done].has(each)
+      }
+    }
+
+    prove if file.name.kind is :sidecar {
+      every each in namesakes { each.name.kind is :sidecar or places_of(each, families) > 0 }
+    }
 
     proof if nothing_tells_apart(namesakes) and families.size == 1 {
       fits_its_namesakes(file, families[0], namesakes)
@@ -368,7 +399,8 @@ fn evidence_for(file: File, family: Family) -> Evidence? {
   // A sidecar's time may be when it was written, so only a picture's own time can rule it out.
   has_other_time = has_time and file.record.taken is not none and not file.is_sidecar()
   fits_by_place = is_near and not has_other_time and not has_same_path
-  if not (evidence.is_repeat or evidence.has_same_time or fits_by_place) { return none }
+  fits_by_time = evidence.has_same_time and (is_near or file.original is none)
+  if not (evidence.is_repeat or fits_by_time or fits_by_place) { return none }
 
   // This is slower, and few families get so far.
   if family.any(member => disagree(file.name.raw_format(), member.name.raw_format())) {
@@ -384,13 +416,16 @@ fn disagree(a: Str, b: Str) -> Bool { not a.is_empty() and not b.is_empty() and 
 // Some editors keep their sidecars in a folder below the pictures. But a folder with pictures of
 // its own isn't one of those, and a sidecar there that fits none of them has lost its picture.
 fn is_stored_with(file: File, member: File) -> Bool {
+  if file.original is some(original) { return member.name == original }
+
   file.name.folder == member.name.folder
     or (file.is_sidecar()
       and file.name.folder.starts_with(member.name.folder)
       and member.name.folder.size >= file.home_size)
 }
 
-// The raw file is trusted most, except that a sidecar has the latest rating.
+// The raw file is trusted most, except that a sidecar has the latest rating. A further edit's
+// rating is only that version's.
 fn picture_of(family: Family) -> Picture {
   claim has_files_of(result, family)
 
@@ -402,8 +437,9 @@ fn picture_of(family: Family) -> Picture {
   proof dedup_leaves_one_of_each(paths)
   paths.dedup()
 
-  rated = files.first_where(file => file.is_sidecar() and file.record.rating is not none)
-    else files.first_where(file => file.record.rating is not none)
+  rated = files.min_by(
+    file => (file.record.rating is none, file.original is not none, not file.is_sidecar())
+  )
 
   // A movie may be stamped in UTC, so a still picture's time is preferred.
   dated = files.filter(file => not file.is_sidecar() and file.record.taken is not none)

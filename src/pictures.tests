@@ -433,3 +433,41 @@ test "each further edit is with its own picture, and only rates one that has no 
   rng.shuffle(edit records)
   expect with_ratings(records) == expected.sorted()
 }
+
+test "only two digits, the very extension and the same folder make a further edit" {
+  other = each(
+    "a/1_1.CR3.xmp",
+    "a/1_001.CR3.xmp",
+    "a/1_0a.CR3.xmp",
+    "a/1_01.xmp",
+    "a/1_01.CR3.pp3",
+    "a/1_01.JPG.xmp",
+    "a/b/1_01.CR3.xmp",
+    "1_01.CR3.xmp",
+  )
+  expect gather([shot("a/1.CR3", "R5", 0), shot(other, "R5", 0)]).size == 2
+}
+
+test "a further edit may be in any case, and of a name that has a number or dots of its own" {
+  (original, further) = each(
+    ("a_01/IMG_1.CR3", `a_01\img_1_99.cr3.XMP`),
+    ("1_01.CR3", "1_01_01.CR3.xmp"),
+    ("1.CR3.jpg", "1.CR3_00.jpg.xmp"),
+  )
+  expect grouped([bare(original), bare(further)]) == ["{original} {further}"]
+}
+
+test "a picture in any folder or format keeps its name from being a further edit's" {
+  expect gather([shot("a/1.CR3", "R5", 0), bare("a/1_01.CR3.xmp"), bare("b/1_01.JPG")]).size == 3
+}
+
+test "where a path is reused, a further edit goes by its camera or its time, or stands alone" {
+  raws = [shot("1.CR3", "R5", 0), shot("1.CR3", "R6", 50)]
+  (further, camera) = each(
+    (Record { path: "1_01.CR3.xmp", camera: "R6" }, "R6"),
+    (shot("1_01.CR3.xmp", "", 0), "R5"),
+    (bare("1_01.CR3.xmp"), ""),
+  )
+  expect gather(raws + [further]).first_where(picture => picture.files.has(further.path))?.camera
+    == camera
+}
