@@ -471,3 +471,16 @@ test "where a path is reused, a further edit goes by its camera or its time, or 
   expect gather(raws + [further]).first_where(picture => picture.files.has(further.path))?.camera
     == camera
 }
+
+test "a raw file's sidecar doesn't join a phone's picture, unless it gives that camera" {
+  records = [
+    shot("raw/IMG_1.CR3", "A", 0),
+    Record { ..shot("phone/IMG_1.JPG", "P", 4_219_200), rating: 2 },
+  ]
+  sidecar = rated("phone/IMG_1.CR3.xmp", 5)
+  expect with_ratings(records + [sidecar])
+    == [("phone/IMG_1.CR3.xmp", 5), ("phone/IMG_1.JPG", 2), ("raw/IMG_1.CR3", 0)]
+  expect gather(records + [sidecar]).count(picture => picture.taken is none) == 1
+  expect with_ratings(records + [Record { ..sidecar, camera: "P" }])
+    == [("phone/IMG_1.JPG phone/IMG_1.CR3.xmp", 5), ("raw/IMG_1.CR3", 0)]
+}
