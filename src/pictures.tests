@@ -484,3 +484,38 @@ test "a raw file's sidecar doesn't join a phone's picture, unless it gives that 
   expect with_ratings(records + [Record { ..sidecar, camera: "P" }])
     == [("phone/IMG_1.JPG phone/IMG_1.CR3.xmp", 5), ("raw/IMG_1.CR3", 0)]
 }
+
+const clue_extensions: [Str; 9] = [
+  "CR3", "DNG", "JPG", "MOV", "CR3.jpg", "xmp", "CR3.xmp", "DNG.xmp", "NEF.pp3",
+]
+
+test "whatever a listing says, a raw file's sidecar is only in a picture that shows it's its own" (
+  clues: List<(Clue, u8)>,
+) {
+  var records = List<Record>()
+  for (clue, pick) in clues.first_items(6) {
+    path = "{["", "a/", "a/b/"][clue.folder]}1.{clue_extensions[pick % clue_extensions.size]}"
+    if records.any(record => record.path == path) { continue }
+    records.push(Record {
+      path,
+      camera: ["", "R5", "Z6"][clue.camera],
+      taken: clue.time.map(time => time * 9000),
+    })
+  }
+
+  for picture in gather(records) {
+    // A picture that has a raw file lists it first, and one that has only sidecars has no other
+    // file.
+    if names.parse(picture.files[0]).kind is not :developed { continue }
+    own = records.filter(record => picture.files.has(record.path))
+    for sidecar in own.filter(
+      record => ["CR3.xmp", "DNG.xmp", "NEF.pp3"].any(end => record.path.ends_with(end))
+    ) {
+      expect own.any(other => {
+        other != sidecar
+          and ((not other.camera.is_empty() and other.camera == sidecar.camera)
+            or (other.taken is not none and other.taken == sidecar.taken))
+      })
+    }
+  }
+}
