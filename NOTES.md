@@ -10,8 +10,7 @@
 - **Whose is a sidecar that has lost its picture?** A bare IMG_1.xmp beside another picture's
   IMG_1.CR3, or in a folder of sidecars below it, looks just like that picture's own, even if it
   gives another time. It's taken for that, although rule 2 then fails, since refusing it would break
-  rule 1 for every edited picture. Its rating then wins, and there's no warning. IMG_1.CR3.xmp joins
-  a phone's IMG_1.JPG in the same way, even if the raw file is listed in some other folder. If a
+  rule 1 for every edited picture. Its rating then wins, and there's no warning. If a
   sidecar's time in your listings is always the capture time, one with another time could be refused.
 - **Are these companions?** Today they're kept apart: a Live Photo's movie or a JPEG whose time is
   over 2 seconds from its picture's, with no warning; names that differ by more than extensions, like
@@ -53,6 +52,9 @@
   any dated pictures. Its own time never rules that out.
 - Such a file never joins a picture in another raw format than the one that it has or names, so
   IMG_1.NEF.xmp isn't IMG_1.CR3's. A DNG goes with any format.
+- A sidecar that names a raw format, even DNG, joins a picture with no raw file only if it gives that
+  picture's camera or time. IMG_1.CR3.jpg.xmp still joins IMG_1.CR3.jpg, which is the file that it
+  names, and a lost raw file's sidecars stay together.
 - A file is never matched to a sidecar's time, and a sidecar only follows another sidecar in its
   folder if no picture fits it.
 - A file that fits no picture, or two equally well, stands alone. With no time, or if it's a

@@ -66,6 +66,9 @@ that finish. Indexes and arithmetic are checked at run time.
 - Files other than sidecars that have the same name and camera, and times within 2 seconds, are one
   picture, in any folders. If all the files with one name are in one folder, and no camera, time,
   raw format or reused path tells them apart, they're one picture, sidecars included.
+- A sidecar that names a raw format is never in a picture with no raw file, unless it gives that
+  picture's camera or time, names one of its files, or has only other sidecars with it. Otherwise
+  the missing raw file tells them apart.
 - A picture never mixes two names or two cameras, and each of its files is tied to another by its
   time or its place. Files that give a camera and a time, other than sidecars, span at most 2
   seconds for each further file in the picture.

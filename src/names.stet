@@ -5,8 +5,16 @@ import unicode
 // file that holds the picture, and a sidecar only describes one.
 pub type Kind = raw | developed | sidecar
 
-// For a/b/IMG_1.CR3.xmp, the folder is a/b/, the stem is img_1, and it describes a cr3.
-pub data Name { folder: Text, stem: Text, extension: Text, kind: Kind, describes: Text? = none }
+// For a/b/IMG_1.CR3.xmp, the folder is a/b/, the stem is img_1, and it describes a cr3. So
+// does IMG_1.CR3.jpg.xmp, for which that was `developed_as` a jpg.
+pub data Name {
+  folder: Text,
+  stem: Text,
+  extension: Text,
+  kind: Kind,
+  describes: Text? = none,
+  developed_as: Text? = none,
+}
 
 table kind_of(extension: Str) -> Kind? {
   "3fr" or "arw" or "cr2" or "cr3" or "crw" or "dng" or "erf" or "fff" => :raw
@@ -35,14 +43,18 @@ pub fn parse(path: Str) -> Name {
   extension = suffix else ""
 
   // Only known extensions come off after the last, since a name may have dots of its own.
-  var stem = rest, describes: Text? = none
+  var stem = rest, describes: Text? = none, developed_as: Text? = none
   while stem.cut_last('.') is (before, some(inner)) and kind_of(inner) is some(inner_kind) {
-    if inner_kind is not :sidecar { describes = inner }
+    if inner_kind is not :sidecar {
+      developed_as = describes
+      describes = inner
+    }
+
     stem = before
   }
 
   kind = kind_of(extension) else if stem.size < rest.size { Kind.sidecar } else { Kind.developed }
-  Name { folder, stem, extension, kind, describes }
+  Name { folder, stem, extension, kind, describes, developed_as }
 }
 
 // darktable keeps a further edit of IMG_1.CR3 in IMG_1_01.CR3.xmp. This is the name of the file
@@ -59,6 +71,11 @@ pub fn original_of(path: Str, picture_stems: Set<Text>) -> Name? {
 }
 
 pub fn Name.is_movie(self) -> Bool { @extension is "mov" | "mp4" }
+
+// Here a DNG counts as raw.
+pub fn Name.is_raw_sidecar(self) -> Bool {
+  @kind is :sidecar and @describes is some(inner) and kind_of(inner) is some(:raw)
+}
 
 // The camera maker's raw format that the file has or describes, or else blank. DNG isn't one, since
 // any raw file can be converted to it.

@@ -57,11 +57,34 @@ spec fn clash(a: File, b: File) -> Bool {
   differ(a.record.camera, b.record.camera) or differ(a.name.raw_format(), b.name.raw_format())
 }
 
+// This file shows that a raw file's sidecar may be its picture's.
+spec fn vouches_for(member: File, sidecar: File) -> Bool {
+  member.name.kind is :raw
+    or (sidecar.record.camera.size > 0 and sidecar.record.camera == member.record.camera)
+    or gives_time_of(sidecar, member)
+    or (sidecar.name.developed_as == member.name.extension
+      and sidecar.name.describes == member.name.describes)
+}
+
+spec fn would_be_stray(file: File, family: [File]) -> Bool {
+  file.name.is_raw_sidecar()
+    and (any member in family { member.name.kind is not :sidecar })
+    and every member in family { not vouches_for(member, file) }
+}
+
+// Each raw file's sidecar is vouched for by a file before it, unless there are only sidecars.
+spec fn has_no_stray_sidecar(family: [File]) -> Bool {
+  (every member in family { member.name.kind is :sidecar }) or every j in 0..family.size {
+    not family[j].name.is_raw_sidecar() or any i in 0..j { vouches_for(family[i], family[j]) }
+  }
+}
+
 spec fn fits(file: File, family: [File]) -> Bool {
   fits_by_place = (any member in family { is_kept_near(file, member) })
     and (every member in family { member.record.path != file.record.path })
     and not (is_dated_picture(file) and any member in family { is_dated_picture(member) })
   (every member in family { not clash(file, member) })
+    and not would_be_stray(file, family)
     and (file.original is none
       or any member in family { file.original == member.name or is_same_file(file, member) })
     and (fits_by_place
@@ -78,16 +101,18 @@ spec fn has_its_original(file: File, files: [File]) -> Bool {
 
 spec fn nothing_tells_apart(files: [File]) -> Bool {
   every a in files {
-    has_its_original(a, files) and every b in files {
-      a.name.folder == b.name.folder
-        and not clash(a, b)
-        and (a.record.path != b.record.path or is_same_file(a, b))
-        and if is_known(a) and is_known(b) {
-          are_one_exposure(a, b)
-        } else {
-          not is_dated_picture(a) or not is_dated_picture(b) or gives_time_of(a, b)
-        }
-    }
+    has_its_original(a, files)
+      and not would_be_stray(a, files.filter(file => file.name.kind is not :sidecar))
+      and every b in files {
+        a.name.folder == b.name.folder
+          and not clash(a, b)
+          and (a.record.path != b.record.path or is_same_file(a, b))
+          and if is_known(a) and is_known(b) {
+            are_one_exposure(a, b)
+          } else {
+            not is_dated_picture(a) or not is_dated_picture(b) or gives_time_of(a, b)
+          }
+      }
   }
 }
 
@@ -142,6 +167,7 @@ spec fn is_a_family(picture: Picture, files: [File]) -> Bool {
       and (every file in family { files.has(file) and file.name.stem == family[0].name.stem })
       and is_tied_together(family)
       and is_one_picture(family)
+      and has_no_stray_sidecar(family)
   }
 }
 

@@ -203,6 +203,9 @@ fn families_among(namesakes: [File]) -> List<Family> {
   // No family has two cameras' files, or two pictures that were taken some time apart.
   claim every family in result { is_one_picture(family) }
 
+  // No family has a raw file's sidecar for its place alone, unless it has a raw file.
+  claim every family in result { has_no_stray_sidecar(family) }
+
   var families = families_by_time(namesakes.filter(file => file.is_fully_known()))
 
   // The surer a file's match, the sooner it's placed.
@@ -232,6 +235,7 @@ fn families_among(namesakes: [File]) -> List<Family> {
     }
 
     invariant every family in families { is_tied_together(family) }
+    invariant every family in families { has_no_stray_sidecar(family) }
 
     // Sidecars are placed after all the other files.
     prove if file.name.kind is :sidecar {
@@ -246,6 +250,16 @@ fn families_among(namesakes: [File]) -> List<Family> {
 
     prove if file.name.kind is :sidecar {
       every each in namesakes { each.name.kind is :sidecar or places_of(each, families) > 0 }
+    }
+
+    prove if file.name.kind is not :sidecar {
+      every each in vague[..done] { each.name.kind is not :sidecar }
+    }
+
+    prove if file.name.kind is not :sidecar {
+      every family in families {
+        every each in family { each.name.kind is not :sidecar }
+      }
     }
 
     proof if nothing_tells_apart(namesakes) and families.size == 1 {
@@ -407,7 +421,24 @@ fn evidence_for(file: File, family: Family) -> Evidence? {
     return none
   }
 
+  if file.name.is_raw_sidecar()
+      and not (evidence.has_same_time or suits_raw_sidecar(file, family)) {
+    return none
+  }
+
   evidence
+}
+
+// A JPEG with no raw file may be a phone's, so its place alone doesn't give it a raw file's
+// sidecar. But IMG_1.CR3.jpg.xmp is IMG_1.CR3.jpg's own, and what's left of a lost picture stays
+// together.
+fn suits_raw_sidecar(file: File, family: Family) -> Bool {
+  family.all(member => member.is_sidecar()) or family.any(member => {
+    member.name.kind is :raw
+      or (not file.record.camera.is_empty() and file.record.camera == member.record.camera)
+      or (file.name.developed_as == member.name.extension
+        and file.name.describes == member.name.describes)
+  })
 }
 
 // What's blank isn't known, so it agrees with anything.

@@ -71,9 +71,29 @@ test "another maker's raw file, or what's left of one, is another picture" {
 }
 
 test "a sidecar stays with what's left of its picture, and a DNG may be any raw file's" {
-  (kept, other) =
-    each(("1.JPG", "1.CR3.xmp"), ("1.CR3", "1.JPG.xmp"), ("1.DNG", "1.CR3.xmp"), ("1.CR3", "1.DNG"))
+  (kept, other) = each(
+    ("1.CR3.jpg", "1.CR3.jpg.xmp"),
+    ("1.CR3", "1.JPG.xmp"),
+    ("1.DNG", "1.CR3.xmp"),
+    ("1.CR3", "1.DNG"),
+  )
   expect grouped([shot(kept, "R5", 0), bare(other)]) == ["{kept} {other}"]
+}
+
+test "a raw file's sidecar only stays with a JPEG if it gives its camera or its time" {
+  path = each("1.CR3.xmp", "1.DNG.xmp", "s/1.CR3.cos", "1.CR3.jpg.xmp")
+  (sidecar, count) = each(
+    (bare(path), 2),
+    (shot(path, "", 500), 2),
+    (shot(path, "", 1), 1),
+    (shot(path, "R5", 500), 1),
+  )
+  expect gather([shot("1.JPG", "R5", 0), sidecar]).size == count
+}
+
+test "a lost raw file's sidecars stay together" {
+  expect grouped([shot("1.JPG", "Phone", 0), bare("1.CR3.xmp"), bare("1.CR3.pp3")])
+    == ["1.CR3.pp3 1.CR3.xmp", "1.JPG"]
 }
 
 test "a name that's listed again without a time is another picture" {
