@@ -175,6 +175,12 @@ test "a pair that's set aside is pointed out" {
   expect frame_after("c", edit state).text().contains("The pair on line 3 contradicts")
 }
 
+test "a guessed zone is pointed out with the cameras" {
+  rows = "file,camera,time\n1.CR3,A,2026-06-13 14:00:00\n2.MP4,A,2026-06-13 18:05:00Z"
+  var state = App.new(shoot_of(rows, "first,second"))
+  expect frame_after("c", edit state).text().contains("The zone of 1 picture from A is a guess")
+}
+
 // One wrong pair on line 2, and this many after it that it contradicts.
 fn with_doubts(count: Int) -> App {
   var rows = "file,camera,time\n", pairs = "first,second\na0,b{count + 1}\n"

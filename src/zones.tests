@@ -1,5 +1,6 @@
 import random
 import ./fixtures { shoot_of }
+import ./output
 
 fn times_of(rows: Str) -> List<Text> {
   listing.parse("file,camera,time\n{rows}").filter_map(record => record.taken).map(times.of_day)
@@ -134,4 +135,34 @@ test "a picture has its time in the camera's first zone, however its files share
   var rng = random.new(seed)
   rng.shuffle(edit lines)
   expect placed(lines.join("\n")) == expected
+}
+
+// The warnings about zones, when every picture is printed.
+fn warnings_for(rows: Str) -> List<Text> {
+  whole = shoot_of("file,camera,time\n{rows}", "first,second")
+  output.cautions(whole, List.filled_by(whole.size(), at => Size(at)))
+    .filter(text => text.contains("zone"))
+}
+
+const one_guess = "The zone of 1 picture from A is a guess, so it may be hours out."
+
+fn around_a_movie(zone: Str) -> Text {
+  "IMG_1.CR3,A,2026-06-13 14:00:00{zone}\nMVI_2.MP4,A,2026-06-13 18:05:00Z\nIMG_3.CR3,A,2026-06-13 14:10:00{zone}"
+}
+
+test "a movie that gives a zone is warned of, if its camera's stills give none" {
+  expect placed(around_a_movie(""))
+    == ["IMG_1.CR3 14:00:00", "IMG_3.CR3 14:10:00", "MVI_2.MP4 18:05:00"]
+  expect warnings_for(around_a_movie("")) == [one_guess]
+  expect placed(around_a_movie("-04:00"))
+    == ["IMG_1.CR3 14:00:00", "MVI_2.MP4 14:05:00", "IMG_3.CR3 14:10:00"]
+  expect warnings_for(around_a_movie("-04:00")).is_empty()
+}
+
+test "a picture with no zone is warned of, if it's between two different ones" {
+  rows = "IMG_1.JPG,A,2026-06-13 10:00:00+02:00\nIMG_2.JPG,A,2026-06-13 11:00:00\nIMG_3.JPG,A,2026-06-20 10:00:00"
+  expect placed("{rows}-04:00")
+    == ["IMG_1.JPG 10:00:00", "IMG_2.JPG 11:00:00", "IMG_3.JPG 16:00:00"]
+  expect warnings_for("{rows}-04:00") == [one_guess]
+  expect warnings_for("{rows}+02:00").is_empty()
 }
