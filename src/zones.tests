@@ -166,3 +166,50 @@ test "a picture with no zone is warned of, if it's between two different ones" {
   expect warnings_for("{rows}-04:00") == [one_guess]
   expect warnings_for("{rows}+02:00").is_empty()
 }
+
+// A live picture is a still and a movie, and the movie gives the zone for both.
+type Medium = still | movie | live
+type Capture { is_by_b: Bool, medium: Medium, zone: Bool? }
+
+fn Capture.camera(self) -> Str {
+  if @is_by_b { "B" } else { "A" }
+}
+
+// Whether nothing settles this one's zone, in the words of NOTES.md.
+fn is_a_guess(all: [Capture], at: Size) -> Bool {
+  own = all[at]
+  before = all[..at].filter(other => other.is_by_b == own.is_by_b and other.medium is not :movie)
+  after = all[at + 1..].filter(other => other.is_by_b == own.is_by_b and other.medium is not :movie)
+  if own.zone is not none {
+    stills = before + after
+    return own.medium is :movie
+      and not stills.is_empty()
+      and stills.all(still => still.zone is none)
+  }
+
+  before.filter_map(still => still.zone).last() is some(earlier)
+    and after.filter_map(still => still.zone).first() is some(later)
+    and earlier != later
+}
+
+test "every guessed zone is counted in its camera's warning, and no other" (
+  drawn: List<Capture>,
+  seed: u64,
+) {
+  all = drawn.first_items(12)
+  var lines = List<Text>(), counts = Map<Text, Int>()
+  for at, capture in all {
+    cells = "{capture.camera()},2026-06-13 {10 + at}:00:00"
+    zone = capture.zone.map(is_east => if is_east { "+02:00" } else { "-04:00" }) else ""
+    lines.push("{at}.{if capture.medium is :still { "JPG" } else { "MOV" }},{cells}{zone}")
+    if capture.medium is :live { lines.push("{at}.HEIC,{cells}") }
+    if is_a_guess(all, at) { counts.increment(capture.camera()) }
+  }
+
+  var rng = random.new(seed)
+  rng.shuffle(edit lines)
+  expect warnings_for(lines.join("\n")).map(text => Text(text.cut_text(" is a guess").0)).sorted()
+    == counts
+      .map((camera, count) => "The zone of {count.with_noun("picture", "pictures")} from {camera}")
+      .sorted()
+}
