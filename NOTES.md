@@ -19,9 +19,6 @@
 - **What if a clock starts from the same time every day,** as with a dead battery? If the numbers
   start again too, two pictures can have one name, camera and time. They're taken for one, in any
   folders, as a picture and its backup are. They could be kept apart, but then so would backups.
-- **Should a guessed zone be warned of?** Today it isn't. A picture with no zone, taken between two
-  zones, is hours out if the journey wasn't the longest pause. And if a camera's stills give no zone
-  while its movies are in UTC, the movies are placed hours from the stills.
 - **What if only some of a camera's files give fractions of a second?** A frame with none goes first
   in its second, even if its number is higher. Numbers could decide instead, within such a second.
 
@@ -79,6 +76,11 @@
 - A camera's times are moved to the zone of its earliest still picture that gives one. A sidecar's
   zone never counts. A file with no zone is moved as its companion is, or else as its camera's still
   pictures around it are. Between two zones, the change is taken to fall in the longest pause.
+- Two kinds of guessed zone are warned of, with the camera and the number of pictures. One is a
+  picture with no zone, if the nearest of its camera's stills that give one, before it and after it,
+  give different zones. The other is a movie, not part of a still picture, that gives a zone when
+  its camera has dated stills and none of them does. The Cameras box counts them all, and printing
+  counts those that are printed or in a pair that's used.
 - One camera's pictures with the same time are in order of their numbers, and 0001 follows 9999.
   Between cameras, the one with more pictures goes first.
 

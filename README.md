@@ -57,6 +57,9 @@ that the listing gives.
 One pair corrects how far off a clock is, and a second one also corrects its drift in between. A
 camera with no chain of pairs to the reference is *unaligned*, and is marked with a `?`.
 
+A time may end with its zone, as in `+02:00` or `Z`. If a picture's zone has to be guessed, as on a
+journey or for a movie in UTC among stills with no zone, the Cameras box and printing warn of it.
+
 ## What's proved
 The proofs start from the rows once they've been read and moved to one zone, and are about the calls
 that finish. Indexes and arithmetic are checked at run time.

@@ -107,7 +107,7 @@ fn cameras(edit state: App, selected: Size) {
     )
     if row != selected { state.dialog = :cameras(row) }
 
-    warnings = doubts.about_pairs(whole.value)
+    warnings = doubts.about_pairs(whole.value) + doubts.about_zones(whole.value, whole.placed)
     if not warnings.is_empty() {
       ui.scroll("doubts", height: :at_most(10), () => {
         for doubt in warnings {

@@ -1,6 +1,7 @@
-// Finds the signs that a pair is wrong, or that a clock was reset.
+// Finds the signs that a pair is wrong, that a clock was reset, or that a zone may be wrong.
 import ./alignment { Pair }
 import ./clock { Anchor }
+import ./order { Placed }
 import ./shoot { Shoot }
 import ./times
 
@@ -48,4 +49,16 @@ fn jump(from: Anchor, to: Anchor) -> Text? {
 
   period = "{times.date(from.truth)} {times.of_day(from.truth)} and {times.date(to.truth)} {times.of_day(to.truth)}"
   "correction changes by {times.shift(change)} between {period}. A pair is wrong, or a clock was reset and needs a pair on each side of that."
+}
+
+// A sentence for each camera that has a guessed zone among these pictures.
+pub fn about_zones(whole: Shoot, pictures: [Placed]) -> List<Text> {
+  pictures
+    .filter(placed => whole.catalog.guessed.has(placed.picture))
+    .group_by(placed => placed.reading.camera)
+    .map((camera, guessed) => {
+      count = guessed.size.with_noun("picture", "pictures")
+      they = if guessed.size == 1 { "it" } else { "they" }
+      "The zone of {count} from {whole.catalog.cameras[camera].title()} is a guess, so {they} may be hours out."
+    })
 }

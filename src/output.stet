@@ -2,7 +2,9 @@
 import csv
 import ./doubts
 import ./names
+import ./order { Placed }
 import ./shoot { Shoot }
+import ./sifting
 import ./times
 
 // A line for each file, with each picture's files together.
@@ -66,6 +68,8 @@ pub fn cautions(whole: Shoot, positions: [Size]) -> List<Text> {
     )
   }
 
+  found.append(doubts.about_zones(whole, relied_on(whole, positions)))
+
   undated = positions.size - dated.size
   if undated > 0 {
     found.push("The list ends with {undated.with_noun("undated picture", "undated pictures")}.")
@@ -80,6 +84,14 @@ pub fn cautions(whole: Shoot, positions: [Size]) -> List<Text> {
   }
 
   found
+}
+
+// The dated pictures that are printed, and those that set a clock, whose mistakes move others.
+fn relied_on(whole: Shoot, positions: [Size]) -> List<Placed> {
+  printed = Set.of(positions.map(position => whole.id_at(position)))
+  paired = Set.of(sifting.without(whole.pairs, whole.clocks.set_aside)
+    .flat_map(pair => [pair.first, pair.second]))
+  whole.placed.filter(placed => printed.has(placed.picture) or paired.has(placed.reading))
 }
 
 // The undated files that aren't printed, but have the name of one that is, or of a further edit of

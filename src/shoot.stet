@@ -4,6 +4,7 @@ import ./listing { Record }
 import ./order { Placed }
 import ./pictures { Picture }
 import ./sifting
+import ./zones
 
 pub data Camera { name: Text, picture_count: Size }
 pub data Lens { name: Text, picture_count: Size }
@@ -15,6 +16,8 @@ pub type Catalog {
   pub readonly cameras: List<Camera>,
   pub readonly readings: List<Reading>,
   pub readonly lenses: List<Lens>,
+  // The pictures whose zone is a guess.
+  pub readonly guessed: Set<Size>,
 }
   // A reading is its picture's camera and time, and only undated pictures have none.
   claim @readings.size <= @pictures.size and every id, reading in @readings {
@@ -54,7 +57,13 @@ pub fn Catalog.new(records: [Record]) -> Catalog {
     readings.push(Reading { camera, own })
   }
 
-  Catalog { pictures: sorted, cameras, readings, lenses: lenses_of(sorted) }
+  Catalog {
+    cameras,
+    readings,
+    lenses: lenses_of(sorted),
+    guessed: zones.guessed(sorted),
+    pictures: sorted,
+  }
 }
 
 // The most used comes first.

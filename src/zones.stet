@@ -22,14 +22,52 @@ pub fn move_pictures(edit all: List<Picture>) {
   claim every at, picture in all { picture.files == (old all)[at].files }
 
   for positions in positions_of_travelers(all.map(picture => (picture.camera[..], picture.zone))) {
-    dated = positions.filter_map(at => Dated {
-      at,
-      stamp: try all[at].stamp(),
-      is_movie: all[at].is_movie,
-    })
-
-    for (at, ms) in moves(dated) { all[at].move_by(ms) }
+    for (at, ms) in moves(dated_pictures(positions, all)) { all[at].move_by(ms) }
   }
+}
+
+fn dated_pictures(positions: [Size], all: [Picture]) -> List<Dated> {
+  positions.filter_map(at => Dated { at, stamp: try all[at].stamp(), is_movie: all[at].is_movie })
+}
+
+// The positions of the pictures that may be hours out, since the listing doesn't settle their zone.
+pub fn guessed(all: [Picture]) -> Set<Size> {
+  var found = Set<Size>()
+  for _, positions in List.filled_by(all.size, at => Size(at)).group_by(at => all[at].camera[..]) {
+    items = dated_pictures(positions, all).sorted_by(item => item.stamp.time)
+    stills = items.filter(item => not item.is_movie)
+    found.extend(
+      if not stills.is_empty() and stills.all(still => still.stamp.zone is none) {
+        items
+          .filter(item => item.stamp.zone is not none and is_only_a_movie(all[item.at]))
+          .map(item => item.at)
+      } else {
+        between_zones(items)
+      }
+    )
+  }
+
+  found
+}
+
+fn is_only_a_movie(picture: Picture) -> Bool {
+  picture.files.map(names.parse).all(name => name.is_movie() or name.kind is :sidecar)
+}
+
+// Of one camera's pictures in order, those with no zone whose nearest stills give different ones.
+fn between_zones(items: [Dated]) -> List<Size> {
+  var found = List<Size>(), waiting = List<Size>(), before: Duration? = none
+  for item in items {
+    if item.stamp.zone is none {
+      waiting.push(item.at)
+    } else if not item.is_movie {
+      if before is not none and before != item.stamp.zone { found.extend(waiting) }
+      waiting.clear()
+      before = item.stamp.zone
+    }
+  }
+
+  found
 }
 
 // Of these cameras and zones, the positions of each camera that names more than one zone.

@@ -213,3 +213,14 @@ test "every guessed zone is counted in its camera's warning, and no other" (
       .map((camera, count) => "The zone of {count.with_noun("picture", "pictures")} from {camera}")
       .sorted()
 }
+
+test "a movie that's part of a still picture isn't warned of, but one with a sidecar is" {
+  (other, warnings) = each(("MVI_2.HEIC", 0), ("MVI_2.THM", 1))
+  expect warnings_for("{around_a_movie("")}\n{other},,").size == warnings
+}
+
+test "a guess is only warned of if its picture is printed, or sets a clock" {
+  rows = "file,camera,time\n{around_a_movie("")}\nB.NEF,B,2026-06-13 18:30:00"
+  (paired, warnings) = each(("IMG_3.CR3", 0), ("MVI_2.MP4", 1))
+  expect output.cautions(shoot_of(rows, "first,second\n{paired},B.NEF"), [0]).size == warnings
+}
