@@ -159,3 +159,18 @@ test "p with nothing chosen doesn't quit" {
   run_as_written()
   expect printed_after("pqap").lines().size == 11
 }
+
+test "printing warns of stray quotes in a column that isn't read" {
+  run_as_written()
+  Env.arguments = ["listing.csv"]
+  Fs.files["listing.csv"] = copy """
+    file,camera,time,title
+    1.CR3,A,2026-06-13 14:00:00,"Rings
+    2.CR3,A,2026-06-13 14:01:00,
+    3.CR3,A,2026-06-13 14:02:00,Cake 12"
+    """.bytes
+  expect printed_after("ap") == "1.CR3\n"
+  expect Log.lines == [
+    "shoot: In listing.csv, 1 row runs over several lines, from line 2. A stray quote may have swallowed other rows.",
+  ]
+}
