@@ -174,3 +174,39 @@ test "printing warns of stray quotes in a column that isn't read" {
     "shoot: In listing.csv, 1 row runs over several lines, from line 2. A stray quote may have swallowed other rows.",
   ]
 }
+
+type Line = Int where 1 <= it <= 5
+
+// Each line gets a last cell that the program doesn't read, and two of those have a stray quote.
+fn with_stray_quotes(lines: [Text], opens: Line, closes: Line, ending: Str) -> List<u8> {
+  var text = ""
+  for at, line in lines {
+    text.add(
+      "{line},{if at + 1 == opens { "\"" } else { "" }}note{if at + 1 == closes { "\"" } else { "" }}{ending}"
+    )
+  }
+
+  text.into_bytes()
+}
+
+test "wherever quotes swallow rows, in either file, printing warns once and says where" {
+  run_as_written()
+  (opens, closes) = (Line(each(1..5)), Line(each(2..6)))
+  if opens >= closes { return }
+
+  var rows: List<Text> = ["file,camera,time"], pairs: List<Text> = ["first,second"]
+  for at in 1..=5 {
+    rows.push("a{at},A,2026-06-13 14:0{at}:00")
+    pairs.push("a{at},b{at}")
+  }
+
+  rows.append(List.filled_by(5, at => "b{at + 1},B,2026-06-13 14:0{at + 1}:00"))
+  (file, ending) = (each("listing.csv", "pairs.csv"), each("\n", "\r\n"))
+  Fs.files["listing.csv"] = rows.join("\n").into_bytes()
+  Fs.files["pairs.csv"] = copy "first,second\na5,b5".bytes
+  Fs.files[file] =
+    with_stray_quotes(if file == "listing.csv" { rows } else { pairs }, opens, closes, ending)
+  _ = printed_after("ap")
+  [warning] = Log.lines else panic("there should be one")
+  expect warning.starts_with("shoot: In {file}, 1 row runs over several lines, from line {opens}.")
+}
