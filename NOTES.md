@@ -96,3 +96,6 @@
   path that's listed for two pictures is printed with each.
 - A bad row, or a pair that doesn't name two dated pictures from two cameras, stops the program with
   its line number and exit code 1. So does a line break in a cell that the program reads.
+- A line break in any other cell is accepted, even in the header. Printing then warns once for the
+  listing, and once for the pairs, with how many rows run over several lines and where the first
+  begins.

@@ -40,17 +40,26 @@ const time_to_stop = 5s
 
 type Failure { message: LogLine }
 
-fn read_sheet<T: Owned>(file: cli.File, parse: fn(Str) -> T fails BadLine) -> T {
+// `cautions` gets any warning about the file that has to be given when printing.
+fn read_sheet<T: Owned>(
+  file: cli.File,
+  edit cautions: List<Text>,
+  parse: fn(Str) -> T fails BadLine,
+) -> T {
   text = io.read_text(file.path()) catch e { fail Failure { message: "{e}" } }
-  parse(text) catch bad {
+  {
+    parsed = parse(text)
+    if sheet.about_long_rows(text) is some(caution) { cautions.push("In {file.text()}, {caution}") }
+    parsed
+  } catch bad {
     fail Failure { message: system.unquoted_line("{file.text()}, line {bad.line}: {bad.message}") }
   }
 }
 
-fn load(options: Options) -> App {
-  catalog = Catalog.new(read_sheet(options.listing, listing.parse))
+fn load(options: Options, edit cautions: List<Text>) -> App {
+  catalog = Catalog.new(read_sheet(options.listing, edit cautions, listing.parse))
   known = if options.pairs is some(file) {
-    read_sheet(file, text => pairs.parse(text, catalog))
+    read_sheet(file, edit cautions, text => pairs.parse(text, catalog))
   } else {
     []
   }
@@ -84,13 +93,14 @@ fn run_on_screen(edit state: App) -> ui.Ending {
 }
 
 fn run(options: Options) -> u8 {
-  var state = load(options)
+  var cautions = List<Text>()
+  var state = load(options, edit cautions)
   if run_on_screen(edit state) is :interrupted { return 130 }  // as a shell reports Ctrl-C
-  if state.wants_printing { print_chosen(state, options.csv) }
+  if state.wants_printing { print_chosen(state, options.csv, cautions) }
   0
 }
 
-fn print_chosen(state: App, as_csv: Bool) {
+fn print_chosen(state: App, as_csv: Bool, about_files: [Text]) {
   whole = state.shoot.value
   positions = state.chosen.positions(whole)
   text = if as_csv {
@@ -103,7 +113,7 @@ fn print_chosen(state: App, as_csv: Bool) {
     fail Failure { message: "the list wasn't printed in full: {e}" }
   }
 
-  for caution in output.cautions(whole, positions) {
+  for caution in about_files + output.cautions(whole, positions) {
     Log.line("shoot: {system.unquoted_line(caution)}")
   }
 }

@@ -210,3 +210,15 @@ test "wherever quotes swallow rows, in either file, printing warns once and says
   [warning] = Log.lines else panic("there should be one")
   expect warning.starts_with("shoot: In {file}, 1 row runs over several lines, from line {opens}.")
 }
+
+test "captions with line breaks are accepted, and warned of together" {
+  run_as_written()
+  Env.arguments = ["listing.csv"]
+  Fs.files["listing.csv"] =
+    copy "file,camera,time,title\n\n1,A,,\"One\"\n2,A,,\"a\nb\nc\"\n3,A,,\"d\n\"".bytes
+  expect printed_after("ap") == "1\n2\n3\n"
+  expect Log.lines == [
+    "shoot: In listing.csv, 2 rows run over several lines, from line 4. A stray quote may have swallowed other rows.",
+    "shoot: The list ends with 3 undated pictures.",
+  ]
+}

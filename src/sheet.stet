@@ -18,8 +18,25 @@ pub fn each_row(text: Str, needed_columns: [Str], read_row: fn(csv.Reader) fails
 
     while reader.next() { read_row(reader) }
   } catch csv.ParseError(problem) {
-    fail BadLine { line: problem.line, message: "{problem.kind.message()}" }
+    fail bad_csv(problem)
   }
+}
+
+fn bad_csv(problem: csv.ParseError) -> BadLine {
+  BadLine { line: problem.line, message: "{problem.kind.message()}" }
+}
+
+// A warning, if any rows run over several lines. A caption may have a line break, but two stray
+// quotes look just the same, even in the header.
+pub fn about_long_rows(text: Str) -> Text? {
+  var reader = csv.reader(text, csv.guess_separator(text)), starts = List<Size>()
+  while (reader.next() catch problem { fail bad_csv(problem) }) {
+    if reader.row.any(content => content.has('\n')) { starts.push(reader.line) }
+  }
+
+  first = try starts.first()
+  rows = starts.size.with_noun("row runs", "rows run")
+  "{rows} over several lines, from line {first}. A stray quote may have swallowed other rows."
 }
 
 // The cell without the spaces around it. A column that was left out reads as blank.
