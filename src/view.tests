@@ -212,6 +212,21 @@ test "a narrow screen leaves out two columns, and keeps the names whole" {
   expect screen.contains("○ IMG_0001.CR3 +2") and not screen.contains("Lasts")
 }
 
+const demo_listing: Str = embed "../demo/listing.csv"
+const demo_pairs: Str = embed "../demo/pairs.csv"
+
+fn rows_listed(frame: Frame) -> Size {
+  frame.text().lines().count(line => ["○", "◐", "●"].any(mark => line.starts_with(mark)))
+}
+
+test "a terminal of 12 rows lists three scenes, and End shows the last" {
+  var state = App.new(shoot_of(demo_listing, demo_pairs)), session = ui.Session.new((80, 12))
+  session.send_keys("\r")
+  expect rows_listed(render(edit session, edit state)) >= 3
+  session.send_keys("\x1b[F")
+  expect render(edit session, edit state).text().contains("Scene 5")
+}
+
 test "an empty listing says so" {
   var state = App.new(shoot_of("file,camera,time", "first,second"))
   expect frame_after("\r{left}ac\rq", edit state).text().contains("The listing has no files.")
