@@ -227,6 +227,29 @@ test "a terminal of 12 rows lists three scenes, and End shows the last" {
   expect render(edit session, edit state).text().contains("Scene 5")
 }
 
+// Five cameras, with many scenes, bursts, frames and undated pictures, whose paths are long.
+fn crowded(folder: Str) -> App {
+  var rows = "file,camera,time\n"
+  for at in 0..80 {
+    time = "2026-06-13 1{at / 16}:0{at / 4 % 4}:00"
+    for extension in ["CR3", "JPG"] { rows.add("{folder}/{at}.{extension},{at % 5},{time}\n") }
+    if at < 5 { rows.add("{folder}/lost{at}.JPG,,\n") }
+  }
+
+  App.new(shoot_of(rows, "first,second"))
+}
+
+test "with 10 rows or more, there's room for three in the list, whatever is open" {
+  var state = crowded("folder".repeat(each(1, 30)))
+  var session = ui.Session.new((each(40, 80), each(10..24)))
+  for keys in ["", "\r", "\r", "\r", "\x1b[F", left, left, left, "\x1b[F\r", "a"] {
+    session.send_keys(keys, uses_alt: false)
+    frame = render(edit session, edit state)
+    expect rows_listed(frame) >= min(state.rows().size, 3)
+    expect not ui.highlighted_text(frame).is_blank() and frame.text().contains("enter open")
+  }
+}
+
 test "an empty listing says so" {
   var state = App.new(shoot_of("file,camera,time", "first,second"))
   expect frame_after("\r{left}ac\rq", edit state).text().contains("The listing has no files.")
