@@ -88,7 +88,8 @@
 - A filter hides pictures but doesn't regroup them. Space and `a` leave hidden pictures alone, and
   chosen ones are printed even while they're hidden.
 - A group's stars are its best picture's. A lone frame is listed as a picture, and not as a burst.
-- The screen needs about 20 rows. With fewer than 16, the timeline can leave no room for the list.
+- With 10 rows or more, the list has room for at least three. The timeline is left out if need be,
+  and then the selected picture's files are cut short.
 - Printing warns on standard error of unaligned cameras, undated pictures and doubtful pairs. It
   also warns if an undated file is left out that has the name of a picture that's printed, or of a
   further edit of one.

@@ -22,15 +22,16 @@ fn Scale.column(self, time: Time) -> Size {
     else panic("a share is no larger than the whole")
 }
 
-// A group with no dated pictures has no timeline.
-pub fn show(state: App, selected: Group) {
+// A group with no dated pictures has no timeline, and it's left out if it needs more than `room`.
+pub fn show(state: App, selected: Group, room: Int) {
   group = state.current()
   dated = state.shoot.placed[group.span.start..min(group.span.end, state.shoot.placed.size)]
   cameras = state.cameras_in(group)
-  if cameras.is_empty() { return }
-
   lane_count = min(cameras.size, max_lanes)
-  ui.canvas(height: :fixed(lane_count + 2), (edit frame) => {
+  height = lane_count + 2
+  if cameras.is_empty() or height > room { return }
+
+  ui.canvas(height: :fixed(height), (edit frame) => {
     if frame.columns <= label_width { return }
     scale = Scale {
       start: dated[0].time,

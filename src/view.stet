@@ -10,9 +10,11 @@ import ./rows
 import ./timeline
 import ./times
 
+// The list's headings and three rows. All else between the header and the footer gives way to them.
+const least_list_height = 4
+
 pub fn show(edit state: App) {
   listed = state.rows()
-  selected = state.selected_row(listed)
   header(state)
   if listed.is_empty() {
     ui.text(
@@ -24,12 +26,7 @@ pub fn show(edit state: App) {
     )
     ui.spacer()
   } else {
-    timeline.show(state, listed[selected])
-    ui.separator()
-    moved_to = rows.show(state, listed, selected)
-    if moved_to != selected { state.select(listed[moved_to]) }
-    row_keys(edit state, listed[moved_to])
-    if listed[moved_to].level is :picture { details(state, listed[moved_to].span.start) }
+    ui.with_size((_, height) => browser(edit state, listed, height - least_list_height))
   }
 
   ui.separator()
@@ -44,6 +41,26 @@ pub fn show(edit state: App) {
   choice_keys(edit state)
   filter_keys(edit state)
   dialogs.show(edit state)
+}
+
+// The timeline, the list and the selected picture's details. `spare` is how many rows the list can
+// do without, and the details have first call on those.
+fn browser(edit state: App, listed: [Group], spare: Int) {
+  selected = state.selected_row(listed)
+  var moved_to = selected
+  ui.with_size((_, height) => {
+    room = height - least_list_height
+    if room > 0 {
+      timeline.show(state, listed[selected], room - 1)
+      ui.separator()
+    }
+
+    moved_to = rows.show(state, listed, selected)
+  })
+
+  if moved_to != selected { state.select(listed[moved_to]) }
+  row_keys(edit state, listed[moved_to])
+  if listed[moved_to].level is :picture { details(state, listed[moved_to].span.start, spare) }
 }
 
 fn header(state: App) {
@@ -111,10 +128,10 @@ fn filter_keys(edit state: App) {
 }
 
 // The selected picture's files, and what was done to its time.
-fn details(state: App, position: Size) {
-  ui.separator()
+fn details(state: App, position: Size, room: Int) {
+  if room > 2 { ui.separator() }
   picture = state.shoot.picture_at(position)
-  ui.text(picture.files.join("  "))
+  ui.column(height: :at_most(max(room - 2, 1)), () => ui.text(picture.files.join("  ")))
   placed = state.shoot.placed.get(position) else return ui.label(
     "It has no capture time, and can't be matched to just one dated picture.",
     style: look.warning,

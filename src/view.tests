@@ -250,6 +250,13 @@ test "with 10 rows or more, there's room for three in the list, whatever is open
   }
 }
 
+test "the timeline only gives way if it has to" {
+  (height, has_timeline) = each((14, false), (15, true))
+  var state = App.new(shoot_of(demo_listing, demo_pairs)), session = ui.Session.new((80, height))
+  session.send_keys("\r")
+  expect render(edit session, edit state).text().contains("A Canon R5") == has_timeline
+}
+
 test "an empty listing says so" {
   var state = App.new(shoot_of("file,camera,time", "first,second"))
   expect frame_after("\r{left}ac\rq", edit state).text().contains("The listing has no files.")
