@@ -29,6 +29,8 @@ fn bad_csv(problem: csv.ParseError) -> BadLine {
 // A warning, if any rows run over several lines. A caption may have a line break, but two stray
 // quotes look just the same, even in the header.
 pub fn about_long_rows(text: Str) -> Text? {
+  if not text.has('"') { return none }
+
   var reader = csv.reader(text, csv.guess_separator(text)), starts = List<Size>()
   while (reader.next() catch problem { fail bad_csv(problem) }) {
     if reader.row.any(content => content.has('\n')) { starts.push(reader.line) }
