@@ -1,33 +1,20 @@
 # Notes
 
 ## Open questions
-- **What does the listing look like?** The spec doesn't say. It's a CSV file, and so are the pairs.
-- **Whose clock is the true one?** One camera is the reference, and the others are set by it. A
-  camera is unaligned if no chain of pairs leads from it to the reference. The reference itself is
-  never marked, even if there are no pairs at all.
-- **What is a natural pause?** A fixed length for each kind of group, which the user can set. Groups
-  are made by pauses alone, so a burst can hold frames from several cameras.
-- **Whose is a sidecar that has lost its picture?** A bare IMG_1.xmp beside another picture's
-  IMG_1.CR3, or in a folder of sidecars below it, looks just like that picture's own, even if it
-  gives another time. It's taken for that, although rule 2 then fails, since refusing it would break
-  rule 1 for every edited picture. Its rating then wins, and there's no warning. If a
-  sidecar's time in your listings is always the capture time, one with another time could be refused.
-- **Are these companions?** Today they're kept apart: a Live Photo's movie or a JPEG whose time is
-  over 2 seconds from its picture's, with no warning; names that differ by more than extensions, like
-  a Pixel's PXL_1.MP.jpg; and files whose camera is spelled in two
-  ways, like R5 and r5. Joining them would risk joining unrelated pictures.
-- **What if a clock starts from the same time every day,** as with a dead battery? If the numbers
-  start again too, two pictures can have one name, camera and time. They're taken for one, in any
-  folders, as a picture and its backup are. They could be kept apart, but then so would backups.
-- **What if only some of a camera's files give fractions of a second?** A frame with none goes first
-  in its second, even if its number is higher. Numbers could decide instead, within such a second.
+- **Is rule 8 enough if I delete only some of the unused lines?** Deleting all of them changes
+  nothing. But if several wrong pairs contradict each other around a loop, deleting just one can,
+  very rarely, change which of the rest are used. Trying the lines strictly from the top would rule
+  that out, but it would more often blame a true pair, and another line than it does today.
 
 ## Rules that must always hold
-1. A raw file and its companions are shown, chosen and printed together.
-2. Two pictures that only share a number are never taken for one.
+1. A raw file and its companions are shown, chosen and printed together. A picture's companions stay
+   with it, and never join a picture that the listing shows isn't theirs.
+2. Two pictures that only share a number are never taken for one. But a lost picture's bare sidecar
+   joins a namesake when the listing can't tell them apart.
 3. Correcting the clocks never changes the order of one camera's own pictures.
 4. Two pictures that I said show the same moment get the same time, or I'm told why not.
-5. A camera is marked as unaligned exactly when no chain of pairs links it to the reference.
+5. A camera is marked as unaligned exactly when no chain of pairs links it to the reference. The
+   reference itself is never marked, even if there are no pairs at all.
 6. Every picture is in one event, one scene and one burst, and groups are split only at pauses.
 7. What's printed is every file that I chose, once, in true order, and nothing else.
 8. A pair that I'm told isn't used changes nothing. The times, the order and the other warnings are
@@ -37,13 +24,17 @@
 **Companions**
 - Companions have the same name apart from folder, case and extensions, so IMG_1-Edit.tif is a
   picture of its own. Before the last extension only known ones count, as in IMG_1.CR3.jpg.
-  Files that name different cameras are never companions.
+  Files whose names differ in any other way stay apart, like a Pixel's PXL_1.MP.jpg, except for
+  darktable's further edits. Files that name different cameras are never companions, even if it's
+  one camera spelled two ways, like R5 and r5.
 - darktable's further edit NAME_NN.EXT.xmp, where NN is two digits, is a companion of NAME.EXT in
   its own folder, unless a file other than a sidecar, in any folder, has the name NAME_NN. It never
   joins another camera's picture. Its rating counts only if no other file of the picture gives one,
   and of several such edits, the first by path counts.
-- Files with the same camera, and times within 2 seconds, are companions in any folders. Two
-  times are compared as instants if both give a zone, and otherwise as they're written.
+- Files with the same camera, and times within 2 seconds, are companions in any folders, even if the
+  clock and the numbers had both restarted. Files other than sidecars stay apart if their times are
+  further apart than that. Two times are compared as instants if both give a zone, and otherwise as
+  they're written.
 - A file with no time or no camera joins a picture with the same time, or else one in its own
   folder. A sidecar also joins one in a folder above it, but not above the nearest folder that has
   any dated pictures. Its own time never rules that out.
@@ -60,7 +51,8 @@
   still picture's time is preferred to a movie's.
 
 **Clocks**
-- The reference starts as the camera with the most pictures, of those that are in a pair.
+- One camera is the reference, and the others are set by it. It starts as the camera with the most
+  pictures, of those that are in a pair.
 - Before a camera's first pair and after its last, its correction stays as it was there.
 - The camera that's set next is the one that has the most pairs with those that are already set. Of
   two with as many, it's the one with the earliest such line. That only matters in a loop.
@@ -82,9 +74,13 @@
   its camera has dated stills and none of them does. The Cameras box counts them all, and printing
   counts those that are printed or in a pair that's used.
 - One camera's pictures with the same time are in order of their numbers, and 0001 follows 9999.
-  Between cameras, the one with more pictures goes first.
+  Between cameras, the one with more pictures goes first. A frame with no fraction of a second goes
+  first in its second, even if its number is higher.
 
 **Browsing and printing**
+- The listing and the pairs are CSV files.
+- A pause is a fixed length for each kind of group, which the user can set. Groups are made by
+  pauses alone, so a burst can hold frames from several cameras.
 - A filter hides pictures but doesn't regroup them. Space and `a` leave hidden pictures alone, and
   chosen ones are printed even while they're hidden.
 - A group's stars are its best picture's. A lone frame is listed as a picture, and not as a burst.

@@ -60,6 +60,17 @@ camera with no chain of pairs to the reference is *unaligned*, and is marked wit
 A time may end with its zone, as in `+02:00` or `Z`. If a picture's zone has to be guessed, as on a
 journey or for a movie in UTC among stills with no zone, the Cameras box and printing warn of it.
 
+## Limits
+- The reference is never marked as unaligned, even if it's in no pair, and all true times are only
+  as right as its clock.
+- Groups are cut by fixed pauses alone, so a burst can hold frames from several cameras.
+- A lost picture's bare sidecar joins a namesake when the listing can't tell them apart, as does
+  one that only gives another time, and its rating then wins, with no warning.
+- Files stay apart if their times are over 2 seconds apart, their camera is spelled two ways, or
+  their names differ by more than case, extensions or darktable's `_01`.
+- Files with one name, camera and time are one picture, even if the clock had restarted.
+- A frame with no fraction of a second goes first in its second, even if it was taken later.
+
 ## What's proved
 The proofs start from the rows once they've been read and moved to one zone, and are about the calls
 that finish. Indexes and arithmetic are checked at run time.
@@ -78,7 +89,8 @@ that finish. Indexes and arithmetic are checked at run time.
 - If a file that gives less fits just one of the pictures found so far, that one is picked for it.
   *Adding it there, and choosing among several that fit, are only tested,* as is telling a file's
   name, kind and raw format from its path, and finding how far up a sidecar may look. So is telling
-  that darktable's IMG_1_01.CR3.xmp is a further edit of IMG_1.CR3, whose name it then counts as having.
+  that darktable's IMG_1_01.CR3.xmp is a further edit of IMG_1.CR3. It then counts as having that
+  name, and only fits the picture that has that file.
 
 **Clocks**
 - The true order has every picture once, with the undated ones last. It never reorders one camera's
@@ -106,11 +118,9 @@ that finish. Indexes and arithmetic are checked at run time.
 
 ## What's only tested
 Besides what's named above: reading the two files, finding the pictures that a pair names, picking
-the reference, which file gives a picture its camera, time, lens and rating, filtering, undoing and
-the screen. Generated listings whose pictures are known check the companions and the zones,
-generated clocks that drift check the corrections, and a plain model checks choosing, filtering and
-undoing. test/season.py runs a shuffled season of 100,000 files through the built program, and checks
-the order against the one that it was shot in. All of that data is made up.
-
-No check can show that a sidecar which has lost its picture is never given to another with the same
-number, since a listing may have nothing to tell them apart. NOTES.md has that case.
+the reference, which file gives a picture its camera, time, lens and rating, which zones are
+guesses, which rows run over several lines, filtering, undoing and the screen. Generated listings
+whose pictures are known check the companions and the zones, generated clocks that drift check the
+corrections, and a plain model checks choosing, filtering and undoing. test/season.py runs a
+shuffled season of 100,000 files through the built program, and checks the order against the one
+that it was shot in. All of that data is made up.
