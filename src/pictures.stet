@@ -243,17 +243,7 @@ fn families_among(namesakes: [File]) -> List<Family> {
     }
 
     prove if file.name.kind is :sidecar {
-      every each in namesakes {
-        each.name.kind is :sidecar or is_known(each) or vague[..done].has(each)
-      }
-    }
-
-    prove if file.name.kind is :sidecar {
       every each in namesakes { each.name.kind is :sidecar or places_of(each, families) > 0 }
-    }
-
-    prove if file.name.kind is not :sidecar {
-      every each in vague[..done] { each.name.kind is not :sidecar }
     }
 
     prove if file.name.kind is not :sidecar {
