@@ -1,24 +1,24 @@
 # Notes
 
 ## Open questions
-- **Is rule 8 enough if I delete only some of the unused lines?** Deleting all of them changes
-  nothing. But if several wrong pairs contradict each other around a loop, deleting just one can,
-  very rarely, change which of the rest are used. Trying the lines strictly from the top would rule
-  that out, but it would more often blame a true pair, and another line than it does today.
+- **What if a picture fits three stretches,** as after a second flat battery? The rule is given for
+  two. For now it's in the one that wins against each of the others, and is refused if none does.
 
 ## Rules that must always hold
 1. A raw file and its companions are shown, chosen and printed together. A picture's companions stay
    with it, and never join a picture that the listing shows isn't theirs.
 2. Two pictures that only share a number are never taken for one. But a lost picture's bare sidecar
    joins a namesake when the listing can't tell them apart.
-3. Correcting the clocks never changes the order of one camera's own pictures.
+3. A camera's pictures stay in the order taken, stretch after stretch, whatever the pairs say and
+   whichever camera is the reference.
 4. Two pictures that I said show the same moment get the same time, or I'm told why not.
-5. A camera is marked as unaligned exactly when no chain of pairs links it to the reference. The
-   reference itself is never marked, even if there are no pairs at all.
+5. A picture is marked as unaligned exactly when no chain of used pairs links its stretch to the
+   reference. The reference itself is never marked, even if there are no pairs at all.
 6. Every picture is in one event, one scene and one burst, and groups are split only at pauses.
 7. What's printed is every file that I chose, once, in true order, and nothing else.
 8. A pair that I'm told isn't used changes nothing. The times, the order and the other warnings are
-   just as if the lines that aren't used had been deleted.
+   just as if all the lines that aren't used had been deleted.
+9. A change of a clock that I've listed is never spread as drift.
 
 ## Other rules
 **Companions**
@@ -77,8 +77,36 @@
   Between cameras, the one with more pictures goes first. A frame with no fraction of a second goes
   first in its second, even if its number is higher.
 
+**Clocks that were changed**
+- A camera's changes cut its pictures into stretches. With none, it has one stretch. Stretches that
+  a `by` joins count as one clock, and what's said above of setting a camera goes for each clock.
+- By its clock, a stretch runs from its `after` to the next `before`, or else to just short of the
+  next `after`. Frames with the same time count in their usual order, and a picture that a line
+  names is where that line says.
+- A picture that fits two stretches is in the later if counting on from that one's first picture
+  reaches its number sooner than counting back from the earlier one's last, and otherwise in the
+  earlier. A number is the digits that end a name. The last four are counted, and 0001 follows 9999.
+- With no `before`, a stretch's last picture is the latest that fits it. If that one fits another
+  stretch too, the counting back starts from the next `after`.
+- A change may come before a camera's first picture. Its `by` is still taken out, and the stretch
+  that it starts is the camera's first.
+- A `by` is taken out of the later times as far as the next change that has none.
+- The reference's first stretch keeps its time. A later one is set by any chain to an earlier one,
+  and with no such chain it keeps its own time and counts as the reference too.
+- If stretches would overlap or be out of order, one with no chain to the reference's first is moved
+  until they just touch, along with all that pairs link to it. The later one moves as far as it
+  can, and the earlier moves back by the rest. Each clock that's moved is warned of.
+- If no move helps, a line is set aside that the lines above it leave no room for. As with any
+  contradiction, it's used after all if it agrees with the pairs that are left.
+- A clock seems to have been set back if two stills of one stretch and folder have consecutive
+  numbers, no other picture there has either, and the second is earlier by over a minute but under a
+  day. Pictures with no camera are left out, since no line could name them.
+- A camera's letter has a `?` in a row or a lane that has any of its unaligned pictures.
+- These stop the program with the line's number and exit code 1: a bad row, two cameras in one line,
+  a `by` that leaves `after` earlier than the picture before it, and a picture that can't be placed.
+
 **Browsing and printing**
-- The listing and the pairs are CSV files.
+- The listing, the pairs and the changes are CSV files.
 - A pause is a fixed length for each kind of group, which the user can set. Groups are made by
   pauses alone, so a burst can hold frames from several cameras.
 - A filter hides pictures but doesn't regroup them. Space and `a` leave hidden pictures alone, and
@@ -88,11 +116,11 @@
   and then the selected picture's files are cut short.
 - Printing warns on standard error of unaligned cameras, undated pictures and doubtful pairs. It
   also warns if an undated file is left out that has the name of a picture that's printed, or of a
-  further edit of one.
+  further edit of one. Whatever is chosen, it warns of stretches that were moved and of clocks that
+  seem to have been set back, as the Cameras box does.
 - Rows with the same path, camera and time are one file, with the first rating that they give. A
   path that's listed for two pictures is printed with each.
 - A bad row, or a pair that doesn't name two dated pictures from two cameras, stops the program with
   its line number and exit code 1. So does a line break in a cell that the program reads.
-- A line break in any other cell is accepted, even in the header. Printing then warns once for the
-  listing, and once for the pairs, with how many rows run over several lines and where the first
-  begins.
+- A line break in any other cell is accepted, even in the header. Printing then warns once for each
+  file, with how many rows run over several lines and where the first begins.

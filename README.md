@@ -70,6 +70,8 @@ journey or for a movie in UTC among stills with no zone, the Cameras box and pri
   their names differ by more than case, extensions or darktable's `_01`.
 - Files with one name, camera and time are one picture, even if the clock had restarted.
 - A frame with no fraction of a second goes first in its second, even if it was taken later.
+- Deleting all the pairs that aren't used changes nothing. Deleting only some of them can, very
+  rarely, change which of the rest are used.
 
 ## What's proved
 The proofs start from the rows once they've been read and moved to one zone, and are about the calls
