@@ -7,8 +7,8 @@ fn pairs_of(rows: [(Size, Time, Size, Time)]) -> List<Pair> {
   for line, (a, a_time, b, b_time) in rows {
     pairs.push(Pair {
       line,
-      first: Reading { camera: a, own: a_time },
-      second: Reading { camera: b, own: b_time },
+      first: Reading { clock: a, own: a_time },
+      second: Reading { clock: b, own: b_time },
     })
   }
 
@@ -20,28 +20,28 @@ fn leads(alignment: Alignment) -> List<Size> { alignment.settings.map(setting =>
 test "a camera is set through a chain, whichever way round its pairs are written" {
   alignment = align(4, pairs_of([(2, 70, 1, 1000), (0, 100, 1, 400)]), reference: 0)
   expect leads(alignment) == [0, 0, 0, 3]
-  expect alignment.correct(Reading { camera: 2, own: 75 }) == 705
-  expect alignment.correct(Reading { camera: 3, own: 75 }) == 75
+  expect alignment.correct(Reading { clock: 2, own: 75 }) == 705
+  expect alignment.correct(Reading { clock: 3, own: 75 }) == 75
 }
 
 test "cameras that are cut off from the reference are lined up with each other" {
   alignment = align(3, pairs_of([(1, 100, 2, 900)]), reference: 0)
   expect leads(alignment) == [0, 1, 1]
-  expect alignment.correct(Reading { camera: 2, own: 900 }) == 100
+  expect alignment.correct(Reading { clock: 2, own: 900 }) == 100
 }
 
 test "of two pairs that would reorder a camera's pictures, the later line is set aside" {
   alignment = align(2, pairs_of([(0, 100, 1, 500), (0, 200, 1, 400)]), reference: 0)
   expect alignment.set_aside.map(pair => pair.line) == [1]
-  expect alignment.correct(Reading { camera: 1, own: 400 }) == 0
+  expect alignment.correct(Reading { clock: 1, own: 400 }) == 0
 }
 
 test "a camera with one pair doesn't pass its drift on to a camera with two" {
   // Only camera 1 drifts, by 1 in 100.
   pairs = pairs_of([(0, 0, 1, 0), (0, 0, 2, 0), (0, 2000, 2, 2000), (1, 1010, 2, 1000)])
   alignment = align(3, pairs, reference: 0)
-  expect alignment.correct(Reading { camera: 2, own: 1000 }) == 1000
-  expect alignment.correct(Reading { camera: 1, own: 1010 }) == 1000
+  expect alignment.correct(Reading { clock: 2, own: 1000 }) == 1000
+  expect alignment.correct(Reading { clock: 1, own: 1010 }) == 1000
 }
 
 type Camera = Size where it < 5
@@ -68,7 +68,8 @@ test "clocks that are only offset are recovered exactly, for just the linked cam
   for camera in 0..5 {
     expect (alignment.settings[camera].lead == reference) == linked.has(camera)
     if linked.has(camera) {
-      expect alignment.correct(Reading { camera, own: offsets[camera] }) == offsets[reference]
+      expect alignment.correct(Reading { clock: camera, own: offsets[camera] })
+        == offsets[reference]
     }
   }
 }
@@ -116,7 +117,7 @@ test "drifting clocks are recovered from true pairs, whichever cameras each one 
   expect alignment.set_aside.is_empty()
   for camera, quartz in clocks {
     for on in 0..=100 {
-      found = alignment.correct(Reading { camera, own: quartz.shows(on * day) })
+      found = alignment.correct(Reading { clock: camera, own: quartz.shows(on * day) })
       expect (found - clocks[reference].shows(on * day)).abs() <= 20  // Only rounding is left.
     }
   }
@@ -146,10 +147,10 @@ test "with no loop, each anchor has the time given by a camera that was set befo
   pairs = tree_of(parents, moments)
   alignment = align(5, pairs, reference)
   for camera, setting in alignment.settings {
-    for anchor in setting.clock.anchors {
+    for anchor in setting.fitted.anchors {
       expect pairs.any(pair => {
         pair.seen_from(camera) is some((mine, theirs))
-          and alignment.settings[theirs.camera].turn < setting.turn
+          and alignment.settings[theirs.clock].turn < setting.turn
           and anchor == Anchor { own: mine.own, truth: alignment.correct(theirs) }
       })
     }
@@ -164,8 +165,8 @@ test "with no loop, sifting keeps the same pairs and clocks, so each unused pair
   pairs = tree_of(parents, moments)
   (sifted, first_try) = (sifting.sift(5, pairs, reference), align(5, pairs, reference))
   expect Set.of(sifted.set_aside) == Set.of(first_try.set_aside)
-  expect sifted.settings.map(setting => setting.clock)
-    == first_try.settings.map(setting => setting.clock)
+  expect sifted.settings.map(setting => setting.fitted)
+    == first_try.settings.map(setting => setting.fitted)
 }
 
 test "a true pair is used, though it was overruled by a wrong one that isn't" {

@@ -132,7 +132,7 @@ fn standing(whole: Shoot, camera: Size) -> Text {
     return "unaligned: follows {whole.catalog.cameras[setting.lead].name}"
   }
 
-  anchors = setting.clock.anchors
+  anchors = setting.fitted.anchors
   (first, last) = (anchors[0].correction(), anchors[anchors.size - 1].correction())
   drift = if first == last { "" } else { ", then {times.shift(last - first)} more" }
   "corrected by {times.shift(first)}{drift}"

@@ -26,7 +26,7 @@ pub fn about_pairs(whole: Shoot) -> List<Text> {
   var found =
     whole.clocks.set_aside.sorted_by(pair => pair.line).map(pair => set_aside(whole, pair))
   for camera, setting in whole.clocks.settings {
-    anchors = setting.clock.anchors
+    anchors = setting.fitted.anchors
     for at in 1..anchors.size {
       if jump(anchors[at - 1], anchors[at]) is some(text) {
         found.push("{whole.catalog.cameras[camera].name}'s {text}")
@@ -55,7 +55,7 @@ fn jump(from: Anchor, to: Anchor) -> Text? {
 pub fn about_zones(whole: Shoot, pictures: [Placed]) -> List<Text> {
   pictures
     .filter(placed => whole.catalog.guessed.has(placed.picture))
-    .group_by(placed => placed.reading.camera)
+    .group_by(placed => placed.reading.clock)
     .map((camera, guessed) => {
       count = guessed.size.with_noun("picture", "pictures")
       they = if guessed.size == 1 { "it" } else { "they" }

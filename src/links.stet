@@ -1,29 +1,29 @@
-// How pairs link cameras, for the claims. `sides` puts each camera on a side, and a chain of pairs
-// links two cameras if every way of putting them on different sides leaves some pair crossing.
+// How pairs link clocks, for the claims. `sides` puts each clock on a side, and a chain of pairs
+// links two clocks if every way of putting them on different sides leaves some pair crossing.
 import ./alignment { Pair }
 
 pub spec fn crosses(sides: [Size], pair: Pair) -> Bool {
-  sides.get(pair.first.camera) != sides.get(pair.second.camera)
+  sides.get(pair.first.clock) != sides.get(pair.second.clock)
 }
 
-// The pair's two cameras are also linked by way of a third. Several pairs between the same two
-// cameras aren't a loop.
+// The pair's two clocks are also linked by way of a third. Several pairs between the same two
+// clocks aren't a loop.
 pub spec fn is_in_a_loop(pairs: [Pair], pair: Pair) -> Bool {
   every sides: List<Size> {
     if crosses(sides, pair) {
       any other in pairs {
         crosses(sides, other)
-          and not (has_camera(other, pair.first.camera) and has_camera(other, pair.second.camera))
+          and not (has_clock(other, pair.first.clock) and has_clock(other, pair.second.clock))
       }
     }
   }
 }
 
-pub spec fn has_camera(pair: Pair, camera: Int) -> Bool {
-  pair.first.camera == camera or pair.second.camera == camera
+pub spec fn has_clock(pair: Pair, clock: Int) -> Bool {
+  pair.first.clock == clock or pair.second.clock == clock
 }
 
-// Any two cameras that `all` link are linked by `fewer`.
+// Any two clocks that `all` link are linked by `fewer`.
 pub spec fn link_as_much(fewer: [Pair], all: [Pair]) -> Bool {
   every sides: List<Size> {
     if every pair in fewer { not crosses(sides, pair) } {
@@ -32,7 +32,7 @@ pub spec fn link_as_much(fewer: [Pair], all: [Pair]) -> Bool {
   }
 }
 
-// The pair's two cameras are linked without it.
+// The pair's two clocks are linked without it.
 pub spec fn is_spare(pairs: [Pair], pair: Pair) -> Bool {
   every sides: List<Size> {
     if crosses(sides, pair) {

@@ -57,7 +57,7 @@ pub fn by_true_time(readings: [Reading], clocks: Alignment) -> List<Placed> {
   })
 
   // A slow clock can give two of its times the same true one, so its own time breaks the tie.
-  order.sort_by(placed => (placed.time, placed.reading.camera, placed.reading.own, placed.picture))
+  order.sort_by(placed => (placed.time, placed.reading.clock, placed.reading.own, placed.picture))
   order
 }
 
@@ -68,7 +68,7 @@ pub spec fn is_true_order(order: [Placed], readings: [Reading], clocks: Alignmen
     and (every placed in order {
       placed.picture < readings.size
         and placed.reading == readings[placed.picture]
-        and placed.reading.camera < clocks.settings.size
+        and placed.reading.clock < clocks.settings.size
         and placed.time == alignment.truth_of(clocks.settings, placed.reading)
     })
     // They're in order of that time, and no camera's own pictures are reordered.
@@ -80,7 +80,7 @@ pub spec fn is_true_order(order: [Placed], readings: [Reading], clocks: Alignmen
 }
 
 spec fn keeps_own_order(earlier: Placed, later: Placed) -> Bool {
-  earlier.reading.camera != later.reading.camera
+  earlier.reading.clock != later.reading.clock
     or earlier.reading.own < later.reading.own
     or (earlier.reading.own == later.reading.own and earlier.picture < later.picture)
 }

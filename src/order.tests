@@ -25,7 +25,7 @@ test "a burst stays in order when the counter rolls over" {
 
 test "two cameras are interleaved by true time" {
   readings = [(0, 10), (0, 30), (1, 1000), (1, 1010), (1, 1030)].map(((camera, own)) => Reading {
-    camera,
+    clock: camera,
     own,
   })
 

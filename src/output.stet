@@ -49,7 +49,7 @@ pub fn file_table(whole: Shoot, positions: [Size]) -> Text {
 
 fn time_cells(whole: Shoot, position: Size) -> (Text, Text) {
   placed = whole.placed.get(position) else return ("", "undated")
-  clock = if whole.is_aligned(placed.reading.camera) { "aligned" } else { "unaligned" }
+  clock = if whole.is_aligned(placed.reading.clock) { "aligned" } else { "unaligned" }
   ("{times.date(placed.time)} {times.of_day_exactly(placed.time)}", clock)
 }
 
@@ -60,7 +60,7 @@ pub fn cautions(whole: Shoot, positions: [Size]) -> List<Text> {
 
   var found = doubts.about_pairs(whole)
   dated = positions.filter_map(position => whole.placed.get(position))
-  for camera, placed in dated.group_by(placed => placed.reading.camera) {
+  for camera, placed in dated.group_by(placed => placed.reading.clock) {
     if whole.is_aligned(camera) { continue }
     count = placed.size.with_noun("picture", "pictures")
     found.push(

@@ -11,8 +11,8 @@ pub fn parse(text: Str, catalog: Catalog) -> List<Pair> {
   sheet.each_row(text, ["first", "second"], row => {
     first = find(row, "first", catalog)
     second = find(row, "second", catalog)
-    if first.camera == second.camera {
-      camera = catalog.cameras[first.camera].name
+    if first.clock == second.clock {
+      camera = catalog.cameras[first.clock].name
       fail BadLine { line: row.line, message: "both pictures are from {camera}" }
     }
 

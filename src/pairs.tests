@@ -11,7 +11,7 @@ test "a picture is named by any of its files, with as much of the folder as it t
 test "a camera tells two pictures with one name apart" {
   catalog = catalog_of("file,camera,time\n1.jpg,A,1970-01-01 00:00:01\n1.jpg,B,1970-01-01 00:00:02")
   expect parse("first,first_camera,second,second_camera\n1.jpg,B,1.jpg,A", catalog)[0].first
-    == Reading { camera: 1, own: 2000 }
+    == Reading { clock: 1, own: 2000 }
 }
 
 test "a time tells apart two pictures that one camera gave the same name" {
@@ -22,7 +22,7 @@ test "a time tells apart two pictures that one camera gave the same name" {
     1.NEF,B,1970-01-01 00:00:02
     """)
   expect parse("first,first_time,second\n1.CR3,1970-01-01 00:01:00,1.NEF", catalog)[0].first
-    == Reading { camera: 0, own: 60_000 }
+    == Reading { clock: 0, own: 60_000 }
 }
 
 test "a pair that can't be used is refused" {
@@ -65,7 +65,7 @@ test "any picture can be named by copying the file, camera and time from its row
       )
     }) else panic("every row is a picture")
 
-    expect catalog.cameras[pair.first.camera].name == picture.camera
+    expect catalog.cameras[pair.first.clock].name == picture.camera
       and picture.taken == pair.first.own
   }
 }

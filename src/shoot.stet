@@ -21,8 +21,8 @@ pub type Catalog {
 }
   // A reading is its picture's camera and time, and only undated pictures have none.
   claim @readings.size <= @pictures.size and every id, reading in @readings {
-    reading.camera < @cameras.size
-      and @cameras[reading.camera].name == @pictures[id].camera
+    reading.clock < @cameras.size
+      and @cameras[reading.clock].name == @pictures[id].camera
       and @pictures[id].taken == reading.own
   }
   claim every id, picture in @pictures { (picture.taken is none) == (id >= @readings.size) }
@@ -54,7 +54,7 @@ pub fn Catalog.new(records: [Record]) -> Catalog {
   for picture in sorted {
     own = picture.taken else break
     camera = positions.get(picture.camera) else panic("every dated picture's camera was counted")
-    readings.push(Reading { camera, own })
+    readings.push(Reading { clock: camera, own })
   }
 
   Catalog {
@@ -81,7 +81,7 @@ pub fn Camera.title(self) -> Str {
 
 // The busiest camera that's in a pair, since one that's in none would leave all the rest unaligned.
 pub fn usual_reference(pairs: [Pair]) -> Size {
-  pairs.map(pair => min(pair.first.camera, pair.second.camera)).min() else 0
+  pairs.map(pair => min(pair.first.clock, pair.second.clock)).min() else 0
 }
 
 // A *position* counts through `placed`, and then on through the undated pictures.
@@ -96,7 +96,7 @@ pub type Shoot {
   // order from those clocks.
   claim @clocks.settings.size == @catalog.cameras.size
   claim every pair in @pairs {
-    max(pair.first.camera, pair.second.camera) < @catalog.cameras.size
+    max(pair.first.clock, pair.second.clock) < @catalog.cameras.size
   }
   claim @catalog.cameras.is_empty()
     or (@reference < @catalog.cameras.size
@@ -111,7 +111,7 @@ pub type Shoot {
   claim order.is_true_order(@placed, @catalog.readings, @clocks)
 
 pub fn Shoot.new(take catalog: Catalog, take pairs: List<Pair>, reference: Size) -> Shoot {
-  require pairs.all(pair => max(pair.first.camera, pair.second.camera) < catalog.cameras.size)
+  require pairs.all(pair => max(pair.first.clock, pair.second.clock) < catalog.cameras.size)
 
   claim result.catalog == catalog and result.pairs == pairs and result.reference == reference
 
@@ -158,7 +158,7 @@ pub proof fn is_aligned_by_chains(whole: Shoot) {
 
   claim whole.is_aligned(whole.reference)
   claim every pair in whole.pairs {
-    whole.is_aligned(pair.first.camera) == whole.is_aligned(pair.second.camera)
+    whole.is_aligned(pair.first.clock) == whole.is_aligned(pair.second.clock)
   }
 
   claim every camera in 0..whole.catalog.cameras.size {
