@@ -103,7 +103,7 @@ pub fn App.chosen_count_in(self, group: Group) -> Size {
 pub fn App.cameras_in(self, group: Group) -> List<Size> {
   var found = Set<Size>()
   for position in @shown_in(group) {
-    if @shoot.placed.get(position) is some(placed) { found.add(placed.reading.clock) }
+    if @shoot.placed.get(position) is some(placed) { found.add(placed.shot.camera) }
   }
 
   found.keys().sorted()

@@ -55,7 +55,7 @@ fn jump(from: Anchor, to: Anchor) -> Text? {
 pub fn about_zones(whole: Shoot, pictures: [Placed]) -> List<Text> {
   pictures
     .filter(placed => whole.catalog.guessed.has(placed.picture))
-    .group_by(placed => placed.reading.clock)
+    .group_by(placed => placed.shot.camera)
     .map((camera, guessed) => {
       count = guessed.size.with_noun("picture", "pictures")
       they = if guessed.size == 1 { "it" } else { "they" }

@@ -28,5 +28,5 @@ pub fn catalog_of(listing_text: Str) -> Catalog {
 pub fn shoot_of(listing_text: Str = wedding, pairs_text: Str = wedding_pairs) -> Shoot {
   catalog = catalog_of(listing_text)
   found = pairs.parse(pairs_text, catalog) catch e { panic("bad pairs: {e.message}") }
-  Shoot.new(catalog, found, shoot.usual_reference(found))
+  Shoot.new(catalog, found, catalog.usual_reference(found))
 }

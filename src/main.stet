@@ -70,7 +70,8 @@ fn load(options: Options, edit cautions: List<Text>) -> App {
     burst: options.burst_pause,
   }
 
-  App.new(Shoot.new(catalog, known, shoot.usual_reference(known)), pauses)
+  reference = catalog.usual_reference(known)
+  App.new(Shoot.new(catalog, known, reference), pauses)
 }
 
 // Takes over the terminal, runs the view until it ends, and then puts the terminal back.

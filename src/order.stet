@@ -1,7 +1,8 @@
 // Puts pictures in order: first as each camera took them, and then all together by true time.
-import ./alignment { Alignment, Reading }
+import ./alignment { Alignment }
 import ./names
 import ./pictures { Picture }
+import ./stretches { Shot, Stretches }
 import ./times { Time }
 
 // Sorts by each camera's own clock, with the undated pictures last. Many cameras only record whole
@@ -43,33 +44,32 @@ fn counter(picture: Picture) -> Int? {
   }
 }
 
-// A picture, by its position in `readings`, with its camera's time and the true one.
-pub data Placed { picture: Size, reading: Reading, time: Time }
+// A picture, by its position among the shots, with its camera's time and the true one.
+pub data Placed { picture: Size, shot: Shot, time: Time }
 
-// Pictures of one camera that have the same time of their own stay as they are in `readings`.
-pub fn by_true_time(readings: [Reading], clocks: Alignment) -> List<Placed> {
-  claim is_true_order(result, readings, clocks)
+// Pictures of one stretch that have the same time of their own stay as they are among the shots.
+pub fn by_true_time(cut: Stretches, clocks: Alignment) -> List<Placed> {
+  claim is_true_order(result, cut, clocks)
 
-  var order = List.filled_by(readings.size, picture => Placed {
+  var order = List.filled_by(cut.shots.size, picture => Placed {
     picture,
-    reading: readings[picture],
-    time: clocks.correct(readings[picture]),
+    shot: cut.shots[picture],
+    time: clocks.correct(cut.reading(cut.shots[picture])),
   })
 
   // A slow clock can give two of its times the same true one, so its own time breaks the tie.
-  order.sort_by(placed => (placed.time, placed.reading.clock, placed.reading.own, placed.picture))
+  order.sort_by(placed => (placed.time, placed.shot.stretch, placed.shot.taken, placed.picture))
   order
 }
 
-pub spec fn is_true_order(order: [Placed], readings: [Reading], clocks: Alignment) -> Bool {
+pub spec fn is_true_order(order: [Placed], cut: Stretches, clocks: Alignment) -> Bool {
   // Each picture is there once, with its corrected time.
-  order.size == readings.size
+  order.size == cut.shots.size
     and order.all_distinct(placed => placed.picture)
     and (every placed in order {
-      placed.picture < readings.size
-        and placed.reading == readings[placed.picture]
-        and placed.reading.clock < clocks.settings.size
-        and placed.time == alignment.truth_of(clocks.settings, placed.reading)
+      placed.picture < cut.shots.size
+        and placed.shot == cut.shots[placed.picture]
+        and placed.time == alignment.truth_of(clocks.settings, cut.reading(placed.shot))
     })
     // They're in order of that time, and no camera's own pictures are reordered.
     and every j in 0..order.size {
@@ -79,8 +79,11 @@ pub spec fn is_true_order(order: [Placed], readings: [Reading], clocks: Alignmen
     }
 }
 
+// Stretch follows stretch, and each is in the order of its own times.
 spec fn keeps_own_order(earlier: Placed, later: Placed) -> Bool {
-  earlier.reading.clock != later.reading.clock
-    or earlier.reading.own < later.reading.own
-    or (earlier.reading.own == later.reading.own and earlier.picture < later.picture)
+  (a, b) = (earlier.shot, later.shot)
+  a.camera != b.camera
+    or a.stretch < b.stretch
+    or (a.stretch == b.stretch and a.taken < b.taken)
+    or (a.stretch == b.stretch and a.taken == b.taken and earlier.picture < later.picture)
 }

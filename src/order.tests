@@ -1,4 +1,5 @@
 import ./alignment { Pair }
+import ./stretches { Marked }
 
 fn first_files(rows: [(Str, Time?)]) -> Text {
   unsorted = rows.map(((path, taken)) => Picture { files: [path], camera: "R5", taken })
@@ -24,12 +25,14 @@ test "a burst stays in order when the counter rolls over" {
 }
 
 test "two cameras are interleaved by true time" {
-  readings = [(0, 10), (0, 30), (1, 1000), (1, 1010), (1, 1030)].map(((camera, own)) => Reading {
-    clock: camera,
-    own,
-  })
-
-  clocks = alignment.align(2, [Pair { line: 2, first: readings[0], second: readings[2] }], 0)
-  expect by_true_time(readings, clocks).map(placed => (placed.picture, placed.time))
+  cut = Stretches.new(
+    [(0, 10), (0, 30), (1, 1000), (1, 1010), (1, 1030)].map(((camera, taken)) => Marked {
+      camera,
+      taken,
+    })
+  )
+  pair = Pair { line: 2, first: cut.reading(cut.shots[0]), second: cut.reading(cut.shots[2]) }
+  expect by_true_time(cut, alignment.align(2, [pair], 0))
+      .map(placed => (placed.picture, placed.time))
     == [(0, 10), (2, 10), (3, 20), (1, 30), (4, 40)]
 }

@@ -49,7 +49,7 @@ pub fn file_table(whole: Shoot, positions: [Size]) -> Text {
 
 fn time_cells(whole: Shoot, position: Size) -> (Text, Text) {
   placed = whole.placed.get(position) else return ("", "undated")
-  clock = if whole.is_aligned(placed.reading.clock) { "aligned" } else { "unaligned" }
+  clock = if whole.is_aligned(placed.shot.camera) { "aligned" } else { "unaligned" }
   ("{times.date(placed.time)} {times.of_day_exactly(placed.time)}", clock)
 }
 
@@ -60,7 +60,7 @@ pub fn cautions(whole: Shoot, positions: [Size]) -> List<Text> {
 
   var found = doubts.about_pairs(whole)
   dated = positions.filter_map(position => whole.placed.get(position))
-  for camera, placed in dated.group_by(placed => placed.reading.clock) {
+  for camera, placed in dated.group_by(placed => placed.shot.camera) {
     if whole.is_aligned(camera) { continue }
     count = placed.size.with_noun("picture", "pictures")
     found.push(
@@ -91,7 +91,10 @@ fn relied_on(whole: Shoot, positions: [Size]) -> List<Placed> {
   printed = Set.of(positions.map(position => whole.id_at(position)))
   paired = Set.of(sifting.without(whole.pairs, whole.clocks.set_aside)
     .flat_map(pair => [pair.first, pair.second]))
-  whole.placed.filter(placed => printed.has(placed.picture) or paired.has(placed.reading))
+  whole.placed.filter(
+    placed => printed.has(placed.picture)
+      or paired.has(whole.catalog.stretches.reading(placed.shot))
+  )
 }
 
 // The undated files that aren't printed, but have the name of one that is, or of a further edit of

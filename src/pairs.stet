@@ -1,6 +1,6 @@
 // Reads the pairs file, each of whose rows names two pictures of the same moment.
 import csv
-import ./alignment { Pair, Reading }
+import ./alignment { Pair }
 import ./pictures { Picture }
 import ./sheet { BadLine }
 import ./shoot { Catalog }
@@ -9,21 +9,22 @@ import ./times { Stamp }
 pub fn parse(text: Str, catalog: Catalog) -> List<Pair> {
   var pairs = List<Pair>()
   sheet.each_row(text, ["first", "second"], row => {
-    first = find(row, "first", catalog)
-    second = find(row, "second", catalog)
-    if first.clock == second.clock {
-      camera = catalog.cameras[first.clock].name
+    cut = catalog.stretches
+    first = cut.shots[find(row, "first", catalog)]
+    second = cut.shots[find(row, "second", catalog)]
+    if first.camera == second.camera {
+      camera = catalog.cameras[first.camera].name
       fail BadLine { line: row.line, message: "both pictures are from {camera}" }
     }
 
-    pairs.push(Pair { line: row.line, first, second })
+    pairs.push(Pair { line: row.line, first: cut.reading(first), second: cut.reading(second) })
   })
 
   pairs
 }
 
 // A name has to mean just one picture, or a reused number could put a camera out by weeks.
-fn find(row: csv.Reader, column: Str, catalog: Catalog) -> Reading {
+fn find(row: csv.Reader, column: Str, catalog: Catalog) -> Size {
   (name, line) = (sheet.cell(row, column), row.line)
   if name.is_empty() { fail BadLine { line, message: "{column} is blank" } }
 
@@ -41,12 +42,15 @@ fn find(row: csv.Reader, column: Str, catalog: Catalog) -> Reading {
     message: "{described} could be any of {found.size} pictures, so give its folder, {column}_camera or {column}_time",
   }
 
-  reading = catalog.readings.get(id) else fail BadLine { line, message: "{described} has no time" }
+  if catalog.pictures[id].taken is none {
+    fail BadLine { line, message: "{described} has no time" }
+  }
+
   if catalog.pictures[id].camera.is_empty() {
     fail BadLine { line, message: "{name} has no camera" }
   }
 
-  reading
+  id
 }
 
 // A file's whole path is preferred to the end of another's.

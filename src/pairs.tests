@@ -1,3 +1,4 @@
+import ./alignment { Reading }
 import ./fixtures { catalog_of, wedding }
 import ./times
 

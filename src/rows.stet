@@ -79,7 +79,7 @@ fn cell(state: App, row: Group, column: Column) -> List<Run> {
     :holds if is_picture => [run(whole.picture_at(row.span.start).lens)]
     :holds => [run(look.picture_count(state, row))]
     :cameras if is_picture => {
-      camera = first?.reading.clock else return [run(whole.picture_at(row.span.start).camera)]
+      camera = first?.shot.camera else return [run(whole.picture_at(row.span.start).camera)]
       [run(look.camera_label(whole, camera), look.camera_style(camera))]
     }
     :cameras => state.cameras_in(row)

@@ -1,33 +1,34 @@
 // A whole shoot: its pictures and cameras, and their true order.
-import ./alignment { Alignment, Pair, Reading }
+import ./alignment { Alignment, Pair }
 import ./listing { Record }
 import ./order { Placed }
 import ./pictures { Picture }
 import ./sifting
+import ./stretches { Marked, Stretches }
 import ./zones
 
 pub data Camera { name: Text, picture_count: Size }
 pub data Lens { name: Text, picture_count: Size }
 
 // What the listing says, before any clock is corrected. A picture or a camera is known by its
-// position here. The dated pictures come first, and `readings` has an item for each of those.
+// position here. The dated pictures come first, and `stretches` has a shot for each of those.
 pub type Catalog {
   pub readonly pictures: List<Picture>,
   pub readonly cameras: List<Camera>,
-  pub readonly readings: List<Reading>,
+  pub readonly stretches: Stretches,
   pub readonly lenses: List<Lens>,
   // The pictures whose zone is a guess.
   pub readonly guessed: Set<Size>,
 }
-  // A reading is its picture's camera and time, and only undated pictures have none.
-  claim @readings.size <= @pictures.size and every id, reading in @readings {
-    reading.clock < @cameras.size
-      and @cameras[reading.clock].name == @pictures[id].camera
-      and @pictures[id].taken == reading.own
+  // A shot is its picture's camera and time, and only undated pictures have none.
+  claim @stretches.shots.size <= @pictures.size and every id, shot in @stretches.shots {
+    shot.camera < @cameras.size
+      and @cameras[shot.camera].name == @pictures[id].camera
+      and @pictures[id].taken == shot.taken
   }
-  claim every id, picture in @pictures { (picture.taken is none) == (id >= @readings.size) }
+  claim every id, picture in @pictures { (picture.taken is none) == (id >= @stretches.shots.size) }
 
-  // Pictures that name the same camera are on the same clock.
+  // Pictures that name the same camera are from the same one.
   claim @cameras.all_distinct(camera => camera.name)
 
 // The busiest camera comes first. Pictures that name no camera count as one more, which is last.
@@ -50,16 +51,16 @@ pub fn Catalog.new(records: [Record]) -> Catalog {
     positions[camera.name] = position
   }
 
-  var readings = List<Reading>()
+  var dated = List<Marked>()
   for picture in sorted {
-    own = picture.taken else break
+    taken = picture.taken else break
     camera = positions.get(picture.camera) else panic("every dated picture's camera was counted")
-    readings.push(Reading { clock: camera, own })
+    dated.push(Marked { camera, taken })
   }
 
   Catalog {
     cameras,
-    readings,
+    stretches: Stretches.new(dated),
     lenses: lenses_of(sorted),
     guessed: zones.guessed(sorted),
     pictures: sorted,
@@ -80,8 +81,8 @@ pub fn Camera.title(self) -> Str {
 }
 
 // The busiest camera that's in a pair, since one that's in none would leave all the rest unaligned.
-pub fn usual_reference(pairs: [Pair]) -> Size {
-  pairs.map(pair => min(pair.first.clock, pair.second.clock)).min() else 0
+pub fn Catalog.usual_reference(self, pairs: [Pair]) -> Size {
+  pairs.map(pair => @stretches.all[min(pair.first.clock, pair.second.clock)].camera).min() else 0
 }
 
 // A *position* counts through `placed`, and then on through the undated pictures.
@@ -94,9 +95,9 @@ pub type Shoot {
 }
   // Whatever makes or changes a Shoot, its clocks follow from its own pairs and reference, and its
   // order from those clocks.
-  claim @clocks.settings.size == @catalog.cameras.size
+  claim @clocks.settings.size == @catalog.stretches.all.size
   claim every pair in @pairs {
-    max(pair.first.clock, pair.second.clock) < @catalog.cameras.size
+    max(pair.first.clock, pair.second.clock) < @catalog.stretches.all.size
   }
   claim @catalog.cameras.is_empty()
     or (@reference < @catalog.cameras.size
@@ -108,20 +109,20 @@ pub type Shoot {
     @clocks.settings,
     sifting.without(@pairs, @clocks.set_aside),
   )
-  claim order.is_true_order(@placed, @catalog.readings, @clocks)
+  claim order.is_true_order(@placed, @catalog.stretches, @clocks)
 
 pub fn Shoot.new(take catalog: Catalog, take pairs: List<Pair>, reference: Size) -> Shoot {
-  require pairs.all(pair => max(pair.first.clock, pair.second.clock) < catalog.cameras.size)
+  require pairs.all(pair => max(pair.first.clock, pair.second.clock) < catalog.stretches.all.size)
 
   claim result.catalog == catalog and result.pairs == pairs and result.reference == reference
 
   clocks = if catalog.cameras.is_empty() {
     Alignment { settings: [], set_aside: [] }
   } else {
-    sifting.sift(catalog.cameras.size, pairs, reference)
+    sifting.sift(catalog.stretches.all.size, pairs, catalog.stretches.of_camera(reference)[0])
   }
 
-  placed = order.by_true_time(catalog.readings, clocks)
+  placed = order.by_true_time(catalog.stretches, clocks)
   Shoot { catalog, pairs, reference, clocks, placed }
 }
 

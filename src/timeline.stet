@@ -51,7 +51,7 @@ fn draw_lanes(edit frame: Frame, state: App, cameras: [Size], scale: Scale, sele
   var lanes = List.filled(min(cameras.size, max_lanes), List.filled(scale.columns, Cell {}))
   for position in state.shown_in(state.current()) {
     placed = state.shoot.placed.get(position) else break
-    lane = cameras[..lanes.size].find(placed.reading.clock) else lanes.size - 1
+    lane = cameras[..lanes.size].find(placed.shot.camera) else lanes.size - 1
     edit cell = lanes[lane][scale.column(placed.time)]
     cell.count += 1
     if selected.span.start <= position < selected.span.end { cell.is_selected = true }
