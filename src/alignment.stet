@@ -1,4 +1,4 @@
-// Sets every clock by following pairs outward from the reference clock.
+// Sets every clock by following pairs outward from the reference camera's.
 import ./clock { Anchor, Clock, meets_its_anchors, true_time }
 import ./links
 import ./relay
@@ -22,21 +22,23 @@ pub fn Alignment.correct(self, reading: Reading) -> Time {
   @settings[reading.clock].fitted.correct(reading.own)
 }
 
-// Clocks that are linked to each other but not to the reference are still lined up among
-// themselves, and the first of them leads. A pair that's set aside here may still have moved the
-// clocks, so the program calls this through `sifting.sift`.
-pub fn align(clock_count: Size, pairs: [Pair], reference: Size) -> Alignment {
-  require reference < clock_count
+// `references` has the reference camera's clocks, in order, and each leads unless a chain links it
+// to an earlier one. Clocks that are linked to each other but to none of those are still lined up
+// among themselves, and the first of them leads. A pair that's set aside here may still have moved
+// the clocks, so the program calls this through `sifting.sift`.
+pub fn align(clock_count: Size, pairs: [Pair], references: [Size]) -> Alignment {
+  require references.size > 0 and references.all(clock => clock < clock_count)
   require pairs.all(pair => pair.first.clock < clock_count and pair.second.clock < clock_count)
 
   claim result.settings.size == clock_count
-  claim follows_chains(result.settings, pairs, reference)
+  claim follows_chains(result.settings, pairs, references)
   claim meets_pairs(result, pairs)
   claim has_only_given_anchors(result.settings, pairs)
   claim every pair in result.set_aside { links.is_spare(pairs, pair) }
 
   var settings = List.filled(clock_count, Setting { fitted: Clock.new(), lead: 0, turn: 0 })
   var is_set = List.filled(clock_count, false), set_aside = List<Pair>()
+  reference = references[0]
   var clock = reference, lead = reference, turn = 0
   loop {
     // `clock` is the next to be set, and the reference is set first.
@@ -146,16 +148,18 @@ pub fn align(clock_count: Size, pairs: [Pair], reference: Size) -> Alignment {
     if best_linked(is_set, pairs) is some(next) {
       clock = next
     } else {
-      clock = is_set.find(false) else return Alignment { settings, set_aside }
+      clock = references.first_where(later => not is_set[later])
+        else is_set.find(false)
+        else return Alignment { settings, set_aside }
       lead = clock
     }
   }
 }
 
-pub spec fn follows_chains(settings: [Setting], pairs: [Pair], reference: Size) -> Bool {
-  // The reference keeps its own time.
-  settings[reference].lead == reference
-    and settings[reference].fitted.anchors.size == 0
+pub spec fn follows_chains(settings: [Setting], pairs: [Pair], references: [Size]) -> Bool {
+  // The reference's first clock keeps its own time.
+  settings[references[0]].lead == references[0]
+    and settings[references[0]].fitted.anchors.size == 0
     // A pair's clocks have the same lead, so a clock with a chain to the reference is led by it.
     and (every pair in pairs { shares_a_lead(settings, pair) })
     // Only such a clock is led by it, since pairs lead back from each clock to its lead.

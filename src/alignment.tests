@@ -18,20 +18,28 @@ fn pairs_of(rows: [(Size, Time, Size, Time)]) -> List<Pair> {
 fn leads(alignment: Alignment) -> List<Size> { alignment.settings.map(setting => setting.lead) }
 
 test "a camera is set through a chain, whichever way round its pairs are written" {
-  alignment = align(4, pairs_of([(2, 70, 1, 1000), (0, 100, 1, 400)]), reference: 0)
+  alignment = align(4, pairs_of([(2, 70, 1, 1000), (0, 100, 1, 400)]), references: [0])
   expect leads(alignment) == [0, 0, 0, 3]
   expect alignment.correct(Reading { clock: 2, own: 75 }) == 705
   expect alignment.correct(Reading { clock: 3, own: 75 }) == 75
 }
 
 test "cameras that are cut off from the reference are lined up with each other" {
-  alignment = align(3, pairs_of([(1, 100, 2, 900)]), reference: 0)
+  alignment = align(3, pairs_of([(1, 100, 2, 900)]), references: [0])
   expect leads(alignment) == [0, 1, 1]
   expect alignment.correct(Reading { clock: 2, own: 900 }) == 100
 }
 
+test "a later clock of the reference is set by a chain to an earlier one, and otherwise leads" {
+  pairs = pairs_of([(0, 10, 3, 500), (1, 70, 4, 200), (2, 100, 1, 50), (5, 0, 0, 20)])
+  alignment = align(6, pairs, references: [2, 3, 4, 5])
+  expect leads(alignment) == [3, 2, 2, 3, 2, 3]
+  expect alignment.correct(Reading { clock: 4, own: 200 }) == 120
+  expect alignment.correct(Reading { clock: 5, own: 0 }) == 510
+}
+
 test "of two pairs that would reorder a camera's pictures, the later line is set aside" {
-  alignment = align(2, pairs_of([(0, 100, 1, 500), (0, 200, 1, 400)]), reference: 0)
+  alignment = align(2, pairs_of([(0, 100, 1, 500), (0, 200, 1, 400)]), references: [0])
   expect alignment.set_aside.map(pair => pair.line) == [1]
   expect alignment.correct(Reading { clock: 1, own: 400 }) == 0
 }
@@ -39,7 +47,7 @@ test "of two pairs that would reorder a camera's pictures, the later line is set
 test "a camera with one pair doesn't pass its drift on to a camera with two" {
   // Only camera 1 drifts, by 1 in 100.
   pairs = pairs_of([(0, 0, 1, 0), (0, 0, 2, 0), (0, 2000, 2, 2000), (1, 1010, 2, 1000)])
-  alignment = align(3, pairs, reference: 0)
+  alignment = align(3, pairs, references: [0])
   expect alignment.correct(Reading { clock: 2, own: 1000 }) == 1000
   expect alignment.correct(Reading { clock: 1, own: 1010 }) == 1000
 }
@@ -55,7 +63,7 @@ test "clocks that are only offset are recovered exactly, for just the linked cam
   rows = links.map(
     ((a, b, truth)) => (Size(a), Int(truth) + offsets[a], Size(b), Int(truth) + offsets[b])
   )
-  alignment = align(5, pairs_of(rows), reference)
+  alignment = align(5, pairs_of(rows), [reference])
   expect alignment.set_aside.is_empty()
 
   var linked = Set.of([reference])
@@ -113,7 +121,7 @@ test "drifting clocks are recovered from true pairs, whichever cameras each one 
   }
 
   rng.shuffle(edit pairs)
-  alignment = align(5, pairs, reference)
+  alignment = align(5, pairs, [reference])
   expect alignment.set_aside.is_empty()
   for camera, quartz in clocks {
     for on in 0..=100 {
@@ -145,7 +153,7 @@ test "with no loop, each anchor has the time given by a camera that was set befo
   reference: Camera,
 ) {
   pairs = tree_of(parents, moments)
-  alignment = align(5, pairs, reference)
+  alignment = align(5, pairs, [reference])
   for camera, setting in alignment.settings {
     for anchor in setting.fitted.anchors {
       expect pairs.any(pair => {
@@ -163,7 +171,7 @@ test "with no loop, sifting keeps the same pairs and clocks, so each unused pair
   reference: Camera,
 ) {
   pairs = tree_of(parents, moments)
-  (sifted, first_try) = (sifting.sift(5, pairs, reference), align(5, pairs, reference))
+  (sifted, first_try) = (sifting.sift(5, pairs, [reference]), align(5, pairs, [reference]))
   expect Set.of(sifted.set_aside) == Set.of(first_try.set_aside)
   expect sifted.settings.map(setting => setting.fitted)
     == first_try.settings.map(setting => setting.fitted)
@@ -171,6 +179,6 @@ test "with no loop, sifting keeps the same pairs and clocks, so each unused pair
 
 test "a true pair is used, though it was overruled by a wrong one that isn't" {
   pairs = pairs_of([(0, 80, 2, 80), (1, 60, 2, 60), (0, 50, 1, 90), (0, 70, 1, 70)])
-  expect align(3, pairs, reference: 0).set_aside.first() == pairs[3]
-  expect sifting.sift(3, pairs, reference: 0).set_aside == [pairs[2]]
+  expect align(3, pairs, references: [0]).set_aside.first() == pairs[3]
+  expect sifting.sift(3, pairs, references: [0]).set_aside == [pairs[2]]
 }

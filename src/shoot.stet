@@ -101,9 +101,14 @@ pub type Shoot {
   }
   claim @catalog.cameras.is_empty()
     or (@reference < @catalog.cameras.size
-      and alignment.follows_chains(@clocks.settings, @pairs, @reference))
+      and alignment.follows_chains(
+        @clocks.settings,
+        @pairs,
+        @catalog.stretches.of_camera(@reference),
+      ))
   claim @catalog.cameras.is_empty()
-    or @clocks == sifting.sift(@catalog.cameras.size, @pairs, @reference)
+    or @clocks
+      == sifting.sift(@catalog.stretches.all.size, @pairs, @catalog.stretches.of_camera(@reference))
   claim alignment.meets_used_pairs(@clocks, @pairs)
   claim alignment.has_only_given_anchors(
     @clocks.settings,
@@ -119,7 +124,7 @@ pub fn Shoot.new(take catalog: Catalog, take pairs: List<Pair>, reference: Size)
   clocks = if catalog.cameras.is_empty() {
     Alignment { settings: [], set_aside: [] }
   } else {
-    sifting.sift(catalog.stretches.all.size, pairs, catalog.stretches.of_camera(reference)[0])
+    sifting.sift(catalog.stretches.all.size, pairs, catalog.stretches.of_camera(reference))
   }
 
   placed = order.by_true_time(catalog.stretches, clocks)
