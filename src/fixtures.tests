@@ -1,4 +1,5 @@
 // A small shoot that the tests of several modules share.
+import ./changes
 import ./listing
 import ./pairs
 import ./shoot { Catalog, Shoot }
@@ -25,8 +26,44 @@ pub fn catalog_of(listing_text: Str) -> Catalog {
   Catalog.new(listing.parse(listing_text) catch e { panic("bad listing: {e.message}") })
 }
 
-pub fn shoot_of(listing_text: Str = wedding, pairs_text: Str = wedding_pairs) -> Shoot {
-  catalog = catalog_of(listing_text)
+pub fn shoot_of(
+  listing_text: Str = wedding,
+  pairs_text: Str = wedding_pairs,
+  changes_text: Str = "after",
+) -> Shoot {
+  var catalog = catalog_of(listing_text)
+  changes.apply(changes_text, edit catalog) catch e { panic("bad changes: {e.message}") }
   found = pairs.parse(pairs_text, catalog) catch e { panic("bad pairs: {e.message}") }
   Shoot.new(catalog, found, catalog.usual_reference(found))
+}
+
+// A listing of 2026, from rows such as "A1 14:00", "B IMG_0001 14:00:30" or "A2 06-20 10:00". A
+// name's first letter is its camera unless one is given, and the day is 13 June.
+pub fn listing_of(rows: Str) -> Text {
+  var text = "file,camera,time\n"
+  for row in rows.split(',') {
+    var words = row.words().list()
+    time = words.pop() else panic("a row has a time")
+    day = if words[words.size - 1].has('-') { words.remove(words.size - 1) } else { "06-13" }
+    (camera, name) = (words[0][..1], words[words.size - 1])
+    year = if day.size == 5 { "2026-" } else { "" }
+    seconds = if time.size == 5 { ":00" } else { "" }
+    text.add("{camera}/{name}.CR3,{camera},{year}{day} {time}{seconds}\n")
+  }
+
+  text
+}
+
+// A CSV file, from rows such as "A1,B1 A2,B2", with .CR3 after each name.
+pub fn sheet_of(header: Str, rows: Str) -> Text {
+  lines = rows.words().map(
+    row => row.split(',')
+      .map(cell => if cell.get(0) is some(byte) and byte.is_letter() {
+        "{cell}.CR3"
+      } else {
+        "{cell}"
+      })
+      .join(",")
+  )
+  "{header}\n{lines.join("\n")}"
 }

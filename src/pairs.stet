@@ -24,7 +24,7 @@ pub fn parse(text: Str, catalog: Catalog) -> List<Pair> {
 }
 
 // A name has to mean just one picture, or a reused number could put a camera out by weeks.
-fn find(row: csv.Reader, column: Str, catalog: Catalog) -> Size {
+pub fn find(row: csv.Reader, column: Str, catalog: Catalog) -> Size {
   (name, line) = (sheet.cell(row, column), row.line)
   if name.is_empty() { fail BadLine { line, message: "{column} is blank" } }
 

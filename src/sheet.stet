@@ -1,4 +1,5 @@
-// What the listing and the pairs have in common: each is a CSV file with named columns.
+// What the listing, the pairs and the changes have in common: each is a CSV file with named
+// columns.
 import csv
 import ./times { Stamp }
 

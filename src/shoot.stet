@@ -1,10 +1,11 @@
 // A whole shoot: its pictures and cameras, and their true order.
 import ./alignment { Alignment, Pair }
 import ./listing { Record }
+import ./names
 import ./order { Placed }
 import ./pictures { Picture }
 import ./sifting
-import ./stretches { Marked, Stretches }
+import ./stretches { Change, Marked, Stretches }
 import ./zones
 
 pub data Camera { name: Text, picture_count: Size }
@@ -66,6 +67,22 @@ pub fn Catalog.new(records: [Record]) -> Catalog {
     pictures: sorted,
   }
 }
+
+// `latest` has the change that each dated picture follows, if any.
+pub fn Catalog.cut(edit self, latest: [Change?]) {
+  require latest.size == @stretches.shots.size
+
+  shots = @stretches.shots
+  @stretches = Stretches.new(List.filled_by(shots.size, id => Marked {
+    camera: shots[id].camera,
+    taken: shots[id].taken,
+    change: latest[id],
+  }))
+}
+
+pub fn Catalog.path_of(self, id: Size) -> Str { @pictures[id].files[0] }
+
+pub fn Catalog.number_of(self, id: Size) -> Int? { names.parse(@path_of(id)).number() }
 
 // The most used comes first.
 fn lenses_of(all: [Picture]) -> List<Lens> {
@@ -175,10 +192,10 @@ pub proof fn is_aligned_by_chains(whole: Shoot) {
 }
 
 pub fn Shoot.unaligned_cameras(self) -> List<Text> {
-  var names = List<Text>()
+  var titles = List<Text>()
   for at, camera in @catalog.cameras {
-    if not @is_aligned(at) { names.push(camera.title()) }
+    if not @is_aligned(at) { titles.push(camera.title()) }
   }
 
-  names
+  titles
 }
