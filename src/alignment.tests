@@ -1,5 +1,6 @@
 import random
 import ./sifting
+import ./stretches { Marked, Stretch, Stretches }
 
 // Each row is a camera and its time, and then another camera and its time.
 fn pairs_of(rows: [(Size, Time, Size, Time)]) -> List<Pair> {
@@ -13,6 +14,11 @@ fn pairs_of(rows: [(Size, Time, Size, Time)]) -> List<Pair> {
   }
 
   pairs
+}
+
+// One stretch for each of this many cameras.
+fn unchanged(count: Size) -> List<Stretch> {
+  Stretches.new(List.filled_by(count, camera => Marked { camera, taken: 0 })).all
 }
 
 fn leads(alignment: Alignment) -> List<Size> { alignment.settings.map(setting => setting.lead) }
@@ -171,7 +177,8 @@ test "with no loop, sifting keeps the same pairs and clocks, so each unused pair
   reference: Camera,
 ) {
   pairs = tree_of(parents, moments)
-  (sifted, first_try) = (sifting.sift(5, pairs, [reference]), align(5, pairs, [reference]))
+  (sifted, first_try) =
+    (sifting.sift(unchanged(5), pairs, [reference]), align(5, pairs, [reference]))
   expect Set.of(sifted.set_aside) == Set.of(first_try.set_aside)
   expect sifted.settings.map(setting => setting.fitted)
     == first_try.settings.map(setting => setting.fitted)
@@ -180,5 +187,5 @@ test "with no loop, sifting keeps the same pairs and clocks, so each unused pair
 test "a true pair is used, though it was overruled by a wrong one that isn't" {
   pairs = pairs_of([(0, 80, 2, 80), (1, 60, 2, 60), (0, 50, 1, 90), (0, 70, 1, 70)])
   expect align(3, pairs, references: [0]).set_aside.first() == pairs[3]
-  expect sifting.sift(3, pairs, references: [0]).set_aside == [pairs[2]]
+  expect sifting.sift(unchanged(3), pairs, references: [0]).set_aside == [pairs[2]]
 }

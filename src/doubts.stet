@@ -18,18 +18,22 @@ const max_allowed_ms = 1_800_000
 pub fn about_pairs(whole: Shoot) -> List<Text> {
   // Each pair whose pictures don't get the same time is reported.
   claim every pair in whole.pairs {
-    alignment.truth_of(whole.clocks.settings, pair.first)
-        == alignment.truth_of(whole.clocks.settings, pair.second)
+    whole.true_time(pair.first) == whole.true_time(pair.second)
       or result.has(set_aside(whole, pair))
   }
 
   var found =
     whole.clocks.set_aside.sorted_by(pair => pair.line).map(pair => set_aside(whole, pair))
-  for camera, setting in whole.clocks.settings {
-    anchors = setting.fitted.anchors
-    for at in 1..anchors.size {
-      if jump(anchors[at - 1], anchors[at]) is some(text) {
-        found.push("{whole.catalog.cameras[camera].name}'s {text}")
+  for at, setting in whole.clocks.settings {
+    camera = whole.catalog.cameras[whole.catalog.stretches.all[at].camera]
+    anchors = setting.fitted.anchors.map(anchor => Anchor {
+      ..anchor,
+      truth: anchor.truth + whole.moves[at],
+    })
+
+    for next in 1..anchors.size {
+      if jump(anchors[next - 1], anchors[next]) is some(text) {
+        found.push("{camera.name}'s {text}")
       }
     }
   }
@@ -38,7 +42,7 @@ pub fn about_pairs(whole: Shoot) -> List<Text> {
 }
 
 fn set_aside(whole: Shoot, pair: Pair) -> Text {
-  apart = (whole.clocks.correct(pair.first) - whole.clocks.correct(pair.second)).abs()
+  apart = (whole.true_time(pair.first) - whole.true_time(pair.second)).abs()
   "The pair on line {pair.line} contradicts the others, so it isn't used. Its pictures end up {times.length(apart)} apart."
 }
 

@@ -1,7 +1,9 @@
 // Pairs may leave a camera's stretches overlapping or out of order. This moves them apart, keeping
 // together the clocks that pairs link, which are those with the same lead.
-import ./alignment { Alignment }
+import ./alignment { Alignment, Reading }
+import ./clock
 import ./stretches { Stretch }
+import ./times { Time }
 
 // Where one of a camera's stretches meets the next. Their clocks have the leads `earlier` and
 // `later`, and the second has to be moved by at least `overlap` more than the first.
@@ -23,6 +25,16 @@ pub fn moves_for(all: [Stretch], clocks: Alignment, fixed: Size) -> List<Int>? {
 
   by_lead = try least_moves(clocks.settings.size, seams, fixed)
   clocks.settings.map(setting => by_lead[setting.lead])
+}
+
+pub fn true_time(clocks: Alignment, moves: [Int], reading: Reading) -> Time {
+  clocks.correct(reading) + moves[reading.clock]
+}
+
+// The true time of a picture in this stretch, in exact arithmetic.
+pub spec fn moved_time(clocks: Alignment, moves: [Int], stretch: Stretch, taken: Int) -> Int {
+  clock.true_time(clocks.settings[stretch.clock].fitted, taken - stretch.taken_out)
+    + moves[stretch.clock]
 }
 
 // A lead only moves back if what follows it can't move on. All other overlaps push the later one.

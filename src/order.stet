@@ -1,5 +1,6 @@
 // Puts pictures in order: first as each camera took them, and then all together by true time.
 import ./alignment { Alignment }
+import ./moving
 import ./names
 import ./pictures { Picture }
 import ./stretches { Shot, Stretches }
@@ -48,13 +49,13 @@ fn counter(picture: Picture) -> Int? {
 pub data Placed { picture: Size, shot: Shot, time: Time }
 
 // Pictures of one stretch that have the same time of their own stay as they are among the shots.
-pub fn by_true_time(cut: Stretches, clocks: Alignment) -> List<Placed> {
-  claim is_true_order(result, cut, clocks)
+pub fn by_true_time(cut: Stretches, clocks: Alignment, moves: [Int]) -> List<Placed> {
+  claim is_true_order(result, cut, clocks, moves)
 
   var order = List.filled_by(cut.shots.size, picture => Placed {
     picture,
     shot: cut.shots[picture],
-    time: clocks.correct(cut.reading(cut.shots[picture])),
+    time: moving.true_time(clocks, moves, cut.reading(cut.shots[picture])),
   })
 
   // A slow clock can give two of its times the same true one, so its own time breaks the tie.
@@ -62,14 +63,20 @@ pub fn by_true_time(cut: Stretches, clocks: Alignment) -> List<Placed> {
   order
 }
 
-pub spec fn is_true_order(order: [Placed], cut: Stretches, clocks: Alignment) -> Bool {
+pub spec fn is_true_order(
+  order: [Placed],
+  cut: Stretches,
+  clocks: Alignment,
+  moves: [Int],
+) -> Bool {
   // Each picture is there once, with its corrected time.
   order.size == cut.shots.size
     and order.all_distinct(placed => placed.picture)
     and (every placed in order {
       placed.picture < cut.shots.size
         and placed.shot == cut.shots[placed.picture]
-        and placed.time == alignment.truth_of(clocks.settings, cut.reading(placed.shot))
+        and placed.time
+          == moving.moved_time(clocks, moves, cut.all[placed.shot.stretch], placed.shot.taken)
     })
     // They're in order of that time, and no camera's own pictures are reordered.
     and every j in 0..order.size {

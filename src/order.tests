@@ -32,7 +32,7 @@ test "two cameras are interleaved by true time" {
     })
   )
   pair = Pair { line: 2, first: cut.reading(cut.shots[0]), second: cut.reading(cut.shots[2]) }
-  expect by_true_time(cut, alignment.align(2, [pair], [0]))
+  expect by_true_time(cut, alignment.align(2, [pair], [0]), [0, 0])
       .map(placed => (placed.picture, placed.time))
     == [(0, 10), (2, 10), (3, 20), (1, 30), (4, 40)]
 }

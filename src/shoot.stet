@@ -1,11 +1,13 @@
 // A whole shoot: its pictures and cameras, and their true order.
-import ./alignment { Alignment, Pair }
+import ./alignment { Alignment, Pair, Reading }
 import ./listing { Record }
+import ./moving
 import ./names
 import ./order { Placed }
 import ./pictures { Picture }
 import ./sifting
 import ./stretches { Change, Marked, Stretches }
+import ./times { Time }
 import ./zones
 
 pub data Camera { name: Text, picture_count: Size }
@@ -108,6 +110,8 @@ pub type Shoot {
   pub readonly pairs: List<Pair>,
   pub readonly reference: Size,
   pub readonly clocks: Alignment,
+  // How far each clock was moved, once the pairs had set it, to keep the stretches in order.
+  pub readonly moves: List<Int>,
   pub readonly placed: List<Placed>,
 }
   // Whatever makes or changes a Shoot, its clocks follow from its own pairs and reference, and its
@@ -125,27 +129,33 @@ pub type Shoot {
       ))
   claim @catalog.cameras.is_empty()
     or @clocks
-      == sifting.sift(@catalog.stretches.all.size, @pairs, @catalog.stretches.of_camera(@reference))
+      == sifting.sift(@catalog.stretches.all, @pairs, @catalog.stretches.of_camera(@reference))
   claim alignment.meets_used_pairs(@clocks, @pairs)
   claim alignment.has_only_given_anchors(
     @clocks.settings,
     sifting.without(@pairs, @clocks.set_aside),
   )
-  claim order.is_true_order(@placed, @catalog.stretches, @clocks)
+  claim order.is_true_order(@placed, @catalog.stretches, @clocks, @moves)
 
 pub fn Shoot.new(take catalog: Catalog, take pairs: List<Pair>, reference: Size) -> Shoot {
   require pairs.all(pair => max(pair.first.clock, pair.second.clock) < catalog.stretches.all.size)
 
   claim result.catalog == catalog and result.pairs == pairs and result.reference == reference
 
-  clocks = if catalog.cameras.is_empty() {
-    Alignment { settings: [], set_aside: [] }
-  } else {
-    sifting.sift(catalog.stretches.all.size, pairs, catalog.stretches.of_camera(reference))
+  var clocks = Alignment { settings: [], set_aside: [] }, moves = List<Int>()
+  if not catalog.cameras.is_empty() {
+    references = catalog.stretches.of_camera(reference)
+    clocks = sifting.sift(catalog.stretches.all, pairs, references)
+    moves = moving.moves_for(catalog.stretches.all, clocks, references[0])
+      else panic("the pairs that are used leave room")
   }
 
-  placed = order.by_true_time(catalog.stretches, clocks)
-  Shoot { catalog, pairs, reference, clocks, placed }
+  placed = order.by_true_time(catalog.stretches, clocks, moves)
+  Shoot { catalog, pairs, reference, clocks, moves, placed }
+}
+
+pub fn Shoot.true_time(self, reading: Reading) -> Time {
+  moving.true_time(@clocks, @moves, reading)
 }
 
 pub fn Shoot.size(self) -> Size { @catalog.pictures.size }

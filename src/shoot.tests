@@ -1,4 +1,5 @@
-import ./fixtures { shoot_of, wedding }
+import ./fixtures { listing_of, sheet_of, shoot_of, wedding }
+import ./times
 
 test "the pictures are in true order, with the undated ones last" {
   whole = shoot_of()
@@ -55,4 +56,57 @@ test "a drifting clock is corrected by a pair with a camera that's paired with t
   whole = shoot_of(rows, "first,second\na1,b1\na3,c3\n{pair}")
   expect List.filled_by(whole.size(), at => whole.picture_at(at).files[0]).join(" ") == expected
   expect whole.clocks.set_aside.is_empty()
+}
+
+// Camera A is the reference.
+fn changed(rows: Str, pairs: Str, changes: Str) -> Shoot {
+  whole = shoot_of(
+    listing_of(rows),
+    sheet_of("first,second", pairs),
+    sheet_of("before,after,by", changes),
+  )
+  reference =
+    whole.catalog.cameras.find_where(camera => camera.name == "A") else panic("A has pictures")
+  Shoot.new(copy whole.catalog, copy whole.pairs, reference)
+}
+
+fn true_times(whole: Shoot) -> Text {
+  whole.placed
+    .map(
+      placed => "{names.file_name(whole.catalog.path_of(placed.picture)).trim_suffix(".CR3")} {times.of_day(placed.time)[..5]}"
+    )
+    .join(", ")
+}
+
+fn unused_lines(whole: Shoot) -> List<Size> {
+  whole.clocks.set_aside.map(pair => pair.line).sorted()
+}
+
+test "a stretch is moved back from one that's linked to the reference, and its partners go with it" {
+  whole =
+    changed("A1 14:30, B1 14:00, B2 14:50, B3 14:05, C1 13:00, C2 13:10", "A1,B3 B1,C1", "B2,B3,")
+  expect true_times(whole) == "B1 13:40, C1 13:40, C2 13:50, B2 14:30, B3 14:30, A1 14:30"
+}
+
+test "a stretch that's linked to a later one of the reference can be moved with it" {
+  whole = changed("A1 10:00, A2 11:00, B1 09:00, B2 12:00, B3 13:00", "A1,B1 A2,B3", ",A2, ,B3,")
+  expect true_times(whole) == "B1 10:00, A1 10:00, B2 13:00, B3 13:00, A2 13:00"
+  expect unused_lines(whole).is_empty()
+}
+
+test "if a stretch is too long for the gap that pairs leave it, the later line isn't used" {
+  rows = "A1 10:00, A2 10:30, A3 10:40, B1 10:00, B2 11:00, B3 12:00, B4 13:00, C1 10:00"
+  (pairs, line) = each(("A1,B1 A2,B4 A3,C1", 3), ("A3,C1 A2,B4 A1,B1", 4), ("A1,B1 C1,B4 A3,C1", 4))
+  expect unused_lines(changed(rows, pairs, ",B2, ,B4,")) == [line]
+}
+
+test "pairs that put two cameras' stretches in opposite orders contradict each other" {
+  rows = "A1 09:00, B1 10:00, B2 10:10, B3 11:00, C1 10:00, C2 11:00"
+  expect unused_lines(changed(rows, "B1,C2 B3,C1", ",B3, ,C2,")) == [3]
+}
+
+test "an overlap that a later line takes away is no contradiction" {
+  rows = "A1 10:00, A2 17:59, A3 18:00, B1 10:00, B2 18:01, B3 20:00"
+  expect unused_lines(changed(rows, "A1,B1 A3,B3", ",B3,")) == [3]
+  expect unused_lines(changed(rows, "A1,B1 A3,B3 A2,B2", ",B3,")).is_empty()
 }
