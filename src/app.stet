@@ -99,12 +99,17 @@ pub fn App.chosen_count_in(self, group: Group) -> Size {
   @ids_shown_in(group).count(id => @chosen.has(id))
 }
 
+// A camera, and whether all the pictures of it that are in question are aligned.
+pub data Seen { camera: Size, is_aligned: Bool }
+
 // The cameras that took the group's dated pictures that pass the filter.
-pub fn App.cameras_in(self, group: Group) -> List<Size> {
-  var found = Set<Size>()
+pub fn App.cameras_in(self, group: Group) -> List<Seen> {
+  var found = Map<Size, Bool>()
   for position in @shown_in(group) {
-    if @shoot.placed.get(position) is some(placed) { found.add(placed.shot.camera) }
+    shot = @shoot.placed.get(position)?.shot else break
+    edit is_aligned = found.get_or_insert(shot.camera, true)
+    if not @shoot.is_aligned(shot.stretch) { is_aligned = false }
   }
 
-  found.keys().sorted()
+  found.map((camera, is_aligned) => Seen { camera, is_aligned }).sorted_by(seen => seen.camera)
 }

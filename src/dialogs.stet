@@ -1,6 +1,6 @@
 // The boxes that open over the screen.
 import extra/term_ui as ui
-import ./app { App }
+import ./app { App, Seen }
 import ./doubts
 import ./look { muted }
 import ./shoot { Shoot }
@@ -95,14 +95,19 @@ fn cameras(edit state: App, selected: Size) {
       selected,
       height: :at_most(8),
       camera => ui.row(gap: 2, () => {
+        is_aligned = whole.has_aligned(camera)
         ui.label(
-          look.camera_label(whole.value, camera),
+          look.camera_label(whole.value, Seen { camera, is_aligned }),
           style: look.camera_style(camera),
           width: :fill,
         )
         ui.label(all[camera].picture_count.with_commas(), style: muted)
-        style = if whole.is_aligned(camera) { look.plain } else { look.warning }
-        ui.label(standing(whole.value, camera), style: style, width: :fixed(40))
+        style = if is_aligned { look.plain } else { look.warning }
+        ui.label(
+          standing(whole.value, whole.catalog.stretches.of_camera(camera)[0]),
+          style: style,
+          width: :fixed(40),
+        )
       }),
     )
     if row != selected { state.dialog = :cameras(row) }
@@ -123,13 +128,21 @@ fn cameras(edit state: App, selected: Size) {
   })
 }
 
-// How the camera's clock was set.
-fn standing(whole: Shoot, camera: Size) -> Text {
-  setting = whole.clocks.settings[camera]
-  if camera == whole.reference { return "the reference" }
-  if setting.lead == camera { return "unaligned: no chain to the reference" }
-  if not whole.is_aligned(camera) {
-    return "unaligned: follows {whole.catalog.cameras[setting.lead].name}"
+// How the stretch's clock was set.
+fn standing(whole: Shoot, stretch: Size) -> Text {
+  all = whole.catalog.stretches.all
+  clock = all[stretch].clock
+  setting = whole.clocks.settings[clock]
+  if setting.lead == clock {
+    return if whole.is_aligned(stretch) {
+      "the reference"
+    } else {
+      "unaligned: no chain to the reference"
+    }
+  }
+
+  if not whole.is_aligned(stretch) {
+    return "unaligned: follows {whole.catalog.cameras[all[setting.lead].camera].name}"
   }
 
   anchors = setting.fitted.anchors

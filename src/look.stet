@@ -1,6 +1,6 @@
 // How cameras, ratings and groups are written and colored, wherever they're shown.
 import extra/tui { Color, Run, Style }
-import ./app { App }
+import ./app { App, Seen }
 import ./groups { Group }
 import ./listing { Rating }
 import ./shoot { Shoot }
@@ -21,13 +21,13 @@ pub fn camera_style(camera: Size) -> Style {
 }
 
 // A camera's letter, with a question mark if it's unaligned.
-pub fn camera_tag(whole: Shoot, camera: Size) -> Text {
-  letter = if camera < 26 { "{Char(u8(65 + camera))}" } else { "{camera + 1}" }
-  if whole.is_aligned(camera) { letter } else { "{letter}?" }
+pub fn camera_tag(seen: Seen) -> Text {
+  letter = if seen.camera < 26 { "{Char(u8(65 + seen.camera))}" } else { "{seen.camera + 1}" }
+  if seen.is_aligned { letter } else { "{letter}?" }
 }
 
-pub fn camera_label(whole: Shoot, camera: Size) -> Text {
-  "{camera_tag(whole, camera)} {whole.catalog.cameras[camera].title()}"
+pub fn camera_label(whole: Shoot, seen: Seen) -> Text {
+  "{camera_tag(seen)} {whole.catalog.cameras[seen.camera].title()}"
 }
 
 pub fn stars(rating: Rating) -> Text {

@@ -49,7 +49,7 @@ pub fn file_table(whole: Shoot, positions: [Size]) -> Text {
 
 fn time_cells(whole: Shoot, position: Size) -> (Text, Text) {
   placed = whole.placed.get(position) else return ("", "undated")
-  clock = if whole.is_aligned(placed.shot.camera) { "aligned" } else { "unaligned" }
+  clock = if whole.is_aligned(placed.shot.stretch) { "aligned" } else { "unaligned" }
   ("{times.date(placed.time)} {times.of_day_exactly(placed.time)}", clock)
 }
 
@@ -60,11 +60,12 @@ pub fn cautions(whole: Shoot, positions: [Size]) -> List<Text> {
 
   var found = doubts.about_pairs(whole)
   dated = positions.filter_map(position => whole.placed.get(position))
-  for camera, placed in dated.group_by(placed => placed.shot.camera) {
-    if whole.is_aligned(camera) { continue }
+  unaligned = dated.filter(placed => not whole.is_aligned(placed.shot.stretch))
+  for camera, placed in unaligned.group_by(placed => placed.shot.camera) {
     count = placed.size.with_noun("picture", "pictures")
+    share = if whole.has_aligned(camera) { "Part of " } else { "" }
     found.push(
-      "{whole.catalog.cameras[camera].title()} is unaligned, so {count} may be out of place."
+      "{share}{whole.catalog.cameras[camera].title()} is unaligned, so {count} may be out of place."
     )
   }
 

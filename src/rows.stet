@@ -1,7 +1,7 @@
 // The table of what's in the open group.
 import extra/term_ui as ui
 import extra/tui { Run }
-import ./app { App }
+import ./app { App, Seen }
 import ./groups { Group, Level }
 import ./look { muted, run }
 import ./names
@@ -79,11 +79,12 @@ fn cell(state: App, row: Group, column: Column) -> List<Run> {
     :holds if is_picture => [run(whole.picture_at(row.span.start).lens)]
     :holds => [run(look.picture_count(state, row))]
     :cameras if is_picture => {
-      camera = first?.shot.camera else return [run(whole.picture_at(row.span.start).camera)]
-      [run(look.camera_label(whole, camera), look.camera_style(camera))]
+      shot = first?.shot else return [run(whole.picture_at(row.span.start).camera)]
+      seen = Seen { camera: shot.camera, is_aligned: whole.is_aligned(shot.stretch) }
+      [run(look.camera_label(whole, seen), look.camera_style(seen.camera))]
     }
     :cameras => state.cameras_in(row)
-      .map(camera => run("{look.camera_tag(whole, camera)} ", look.camera_style(camera)))
+      .map(seen => run("{look.camera_tag(seen)} ", look.camera_style(seen.camera)))
     :rating => {
       best = state.shown_in(row).map(position => whole.picture_at(position).rating).max()
       [run(look.stars(best else panic("a row has a picture")))]

@@ -182,7 +182,10 @@ pub fn Shoot.picture_at(self, position: Size) -> read Picture {
   @catalog.pictures[@id_at(position)]
 }
 
-pub fn Shoot.is_aligned(self, camera: Size) -> Bool { @clocks.settings[camera].lead == @reference }
+pub fn Shoot.is_aligned(self, stretch: Size) -> Bool {
+  all = @catalog.stretches.all
+  all[@clocks.settings[all[stretch].clock].lead].camera == @reference
+}
 
 // Together these say that a camera is aligned exactly when a chain of pairs links it to the
 // reference.
@@ -201,10 +204,16 @@ pub proof fn is_aligned_by_chains(whole: Shoot) {
   }
 }
 
+// Whether any of the camera's stretches is aligned.
+pub fn Shoot.has_aligned(self, camera: Size) -> Bool {
+  @catalog.stretches.of_camera(camera).any(stretch => @is_aligned(stretch))
+}
+
 pub fn Shoot.unaligned_cameras(self) -> List<Text> {
   var titles = List<Text>()
   for at, camera in @catalog.cameras {
-    if not @is_aligned(at) { titles.push(camera.title()) }
+    if @catalog.stretches.of_camera(at).all(stretch => @is_aligned(stretch)) { continue }
+    titles.push(if @has_aligned(at) { "part of {camera.title()}" } else { camera.title() })
   }
 
   titles

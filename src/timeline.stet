@@ -2,7 +2,7 @@
 import unicode
 import extra/term_ui as ui
 import extra/tui { Frame, Style }
-import ./app { App }
+import ./app { App, Seen }
 import ./groups { Group }
 import ./look { muted }
 import ./times { Time }
@@ -47,11 +47,12 @@ pub fn show(state: App, selected: Group, room: Int) {
 // How many pictures fall in one column of one lane, and whether the selected row has any of them.
 type Cell { count: Size = 0, is_selected: Bool = false }
 
-fn draw_lanes(edit frame: Frame, state: App, cameras: [Size], scale: Scale, selected: Group) {
+fn draw_lanes(edit frame: Frame, state: App, cameras: [Seen], scale: Scale, selected: Group) {
   var lanes = List.filled(min(cameras.size, max_lanes), List.filled(scale.columns, Cell {}))
   for position in state.shown_in(state.current()) {
     placed = state.shoot.placed.get(position) else break
-    lane = cameras[..lanes.size].find(placed.shot.camera) else lanes.size - 1
+    lane = cameras[..lanes.size].find_where(seen => seen.camera == placed.shot.camera)
+      else lanes.size - 1
     edit cell = lanes[lane][scale.column(placed.time)]
     cell.count += 1
     if selected.span.start <= position < selected.span.end { cell.is_selected = true }
@@ -74,12 +75,12 @@ fn draw_lanes(edit frame: Frame, state: App, cameras: [Size], scale: Scale, sele
   }
 }
 
-fn lane_label(state: App, cameras: [Size], lane: Size) -> (Text, Style) {
+fn lane_label(state: App, cameras: [Seen], lane: Size) -> (Text, Style) {
   if lane == max_lanes - 1 and cameras.size > max_lanes {
     return ("{cameras.size - lane} others", look.plain)
   }
 
-  (look.camera_label(state.shoot.value, cameras[lane]), look.camera_style(cameras[lane]))
+  (look.camera_label(state.shoot.value, cameras[lane]), look.camera_style(cameras[lane].camera))
 }
 
 fn draw_axis(edit frame: Frame, row: Size, state: App, scale: Scale, selected: Group) {

@@ -140,7 +140,7 @@ fn details(state: App, position: Size, room: Int) {
   own = placed.shot.taken - picture.moved_ms
   said = "The camera said {times.date(own)} {times.of_day_exactly(own)}"
   moved = if placed.time == own { "" } else { ", corrected by {times.shift(placed.time - own)}" }
-  if state.shoot.is_aligned(placed.shot.camera) {
+  if state.shoot.is_aligned(placed.shot.stretch) {
     ui.label("{said}{moved}.", style: muted)
   } else {
     ui.label("Unaligned. {said}{moved}.", style: look.warning)

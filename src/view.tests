@@ -1,6 +1,6 @@
 // A Session runs the view with no terminal.
 import extra/tui { Frame }
-import ./fixtures { shoot_of, wedding }
+import ./fixtures { listing_of, sheet_of, shoot_of, wedding }
 
 const down = "\x1b[B"
 const left = "\x1b[D"
@@ -143,6 +143,37 @@ test "the cameras are listed with their corrections, and an unaligned one is alw
   screen = screen_after("c")
   expect screen.contains("A R5 5 the reference") and screen.contains("B Z6 2 corrected by -1h 00m")
   expect screen.contains("C? Phone 1 unaligned: no chain to the reference")
+}
+
+// B's clock was set afresh for each of three weddings, and the last has no pair.
+fn three_weddings() -> App {
+  App.new(
+    shoot_of(
+      listing_of(
+        "A1 10:00, A2 18:00, A3 06-20 10:00, A4 06-20 11:00, A5 06-20 11:30, B1 10:02, B2 18:01, B3 06-20 09:55, B4 06-20 12:00, B5 06-27 10:00"
+      ),
+      sheet_of("first,second", "A1,B1 A3,B3"),
+      sheet_of("after", "B3 B5"),
+    )
+  )
+}
+
+fn weddings_after(keys: Str) -> Text {
+  var state = three_weddings()
+  frame_after(keys, edit state).text().lines().map(line => line.words().list().join(" ")).join("\n")
+}
+
+test "a camera keeps one letter and one lane, and is only marked where it's unaligned" {
+  season = weddings_after("")
+  expect season.contains("5 pictures A B\n") and season.contains("1 picture B?\n")
+  expect season.count("\nB? B ") == 1 and not season.contains("\nB B ")
+  expect season.contains("Unaligned: part of B. Press c")
+
+  first = weddings_after("\r\r\r{down}")
+  expect first.contains("\nB B ") and not first.contains("B?")
+  expect first.contains("\nThe camera said 2026-06-13 10:02:00.000, corrected by -2m 00s.")
+  last = weddings_after("\x1b[F\r\r")
+  expect last.contains("B5.CR3 10:00:00.000 B? B") and last.contains("Unaligned. The camera said")
 }
 
 test "another camera can be made the reference" {
