@@ -112,7 +112,9 @@ fn cameras(edit state: App, selected: Size) {
     )
     if row != selected { state.dialog = :cameras(row) }
 
-    warnings = doubts.about_pairs(whole.value) + doubts.about_zones(whole.value, whole.placed)
+    warnings = doubts.about_pairs(whole.value)
+      + doubts.about_changes(whole.value)
+      + doubts.about_zones(whole.value, whole.placed)
     if not warnings.is_empty() {
       ui.scroll("doubts", height: :at_most(10), () => {
         for doubt in warnings {

@@ -55,6 +55,21 @@ fn jump(from: Anchor, to: Anchor) -> Text? {
   "correction changes by {times.shift(change)} between {period}. A pair is wrong, or a clock was reset and needs a pair on each side of that."
 }
 
+// A sentence for each clock that was moved.
+pub fn about_changes(whole: Shoot) -> List<Text> {
+  catalog = whole.catalog
+  var found = List<Text>()
+  for at, stretch in catalog.stretches.all {
+    if stretch.clock != at or whole.moves[at] == 0 { continue }
+    camera = catalog.cameras[stretch.camera].name
+    found.push(
+      "{camera}'s stretch from {catalog.path_of(stretch.first_picture)} was moved by {times.shift(whole.moves[at])}, to keep the stretches in order."
+    )
+  }
+
+  found
+}
+
 // A sentence for each camera that has a guessed zone among these pictures.
 pub fn about_zones(whole: Shoot, pictures: [Placed]) -> List<Text> {
   pictures

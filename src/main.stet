@@ -1,4 +1,4 @@
-// shoot LISTING [--pairs FILE]
+// shoot LISTING [--pairs FILE] [--changes FILE]
 //
 // Loads a listing of photographs, and shows it on the terminal until the user quits. The
 // files that she chose go to standard output, which may be a pipe or a file.
@@ -9,6 +9,7 @@ import system
 import terminal
 import extra/term_ui as ui
 import ./app { App }
+import ./changes
 import ./groups { Pauses }
 import ./listing
 import ./output
@@ -25,6 +26,7 @@ const usual = Pauses {}
 data Options {
   listing: cli.File,  // a CSV file with the columns file, camera, time, and perhaps lens and rating
   pairs: cli.File?,  // a CSV file whose columns first and second name pictures of the same moment
+  changes: cli.File?,  // a CSV file whose column after names a clock's first picture after a change
   csv: Bool,  // print each file with its picture's number, camera and true time
   event_pause: Pause = usual.event,  // a longer pause starts a new event
   scene_pause: Pause = usual.scene,  // a longer pause starts a new scene
@@ -57,7 +59,11 @@ fn read_sheet<T: Owned>(
 }
 
 fn load(options: Options, edit cautions: List<Text>) -> App {
-  catalog = Catalog.new(read_sheet(options.listing, edit cautions, listing.parse))
+  var catalog = Catalog.new(read_sheet(options.listing, edit cautions, listing.parse))
+  if options.changes is some(file) {
+    read_sheet(file, edit cautions, text => changes.apply(text, edit catalog))
+  }
+
   known = if options.pairs is some(file) {
     read_sheet(file, edit cautions, text => pairs.parse(text, catalog))
   } else {

@@ -2,7 +2,8 @@
 import sockets { FakeSignals }
 import system { FakeDisk, FakeEnv, FakeLog, FakeStdin, FakeStdout }
 import unix { FakeTerminal }
-import ./fixtures
+import ./fixtures { listing_of, sheet_of }
+import ./names
 
 fn disk_with_wedding() -> FakeDisk {
   var disk = FakeDisk.new()
@@ -221,4 +222,136 @@ test "captions with line breaks are accepted, and warned of together" {
     "shoot: In listing.csv, 2 rows run over several lines, from line 4. A stray quote may have swallowed other rows.",
     "shoot: The list ends with 3 undated pictures.",
   ]
+}
+
+fn load_changes(rows: Str, pairs: Str, changes: Str) {
+  run_as_written()
+  Env.arguments.append(["--changes", "changes.csv", "--csv"])
+  Fs.files["listing.csv"] = listing_of(rows).into_bytes()
+  Fs.files["pairs.csv"] = sheet_of("first,second", pairs).into_bytes()
+  Fs.files["changes.csv"] = sheet_of("before,after,by", changes).into_bytes()
+}
+
+// Prints everything, with the camera on this row of the box as the reference. Each file has its
+// true time, less the parts that are usual in these tests, and a ? if it's unaligned.
+fn times_with_reference(row: Size) -> Text {
+  lines = printed_after("c\x1b[H{"\x1b[B".repeat(row)}\rqap").lines().map(line => Text(line))
+  lines[1..]
+    .map(line => {
+      [_, path, _, time, clock] = line.split(',').list() else panic("there are five columns")
+      short = time.trim_prefix("2026-").trim_prefix("06-13 ").trim_suffix(":00.000")
+      "{names.file_name(path).trim_suffix(".CR3")} {short}{if clock == "aligned" { "" } else { "?" }}"
+    })
+    .join(", ")
+}
+
+test "summer time is taken out, and the drift carries across it" {
+  load_changes(
+    "A1 10-01 10:00, A2 10-31 10:00, B1 10-01 10:00, B2 10-11 10:00:10, B3 10-26 09:00:25, B4 10-31 09:00:30",
+    "A1,B1 A2,B4",
+    ",B3,-1h",
+  )
+  expect times_with_reference(1)
+    == "B1 10-01 10:00, A1 10-01 10:00, B2 10-11 10:00, B3 10-26 10:00, B4 10-31 10:00, A2 10-31 10:00"
+  expect Log.lines.is_empty()
+}
+
+test "a clock that's set afresh for each wedding is corrected by that wedding's pairs" {
+  load_changes(
+    "A1 10:00, A2 18:00, A3 06-20 10:00, B1 10:02, B2 18:01, B3 06-20 09:55, B4 06-20 12:00, B5 06-27 10:00",
+    "A1,B1 A3,B3",
+    ",B3, ,B5,",
+  )
+  expect times_with_reference(1)
+    == "B1 10:00, A1 10:00, B2 17:59, A2 18:00, B3 06-20 10:00, A3 06-20 10:00, B4 06-20 12:05, B5 06-27 10:00?"
+  expect Log.lines == ["shoot: Part of B is unaligned, so 1 picture may be out of place."]
+}
+
+const set_back = "A1 14:00, B IMG_9997 14:00, B IMG_9998 14:30, B IMG_9999 14:50, B IMG_0001 14:05, B IMG_0002 14:40, B IMG_0003 15:10"
+const before_set_back = "IMG_9997 14:00, A1 14:00, IMG_9998 14:30, IMG_9999 14:50"
+
+test "a clock that's set back mid-wedding keeps its pictures in order" {
+  load_changes(set_back, "A1,IMG_9997", "IMG_9999,IMG_0001,-1h")
+  expect times_with_reference(1)
+    == "{before_set_back}, IMG_0001 15:05, IMG_0002 15:40, IMG_0003 16:10"
+  expect Log.lines.is_empty()
+}
+
+test "without by, the later stretch is moved just far enough" {
+  load_changes(set_back, "A1,IMG_9997", "IMG_9999,IMG_0001,")
+  expect times_with_reference(1)
+    == "{before_set_back}, IMG_0001 14:50?, IMG_0002 15:25?, IMG_0003 15:55?"
+  expect Log.lines == [
+    "shoot: B's stretch from B/IMG_0001.CR3 was moved by +45m 00s, to keep the stretches in order.",
+    "shoot: Part of B is unaligned, so 3 pictures may be out of place.",
+  ]
+}
+
+test "without by, a pair of its own sets the later stretch" {
+  load_changes("{set_back}, A2 15:40", "A1,IMG_9997 A2,IMG_0002", "IMG_9999,IMG_0001,")
+  expect times_with_reference(1)
+    == "{before_set_back}, IMG_0001 15:05, IMG_0002 15:40, A2 15:40, IMG_0003 16:10"
+  expect Log.lines.is_empty()
+}
+
+test "the reference's later stretches are set by a chain, or keep their own time" {
+  load_changes(
+    "A1 14:00, A2 14:50, A3 14:10, A4 06-20 10:00, B1 14:01, B2 15:11, B3 06-20 10:07",
+    "A1,B1 A3,B2 A4,B3",
+    "A2,A3, ,A4, ,B3,",
+  )
+  (row, expected) = each(
+    (0, "A1 14:00, B1 14:00, A2 14:50, A3 15:10, B2 15:10, A4 06-20 10:00, B3 06-20 10:00"),
+    (1, "A1 14:01, B1 14:01, A2 14:51, A3 15:11, B2 15:11, A4 06-20 10:07, B3 06-20 10:07"),
+  )
+  expect times_with_reference(row) == expected and Log.lines.is_empty()
+}
+
+test "a pair that would reorder a camera's stretches isn't used" {
+  load_changes("A1 10:00, A2 10:20, B1 10:00, B2 10:30, B3 12:00", "A1,B1 A2,B3", ",B3,")
+  expect times_with_reference(1) == "B1 10:00, A1 10:00, A2 10:20, B2 10:30, B3 12:00?"
+  expect Log.lines == [
+    "shoot: The pair on line 3 contradicts the others, so it isn't used. Its pictures end up 1h 40m apart.",
+    "shoot: Part of B is unaligned, so 1 picture may be out of place.",
+  ]
+}
+
+test "the pictures after a flat battery stay in their event, with their companions" {
+  load_changes(
+    "A1 14:00, A2 2000-01-01 00:00:10, A3 2000-01-01 00:20:10, A4 16:00",
+    "",
+    "A1,A2, A3,A4,",
+  )
+  Fs.files["listing.csv"].extend("A/A2.xmp,,\n")
+  expect times_with_reference(0) == "A1 14:00, A2 14:00, A2.xmp 14:00, A3 14:20, A4 16:00"
+  expect Stdout.out.contains("Event 1") and not Stdout.out.contains("Event 2")
+  expect Log.lines
+    == ["shoot: A's stretch from A/A2.CR3 was moved by +9660d 13h, to keep the stretches in order."]
+}
+
+test "a change that can't be used stops the program, with its line" {
+  (more_rows, change, message) = each(
+    (
+      "",
+      "IMG_9999,IMG_0001,-30m",
+      "by leaves B/IMG_0001.CR3 15m 00s earlier than the picture before it",
+    ),
+    ("", "IMG_9999,IMG_0001,1h", "1h isn't a sign and a length, like -1h or +90s"),
+    ("", "A1,IMG_0001,-1h", "before is from A, and after is from B"),
+    (
+      ", B cake 14:20",
+      "IMG_9999,IMG_0001,-1h",
+      "B/cake.CR3 could be before or after this change, and the pictures' numbers don't say which",
+    ),
+  )
+  load_changes("{set_back}{more_rows}", "A1,IMG_9997", change)
+  expect main() == 1 and Stdout.out.is_empty()
+  expect Log.lines == ["shoot: changes.csv, line 2: {message}"]
+}
+
+test "a picture that fits one stretch needs no number" {
+  load_changes("{set_back}, B cake 15:00", "A1,IMG_9997", "IMG_9999,IMG_0001,-1h")
+  expect times_with_reference(1)
+    == "{before_set_back}, IMG_0001 15:05, IMG_0002 15:40, cake 16:00, IMG_0003 16:10"
+  expect Log.lines.is_empty()
 }

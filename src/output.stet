@@ -58,7 +58,7 @@ pub fn cautions(whole: Shoot, positions: [Size]) -> List<Text> {
   // Whatever was chosen, no doubt about a pair is left out.
   claim every doubt in doubts.about_pairs(whole) { result.has(doubt) }
 
-  var found = doubts.about_pairs(whole)
+  var found = doubts.about_pairs(whole) + doubts.about_changes(whole)
   dated = positions.filter_map(position => whole.placed.get(position))
   unaligned = dated.filter(placed => not whole.is_aligned(placed.shot.stretch))
   for camera, placed in unaligned.group_by(placed => placed.shot.camera) {
