@@ -55,7 +55,7 @@ fn jump(from: Anchor, to: Anchor) -> Text? {
   "correction changes by {times.shift(change)} between {period}. A pair is wrong, or a clock was reset and needs a pair on each side of that."
 }
 
-// A sentence for each clock that was moved.
+// A sentence for each clock that was moved, and each time that one seems to have been set back.
 pub fn about_changes(whole: Shoot) -> List<Text> {
   catalog = whole.catalog
   var found = List<Text>()
@@ -64,6 +64,13 @@ pub fn about_changes(whole: Shoot) -> List<Text> {
     camera = catalog.cameras[stretch.camera].name
     found.push(
       "{camera}'s stretch from {catalog.path_of(stretch.first_picture)} was moved by {times.shift(whole.moves[at])}, to keep the stretches in order."
+    )
+  }
+
+  for setback in catalog.setbacks {
+    (before, after) = (catalog.path_of(setback.before), catalog.path_of(setback.after))
+    found.push(
+      "{catalog.pictures[setback.after].camera}'s clock seems to have been set back between {before} and {after}."
     )
   }
 

@@ -277,6 +277,15 @@ test "a clock that's set back mid-wedding keeps its pictures in order" {
   expect Log.lines.is_empty()
 }
 
+test "without the changes, a clock that was set back is warned of" {
+  load_changes(set_back, "A1,IMG_9997", "")
+  Env.arguments = ["listing.csv", "--pairs", "pairs.csv", "--csv"]
+  expect times_with_reference(1)
+    == "IMG_9997 14:00, A1 14:00, IMG_0001 14:05, IMG_9998 14:30, IMG_0002 14:40, IMG_9999 14:50, IMG_0003 15:10"
+  expect Log.lines
+    == ["shoot: B's clock seems to have been set back between B/IMG_9999.CR3 and B/IMG_0001.CR3."]
+}
+
 test "without by, the later stretch is moved just far enough" {
   load_changes(set_back, "A1,IMG_9997", "IMG_9999,IMG_0001,")
   expect times_with_reference(1)

@@ -94,6 +94,11 @@ pub fn Name.number(self) -> Int? {
 // 9999.
 pub fn steps_between(from: Int, to: Int) -> Int { (to % 10_000 - from % 10_000).floor_mod(9999) }
 
+// The numbers that this one may directly follow.
+pub fn numbers_before(number: Int) -> List<Int> {
+  if number % 10_000 == 1 { [number - 1, number + 9998] } else { [number - 1] }
+}
+
 // A key by which stems sort as people expect, with P9 before P10. Each run of digits or of other
 // characters comes after its count of digits, and ends with a zero byte, which no listed name has.
 pub fn sort_key(path: Str) -> List<u8> {

@@ -5,6 +5,7 @@ import ./moving
 import ./names
 import ./order { Placed }
 import ./pictures { Picture }
+import ./setbacks { Setback }
 import ./sifting
 import ./stretches { Change, Marked, Stretches }
 import ./times { Time }
@@ -22,6 +23,7 @@ pub type Catalog {
   pub readonly lenses: List<Lens>,
   // The pictures whose zone is a guess.
   pub readonly guessed: Set<Size>,
+  pub readonly setbacks: List<Setback>,
 }
   // A shot is its picture's camera and time, and only undated pictures have none.
   claim @stretches.shots.size <= @pictures.size and every id, shot in @stretches.shots {
@@ -61,9 +63,11 @@ pub fn Catalog.new(records: [Record]) -> Catalog {
     dated.push(Marked { camera, taken })
   }
 
+  uncut = Stretches.new(dated)
   Catalog {
     cameras,
-    stretches: Stretches.new(dated),
+    setbacks: setbacks.among(sorted, uncut.shots),
+    stretches: uncut,
     lenses: lenses_of(sorted),
     guessed: zones.guessed(sorted),
     pictures: sorted,
@@ -80,6 +84,8 @@ pub fn Catalog.cut(edit self, latest: [Change?]) {
     taken: shots[id].taken,
     change: latest[id],
   }))
+
+  @setbacks = setbacks.among(@pictures, @stretches.shots)
 }
 
 pub fn Catalog.path_of(self, id: Size) -> Str { @pictures[id].files[0] }
