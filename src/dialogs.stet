@@ -103,15 +103,12 @@ fn cameras(edit state: App, selected: Size) {
         )
         ui.label(all[camera].picture_count.with_commas(), style: muted)
         style = if is_aligned { look.plain } else { look.warning }
-        ui.label(
-          standing(whole.value, whole.catalog.stretches.of_camera(camera)[0]),
-          style: style,
-          width: :fixed(40),
-        )
+        ui.label(summary(whole.value, camera), style: style, width: :fixed(40))
       }),
     )
     if row != selected { state.dialog = :cameras(row) }
 
+    has_stretches = stretch_list(whole.value)
     warnings = doubts.about_pairs(whole.value)
       + doubts.about_changes(whole.value)
       + doubts.about_zones(whole.value, whole.placed)
@@ -124,14 +121,63 @@ fn cameras(edit state: App, selected: Size) {
       })
     }
 
-    scrolling = if warnings.size > 1 { "tab ↑ ↓ scroll the warnings  " } else { "" }
+    scrolling = if has_stretches {
+      "tab ↑ ↓ scroll the lists  "
+    } else if warnings.size > 1 {
+      "tab ↑ ↓ scroll the warnings  "
+    } else {
+      ""
+    }
+
     footer(edit state, "enter make it the reference  {scrolling}esc close")
     if row < all.size and ui.is_pressed(:enter) { state.set_reference(row) }
   })
 }
 
-// How the stretch's clock was set.
+// Lists the stretches of each camera whose clock was changed, and returns whether there are any.
+fn stretch_list(whole: Shoot) -> Bool {
+  all = whole.catalog.stretches.all
+  changed = Set.of(all.filter(stretch => stretch.change is not none).map(stretch => stretch.camera))
+  if changed.is_empty() { return false }
+
+  ui.separator()
+  ui.scroll("stretches", height: :at_most(8), () => {
+    for at, stretch in all {
+      if not changed.has(stretch.camera) { continue }
+      is_aligned = whole.is_aligned(at)
+      tag = look.camera_tag(Seen { camera: stretch.camera, is_aligned })
+      count = stretch.picture_count.with_noun("picture", "pictures")
+      var text =
+        "{tag} from {whole.catalog.path_of(stretch.first_picture)}, {count}: {standing(whole, at)}"
+      if stretch.change?.by_ms is some(ms) {
+        text.add(", with a change of {times.shift(ms)} taken out")
+      }
+
+      ui.text(text, style: if is_aligned { look.plain } else { look.warning })
+    }
+  })
+
+  true
+}
+
+// How the camera's clock was set, or if it has several stretches, how many are aligned.
+fn summary(whole: Shoot, camera: Size) -> Text {
+  own = whole.catalog.stretches.of_camera(camera)
+  if own.size == 1 { return standing(whole, own[0]) }
+  if camera == whole.reference { return "the reference, in {own.size} stretches" }
+
+  unaligned = own.count(stretch => not whole.is_aligned(stretch))
+  "{own.size} stretches, {if unaligned == 0 { "all aligned" } else { "{unaligned} unaligned" }}"
+}
+
 fn standing(whole: Shoot, stretch: Size) -> Text {
+  moved = whole.moves[whole.catalog.stretches.all[stretch].clock]
+  set = set_by_pairs(whole, stretch)
+  if moved == 0 { set } else { "{set}, moved by {times.shift(moved)}" }
+}
+
+// How the stretch's clock was set, before any move.
+fn set_by_pairs(whole: Shoot, stretch: Size) -> Text {
   all = whole.catalog.stretches.all
   clock = all[stretch].clock
   setting = whole.clocks.settings[clock]

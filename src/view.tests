@@ -176,6 +176,57 @@ test "a camera keeps one letter and one lane, and is only marked where it's unal
   expect last.contains("B5.CR3 10:00:00.000 B? B") and last.contains("Unaligned. The camera said")
 }
 
+test "the cameras' stretches are listed, and the reference is still picked by camera" {
+  screen = weddings_after("c")
+  expect screen.contains("A A 5 the reference")
+    and screen.contains("B B 5 3 stretches, 1 unaligned")
+  expect screen.contains("B from B/B1.CR3, 2 pictures: corrected by -2m 00s")
+  expect screen.contains("B from B/B3.CR3, 2 pictures: corrected by +5m 00s")
+  expect screen.contains("B? from B/B5.CR3, 1 picture: unaligned: no chain to the reference")
+  expect not screen.contains("A from")
+
+  picked = weddings_after("c{down}\r")
+  expect picked.contains("B B 5 the reference, in 3 stretches")
+  expect picked.contains("B from B/B3.CR3, 2 pictures: corrected by +7m 00s")
+  expect picked.contains("B from B/B5.CR3, 1 picture: the reference")
+}
+
+test "the box says what was taken out of a stretch, and warns of moves and of clocks set back" {
+  rows = listing_of("A1 14:00, A2 14:50, A3 14:05, A4 16:00, A5 15:50, B1 12:00, B2 11:00")
+  var state =
+    App.new(shoot_of(rows, "first,second", sheet_of("before,after,by", "A2,A3,-1h A4,A5,")))
+  var session = ui.Session.new((80, 40))
+  session.send_keys("c")
+  screen = render(edit session, edit state).text()
+  expect screen.contains("A from A/A3.CR3, 2 pictures: the reference, with a change of -1h 00m")
+  expect screen.contains("A from A/A5.CR3, 1 picture: the reference, moved by +1h 10m")
+  expect screen.contains("A's stretch from A/A5.CR3 was moved by +1h 10m")
+  expect screen.contains("B's clock seems to have been set back between B/B1.CR3 and B/B2.CR3.")
+  expect not screen.contains("Some pairs disagree")
+}
+
+// A's clock went back to noon thirty times.
+fn with_many_stretches() -> App {
+  var rows: List<Text> = ["B1 10:00", "C1 10:00", "D1 10:00"], lines = List<Text>()
+  for at in 0..=30 {
+    rows.push("A{2 * at} 12:00, A{2 * at + 1} 12:01")
+    if at > 0 { lines.push("A{2 * at - 1},A{2 * at}") }
+  }
+
+  App.new(
+    shoot_of(listing_of(rows.join(",")), "first,second", sheet_of("before,after", lines.join(" ")))
+  )
+}
+
+test "the last of many stretches can be reached, as can the last warning about them" {
+  var state = with_many_stretches()
+  screen = frame_after("c\t{down.repeat(100)}\t{down.repeat(100)}", edit state).text()
+  expect screen.contains("A from A/A60.CR3") and screen.contains("stretch from A/A60.CR3 was moved")
+  expect screen.contains("in 31 stretches")
+    and screen.contains("D? D")
+    and screen.contains("esc close")
+}
+
 test "another camera can be made the reference" {
   expect screen_after("\rc{down}\rq").contains("Event 1 ▸ Sat 2026-06-13 15:00")
   expect screen_after("c{down}{down}\r").contains("B? Z6 2 unaligned: follows R5")
