@@ -91,6 +91,8 @@
 - A change may come before a camera's first picture. Its `by` is still taken out, and the stretch
   that it starts is the camera's first.
 - A `by` is taken out of the later times as far as the next change that has none.
+- A camera's zone comes from its first still that gives one, even if a later stretch has earlier
+  times.
 - The reference's first stretch keeps its time. A later one is set by any chain to an earlier one,
   and with no such chain it keeps its own time and counts as the reference too.
 - If stretches would overlap or be out of order, one with no chain to the reference's first is moved

@@ -78,13 +78,14 @@ pub fn Catalog.new(records: [Record]) -> Catalog {
 pub fn Catalog.cut(edit self, latest: [Change?]) {
   require latest.size == @stretches.shots.size
 
-  shots = @stretches.shots
-  @stretches = Stretches.new(List.filled_by(shots.size, id => Marked {
-    camera: shots[id].camera,
-    taken: shots[id].taken,
-    change: latest[id],
-  }))
+  var marked = List<Marked>()
+  for id, shot in @stretches.shots {
+    picture = @pictures[id]
+    moved_ms = if picture.zone is none or picture.is_movie { none } else { some(picture.moved_ms) }
+    marked.push(Marked { camera: shot.camera, taken: shot.taken, change: latest[id], moved_ms })
+  }
 
+  @stretches = Stretches.new(marked)
   @setbacks = setbacks.among(@pictures, @stretches.shots)
 }
 

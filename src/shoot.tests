@@ -110,3 +110,13 @@ test "an overlap that a later line takes away is no contradiction" {
   expect unused_lines(changed(rows, "A1,B1 A3,B3", ",B3,")) == [3]
   expect unused_lines(changed(rows, "A1,B1 A3,B3 A2,B2", ",B3,")).is_empty()
 }
+
+test "a flat battery that resets the zone too leaves the first stretch its time" {
+  rows = "A1 14:00:00+02:00, A2 2000-01-01 00:00:10+09:00, A3 16:00:00+02:00, A4 18:00:00+03:00"
+  expect true_times(changed(rows, "", "A1,A2, A2,A3,")) == "A1 14:00, A2 14:00, A3 16:00, A4 17:00"
+}
+
+test "by is taken out beyond the change of zone that the files give" {
+  rows = "A1 14:00:00+02:00, A2 14:10:00+01:00"
+  expect true_times(changed(rows, "", ",A2,+10m")) == "A1 14:00, A2 15:00"
+}

@@ -5,8 +5,9 @@ import ./times { Time }
 // A line of the changes file, with the pictures on each side of it. The clock was moved by `by_ms`.
 pub data Change { line: Size, before: Size?, after: Size, by_ms: Int? }
 
-// A dated picture, with the last of its camera's changes that came before it.
-pub data Marked { camera: Size, taken: Time, change: Change? = none }
+// A dated picture, with the last of its camera's changes that came before it. A still that gives a
+// zone has `moved_ms`, as in a Picture.
+pub data Marked { camera: Size, taken: Time, change: Change? = none, moved_ms: Int? = none }
 
 // A dated picture, with the position of its stretch.
 pub data Shot { camera: Size, taken: Time, stretch: Size }
@@ -43,14 +44,18 @@ pub fn Stretches.new(pictures: [Marked]) -> Stretches {
   })
 
   members = List.filled_by(shots.size, id => Size(id)).group_by(id => shots[id].stretch)
+  first_zones = moves_from_first_zones(pictures)
   var all = List<Stretch>()
   for at, (camera, _) in keys {
     ids = members.get(at) else panic("every key is some picture's")
     change = pictures[ids[0]].change
-    var clock = at, taken_out = change?.by_ms else 0
-    if change?.by_ms is not none and all.last() is some(previous) and previous.camera == camera {
-      clock = previous.clock
-      taken_out += previous.taken_out
+    var clock = at, taken_out = first_zones.get(camera) else 0
+    if change?.by_ms is some(ms) {
+      if all.last() is some(previous) and previous.camera == camera {
+        (clock, taken_out) = (previous.clock, previous.taken_out)
+      }
+
+      taken_out += ms
     }
 
     all.push(Stretch {
@@ -66,6 +71,17 @@ pub fn Stretches.new(pictures: [Marked]) -> Stretches {
   }
 
   Stretches { all, shots }
+}
+
+// Times were moved to the zone of each camera's earliest still, but after a flat battery that isn't
+// its first. This is how far the first was moved, which is taken out again.
+fn moves_from_first_zones(pictures: [Marked]) -> Map<Size, Int> {
+  var found = Map<Size, Int>()
+  for picture in pictures.filter(picture => picture.moved_ms is not none).sorted_by(key_of) {
+    if picture.moved_ms is some(ms) { _ = found.get_or_insert(picture.camera, ms) }
+  }
+
+  found
 }
 
 fn key_of(picture: Marked) -> (Size, Size) { (picture.camera, picture.change?.line else 0) }
