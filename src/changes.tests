@@ -1,5 +1,8 @@
-import ./fixtures { catalog_of, listing_of, sheet_of }
+import random
+import ./fixtures { catalog_of, listing_of, sheet_of, shoot_of }
 import ./names
+import ./output
+import ./shoot { Shoot }
 
 fn cut_by(rows: Str, lines: Str) -> Catalog {
   var catalog = catalog_of(listing_of(rows))
@@ -96,4 +99,161 @@ test "a time for before isn't ignored when its name is left out" {
   var catalog = catalog_of(listing_of("A1 10:00, A2 11:00"))
   expect apply("after,before_time\nA2.CR3,2026-06-13 10:00:00", edit catalog) fails BadLine(bad)
     and bad.message == "before is blank"
+}
+
+// A picture as it was really taken. `clock` changes when its camera's is changed by an amount that
+// isn't listed, and `fast_by` is what the listed changes leave of its clock's error.
+data Frame { path: Text, camera: Text, truth: Int, clock: Int, fast_by: Int }
+
+// `frames` is in the order taken, and `pairs` has positions in it.
+data Season {
+  frames: List<Frame> = [],
+  listing: Text = "file,camera,time",
+  changes: Text = "before,after,by",
+  pairs: List<(Size, Size)> = [],
+}
+
+const hour = 3_600_000
+
+// Four cameras whose clocks don't drift, but are often changed, by hours or back by years.
+fn made_up(edit rng: random.Rng, has_wrong_pairs: Bool) -> Season {
+  var season = Season {}, clock = 0
+  for camera in ["A", "B", "C", "D"] {
+    var shows = rng.below(hour), listed = 0, number = 9990, previous: Text? = none
+    clock += 1
+    for minute in 0..12 {
+      if rng.below(3) == 0 { continue }
+      number = (number + rng.below(2)) % 9999 + 1
+      path = "{camera}/{number.zero_pad(4)}.CR3"
+      if previous is some(before) and rng.below(4) == 0 {
+        moved = [rng.below(hour), -rng.below(hour), -100_000 * hour, -shows][rng.below(4)]
+        is_known = rng.below(3) == 0
+        by_cell = if is_known { "{if moved < 0 { "-" } else { "+" }}{moved.abs()}ms" } else { "" }
+        season.changes.add(
+          "\n{if moved < 0 or rng.below(2) == 0 { before } else { "" }},{path},{by_cell}"
+        )
+        shows += moved
+        (listed, clock) = if is_known { (listed + moved, clock) } else { (0, clock + 1) }
+      }
+
+      truth = 500_000 * hour + minute * 600_000
+      season.listing.add(
+        "\n{path},{camera},{times.date(truth + shows)} {times.of_day_exactly(truth + shows)}"
+      )
+      season.frames.push(Frame { path, camera, truth, clock, fast_by: shows - listed })
+      previous = path
+    }
+  }
+
+  for _ in 0..rng.below(16) {
+    first = rng.below(season.frames.size)
+    (frame, is_wrong) = (season.frames[first], has_wrong_pairs and rng.below(3) == 0)
+    others = List.filled_by(season.frames.size, at => Size(at)).filter(at => {
+      season.frames[at].camera != frame.camera
+        and (is_wrong or season.frames[at].truth == frame.truth)
+    })
+
+    if rng.choice(others) is some(second) { season.pairs.push((first, second)) }
+  }
+
+  season
+}
+
+fn Season.load(self, used: [(Size, Size)]) -> Shoot {
+  lines = used.map(((first, second)) => "{@frames[first].path},{@frames[second].path}")
+  shoot_of(@listing, "first,second\n{lines.join("\n")}", @changes)
+}
+
+// The pairs that the program uses.
+fn Season.used_in(self, whole: Shoot) -> List<(Size, Size)> {
+  var used = copy @pairs
+  for pair in whole.clocks.set_aside.sorted_by(pair => -pair.line) {
+    _ = used.remove(pair.line - 2)
+  }
+
+  used
+}
+
+// These clocks, and all that the pairs link to them.
+fn Season.linked(self, clocks: [Int], used: [(Size, Size)]) -> Set<Int> {
+  var found = Set.of(clocks)
+  for _ in used {
+    for (first, second) in used {
+      ends = [@frames[first].clock, @frames[second].clock]
+      if ends.any(end => found.has(end)) { found.extend(ends) }
+    }
+  }
+
+  found
+}
+
+// Where each frame is in the true order.
+fn Season.positions_in(self, whole: Shoot) -> List<Size> {
+  @frames.map(frame => {
+    whole.placed.find_where(placed => whole.catalog.path_of(placed.picture) == frame.path)
+      else panic("every frame is dated")
+  })
+}
+
+fn with_reference(whole: Shoot, camera: Size) -> Shoot {
+  Shoot.new(copy whole.catalog, copy whole.pairs, camera)
+}
+
+test "true pairs are all used and give the true times, and no listed change is spread as drift" (
+  seed: u64,
+) {
+  var rng = random.new(seed)
+  season = made_up(edit rng, has_wrong_pairs: false)
+  usual = season.load(season.pairs)
+  whole = with_reference(usual, rng.below(usual.catalog.cameras.size))
+  expect whole.clocks.set_aside.is_empty()
+
+  found = season.positions_in(whole).map(position => whole.placed[position].time)
+  first = season.frames.first_where(
+    frame => frame.camera == whole.catalog.cameras[whole.reference].name
+  ) else panic("a camera has pictures")
+  fixed = season.linked([first.clock], season.pairs)
+  for at, frame in season.frames {
+    if fixed.has(frame.clock) { expect found[at] == frame.truth + first.fast_by }
+    if season.frames.get(at - 1) is some(previous) and previous.clock == frame.clock {
+      expect found[at] - found[at - 1] == frame.truth - previous.truth
+    }
+  }
+}
+
+test "whatever the pairs and the reference, a camera's order is kept, and chains say what's aligned" (
+  seed: u64,
+) {
+  var rng = random.new(seed)
+  season = made_up(edit rng, has_wrong_pairs: true)
+  usual = season.load(season.pairs)
+  whole = with_reference(usual, rng.below(usual.catalog.cameras.size))
+  (positions, used) = (season.positions_in(whole), season.used_in(whole))
+  for (first, second) in used {
+    expect whole.placed[positions[first]].time == whole.placed[positions[second]].time
+  }
+
+  reference = whole.catalog.cameras[whole.reference].name
+  aligned = season.linked(
+    season.frames.filter(frame => frame.camera == reference).map(frame => frame.clock),
+    used,
+  )
+  for at, frame in season.frames {
+    expect whole.is_aligned(whole.placed[positions[at]].shot.stretch) == aligned.has(frame.clock)
+    if season.frames.get(at - 1)?.camera == frame.camera {
+      expect positions[at - 1] < positions[at]
+    }
+  }
+}
+
+test "with changes too, all is as if the lines that aren't used had been deleted" (seed: u64) {
+  var rng = random.new(seed)
+  season = made_up(edit rng, has_wrong_pairs: true)
+  whole = season.load(season.pairs)
+  without = season.load(season.used_in(whole))
+  everything = List.filled_by(whole.size(), at => Size(at))
+  expect whole.reference == without.reference
+  expect output.file_table(whole, everything) == output.file_table(without, everything)
+  expect output.cautions(whole, everything).filter(text => not text.contains("isn't used"))
+    == output.cautions(without, everything)
 }
