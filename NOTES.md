@@ -98,8 +98,9 @@
 - If stretches would overlap or be out of order, one with no chain to the reference's first is moved
   until they just touch, along with all that pairs link to it. The later one moves as far as it
   can, and the earlier moves back by the rest. Each clock that's moved is warned of.
-- If no move helps, a line is set aside that the lines above it leave no room for. As with any
-  contradiction, it's used after all if it agrees with the pairs that are left.
+- If no move helps, a line is set aside that the lines above it leave no room for. The reference's
+  first pair counts as above them all. As with any contradiction, the line is used after all if it
+  agrees with the pairs that are left.
 - A clock seems to have been set back if two stills of one stretch and folder have consecutive
   numbers, no other picture there has either, and the second is earlier by over a minute but under a
   day. Pictures with no camera are left out, since no line could name them.

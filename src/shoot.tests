@@ -120,3 +120,15 @@ test "by is taken out beyond the change of zone that the files give" {
   rows = "A1 14:00:00+02:00, A2 14:10:00+01:00"
   expect true_times(changed(rows, "", ",A2,+10m")) == "A1 14:00, A2 15:00"
 }
+
+test "the reference keeps its only pair, so deleting the unused line doesn't pick another" {
+  // There's room for C's stretches if D sets the pace, and none if A does, as it does for B.
+  rows = listing_of(
+    "A1 08:00, A2 09:30, B1 09:30, B2 10:00, B3 11:00, B4 12:00, B5 13:00, C1 09:00, C2 10:00, C3 10:20, D1 09:00, D2 09:40, D3 09:50, D4 09:55"
+  )
+  (pairs, changes) = ("C1,D1 A2,C3 A1,C2 D2,C3 A2,B1", sheet_of("after", "C2"))
+  whole = shoot_of(rows, sheet_of("first,second", pairs), changes)
+  expect unused_lines(whole) == [5]
+  without = shoot_of(rows, sheet_of("first,second", pairs.replace("D2,C3", "")), changes)
+  expect whole.reference == without.reference and whole.placed == without.placed
+}

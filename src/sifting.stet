@@ -78,14 +78,31 @@ fn first_to_go(all: [Stretch], pairs: [Pair], references: [Size]) -> Pair? {
   if clocks.set_aside.first() is some(pair) { return pair }
   if moving.moves_for(all, clocks, references[0]) is not none { return none }
 
-  // With no pairs, every stretch can be moved into its place. So some line is one too many.
+  // With one pair or none, every stretch can be moved into its place. So some line is one too many.
   var enough = 0, too_many = pairs.size
   while too_many - enough > 1 {
     middle = (enough + too_many) / 2
-    if leave_room(all, pairs[..middle], references) { enough = middle } else { too_many = middle }
+    if leave_room(all, first_lines(pairs, middle, references), references) {
+      enough = middle
+    } else {
+      too_many = middle
+    }
   }
 
   pairs[enough]
+}
+
+// The reference's first pair is always among them, so it's never the one too many. If the reference
+// were left in no pair, deleting the unused lines would make another camera the reference.
+fn first_lines(pairs: [Pair], count: Size, references: [Size]) -> List<Pair> {
+  var lines = copy pairs[..count]
+  if pairs.find_where(pair => references.has(pair.first.clock) or references.has(pair.second.clock))
+        is some(at)
+      and at >= count {
+    lines.push(pairs[at])
+  }
+
+  lines
 }
 
 // Whether the stretches can be put in order, once these pairs have set the clocks.
