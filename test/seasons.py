@@ -27,7 +27,7 @@ class Season:
 
     def __init__(self, events, scenes, moments):
         self.random = random.Random(1)
-        self.rows, self.pictures, self.pairs = [], [], []
+        self.rows, self.pictures, self.pairs, self.changes = [], [], [], []
         self.second = 0
         self.cameras = [
             Camera("Canon R5", "IMG_", ["CR3", "JPG"], ["RF 24-70", "RF 85"], 0, 0, 9980),
@@ -37,11 +37,14 @@ class Season:
         for event in range(events):
             self.second = event * 3 * 86400
             self.folder = (OPENING + timedelta(seconds=self.second)).date()
-            if event == 0:
-                self._shoot_pairs()
-            for _ in range(scenes):
-                self._shoot_scene(self.random.randint(moments // 3, moments))
+            self._shoot_event(event, scenes, moments)
         self._shoot_pairs()
+
+    def _shoot_event(self, event, scenes, moments):
+        if event == 0:
+            self._shoot_pairs()
+        for _ in range(scenes):
+            self._shoot_scene(self.random.randint(moments // 3, moments))
 
     def _shoot_scene(self, moments):
         main, second, _ = self.cameras
@@ -76,6 +79,28 @@ class Season:
         for path, header, body in [
             ("listing.csv", ["file", "camera", "time", "lens", "rating"], rows),
             ("pairs.csv", ["first", "second"], self.pairs),
+            ("changes.csv", ["before", "after", "by"], self.changes),
         ]:
             with open(path, "w", newline="") as file:
                 csv.writer(file, lineterminator="\n").writerows([header] + body)
+
+
+class ChangedSeason(Season):
+    """The R6 is set afresh for each event, and the R5 is put back by an hour in the middle of it."""
+
+    def _shoot_event(self, event, scenes, moments):
+        main, second, _ = self.cameras
+        if event > 0:
+            second.seconds_fast = self.random.randint(-300, 300)
+            self.changes.append(["", self._shoot(second, ""), ""])
+            self.second += 10
+        self._shoot_pairs()
+        for scene in range(scenes):
+            if scene == scenes // 2:
+                before = self._shoot(main, "")
+                self.second += 60
+                main.seconds_fast -= 3600
+                self.changes.append([before, self._shoot(main, ""), "-1h"])
+                self.second += 10
+            self._shoot_scene(self.random.randint(moments // 3, moments))
+        self._shoot_pairs()
