@@ -31,6 +31,7 @@ pub fn align(clock_count: Size, pairs: [Pair], references: [Size]) -> Alignment 
   require pairs.all(pair => pair.first.clock < clock_count and pair.second.clock < clock_count)
 
   claim result.settings.size == clock_count
+  claim every setting in result.settings { setting.lead < clock_count }
   claim follows_chains(result.settings, pairs, references)
   claim meets_pairs(result, pairs)
   claim has_only_given_anchors(result.settings, pairs)
@@ -53,6 +54,20 @@ pub fn align(clock_count: Size, pairs: [Pair], references: [Size]) -> Alignment 
 
     invariant every other in 0..clock_count {
       if is_set[other] { settings[other].turn < turn }
+    }
+
+    invariant every at, other in references {
+      references[..at + 1].has(if is_set[other] { settings[other].lead } else { lead })
+    }
+
+    invariant if lead == clock {
+      every pair in pairs { is_set[pair.first.clock] == is_set[pair.second.clock] }
+    } else {
+      lead < clock_count and is_set[lead]
+    }
+
+    invariant every other, setting in settings {
+      setting.lead != other or setting.fitted.anchors.size == 0
     }
 
     invariant every pair in pairs {
@@ -157,9 +172,13 @@ pub fn align(clock_count: Size, pairs: [Pair], references: [Size]) -> Alignment 
 }
 
 pub spec fn follows_chains(settings: [Setting], pairs: [Pair], references: [Size]) -> Bool {
-  // The reference's first clock keeps its own time.
+  // The reference's first clock leads, and a lead keeps its own time.
   settings[references[0]].lead == references[0]
-    and settings[references[0]].fitted.anchors.size == 0
+    and (every clock, setting in settings {
+      setting.lead != clock or setting.fitted.anchors.size == 0
+    })
+    // Each of its later clocks is led by an earlier one, or else leads.
+    and (every at, clock in references { references[..at + 1].has(settings[clock].lead) })
     // A pair's clocks have the same lead, so a clock with a chain to the reference is led by it.
     and (every pair in pairs { shares_a_lead(settings, pair) })
     // Only such a clock is led by it, since pairs lead back from each clock to its lead.

@@ -18,13 +18,14 @@ const max_allowed_ms = 1_800_000
 pub fn about_pairs(whole: Shoot) -> List<Text> {
   // Each pair whose pictures don't get the same time is reported.
   claim every pair in whole.pairs {
-    whole.true_time(pair.first) == whole.true_time(pair.second)
-      or result.has(set_aside(whole, pair))
+    shoot.have_one_time(whole.clocks, whole.moves, pair) or result.has(set_aside(whole, pair))
   }
 
   var found =
     whole.clocks.set_aside.sorted_by(pair => pair.line).map(pair => set_aside(whole, pair))
   for at, setting in whole.clocks.settings {
+    invariant every pair in whole.clocks.set_aside { found.has(set_aside(whole, pair)) }
+
     camera = whole.catalog.cameras[whole.catalog.stretches.all[at].camera]
     anchors = setting.fitted.anchors.map(anchor => Anchor {
       ..anchor,

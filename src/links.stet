@@ -40,3 +40,11 @@ pub spec fn is_spare(pairs: [Pair], pair: Pair) -> Bool {
     }
   }
 }
+
+// If `fewer` lacks no more than one spare pair of `before`, it links as much as that did.
+pub proof fn needs_no_spare(fewer: [Pair], before: [Pair], all: [Pair], spare: Pair) {
+  require link_as_much(before, all), is_spare(before, spare)
+  require every pair in before { pair == spare or fewer.has(pair) }
+
+  claim link_as_much(fewer, all)
+}

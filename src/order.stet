@@ -50,6 +50,9 @@ pub data Placed { picture: Size, shot: Shot, time: Time }
 
 // Pictures of one stretch that have the same time of their own stay as they are among the shots.
 pub fn by_true_time(cut: Stretches, clocks: Alignment, moves: [Int]) -> List<Placed> {
+  proved require clocks.settings.size == cut.all.size and moves.size == cut.all.size
+  proved require moving.are_in_order(cut.all, clocks, moves)
+
   claim is_true_order(result, cut, clocks, moves)
 
   var order = List.filled_by(cut.shots.size, picture => Placed {
@@ -60,6 +63,12 @@ pub fn by_true_time(cut: Stretches, clocks: Alignment, moves: [Int]) -> List<Pla
 
   // A slow clock can give two of its times the same true one, so its own time breaks the tie.
   order.sort_by(placed => (placed.time, placed.shot.stretch, placed.shot.taken, placed.picture))
+  prove every j in 0..order.size {
+    every i in 0..j { keeps_own_order(order[i], order[j]) }
+  } by {
+    moving.shots_follow(cut, clocks, moves, order[j].shot, order[i].shot)
+  }
+
   order
 }
 

@@ -55,8 +55,9 @@ fn time_cells(whole: Shoot, position: Size) -> (Text, Text) {
 
 // What a user should know before she relies on that order.
 pub fn cautions(whole: Shoot, positions: [Size]) -> List<Text> {
-  // Whatever was chosen, no doubt about a pair is left out.
+  // Whatever was chosen, no doubt about a pair or a change is left out.
   claim every doubt in doubts.about_pairs(whole) { result.has(doubt) }
+  claim every doubt in doubts.about_changes(whole) { result.has(doubt) }
 
   var found = doubts.about_pairs(whole) + doubts.about_changes(whole)
   dated = positions.filter_map(position => whole.placed.get(position))

@@ -33,6 +33,8 @@ pub type Catalog {
   }
   claim every id, picture in @pictures { (picture.taken is none) == (id >= @stretches.shots.size) }
 
+  claim every stretch in @stretches.all { stretch.camera < @cameras.size }
+
   // Pictures that name the same camera are from the same one.
   claim @cameras.all_distinct(camera => camera.name)
 
@@ -124,25 +126,41 @@ pub type Shoot {
   // Whatever makes or changes a Shoot, its clocks follow from its own pairs and reference, and its
   // order from those clocks.
   claim @clocks.settings.size == @catalog.stretches.all.size
+    and @moves.size == @clocks.settings.size
+  claim every setting in @clocks.settings { setting.lead < @clocks.settings.size }
   claim every pair in @pairs {
     max(pair.first.clock, pair.second.clock) < @catalog.stretches.all.size
   }
   claim @catalog.cameras.is_empty()
     or (@reference < @catalog.cameras.size
+      and @catalog.stretches.of_camera(@reference).size > 0
       and alignment.follows_chains(
         @clocks.settings,
-        @pairs,
+        sifting.without(@pairs, @clocks.set_aside),
         @catalog.stretches.of_camera(@reference),
-      ))
+      )
+      and @clocks
+        == sifting.sift(@catalog.stretches.all, @pairs, @catalog.stretches.of_camera(@reference))
+      and moving.keep_leads(@clocks, @moves, @catalog.stretches.of_camera(@reference)[0]))
   claim @catalog.cameras.is_empty()
-    or @clocks
-      == sifting.sift(@catalog.stretches.all, @pairs, @catalog.stretches.of_camera(@reference))
+    or not moving.has_no_changes(@catalog.stretches.all)
+    or (alignment.follows_chains(@clocks.settings, @pairs, @catalog.stretches.of_camera(@reference))
+      and every move in @moves { move == 0 })
   claim alignment.meets_used_pairs(@clocks, @pairs)
+  claim every pair in @pairs {
+    @clocks.set_aside.has(pair) or have_one_time(@clocks, @moves, pair)
+  }
   claim alignment.has_only_given_anchors(
     @clocks.settings,
     sifting.without(@pairs, @clocks.set_aside),
   )
   claim order.is_true_order(@placed, @catalog.stretches, @clocks, @moves)
+
+// The pair's two pictures get the same true time, even once their clocks have been moved.
+pub spec fn have_one_time(clocks: Alignment, moves: [Int], pair: Pair) -> Bool {
+  alignment.truth_of(clocks.settings, pair.first) + moves[pair.first.clock]
+    == alignment.truth_of(clocks.settings, pair.second) + moves[pair.second.clock]
+}
 
 pub fn Shoot.new(take catalog: Catalog, take pairs: List<Pair>, reference: Size) -> Shoot {
   require pairs.all(pair => max(pair.first.clock, pair.second.clock) < catalog.stretches.all.size)
@@ -190,25 +208,44 @@ pub fn Shoot.picture_at(self, position: Size) -> read Picture {
 }
 
 pub fn Shoot.is_aligned(self, stretch: Size) -> Bool {
+  require stretch < @catalog.stretches.all.size
+
   all = @catalog.stretches.all
   all[@clocks.settings[all[stretch].clock].lead].camera == @reference
 }
 
-// Together these say that a camera is aligned exactly when a chain of pairs links it to the
-// reference.
+// Together these say that a stretch is aligned exactly when a chain of used pairs links its clock
+// to the reference. With no changes, that goes for the other pairs too.
 pub proof fn is_aligned_by_chains(whole: Shoot) {
   require not whole.catalog.cameras.is_empty()
 
-  claim whole.is_aligned(whole.reference)
-  claim every pair in whole.pairs {
-    whole.is_aligned(pair.first.clock) == whole.is_aligned(pair.second.clock)
+  spec all = whole.catalog.stretches.all
+  spec used = sifting.without(whole.pairs, whole.clocks.set_aside)
+  claim every at, stretch in all {
+    whole.is_aligned(at) == is_led_by_reference(whole, stretch.clock)
   }
 
-  claim every camera in 0..whole.catalog.cameras.size {
-    if whole.is_aligned(camera) and camera != whole.reference {
-      any pair in whole.pairs { alignment.was_set_by(whole.clocks.settings, pair, camera) }
+  claim every at, stretch in all {
+    if stretch.camera == whole.reference { whole.is_aligned(at) }
+  }
+
+  claim every pair in whole.pairs {
+    if used.has(pair) or moving.has_no_changes(all) {
+      is_led_by_reference(whole, pair.first.clock) == is_led_by_reference(whole, pair.second.clock)
     }
   }
+
+  claim every at, stretch in all {
+    if whole.is_aligned(at) and stretch.camera != whole.reference {
+      any pair in used {
+        alignment.was_set_by(whole.clocks.settings, pair, stretch.clock)
+      }
+    }
+  }
+}
+
+spec fn is_led_by_reference(whole: Shoot, clock: Size) -> Bool {
+  whole.catalog.stretches.all[whole.clocks.settings[clock].lead].camera == whole.reference
 }
 
 // Whether any of the camera's stretches is aligned.

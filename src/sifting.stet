@@ -16,28 +16,49 @@ pub fn sift(all: [Stretch], pairs: [Pair], references: [Size]) -> Alignment {
     and alignment.align(all.size, without(pairs, result.set_aside), references)
       == Alignment { settings: result.settings, set_aside: [] }
   claim result.settings.size == all.size
-  claim alignment.follows_chains(result.settings, pairs, references)
+  claim every setting in result.settings { setting.lead < all.size }
+  claim agree(all, without(pairs, result.set_aside), references) returns _
+    and agree(all, without(pairs, result.set_aside), references)
+  claim alignment.follows_chains(result.settings, without(pairs, result.set_aside), references)
+  claim if moving.has_no_changes(all) {
+    alignment.follows_chains(result.settings, pairs, references)
+  }
+
   claim alignment.meets_used_pairs(result, pairs)
   claim alignment.has_only_given_anchors(result.settings, without(pairs, result.set_aside))
 
-  // A pair is only set aside if an earlier line overruled it, and putting it back would bring back
-  // a contradiction.
+  // A pair is only set aside if an earlier line overruled it, or the earlier lines left no room for
+  // it, and putting it back would bring back a contradiction.
   claim every pair in result.set_aside { was_overruled(all, pairs, references, pair) }
   claim every pair in result.set_aside {
     not agree(all, without(pairs, without(result.set_aside, [pair])), references)
   }
 
   claim if alignment.align(all.size, pairs, references) returns clocks {
-    if clocks.set_aside.is_empty() { result == clocks }
+    if clocks.set_aside.is_empty()
+        and (moving.has_no_changes(all) or agree(all, pairs, references)) {
+      result == clocks
+    }
   }
+
+  prove identical(without(pairs, []), pairs)
 
   // They go one at a time, since the first may be all that's wrong with the others.
   var unused = List<Pair>()
   while first_to_go(all, without(pairs, unused), references) is some(pair) {
-    invariant links.link_as_much(without(pairs, unused), pairs)
-    invariant if agree(all, pairs, references) { unused.is_empty() }
+    invariant if moving.has_no_changes(all) { links.link_as_much(without(pairs, unused), pairs) }
+    invariant if agree(all, pairs, references) returns true { unused.is_empty() }
 
+    invariant every each in unused {
+      pairs.has(each) and was_overruled(all, pairs, references, each)
+    }
+
+    spec before = without(pairs, unused)
     unused.push(pair)
+    prove every each in before { each == pair or without(pairs, unused).has(each) }
+    proof if moving.has_no_changes(all) {
+      links.needs_no_spare(without(pairs, unused), before, pairs, pair)
+    }
   }
 
   // One may also have been overruled only because of a pair that went after it.
@@ -48,7 +69,7 @@ pub fn sift(all: [Stretch], pairs: [Pair], references: [Size]) -> Alignment {
       pairs.has(each) and was_overruled(all, pairs, references, each)
     }
 
-    invariant links.link_as_much(without(pairs, unused), pairs)
+    invariant if moving.has_no_changes(all) { links.link_as_much(without(pairs, unused), pairs) }
 
     spec before = without(pairs, unused)
     unused = without(unused, [pair])
@@ -74,6 +95,14 @@ fn agree(all: [Stretch], pairs: [Pair], references: [Size]) -> Bool {
 
 // There's none if the pairs agree.
 fn first_to_go(all: [Stretch], pairs: [Pair], references: [Size]) -> Pair? {
+  claim (result is none) == agree(all, pairs, references)
+  claim if result is some(pair) { pairs.has(pair) }
+  claim if result is some(pair) and moving.has_no_changes(all) { links.is_spare(pairs, pair) }
+  claim if result is some(pair) {
+    alignment.align(all.size, pairs, references).set_aside.has(pair)
+      or is_one_too_many(all, pairs, references, pair)
+  }
+
   clocks = alignment.align(all.size, pairs, references)
   if clocks.set_aside.first() is some(pair) { return pair }
   if moving.moves_for(all, clocks, references[0]) is not none { return none }
@@ -81,6 +110,10 @@ fn first_to_go(all: [Stretch], pairs: [Pair], references: [Size]) -> Pair? {
   // With one pair or none, every stretch can be moved into its place. So some line is one too many.
   var enough = 0, too_many = pairs.size
   while too_many - enough > 1 {
+    invariant 0 <= enough <= too_many <= pairs.size and (enough < too_many or pairs.is_empty())
+    invariant enough == 0 or leave_room(all, first_lines(pairs, enough, references), references)
+    invariant not leave_room(all, first_lines(pairs, too_many, references), references)
+
     middle = (enough + too_many) / 2
     if leave_room(all, first_lines(pairs, middle, references), references) {
       enough = middle
@@ -114,6 +147,17 @@ fn leave_room(all: [Stretch], pairs: [Pair], references: [Size]) -> Bool {
 spec fn was_overruled(all: [Stretch], pairs: [Pair], references: [Size], pair: Pair) -> Bool {
   any others: List<Pair> {
     alignment.align(all.size, without(pairs, others), references).set_aside.has(pair)
+      or is_one_too_many(all, without(pairs, others), references, pair)
+  }
+}
+
+// The lines above it leave room for the stretches, and with it they don't.
+spec fn is_one_too_many(all: [Stretch], pairs: [Pair], references: [Size], pair: Pair) -> Bool {
+  opaque
+  not moving.has_no_changes(all) and any at in 0..pairs.size {
+    pairs[at] == pair
+      and (at == 0 or leave_room(all, first_lines(pairs, at, references), references))
+      and not leave_room(all, first_lines(pairs, at + 1, references), references)
   }
 }
 

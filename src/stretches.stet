@@ -33,9 +33,48 @@ pub fn Stretch.reading(self, taken: Time) -> Reading {
 
 // `all` is in order of camera, and then as they happened. `shots` has each dated picture.
 pub type Stretches { pub readonly all: List<Stretch>, pub readonly shots: List<Shot> }
+  claim every j in 0..@all.size {
+    every i in 0..j { @all[i].camera <= @all[j].camera }
+  }
+  claim every shot in @shots { shot.stretch < @all.size and holds(@all[shot.stretch], shot) }
+  claim every at, stretch in @all {
+    stretch.clock <= at and @all[stretch.clock].camera == stretch.camera
+  }
+
+  // No clock runs across a change, which it would take for drift, unless just that is taken out.
+  claim every at, stretch in @all {
+    if at > 0 and @all[at - 1].camera == stretch.camera and stretch.change?.by_ms is some(ms) {
+      stretch.clock == @all[at - 1].clock and stretch.taken_out == @all[at - 1].taken_out + ms
+    } else {
+      stretch.clock == at
+    }
+  }
+
+spec fn holds(stretch: Stretch, shot: Shot) -> Bool {
+  stretch.camera == shot.camera and stretch.start <= shot.taken <= stretch.end
+}
 
 // The pictures are in order of their listed times. A stretch that would be empty is left out.
 pub fn Stretches.new(pictures: [Marked]) -> Stretches {
+  claim result.shots.size == pictures.size
+  claim every id, shot in result.shots {
+    shot.camera == pictures[id].camera and shot.taken == pictures[id].taken
+  }
+
+  claim every stretch in result.all {
+    any picture in pictures { picture.camera == stretch.camera }
+  }
+
+  // A camera's stretches are in the order of its lines.
+  claim every a, first in result.shots {
+    every b, second in result.shots {
+      if first.camera == second.camera
+          and (pictures[a].change?.line else 0) < (pictures[b].change?.line else 0) {
+        first.stretch < second.stretch
+      }
+    }
+  }
+
   keys = Set.of(pictures.map(key_of)).keys().sorted()
   shots = pictures.map(picture => Shot {
     camera: picture.camera,
@@ -43,12 +82,23 @@ pub fn Stretches.new(pictures: [Marked]) -> Stretches {
     stretch: keys.find(key_of(picture)) else panic("every picture's key was added"),
   })
 
+  prove every shot in shots {
+    shot.stretch < keys.size and keys[shot.stretch].0 == shot.camera
+  }
+
   members = List.filled_by(shots.size, id => Size(id)).group_by(id => shots[id].stretch)
   first_zones = moves_from_first_zones(pictures)
   var all = List<Stretch>()
   for at, (camera, _) in keys {
+    invariant all.size == at and every i, stretch in all { stretch.camera == keys[i].0 }
+    invariant every shot in shots { shot.stretch >= at or holds(all[shot.stretch], shot) }
+
     ids = members.get(at) else panic("every key is some picture's")
-    change = pictures[ids[0]].change
+    (change, taken) = (pictures[ids[0]].change, ids.map(id => shots[id].taken))
+    prove every id, shot in shots {
+      shot.stretch != at or (ids.has(id) and taken.has(shot.taken))
+    }
+
     var clock = at, taken_out = first_zones.get(camera) else 0
     if change?.by_ms is some(ms) {
       if all.last() is some(previous) and previous.camera == camera {
@@ -63,8 +113,8 @@ pub fn Stretches.new(pictures: [Marked]) -> Stretches {
       change,
       first_picture: ids[0],
       picture_count: ids.size,
-      start: shots[ids[0]].taken,
-      end: shots[ids[ids.size - 1]].taken,
+      start: taken.min() else panic("a stretch has a picture"),
+      end: taken.max() else panic("a stretch has a picture"),
       clock,
       taken_out,
     })
@@ -90,5 +140,9 @@ pub fn Stretches.reading(self, shot: Shot) -> Reading { @all[shot.stretch].readi
 
 // The positions of the camera's stretches.
 pub fn Stretches.of_camera(self, camera: Size) -> List<Size> {
+  claim every at in result { at < @all.size }
+  claim every at, stretch in @all { result.has(at) == (stretch.camera == camera) }
+  claim result.is_sorted()
+
   List.filled_by(@all.size, at => Size(at)).filter(at => @all[at].camera == camera)
 }
