@@ -56,6 +56,7 @@ pub fn align(clock_count: Size, pairs: [Pair], references: [Size]) -> Alignment 
       if is_set[other] { settings[other].turn < turn }
     }
 
+    // The reference's clocks take the lead in order, and before any other does.
     invariant every at, other in references {
       references[..at + 1].has(if is_set[other] { settings[other].lead } else { lead })
     }
@@ -107,10 +108,6 @@ pub fn align(clock_count: Size, pairs: [Pair], references: [Size]) -> Alignment 
           }
         }
       }
-    }
-
-    invariant every other in 0..clock_count {
-      is_set[other] or settings[other].fitted.anchors.size == 0
     }
 
     invariant are_linked_to_leads(settings, is_set, pairs)

@@ -100,8 +100,6 @@ pub proof fn shots_follow(cut: Stretches, clocks: Alignment, moves: [Int], a: Sh
     never_runs_backward(clocks, moves, first, a.taken, first.end)
     stretches_follow(cut, clocks, moves, a.stretch, b.stretch)
     never_runs_backward(clocks, moves, second, second.start, b.taken)
-  } else {
-    never_runs_backward(clocks, moves, first, a.taken, b.taken)
   }
 }
 
@@ -162,12 +160,8 @@ fn least_moves(count: Size, seams: [Seam], fixed: Size) -> List<Int>? {
 
   // A push is passed on at least one seam further each time, unless it's going round in a circle.
   for _ in 0..=seams.size {
-    invariant moves.size == count and moves[fixed] == 0
-
     if seams.all(seam => moves[seam.later] - moves[seam.earlier] >= seam.overlap) { return moves }
     for seam in seams {
-      invariant moves.size == count and moves[fixed] == 0
-
       if seam.later != fixed {
         moves[seam.later] = max(moves[seam.later], moves[seam.earlier] + seam.overlap)
       }

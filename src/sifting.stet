@@ -46,12 +46,8 @@ pub fn sift(all: [Stretch], pairs: [Pair], references: [Size]) -> Alignment {
   // They go one at a time, since the first may be all that's wrong with the others.
   var unused = List<Pair>()
   while first_to_go(all, without(pairs, unused), references) is some(pair) {
+    // With no changes only spare pairs go, so those that are left link as much as they all did.
     invariant if moving.has_no_changes(all) { links.link_as_much(without(pairs, unused), pairs) }
-    invariant if agree(all, pairs, references) returns true { unused.is_empty() }
-
-    invariant every each in unused {
-      pairs.has(each) and was_overruled(all, pairs, references, each)
-    }
 
     spec before = without(pairs, unused)
     unused.push(pair)
@@ -110,7 +106,6 @@ fn first_to_go(all: [Stretch], pairs: [Pair], references: [Size]) -> Pair? {
   // With one pair or none, every stretch can be moved into its place. So some line is one too many.
   var enough = 0, too_many = pairs.size
   while too_many - enough > 1 {
-    invariant 0 <= enough <= too_many <= pairs.size and (enough < too_many or pairs.is_empty())
     invariant enough == 0 or leave_room(all, first_lines(pairs, enough, references), references)
     invariant not leave_room(all, first_lines(pairs, too_many, references), references)
 

@@ -82,10 +82,6 @@ pub fn Stretches.new(pictures: [Marked]) -> Stretches {
     stretch: keys.find(key_of(picture)) else panic("every picture's key was added"),
   })
 
-  prove every shot in shots {
-    shot.stretch < keys.size and keys[shot.stretch].0 == shot.camera
-  }
-
   members = List.filled_by(shots.size, id => Size(id)).group_by(id => shots[id].stretch)
   first_zones = moves_from_first_zones(pictures)
   var all = List<Stretch>()
