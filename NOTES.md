@@ -97,7 +97,8 @@
   and with no such chain it keeps its own time and counts as the reference too.
 - If stretches would overlap or be out of order, one with no chain to the reference's first is moved
   until they just touch, along with all that pairs link to it. The later one moves as far as it
-  can, and the earlier moves back by the rest. Each clock that's moved is warned of.
+  can, and the earlier moves back by the rest. Each clock that's moved is warned of, even if it only
+  went along.
 - If no move helps, a line is set aside that the lines above it leave no room for. The reference's
   first pair counts as above them all. As with any contradiction, the line is used after all if it
   agrees with the pairs that are left.

@@ -3,7 +3,7 @@
 A full-screen terminal program that puts a season's photographs in the order they happened. It
 corrects the cameras' clocks from a few pairs of pictures, keeps companion files together, and
 splits the season into events, scenes and bursts. You choose pictures, and it prints their files in
-true order. It only reads the listing and the pairs, and never touches a photograph.
+true order. It only reads the listing, the pairs and the changes, and never touches a photograph.
 
     stet build
     tmp/main demo/listing.csv --pairs demo/pairs.csv > chosen.txt
@@ -60,6 +60,31 @@ camera with no chain of pairs to the reference is *unaligned*, and is marked wit
 A time may end with its zone, as in `+02:00` or `Z`. If a picture's zone has to be guessed, as on a
 journey or for a movie in UTC among stills with no zone, the Cameras box and printing warn of it.
 
+## Clocks that were changed
+If a clock was changed, for summer time, after a flat battery or afresh before a wedding, say where
+with `--changes FILE`. Otherwise the change is taken for drift. That's a CSV file too, with a line
+for each change, and a camera's lines in the order that they happened.
+
+    before,after,by
+    IMG_9999.CR3,IMG_0001.CR3,-1h
+    ,DSC_0412.NEF,
+
+- `after` names the first picture after the change, as a pair would, with `after_camera` and
+  `after_time` if need be.
+- `before`, which is optional, likewise names the last one before it. **Give it whenever the clock
+  went back,** or all the pictures with later times are taken to come after the change.
+- `by`, also optional, is how far the clock was moved, beyond any change of zone that its files
+  give. It's a sign and a length, like `-1h` or `+90s`.
+
+The lines cut a camera's pictures into *stretches*, which the Cameras box lists. With `by`, that
+amount is taken out of the later times, and pairs and drift carry across. Without it, a stretch is a
+clock of its own, and is unaligned unless a chain of pairs links it to the reference. A later
+stretch of the reference is set by a chain to an earlier one, or else keeps its own time.
+
+Stretches that would overlap or be out of order are moved just far enough, with a warning, and if no
+move helps, a pair isn't used. With or without `--changes`, you're also warned where a clock seems
+to have been set back, with the two pictures that the line should name.
+
 ## Limits
 - The reference is never marked as unaligned, even if it's in no pair, and all true times are only
   as right as its clock.
@@ -70,6 +95,11 @@ journey or for a movie in UTC among stills with no zone, the Cameras box and pri
   their names differ by more than case, extensions or darktable's `_01`.
 - Files with one name, camera and time are one picture, even if the clock had restarted.
 - A frame with no fraction of a second goes first in its second, even if it was taken later.
+- A picture whose time fits two stretches goes by the digits that end its name. It's in the later if
+  counting on from that one's first picture reaches it sooner than counting back from the earlier
+  one's last. That's a guess, and can be wrong with no warning if the numbers were reset, aren't a
+  counter, or run for some 5,000 frames from the change. With no number, the picture is refused.
+- A clock that went back by a day or more, as after a flat battery, isn't warned of.
 - Deleting all the pairs that aren't used changes nothing. Deleting only some of them can, very
   rarely, change which of the rest are used.
 
@@ -95,21 +125,30 @@ that finish. Indexes and arithmetic are checked at run time.
   name, and only fits the picture that has that file.
 
 **Clocks**
-- The true order has every picture once, with the undated ones last. It never reorders one camera's
-  own pictures, whatever the pairs say. *Ordering one camera's frames that have the same time is only
+- The true order has every picture once, with the undated ones last. A camera's pictures stay in
+  order, stretch after stretch, whatever the pairs say and whichever camera is the reference. *Which
+  stretch a picture is in, and ordering one camera's frames that have the same time, are only
   tested,* as is moving times between zones.
-- The two pictures of a pair get the same time, unless the pair is set aside. It's only set aside if,
-  in some try at setting the clocks, one camera's couldn't meet both it and an earlier pair, and if
-  putting it back among the pairs that are used would bring back a contradiction. *That true pairs
-  give the right corrections, and are never set aside, is only tested.*
-- For the same reference, the clocks are just what they'd be if the pairs that are set aside had been
-  deleted, and no other pair would then be set aside. *That the reference, the printed list and the
-  other warnings stay the same too is only tested.*
-- A clock's correction only changes course at one of its camera's pairs. Unless that pair is in a
-  loop of cameras, the time there is the one given by a camera that was set before.
+- A stretch whose change has no `by` is a clock of its own, so that change can't be spread as drift.
+  With a `by`, it stays on the same clock, with just that much more taken out. *Matching the lines
+  to their stretches is only tested.*
+- The two pictures of a pair get the same time, unless the pair is set aside. It's only set aside
+  if, in some try at setting the clocks, one clock couldn't meet both it and an earlier pair, or
+  moves that keep the stretches in order were found for the lines above it but not with it. Putting
+  it back among the pairs that are used would also have to bring back a contradiction. *That true
+  pairs give the right corrections, and are never set aside, is only tested.*
+- Clocks that used pairs link are moved together. Those linked to the reference's first stretch
+  aren't moved, and with no changes nothing is. *That a move is found whenever one helps, which
+  stretch moves, and that it goes no further than it must, are only tested.*
+- For the same reference, the clocks are just what they'd be if all the pairs that are set aside had
+  been deleted, and no other pair would then be set aside. *That the reference, the moves, the
+  printed list and the other warnings stay the same too is only tested.*
+- A clock's correction only changes course at one of its own pairs. Unless that pair is in a loop of
+  clocks, the time there, before any move, is the one given by a clock that was set before.
 - If a pair's pictures don't get the same time, the warnings for printing include one about it.
   *Its wording, showing it and the other warnings are only tested.*
-- A camera counts as aligned exactly when a chain of pairs links it to the reference.
+- A stretch counts as aligned exactly when its clock is the reference's, or a chain of used pairs
+  links it to one that is. With no changes, the pairs that aren't used would link nothing more.
 
 **Groups and printing**
 - A group's parts cover all of it. Events, scenes and bursts are cut at every pause that's too long
@@ -119,10 +158,12 @@ that finish. Indexes and arithmetic are checked at run time.
   nothing else. *Which pictures a key chooses, writing the text out and `--csv` are only tested.*
 
 ## What's only tested
-Besides what's named above: reading the two files, finding the pictures that a pair names, picking
-the reference, which file gives a picture its camera, time, lens and rating, which zones are
-guesses, which rows run over several lines, filtering, undoing and the screen. Generated listings
-whose pictures are known check the companions and the zones, generated clocks that drift check the
-corrections, and a plain model checks choosing, filtering and undoing. test/season.py runs a
-shuffled season of 100,000 files through the built program, and checks the order against the one
-that it was shot in. All of that data is made up.
+Besides what's named above: reading the three files, finding the pictures that a pair or a change
+names, finding clocks that seem to have been set back, picking the reference, which file gives a
+picture its camera, time, lens and rating, which zones are guesses, which rows run over several
+lines, filtering, undoing and the screen. Generated listings whose pictures are known check the
+companions and the zones, generated clocks that drift or are changed check the corrections, a search
+of every small move checks the moves, and a plain model checks choosing, filtering and undoing.
+test/season.py runs a shuffled season of 100,000 files through the built program, and checks the
+order against the one that it was shot in. test/changed.py does the same with 100 changes. All of
+that data is made up.

@@ -90,8 +90,7 @@ pub fn Name.number(self) -> Int? {
   @stem[start..].to_int()
 }
 
-// How far a camera counts from one number to the other. It keeps four digits, and 0001 follows
-// 9999.
+// How far a camera counts from one number to the other, in four digits, with 0001 after 9999.
 pub fn steps_between(from: Int, to: Int) -> Int { (to % 10_000 - from % 10_000).floor_mod(9999) }
 
 // The numbers that this one may directly follow.

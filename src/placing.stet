@@ -1,6 +1,5 @@
-// Decides which of its camera's stretches each picture is in. A picture's id goes up with its
-// camera's clock, and puts frames with the same time in order, so ids are compared in place of
-// times.
+// Decides which of its camera's stretches each picture is in. Ids are compared in place of times,
+// since they go up with a camera's clock, and also put frames with the same time in order.
 import ./names
 import ./sheet { BadLine }
 import ./shoot { Catalog }

@@ -1,5 +1,4 @@
-// What the listing, the pairs and the changes have in common: each is a CSV file with named
-// columns.
+// What the input files have in common: each is a CSV file with named columns.
 import csv
 import ./times { Stamp }
 
