@@ -1,8 +1,11 @@
 # Notes
 
 ## Open questions
-- **What if a picture fits three stretches,** as after a second flat battery? The rule is given for
-  two. For now it's in the one that wins against each of the others, and is refused if none does.
+- **What if a line on the `--chosen` list fits several pictures,** as when a number was reused? For
+  now it's skipped, with a warning, since choosing them all would break rules 2 and 7. That goes
+  even for a whole path that's listed for two pictures, however often the line is repeated. So
+  carrying on from a printed list loses such a picture, unless it has another file that's only its
+  own.
 
 ## Rules that must always hold
 1. A raw file and its companions are shown, chosen and printed together. A picture's companions stay
@@ -19,6 +22,8 @@
 8. A pair that I'm told isn't used changes nothing. The times, the order and the other warnings are
    just as if all the lines that aren't used had been deleted.
 9. A change of a clock that I've listed is never spread as drift.
+10. Starting from a list changes only what's chosen, and never the times, the order or the groups.
+11. No line of that list is skipped without my being told.
 
 ## Other rules
 **Companions**
@@ -128,3 +133,13 @@
   its line number and exit code 1. So does a line break in a cell that the program reads.
 - A line break in any other cell is accepted, even in the header. Printing then warns once for each
   file, with how many rows run over several lines and where the first begins.
+
+**Starting from a list**
+- A line chooses the whole picture that has that file. Naming a picture again changes nothing, and
+  doesn't count as a skipped line.
+- As in a pair, a file's whole path is preferred to the end of another's, and folders end at `/` or
+  `\`. Case and spaces count, but a line of nothing but spaces is blank.
+- The list is UTF-8, with or without a byte-order mark. Any other list counts as one that can't be
+  read.
+- The count of skipped lines is on the screen whenever no group is open. Only printing says which
+  they are, so if all were skipped, something has to be chosen first.

@@ -98,7 +98,9 @@ to have been set back, with the two pictures that the line should name.
 - A picture whose time fits two stretches goes by the digits that end its name. It's in the later if
   counting on from that one's first picture reaches it sooner than counting back from the earlier
   one's last. That's a guess, and can be wrong with no warning if the numbers were reset, aren't a
-  counter, or run for some 5,000 frames from the change. With no number, the picture is refused.
+  counter, or run for some 5,000 frames from the change. With no number, the picture is refused. One
+  that fits three stretches or more, as after a second flat battery, goes to the one that wins that
+  count against each of the others, and is refused if none does.
 - A clock that went back by a day or more, as after a flat battery, isn't warned of.
 - Deleting all the pairs that aren't used changes nothing. Deleting only some of them can, very
   rarely, change which of the rest are used.
