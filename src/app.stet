@@ -3,6 +3,7 @@ import ./choice { Choice }
 import ./groups { Group, Pauses }
 import ./pictures { Picture }
 import ./shoot { Shoot }
+import ./shortlist { Shortlist }
 
 pub type Stars = Int where 0 <= it <= 5
 
@@ -27,14 +28,28 @@ pub type App {
   cursor: Size = 0,
   pub filter: Filter = Filter {},
   pub dialog: Dialog? = none,
-  pub readonly chosen: Frozen<Choice> = Frozen.of(Choice.new()),
+  pub readonly chosen: Frozen<Choice>,
   // The pictures that each press chose or let go, so that it can be undone.
   changes: List<Frozen<List<Size>>> = [],
+  // How many lines couldn't be used, of the list that she started from.
+  pub readonly skipped_lines: Size,
   pub wants_printing: Bool = false,
 }
 
-pub fn App.new(take whole: Shoot, pauses: Pauses = Pauses {}) -> App {
-  App { shoot: Frozen.of(whole), pauses }
+// The pictures on the list start as chosen. No key chose them, so there's nothing to undo.
+pub fn App.new(
+  take whole: Shoot,
+  pauses: Pauses = Pauses {},
+  list: Shortlist = Shortlist {},
+) -> App {
+  var chosen = Choice.new()
+  chosen.toggle(list.ids)
+  App {
+    shoot: Frozen.of(whole),
+    pauses,
+    chosen: Frozen.of(chosen),
+    skipped_lines: list.skipped.size,
+  }
 }
 
 // The groups are made afresh from the new order, so none stays open.

@@ -1,5 +1,6 @@
 import ./fixtures { shoot_of }
 import ./output
+import ./shortlist
 
 type Step =
   | toggle_all
@@ -45,9 +46,14 @@ fn toggled(chosen: Set<Int>, pictures: [Int], filter: Filter) -> Set<Int> {
 
 test "whatever the user does, what's printed is the files that she chose, in true order" (
   steps: List<Step>,
+  listed: List<u8>,
 ) {
-  var state = App.new(shoot_of())
-  var chosen = Set<Int>(), earlier = List<Set<Int>>(), filter = Filter {}, reference = 0
+  // She starts from a printed list, or from none.
+  start = Set.of(listed.first_items(each(0, 5)).map(pick => Int(pick % 9)))
+  whole = shoot_of()
+  list = shortlist.parse(start.map(at => known[at].files).join(""), whole.catalog.pictures)
+  var state = App.new(whole, list: list)
+  var chosen = start, earlier = List<Set<Int>>(), filter = Filter {}, reference = 0
   for step in steps.first_items(40) {
     rows = state.rows()
     var pressed: Group? = none
@@ -60,7 +66,7 @@ test "whatever the user does, what's printed is the files that she chose, in tru
       :lens(pick) => filter.lens = known.get(pick % 12)?.lens
       :undo => {
         state.undo()
-        chosen = earlier.pop() else Set()
+        chosen = earlier.pop() else start
       }
       :reference(camera) => {
         reference = Int(camera % 3)

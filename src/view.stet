@@ -16,6 +16,7 @@ const least_list_height = 4
 pub fn show(edit state: App) {
   listed = state.rows()
   header(state)
+  skipped_warning(state)
   if listed.is_empty() {
     ui.text(
       if state.shoot.size() == 0 {
@@ -83,6 +84,13 @@ fn chosen_text(state: App) -> Text {
   hidden = state.chosen.size() - state.chosen_count_in(groups.season(state.shoot.value))
   text = "{state.chosen.size().with_commas()} chosen"
   if hidden == 0 { text } else { "{text}, {hidden.with_commas()} hidden" }
+}
+
+// This is only shown with the season, where no picture's details need the row.
+fn skipped_warning(state: App) {
+  if state.skipped_lines == 0 or not state.opened.is_empty() { return }
+  count = state.skipped_lines.with_noun("line was", "lines were")
+  ui.label("{count} skipped in the list of chosen files. Printing says which.", style: look.warning)
 }
 
 // This stays on the screen, since the order can't be trusted without it.

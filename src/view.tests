@@ -1,6 +1,8 @@
 // A Session runs the view with no terminal.
 import extra/tui { Frame }
 import ./fixtures { listing_of, sheet_of, shoot_of, wedding }
+import ./shoot { Shoot }
+import ./shortlist
 
 const down = "\x1b[B"
 const left = "\x1b[D"
@@ -136,6 +138,26 @@ test "choosing leaves hidden pictures as they are, and they're counted" {
 test "u undoes one choice at a time" {
   expect screen_after(" aau").contains("9 chosen") and screen_after(" aauu").contains("7 chosen")
   expect not screen_after(" uu").contains("chosen")
+}
+
+fn starting_from(text: Str, take whole: Shoot) -> App {
+  list = shortlist.parse(text, whole.catalog.pictures)
+  App.new(whole, list: list)
+}
+
+test "a list gives the same screens as choosing its pictures with the keys" {
+  keys = each("", "\r", "\r\r\r", "5", " ", "a", "c{down}\r", "q")
+  var listed = starting_from("july/IMG_0001.CR3", shoot_of()), pressed = App.new(shoot_of())
+  expect frame_after(keys, edit listed).text()
+    == frame_after("{down} \x1b[H{keys}", edit pressed).text()
+}
+
+test "the first screen says how many lines were skipped, even if it's small or has no pictures" {
+  (text, said) =
+    each(("gone", "1 line was skipped"), ("a\nb\nIMG_0001.CR3", "3 lines were skipped"))
+  whole = shoot_of(each(wedding, "file,camera,time"), "first,second")
+  var state = starting_from(text, whole), session = ui.Session.new((each(21, 80), each(2..25)))
+  expect render(edit session, edit state).text().contains(said)
 }
 
 test "the cameras are listed with their corrections, and an unaligned one is always named" {
@@ -310,7 +332,7 @@ test "a terminal of 12 rows lists three scenes, and End shows the last" {
 }
 
 // Five cameras, with many scenes, bursts, frames and undated pictures, whose paths are long.
-fn crowded(folder: Str) -> App {
+fn crowded(folder: Str, list: Str) -> App {
   var rows = "file,camera,time\n"
   for at in 0..80 {
     time = "2026-06-13 1{at / 16}:0{at / 4 % 4}:00"
@@ -318,11 +340,11 @@ fn crowded(folder: Str) -> App {
     if at < 5 { rows.add("{folder}/lost{at}.JPG,,\n") }
   }
 
-  App.new(shoot_of(rows, "first,second"))
+  starting_from(list, shoot_of(rows, "first,second"))
 }
 
 test "with 10 rows or more, there's room for three in the list, whatever is open" {
-  var state = crowded("folder".repeat(each(1, 30)))
+  var state = crowded("folder".repeat(each(1, 30)), each("", "gone.CR3"))
   var session = ui.Session.new((each(40, 80), each(10..24)))
   for keys in ["", "\r", "\r", "\r", "\x1b[F", left, left, left, "\x1b[F\r", "a"] {
     session.send_keys(keys, uses_alt: false)
