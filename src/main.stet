@@ -1,4 +1,4 @@
-// shoot LISTING [--pairs FILE] [--changes FILE]
+// shoot LISTING [--pairs FILE] [--changes FILE] [--chosen FILE]
 //
 // Loads a listing of photographs, and shows it on the terminal until the user quits. The
 // files that she chose go to standard output, which may be a pipe or a file.
@@ -16,6 +16,7 @@ import ./output
 import ./pairs
 import ./sheet { BadLine }
 import ./shoot { Catalog, Shoot }
+import ./shortlist { Shortlist }
 import ./view
 
 type Pause = Duration where it >= 0s, "can't be negative"
@@ -27,6 +28,7 @@ data Options {
   listing: cli.File,  // a CSV file with the columns file, camera, time, and perhaps lens and rating
   pairs: cli.File?,  // a CSV file whose columns first and second name pictures of the same moment
   changes: cli.File?,  // a CSV file whose column after names a clock's first picture after a change
+  chosen: cli.File?,  // a list of files to start with chosen, one on each line
   csv: Bool,  // print each file with its picture's number, camera and true time
   event_pause: Pause = usual.event,  // a longer pause starts a new event
   scene_pause: Pause = usual.scene,  // a longer pause starts a new scene
@@ -42,13 +44,17 @@ const time_to_stop = 5s
 
 type Failure { message: LogLine }
 
+fn read_text(file: cli.File) -> Text {
+  io.read_text(file.path()) catch e { fail Failure { message: "{e}" } }
+}
+
 // `cautions` gets any warning about the file that has to be given when printing.
 fn read_sheet<T: Owned>(
   file: cli.File,
   edit cautions: List<Text>,
   parse: fn(Str) -> T fails BadLine,
 ) -> T {
-  text = io.read_text(file.path()) catch e { fail Failure { message: "{e}" } }
+  text = read_text(file)
   {
     parsed = parse(text)
     if sheet.about_long_rows(text) is some(caution) { cautions.push("In {file.text()}, {caution}") }
@@ -70,6 +76,12 @@ fn load(options: Options, edit cautions: List<Text>) -> App {
     []
   }
 
+  var list = Shortlist {}
+  if options.chosen is some(file) {
+    list = shortlist.parse(read_text(file), catalog.pictures)
+    cautions.append(list.skipped.map(skipped => "In {file.text()}, {skipped.caution()}"))
+  }
+
   pauses = Pauses {
     event: options.event_pause,
     scene: options.scene_pause,
@@ -77,7 +89,7 @@ fn load(options: Options, edit cautions: List<Text>) -> App {
   }
 
   reference = catalog.usual_reference(known)
-  App.new(Shoot.new(catalog, known, reference), pauses)
+  App.new(Shoot.new(catalog, known, reference), pauses, list)
 }
 
 // Takes over the terminal, runs the view until it ends, and then puts the terminal back.

@@ -364,3 +364,104 @@ test "a picture that fits one stretch needs no number" {
     == "{before_set_back}, IMG_0001 15:05, IMG_0002 15:40, cake 16:00, IMG_0003 16:10"
   expect Log.lines.is_empty()
 }
+
+const four_pictures = """
+  file,camera,time,rating
+  a/IMG_0001.CR3,A,2026-06-13 14:00:00,
+  a/IMG_0001.JPG,A,2026-06-13 14:00:00,
+  a/IMG_0001.xmp,,,3
+  a/IMG_0002.CR3,A,2026-06-13 14:01:00,
+  b/DSC_0007.NEF,B,2026-06-13 14:03:00,
+  "scans/cake, cut.tif",,,
+  """
+
+const two_printed = "a/IMG_0001.CR3\na/IMG_0001.JPG\na/IMG_0001.xmp\nb/DSC_0007.NEF\n"
+const b_unaligned = "shoot: B is unaligned, so 1 picture may be out of place."
+
+fn load_list(list: [u8], listing_text: Str = four_pictures) {
+  run_as_written()
+  Env.arguments = ["listing.csv", "--chosen", "chosen.txt"]
+  Fs.files["listing.csv"] = copy listing_text.bytes
+  Fs.files["chosen.txt"] = copy list
+}
+
+test "a printed list is carried on from" {
+  load_list(two_printed)
+  expect printed_after("p") == two_printed and Log.lines == [b_unaligned]
+  expect Stdout.out.contains("2 chosen") and not Stdout.out.contains("skipped")
+}
+
+test "a list is printed in the order that a new pair gives" {
+  load_list("a/IMG_0002.CR3\nb/DSC_0007.NEF\n")
+  Env.arguments.append(["--pairs", "pairs.csv"])
+  Fs.files["pairs.csv"] = copy "first,second\nIMG_0001.CR3,DSC_0007.NEF".bytes
+  expect printed_after("p") == "b/DSC_0007.NEF\na/IMG_0002.CR3\n" and Log.lines.is_empty()
+}
+
+test "a list may have names alone" {
+  load_list("cake, cut.tif\r\n\r\nIMG_0002.CR3")
+  expect printed_after("p") == "a/IMG_0002.CR3\nscans/cake, cut.tif\n"
+  expect Log.lines == ["shoot: The list ends with 1 undated picture."]
+}
+
+test "skipped lines are counted on the screen, and printing warns of each" {
+  load_list("a/IMG_0002.CR3\n\na/IMG_0003.CR3\n0007.NEF\n")
+  expect printed_after("p") == "a/IMG_0002.CR3\n"
+  expect Stdout.out.contains("1 chosen") and Stdout.out.contains("2 lines were skipped")
+  expect Log.lines == [
+    "shoot: In chosen.txt, line 3 was skipped, since a/IMG_0003.CR3 isn't in the listing.",
+    "shoot: In chosen.txt, line 4 was skipped, since 0007.NEF isn't in the listing.",
+  ]
+}
+
+test "u doesn't go back past the list" {
+  load_list(two_printed)
+  expect printed_after(each("up", "uaup", "uauup")) == two_printed and Log.lines == [b_unaligned]
+}
+
+test "a list's pictures are printed even while they're hidden" {
+  load_list(two_printed)
+  Stdin.after(2s, "p")
+  expect printed_after("uau3") == two_printed and Log.lines == [b_unaligned]
+  expect Stdout.out.contains("1 hidden")
+}
+
+test "the keys change a list's choice, and q asks before it's lost" {
+  load_list(two_printed)
+  (keys, chosen) = each(("q", 2), ("uaq", 4))
+  Stdin.after(2s, "y")
+  expect printed_after(keys) == "" and Log.lines.is_empty()
+  expect Stdout.out.contains("Your choice of {chosen} pictures will be lost.")
+}
+
+test "an empty list chooses nothing" {
+  load_list("")
+  Stdin.after(2s, "qq")
+  expect printed_after("p") == "" and Log.lines.is_empty()
+  expect Stdout.out.contains("Nothing to print")
+}
+
+test "a list that's missing, or isn't UTF-8, stops the program" {
+  load_list([0xff, 0xfe, 'a', 0])
+  file = each("chosen.txt", "other.txt")
+  Env.arguments = ["listing.csv", "--chosen", file]
+  expect main() == 1 and Stdout.out.is_empty()
+  expect Log.lines.size == 1 and Log.lines[0].contains(file)
+}
+
+test "one companion brings the rest, and a reused name is skipped" {
+  load_list("IMG_0001.CR3\nIMG_0001.JPG", fixtures.wedding)
+  expect printed_after("p") == "r5/IMG_0001.CR3\nr5/IMG_0001.JPG\nr5/IMG_0001.xmp\n"
+  expect Log.lines
+    == ["shoot: In chosen.txt, line 1 was skipped, since IMG_0001.CR3 could be any of 2 pictures."]
+}
+
+test "a quote in a list is part of a name, and a warning escapes control characters" {
+  load_list(
+    "\"12 cake.CR3\n\x1b[2J\n",
+    "file,camera,time\n\"\"\"12 cake.CR3\",A,2026-06-13 14:00:00",
+  )
+  expect printed_after("p") == "\"12 cake.CR3\n"
+  expect Log.lines
+    == [`shoot: In chosen.txt, line 2 was skipped, since \x1b[2J isn't in the listing.`]
+}

@@ -4,6 +4,16 @@ import ./pictures { Picture }
 // A line that fits no picture, or several. Lines count from 1.
 pub data Skipped { line: Size, text: Text, picture_count: Size }
 
+pub fn Skipped.caution(self) -> Text {
+  why = if @picture_count == 0 {
+    "isn't in the listing"
+  } else {
+    "could be any of {@picture_count} pictures"
+  }
+
+  "line {@line} was skipped, since {@text} {why}."
+}
+
 // The pictures that the lines name, by id, and the lines that couldn't be used.
 pub data Shortlist { ids: List<Size> = [], skipped: List<Skipped> = [] }
 
