@@ -42,6 +42,12 @@ pub fn App.new(
   pauses: Pauses = Pauses {},
   list: Shortlist = Shortlist {},
 ) -> App {
+  // The list changes what's chosen, and not the times, the order or the pauses that make the
+  // groups.
+  claim identical(result.shoot.value, whole) and result.pauses == pauses
+  claim every id: Size { result.chosen.has(id) == list.ids.has(id) }
+  claim result.changes.is_empty() and result.skipped_lines == list.skipped.size
+
   var chosen = Choice.new()
   chosen.toggle(list.ids)
   App {
