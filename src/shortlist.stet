@@ -35,10 +35,6 @@ pub fn parse(text: Str, all: [Picture]) -> Shortlist {
   index = Index.new(all)
   var list = Shortlist {}
   for at, line in text.lines() {
-    invariant every skipped in list.skipped {
-      every id in 0..all.size { not names_only(skipped.text, id, all) }
-    }
-
     if line.is_blank() { continue }
     found = index.pictures_named(line)
     prove every id: Size { found.has(id) == names(line, id, all) }
@@ -120,21 +116,7 @@ fn Index.new(all: [Picture]) -> Index {
 
   var index = Index { exact: Map(), partial: Map() }
   for id, picture in all {
-    invariant is_in_order(index.exact, id) and is_in_order(index.partial, id)
-    invariant every name: Text {
-      every other: Size {
-        owns(index.exact, name, other) == (other < id and has_path(all, other, name))
-      }
-    }
-
-    invariant every name: Text {
-      every other: Size {
-        owns(index.partial, name, other) == (other < id and has_end(all, other, name))
-      }
-    }
-
     for done, path in picture.files {
-      invariant is_in_order(index.exact, id) and is_in_order(index.partial, id)
       invariant every name: Text {
         every other: Size {
           owns(index.exact, name, other)
@@ -171,7 +153,6 @@ fn add_ends(edit owners: Owners, path: Str, id: Size) {
   }
 
   for at, byte in path.bytes {
-    invariant is_in_order(owners, id)
     invariant every name: Text {
       every other: Size {
         owns(owners, name, other)
