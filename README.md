@@ -3,7 +3,7 @@
 A full-screen terminal program that puts a season's photographs in the order they happened. It
 corrects the cameras' clocks from a few pairs of pictures, keeps companion files together, and
 splits the season into events, scenes and bursts. You choose pictures, and it prints their files in
-true order. It only reads the listing, the pairs and the changes, and never touches a photograph.
+true order. It only reads the files that you name, and never touches a photograph.
 
     stet build
     tmp/main demo/listing.csv --pairs demo/pairs.csv > chosen.txt
@@ -85,6 +85,24 @@ Stretches that would overlap or be out of order are moved just far enough, with 
 move helps, a pair isn't used. With or without `--changes`, you're also warned where a clock seems
 to have been set back, with the two pictures that the line should name.
 
+## Starting from a list
+`--chosen FILE` starts with the files on a list already chosen. So if printing warns you to add a
+pair or a change, you can add it and carry on from what was printed:
+
+    tmp/main demo/listing.csv --pairs demo/pairs.csv --chosen chosen.txt > chosen-2.txt
+
+**Never print into the file that's being read.** With `--chosen chosen.txt > chosen.txt`, the shell
+empties it before the program starts, and your choice is lost.
+
+The list is plain text with a file on each line, in any order, as it's printed without `--csv`. A
+line is a path as the listing spells it, and may leave out the first folders or all of them, so a
+client's list of names will do. Any of a picture's files chooses all of it. Blank lines are ignored.
+From there it's like a choice made with the keys, except that `u` doesn't go back past it.
+
+A line is skipped if it isn't in the listing, or could be any of several pictures. For a name that
+was reused, give its folder too. The first screen says how many lines were skipped, and printing
+warns of each. A list that can't be read stops the program with exit code 1.
+
 ## Limits
 - The reference is never marked as unaligned, even if it's in no pair, and all true times are only
   as right as its clock.
@@ -101,6 +119,8 @@ to have been set back, with the two pictures that the line should name.
   counter, or run for some 5,000 frames from the change. With no number, the picture is refused. One
   that fits three stretches or more, as after a second flat battery, goes to the one that wins that
   count against each of the others, and is refused if none does.
+- A path that's listed for two pictures can't choose either from a list, even a printed one. Unless
+  the list has another of that picture's files, choose it with the keys.
 - A clock that went back by a day or more, as after a flat battery, isn't warned of.
 - Deleting all the pairs that aren't used changes nothing. Deleting only some of them can, very
   rarely, change which of the rest are used.
@@ -159,13 +179,20 @@ that finish. Indexes and arithmetic are checked at run time.
   once each, in true order. The plain text for that list is a line for each of their files, and
   nothing else. *Which pictures a key chooses, writing the text out and `--csv` are only tested.*
 
+**Starting from a list**
+- A line that names just one picture chooses it, and nothing else is chosen. Every other line that
+  isn't blank is recorded as skipped, with its number and text. *Showing the count, and the warnings
+  with their reasons, are only tested.*
+- Browsing starts with just those pictures chosen and nothing to undo, and with the times, the order
+  and the pauses that it was given. *That loading the list leaves those alone is only tested.*
+
 ## What's only tested
-Besides what's named above: reading the three files, finding the pictures that a pair or a change
+Besides what's named above: reading the files, finding the pictures that a pair or a change
 names, finding clocks that seem to have been set back, picking the reference, which file gives a
 picture its camera, time, lens and rating, which zones are guesses, which rows run over several
 lines, filtering, undoing and the screen. Generated listings whose pictures are known check the
 companions and the zones, generated clocks that drift or are changed check the corrections, a search
 of every small move checks the moves, and a plain model checks choosing, filtering and undoing.
 test/season.py runs a shuffled season of 100,000 files through the built program, and checks the
-order against the one that it was shot in. test/changed.py does the same with 100 changes. All of
-that data is made up.
+order against the one that it was shot in. test/changed.py does the same with 100 changes, and
+test/chosen.py starts from a list of 100,000 files. All of that data is made up.
