@@ -126,51 +126,59 @@ warns of each. A list that can't be read stops the program with exit code 1.
   rarely, change which of the rest are used.
 
 ## What's proved
-The proofs start from the rows once they've been read and moved to one zone, and are about the calls
-that finish. Indexes and arithmetic are checked at run time.
+The proofs start from the listing's rows once they've been read, and say what holds if the program
+doesn't stop with an error. Indexes and arithmetic are checked as it runs. *Three jobs that many of
+these rules rely on are only tested:*
+- *Telling from a path what a file's name is, and whether it's a raw file, a movie or a sidecar.*
+  That goes by a fixed list of extensions, and also covers darktable's further edits.
+- *Moving times between zones.*
+- *Finding the pictures and times that a pair or a change names, and which stretch a picture is in.*
 
 **Companions**
 - Every listed file is in a picture, and no picture names a file twice.
 - Files other than sidecars that have the same name and camera, and times within 2 seconds, are one
   picture, in any folders. If all the files with one name are in one folder, and no camera, time,
   raw format or reused path tells them apart, they're one picture, sidecars included.
-- A sidecar that names a raw format is never in a picture with no raw file, unless it gives that
-  picture's camera or time, names one of its files, or has only other sidecars with it. Otherwise
-  the missing raw file tells them apart.
+- A raw file's sidecar, like IMG_1.CR3.xmp, stays out of a picture that has no raw file. It may only
+  join one if it gives that picture's camera or time, or names one of its files, or if there are
+  only other sidecars there.
 - A picture never mixes two names or two cameras, and each of its files is tied to another by its
-  time or its place. Files that give a camera and a time, other than sidecars, span at most 2
-  seconds for each further file in the picture.
-- If a file that gives less fits just one of the pictures found so far, that one is picked for it.
-  *Adding it there, and choosing among several that fit, are only tested,* as is telling a file's
-  name, kind and raw format from its path, and finding how far up a sidecar may look. So is telling
-  that darktable's IMG_1_01.CR3.xmp is a further edit of IMG_1.CR3. It then counts as having that
-  name, and only fits the picture that has that file.
+  time or its folder. Files that give a camera and a time, other than sidecars, are no further apart
+  than 2 seconds in a picture of two files, 4 in one of three, and so on.
+- If a sidecar, or a file with no time or no camera, fits just one of the pictures found so far,
+  that one is picked for it. A further edit only fits the picture that has its original. *Adding the
+  file there, choosing among several that fit, and how many folders up a sidecar may look are only
+  tested.*
 
 **Clocks**
-- The true order has every picture once, with the undated ones last. A camera's pictures stay in
-  order, stretch after stretch, whatever the pairs say and whichever camera is the reference. *Which
-  stretch a picture is in, and ordering one camera's frames that have the same time, are only
-  tested,* as is moving times between zones.
-- A stretch whose change has no `by` is a clock of its own, so that change can't be spread as drift.
-  With a `by`, it stays on the same clock, with just that much more taken out. *Matching the lines
-  to their stretches is only tested.*
-- The two pictures of a pair get the same time, unless the pair is set aside. It's only set aside
-  if, in some try at setting the clocks, one clock couldn't meet both it and an earlier pair, or
-  moves that keep the stretches in order were found for the lines above it but not with it. Putting
-  it back among the pairs that are used would also have to bring back a contradiction. *That true
-  pairs give the right corrections, and are never set aside, is only tested.*
+- The true order has every picture once, with the undated ones last.
+- Whatever the pairs say and whichever camera is the reference, a camera's stretches stay in order,
+  and each one's pictures stay in the order of their own times. That isn't the order taken if the
+  clock went back and you didn't list it. The stretches' order is checked each time that the clocks
+  are set, and a pair is set aside if it can't be kept. *Ordering frames that have the same time is
+  only tested.*
+- A change that you list is never spread as drift. With no `by`, the stretch is a clock of its own.
+  With a `by`, it stays on the same clock, with just that much more taken out.
+- The two pictures of a pair get the same time, or else the pair is set aside and there's a warning
+  for it. *The warning's wording, showing it and the other warnings are only tested.*
+- A pair is only set aside if it clashed with earlier lines while the clocks were being set, and
+  putting it back would bring back a clash. That means that one clock can't meet them all, or that
+  no moves were found to keep the stretches in order. **A pair that's set aside may still be true,**
+  as when a clock drifted before it was changed. *That true pairs give the right corrections is only
+  tested.*
+- For the same reference, deleting all the pairs that are set aside gives the same clocks, and no
+  other pair is then set aside. *That the reference, the moves, the printed list and the other
+  warnings stay the same too is only tested.*
 - Clocks that used pairs link are moved together. Those linked to the reference's first stretch
   aren't moved, and with no changes nothing is. *That a move is found whenever one helps, which
   stretch moves, and that it goes no further than it must, are only tested.*
-- For the same reference, the clocks are just what they'd be if all the pairs that are set aside had
-  been deleted, and no other pair would then be set aside. *That the reference, the moves, the
-  printed list and the other warnings stay the same too is only tested.*
-- A clock's correction only changes course at one of its own pairs. Unless that pair is in a loop of
-  clocks, the time there, before any move, is the one given by a clock that was set before.
-- If a pair's pictures don't get the same time, the warnings for printing include one about it.
-  *Its wording, showing it and the other warnings are only tested.*
-- A stretch counts as aligned exactly when its clock is the reference's, or a chain of used pairs
-  links it to one that is. With no changes, the pairs that aren't used would link nothing more.
+- A clock's correction only changes course at one of its own pairs. There, before any move, it takes
+  its time from the pair's other clock, which was set first. *If pairs link three clocks or more in
+  a loop, the time that it takes there is only tested.*
+- A stretch counts as aligned exactly when it's the reference's, or a chain of used pairs links its
+  clock to one of the reference's. With no changes, the pairs that aren't used would link nothing
+  more. **Two aligned pictures may have no chain between them,** since a later stretch of the
+  reference counts even if nothing links it to the first. They can then be out by the whole change.
 
 **Groups and printing**
 - A group's parts cover all of it. Events, scenes and bursts are cut at every pause that's too long
@@ -180,19 +188,23 @@ that finish. Indexes and arithmetic are checked at run time.
   nothing else. *Which pictures a key chooses, writing the text out and `--csv` are only tested.*
 
 **Starting from a list**
-- A line that names just one picture chooses it, and nothing else is chosen. Every other line that
-  isn't blank is recorded as skipped, with its number and text. *Showing the count, and the warnings
-  with their reasons, are only tested.*
-- Browsing starts with just those pictures chosen and nothing to undo, and with the times, the order
-  and the pauses that it was given. *That loading the list leaves those alone is only tested.*
+- A line that names just one picture chooses it, and nothing else is chosen. A line names the
+  pictures that have it as a whole path, or if none does, those with a path that ends with it. So if
+  IMG_1.JPG and june/IMG_1.JPG are two pictures, the line IMG_1.JPG chooses the first, with no
+  warning.
+- Every other line that isn't blank is recorded as skipped, with its number and text. *Showing the
+  count, and the warnings with their reasons, are only tested.*
+- Browsing starts with just those pictures chosen and nothing to undo. *That loading the list leaves
+  the times, the order and the groups alone is only tested.*
 
 ## What's only tested
-Besides what's named above: reading the files, finding the pictures that a pair or a change
-names, finding clocks that seem to have been set back, picking the reference, which file gives a
-picture its camera, time, lens and rating, which zones are guesses, which rows run over several
-lines, filtering, undoing and the screen. Generated listings whose pictures are known check the
-companions and the zones, generated clocks that drift or are changed check the corrections, a search
-of every small move checks the moves, and a plain model checks choosing, filtering and undoing.
-test/season.py runs a shuffled season of 100,000 files through the built program, and checks the
-order against the one that it was shot in. test/changed.py does the same with 100 changes, and
-test/chosen.py starts from a list of 100,000 files. All of that data is made up.
+Besides what's named above: reading the files, finding clocks that seem to have been set back,
+picking the reference, which file gives a picture its camera, time, lens and rating, which zones are
+guesses, which rows run over several lines, filtering, undoing and the screen.
+
+Generated listings whose pictures are known check the companions and the zones, generated clocks
+that drift or are changed check the corrections, a search of every small move checks the moves, and
+a plain model checks choosing, filtering and undoing. test/season.py runs a shuffled season of
+100,000 files through the built program, and checks the order against the one that it was shot in.
+test/changed.py does the same with 100 changes, and test/chosen.py starts from a list of 100,000
+files. All of that data is made up.
