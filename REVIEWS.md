@@ -95,8 +95,8 @@ warning unless I say so.
 
 12. **A file that names another picture's format.** IMG_0001.HEIC.xmp joins a Canon's IMG_0001.CR3
     in its folder, even if the only HEIC is listed elsewhere. An undated IMG_0001.CR3.jpg likewise
-    joins a phone's HEIC, and not the CR3 in another folder. A stray sidecar's rating wins, so -1
-    hides a picture that has five stars. Rule 1 could be read against both.
+    joins a phone's HEIC, and not the CR3 in another folder. A stray sidecar's rating wins, so
+    with -1 a filter hides a picture that has five stars. Rule 1 could be read against both.
 13. **A sidecar with a corrected time.** b/IMG_1.CR3.xmp leaves the b/IMG_1.CR3 beside it for
     another camera's a/IMG_1.CR3, if it gives that one's time. Two bodies whose counters were reset
     for one shoot could meet this.
