@@ -189,8 +189,8 @@ these rules rely on are only tested:*
 
 **Starting from a list**
 - A line that names just one picture chooses it, and nothing else is chosen. A line names the
-  pictures that have it as a whole path, or if none does, those with a path that ends with it. So if
-  IMG_1.JPG and june/IMG_1.JPG are two pictures, the line IMG_1.JPG chooses the first, with no
+  pictures that have it as a whole path, or if none does, those that have it after some folders. So
+  if IMG_1.JPG and june/IMG_1.JPG are two pictures, the line IMG_1.JPG chooses the first, with no
   warning.
 - Every other line that isn't blank is recorded as skipped, with its number and text. *Showing the
   count, and the warnings with their reasons, are only tested.*
