@@ -105,3 +105,80 @@ warning unless I say so.
 15. **A raw file and a JPEG in one folder stay apart** if they're 3 seconds apart, or from R5 and
     r5. Printing one doesn't mention the other. Two pictures with one name and camera are one if
     the clock had restarted and gave both the same time.
+
+## 2027-01-09, a second review, of commit e82b4b8
+The code hasn't changed since the review above, so its bugs and gaps stand, and aren't repeated.
+
+**Tried,** all on the built program with made-up data: ties, repeated rows and options, ratings that
+disagree, files cut short or replaced, a full disk, signals, the mouse, escape codes in cells, and
+the boxes on small screens. 3,000 random journeys through zones, with five mixes of companions, came
+out exactly as shot. 3,000 shoots with true pairs in loops and drifting clocks set no pair aside,
+though one was warned of a jump of 16 seconds. 50,000 warnings all reached a slow pipe and a slow
+terminal. Keys keep up with 100,000 files. 50,000 thumbnails with one name take about 30 seconds.
+
+Listings have the header `file,camera,time`, and the keys are `a` and `p`.
+
+### Bugs
+**1. One Live Photo silences the warning for all of a camera's movies in UTC.** This phone is in
+London, so its winter times agree with UTC, and its summer ones don't.
+
+    IMG_0001.JPG,Phone,2026-03-01 10:00:00
+    IMG_0001.MOV,Phone,2026-03-01 10:00:00Z
+    IMG_0002.JPG,Phone,2026-06-13 14:00:00
+    IMG_0003.MOV,Phone,2026-06-13 13:10:00Z
+    IMG_0004.JPG,Phone,2026-06-13 14:20:00
+
+- Right: a warning that the zone of 1 picture is a guess, as is given without IMG_0001.MOV's row. No
+  still gives a zone, and README.md promises it for "a movie in UTC among stills with no zone".
+- Seen: IMG_0003.MOV is printed before IMG_0002.JPG, an hour early, with no warning. Unlike in bug 1
+  above, it's a plain MOV with no other file.
+
+**2. One camera's frames in the same second are out of order if their names start differently.**
+An iPhone calls an edit IMG_E0411, and a Canon calls a movie MVI_0410.
+
+    IMG_0411.HEIC,A,2026-06-13 14:00:00
+    IMG_E0411.HEIC,A,2026-06-13 14:00:00
+    IMG_0412.HEIC,A,2026-06-13 14:00:00
+
+- Right: IMG_0412 last. NOTES.md says that one camera's pictures with the same time are in order of
+  their numbers, and that a number is the digits that end a name.
+- Seen: IMG_0411, IMG_0412, IMG_E0411, with no warning. Likewise IMG_0411.JPG is printed before
+  MVI_0410.MOV, and a frame renamed kiss_0412.CR3 after IMG_0413.CR3.
+
+**3. One wrong pair makes a large season take over two minutes to open.** Cameras A to F each take
+100 frames, 200 seconds apart, at each of 100 shoots, 3 days apart. They're A_0000.CR3 to A_9999.CR3
+and so on. B to F have a change with no `by` at the first frame of every shoot but the first, and a
+pair with A at frames 10 and 90 of each. That's 60,000 files, 495 changes and 1,000 true pairs. The
+first line of the pairs is the wrong one, `A_9950.CR3,B_0050.CR3`.
+
+- Right: a few seconds. It takes 1.7 without that line, and 2.3 with it last.
+- Seen: 138 seconds before the first screen. With four cameras it's 24 seconds, and with four
+  cameras and 30 shoots it's under one, so only a very busy studio would meet this.
+
+### For the owner to decide
+No page rules these out, but each could hurt. I saw them all, and there's no warning unless I say so.
+
+1. **An option that's given twice drops the first file.** `--chosen mine.txt --chosen client.txt`
+   chooses only the client's, and doesn't say so. `--pairs` and `--changes` do the same. That's usual
+   for a command, but rules 4, 9 and 11 could be read against it. Should it be refused?
+2. **A file that's listed again with no time is a second picture.** Add `a/IMG_1.CR3,,,5` to give a
+   dated raw file a rating, and `a` prints it twice, under two numbers. Its bare sidecar then joins
+   neither. With the filter at 5 stars, the raw file is printed without its JPEG. The only warning
+   is that the list ends with undated pictures.
+3. **A rating of 0 hides five stars.** A raw file's 0 wins over its JPEG's 5, and IMG_1.CR3.dop's 0
+   over IMG_1.xmp's 5. So `5`, `a` and `p` leave those pictures out. Cameras write 0 for unrated.
+4. **An export's zone moves its raw file.** Two raw files with no zone are at 14:00 and 14:10. If an
+   editor stamped their JPEGs +01:00 and +02:00, the first is printed last, at 15:00. If their
+   numbers are consecutive, she's told that the clock was set back. With two such JPEGs of one raw
+   file, it stays with whichever is listed first, and the other is a picture an hour away.
+5. **An edit of the picture named as `before` lands after the change.** IMG_0412-Edit.tif has
+   IMG_0412.CR3's time. With `IMG_0412.CR3,IMG_0413.CR3,-1h` it's an hour late. After a flat battery
+   it's dated 2052, and the warning only says that a stretch was moved.
+6. **A misspelled optional column is ignored.** With `moved by` for `by`, the reference's later
+   pictures stay an hour out, and are `aligned`.
+7. **An unaligned stretch can move the reference.** B's clock is a year fast until it's put right,
+   and B is then paired with a later stretch of the reference. Both true stretches are moved on by
+   322 days, and stay `aligned`, while the wrong one stays put. She's told that they were moved.
+8. **A wrong pair near the top gets the true ones blamed.** In bug 3, 199 true pairs "contradict the
+   others", and 99 stretches are moved. Of 299 warnings, none gives the wrong pair's line, and just
+   one gives its time.
