@@ -67,3 +67,28 @@ pub fn sheet_of(header: Str, rows: Str) -> Text {
   )
   "{header}\n{lines.join("\n")}"
 }
+
+// A listing of 2026, from rows such as "a/1.CR3 A 14:00 *5, 2.MOV A 03-01 09:00Z, a/1.xmp". Any of
+// the camera, the time and the rating may be left out, and the day is 13 June unless one is given.
+pub fn listing_of_files(rows: Str) -> Text {
+  var text = "file,camera,time,rating\n"
+  for row in rows.split(',') {
+    words = row.words().list()
+    var camera = "", day = "06-13", time = "", rating = ""
+    for word in words[1..] {
+      if word.strip_prefix("*") is some(stars) {
+        rating = stars
+      } else if word.has(':') {
+        time = "2026-{day} {word[..5]}:00{word[5..]}"
+      } else if word.has('-') {
+        day = word
+      } else {
+        camera = word
+      }
+    }
+
+    text.add("{words[0]},{camera},{time},{rating}\n")
+  }
+
+  text
+}

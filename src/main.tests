@@ -465,3 +465,47 @@ test "a quote in a list is part of a name, and a warning escapes control charact
   expect Log.lines
     == [`shoot: In chosen.txt, line 2 was skipped, since \x1b[2J isn't in the listing.`]
 }
+
+// Each picture that's printed, as its true time and its files.
+fn pictures_printed(rows: Str, keys: Str = "ap") -> List<Text> {
+  run_as_written()
+  Env.arguments = ["listing.csv", "--csv"]
+  Fs.files["listing.csv"] = fixtures.listing_of_files(rows).into_bytes()
+  printed = printed_after(keys)
+  var found = Map<Text, Text>()
+  for line in printed.lines()[1..] {
+    [number, path, _, time, _] = line.split(',').list() else panic("there are five columns")
+    found.get_or_insert(number, Text(time.slice(11, 16) else "undated")).add(" {path}")
+  }
+
+  found.values()
+}
+
+test "a sidecar that's named after a file is printed with it, whatever its extension" {
+  extension = each("MOS", "DCR", "AVI", "QQQ")
+  (raw, further) = ("L_0001.{extension}", "L_0001_01.{extension}.xmp")
+  expect pictures_printed("{raw} A 14:00, {raw}.xmp, {further}")
+    == ["14:00 {raw} {raw}.xmp {further}"]
+  expect Log.lines.is_empty()
+}
+
+test "a picture with two raw files has the sidecar of each" {
+  (first, second) = each(("P1.ORF", "P1.ORI"), ("P1.3FR", "P1.FFF"))
+  expect pictures_printed("{first} A 14:00, {second} A 14:00, {first}.xmp, {second}.xmp")
+    == ["14:00 {first} {second} {first}.xmp {second}.xmp"]
+  expect Log.lines.is_empty()
+}
+
+test "a sidecar stays beside its raw file, though it has a namesake's time" {
+  (path, camera, is_of_b) = each(
+    ("b/IMG_1.CR3.xmp", "", true),
+    ("b/IMG_1.xmp", "", true),
+    ("xmp/IMG_1.xmp", "", false),
+    ("b/IMG_1.xmp", "A", false),
+    ("b/IMG_1.CR3.xmp", "A", false),
+  )
+  (of_a, of_b) = if is_of_b { ("", " {path}") } else { (" {path}", "") }
+  expect pictures_printed("a/IMG_1.CR3 A 10:00, b/IMG_1.CR3 B 11:00, {path} {camera} 10:00")
+    == ["10:00 a/IMG_1.CR3{of_a}", "11:00 b/IMG_1.CR3{of_b}"]
+  expect Log.lines == [b_unaligned]
+}
