@@ -4,7 +4,15 @@ import ./fixtures { shoot_of }
 type Few = Int where 0 <= it <= 2
 
 // The companions give no time, so some can be matched to their raw file and some can't.
-type Companion = absent | beside | elsewhere | jpeg_elsewhere | second_edit | second_edit_elsewhere
+type Companion =
+  | absent
+  | beside
+  | elsewhere
+  | jpeg_elsewhere
+  | second_edit
+  | second_edit_elsewhere
+  | beside_unknown_format
+
 type Shot { number: Few, companion: Companion, is_chosen: Bool }
 
 fn companion_of(shot: Shot) -> Text? {
@@ -15,6 +23,7 @@ fn companion_of(shot: Shot) -> Text? {
     :jpeg_elsewhere => "jpeg/{shot.number}.JPG"
     :second_edit => "raw/{shot.number}_01.CR3.xmp"
     :second_edit_elsewhere => "xmp/{shot.number}_01.CR3.xmp"
+    :beside_unknown_format => "raw/{shot.number}.MOS.xmp"
   }
 }
 
@@ -22,7 +31,8 @@ test "a raw file is printed with its companion, or else with a warning" (drawn: 
   shots = drawn.first_items(9)
   var rows = "file,camera,time\n"
   for day, shot in shots {
-    rows.add("raw/{shot.number}.CR3,R5,2026-06-1{day} 14:00:00\n")
+    extension = if shot.companion is :beside_unknown_format { "MOS" } else { "CR3" }
+    rows.add("raw/{shot.number}.{extension},R5,2026-06-1{day} 14:00:00\n")
     if companion_of(shot) is some(path) { rows.add("{path},,\n") }
   }
 

@@ -539,3 +539,64 @@ test "whatever a listing says, a raw file's sidecar is only in a picture that sh
     }
   }
 }
+
+// Any rows of one name, with each path once. A sidecar may keep any other file's whole name.
+fn namesakes_from(clues: [(Clue, u8)]) -> List<Record> {
+  extensions = [".CR3", ".NEF", ".JPG", ".MOS", ".QQQ", ".CR3.tif.jpg"]
+  var records = List<Record>()
+  for (clue, pick) in clues.first_items(8) {
+    start = "{["", "a/", "a/b/"][clue.folder]}1"
+    file = "{start}{extensions[pick % 6]}"
+    named = records.get(pick % 6)?.path else file
+    path = [file, "{start}.xmp", "{named}{[".xmp", ".out.pp3"][pick % 2]}"][clue.extension]
+    if records.any(record => record.path == path) { continue }
+    records.push(Record {
+      path,
+      camera: ["", "R5", "Z6"][clue.camera],
+      taken: clue.time.map(time => time * 9000),
+    })
+  }
+
+  records
+}
+
+fn holder_of(path: Str, all: [Picture]) -> Picture {
+  [picture] = all.filter(picture => picture.files.any(file => file == path))
+    else panic("{path} should be in one picture")
+  picture
+}
+
+fn may_be_from(record: Record, picture: Picture) -> Bool {
+  record.camera.is_empty() or record.camera == picture.camera
+}
+
+fn is_sidecar(path: Str) -> Bool { path.ends_with(".xmp") or path.ends_with(".pp3") }
+
+test "whatever a listing says, a sidecar is with the file that it's named after" (
+  clues: List<(Clue, u8)>,
+) {
+  records = namesakes_from(clues)
+  found = gather(records)
+  for file in records.filter(record => not is_sidecar(record.path)) {
+    picture = holder_of(file.path, found)
+    for sidecar in records {
+      if sidecar.path != "{file.path}.xmp" and sidecar.path != "{file.path}.out.pp3" { continue }
+      expect picture.files.has(sidecar.path) == may_be_from(sidecar, picture)
+    }
+  }
+}
+
+test "whatever a listing says, a sidecar doesn't leave its raw file for another folder" (
+  clues: List<(Clue, u8)>,
+) {
+  records = namesakes_from(clues)
+  found = gather(records)
+  for sidecar in records {
+    folder = sidecar.path.strip_suffix("1.xmp") else continue
+    raws = records.filter(raw => raw.path == "{folder}1.CR3" or raw.path == "{folder}1.NEF")
+    if raws.any(raw => may_be_from(sidecar, holder_of(raw.path, found))) {
+      others = holder_of(sidecar.path, found).files.filter(path => not is_sidecar(path))
+      expect others.is_empty() or others.any(path => path.starts_with("{folder}1."))
+    }
+  }
+}
