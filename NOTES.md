@@ -29,9 +29,12 @@
 **Companions**
 - Companions have the same name apart from folder, case and extensions, so IMG_1-Edit.tif is a
   picture of its own. Before the last extension only known ones count, as in IMG_1.CR3.jpg.
-  Files whose names differ in any other way stay apart, like a Pixel's PXL_1.MP.jpg, except for
-  darktable's further edits. Files that name different cameras are never companions, even if it's
+  Files whose names differ in any other way stay apart, like a Pixel's PXL_1.MP.jpg, except for the
+  two kinds of sidecar below. Files that name different cameras are never companions, even if it's
   one camera spelled two ways, like R5 and r5.
+- A sidecar that's named after a listed file in its folder, extension and all, is that file's
+  companion, whatever the extension, the picture's raw formats and the sidecar's time. If several
+  pictures have that path, the rules below pick among them.
 - darktable's further edit NAME_NN.EXT.xmp, where NN is two digits, is a companion of NAME.EXT in
   its own folder, unless a file other than a sidecar, in any folder, has the name NAME_NN. It never
   joins another camera's picture. Its rating counts only if no other file of the picture gives one,
@@ -43,8 +46,11 @@
 - A file with no time or no camera joins a picture with the same time, or else one in its own
   folder. A sidecar also joins one in a folder above it, but not above the nearest folder that has
   any dated pictures. Its own time never rules that out.
-- Such a file never joins a picture in another raw format than the one that it has or names, so
-  IMG_1.NEF.xmp isn't IMG_1.CR3's. A DNG goes with any format.
+- A sidecar that's beside a raw file, and gives no other camera or raw format, never goes to a
+  picture with no file in that folder, whatever time it gives. Other sidecars don't count as files
+  there.
+- A file doesn't join by its folder or its time alone if the picture is in another raw format than
+  the one that it has or names, so IMG_1.NEF.xmp isn't IMG_1.CR3's. A DNG goes with any format.
 - A sidecar that names a raw format, even DNG, joins a picture with no raw file only if it gives that
   picture's camera or time. IMG_1.CR3.jpg.xmp still joins IMG_1.CR3.jpg, which is the file that it
   names, and a lost raw file's sidecars stay together.

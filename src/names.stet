@@ -70,6 +70,20 @@ pub fn original_of(path: Str, picture_stems: Set<Text>) -> Name? {
   parse("{start}.{extension}")
 }
 
+// The start of a sidecar's path that names a listed file, extension and all, such as L_1.MOS for
+// L_1.MOS.xmp. For L_1.MOS.xmp.bak that's L_1.MOS too, or failing that L_1.MOS.xmp.
+pub fn subject_of(sidecar: Str, listed: Set<Name>) -> Str? {
+  var rest = sidecar, found: Str? = none
+  while rest.cut_last('.') is (before, some(_)) and file_name(before).has('.') {
+    name = parse(before)
+    if listed.has(name) { found = before }
+    if name.kind is not :sidecar { break }
+    rest = before
+  }
+
+  found
+}
+
 pub fn Name.is_movie(self) -> Bool { @extension is "mov" | "mp4" }
 
 // Here a DNG counts as raw.

@@ -99,10 +99,18 @@ fn relied_on(whole: Shoot, positions: [Size]) -> List<Placed> {
   )
 }
 
-// The undated files that aren't printed, but have the name of one that is, or of a further edit of
-// it. They couldn't be matched to a picture, so they may well be its companions.
+// The undated files that aren't printed, but have the name of one that is, with or without its
+// extension, or of a further edit of it. They couldn't be matched to a picture, so they may well be
+// its companions.
 fn left_behind(whole: Shoot, positions: [Size]) -> List<Text> {
   printed = Set.of(positions)
+  left = List
+    .filled_by(whole.size(), at => Size(at))[whole.placed.size..]
+    .filter(at => not printed.has(at))
+  if left.is_empty() { return [] }
+
+  printed_names =
+    Set.of(positions.flat_map(position => whole.picture_at(position).files.map(names.parse)))
   stems = Set.of(positions.map(position => names.parse(whole.picture_at(position).files[0]).stem))
   picture_stems = Set.of(whole.catalog.pictures.filter_map(picture => {
     name = names.parse(picture.files[0])
@@ -110,11 +118,13 @@ fn left_behind(whole: Shoot, positions: [Size]) -> List<Text> {
   }))
 
   var found = List<Text>()
-  for position in whole.placed.size..whole.size() {
-    if printed.has(position) { continue }
+  for position in left {
     files = whole.picture_at(position).files
-    original = names.original_of(files[0], picture_stems)
-    if stems.has(names.parse(files[0]).stem) or (original is some(name) and stems.has(name.stem)) {
+    name = names.parse(files[0])
+    if stems.has(name.stem)
+        or (names.original_of(files[0], picture_stems) is some(original)
+          and stems.has(original.stem))
+        or (name.kind is :sidecar and names.subject_of(files[0], printed_names) is not none) {
       found.extend(files)
     }
   }

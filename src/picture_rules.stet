@@ -60,6 +60,7 @@ spec fn clash(a: File, b: File) -> Bool {
 // This file shows that a raw file's sidecar may be its picture's.
 spec fn vouches_for(member: File, sidecar: File) -> Bool {
   member.name.kind is :raw
+    or sidecar.subject == member.name
     or (sidecar.record.camera.size > 0 and sidecar.record.camera == member.record.camera)
     or gives_time_of(sidecar, member)
     or (sidecar.name.developed_as == member.name.extension
@@ -79,7 +80,17 @@ spec fn has_no_stray_sidecar(family: [File]) -> Bool {
   }
 }
 
+// A sidecar fits the file that it's named after, unless they're from two cameras.
+spec fn fits_by_name(file: File, family: [File]) -> Bool {
+  (any member in family { file.subject == member.name })
+    and every member in family { not differ(file.record.camera, member.record.camera) }
+}
+
 spec fn fits(file: File, family: [File]) -> Bool {
+  fits_by_name(file, family) or fits_by_clues(file, family)
+}
+
+spec fn fits_by_clues(file: File, family: [File]) -> Bool {
   fits_by_place = (any member in family { is_kept_near(file, member) })
     and (every member in family { member.record.path != file.record.path })
     and not (is_dated_picture(file) and any member in family { is_dated_picture(member) })
@@ -90,6 +101,28 @@ spec fn fits(file: File, family: [File]) -> Bool {
     and (fits_by_place
       or (any member in family { is_same_file(file, member) })
       or any member in family { gives_time_of(file, member) })
+}
+
+spec fn is_beside_its_raw_file(file: File, families: [Family]) -> Bool {
+  file.name.kind is :sidecar and any family in families {
+    (any raw in family {
+      raw.name.kind is :raw and raw.name.folder == file.name.folder
+    }) and every member in family { not clash(file, member) }
+  }
+}
+
+spec fn is_kept_in(folder: Str, family: [File]) -> Bool {
+  any member in family {
+    member.name.folder == folder
+      and (member.name.kind is not :sidecar or every each in family { each.name.kind is :sidecar })
+  }
+}
+
+// No time takes a sidecar from beside its raw file to a picture that's kept elsewhere.
+spec fn may_join(file: File, family: [File], families: [Family]) -> Bool {
+  fits_by_name(file, family)
+    or (fits_by_clues(file, family)
+      and (is_kept_in(file.name.folder, family) or not is_beside_its_raw_file(file, families)))
 }
 
 spec fn has_its_original(file: File, files: [File]) -> Bool {
@@ -120,10 +153,11 @@ spec fn is_tied(file: File, other: File) -> Bool {
   are_one_exposure(file, other)
     or gives_time_of(file, other)
     or is_same_file(file, other)
+    or file.subject == other.name
     or (is_kept_near(file, other) and not (is_dated_picture(file) and is_dated_picture(other)))
 }
 
-// Each file after the first has the time or the place of one before it.
+// Each file after the first has the time, the place or the whole name of one before it.
 spec fn is_tied_together(family: [File]) -> Bool {
   every j in 1..family.size {
     any i in 0..j { is_tied(family[j], family[i]) }

@@ -31,8 +31,16 @@ pub fn Picture.move_by(edit self, ms: Int) {
 pub const companion_tolerance_ms = 2000
 
 // `home_size` is the length of the nearest folder that holds both this file and any dated picture.
-// A further edit has its `original`, which is a listed file, and takes that one's stem.
-type File { record: Record, name: Name, home_size: Size = 0, original: Name? = none }
+// A sidecar's `subject` is the listed file that it's named after. One that would have another stem
+// than its file, as a further edit or L_1.MOS.xmp would, has that file as its `original`. It takes
+// that one's stem, and fits no other picture.
+type File {
+  record: Record,
+  name: Name,
+  home_size: Size = 0,
+  subject: Name? = none,
+  original: Name? = none,
+}
   claim names.parse(@record.path) returns _
     and @name == Name {
       ..names.parse(@record.path),
@@ -125,23 +133,38 @@ fn files_of(records: [Record]) -> List<File> {
   claim every at, file in result { file.record == records[at] }
 
   var files = records.map(record => File { record, name: names.parse(record.path) })
-  var homes = Set<Text>(), picture_names = Set<Name>(), picture_stems = Set<Text>()
+  var homes = Set<Text>(), listed = Set<Name>(), picture_stems = Set<Text>()
   for file in files {
+    _ = listed.add(file.name)
     if file.is_sidecar() { continue }
     if file.record.taken is not none { _ = homes.add(file.name.folder) }
-    _ = picture_names.add(file.name)
     _ = picture_stems.add(file.name.stem)
   }
 
   for edit file in files {
     file.home_size = nearest_home(file.name.folder, homes)
-    if names.original_of(file.record.path, picture_stems) is some(original)
-        and picture_names.has(original) {
-      file = File { ..file, name: Name { ..file.name, stem: original.stem }, original }
-    }
+    if file.is_sidecar() { file = linked(file, listed, picture_stems) }
   }
 
   files
+}
+
+// The sidecar with its subject and its original, if those are listed.
+fn linked(sidecar: File, listed: Set<Name>, picture_stems: Set<Text>) -> File {
+  named = names.subject_of(sidecar.record.path, listed)
+  subject = named.map(names.parse)
+  original = if names.original_of(named else sidecar.record.path, picture_stems) is some(edited)
+      and edited.kind is not :sidecar
+      and listed.has(edited) {
+    some(edited)
+  } else if subject?.stem != sidecar.name.stem {
+    subject
+  } else {
+    none
+  }
+
+  name = Name { ..sidecar.name, stem: original?.stem else sidecar.name.stem }
+  File { ..sidecar, name, subject, original }
 }
 
 fn nearest_home(folder: Str, homes: Set<Text>) -> Size {
@@ -153,6 +176,8 @@ fn nearest_home(folder: Str, homes: Set<Text>) -> Size {
 }
 
 fn File.is_sidecar(self) -> Bool { @name.kind is :sidecar }
+
+fn File.is_further_edit(self) -> Bool { @original is not none and @original != @subject }
 
 fn File.is_fully_known(self) -> Bool {
   not @is_sidecar() and not @record.camera.is_empty() and @record.taken is not none
@@ -338,6 +363,7 @@ fn families_by_time(unsorted: [File]) -> List<Family> {
 // does. The folders of its sidecars don't count, since other pictures' sidecars are kept there too.
 type Evidence {
   is_repeat: Bool = false,
+  has_subject: Bool = false,
   has_same_time: Bool = false,
   folder_size: Int = -1,
   is_described: Bool = false,
@@ -347,19 +373,27 @@ Evidence is Ordered
 
 // A file that fits two families equally well joins neither, since a wrong guess would go unnoticed.
 fn likeliest_family(file: File, families: [Family]) -> Size? {
-  claim if result is some(at) { at < families.size and fits(file, families[at]) }
+  claim if result is some(at) {
+    at < families.size and may_join(file, families[at], families)
+  }
+
   claim every at in 0..families.size {
-    if fits(file, families[at])
+    if may_join(file, families[at], families)
         and every other in 0..families.size { other == at or not fits(file, families[other]) } {
       result == at
     }
   }
 
+  is_beside_raw = file.is_sidecar() and families.any(family => has_raw_beside(file, family))
   var best: Evidence? = none, found: Size? = none
   for at, family in families {
-    invariant (best is none) == every i in 0..at { not fits(file, families[i]) }
+    invariant (best is none) == every i in 0..at { not may_join(file, families[i], families) }
 
     evidence = evidence_for(file, family) else continue
+    if is_beside_raw and not evidence.has_subject and not is_in_folder(family, file.name.folder) {
+      continue
+    }
+
     if best == evidence {
       found = none
     } else if best is not some(other) or other < evidence {
@@ -368,6 +402,24 @@ fn likeliest_family(file: File, families: [Family]) -> Size? {
   }
 
   found
+}
+
+// Whether the family has a raw file in the sidecar's folder, and nothing that rules the sidecar
+// out.
+fn has_raw_beside(sidecar: File, family: Family) -> Bool {
+  family.any(member => member.name.kind is :raw and member.name.folder == sidecar.name.folder)
+    and not family.any(member => {
+      disagree(sidecar.record.camera, member.record.camera)
+        or disagree(sidecar.name.raw_format(), member.name.raw_format())
+    })
+}
+
+// Sidecars only count if the family has nothing else, so that one doesn't draw another away.
+fn is_in_folder(family: Family, folder: Str) -> Bool {
+  has_only_sidecars = family.all(member => member.is_sidecar())
+  family.any(
+    member => member.name.folder == folder and (has_only_sidecars or not member.is_sidecar())
+  )
 }
 
 fn evidence_for(file: File, family: Family) -> Evidence? {
@@ -380,6 +432,7 @@ fn evidence_for(file: File, family: Family) -> Evidence? {
     invariant has_same_path == any each in family[..at] { each.record.path == file.record.path }
     invariant has_time == any each in family[..at] { is_dated_picture(each) }
     invariant evidence.is_repeat == any each in family[..at] { is_same_file(file, each) }
+    invariant evidence.has_subject == any each in family[..at] { file.subject == each.name }
     invariant evidence.has_same_time == any each in family[..at] { gives_time_of(file, each) }
 
     if disagree(file.record.camera, member.record.camera) { return none }
@@ -390,6 +443,7 @@ fn evidence_for(file: File, family: Family) -> Evidence? {
       }
     }
 
+    if file.subject == member.name { evidence.has_subject = true }
     if file.has_time_of(member) { evidence.has_same_time = true }
     if file.name.describes == member.name.extension { evidence.is_described = true }
     if file.record.path == member.record.path {
@@ -404,7 +458,12 @@ fn evidence_for(file: File, family: Family) -> Evidence? {
   has_other_time = has_time and file.record.taken is not none and not file.is_sidecar()
   fits_by_place = is_near and not has_other_time and not has_same_path
   fits_by_time = evidence.has_same_time and (is_near or file.original is none)
-  if not (evidence.is_repeat or fits_by_time or fits_by_place) { return none }
+  if not (evidence.is_repeat or fits_by_time or fits_by_place) {
+    // The subject is then all there is to go by, so another picture that has it comes first.
+    return if evidence.has_subject { Evidence { has_subject: true } } else { none }
+  }
+
+  if evidence.has_subject { return evidence }
 
   // This is slower, and few families get so far.
   if family.any(member => disagree(file.name.raw_format(), member.name.raw_format())) {
@@ -459,7 +518,7 @@ fn picture_of(family: Family) -> Picture {
   paths.dedup()
 
   rated = files.min_by(
-    file => (file.record.rating is none, file.original is not none, not file.is_sidecar())
+    file => (file.record.rating is none, file.is_further_edit(), not file.is_sidecar())
   )
 
   // A movie may be stamped in UTC, so a still picture's time is preferred.

@@ -600,3 +600,48 @@ test "whatever a listing says, a sidecar doesn't leave its raw file for another 
     }
   }
 }
+
+test "a sidecar may be named after another sidecar, or have several extensions of its own" {
+  paths = each(
+    "1.MOS 1.MOS.out.pp3 1.mos.XMP.bak",
+    "1.CR3 1.CR3.bmp 1.CR3.bmp.xmp",
+    "1.CR3.bmp 1.CR3.bmp.xmp",
+    "1.CR3 1_01.CR3.xmp 1_01.CR3.xmp.bak",
+  )
+  expect grouped(paths.words().map(bare)) == [paths]
+}
+
+test "an unknown extension only comes off a sidecar, for the very file in its own folder" {
+  other = each(
+    bare("b/1.MOS.xmp"),
+    bare("a/b/1.MOS.xmp"),
+    bare("a/1.QQQ.xmp"),
+    shot("a/1.MOS.jpg", "R5", 0),
+    shot("a/1.MOS.xmp", "Z6", 50),
+  )
+  expect gather([shot("a/1.MOS", "R5", 0), shot("a/1.NEF", "Z6", 50), other]).size == 3
+}
+
+test "a sidecar of an unknown format gives the rating, as any other does" {
+  records = [Record { ..shot("1.MOS", "R5", 0), rating: 2 }, rated("1.MOS.xmp", 4)]
+  expect with_ratings(records) == [("1.MOS 1.MOS.xmp", 4)]
+}
+
+test "where a path is reused, each picture gets a row of the sidecar that's named after it" {
+  rows = [shot("1.MOS", "R5", 0), shot("1.MOS", "R5", 50), shot("1.MOS.xmp", "", 0)]
+  expect grouped(rows + [shot("1.MOS.xmp", "", each(50, 500))])
+    == ["1.MOS 1.MOS.xmp", "1.MOS 1.MOS.xmp"]
+}
+
+test "a sidecar's time still picks among the pictures of its folder, or where there's no raw file" {
+  (beside, taken) = each(("b/1.CR3", "b/1.JPG"), ("b/1.JPG", "a/1.CR3"))
+  expect grouped([shot(beside, "Z6", 50), shot(taken, "R5", 0), shot("b/1.xmp", "", 0)])
+    .has("{taken} b/1.xmp")
+}
+
+test "a sidecar isn't drawn from its raw file by another sidecar, or by being listed twice" {
+  other = each(shot("b/1.dop", "R5", 50), shot("b/1.xmp", "", 0))
+  found =
+    grouped([shot("a/1.CR3", "R5", 50), shot("b/1.CR3", "Z6", 0), other, shot("b/1.xmp", "", 50)])
+  expect found.has("b/1.CR3 b/1.xmp") and not found[0].contains("xmp")
+}
