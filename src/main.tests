@@ -509,3 +509,44 @@ test "a sidecar stays beside its raw file, though it has a namesake's time" {
     == ["10:00 a/IMG_1.CR3{of_a}", "11:00 b/IMG_1.CR3{of_b}"]
   expect Log.lines == [b_unaligned]
 }
+
+const one_guess = "shoot: The zone of 1 picture from A is a guess, so it may be hours out."
+
+test "no kind of movie in UTC moves the stills around it" {
+  clip = "clip.{each("MP4", "MOV", "M4V", "MTS", "M2TS", "AVI", "MXF", "LRF", "LRV")}"
+  expect pictures_printed(
+    "IMG_0001.JPG A 09:00+02:00, IMG_0002.CR3 A 14:00, {clip} A 12:10Z, IMG_0003.CR3 A 14:20"
+  ) == ["09:00 IMG_0001.JPG", "14:00 IMG_0002.CR3", "14:10 {clip}", "14:20 IMG_0003.CR3"]
+  expect Log.lines.is_empty()
+}
+
+test "a drone's movie in UTC is warned of, whatever comes with it" {
+  (other, files) = each(
+    ("DJI_0002.SRT", "DJI_0002.MP4 DJI_0002.SRT"),
+    ("DJI_0002.LRF", "DJI_0002.LRF DJI_0002.MP4"),
+    ("DJI_0002.LRF A 12:10Z", "DJI_0002.LRF DJI_0002.MP4"),
+  )
+  expect pictures_printed(
+    "DJI_0001.JPG A 14:00, DJI_0002.MP4 A 12:10Z, {other}, DJI_0003.JPG A 14:20"
+  ) == ["12:10 {files}", "14:00 DJI_0001.JPG", "14:20 DJI_0003.JPG"]
+  expect Log.lines == [one_guess]
+}
+
+test "a Live Photo doesn't silence the warning about another movie" {
+  live = "IMG_0001.JPG A 03-01 10:00, IMG_0001.MOV A 03-01 10:00Z"
+  expect pictures_printed(
+    "{live}, IMG_0002.JPG A 14:00, IMG_0003.MOV A 13:10Z, IMG_0004.JPG A 14:20"
+  )
+    == [
+      "10:00 IMG_0001.JPG IMG_0001.MOV",
+      "13:10 IMG_0003.MOV",
+      "14:00 IMG_0002.JPG",
+      "14:20 IMG_0004.JPG",
+    ]
+  expect Log.lines == [one_guess]
+}
+
+test "a Live Photo's movie doesn't move the next still, or change places with it" {
+  expect pictures_printed("1.JPG A 09:00+02:00, 2.JPG A 14:00, 2.MOV A 14:00Z, 3.CR3 A 14:20")
+    == ["09:00 1.JPG", "14:00 2.JPG 2.MOV", "14:20 3.CR3"]
+}
