@@ -2,14 +2,22 @@
 const raws =
   "3fr arw cr2 cr3 crw dng erf fff gpr iiq mrw nef nrw orf pef raf raw rw2 rwl sr2 srf srw x3f"
 
-const developed = "avif heic heif hif jpeg jpg jxl mov mp4 png psd tif tiff webp"
-const sidecars = "aae acr arp cof cop cos cot dop dr4 json nksc on1 out pp3 supplemental-metadata thm txt vrd wav xml xmp"
+const stills = "avif heic heif hif jpeg jpg jxl png psd tif tiff webp"
+const movies = "avi lrf lrv m2ts m4v mov mp4 mts mxf"
+const developed = "{stills} {movies}"
+const sidecars = "aae acr arp cof cop cos cot dop dr4 json nksc on1 out pp3 srt supplemental-metadata thm txt vrd wav xml xmp"
 
 test "each extension has its kind, in either case" {
   (extensions, kind) = each((raws, Kind.raw), (developed, Kind.developed), (sidecars, Kind.sidecar))
   for extension in extensions.words() {
     expect parse("IMG_1.{extension}").kind == kind
     expect parse("IMG_1.{extension.upper_ascii()}").kind == kind
+  }
+}
+
+test "only a movie's extension makes a movie" {
+  for extension in "{raws} {developed} {sidecars} qqq".words() {
+    expect parse("IMG_1.{extension}").is_movie() == movies.words().has(extension)
   }
 }
 

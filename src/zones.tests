@@ -167,12 +167,32 @@ test "a picture with no zone is warned of, if it's between two different ones" {
   expect warnings_for("{rows}+02:00").is_empty()
 }
 
-// A live picture is a still and a movie, and the movie gives the zone for both.
+// A live picture is a still and a movie, of which only the movie gives the zone.
 type Medium = still | movie | live
-type Capture { is_by_b: Bool, medium: Medium, zone: Bool? }
+type Extra = nothing | subtitles | bare_preview | dated_preview
+type Capture { is_by_b: Bool, medium: Medium, zone: Bool?, format: u8, extra: Extra }
 
 fn Capture.camera(self) -> Str {
   if @is_by_b { "B" } else { "A" }
+}
+
+// The rows of the capture that's this many hours after 10:00.
+fn Capture.rows(self, at: Size) -> List<Text> {
+  cells = "{@camera()},2026-06-13 {10 + at}:00:00"
+  zone = @zone.map(is_east => if is_east { "+02:00" } else { "-04:00" }) else ""
+  if @medium is :still { return ["{at}.JPG,{cells}{zone}"] }
+
+  format = ["MOV", "MP4", "M4V", "MTS", "M2TS", "AVI", "MXF", "LRV"][@format % 8]
+  var rows: List<Text> = ["{at}.{format},{cells}{zone}"]
+  if @medium is :live { rows.push("{at}.HEIC,{cells}") }
+  match @extra {
+    :nothing => {}
+    :subtitles => rows.push("{at}.SRT,,")
+    :bare_preview => rows.push("{at}.LRF,,")
+    :dated_preview => rows.push("{at}.LRF,{cells}{zone}")
+  }
+
+  rows
 }
 
 // Whether nothing settles this one's zone, in the words of NOTES.md.
@@ -184,7 +204,7 @@ fn is_a_guess(all: [Capture], at: Size) -> Bool {
     stills = before + after
     return own.medium is :movie
       and not stills.is_empty()
-      and stills.all(still => still.zone is none)
+      and stills.all(still => still.zone is none or still.medium is :live)
   }
 
   before.filter_map(still => still.zone).last() is some(earlier)
@@ -199,10 +219,7 @@ test "every guessed zone is counted in its camera's warning, and no other" (
   all = drawn.first_items(12)
   var lines = List<Text>(), counts = Map<Text, Int>()
   for at, capture in all {
-    cells = "{capture.camera()},2026-06-13 {10 + at}:00:00"
-    zone = capture.zone.map(is_east => if is_east { "+02:00" } else { "-04:00" }) else ""
-    lines.push("{at}.{if capture.medium is :still { "JPG" } else { "MOV" }},{cells}{zone}")
-    if capture.medium is :live { lines.push("{at}.HEIC,{cells}") }
+    lines.append(capture.rows(at))
     if is_a_guess(all, at) { counts.increment(capture.camera()) }
   }
 
@@ -212,6 +229,20 @@ test "every guessed zone is counted in its camera's warning, and no other" (
     == counts
       .map((camera, count) => "The zone of {count.with_noun("picture", "pictures")} from {camera}")
       .sorted()
+}
+
+test "a still with no movie of its own has the time that it would if no movie gave a zone" (
+  drawn: List<Capture>,
+) {
+  var rows = List<Text>(), without = List<Text>()
+  for at, capture in drawn.first_items(12) {
+    rows.append(capture.rows(at))
+    zone = if capture.medium is :still { capture.zone } else { none }
+    without.append(Capture { ..capture, zone }.rows(at))
+  }
+
+  expect placed(rows.join("\n")).filter(text => text.contains(".JPG")).sorted()
+    == placed(without.join("\n")).filter(text => text.contains(".JPG")).sorted()
 }
 
 test "a movie that's part of a still picture isn't warned of, but one with a sidecar is" {
