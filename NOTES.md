@@ -24,6 +24,7 @@
 9. A change of a clock that I've listed is never spread as drift.
 10. Starting from a list changes only what's chosen, and never the times, the order or the groups.
 11. No line of that list is skipped without my being told.
+12. A still never takes its zone from another picture's movie.
 
 ## Other rules
 **Companions**
@@ -59,7 +60,7 @@
 - A file that fits no picture, or two equally well, stands alone. With no time, or if it's a
   sidecar, it's listed under Undated and printed last.
 - A picture's time and lens are its raw file's if that has them, and a sidecar's rating wins. A
-  still picture's time is preferred to a movie's.
+  still picture's time and zone are preferred to a movie's.
 
 **Clocks**
 - One camera is the reference, and the others are set by it. It starts as the camera with the most
@@ -76,14 +77,18 @@
   used, with a warning.
 - Unaligned cameras are placed by their own clocks, or by each other's if pairs link them.
 - Pictures with no camera count as one camera, which can't be in a pair.
-- A camera's times are moved to the zone of its earliest still picture that gives one. A sidecar's
-  zone never counts. A file with no zone is moved as its companion is, or else as its camera's still
-  pictures around it are. Between two zones, the change is taken to fall in the longest pause.
+- A camera's times are moved to the zone of its earliest still picture that gives one, and a Live
+  Photo's movie only counts for that if no still file gives one. A sidecar's zone never counts. A
+  file with no zone is moved as its companion is, or else as its camera's still pictures around it
+  are. Between two zones, the change is taken to fall in the longest pause.
+- A Live Photo whose still gives no zone has its own movie's. But if that would also move a still
+  around it, all such Live Photos of that camera are moved as if they had no zone, to keep rules 3
+  and 12.
 - Two kinds of guessed zone are warned of, with the camera and the number of pictures. One is a
   picture with no zone, if the nearest of its camera's stills that give one, before it and after it,
   give different zones. The other is a movie, not part of a still picture, that gives a zone when
-  its camera has dated stills and none of them does. The Cameras box counts them all, and printing
-  counts those that are printed or in a pair that's used.
+  its camera has dated stills and no still file gives one itself. The Cameras box counts them all,
+  and printing counts those that are printed or in a pair that's used.
 - One camera's pictures with the same time are in order of their numbers, and 0001 follows 9999.
   Between cameras, the one with more pictures goes first. A frame with no fraction of a second goes
   first in its second, even if its number is higher.

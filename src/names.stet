@@ -21,11 +21,15 @@ table kind_of(extension: Str) -> Kind? {
   "gpr" or "iiq" or "mrw" or "nef" or "nrw" or "orf" or "pef" or "raf" => :raw
   "raw" or "rw2" or "rwl" or "sr2" or "srf" or "srw" or "x3f" => :raw
   "avif" or "heic" or "heif" or "hif" or "jpeg" or "jpg" or "jxl" => :developed
-  "mov" or "mp4" or "png" or "psd" or "tif" or "tiff" or "webp" => :developed
+  "png" or "psd" or "tif" or "tiff" or "webp" => :developed
   "aae" or "acr" or "arp" or "cof" or "cop" or "cos" or "cot" or "dop" => :sidecar
   "json" or "nksc" or "on1" or "pp3" or "thm" or "txt" or "wav" or "xmp" => :sidecar
-  "dr4" or "out" or "supplemental-metadata" or "vrd" or "xml" => :sidecar
-  else => none
+  "dr4" or "out" or "srt" or "supplemental-metadata" or "vrd" or "xml" => :sidecar
+  else                                        => if is_movie_extension(extension) { :developed } else { none }
+}
+
+fn is_movie_extension(extension: Str) -> Bool {
+  extension is "avi" | "lrf" | "lrv" | "m2ts" | "m4v" | "mov" | "mp4" | "mts" | "mxf"
 }
 
 // The path without its folders, which may be separated by / or \.
@@ -84,7 +88,7 @@ pub fn subject_of(sidecar: Str, listed: Set<Name>) -> Str? {
   found
 }
 
-pub fn Name.is_movie(self) -> Bool { @extension is "mov" | "mp4" }
+pub fn Name.is_movie(self) -> Bool { is_movie_extension(@extension) }
 
 // Here a DNG counts as raw.
 pub fn Name.is_raw_sidecar(self) -> Bool {

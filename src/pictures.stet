@@ -8,6 +8,7 @@ import ./zones
 
 // A raw file comes first in `files`, and sidecars come last. `taken` is the time that one of them
 // gives plus `moved_ms`, as in a Record, and `is_movie` says whether that file is a movie.
+// `has_movie_zone` says that only a movie gives the zone, as it often does for a Live Photo.
 pub data Picture {
   files: List<Text>,
   camera: Text = "",
@@ -17,6 +18,7 @@ pub data Picture {
   zone: Duration? = none,
   moved_ms: Int = 0,
   is_movie: Bool = false,
+  has_movie_zone: Bool = false,
 } where files.size > 0
 
 // The time as the listing gives it.
@@ -521,11 +523,10 @@ fn picture_of(family: Family) -> Picture {
     file => (file.record.rating is none, file.is_further_edit(), not file.is_sidecar())
   )
 
-  // A movie may be stamped in UTC, so a still picture's time is preferred.
-  dated = files.filter(file => not file.is_sidecar() and file.record.taken is not none)
-  timed_by = dated.min_by(file => file.name.is_movie())
-  stamps = dated.filter_map(file => file.record.stamp())
-  stamp = timed_by?.record.stamp().map(own => zones.with_companions_zone(own, stamps))
+  // A movie may be stamped in UTC, so a still picture's time and zone are preferred.
+  (stills, movies) = (stamps_of(files, are_movies: false), stamps_of(files, are_movies: true))
+  own = (stills.first() else movies.first()).map(first => zones.with_companions_zone(first, stills))
+  stamp = own.map(known => zones.with_companions_zone(known, movies))
   Picture {
     files: paths,
     camera: files.first_where(file => not file.record.camera.is_empty())?.record.camera else "",
@@ -533,6 +534,15 @@ fn picture_of(family: Family) -> Picture {
     lens: files.first_where(file => not file.record.lens.is_empty())?.record.lens else "",
     rating: rated?.record.rating else 0,
     zone: stamp?.zone,
-    is_movie: timed_by?.name.is_movie() else false,
+    is_movie: stills.is_empty() and not movies.is_empty(),
+    has_movie_zone: stamp?.zone is not none and (stills.is_empty() or own?.zone is none),
   }
+}
+
+fn stamps_of(files: [File], are_movies: Bool) -> List<Stamp> {
+  files.filter_map(file => if file.is_sidecar() or file.name.is_movie() != are_movies {
+    none
+  } else {
+    file.record.stamp()
+  })
 }

@@ -84,7 +84,13 @@ pub fn Catalog.cut(edit self, latest: [Change?]) {
   for id, shot in @stretches.shots {
     picture = @pictures[id]
     moved_ms = if picture.zone is none or picture.is_movie { none } else { some(picture.moved_ms) }
-    marked.push(Marked { camera: shot.camera, taken: shot.taken, change: latest[id], moved_ms })
+    marked.push(Marked {
+      camera: shot.camera,
+      taken: shot.taken,
+      change: latest[id],
+      moved_ms,
+      has_movie_zone: picture.has_movie_zone,
+    })
   }
 
   @stretches = Stretches.new(marked)

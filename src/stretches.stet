@@ -6,8 +6,14 @@ import ./times { Time }
 pub data Change { line: Size, before: Size?, after: Size, by_ms: Int? }
 
 // A dated picture, with the last of its camera's changes that came before it. A still that gives a
-// zone has `moved_ms`, as in a Picture.
-pub data Marked { camera: Size, taken: Time, change: Change? = none, moved_ms: Int? = none }
+// zone has `moved_ms` and `has_movie_zone`, as in a Picture.
+pub data Marked {
+  camera: Size,
+  taken: Time,
+  change: Change? = none,
+  moved_ms: Int? = none,
+  has_movie_zone: Bool = false,
+}
 
 // A dated picture, with the position of its stretch.
 pub data Shot { camera: Size, taken: Time, stretch: Size }
@@ -123,7 +129,8 @@ pub fn Stretches.new(pictures: [Marked]) -> Stretches {
 // its first. This is how far the first was moved, which is taken out again.
 fn moves_from_first_zones(pictures: [Marked]) -> Map<Size, Int> {
   var found = Map<Size, Int>()
-  for picture in pictures.filter(picture => picture.moved_ms is not none).sorted_by(key_of) {
+  zoned = pictures.filter(picture => picture.moved_ms is not none)
+  for picture in zoned.sorted_by(picture => (picture.has_movie_zone, key_of(picture))) {
     if picture.moved_ms is some(ms) { _ = found.get_or_insert(picture.camera, ms) }
   }
 

@@ -8,7 +8,7 @@ import ./pictures { Picture }
 import ./times { Stamp }
 
 // The row or the picture at this position, with the time that's written for it.
-type Dated { at: Size, stamp: Stamp, is_movie: Bool }
+type Dated { at: Size, stamp: Stamp, is_movie: Bool, has_movie_zone: Bool = false }
 
 // Sidecars are left as they are, since their zone may be that of the computer that wrote them.
 pub fn move_rows(edit records: List<Record>) {
@@ -27,7 +27,12 @@ pub fn move_pictures(edit all: List<Picture>) {
 }
 
 fn dated_pictures(positions: [Size], all: [Picture]) -> List<Dated> {
-  positions.filter_map(at => Dated { at, stamp: try all[at].stamp(), is_movie: all[at].is_movie })
+  positions.filter_map(at => Dated {
+    at,
+    stamp: try all[at].stamp(),
+    is_movie: all[at].is_movie,
+    has_movie_zone: all[at].has_movie_zone,
+  })
 }
 
 // The positions of the pictures that may be hours out, since the listing doesn't settle their zone.
@@ -36,15 +41,15 @@ pub fn guessed(all: [Picture]) -> Set<Size> {
   for _, positions in List.filled_by(all.size, at => Size(at)).group_by(at => all[at].camera[..]) {
     items = dated_pictures(positions, all).sorted_by(item => item.stamp.time)
     stills = items.filter(item => not item.is_movie)
-    found.extend(
-      if not stills.is_empty() and stills.all(still => still.stamp.zone is none) {
+    found.extend(between_zones(items))
+    if not stills.is_empty()
+        and stills.all(still => still.stamp.zone is none or still.has_movie_zone) {
+      found.extend(
         items
-          .filter(item => item.stamp.zone is not none and is_only_a_movie(all[item.at]))
+          .filter(item => item.is_movie and item.has_movie_zone and is_only_a_movie(all[item.at]))
           .map(item => item.at)
-      } else {
-        between_zones(items)
-      }
-    )
+      )
+    }
   }
 
   found
@@ -104,22 +109,40 @@ pub fn with_companions_zone(stamp: Stamp, others: [Stamp]) -> Stamp {
 
 // For one camera, each position that has to be moved, and by how many milliseconds.
 fn moves(unsorted: [Dated]) -> List<(Size, Int)> {
-  // The first zone is that of the earliest instant, and a movie's only if no still picture has one.
-  (_, _, first) = unsorted
+  // The first zone is that of the earliest instant, and a movie's only if no still gives its own.
+  (_, _, _, first) = unsorted
       .filter_map(item => {
         zone = try item.stamp.zone
-        (item.is_movie, item.stamp.time - zone.ms(), zone)
+        (item.is_movie, item.has_movie_zone, item.stamp.time - zone.ms(), zone)
       })
       .min()
     else return []
 
   items = unsorted.sorted_by(item => item.stamp.time)
   var found = List<(Size, Int)>()
-  for at, zone in likely_zones(items) {
+  for at, zone in trusted_zones(items, first) {
     if zone is some(known) { found.push((items[at].at, (first - known).ms())) }
   }
 
   found
+}
+
+// A still never takes its zone from another picture's movie. But a Live Photo that was moved
+// without the stills around it would change places with them. So where a still would have to go
+// along, none of the camera's Live Photos goes by its movie.
+fn trusted_zones(items: [Dated], first: Duration) -> List<Duration?> {
+  with_live = likely_zones(items)
+  without = likely_zones(items.map(item => {
+    is_live = item.has_movie_zone and not item.is_movie
+    if is_live { Dated { ..item, stamp: Stamp { time: item.stamp.time } } } else { item }
+  }))
+
+  for at, item in items {
+    is_plain_still = not item.is_movie and not item.has_movie_zone
+    if is_plain_still and (with_live[at] else first) != (without[at] else first) { return without }
+  }
+
+  with_live
 }
 
 // A picture with no zone has to be moved with those around it, or it would change places with them.

@@ -255,3 +255,20 @@ test "a guess is only warned of if its picture is printed, or sets a clock" {
   (paired, warnings) = each(("IMG_3.CR3", 0), ("MVI_2.MP4", 1))
   expect output.cautions(shoot_of(rows, "first,second\n{paired},B.NEF"), [0]).size == warnings
 }
+
+fn live_photo(name: Str, time: Str, zone: Str) -> Text {
+  "{name}.HEIC,A,2026-06-{time}\n{name}.MOV,A,2026-06-{time}{zone}"
+}
+
+test "Live Photos go by their own movies' zones, if that moves no other still" {
+  journey = "{live_photo("1", "13 14:00:00", "+02:00")}\n{live_photo("3", "20 14:00:00", "-04:00")}"
+  expect placed("{journey}\n2.JPG,A,2026-06-13 15:00:00")
+    == ["1.HEIC 14:00:00", "2.JPG 15:00:00", "3.HEIC 20:00:00"]
+  expect placed("{journey}\n4.JPG,A,2026-06-20 15:00:00")
+    == ["1.HEIC 14:00:00", "3.HEIC 14:00:00", "4.JPG 15:00:00"]
+}
+
+test "an early Live Photo's movie doesn't put the stills that give a zone in UTC" {
+  expect placed("{live_photo("1", "01 10:00:00", "Z")}\n2.JPG,A,2026-06-13 14:00:00+02:00")
+    == ["1.HEIC 12:00:00", "2.JPG 14:00:00"]
+}
