@@ -550,3 +550,15 @@ test "a Live Photo's movie doesn't move the next still, or change places with it
   expect pictures_printed("1.JPG A 09:00+02:00, 2.JPG A 14:00, 2.MOV A 14:00Z, 3.CR3 A 14:20")
     == ["09:00 1.JPG", "14:00 2.JPG 2.MOV", "14:20 3.CR3"]
 }
+
+test "a file that's listed again with no time is the same file" {
+  rows = "a/IMG_1.CR3 A 10:00, a/IMG_1.JPG A 10:00, a/IMG_1.xmp, a/IMG_1.CR3 *5"
+  expect pictures_printed(rows, each("ap", "5ap")) == ["10:00 a/IMG_1.CR3 a/IMG_1.JPG a/IMG_1.xmp"]
+  expect Log.lines.is_empty()
+}
+
+test "a row with no time stands alone if two dated pictures have its path" {
+  expect pictures_printed("IMG_1.CR3 A 10:00, IMG_1.CR3 A 12:00, IMG_1.CR3")
+    == ["10:00 IMG_1.CR3", "12:00 IMG_1.CR3", "undated IMG_1.CR3"]
+  expect Log.lines == ["shoot: The list ends with 1 undated picture."]
+}
