@@ -645,3 +645,33 @@ test "a sidecar isn't drawn from its raw file by another sidecar, or by being li
     grouped([shot("a/1.CR3", "R5", 50), shot("b/1.CR3", "Z6", 0), other, shot("b/1.xmp", "", 50)])
   expect found.has("b/1.CR3 b/1.xmp") and not found[0].contains("xmp")
 }
+
+test "listing any dated files again with no time changes no picture" (
+  clues: List<(Clue, u8)>,
+  again: List<(u8, Bool)>,
+  seed: u64,
+) {
+  var records = namesakes_from(clues)
+  found = gather(records)
+  expected = described(records)
+  dated = records.filter(record => record.taken is not none)
+  for (pick, gives_camera) in again.first_items(4) {
+    path = dated.get(pick % 8)?.path else continue
+
+    // A sidecar's row may be another picture's, if that's in its folder or one above.
+    folder = names.parse(path).folder
+    has_rival = found.any(picture => {
+      not picture.files.has(path)
+        and picture.files.any(
+          file => not is_sidecar(file) and folder.starts_with(names.parse(file).folder)
+        )
+    })
+
+    if is_sidecar(path) and has_rival { continue }
+    records.push(Record { path, camera: if gives_camera { dated[pick % 8].camera } else { "" } })
+  }
+
+  var rng = random.new(seed)
+  rng.shuffle(edit records)
+  expect described(records) == expected
+}
