@@ -11,7 +11,8 @@
 1. A raw file and its companions are shown, chosen and printed together. A picture's companions stay
    with it, and never join a picture that the listing shows isn't theirs.
 2. Two pictures that only share a number are never taken for one. But a lost picture's bare sidecar
-   joins a namesake when the listing can't tell them apart.
+   joins a namesake when the listing can't tell them apart, and a row with no time is taken for the
+   one dated file that has its path.
 3. A camera's pictures stay in the order taken, stretch after stretch, whatever the pairs say and
    whichever camera is the reference.
 4. Two pictures that I said show the same moment get the same time, or I'm told why not.
@@ -140,6 +141,9 @@
   seem to have been set back, as the Cameras box does.
 - Rows with the same path, camera and time are one file, with the first rating that they give. A
   path that's listed for two pictures is printed with each.
+- A row with no time is also the same file as a dated row with its path, if just one picture has
+  such a row, and it gives no other camera. For a sidecar that's only so if no other picture fits
+  it.
 - A bad row, or a pair that doesn't name two dated pictures from two cameras, stops the program with
   its line number and exit code 1. So does a line break in a cell that the program reads.
 - A line break in any other cell is accepted, even in the header. Printing then warns once for each

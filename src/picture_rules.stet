@@ -43,6 +43,21 @@ spec fn is_same_file(a: File, b: File) -> Bool {
     }
 }
 
+spec fn lists_again(file: File, dated: File) -> Bool {
+  file.record.path == dated.record.path
+    and file.record.taken is none
+    and dated.record.taken is not none
+}
+
+// Just this family has a dated row with the file's path, and it names no other camera.
+spec fn is_listed_again(file: File, at: Int, families: [Family]) -> Bool {
+  0 <= at < families.size
+    and (every member in families[at] { not differ(file.record.camera, member.record.camera) })
+    and every i in 0..families.size {
+      (i == at) == any member in families[i] { lists_again(file, member) }
+    }
+}
+
 spec fn is_kept_near(file: File, other: File) -> Bool {
   if file.original is not none { return file.original == other.name }
 
@@ -76,7 +91,9 @@ spec fn would_be_stray(file: File, family: [File]) -> Bool {
 // Each raw file's sidecar is vouched for by a file before it, unless there are only sidecars.
 spec fn has_no_stray_sidecar(family: [File]) -> Bool {
   (every member in family { member.name.kind is :sidecar }) or every j in 0..family.size {
-    not family[j].name.is_raw_sidecar() or any i in 0..j { vouches_for(family[i], family[j]) }
+    not family[j].name.is_raw_sidecar() or any i in 0..j {
+      vouches_for(family[i], family[j]) or lists_again(family[j], family[i])
+    }
   }
 }
 
@@ -101,6 +118,10 @@ spec fn fits_by_clues(file: File, family: [File]) -> Bool {
     and (fits_by_place
       or (any member in family { is_same_file(file, member) })
       or any member in family { gives_time_of(file, member) })
+}
+
+spec fn fits_no_other(file: File, at: Int, families: [Family]) -> Bool {
+  every other in 0..families.size { other == at or not fits(file, families[other]) }
 }
 
 spec fn is_beside_its_raw_file(file: File, families: [Family]) -> Bool {
@@ -153,6 +174,7 @@ spec fn is_tied(file: File, other: File) -> Bool {
   are_one_exposure(file, other)
     or gives_time_of(file, other)
     or is_same_file(file, other)
+    or lists_again(file, other)
     or file.subject == other.name
     or (is_kept_near(file, other) and not (is_dated_picture(file) and is_dated_picture(other)))
 }

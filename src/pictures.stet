@@ -32,11 +32,14 @@ pub fn Picture.move_by(edit self, ms: Int) {
 // Companions' times can differ a little, as when one is rounded to FAT's two seconds.
 pub const companion_tolerance_ms = 2000
 
-// `home_size` is the length of the nearest folder that holds both this file and any dated picture.
+// `row` is the record's position in the listing. `home_size` is the length of the nearest folder
+// that holds both this file and any dated picture.
+//
 // A sidecar's `subject` is the listed file that it's named after. One that would have another stem
 // than its file, as a further edit or L_1.MOS.xmp would, has that file as its `original`. It takes
 // that one's stem, and fits no other picture.
 type File {
+  row: Size,
   record: Record,
   name: Name,
   home_size: Size = 0,
@@ -134,7 +137,12 @@ fn files_of(records: [Record]) -> List<File> {
   claim result.size == records.size
   claim every at, file in result { file.record == records[at] }
 
-  var files = records.map(record => File { record, name: names.parse(record.path) })
+  var files = List.filled_by(records.size, row => File {
+    row,
+    record: records[row],
+    name: names.parse(records[row].path),
+  })
+
   var homes = Set<Text>(), listed = Set<Name>(), picture_stems = Set<Text>()
   for file in files {
     _ = listed.add(file.name)
@@ -206,6 +214,11 @@ fn File.repeats(self, other: File) -> Bool {
     and @record.stamp() == other.record.stamp()
 }
 
+// A row with no time may list a dated file again, as to give it a rating.
+fn File.may_relist(self, other: File) -> Bool {
+  @record.taken is none and other.record.taken is not none and @record.path == other.record.path
+}
+
 // Files that give their camera and time are settled first, and the vaguer ones then join them.
 fn families_among(namesakes: [File]) -> List<Family> {
   // Each file is in one family.
@@ -244,6 +257,7 @@ fn families_among(namesakes: [File]) -> List<Family> {
         file.original is not none,
         file.record.taken is none or not namesakes.any(other => file.has_time_of(other)),
         file.record.path[..],
+        waits_for_dated_row(file, namesakes, families),
         file.record.camera[..],
         file.record.taken else Int.max_value(),
       )
@@ -291,6 +305,14 @@ fn families_among(namesakes: [File]) -> List<Family> {
   }
 
   families
+}
+
+// A row that lists a file again is placed after that file. But one that fits several pictures
+// doesn't wait, or it would be left to whichever of them the dated row hadn't gone to.
+fn waits_for_dated_row(file: File, namesakes: [File], families: [Family]) -> Bool {
+  file.record.taken is none
+    and namesakes.any(other => file.may_relist(other))
+    and families.count(family => evidence_for(file, family) is not none) < 2
 }
 
 fn families_by_time(unsorted: [File]) -> List<Family> {
@@ -376,12 +398,24 @@ Evidence is Ordered
 // A file that fits two families equally well joins neither, since a wrong guess would go unnoticed.
 fn likeliest_family(file: File, families: [Family]) -> Size? {
   claim if result is some(at) {
-    at < families.size and may_join(file, families[at], families)
+    at < families.size
+      and (may_join(file, families[at], families) or is_listed_again(file, at, families))
+  }
+
+  // A row that lists a file again goes to that file, though a sidecar's may be another picture's.
+  claim every at in 0..families.size {
+    if is_listed_again(file, at, families)
+        and (file.name.kind is not :sidecar or fits_no_other(file, at, families)) {
+      result == at
+    }
   }
 
   claim every at in 0..families.size {
     if may_join(file, families[at], families)
-        and every other in 0..families.size { other == at or not fits(file, families[other]) } {
+        and fits_no_other(file, at, families)
+        and every other in 0..families.size {
+          other == at or not is_listed_again(file, other, families)
+        } {
       result == at
     }
   }
@@ -403,7 +437,33 @@ fn likeliest_family(file: File, families: [Family]) -> Size? {
     }
   }
 
-  found
+  // A sidecar's path is reused along with its picture's, so its row may be another picture's.
+  // Merely following another sidecar isn't enough for that.
+  fits_a_picture = best is some(evidence) and (evidence.is_repeat or evidence.folder_size >= 0)
+  if file.is_sidecar() and fits_a_picture {
+    found
+  } else {
+    relisted_family(file, families) else found
+  }
+}
+
+// The only family that has a dated row with this undated one's path, unless it's another camera's.
+fn relisted_family(file: File, families: [Family]) -> Size? {
+  claim every at in 0..families.size { (result == at) == is_listed_again(file, at, families) }
+  claim if result is some(at) { at < families.size }
+
+  if file.record.taken is not none { return none }
+
+  var found: Size? = none
+  for at, family in families {
+    if not family.any(member => file.may_relist(member)) { continue }
+    if found is not none { return none }
+    found = at
+  }
+
+  has_other_camera =
+    families[try found].any(member => disagree(file.record.camera, member.record.camera))
+  if has_other_camera { none } else { found }
 }
 
 // Whether the family has a raw file in the sidecar's folder, and nothing that rules the sidecar
@@ -506,8 +566,7 @@ fn is_stored_with(file: File, member: File) -> Bool {
       and member.name.folder.size >= file.home_size)
 }
 
-// The raw file is trusted most, except that a sidecar has the latest rating. A further edit's
-// rating is only that version's.
+// The raw file is trusted most, except for the rating.
 fn picture_of(family: Family) -> Picture {
   claim has_files_of(result, family)
 
@@ -519,10 +578,6 @@ fn picture_of(family: Family) -> Picture {
   proof dedup_leaves_one_of_each(paths)
   paths.dedup()
 
-  rated = files.min_by(
-    file => (file.record.rating is none, file.is_further_edit(), not file.is_sidecar())
-  )
-
   // A movie may be stamped in UTC, so a still picture's time and zone are preferred.
   (stills, movies) = (stamps_of(files, are_movies: false), stamps_of(files, are_movies: true))
   own = (stills.first() else movies.first()).map(first => zones.with_companions_zone(first, stills))
@@ -532,11 +587,28 @@ fn picture_of(family: Family) -> Picture {
     camera: files.first_where(file => not file.record.camera.is_empty())?.record.camera else "",
     taken: stamp?.time,
     lens: files.first_where(file => not file.record.lens.is_empty())?.record.lens else "",
-    rating: rated?.record.rating else 0,
+    rating: rating_of(files),
     zone: stamp?.zone,
     is_movie: stills.is_empty() and not movies.is_empty(),
     has_movie_zone: stamp?.zone is not none and (stills.is_empty() or own?.zone is none),
   }
+}
+
+// A sidecar has the latest rating, and a further edit's is only that version's.
+fn rating_of(files: [File]) -> Rating {
+  rated = files.min_by(
+    file => (file.record.rating is none, file.is_further_edit(), not file.is_sidecar())
+  ) else return 0
+
+  // Of one file's rows the first counts, though those with no time were placed last.
+  first = files.min_by(
+    file => (
+      file.record.rating is none,
+      not (file.repeats(rated) or file.may_relist(rated)),
+      file.row,
+    )
+  )
+  first?.record.rating else 0
 }
 
 fn stamps_of(files: [File], are_movies: Bool) -> List<Stamp> {

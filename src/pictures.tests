@@ -96,8 +96,43 @@ test "a lost raw file's sidecars stay together" {
     == ["1.CR3.pp3 1.CR3.xmp", "1.JPG"]
 }
 
-test "a name that's listed again without a time is another picture" {
-  expect grouped([shot("1.CR3", "R5", 0), bare("1.CR3")]) == ["1.CR3", "1.CR3"]
+test "a path that's listed again without a time is only another picture for another camera" {
+  (camera, count) = each(("", 1), ("R5", 1), ("Z6", 2))
+  raw = [shot("1.CR3", each("R5", ""), 0), shot("1.JPG", "R5", 0)]
+  expect gather(raw + [Record { path: "1.CR3", camera }]).size == count
+}
+
+test "a row with no time goes to its own file, and not to a namesake in the folder" {
+  expect grouped([shot("1.CR3", "R5", 0), shot("1.JPG", "Phone", 50), bare("1.CR3")])
+    == ["1.CR3", "1.JPG"]
+}
+
+test "its camera doesn't pick between two dated pictures that have a row's path" {
+  again = Record { path: "1.CR3", camera: "R5" }
+  expect gather([shot("1.CR3", "R5", 0), shot("1.CR3", "Z6", 50), again]).size == 3
+}
+
+test "a sidecar that's listed again with no time is the same file, wherever it's kept" {
+  dated = each(shot("a/1.xmp", "", 0), shot("a/1.xmp", "R5", 500), shot("s/1.xmp", "", 0))
+  expect with_ratings([shot("a/1.CR3", "R5", 0), dated, rated(dated.path, 5)])
+    == [("a/1.CR3 {dated.path}", 5)]
+}
+
+test "a sidecar's row with no time is still another picture's, if that one fits it" {
+  path = each("1.xmp", "1.CR3.xmp")
+  raws = [shot("1.CR3", "R5", 0), shot("1.CR3", "R5", 50)]
+  expect gather(raws + [shot(path, "", 0), rated(path, 5)]).map(picture => picture.rating) == [0, 5]
+}
+
+test "a sidecar's row that could be either picture's still stands alone" {
+  raws = [shot("1.CR3", "R5", 0), shot("1.NEF", "Z6", 50)]
+  expect grouped(raws + [shot("1.xmp", "R5", 500), bare("1.xmp")])
+    == ["1.CR3 1.xmp", "1.NEF", "1.xmp"]
+}
+
+test "a file has the first rating that its rows give, whichever of them has the time" {
+  rows = [Record { ..shot("1.CR3", "R5", 0), rating: 2 }, rated("1.CR3", 4)]
+  expect with_ratings(rows) == [("1.CR3", 2)] and with_ratings(rows.reversed()) == [("1.CR3", 4)]
 }
 
 test "a row that only gives another rating is the same file" {
