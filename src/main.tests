@@ -473,7 +473,8 @@ fn pictures_printed(rows: Str, keys: Str = "ap") -> List<Text> {
   Fs.files["listing.csv"] = fixtures.listing_of_files(rows).into_bytes()
   printed = printed_after(keys)
   var found = Map<Text, Text>()
-  for line in printed.lines()[1..] {
+  for at, line in printed.lines() {
+    if at == 0 { continue }
     [number, path, _, time, _] = line.split(',').list() else panic("there are five columns")
     found.get_or_insert(number, Text(time.slice(11, 16) else "undated")).add(" {path}")
   }
@@ -561,4 +562,18 @@ test "a row with no time stands alone if two dated pictures have its path" {
   expect pictures_printed("IMG_1.CR3 A 10:00, IMG_1.CR3 A 12:00, IMG_1.CR3")
     == ["10:00 IMG_1.CR3", "12:00 IMG_1.CR3", "undated IMG_1.CR3"]
   expect Log.lines == ["shoot: The list ends with 1 undated picture."]
+}
+
+test "a rating of 0 doesn't hide a companion's stars, unless a sidecar cleared them" {
+  rows = [
+    "I_1.CR3 A 10:00 *0, I_1.JPG A 10:00 *5",
+    "I_2.CR3 A 10:01, I_2.CR3.dop *0, I_2.xmp *5",
+    "I_3.CR3 A 10:02 *5, I_3.xmp *0",
+    "I_4.CR3 A 10:03 *2, I_4.JPG A 10:03 *5",
+  ]
+
+  // The last two keys quit if there's nothing to print.
+  expect pictures_printed(rows.join(","), "5apqq")
+    == ["10:00 I_1.CR3 I_1.JPG", "10:01 I_2.CR3 I_2.CR3.dop I_2.xmp"]
+  expect Log.lines.is_empty()
 }
