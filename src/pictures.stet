@@ -596,6 +596,18 @@ fn picture_of(family: Family) -> Picture {
 
 // A sidecar has the latest rating, and a further edit's is only that version's.
 fn rating_of(files: [File]) -> Rating {
+  claim result == 0 or any file in files { file.record.rating == result }
+
+  // No 0 hides a file's stars, except that a sidecar may have cleared those of the other files.
+  claim every file in files {
+    if (file.record.rating else 0) != 0 and not file.is_further_edit() {
+      result != 0
+        or (file.name.kind is not :sidecar and any other in files {
+          other.name.kind is :sidecar and not other.is_further_edit() and other.record.rating == 0
+        })
+    }
+  }
+
   rated = files.min_by(
     file => (file.record.rating is none, file.is_further_edit(), not file.is_sidecar())
   ) else return 0

@@ -710,3 +710,33 @@ test "listing any dated files again with no time changes no picture" (
   rng.shuffle(edit records)
   expect described(records) == expected
 }
+
+// A picture's files, from the most trusted to the least within each group.
+const sidecar_paths: List<Text> = ["1.CR3.dop", "1.xmp"]
+const other_paths: List<Text> = ["1.CR3", "0/1.JPG", "1.MOV"]
+const edit_paths: List<Text> = ["1_01.CR3.xmp", "1_02.CR3.xmp"]
+
+// A 0 gives way to any other rating.
+fn first_stars(ratings: [Rating]) -> Rating? {
+  ratings.filter(rating => rating != 0).first() else ratings.first()
+}
+
+test "whichever rows give a rating, a 0 only hides stars if it's a sidecar's or an earlier edit's" (
+  drawn: List<(u8, Bool, Rating?, Bool)>,
+) {
+  paths = sidecar_paths + other_paths + edit_paths
+  var records = drawn.first_items(9).map(((pick, is_zero, rating, has_time)) => Record {
+    ..if has_time { shot(paths[pick % 7], "R5", 0) } else { bare(paths[pick % 7]) },
+    rating: if is_zero { some(Rating(0)) } else { rating },
+  })
+
+  records.append(paths.map(path => shot(path, "R5", 0)))
+  [of_sidecars, of_others, of_edits] = [sidecar_paths, other_paths, edit_paths].map(
+    group => group.filter_map(
+      path => first_stars(records.filter(row => row.path == path).filter_map(row => row.rating))
+    )
+  ) else panic("there are three groups")
+
+  expected = first_stars(of_sidecars) else first_stars(of_others) else of_edits.first() else 0
+  expect gather(records).map(picture => picture.rating) == [expected]
+}
