@@ -60,8 +60,10 @@
   folder if no picture fits it.
 - A file that fits no picture, or two equally well, stands alone. With no time, or if it's a
   sidecar, it's listed under Undated and printed last.
-- A picture's time and lens are its raw file's if that has them, and a sidecar's rating wins. A
-  still picture's time and zone are preferred to a movie's.
+- A picture's time, lens and rating are its raw file's if that has them, but a sidecar's rating
+  wins, even if it's 0. A still picture's time and zone are preferred to a movie's.
+- A rating of 0 gives way to any other, even -1, among one file's rows, among a picture's sidecars,
+  and among its other files. It doesn't give way to a further edit's.
 
 **Clocks**
 - One camera is the reference, and the others are set by it. It starts as the camera with the most
@@ -139,8 +141,8 @@
   also warns if an undated file is left out that has the name of a picture that's printed, or of a
   further edit of one. Whatever is chosen, it warns of stretches that were moved and of clocks that
   seem to have been set back, as the Cameras box does.
-- Rows with the same path, camera and time are one file, with the first rating that they give. A
-  path that's listed for two pictures is printed with each.
+- Rows with the same path, camera and time are one file, with the first rating other than 0 that
+  they give. A path that's listed for two pictures is printed with each.
 - A row with no time is also the same file as a dated row with its path, if just one picture has
   such a row, and it gives no other camera. For a sidecar that's only so if no other picture fits
   it.

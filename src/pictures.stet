@@ -594,7 +594,8 @@ fn picture_of(family: Family) -> Picture {
   }
 }
 
-// A sidecar has the latest rating, and a further edit's is only that version's.
+// A sidecar has the latest rating, and a further edit's is only that version's. Cameras write 0 for
+// unrated, so that gives way.
 fn rating_of(files: [File]) -> Rating {
   claim result == 0 or any file in files { file.record.rating == result }
 
@@ -608,15 +609,22 @@ fn rating_of(files: [File]) -> Rating {
     }
   }
 
-  rated = files.min_by(
-    file => (file.record.rating is none, file.is_further_edit(), not file.is_sidecar())
+  trusted = files.min_by(
+    file => (
+      file.record.rating is none,
+      file.is_further_edit(),
+      not file.is_sidecar(),
+      file.record.rating == 0 and not file.is_further_edit(),
+    )
   ) else return 0
 
-  // Of one file's rows the first counts, though those with no time were placed last.
+  // Of that file's rows the first listed counts, though those with no time were placed last.
   first = files.min_by(
     file => (
       file.record.rating is none,
-      not (file.repeats(rated) or file.may_relist(rated)),
+      file.record.path != trusted.record.path,
+      file.record.rating == 0,
+      file.record.taken is not none and not file.repeats(trusted),
       file.row,
     )
   )
