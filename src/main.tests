@@ -577,3 +577,17 @@ test "a rating of 0 doesn't hide a companion's stars, unless a sidecar cleared t
     == ["10:00 I_1.CR3 I_1.JPG", "10:01 I_2.CR3 I_2.CR3.dop I_2.xmp"]
   expect Log.lines.is_empty()
 }
+
+test "frames in one second are in order of their numbers, however their names start" {
+  frames = each(
+    "cake.jpg MVI_0410.MOV IMG_0411.JPG IMG_E0411.JPG IMG_0411-2.jpg kiss_0412.CR3 IMG_0413.CR3",
+    "MVI_9999.MOV IMG_0001.JPG",
+    "IMG_0411.JPG IMG_0411-Edit.tif IMG_0412.JPG",
+  )
+    .words()
+    .list()
+  rows = frames.map(path => "{path} A 14:00")
+  expect pictures_printed((if each(true, false) { rows.reversed() } else { rows }).join(","))
+    == frames.map(path => "14:00 {path}")
+  expect Log.lines.is_empty()
+}
