@@ -1,3 +1,4 @@
+import random
 import ./alignment { Pair }
 import ./stretches { Marked }
 
@@ -22,6 +23,34 @@ test "frames with one time and one number are in order of their paths" {
 test "a burst stays in order when the counter rolls over" {
   expect first_files([("I_0001.jpg", 5), ("I_9999.jpg", 5), ("I_9998.jpg", 5), ("I_0002.jpg", 5)])
     == "I_9998.jpg I_9999.jpg I_0001.jpg I_0002.jpg"
+}
+
+type Counter = Int where 1 <= it <= 9999
+
+test "a burst is in the order that it was counted, whatever its frames are called" (
+  start: Counter,
+  picks: List<u8>,
+  seed: u64,
+) {
+  first = each(start, 9995)
+  var burst = List<Text>()
+  for at, pick in picks.first_items(12) {
+    prefix = ["IMG_", "MVI_", "IMG_E", "_MG_", "kiss ", "", "100CANON/DSC"][pick % 7]
+    burst.push("{prefix}{((first + at - 1) % 9999 + 1).zero_pad(4)}.{["CR3", "MP4"][pick % 2]}")
+  }
+
+  var rows = burst.map(path => (path[..], some(5)))
+  var rng = random.new(seed)
+  rng.shuffle(edit rows)
+  expect first_files(rows) == burst.join(" ")
+}
+
+test "a name with no digit goes first, whatever its folder and its extension" {
+  expect first_files([("a0.jpg", 5), ("9/z.MP4", 5), ("y.jpg", 5)]) == "y.jpg 9/z.MP4 a0.jpg"
+}
+
+test "undated pictures are in order of their whole names" {
+  expect first_files([("z.jpg", none), ("b1.jpg", none), ("a2.jpg", none)]) == "a2.jpg b1.jpg z.jpg"
 }
 
 test "two cameras are interleaved by true time" {
