@@ -92,9 +92,10 @@
   give different zones. The other is a movie, not part of a still picture, that gives a zone when
   its camera has dated stills and no still file gives one itself. The Cameras box counts them all,
   and printing counts those that are printed or in a pair that's used.
-- One camera's pictures with the same time are in order of their numbers, and 0001 follows 9999.
-  Between cameras, the one with more pictures goes first. A frame with no fraction of a second goes
-  first in its second, even if its number is higher.
+- One camera's pictures with the same time are in order of their names from the first digit on, and
+  then of their whole names, with numbers compared by value. A name with no digit goes first, and
+  0001 follows 9999. Between cameras, the one with more pictures goes first. A frame with no
+  fraction of a second goes first in its second, even if its number is higher.
 
 **Clocks that were changed**
 - A camera's changes cut its pictures into stretches. With none, it has one stretch. Stretches that

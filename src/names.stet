@@ -118,9 +118,8 @@ pub fn numbers_before(number: Int) -> List<Int> {
 
 // A key by which stems sort as people expect, with P9 before P10. Each run of digits or of other
 // characters comes after its count of digits, and ends with a zero byte, which no listed name has.
-pub fn sort_key(path: Str) -> List<u8> {
+pub fn sort_key(stem: Str) -> List<u8> {
   var key = List<u8>()
-  stem = parse(path).stem
   for run in stem.bytes.chunks_by(byte => byte.is_digit()) {
     significant = run[run.skip(0, "0")..]
     key.put_be64(u64(if run[0].is_digit() { significant.size } else { 0 }))

@@ -7,7 +7,8 @@ import ./stretches { Shot, Stretches }
 import ./times { Time }
 
 // Sorts by each camera's own clock, with the undated pictures last. Many cameras only record whole
-// seconds, so the frames of a burst are then told apart by their numbers.
+// seconds, so the frames of a burst are then told apart by their numbers. How a name starts only
+// breaks a tie, since one camera counts IMG_, IMG_E and MVI_ together.
 pub fn by_own_clock(unsorted: [Picture]) -> List<Picture> {
   claim is_permutation(result, unsorted)
   claim every j in 0..result.size {
@@ -18,26 +19,36 @@ pub fn by_own_clock(unsorted: [Picture]) -> List<Picture> {
 
   var rollovers = Set<(Text, Time?)>()
   for picture in unsorted {
-    if counter(picture) is some(9900..=9999) { rollovers.add((picture.camera, picture.taken)) }
+    if counter(stem_of(picture)) is some(9900..=9999) {
+      rollovers.add((picture.camera, picture.taken))
+    }
   }
 
   unsorted.sorted_by(picture => {
+    stem = stem_of(picture)
     has_rolled_over =
-      counter(picture) is some(0..=99) and rollovers.has((picture.camera, picture.taken))
+      counter(stem) is some(0..=99) and rollovers.has((picture.camera, picture.taken))
     (
       picture.taken is none,
       picture.taken else 0,
       picture.camera[..],
       has_rolled_over,
-      names.sort_key(picture.files[0]),
+      names.sort_key(if picture.taken is none { "" } else { from_first_digit(stem) }),
+      names.sort_key(stem),
       picture.files[0][..],
     )
   })
 }
 
+fn stem_of(picture: Picture) -> Text { names.parse(picture.files[0]).stem }
+
+fn from_first_digit(stem: Str) -> Str {
+  stem[(stem.bytes.find_where(byte => byte.is_digit()) else stem.size)..]
+}
+
 // The four digits that end the name. After 9999, a camera starts again at 0001.
-fn counter(picture: Picture) -> Int? {
-  digits = names.parse(picture.files[0]).stem.last_bytes(4)
+fn counter(stem: Str) -> Int? {
+  digits = stem.last_bytes(4)
   if digits.size == 4 and digits.bytes.all(byte => byte.is_digit()) {
     digits.to_int()
   } else {
