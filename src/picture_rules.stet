@@ -58,8 +58,12 @@ spec fn is_listed_again(file: File, at: Int, families: [Family]) -> Bool {
     }
 }
 
+spec fn is_named_after(sidecar: File, file: File) -> Bool {
+  sidecar.subject?.value == file.name and sidecar.name.folder == file.name.folder
+}
+
 spec fn is_kept_near(file: File, other: File) -> Bool {
-  if file.original is not none { return file.original == other.name }
+  if file.original is not none { return file.original?.value == other.name }
 
   (mine, theirs) = (file.name.folder, other.name.folder)
   mine == theirs
@@ -75,7 +79,7 @@ spec fn clash(a: File, b: File) -> Bool {
 // This file shows that a raw file's sidecar may be its picture's.
 spec fn vouches_for(member: File, sidecar: File) -> Bool {
   member.name.kind is :raw
-    or sidecar.subject == member.name
+    or is_named_after(sidecar, member)
     or (sidecar.record.camera.size > 0 and sidecar.record.camera == member.record.camera)
     or gives_time_of(sidecar, member)
     or (sidecar.name.developed_as == member.name.extension
@@ -99,7 +103,7 @@ spec fn has_no_stray_sidecar(family: [File]) -> Bool {
 
 // A sidecar fits the file that it's named after, unless they're from two cameras.
 spec fn fits_by_name(file: File, family: [File]) -> Bool {
-  (any member in family { file.subject == member.name })
+  (any member in family { is_named_after(file, member) })
     and every member in family { not differ(file.record.camera, member.record.camera) }
 }
 
@@ -113,8 +117,9 @@ spec fn fits_by_clues(file: File, family: [File]) -> Bool {
     and not (is_dated_picture(file) and any member in family { is_dated_picture(member) })
   (every member in family { not clash(file, member) })
     and not would_be_stray(file, family)
-    and (file.original is none
-      or any member in family { file.original == member.name or is_same_file(file, member) })
+    and (file.original is none or any member in family {
+      file.original?.value == member.name or is_same_file(file, member)
+    })
     and (fits_by_place
       or (any member in family { is_same_file(file, member) })
       or any member in family { gives_time_of(file, member) })
@@ -149,7 +154,7 @@ spec fn may_join(file: File, family: [File], families: [Family]) -> Bool {
 spec fn has_its_original(file: File, files: [File]) -> Bool {
   file.original is none
     or (file.name.kind is :sidecar and any other in files {
-      other.name.kind is not :sidecar and file.original == other.name
+      other.name.kind is not :sidecar and file.original?.value == other.name
     })
 }
 
@@ -175,7 +180,7 @@ spec fn is_tied(file: File, other: File) -> Bool {
     or gives_time_of(file, other)
     or is_same_file(file, other)
     or lists_again(file, other)
-    or file.subject == other.name
+    or is_named_after(file, other)
     or (is_kept_near(file, other) and not (is_dated_picture(file) and is_dated_picture(other)))
 }
 

@@ -37,14 +37,14 @@ pub const companion_tolerance_ms = 2000
 //
 // A sidecar's `subject` is the listed file that it's named after. One that would have another stem
 // than its file, as a further edit or L_1.MOS.xmp would, has that file as its `original`. It takes
-// that one's stem, and fits no other picture.
+// that one's stem, and fits no other picture. Those two are Frozen to keep a File small.
 type File {
   row: Size,
   record: Record,
   name: Name,
   home_size: Size = 0,
-  subject: Name? = none,
-  original: Name? = none,
+  subject: Frozen<Name>? = none,
+  original: Frozen<Name>? = none,
 }
   claim names.parse(@record.path) returns _
     and @name == Name {
@@ -153,28 +153,23 @@ fn files_of(records: [Record]) -> List<File> {
 
   for edit file in files {
     file.home_size = nearest_home(file.name.folder, homes)
-    if file.is_sidecar() { file = linked(file, listed, picture_stems) }
+    if not file.is_sidecar() { continue }
+
+    named = names.subject_of(file.record.path, listed)
+    edited = names.original_of(named else file.record.path, picture_stems)
+    file.subject = named.map(path => Frozen.of(names.parse(path)))
+    if edited is some(original) and original.kind is not :sidecar and listed.has(original) {
+      file = file.belonging_to(original)
+    } else if file.subject is some(subject) and subject.stem != file.name.stem {
+      file = file.belonging_to(subject.value)
+    }
   }
 
   files
 }
 
-// The sidecar with its subject and its original, if those are listed.
-fn linked(sidecar: File, listed: Set<Name>, picture_stems: Set<Text>) -> File {
-  named = names.subject_of(sidecar.record.path, listed)
-  subject = named.map(names.parse)
-  original = if names.original_of(named else sidecar.record.path, picture_stems) is some(edited)
-      and edited.kind is not :sidecar
-      and listed.has(edited) {
-    some(edited)
-  } else if subject?.stem != sidecar.name.stem {
-    subject
-  } else {
-    none
-  }
-
-  name = Name { ..sidecar.name, stem: original?.stem else sidecar.name.stem }
-  File { ..sidecar, name, subject, original }
+fn File.belonging_to(self, original: Name) -> File {
+  File { ..self, name: Name { ..@name, stem: original.stem }, original: Frozen.of(original) }
 }
 
 fn nearest_home(folder: Str, homes: Set<Text>) -> Size {
@@ -248,6 +243,8 @@ fn families_among(namesakes: [File]) -> List<Family> {
 
   var families = families_by_time(namesakes.filter(file => file.is_fully_known()))
 
+  dated_sidecars = namesakes.filter(file => file.is_sidecar() and file.record.taken is not none)
+
   // The surer a file's match, the sooner it's placed.
   vague = namesakes
     .filter(file => not file.is_fully_known())
@@ -257,7 +254,7 @@ fn families_among(namesakes: [File]) -> List<Family> {
         file.original is not none,
         file.record.taken is none or not namesakes.any(other => file.has_time_of(other)),
         file.record.path[..],
-        waits_for_dated_row(file, namesakes, families),
+        waits_for_dated_row(file, dated_sidecars, families),
         file.record.camera[..],
         file.record.taken else Int.max_value(),
       )
@@ -307,11 +304,11 @@ fn families_among(namesakes: [File]) -> List<Family> {
   families
 }
 
-// A row that lists a file again is placed after that file. But one that fits several pictures
-// doesn't wait, or it would be left to whichever of them the dated row hadn't gone to.
-fn waits_for_dated_row(file: File, namesakes: [File], families: [Family]) -> Bool {
+// A row that lists a sidecar again is placed after the dated one. But one that fits several
+// pictures doesn't wait, or it would be left to whichever of them the dated row hadn't gone to.
+fn waits_for_dated_row(file: File, dated_sidecars: [File], families: [Family]) -> Bool {
   file.record.taken is none
-    and namesakes.any(other => file.may_relist(other))
+    and dated_sidecars.any(other => file.may_relist(other))
     and families.count(family => evidence_for(file, family) is not none) < 2
 }
 
@@ -420,14 +417,20 @@ fn likeliest_family(file: File, families: [Family]) -> Size? {
     }
   }
 
-  is_beside_raw = file.is_sidecar() and families.any(family => has_raw_beside(file, family))
+  // Thousands of pictures may share a name, so a second pass over them is only made if it's needed.
+  var is_beside_raw: Bool? = none, has_dated_row = false
   var best: Evidence? = none, found: Size? = none
   for at, family in families {
     invariant (best is none) == every i in 0..at { not may_join(file, families[i], families) }
 
+    if not family.any(member => is_within_reach(file, member)) { continue }
+    if family.any(member => file.may_relist(member)) { has_dated_row = true }
     evidence = evidence_for(file, family) else continue
-    if is_beside_raw and not evidence.has_subject and not is_in_folder(family, file.name.folder) {
-      continue
+    if file.is_sidecar()
+        and not evidence.has_subject
+        and not is_in_folder(family, file.name.folder) {
+      is_beside_raw = is_beside_raw else families.any(other => has_raw_beside(file, other))
+      if is_beside_raw == true { continue }
     }
 
     if best == evidence {
@@ -440,19 +443,21 @@ fn likeliest_family(file: File, families: [Family]) -> Size? {
   // A sidecar's path is reused along with its picture's, so its row may be another picture's.
   // Merely following another sidecar isn't enough for that.
   fits_a_picture = best is some(evidence) and (evidence.is_repeat or evidence.folder_size >= 0)
-  if file.is_sidecar() and fits_a_picture {
-    found
-  } else {
-    relisted_family(file, families) else found
-  }
+  if not has_dated_row or (file.is_sidecar() and fits_a_picture) { return found }
+  relisted_family(file, families) else found
+}
+
+// A quick test that rules out most namesakes.
+fn is_within_reach(file: File, member: File) -> Bool {
+  file.name.folder == member.name.folder
+    or (file.is_sidecar() and file.name.folder.starts_with(member.name.folder))
+    or file.has_time_of(member)
 }
 
 // The only family that has a dated row with this undated one's path, unless it's another camera's.
 fn relisted_family(file: File, families: [Family]) -> Size? {
   claim every at in 0..families.size { (result == at) == is_listed_again(file, at, families) }
   claim if result is some(at) { at < families.size }
-
-  if file.record.taken is not none { return none }
 
   var found: Size? = none
   for at, family in families {
@@ -494,7 +499,7 @@ fn evidence_for(file: File, family: Family) -> Evidence? {
     invariant has_same_path == any each in family[..at] { each.record.path == file.record.path }
     invariant has_time == any each in family[..at] { is_dated_picture(each) }
     invariant evidence.is_repeat == any each in family[..at] { is_same_file(file, each) }
-    invariant evidence.has_subject == any each in family[..at] { file.subject == each.name }
+    invariant evidence.has_subject == any each in family[..at] { is_named_after(file, each) }
     invariant evidence.has_same_time == any each in family[..at] { gives_time_of(file, each) }
 
     if disagree(file.record.camera, member.record.camera) { return none }
@@ -505,7 +510,10 @@ fn evidence_for(file: File, family: Family) -> Evidence? {
       }
     }
 
-    if file.subject == member.name { evidence.has_subject = true }
+    if file.subject?.value == member.name and file.name.folder == member.name.folder {
+      evidence.has_subject = true
+    }
+
     if file.has_time_of(member) { evidence.has_same_time = true }
     if file.name.describes == member.name.extension { evidence.is_described = true }
     if file.record.path == member.record.path {
@@ -558,7 +566,7 @@ fn disagree(a: Str, b: Str) -> Bool { not a.is_empty() and not b.is_empty() and 
 // Some editors keep their sidecars in a folder below the pictures. But a folder with pictures of
 // its own isn't one of those, and a sidecar there that fits none of them has lost its picture.
 fn is_stored_with(file: File, member: File) -> Bool {
-  if file.original is some(original) { return member.name == original }
+  if file.original is some(original) { return member.name == original.value }
 
   file.name.folder == member.name.folder
     or (file.is_sidecar()
@@ -619,7 +627,7 @@ fn rating_of(files: [File]) -> Rating {
   ) else return 0
 
   // Of that file's rows the first listed counts, though those with no time were placed last.
-  first = files.min_by(
+  files.min_by(
     file => (
       file.record.rating is none,
       file.record.path != trusted.record.path,
@@ -627,8 +635,7 @@ fn rating_of(files: [File]) -> Rating {
       file.record.taken is not none and not file.repeats(trusted),
       file.row,
     )
-  )
-  first?.record.rating else 0
+  )?.record.rating else 0
 }
 
 fn stamps_of(files: [File], are_movies: Bool) -> List<Stamp> {
