@@ -49,13 +49,15 @@ spec fn lists_again(file: File, dated: File) -> Bool {
     and dated.record.taken is not none
 }
 
+spec fn has_dated_row_of(file: File, family: [File]) -> Bool {
+  any member in family { lists_again(file, member) }
+}
+
 // Just this family has a dated row with the file's path, and it names no other camera.
 spec fn is_listed_again(file: File, at: Int, families: [Family]) -> Bool {
   0 <= at < families.size
     and (every member in families[at] { not differ(file.record.camera, member.record.camera) })
-    and every i in 0..families.size {
-      (i == at) == any member in families[i] { lists_again(file, member) }
-    }
+    and every i in 0..families.size { (i == at) == has_dated_row_of(file, families[i]) }
 }
 
 spec fn is_named_after(sidecar: File, file: File) -> Bool {
@@ -107,6 +109,17 @@ spec fn fits_by_name(file: File, family: [File]) -> Bool {
     and every member in family { not differ(file.record.camera, member.record.camera) }
 }
 
+spec fn has_path_of(file: File, family: [File]) -> Bool {
+  any member in family { member.record.path == file.record.path }
+}
+
+// No other family has the file that the sidecar is named after, or another row of the sidecar.
+spec fn is_named_after_only(file: File, at: Int, families: [Family]) -> Bool {
+  every i in 0..families.size {
+    (i == at) == fits_by_name(file, families[i]) and (i == at or not has_path_of(file, families[i]))
+  }
+}
+
 spec fn fits(file: File, family: [File]) -> Bool {
   fits_by_name(file, family) or fits_by_clues(file, family)
 }
@@ -129,12 +142,14 @@ spec fn fits_no_other(file: File, at: Int, families: [Family]) -> Bool {
   every other in 0..families.size { other == at or not fits(file, families[other]) }
 }
 
+spec fn has_its_raw_file(file: File, family: [File]) -> Bool {
+  (any raw in family {
+    raw.name.kind is :raw and raw.name.folder == file.name.folder
+  }) and every member in family { not clash(file, member) }
+}
+
 spec fn is_beside_its_raw_file(file: File, families: [Family]) -> Bool {
-  file.name.kind is :sidecar and any family in families {
-    (any raw in family {
-      raw.name.kind is :raw and raw.name.folder == file.name.folder
-    }) and every member in family { not clash(file, member) }
-  }
+  file.name.kind is :sidecar and any family in families { has_its_raw_file(file, family) }
 }
 
 spec fn is_kept_in(folder: Str, family: [File]) -> Bool {

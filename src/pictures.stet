@@ -399,6 +399,11 @@ fn likeliest_family(file: File, families: [Family]) -> Size? {
       and (may_join(file, families[at], families) or is_listed_again(file, at, families))
   }
 
+  // A sidecar goes to the file that it's named after, whatever else fits it.
+  claim every at in 0..families.size {
+    if is_named_after_only(file, at, families) { result == at }
+  }
+
   // A row that lists a file again goes to that file, though a sidecar's may be another picture's.
   claim every at in 0..families.size {
     if is_listed_again(file, at, families)
@@ -421,9 +426,25 @@ fn likeliest_family(file: File, families: [Family]) -> Size? {
   var is_beside_raw: Bool? = none, has_dated_row = false
   var best: Evidence? = none, found: Size? = none
   for at, family in families {
+    invariant is_beside_raw is none or is_beside_raw == is_beside_its_raw_file(file, families)
+    invariant has_dated_row == any i in 0..at { has_dated_row_of(file, families[i]) }
     invariant (best is none) == every i in 0..at { not may_join(file, families[i], families) }
+    invariant if found is some(i) { i < at and may_join(file, families[i], families) }
+    invariant every i in 0..at {
+      if may_join(file, families[i], families) and fits_no_other(file, i, families) { found == i }
+    }
 
-    if not family.any(member => is_within_reach(file, member)) { continue }
+    invariant every i in 0..families.size {
+      if is_named_after_only(file, i, families) {
+        if i < at {
+          found == i and best is some(known) and known.has_subject
+        } else {
+          best is not some(known) or not (known.has_subject or known.is_repeat)
+        }
+      }
+    }
+
+    if not is_within_reach(file, family) { continue }
     if family.any(member => file.may_relist(member)) { has_dated_row = true }
     evidence = evidence_for(file, family) else continue
     if file.is_sidecar()
@@ -448,10 +469,14 @@ fn likeliest_family(file: File, families: [Family]) -> Size? {
 }
 
 // A quick test that rules out most namesakes.
-fn is_within_reach(file: File, member: File) -> Bool {
-  file.name.folder == member.name.folder
-    or (file.is_sidecar() and file.name.folder.starts_with(member.name.folder))
-    or file.has_time_of(member)
+fn is_within_reach(file: File, family: Family) -> Bool {
+  claim result or not (fits(file, family) or has_dated_row_of(file, family))
+
+  family.any(member => {
+    file.name.folder == member.name.folder
+      or is_stored_with(file, member)
+      or file.has_time_of(member)
+  })
 }
 
 // The only family that has a dated row with this undated one's path, unless it's another camera's.
@@ -461,6 +486,9 @@ fn relisted_family(file: File, families: [Family]) -> Size? {
 
   var found: Size? = none
   for at, family in families {
+    invariant if found is some(i) { i < at }
+    invariant every i in 0..at { (found == i) == has_dated_row_of(file, families[i]) }
+
     if not family.any(member => file.may_relist(member)) { continue }
     if found is not none { return none }
     found = at
@@ -474,6 +502,8 @@ fn relisted_family(file: File, families: [Family]) -> Size? {
 // Whether the family has a raw file in the sidecar's folder, and nothing that rules the sidecar
 // out.
 fn has_raw_beside(sidecar: File, family: Family) -> Bool {
+  claim result == has_its_raw_file(sidecar, family)
+
   family.any(member => member.name.kind is :raw and member.name.folder == sidecar.name.folder)
     and not family.any(member => {
       disagree(sidecar.record.camera, member.record.camera)
@@ -483,6 +513,8 @@ fn has_raw_beside(sidecar: File, family: Family) -> Bool {
 
 // Sidecars only count if the family has nothing else, so that one doesn't draw another away.
 fn is_in_folder(family: Family, folder: Str) -> Bool {
+  claim result == is_kept_in(folder, family)
+
   has_only_sidecars = family.all(member => member.is_sidecar())
   family.any(
     member => member.name.folder == folder and (has_only_sidecars or not member.is_sidecar())
@@ -491,6 +523,8 @@ fn is_in_folder(family: Family, folder: Str) -> Bool {
 
 fn evidence_for(file: File, family: Family) -> Evidence? {
   claim (result is not none) == fits(file, family)
+  claim if result is some(found) { found.has_subject == fits_by_name(file, family) }
+  claim if result is some(found) and found.is_repeat { has_path_of(file, family) }
 
   var evidence = Evidence {}, is_near = false, has_same_path = false, has_time = false
   for at, member in family {
