@@ -44,6 +44,8 @@ pub fn align(clock_count: Size, pairs: [Pair], references: [Size]) -> Alignment 
   loop {
     // `clock` is the next to be set, and the reference is set first.
     invariant clock < clock_count and not is_set[clock]
+
+    // Once it's set, the reference leads itself and isn't corrected.
     invariant if is_set[reference] {
       settings[reference].lead == reference and settings[reference].fitted.anchors.is_empty()
     } else {

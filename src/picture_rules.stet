@@ -226,7 +226,7 @@ proof fn fits_its_namesakes(file: File, family: [File], namesakes: [File]) {
   require file.name.kind is not :sidecar
     or every other in namesakes { other.name.kind is :sidecar or family.has(other) }
 
-  claim fits(file, family)
+  claim fits_by_clues(file, family)
 }
 
 spec fn has_files_of(picture: Picture, family: [File]) -> Bool {

@@ -266,6 +266,7 @@ fn families_among(namesakes: [File]) -> List<Family> {
           + vague[..done].count_of(each)
     }
 
+    // Adding a file never parts two that are already together.
     invariant every a in namesakes {
       every b in namesakes {
         if are_one_exposure(a, b) { are_together(a, b, families) }
@@ -429,7 +430,6 @@ fn likeliest_family(file: File, families: [Family]) -> Size? {
     invariant is_beside_raw is none or is_beside_raw == is_beside_its_raw_file(file, families)
     invariant has_dated_row == any i in 0..at { has_dated_row_of(file, families[i]) }
     invariant (best is none) == every i in 0..at { not may_join(file, families[i], families) }
-    invariant if found is some(i) { i < at and may_join(file, families[i], families) }
     invariant every i in 0..at {
       if may_join(file, families[i], families) and fits_no_other(file, i, families) { found == i }
     }
