@@ -1,11 +1,11 @@
 # Notes
 
 ## Open questions
-- **What if a line on the `--chosen` list fits several pictures,** as when a number was reused? For
-  now it's skipped, with a warning, since choosing them all would break rules 2 and 7. That goes
-  even for a whole path that's listed for two pictures, however often the line is repeated. So
-  carrying on from a printed list loses such a picture, unless it has another file that's only its
-  own.
+- **Should it be warned of when Live Photos' zones are set aside?** Rule 12 keeps an ordinary still
+  from going by a Live Photo's movie, and rule 3 keeps the two together, so both then go without it.
+  On a journey they may be hours out. For now only the usual two kinds of guess are warned of.
+- **Are two rows with one path and no time one file, if only one gives the camera?** For now they're
+  two pictures, and the path is printed with each, since neither is a dated row.
 
 ## Rules that must always hold
 1. A raw file and its companions are shown, chosen and printed together. A picture's companions stay
@@ -35,8 +35,8 @@
   two kinds of sidecar below. Files that name different cameras are never companions, even if it's
   one camera spelled two ways, like R5 and r5.
 - A sidecar that's named after a listed file in its folder, extension and all, is that file's
-  companion, whatever the extension, the picture's raw formats and the sidecar's time. If several
-  pictures have that path, the rules below pick among them.
+  companion, whatever the extension, the picture's raw formats and the sidecar's time, unless it
+  gives another camera. If several pictures have that path, the rules below pick among them.
 - darktable's further edit NAME_NN.EXT.xmp, where NN is two digits, is a companion of NAME.EXT in
   its own folder, unless a file other than a sidecar, in any folder, has the name NAME_NN. It never
   joins another camera's picture. Its rating counts only if no other file of the picture gives one,
@@ -155,6 +155,8 @@
 **Starting from a list**
 - A line chooses the whole picture that has that file. Naming a picture again changes nothing, and
   doesn't count as a skipped line.
+- A line that fits several pictures is skipped, with a warning. That goes even for a whole path
+  that's listed for two pictures, however often the line is repeated.
 - As in a pair, a file's whole path is preferred to the end of another's, and folders end at `/` or
   `\`. Case and spaces count, but a line of nothing but spaces is blank.
 - The list is UTF-8, with or without a byte-order mark. Any other list counts as one that can't be

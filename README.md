@@ -47,6 +47,24 @@ any cell but `file` may be blank. **Give each camera body its own name,** even t
     r5/IMG_0001.xmp,,,,4
     z6/DSC_0001.NEF,Nikon Z6,2026:06:13 15:02:11,,
 
+To rate a file that's already listed with its time, you can add a row with just its path and the
+rating. A rating of 0 gives way to any other, except that a sidecar's 0 clears the other files'
+stars.
+
+A file's kind goes by its last extension, in either case:
+
+| Kind | Extensions |
+|-|-|
+| Raw files | 3FR ARW CR2 CR3 CRW DNG ERF FFF GPR IIQ MRW NEF NRW ORF PEF RAF RAW RW2 RWL SR2 SRF SRW X3F |
+| Stills | AVIF HEIC HEIF HIF JPEG JPG JXL PNG PSD TIF TIFF WEBP |
+| Movies | AVI LRF LRV M2TS M4V MOV MP4 MTS MXF |
+| Sidecars | AAE ACR ARP COF COP COS COT DOP DR4 JSON NKSC ON1 OUT PP3 SRT SUPPLEMENTAL-METADATA THM TXT VRD WAV XML XMP |
+
+With any other extension, or none, a file is a still that isn't raw, like L_1.MOS. But if that
+extension follows a known one, as in IMG_1.CR3.bak, it's a sidecar. A sidecar that's named after a
+listed file in its folder, like L_1.MOS.xmp, is that file's companion whatever the extension, unless
+it gives another camera.
+
 Each pair is two pictures of the same moment. If a name has been reused, give its folder too, or
 add the columns `first_camera` and `second_camera`, or `first_time` and `second_time` with the times
 that the listing gives.
@@ -73,6 +91,8 @@ for each change, and a camera's lines in the order that they happened.
   `after_time` if need be.
 - `before`, which is optional, likewise names the last one before it. **Give it whenever the clock
   went back,** or all the pictures with later times are taken to come after the change.
+  **After a flat battery, give it also on the line where the clock was put right,** or earlier
+  pictures may be dated decades ahead.
 - `by`, also optional, is how far the clock was moved, beyond any change of zone that its files
   give. It's a sign and a length, like `-1h` or `+90s`.
 
@@ -110,9 +130,18 @@ warns of each. A list that can't be read stops the program with exit code 1.
 - A lost picture's bare sidecar joins a namesake when the listing can't tell them apart, as does
   one that only gives another time, and its rating then wins, with no warning.
 - Files stay apart if their times are over 2 seconds apart, their camera is spelled two ways, or
-  their names differ by more than case, extensions or darktable's `_01`.
+  their names differ by more than case, extensions or darktable's `_01`. An extension that isn't
+  known is part of the name if another follows it, so L_1.MOS.jpg is a picture of its own, and
+  L_1.MOS.xmp is left under Undated with no warning if it isn't in L_1.MOS's folder.
+- A row with no time is another picture if two dated pictures have its path, or if it differs in its
+  camera from the only other row, which has no time either.
 - Files with one name, camera and time are one picture, even if the clock had restarted.
 - A frame with no fraction of a second goes first in its second, even if it was taken later.
+- Frames with the same time go by their names from the first digit. That can be wrong where names
+  start differently and a start has digits of its own, as in 5D3_0413.
+- A still never takes its zone from another picture's movie. So if only a phone's Live Photo movies
+  give zones, and it took an ordinary still abroad too, its stills and Live Photos all keep their
+  listed times.
 - A picture whose time fits two stretches goes by the digits that end its name. It's in the later if
   counting on from that one's first picture reaches it sooner than counting back from the earlier
   one's last. That's a guess, and can be wrong with no warning if the numbers were reset, aren't a
@@ -130,7 +159,8 @@ The proofs start from the listing's rows once they've been read, and say what ho
 doesn't stop with an error. Indexes and arithmetic are checked as it runs. *Three jobs that many of
 these rules rely on are only tested:*
 - *Telling from a path what a file's name is, and whether it's a raw file, a movie or a sidecar.*
-  That goes by a fixed list of extensions, and also covers darktable's further edits.
+  That goes by a fixed list of extensions, and also covers darktable's further edits and which file
+  a sidecar is named after.
 - *Moving times between zones.*
 - *Finding the pictures and times that a pair or a change names, and which stretch a picture is in.*
 
@@ -145,10 +175,19 @@ these rules rely on are only tested:*
 - A picture never mixes two names or two cameras, and each of its files is tied to another by its
   time or its folder. Files that give a camera and a time, other than sidecars, are no further apart
   than 2 seconds in a picture of two files, 4 in one of three, and so on.
-- If a sidecar, or a file with no time or no camera, fits just one of the pictures found so far,
-  that one is picked for it. A further edit only fits the picture that has its original. *Adding the
-  file there, choosing among several that fit, and how many folders up a sidecar may look are only
-  tested.*
+- A sidecar, or a file with no time or no camera, has one of the pictures found so far picked for it
+  by these rules. *Adding the file there, the order in which files are placed, choosing among
+  several that fit in other ways, and how many folders up a sidecar may look are only tested.*
+  - If just one has the file that a sidecar is named after and no other camera, that one is picked,
+    unless another already has a row of the sidecar.
+  - If just one has a dated row with an undated row's path, and it has no other camera, that one is
+    picked. For a sidecar, that's proved where no other picture fits it.
+  - A sidecar beside a raw file of no other camera or format only gets a picture that has a file in
+    that folder.
+  - Otherwise, if it fits just one, that one is picked. A further edit only fits the picture that
+    has its original.
+- The rating that's picked from a picture's files is one that they give, or 0. It's only 0 despite a
+  file's stars if a sidecar's 0 cleared those of the other files, or they're a further edit's.
 
 **Clocks**
 - The true order has every picture once, with the undated ones last.
@@ -199,8 +238,8 @@ these rules rely on are only tested:*
 
 ## What's only tested
 Besides what's named above: reading the files, finding clocks that seem to have been set back,
-picking the reference, which file gives a picture its camera, time, lens and rating, which zones are
-guesses, which rows run over several lines, filtering, undoing and the screen.
+picking the reference, which file gives a picture its camera, time and lens, which of two ratings
+wins, which zones are guesses, which rows run over several lines, filtering, undoing and the screen.
 
 Generated listings whose pictures are known check the companions and the zones, generated clocks
 that drift or are changed check the corrections, a search of every small move checks the moves, and
