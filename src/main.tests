@@ -467,10 +467,15 @@ test "a quote in a list is part of a name, and a warning escapes control charact
 }
 
 // Each picture that's printed, as its true time and its files.
-fn pictures_printed(rows: Str, keys: Str = "ap") -> List<Text> {
+fn pictures_printed(rows: Str, keys: Str = "ap", pair: Str? = none) -> List<Text> {
   run_as_written()
   Env.arguments = ["listing.csv", "--csv"]
   Fs.files["listing.csv"] = fixtures.listing_of_files(rows).into_bytes()
+  if pair is some(line) {
+    Env.arguments.append(["--pairs", "pairs.csv"])
+    Fs.files["pairs.csv"] = copy "first,second\n{line}".bytes
+  }
+
   printed = printed_after(keys)
   var found = Map<Text, Text>()
   for at, line in printed.lines() {
@@ -550,6 +555,78 @@ test "a Live Photo doesn't silence the warning about another movie" {
 test "a Live Photo's movie doesn't move the next still, or change places with it" {
   expect pictures_printed("1.JPG A 09:00+02:00, 2.JPG A 14:00, 2.MOV A 14:00Z, 3.CR3 A 14:20")
     == ["09:00 1.JPG", "14:00 2.JPG 2.MOV", "14:20 3.CR3"]
+}
+
+// The rows of a Live Photo from A, of which only the movie gives the zone.
+fn live_photo(name: Str, time: Str, zone: Str) -> Text {
+  "{name}.HEIC A {time}, {name}.MOV A {time}{zone}"
+}
+
+test "after a journey, a phone's movie is in order among its Live Photos and stills" {
+  starts_live = each(true, false)
+  rows = [
+    if starts_live { live_photo("IMG_1", "10:00", "+02:00") } else { "IMG_1.HEIC A 10:00+02:00" },
+    live_photo("IMG_2", "06-20 12:00", "-04:00"),
+    "IMG_3.HEIC A 06-20 13:00",
+    "IMG_4.MOV A 06-20 13:30-04:00",
+    live_photo("IMG_5", "06-20 14:00", "-04:00"),
+  ]
+  expect pictures_printed(rows.join(",")) == [
+    if starts_live { "10:00 IMG_1.HEIC IMG_1.MOV" } else { "10:00 IMG_1.HEIC" },
+    "18:00 IMG_2.HEIC IMG_2.MOV",
+    "19:00 IMG_3.HEIC",
+    "19:30 IMG_4.MOV",
+    "20:00 IMG_5.HEIC IMG_5.MOV",
+  ]
+  expect Log.lines == if starts_live { [one_guess] } else { [] }
+}
+
+test "when summer time ends, a phone's Live Photo and still stay lined up with another camera" {
+  rows = [
+    live_photo("IMG_1", "10-17 10:00", "+02:00"),
+    "B_1.NEF B 10-17 10:00",
+    live_photo("IMG_2", "10-31 14:00", "+01:00"),
+    "IMG_3.HEIC A 10-31 14:20",
+    "B_2.NEF B 10-31 15:10",
+  ]
+  expect pictures_printed(rows.join(","), pair: "IMG_1.HEIC,B_1.NEF") == [
+    "10:00 IMG_1.HEIC IMG_1.MOV",
+    "10:00 B_1.NEF",
+    "15:00 IMG_2.HEIC IMG_2.MOV",
+    "15:10 B_2.NEF",
+    "15:20 IMG_3.HEIC",
+  ]
+  expect Log.lines.is_empty()
+}
+
+test "a still between two Live Photos' zones changes at the longest pause, and is warned of" {
+  rows = [
+    live_photo("IMG_1", "10:00", "+02:00"),
+    "IMG_2.HEIC A 06-20 11:00",
+    live_photo("IMG_3", "06-20 12:00", "-04:00"),
+  ]
+  expect pictures_printed(rows.join(","))
+    == ["10:00 IMG_1.HEIC IMG_1.MOV", "17:00 IMG_2.HEIC", "18:00 IMG_3.HEIC IMG_3.MOV"]
+  expect Log.lines == [one_guess]
+}
+
+test "a Live Photo's zone is believed, and moves the next still too" {
+  live = live_photo("IMG_2", "14:00", "Z")
+  expect pictures_printed("IMG_1.HEIC A 09:00+02:00, {live}, IMG_3.HEIC A 14:20")
+    == ["09:00 IMG_1.HEIC", "16:00 IMG_2.HEIC IMG_2.MOV", "16:20 IMG_3.HEIC"]
+  expect Log.lines.is_empty()
+}
+
+test "a movie by itself doesn't move a phone's next still" {
+  expect pictures_printed("IMG_1.HEIC A 09:00+02:00, IMG_2.MOV A 12:00Z, IMG_3.HEIC A 14:20")
+    == ["09:00 IMG_1.HEIC", "14:00 IMG_2.MOV", "14:20 IMG_3.HEIC"]
+  expect Log.lines.is_empty()
+}
+
+test "times are printed in a still's own zone, and not in an earlier Live Photo's" {
+  expect pictures_printed("{live_photo("IMG_1", "06-01 10:00", "Z")}, IMG_2.HEIC A 14:00+02:00")
+    == ["12:00 IMG_1.HEIC IMG_1.MOV", "14:00 IMG_2.HEIC"]
+  expect Log.lines.is_empty()
 }
 
 test "a file that's listed again with no time is the same file" {
