@@ -245,6 +245,50 @@ test "a still with no movie of its own has the time that it would if no movie ga
     == placed(without.join("\n")).filter(text => text.contains(".JPG")).sorted()
 }
 
+// Each capture's true time. A picture's files are named for its capture's position.
+fn true_times(all: [Capture], seed: u64) -> List<Int> {
+  var lines = List<Text>()
+  for at, capture in all { lines.append(capture.rows(at)) }
+  var rng = random.new(seed)
+  rng.shuffle(edit lines)
+  whole = shoot_of("file,camera,time\n{lines.join("\n")}", "first,second")
+  expect whole.size() == all.size
+  whole.placed
+    .sorted_by(entry => whole.catalog.number_of(entry.picture) else panic("each name is a number"))
+    .map(entry => entry.time)
+}
+
+test "a camera's pictures that give a zone are as far apart as their instants" (
+  drawn: List<Capture>,
+  seed: u64,
+) {
+  all = drawn.first_items(12)
+  var ahead_of_instant = Map<Text, Int>()
+  for at, time in true_times(all, seed) {
+    is_east = all[at].zone else continue
+    ahead = time - (1h * at - if is_east { 2h } else { -4h }).ms()
+    expect ahead_of_instant.get_or_insert(all[at].camera(), ahead) == ahead
+  }
+}
+
+// The camera's times may be given in another zone, so only their distances are compared.
+test "a Live Photo places its camera's pictures just as a still with its zone would" (
+  drawn: List<Capture>,
+  seed: u64,
+) {
+  all = drawn.first_items(12).map(capture => Capture { ..capture, is_by_b: false })
+  if all.all(capture => capture.medium is :movie or capture.zone is none) { return }
+
+  as_stills = all.map(capture => if capture.medium is :live {
+    Capture { ..capture, medium: :still }
+  } else {
+    capture
+  })
+
+  (found, expected) = (true_times(all, seed), true_times(as_stills, seed))
+  expect found.map(time => time - found[0]) == expected.map(time => time - expected[0])
+}
+
 test "a movie that's part of a still picture isn't warned of, but one with a sidecar is" {
   (other, warnings) = each(("MVI_2.HEIC", 0), ("MVI_2.THM", 1))
   expect warnings_for("{around_a_movie("")}\n{other},,").size == warnings
@@ -271,4 +315,28 @@ test "Live Photos go by their own movies' zones, if that moves no other still" {
 test "an early Live Photo's movie doesn't put the stills that give a zone in UTC" {
   expect placed("{live_photo("1", "01 10:00:00", "Z")}\n2.JPG,A,2026-06-13 14:00:00+02:00")
     == ["1.HEIC 12:00:00", "2.JPG 14:00:00"]
+}
+
+type Leg { zone: Hours, before: List<Medium>, after: List<Medium> }
+
+// Only movies give their zone, and each day has at least one Live Photo.
+test "a phone that travels has each picture at its time in the zone that it began in" (
+  legs: List<Leg>,
+  seed: u64,
+) {
+  var lines = List<Text>(), expected = List<Text>()
+  for number, leg in legs.first_items(9) {
+    hour = (14 + legs[0].zone - leg.zone).zero_pad(2)
+    for minute, medium in leg.before.first_items(9) + [Medium.live] + leg.after.first_items(9) {
+      (stem, rest) = ("{number}-{minute}", "{minute.zero_pad(2)}:00")
+      cells = "A,2026-06-1{number} 14:{rest}"
+      if medium is not :movie { lines.push("{stem}.HEIC,{cells}") }
+      if medium is not :still { lines.push("{stem}.MOV,{cells}+0{leg.zone}:00") }
+      expected.push("{stem}.{if medium is :movie { "MOV" } else { "HEIC" }} {hour}:{rest}")
+    }
+  }
+
+  var rng = random.new(seed)
+  rng.shuffle(edit lines)
+  expect placed(lines.join("\n")) == expected
 }
