@@ -61,6 +61,8 @@ pub fn gather(records: [Record]) -> List<Picture> {
     any picture in result { picture.files.has(record.path) }
   }
 
+  claim zones.follow_their_zones(result)
+
   var pictures = pictures_of(files_of(records))
   zones.move_pictures(edit pictures)
   pictures

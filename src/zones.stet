@@ -2,6 +2,8 @@
 //
 // Rows are moved only so that companions can be found. A picture's camera and its zone may come
 // from different files, so each picture is then moved afresh, from the time that was written.
+part zone_rules
+
 import ./listing { Record }
 import ./names
 import ./pictures { Picture }
@@ -18,11 +20,37 @@ pub fn move_rows(edit records: List<Record>) {
 }
 
 pub fn move_pictures(edit all: List<Picture>) {
-  claim all.size == (old all).size
-  claim every at, picture in all { picture.files == (old all)[at].files }
+  proved require every picture in all { picture.moved_ms == 0 }
 
-  for positions in positions_of_travelers(all.map(picture => (picture.camera[..], picture.zone))) {
-    for (at, ms) in moves(dated_pictures(positions, all)) { all[at].move_by(ms) }
+  claim are_only_moved(old all, all)
+  claim follow_their_zones(all)
+
+  travelers = positions_of_travelers(all.map(picture => (picture.camera[..], picture.zone)))
+  for done, positions in travelers {
+    invariant are_only_moved(old all, all)
+    invariant every at, picture in all {
+      picture.moved_ms == 0 or any i in 0..done { travelers[i].has(at) }
+    }
+
+    invariant every i in 0..done {
+      every a in travelers[i] {
+        every b in travelers[i] { are_in_one_zone(all[a], all[b]) }
+      }
+    }
+
+    invariant every picture in all { takes_no_movies_zone(picture, all) }
+
+    spec before = all
+    found = moves(dated_pictures(positions, all))
+    for number, (at, ms) in found {
+      invariant are_only_moved(before, all)
+      invariant every j in 0..number { all[found[j].0].moved_ms == found[j].1 }
+      invariant every i, picture in all {
+        picture.moved_ms == before[i].moved_ms or any j in 0..number { found[j].0 == i }
+      }
+
+      all[at].move_by(ms)
+    }
   }
 }
 
@@ -77,11 +105,28 @@ fn between_zones(items: [Dated]) -> List<Size> {
 
 // Of these cameras and zones, the positions of each camera that names more than one zone.
 fn positions_of_travelers(given: [(Str, Duration?)]) -> List<List<Size>> {
-  List
-    .filled_by(given.size, at => Size(at))
-    .group_by(at => given[at].0)
-    .values()
-    .filter(positions => Set.of(positions.filter_map(at => given[at].1)).size > 1)
+  claim every positions in result { is_one_camera(positions, given) }
+  claim result.all_distinct(positions => given[positions[0]].0)
+  claim every at, (camera, zone) in given {
+    if zone is some(mine) and any other in given {
+      other.0 == camera and other.1 is some(theirs) and mine != theirs
+    } {
+      any positions in result { positions.has(at) }
+    }
+  }
+
+  all = List.filled_by(given.size, at => Size(at))
+  prove all.all_distinct(at => at)
+  cameras = all.group_by(at => given[at].0).values()
+  prove every positions in cameras {
+    positions.size > 0
+      and positions[0] < given.size
+      and positions == all.filter(at => given[at].0 == given[positions[0]].0)
+  }
+
+  prove every positions in cameras { positions.all_distinct(at => at) }
+  prove cameras.all_distinct(positions => given[positions[0]].0)
+  cameras.filter(positions => Set.of(positions.filter_map(at => given[at].1)).size > 1)
 }
 
 // A raw file often leaves out the zone that its JPEG gives, and the two have to be moved alike.
@@ -109,6 +154,13 @@ pub fn with_companions_zone(stamp: Stamp, others: [Stamp]) -> Stamp {
 
 // For one camera, each position that has to be moved, and by how many milliseconds.
 fn moves(unsorted: [Dated]) -> List<(Size, Int)> {
+  claim if unsorted.all_distinct(item => item.at) { result.all_distinct(move => move.0) }
+  claim every a in unsorted {
+    every b in unsorted { go_to_one_zone(a, b, result) }
+  }
+
+  claim every move in result { has_a_source(move, unsorted, result) }
+
   // The first zone is that of the earliest instant, and a movie's only if no still gives its own.
   (_, _, _, first) = unsorted
       .filter_map(item => {
@@ -120,8 +172,19 @@ fn moves(unsorted: [Dated]) -> List<(Size, Int)> {
 
   items = unsorted.sorted_by(item => item.stamp.time)
   var found = List<(Size, Int)>()
-  for at, zone in trusted_zones(items, first) {
-    if zone is some(known) { found.push((items[at].at, (first - known).ms())) }
+  zones = trusted_zones(items, first)
+  for at, zone in zones {
+    invariant every i in 0..at {
+      if zones[i] is some(known) { found.has((items[i].at, first.ms() - known.ms())) }
+    }
+
+    invariant every move in found {
+      any i in 0..at {
+        zones[i] is some(known) and move == (items[i].at, first.ms() - known.ms())
+      }
+    }
+
+    if zone is some(known) { found.push((items[at].at, first.ms() - known.ms())) }
   }
 
   found
@@ -149,6 +212,13 @@ fn trusted_zones(items: [Dated], first: Duration) -> List<Duration?> {
 // So each known zone spreads as far as the longest pause before the next. A movie's doesn't, since
 // movies are often stamped in UTC wherever they were made.
 fn likely_zones(items: [Dated]) -> List<Duration?> {
+  claim result.size == items.size
+  claim every at, item in items {
+    result[at] == item.stamp.zone
+      or (item.stamp.zone is none
+        and any still in items { not still.is_movie and still.stamp.zone == result[at] })
+  }
+
   var zones = items.map(item => item.stamp.zone)
   sources = List
     .filled_by(items.size, at => Size(at))
