@@ -1,11 +1,11 @@
 # Notes
 
 ## Open questions
-- **Should it be warned of when Live Photos' zones are set aside?** Rule 12 keeps an ordinary still
-  from going by a Live Photo's movie, and rule 3 keeps the two together, so both then go without it.
-  On a journey they may be hours out. For now only the usual two kinds of guess are warned of.
-- **Are two rows with one path and no time one file, if only one gives the camera?** For now they're
-  two pictures, and the path is printed with each, since neither is a dated row.
+- **Is it a Live Photo if its still has no time, or another time than its movie?** For now it's only
+  one if the two are written within 2 seconds, since otherwise nothing shows that the movie isn't in
+  UTC. If the still has no time, the picture goes by its movie's zone, but moves no other. If the
+  movie is written in UTC and the still in local time, and they're found to be one picture, it
+  counts as a still with no zone.
 
 ## Rules that must always hold
 1. A raw file and its companions are shown, chosen and printed together. A picture's companions stay
@@ -25,7 +25,9 @@
 9. A change of a clock that I've listed is never spread as drift.
 10. Starting from a list changes only what's chosen, and never the times, the order or the groups.
 11. No line of that list is skipped without my being told.
-12. A still never takes its zone from another picture's movie.
+12. A still never takes its zone from a movie that isn't part of a still picture.
+13. Unless I list a change of its clock, a camera's pictures that give a zone, Live Photos and
+    movies included, are in the order of those instants.
 
 ## Other rules
 **Companions**
@@ -84,9 +86,8 @@
   Photo's movie only counts for that if no still file gives one. A sidecar's zone never counts. A
   file with no zone is moved as its companion is, or else as its camera's still pictures around it
   are. Between two zones, the change is taken to fall in the longest pause.
-- A Live Photo whose still gives no zone has its own movie's. But if that would also move a still
-  around it, all such Live Photos of that camera are moved as if they had no zone, to keep rules 3
-  and 12.
+- A Live Photo whose still gives no zone always has its own movie's. It then counts as a still that
+  gives that zone, for the pictures around it that give none.
 - Two kinds of guessed zone are warned of, with the camera and the number of pictures. One is a
   picture with no zone, if the nearest of its camera's stills that give one, before it and after it,
   give different zones. The other is a movie, not part of a still picture, that gives a zone when
@@ -146,7 +147,7 @@
   they give. A path that's listed for two pictures is printed with each.
 - A row with no time is also the same file as a dated row with its path, if just one picture has
   such a row, and it gives no other camera. For a sidecar that's only so if no other picture fits
-  it.
+  it. Two rows with one path and no time, of which only one gives the camera, are two pictures.
 - A bad row, or a pair that doesn't name two dated pictures from two cameras, stops the program with
   its line number and exit code 1. So does a line break in a cell that the program reads.
 - A line break in any other cell is accepted, even in the header. Printing then warns once for each

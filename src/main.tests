@@ -552,11 +552,6 @@ test "a Live Photo doesn't silence the warning about another movie" {
   expect Log.lines == [one_guess]
 }
 
-test "a Live Photo's movie doesn't move the next still, or change places with it" {
-  expect pictures_printed("1.JPG A 09:00+02:00, 2.JPG A 14:00, 2.MOV A 14:00Z, 3.CR3 A 14:20")
-    == ["09:00 1.JPG", "14:00 2.JPG 2.MOV", "14:20 3.CR3"]
-}
-
 // The rows of a Live Photo from A, of which only the movie gives the zone.
 fn live_photo(name: Str, time: Str, zone: Str) -> Text {
   "{name}.HEIC A {time}, {name}.MOV A {time}{zone}"

@@ -172,7 +172,7 @@ fn moves(unsorted: [Dated]) -> List<(Size, Int)> {
 
   items = unsorted.sorted_by(item => item.stamp.time)
   var found = List<(Size, Int)>()
-  zones = trusted_zones(items, first)
+  zones = likely_zones(items)
   for at, zone in zones {
     invariant every i in 0..at {
       if zones[i] is some(known) { found.has((items[i].at, first.ms() - known.ms())) }
@@ -190,27 +190,9 @@ fn moves(unsorted: [Dated]) -> List<(Size, Int)> {
   found
 }
 
-// A still never takes its zone from another picture's movie. But a Live Photo that was moved
-// without the stills around it would change places with them. So where a still would have to go
-// along, none of the camera's Live Photos goes by its movie.
-fn trusted_zones(items: [Dated], first: Duration) -> List<Duration?> {
-  with_live = likely_zones(items)
-  without = likely_zones(items.map(item => {
-    is_live = item.has_movie_zone and not item.is_movie
-    if is_live { Dated { ..item, stamp: Stamp { time: item.stamp.time } } } else { item }
-  }))
-
-  for at, item in items {
-    is_plain_still = not item.is_movie and not item.has_movie_zone
-    if is_plain_still and (with_live[at] else first) != (without[at] else first) { return without }
-  }
-
-  with_live
-}
-
 // A picture with no zone has to be moved with those around it, or it would change places with them.
-// So each known zone spreads as far as the longest pause before the next. A movie's doesn't, since
-// movies are often stamped in UTC wherever they were made.
+// So each still picture's zone, even a Live Photo's, spreads as far as the longest pause before the
+// next. That of a movie by itself doesn't, since it may be stamped in UTC wherever it was made.
 fn likely_zones(items: [Dated]) -> List<Duration?> {
   claim result.size == items.size
   claim every at, item in items {

@@ -231,20 +231,6 @@ test "every guessed zone is counted in its camera's warning, and no other" (
       .sorted()
 }
 
-test "a still with no movie of its own has the time that it would if no movie gave a zone" (
-  drawn: List<Capture>,
-) {
-  var rows = List<Text>(), without = List<Text>()
-  for at, capture in drawn.first_items(12) {
-    rows.append(capture.rows(at))
-    zone = if capture.medium is :still { capture.zone } else { none }
-    without.append(Capture { ..capture, zone }.rows(at))
-  }
-
-  expect placed(rows.join("\n")).filter(text => text.contains(".JPG")).sorted()
-    == placed(without.join("\n")).filter(text => text.contains(".JPG")).sorted()
-}
-
 // Each capture's true time. A picture's files are named for its capture's position.
 fn true_times(all: [Capture], seed: u64) -> List<Int> {
   var lines = List<Text>()
@@ -268,6 +254,23 @@ test "a camera's pictures that give a zone are as far apart as their instants" (
     is_east = all[at].zone else continue
     ahead = time - (1h * at - if is_east { 2h } else { -4h }).ms()
     expect ahead_of_instant.get_or_insert(all[at].camera(), ahead) == ahead
+  }
+}
+
+test "a still picture has the time that it would if no movie by itself gave a zone" (
+  drawn: List<Capture>,
+  seed: u64,
+) {
+  all = drawn.first_items(12)
+  without = all.map(capture => if capture.medium is :movie {
+    Capture { ..capture, zone: none }
+  } else {
+    capture
+  })
+
+  (found, expected) = (true_times(all, seed), true_times(without, seed))
+  for at, capture in all {
+    if capture.medium is not :movie { expect found[at] == expected[at] }
   }
 }
 
@@ -304,12 +307,12 @@ fn live_photo(name: Str, time: Str, zone: Str) -> Text {
   "{name}.HEIC,A,2026-06-{time}\n{name}.MOV,A,2026-06-{time}{zone}"
 }
 
-test "Live Photos go by their own movies' zones, if that moves no other still" {
+test "Live Photos go by their own movies' zones, and the stills around them go along" {
   journey = "{live_photo("1", "13 14:00:00", "+02:00")}\n{live_photo("3", "20 14:00:00", "-04:00")}"
   expect placed("{journey}\n2.JPG,A,2026-06-13 15:00:00")
     == ["1.HEIC 14:00:00", "2.JPG 15:00:00", "3.HEIC 20:00:00"]
   expect placed("{journey}\n4.JPG,A,2026-06-20 15:00:00")
-    == ["1.HEIC 14:00:00", "3.HEIC 14:00:00", "4.JPG 15:00:00"]
+    == ["1.HEIC 14:00:00", "3.HEIC 20:00:00", "4.JPG 21:00:00"]
 }
 
 test "an early Live Photo's movie doesn't put the stills that give a zone in UTC" {
