@@ -624,6 +624,13 @@ test "times are printed in a still's own zone, and not in an earlier Live Photo'
   expect Log.lines.is_empty()
 }
 
+test "a raw file stays with its JPEG, though a movie in another zone is listed first" {
+  namesakes = "1.MOV A 14:00Z, 1.CR3 A 14:00, 1.JPG A 14:00+02:00"
+  expect pictures_printed("0.JPG A 09:00+02:00, {namesakes}, 2.CR3 A 14:20")
+    == ["09:00 0.JPG", "14:00 1.CR3 1.JPG", "14:20 2.CR3", "16:00 1.MOV"]
+  expect Log.lines.is_empty()
+}
+
 test "a file that's listed again with no time is the same file" {
   rows = "a/IMG_1.CR3 A 10:00, a/IMG_1.JPG A 10:00, a/IMG_1.xmp, a/IMG_1.CR3 *5"
   expect pictures_printed(rows, each("ap", "5ap")) == ["10:00 a/IMG_1.CR3 a/IMG_1.JPG a/IMG_1.xmp"]
