@@ -343,3 +343,26 @@ test "a phone that travels has each picture at its time in the zone that it bega
   rng.shuffle(edit lines)
   expect placed(lines.join("\n")) == expected
 }
+
+// The files have one name and one written time, and only the raw file never gives a zone.
+type Namesakes { jpeg_zone: Hours, movie_zones: List<Hours> }
+
+test "a raw file goes with its JPEG, whatever zones its movies give and however they're listed" (
+  drawn: List<Namesakes>,
+  seed: u64,
+) {
+  var lines = List<Text>(), expected = List<Text>()
+  for number, shot in drawn.first_items(9) {
+    cells = "A,2026-06-1{number} 14:00:00"
+    lines.append(["{number}.CR3,{cells}", "{number}.JPG,{cells}+0{shot.jpeg_zone}:00"])
+    for at, zone in shot.movie_zones.first_items(2) {
+      lines.push("{number}.{["MOV", "MP4"][at]},{cells}+0{zone}:00")
+    }
+
+    expected.push("{number}.CR3 {(14 + drawn[0].jpeg_zone - shot.jpeg_zone).zero_pad(2)}:00:00")
+  }
+
+  var rng = random.new(seed)
+  rng.shuffle(edit lines)
+  expect placed(lines.join("\n")).filter(text => not text.contains(".M")) == expected
+}
