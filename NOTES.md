@@ -84,8 +84,8 @@
 - Pictures with no camera count as one camera, which can't be in a pair.
 - A camera's times are moved to the zone of its earliest still picture that gives one, and a Live
   Photo's movie only counts for that if no still file gives one. A sidecar's zone never counts. A
-  file with no zone is moved as its companion is, or else as its camera's still pictures around it
-  are. Between two zones, the change is taken to fall in the longest pause.
+  file with no zone is moved as its companion is, a still before a movie, or else as its camera's
+  still pictures around it are. Between two zones, the change is taken to fall in the longest pause.
 - A Live Photo whose still gives no zone always has its own movie's. It then counts as a still that
   gives that zone, for the pictures around it that give none.
 - Two kinds of guessed zone are warned of, with the camera and the number of pictures. One is a

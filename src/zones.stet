@@ -134,8 +134,14 @@ fn dated_rows(positions: [Size], records: [Record]) -> List<Dated> {
   files = positions
     .filter_map(at => (at, names.parse(records[at].path), try records[at].stamp()))
     .filter(((_, name, _)) => name.kind is not :sidecar)
+
+  // A movie may be stamped in UTC, so the stills' zones come first.
   var namesakes = Map<Text, List<Stamp>>()
-  for (_, name, stamp) in files { namesakes.get_or_insert(name.stem, []).push(stamp) }
+  for are_movies in [false, true] {
+    for (_, name, stamp) in files {
+      if name.is_movie() == are_movies { namesakes.get_or_insert(name.stem, []).push(stamp) }
+    }
+  }
 
   files.map(((at, name, stamp)) => {
     others = namesakes.get(name.stem) else panic("every file's name was added")
@@ -143,7 +149,7 @@ fn dated_rows(positions: [Size], records: [Record]) -> List<Dated> {
   })
 }
 
-// A time that gives no zone has that of any of these which was written with the same time.
+// A time that gives no zone has that of the first of these to be written with the same time.
 pub fn with_companions_zone(stamp: Stamp, others: [Stamp]) -> Stamp {
   if stamp.zone is not none { return stamp }
   companion = others.first_where(
