@@ -141,7 +141,8 @@ warns of each. A list that can't be read stops the program with exit code 1.
   start differently and a start has digits of its own, as in 5D3_0413.
 - A Live Photo whose still gives no zone has its movie's, and the stills around it that give none go
   along. So a wrong zone on a Live Photo's movie moves the stills around it too, and there may be no
-  warning.
+  warning. A picture only counts as a Live Photo if its still and its movie are written with times
+  within 2 seconds.
 - A picture whose time fits two stretches goes by the digits that end its name. It's in the later if
   counting on from that one's first picture reaches it sooner than counting back from the earlier
   one's last. That's a guess, and can be wrong with no warning if the numbers were reset, aren't a
@@ -189,13 +190,13 @@ these rules rely on are only tested:*
 - The rating that's picked from a picture's files is one that they give, or 0. It's only 0 despite a
   file's stars if a sidecar's 0 cleared those of the other files, or they're a further edit's.
 
-**Zones**
-- Before its clock is corrected, a camera's pictures that have a zone, Live Photos and movies
-  included, are exactly as far apart as their instants. *Which file gives a picture its zone, as a
-  Live Photo's movie does, and which zone the times are moved to are only tested.*
-- A picture with no zone keeps its listed time, or is moved just as one of its camera's still
-  pictures that has a zone is. So no movie by itself moves it. *Telling a still picture from a movie
-  by itself, and which still it goes with, if any, are only tested.*
+**Zones,** before any clock is corrected
+- A camera's pictures that have a zone, Live Photos and movies included, are exactly as far apart as
+  their instants. *Which file gives a picture its zone, as a Live Photo's movie does, and which zone
+  the times are moved to are only tested.*
+- A picture with no zone keeps its listed time, or is moved by just as much as one of its camera's
+  still pictures that has a zone. So no movie by itself moves it. *Telling a still picture from a
+  movie by itself, and which still it goes with, if any, are only tested.*
 
 **Clocks**
 - The true order has every picture once, with the undated ones last.
