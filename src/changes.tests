@@ -33,7 +33,7 @@ test "a picture that fits two stretches goes by its number, and a tie goes to th
 }
 
 test "a picture that a line names needs no number" {
-  expect outline(cut_by("A kiss 14:50, A cake 14:05", "kiss,cake,")) == "kiss | cake"
+  expect outline(cut_by("kiss A 14:50, cake A 14:05", "kiss,cake,")) == "kiss | cake"
 }
 
 test "after two flat batteries, a picture fits three stretches" {
@@ -44,7 +44,7 @@ test "after two flat batteries, a picture fits three stretches" {
 test "a stretch with no before is counted back from its last picture, or from the next after" {
   rows = "A1 13:00, A2 13:40, A3 13:55, A4 14:00, A5 14:30, A6 13:30, A7 13:58, A8 15:00"
   expect outline(cut_by(rows, ",A4, A5,A6,")) == "A1 A2 A3 | A4 A5 | A6 A7 A8"
-  flat = "A1 13:00, A cake 14:00, A6 2000-01-01 00:01, A7 2000-01-01 00:02, A8 2000-01-01 00:03, A9 16:00"
+  flat = "A1 13:00, cake A 14:00, A6 2000-01-01 00:01, A7 2000-01-01 00:02, A8 2000-01-01 00:03, A9 16:00"
   expect outline(cut_by(flat, ",cake, cake,A6, A8,A9,")) == "A1 | cake | A6 A7 A8 | A9"
 }
 
@@ -60,7 +60,7 @@ test "by is a sign and a length, and may leave after at the time of the picture 
 }
 
 test "a reused name is told apart as in a pair" {
-  var catalog = catalog_of(listing_of("A1 10:00, A1 11:00, A1 12:00, B A1 10:00"))
+  var catalog = catalog_of(listing_of("A1 10:00, A1 11:00, A1 12:00, A1 B 10:00"))
   apply(
     "after,after_time,before,before_camera,before_time\nA1.CR3,2026-06-13 11:00:00,A1.CR3,A,2026-06-13 10:00:00",
     edit catalog,
@@ -91,7 +91,7 @@ test "a change that can't be used is refused, with its line" {
       "A/A1.CR3 could be before or after this change, and the pictures' numbers don't say which",
     ),
   )
-  expect cut_by("A cake 09:00, A1 10:00, A2 11:00, A3 12:00, B1 10:00", lines) fails BadLine(bad)
+  expect cut_by("cake A 09:00, A1 10:00, A2 11:00, A3 12:00, B1 10:00", lines) fails BadLine(bad)
     and bad == BadLine { line, message }
 }
 

@@ -37,18 +37,33 @@ pub fn shoot_of(
   Shoot.new(catalog, found, catalog.usual_reference(found))
 }
 
-// A listing of 2026, from rows such as "A1 14:00", "B IMG_0001 14:00:30" or "A2 06-20 10:00". A
-// name's first letter is its camera unless one is given, and the day is 13 June.
+// A listing, from rows such as "a/1.CR3 A 14:00 *5, 2.MOV A 03-01 09:00:30Z, a/1.xmp", which end at
+// a comma or a line break. After the file come its camera, day, time and rating, and any of those
+// may be left out. The year is 2026 and the day is 13 June, unless they're given.
+//
+// A name with no extension is short for a raw file in its camera's folder, and its first letter is
+// its camera unless one is given. So A1 is A's A/A1.CR3.
 pub fn listing_of(rows: Str) -> Text {
-  var text = "file,camera,time\n"
-  for row in rows.split(',') {
-    var words = row.words().list()
-    time = words.pop() else panic("a row has a time")
-    day = if words[words.size - 1].has('-') { words.remove(words.size - 1) } else { "06-13" }
-    (camera, name) = (words[0][..1], words[words.size - 1])
-    year = if day.size == 5 { "2026-" } else { "" }
-    seconds = if time.size == 5 { ":00" } else { "" }
-    text.add("{camera}/{name}.CR3,{camera},{year}{day} {time}{seconds}\n")
+  var text = "file,camera,time,rating\n"
+  for row in rows.replace("\n", ",").split(',') {
+    words = row.words().list()
+    name = words.first() else continue
+    var camera = if name.has('.') { "" } else { Text(name[..1]) }
+    var day = "2026-06-13", time = "", rating = ""
+    for word in words[1..] {
+      if word.strip_prefix("*") is some(stars) {
+        rating = stars
+      } else if word.has(':') {
+        time = if word.get(5) == ':' { "{day} {word}" } else { "{day} {word[..5]}:00{word[5..]}" }
+      } else if word.has('-') {
+        day = if word.size == 5 { "2026-{word}" } else { "{word}" }
+      } else {
+        camera = word
+      }
+    }
+
+    path = if name.has('.') { "{name}" } else { "{camera}/{name}.CR3" }
+    text.add("{path},{camera},{time},{rating}\n")
   }
 
   text
@@ -66,29 +81,4 @@ pub fn sheet_of(header: Str, rows: Str) -> Text {
       .join(",")
   )
   "{header}\n{lines.join("\n")}"
-}
-
-// A listing of 2026, from rows such as "a/1.CR3 A 14:00 *5, 2.MOV A 03-01 09:00Z, a/1.xmp". Any of
-// the camera, the time and the rating may be left out, and the day is 13 June unless one is given.
-pub fn listing_of_files(rows: Str) -> Text {
-  var text = "file,camera,time,rating\n"
-  for row in rows.split(',') {
-    words = row.words().list()
-    var camera = "", day = "06-13", time = "", rating = ""
-    for word in words[1..] {
-      if word.strip_prefix("*") is some(stars) {
-        rating = stars
-      } else if word.has(':') {
-        time = "2026-{day} {word[..5]}:00{word[5..]}"
-      } else if word.has('-') {
-        day = word
-      } else {
-        camera = word
-      }
-    }
-
-    text.add("{words[0]},{camera},{time},{rating}\n")
-  }
-
-  text
 }

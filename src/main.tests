@@ -267,7 +267,7 @@ test "a clock that's set afresh for each wedding is corrected by that wedding's 
   expect Log.lines == ["shoot: Part of B is unaligned, so 1 picture may be out of place."]
 }
 
-const set_back = "A1 14:00, B IMG_9997 14:00, B IMG_9998 14:30, B IMG_9999 14:50, B IMG_0001 14:05, B IMG_0002 14:40, B IMG_0003 15:10"
+const set_back = "A1 14:00, IMG_9997 B 14:00, IMG_9998 B 14:30, IMG_9999 B 14:50, IMG_0001 B 14:05, IMG_0002 B 14:40, IMG_0003 B 15:10"
 const before_set_back = "IMG_9997 14:00, A1 14:00, IMG_9998 14:30, IMG_9999 14:50"
 
 test "a clock that's set back mid-wedding keeps its pictures in order" {
@@ -327,11 +327,10 @@ test "a pair that would reorder a camera's stretches isn't used" {
 
 test "the pictures after a flat battery stay in their event, with their companions" {
   load_changes(
-    "A1 14:00, A2 2000-01-01 00:00:10, A3 2000-01-01 00:20:10, A4 16:00",
+    "A1 14:00, A2 2000-01-01 00:00:10, A/A2.xmp, A3 2000-01-01 00:20:10, A4 16:00",
     "",
     "A1,A2, A3,A4,",
   )
-  Fs.files["listing.csv"].extend("A/A2.xmp,,\n")
   expect times_with_reference(0) == "A1 14:00, A2 14:00, A2.xmp 14:00, A3 14:20, A4 16:00"
   expect Stdout.out.contains("Event 1") and not Stdout.out.contains("Event 2")
   expect Log.lines
@@ -348,7 +347,7 @@ test "a change that can't be used stops the program, with its line" {
     ("", "IMG_9999,IMG_0001,1h", "1h isn't a sign and a length, like -1h or +90s"),
     ("", "A1,IMG_0001,-1h", "before is from A, and after is from B"),
     (
-      ", B cake 14:20",
+      ", cake B 14:20",
       "IMG_9999,IMG_0001,-1h",
       "B/cake.CR3 could be before or after this change, and the pictures' numbers don't say which",
     ),
@@ -359,7 +358,7 @@ test "a change that can't be used stops the program, with its line" {
 }
 
 test "a picture that fits one stretch needs no number" {
-  load_changes("{set_back}, B cake 15:00", "A1,IMG_9997", "IMG_9999,IMG_0001,-1h")
+  load_changes("{set_back}, cake B 15:00", "A1,IMG_9997", "IMG_9999,IMG_0001,-1h")
   expect times_with_reference(1)
     == "{before_set_back}, IMG_0001 15:05, IMG_0002 15:40, cake 16:00, IMG_0003 16:10"
   expect Log.lines.is_empty()
@@ -470,7 +469,7 @@ test "a quote in a list is part of a name, and a warning escapes control charact
 fn pictures_printed(rows: Str, keys: Str = "ap", pair: Str? = none) -> List<Text> {
   run_as_written()
   Env.arguments = ["listing.csv", "--csv"]
-  Fs.files["listing.csv"] = fixtures.listing_of_files(rows).into_bytes()
+  Fs.files["listing.csv"] = listing_of(rows).into_bytes()
   if pair is some(line) {
     Env.arguments.append(["--pairs", "pairs.csv"])
     Fs.files["pairs.csv"] = copy "first,second\n{line}".bytes

@@ -26,7 +26,7 @@ test "the numbers have to be consecutive, and 0001 follows 9999" {
     ("IMG_0002", "IMG_0001", 0),
     ("20260613_150000", "20260613_140001", 0),
   )
-  expect warnings_for(listing_of("A {first} 15:00, A {second} 14:00")).size == count
+  expect warnings_for(listing_of("{first} A 15:00, {second} A 14:00")).size == count
 }
 
 test "only a camera's stills in one folder count, and only if neither number is reused there" {
