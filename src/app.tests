@@ -1,4 +1,4 @@
-import ./fixtures { shoot_of }
+import ./fixtures { wedding_shoot }
 import ./output
 import ./shortlist
 
@@ -50,7 +50,7 @@ test "whatever the user does, what's printed is the files that she chose, in tru
 ) {
   // She starts from a printed list, or from none.
   start = Set.of(listed.first_items(each(0, 5)).map(pick => Int(pick % 9)))
-  whole = shoot_of()
+  whole = wedding_shoot()
   list = shortlist.parse(start.map(at => known[at].files).join(""), whole.catalog.pictures)
   var state = App.new(whole, list: list)
   var chosen = start, earlier = List<Set<Int>>(), filter = Filter {}, reference = 0
@@ -99,7 +99,7 @@ test "whatever the user does, what's printed is the files that she chose, in tru
 fn App.kept_for_undo(self) -> Int { @changes.sum(ids => ids.size) }
 
 test "letting go of one picture doesn't store the whole choice again" {
-  var state = App.new(shoot_of())
+  var state = App.new(wedding_shoot())
   state.toggle(state.current())
   lone = state.rows()[1]
   for _ in 0..100 { state.toggle(lone) }

@@ -1,12 +1,12 @@
 import random
-import ./fixtures { catalog_of, listing_of, sheet_of, shoot_of }
+import ./fixtures { catalog_of, changes_of, listing_of, shoot_of }
 import ./names
 import ./output
 import ./shoot { Shoot }
 
 fn cut_by(rows: Str, lines: Str) -> Catalog {
   var catalog = catalog_of(listing_of(rows))
-  apply(sheet_of("before,after,by", lines), edit catalog)
+  apply(changes_of(lines), edit catalog)
   catalog
 }
 
@@ -108,8 +108,8 @@ data Frame { path: Text, camera: Text, truth: Int, clock: Int, fast_by: Int }
 // `frames` is in the order taken, and `pairs` has positions in it.
 data Season {
   frames: List<Frame> = [],
-  listing: Text = "file,camera,time",
-  changes: Text = "before,after,by",
+  rows: Text = "",
+  changes: Text = "",
   pairs: List<(Size, Size)> = [],
 }
 
@@ -137,8 +137,8 @@ fn made_up(edit rng: random.Rng, has_wrong_pairs: Bool) -> Season {
       }
 
       truth = 500_000 * hour + minute * 600_000
-      season.listing.add(
-        "\n{path},{camera},{times.date(truth + shows)} {times.of_day_exactly(truth + shows)}"
+      season.rows.add(
+        "\n{path} {camera} {times.date(truth + shows)} {times.of_day_exactly(truth + shows)}"
       )
       season.frames.push(Frame { path, camera, truth, clock, fast_by: shows - listed })
       previous = path
@@ -161,7 +161,7 @@ fn made_up(edit rng: random.Rng, has_wrong_pairs: Bool) -> Season {
 
 fn Season.load(self, used: [(Size, Size)]) -> Shoot {
   lines = used.map(((first, second)) => "{@frames[first].path},{@frames[second].path}")
-  shoot_of(@listing, "first,second\n{lines.join("\n")}", @changes)
+  shoot_of(@rows, lines.join(" "), @changes)
 }
 
 // The pairs that the program uses.

@@ -1,15 +1,15 @@
-import ./fixtures { shoot_of, wedding, wedding_pairs }
+import ./fixtures { shoot_of, wedding_pair, wedding_shoot }
 
 test "a pair that would reorder a camera's pictures is reported" {
-  whole = shoot_of(wedding, "first,second\nIMG_0003.CR3,DSC_0001.NEF\nIMG_0002.CR3,DSC_0002.NEF")
+  whole = wedding_shoot("IMG_0003.CR3,DSC_0001.NEF IMG_0002.CR3,DSC_0002.NEF")
   expect about_pairs(whole) == [
     "The pair on line 3 contradicts the others, so it isn't used. Its pictures end up 4m 59s apart.",
   ]
 }
 
 test "a change that's too large for drift is reported" {
-  expect about_pairs(shoot_of()).is_empty()
-  [doubt] = about_pairs(shoot_of(wedding, "{wedding_pairs}IMG_0004.CR3,DSC_0002.NEF"))
+  expect about_pairs(wedding_shoot()).is_empty()
+  [doubt] = about_pairs(wedding_shoot("{wedding_pair} IMG_0004.CR3,DSC_0002.NEF"))
     else panic("there should be one")
   expect doubt.starts_with("Z6's correction changes by +58m 00s between 2026-06-13 14:00:00 and")
 }
@@ -29,29 +29,17 @@ test "a correction may rise or fall by 5 seconds plus 17 a day, and no more" {
 
 test "a clock that's put forward by an hour is reported, whichever pairs it falls between" {
   rows = """
-    file,camera,time
-    a1,A,2026-03-27 12:00:00
-    a2,A,2026-03-28 12:00:00
-    a3,A,2026-03-29 12:00:00
-    b1,B,2026-03-27 12:00:00
-    b2,B,2026-03-28 12:00:00
-    b3,B,2026-03-29 13:00:00
+    A1 03-27 12:00, A2 03-28 12:00, A3 03-29 12:00
+    B1 03-27 12:00, B2 03-28 12:00, B3 03-29 13:00
     """
-  expect about_pairs(shoot_of(rows, "first,second\na1,b1\na2,b2\na3,b3")) == [
+  expect about_pairs(shoot_of(rows, "A1,B1 A2,B2 A3,B3")) == [
     "B's correction changes by -1h 00m between 2026-03-28 12:00:00 and 2026-03-29 12:00:00. A pair is wrong, or a clock was reset and needs a pair on each side of that.",
   ]
 }
 
 test "summer time is reported in a season that's seven months long" {
-  rows = """
-    file,camera,time
-    a1,A,2026-03-01 12:00:00
-    a2,A,2026-10-10 12:00:00
-    b1,B,2026-03-01 12:00:00
-    b2,B,2026-10-10 13:00:00
-    """
-  [doubt] =
-    about_pairs(shoot_of(rows, "first,second\na1,b1\na2,b2")) else panic("there should be one")
+  rows = "A1 03-01 12:00, A2 10-10 12:00, B1 03-01 12:00, B2 10-10 13:00"
+  [doubt] = about_pairs(shoot_of(rows, "A1,B1 A2,B2")) else panic("there should be one")
   expect doubt.starts_with("B's correction changes by -1h 00m between 2026-03-01")
 }
 

@@ -1,4 +1,4 @@
-// A small shoot that the tests of several modules share.
+// What the tests of several modules share: a small shoot, and short ways to write others.
 import ./changes
 import ./listing
 import ./pairs
@@ -20,21 +20,26 @@ pub const wedding = """
   lost/IMG_0009.xmp,,,,
   """
 
-pub const wedding_pairs = "first,second\nr5/IMG_0001.CR3,DSC_0001.NEF\n"
+pub const wedding_pair = "r5/IMG_0001.CR3,DSC_0001.NEF"
 
-pub fn catalog_of(listing_text: Str) -> Catalog {
-  Catalog.new(listing.parse(listing_text) catch e { panic("bad listing: {e.message}") })
+pub fn wedding_shoot(pair_lines: Str = wedding_pair) -> Shoot {
+  shoot_from_csv(wedding, pairs_of(pair_lines))
 }
 
-pub fn shoot_of(
-  listing_text: Str = wedding,
-  pairs_text: Str = wedding_pairs,
-  changes_text: Str = "after",
-) -> Shoot {
+// The arguments are as `listing_of`, `pairs_of` and `changes_of` take them.
+pub fn shoot_of(rows: Str, pair_lines: Str = "", change_lines: Str = "") -> Shoot {
+  shoot_from_csv(listing_of(rows), pairs_of(pair_lines), changes_of(change_lines))
+}
+
+pub fn shoot_from_csv(listing_text: Str, pairs_text: Str, changes_text: Str = "after") -> Shoot {
   var catalog = catalog_of(listing_text)
   changes.apply(changes_text, edit catalog) catch e { panic("bad changes: {e.message}") }
   found = pairs.parse(pairs_text, catalog) catch e { panic("bad pairs: {e.message}") }
   Shoot.new(catalog, found, catalog.usual_reference(found))
+}
+
+pub fn catalog_of(listing_text: Str) -> Catalog {
+  Catalog.new(listing.parse(listing_text) catch e { panic("bad listing: {e.message}") })
 }
 
 // A listing, from rows such as "a/1.CR3 A 14:00 *5, 2.MOV A 03-01 09:00:30Z, a/1.xmp", which end at
@@ -69,16 +74,19 @@ pub fn listing_of(rows: Str) -> Text {
   text
 }
 
-// A CSV file, from rows such as "A1,B1 A2,B2", with .CR3 after each name.
-pub fn sheet_of(header: Str, rows: Str) -> Text {
-  lines = rows.words().map(
-    row => row.split(',')
-      .map(cell => if cell.get(0) is some(byte) and byte.is_letter() {
-        "{cell}.CR3"
-      } else {
-        "{cell}"
-      })
-      .join(",")
-  )
-  "{header}\n{lines.join("\n")}"
+// A pairs file, from lines such as "A1,B1 A2,b/2.JPG".
+pub fn pairs_of(lines: Str) -> Text { sheet_of("first,second", lines) }
+
+// A changes file, from lines such as "A1,A2,-1h ,B3,".
+pub fn changes_of(lines: Str) -> Text { sheet_of("before,after,by", lines) }
+
+// A CSV file with a line for each word. As in a listing, a name with no extension is a raw file's.
+pub fn sheet_of(header: Str, lines: Str) -> Text {
+  rows = lines.words().map(line => line.split(',').map(with_extension).join(","))
+  "{header}\n{rows.join("\n")}"
+}
+
+fn with_extension(cell: Str) -> Text {
+  is_short_name = cell.get(0) is some(byte) and byte.is_letter() and not cell.has('.')
+  if is_short_name { "{cell}.CR3" } else { "{cell}" }
 }

@@ -1,4 +1,4 @@
-import ./fixtures { shoot_of }
+import ./fixtures { wedding_shoot }
 import ./listing { Record }
 import ./shoot { Catalog }
 
@@ -20,7 +20,7 @@ fn shoot_with_gaps(gaps: [Duration]) -> Shoot {
 }
 
 test "the wedding is split by its corrected times" {
-  whole = shoot_of()
+  whole = wedding_shoot()
   expect outline(season(whole), whole)
     == "Season(Event(Scene(Burst(1 2 3) 4 5) Scene(6 7)) Event(Scene(8)) Undated(9))"
 }

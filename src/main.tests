@@ -2,13 +2,13 @@
 import sockets { FakeSignals }
 import system { FakeDisk, FakeEnv, FakeLog, FakeStdin, FakeStdout }
 import unix { FakeTerminal }
-import ./fixtures { listing_of, sheet_of }
+import ./fixtures { changes_of, listing_of, pairs_of }
 import ./names
 
 fn disk_with_wedding() -> FakeDisk {
   var disk = FakeDisk.new()
   disk.files["listing.csv"] = copy fixtures.wedding.bytes
-  disk.files["pairs.csv"] = copy fixtures.wedding_pairs.bytes
+  disk.files["pairs.csv"] = pairs_of(fixtures.wedding_pair).into_bytes()
   disk
 }
 
@@ -48,7 +48,7 @@ test "it says so if there's no terminal" {
 
 test "a mistake in an input is reported with its file and line" {
   run_as_written()
-  Fs.files["pairs.csv"] = copy "first,second\nnone.jpg,DSC_0001.NEF".bytes
+  Fs.files["pairs.csv"] = pairs_of("none.jpg,DSC_0001.NEF").into_bytes()
   expect main() == 1 and Log.lines == ["shoot: pairs.csv, line 2: none.jpg isn't in the listing"]
 }
 
@@ -121,7 +121,7 @@ test "printing warns of a pair that was set aside, and of a correction that jump
     ),
     ("IMG_0004.CR3,DSC_0002.NEF", "Z6's correction changes by +55m 00s between"),
   )
-  Fs.files["pairs.csv"] = copy "first,second\nIMG_0003.CR3,DSC_0001.NEF\n{second_pair}".bytes
+  Fs.files["pairs.csv"] = pairs_of("IMG_0003.CR3,DSC_0001.NEF {second_pair}").into_bytes()
 
   // The one picture that's chosen is in neither pair.
   expect printed_after("\x1b[B p") == "july/IMG_0001.CR3\n"
@@ -131,7 +131,7 @@ test "printing warns of a pair that was set aside, and of a correction that jump
 test "printing warns of a sidecar that may have been left behind" {
   run_as_written()
   Env.arguments = ["listing.csv"]
-  Fs.files["listing.csv"] = copy "file,camera,time\n1.CR3,R5,2026-06-13 14:00:00\n1.CR3,R5,2026-09-01 10:00:00\n1.xmp,,".bytes
+  Fs.files["listing.csv"] = listing_of("1.CR3 R5 14:00, 1.CR3 R5 09-01 10:00, 1.xmp").into_bytes()
   expect printed_after(" p") == "1.CR3\n"
   expect Log.lines == [
     "shoot: A chosen picture may be missing a companion. Left under Undated with such a name: 1.xmp.",
@@ -179,9 +179,9 @@ test "printing warns of stray quotes in a column that isn't read" {
 type Line = Int where 1 <= it <= 5
 
 // Each line gets a last cell that the program doesn't read, and two of those have a stray quote.
-fn with_stray_quotes(lines: [Text], opens: Line, closes: Line, ending: Str) -> List<u8> {
+fn with_stray_quotes(file: Str, opens: Line, closes: Line, ending: Str) -> List<u8> {
   var text = ""
-  for at, line in lines {
+  for at, line in file.lines() {
     text.add(
       "{line},{if at + 1 == opens { "\"" } else { "" }}note{if at + 1 == closes { "\"" } else { "" }}{ending}"
     )
@@ -195,16 +195,11 @@ test "wherever quotes swallow rows, in either file, printing warns once and says
   (opens, closes) = (Line(each(1..5)), Line(each(2..6)))
   if opens >= closes { return }
 
-  var rows: List<Text> = ["file,camera,time"], pairs: List<Text> = ["first,second"]
-  for at in 1..=5 {
-    rows.push("a{at},A,2026-06-13 14:0{at}:00")
-    pairs.push("a{at},b{at}")
-  }
-
-  rows.append(List.filled_by(5, at => "b{at + 1},B,2026-06-13 14:0{at + 1}:00"))
+  rows = listing_of(List.filled_by(5, at => "A{at} 14:0{at}, B{at} 14:0{at}").join(","))
+  pairs = pairs_of("A0,B0 A1,B1 A2,B2 A3,B3 A4,B4")
   (file, ending) = (each("listing.csv", "pairs.csv"), each("\n", "\r\n"))
-  Fs.files["listing.csv"] = rows.join("\n").into_bytes()
-  Fs.files["pairs.csv"] = copy "first,second\na5,b5".bytes
+  Fs.files["listing.csv"] = copy rows.bytes
+  Fs.files["pairs.csv"] = pairs_of("A4,B4").into_bytes()
   Fs.files[file] =
     with_stray_quotes(if file == "listing.csv" { rows } else { pairs }, opens, closes, ending)
   _ = printed_after("ap")
@@ -228,8 +223,8 @@ fn load_changes(rows: Str, pairs: Str, changes: Str) {
   run_as_written()
   Env.arguments.append(["--changes", "changes.csv", "--csv"])
   Fs.files["listing.csv"] = listing_of(rows).into_bytes()
-  Fs.files["pairs.csv"] = sheet_of("first,second", pairs).into_bytes()
-  Fs.files["changes.csv"] = sheet_of("before,after,by", changes).into_bytes()
+  Fs.files["pairs.csv"] = pairs_of(pairs).into_bytes()
+  Fs.files["changes.csv"] = changes_of(changes).into_bytes()
 }
 
 // Prints everything, with the camera on this row of the box as the reference. Each file has its
@@ -393,7 +388,7 @@ test "a printed list is carried on from" {
 test "a list is printed in the order that a new pair gives" {
   load_list("a/IMG_0002.CR3\nb/DSC_0007.NEF\n")
   Env.arguments.append(["--pairs", "pairs.csv"])
-  Fs.files["pairs.csv"] = copy "first,second\nIMG_0001.CR3,DSC_0007.NEF".bytes
+  Fs.files["pairs.csv"] = pairs_of("IMG_0001.CR3,DSC_0007.NEF").into_bytes()
   expect printed_after("p") == "b/DSC_0007.NEF\na/IMG_0002.CR3\n" and Log.lines.is_empty()
 }
 
@@ -472,7 +467,7 @@ fn pictures_printed(rows: Str, keys: Str = "ap", pair: Str? = none) -> List<Text
   Fs.files["listing.csv"] = listing_of(rows).into_bytes()
   if pair is some(line) {
     Env.arguments.append(["--pairs", "pairs.csv"])
-    Fs.files["pairs.csv"] = copy "first,second\n{line}".bytes
+    Fs.files["pairs.csv"] = pairs_of(line).into_bytes()
   }
 
   printed = printed_after(keys)

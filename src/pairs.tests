@@ -1,5 +1,5 @@
 import ./alignment { Reading }
-import ./fixtures { catalog_of, wedding }
+import ./fixtures { catalog_of, listing_of, wedding }
 import ./times
 
 test "a picture is named by any of its files, with as much of the folder as it takes" {
@@ -10,18 +10,15 @@ test "a picture is named by any of its files, with as much of the folder as it t
 }
 
 test "a camera tells two pictures with one name apart" {
-  catalog = catalog_of("file,camera,time\n1.jpg,A,1970-01-01 00:00:01\n1.jpg,B,1970-01-01 00:00:02")
+  catalog = catalog_of(listing_of("1.jpg A 1970-01-01 00:00:01, 1.jpg B 1970-01-01 00:00:02"))
   expect parse("first,first_camera,second,second_camera\n1.jpg,B,1.jpg,A", catalog)[0].first
     == Reading { clock: 1, own: 2000 }
 }
 
 test "a time tells apart two pictures that one camera gave the same name" {
-  catalog = catalog_of("""
-    file,camera,time
-    1.CR3,A,1970-01-01 00:00:01
-    1.CR3,A,1970-01-01 00:01:00
-    1.NEF,B,1970-01-01 00:00:02
-    """)
+  catalog = catalog_of(
+    listing_of("1.CR3 A 1970-01-01 00:00:01, 1.CR3 A 1970-01-01 00:01, 1.NEF B 1970-01-01 00:00:02")
+  )
   expect parse("first,first_time,second\n1.CR3,1970-01-01 00:01:00,1.NEF", catalog)[0].first
     == Reading { clock: 0, own: 60_000 }
 }

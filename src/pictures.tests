@@ -1,4 +1,5 @@
 import random
+import ./fixtures { listing_of }
 
 fn shot(path: Str, camera: Str, second: Int) -> Record {
   Record { path, camera, taken: second * 1000 }
@@ -234,7 +235,7 @@ test "a sidecar by itself has no capture time" {
 
 // The first row fixes the R5's zone, and its clock has been put back an hour since.
 fn pictures_in_winter(rows: Str) -> List<(Text, Text)> {
-  gather(listing.parse("file,camera,time\n0.JPG,R5,2026-06-13 12:00:00+02:00\n{rows}"))[1..]
+  gather(listing.parse(listing_of("0.JPG R5 12:00+02:00, {rows}")))[1..]
     .map(picture => (picture.files.join(" "), times.of_day(picture.taken else 0)))
 }
 
@@ -242,25 +243,25 @@ test "companions stay together, whichever give the camera or the zone" {
   (raw_zone, jpeg_zone) = each(("", "+01:00"), ("+01:00", ""), ("+01:00", "+01:00"))
   (raw_camera, jpeg_camera) = each(("R5", "R5"), ("R5", ""), ("", "R5"))
   found = pictures_in_winter("""
-    1.CR3,{raw_camera},2026-12-01 14:00:00{raw_zone}
-    j/1.JPG,{jpeg_camera},2026-12-01 14:00:01{jpeg_zone}
-    2.JPG,R5,2026-12-01 14:00:09+01:00
+    1.CR3 {raw_camera} 12-01 14:00{raw_zone}
+    j/1.JPG {jpeg_camera} 12-01 14:00:01{jpeg_zone}
+    2.JPG R5 12-01 14:00:09+01:00
     """)
   expect found.map(picture => picture.0) == ["1.CR3 j/1.JPG", "2.JPG"]
 }
 
 test "two zones are compared by the instant" {
   camera = each("R5", "")
-  raw = "1.CR3,R5,2026-12-01 14:00:00+01:00"
-  expect pictures_in_winter("{raw}\n1.MOV,{camera},2026-12-01 13:00:01Z")
+  raw = "1.CR3 R5 12-01 14:00+01:00"
+  expect pictures_in_winter("{raw}, 1.MOV {camera} 12-01 13:00:01Z")
     == [("1.CR3 1.MOV", "15:00:00")]
-  expect pictures_in_winter("{raw}\n1.MOV,{camera},2026-12-01 14:00:00Z").size == 2
-  expect pictures_in_winter("a/{raw}\ns/1.xmp,{camera},2026-12-01 13:00:00Z")
+  expect pictures_in_winter("{raw}, 1.MOV {camera} 12-01 14:00Z").size == 2
+  expect pictures_in_winter("a/{raw}, s/1.xmp {camera} 12-01 13:00Z")
     == [("a/1.CR3 s/1.xmp", "15:00:00")]
 }
 
 test "a raw file with no camera has its own time, moved as its JPEG's is" {
-  rows = "1.CR3,,2026-12-01 14:00:00{each("", "+01:00")}\n1.JPG,R5,2026-12-01 14:00:01+01:00"
+  rows = "1.CR3 12-01 14:00{each("", "+01:00")}, 1.JPG R5 12-01 14:00:01+01:00"
   expect pictures_in_winter(rows) == [("1.CR3 1.JPG", "15:00:00")]
 }
 
@@ -365,7 +366,7 @@ type Zone = left_out | local | utc
 fn time_of(frame: Frame, zone: Zone, second: Int) -> Text {
   (hour, offset) = [(12, "+02:00"), (13, "+01:00"), (18, "-04:00")][frame.day]
   rest = "{frame.camera}{frame.number}:0{second}"
-  day = "2026-06-1{frame.day}"
+  day = "06-1{frame.day}"
   match zone {
     :left_out => "{day} 14:{rest}"
     :utc if frame.raw_has_zone => "{day} {hour}:{rest}Z"
@@ -378,17 +379,17 @@ fn time_of(frame: Frame, zone: Zone, second: Int) -> Text {
 fn rows_of(frame: Frame) -> List<(Text, Text)> {
   folder = if frame.camera == 2 { "{frame.day}/second/" } else { "{frame.day}/" }
   (stem, extension) = ("IMG_{frame.number}", ["CR3", "NEF", "CR3"][frame.camera])
-  (camera, raw) = ("camera {frame.camera}", "{stem}.{extension}")
-  edited = ",2026-09-01 20:00:00{if frame.sidecar_zone is :left_out { "" } else { "+09:00" }}"
-  taken = ",{time_of(frame, frame.sidecar_zone, 0)}"
+  (camera, raw) = ("camera{frame.camera}", "{stem}.{extension}")
+  edited = "09-01 20:00{if frame.sidecar_zone is :left_out { "" } else { "+09:00" }}"
+  taken = time_of(frame, frame.sidecar_zone, 0)
 
   raw_zone = if frame.raw_has_zone { Zone.local } else { Zone.left_out }
-  var rows: List<(Text, Text)> = [("{folder}{raw}", "{camera},{time_of(frame, raw_zone, 0)}")]
+  var rows: List<(Text, Text)> = [("{folder}{raw}", "{camera} {time_of(frame, raw_zone, 0)}")]
   if frame.has_jpeg {
     rows.push(
       (
         "jpeg/{frame.day}/{frame.camera}/{stem}.JPG",
-        "{if frame.jpeg_has_camera { camera[..] } else { "" }},{time_of(frame, frame.jpeg_zone, 1)}",
+        "{if frame.jpeg_has_camera { camera[..] } else { "" }} {time_of(frame, frame.jpeg_zone, 1)}",
       )
     )
   }
@@ -397,10 +398,10 @@ fn rows_of(frame: Frame) -> List<(Text, Text)> {
 
   match frame.sidecar {
     :absent => {}
-    :beside => rows.push(("{folder}{raw}.xmp", ","))
-    :below => rows.push(("{folder}settings/{raw}.cos", ","))
+    :beside => rows.push(("{folder}{raw}.xmp", ""))
+    :below => rows.push(("{folder}settings/{raw}.cos", ""))
     :beside_as_edited => rows.push(("{folder}{raw}.xmp", edited))
-    :below_as_edited => rows.push(("{folder}settings/{raw}.cos", "{camera}{edited}"))
+    :below_as_edited => rows.push(("{folder}settings/{raw}.cos", "{camera} {edited}"))
     :elsewhere_as_taken => rows.push(("xmp/{frame.day}/{frame.camera}/{stem}.xmp", taken))
   }
 
@@ -415,20 +416,20 @@ test "the pictures that were taken are found from a listing's text" (
 
   // The third camera's folder would pass for an editor's if it had nothing but sidecars.
   for day in 0..=2 {
-    lines.push("{day}/second/kept.CR3,camera 2,2026-06-1{day} 09:00:00")
+    lines.push("{day}/second/kept.CR3 camera2 06-1{day} 09:00")
     expected.push("{day}/second/kept.CR3")
   }
 
   for frame in frames {
     rows = rows_of(frame)
     if rows.is_empty() or not seen.add((frame.camera, frame.day, frame.number)) { continue }
-    lines.append(rows.map(((path, cells)) => "{path},{cells}"))
+    lines.append(rows.map(((path, cells)) => "{path} {cells}"))
     expected.push(rows.map(((path, _)) => path).join(" "))
   }
 
   var rng = random.new(seed)
   rng.shuffle(edit lines)
-  expect grouped(listing.parse("file,camera,time\n{lines.join("\n")}")) == expected.sorted()
+  expect grouped(listing.parse(listing_of(lines.join(",")))) == expected.sorted()
 }
 
 fn rated(path: Str, rating: Rating) -> Record { Record { path, rating } }

@@ -1,8 +1,8 @@
-import ./fixtures { listing_of, sheet_of, shoot_of, wedding }
+import ./fixtures { shoot_of, wedding_shoot }
 import ./times
 
 test "the pictures are in true order, with the undated ones last" {
-  whole = shoot_of()
+  whole = wedding_shoot()
   expect List.filled_by(whole.size(), at => whole.picture_at(at).files[0]) == [
     "r5/IMG_0001.CR3",
     "z6/DSC_0001.NEF",
@@ -18,53 +18,41 @@ test "the pictures are in true order, with the undated ones last" {
 }
 
 test "the reference is the busiest camera that's in a pair" {
-  expect shoot_of(wedding, "first,second\nIMG_0002.HEIC,DSC_0001.NEF").unaligned_cameras() == ["R5"]
-  chain = "first,second\nIMG_0002.HEIC,DSC_0001.NEF\nDSC_0002.NEF,IMG_0003.CR3"
-  expect shoot_of(wedding, chain).reference == 0 and shoot_of().catalog.cameras[0].name == "R5"
-  expect shoot_of(wedding, "first,second").unaligned_cameras() == ["Z6", "Phone"]
+  expect wedding_shoot("IMG_0002.HEIC,DSC_0001.NEF").unaligned_cameras() == ["R5"]
+  chain = "IMG_0002.HEIC,DSC_0001.NEF DSC_0002.NEF,IMG_0003.CR3"
+  expect wedding_shoot(chain).reference == 0 and wedding_shoot().catalog.cameras[0].name == "R5"
+  expect wedding_shoot("").unaligned_cameras() == ["Z6", "Phone"]
 }
 
 test "pictures with no camera don't become the reference" {
-  rows =
-    "file,camera,time\n1,,2026-06-13 14:00:00\n2,,2026-06-13 14:00:00\n3,R5,2026-06-13 14:00:00"
-  expect shoot_of(rows, "first,second").unaligned_cameras() == ["(no camera)"]
+  expect shoot_of("1.jpg 14:00, 2.jpg 14:00, 3.jpg R5 14:00").unaligned_cameras() == ["(no camera)"]
 }
 
 test "a listing may be empty, or have no times" {
-  expect shoot_of("file,camera,time", "first,second").size() == 0
-  expect shoot_of("file,camera,time\n1.jpg,R5,", "first,second").size() == 1
+  expect shoot_of("").size() == 0
+  expect shoot_of("1.jpg R5").size() == 1
 }
 
 test "a drifting clock is corrected by a pair with a camera that's paired with the reference" {
   // Only B is ever wrong, and it gains a second a day.
   rows = """
-    file,camera,time
-    a1,A,2026-05-01 12:00:00
-    a2,A,2026-08-19 12:01:00
-    a3,A,2026-08-29 12:00:00
-    a4,A,2026-08-29 12:01:00
-    b1,B,2026-05-01 12:00:00
-    b2,B,2026-08-19 12:01:50
-    b3,B,2026-08-29 12:02:00
-    c2,C,2026-08-19 12:00:00
-    c3,C,2026-08-29 12:00:00
+    A1 05-01 12:00, A2 08-19 12:01, A3 08-29 12:00, A4 08-29 12:01
+    B1 05-01 12:00, B2 08-19 12:01:50, B3 08-29 12:02
+    C2 08-19 12:00, C3 08-29 12:00
     """
 
   // After its last pair, B's drift isn't known.
   (pair, expected) =
-    each(("b3,c3", "a1 b1 b2 c2 a2 a3 b3 c3 a4"), ("b2,c2", "a1 b1 b2 c2 a2 a3 c3 b3 a4"))
-  whole = shoot_of(rows, "first,second\na1,b1\na3,c3\n{pair}")
-  expect List.filled_by(whole.size(), at => whole.picture_at(at).files[0]).join(" ") == expected
+    each(("B3,C3", "A1 B1 B2 C2 A2 A3 B3 C3 A4"), ("B2,C2", "A1 B1 B2 C2 A2 A3 C3 B3 A4"))
+  whole = shoot_of(rows, "A1,B1 A3,C3 {pair}")
+  expect List.filled_by(whole.size(), at => whole.picture_at(at).files[0][2..4]).join(" ")
+    == expected
   expect whole.clocks.set_aside.is_empty()
 }
 
 // Camera A is the reference.
 fn changed(rows: Str, pairs: Str, changes: Str) -> Shoot {
-  whole = shoot_of(
-    listing_of(rows),
-    sheet_of("first,second", pairs),
-    sheet_of("before,after,by", changes),
-  )
+  whole = shoot_of(rows, pairs, changes)
   reference =
     whole.catalog.cameras.find_where(camera => camera.name == "A") else panic("A has pictures")
   Shoot.new(copy whole.catalog, copy whole.pairs, reference)
@@ -123,12 +111,15 @@ test "by is taken out beyond the change of zone that the files give" {
 
 test "the reference keeps its only pair, so deleting the unused line doesn't pick another" {
   // There's room for C's stretches if D sets the pace, and none if A does, as it does for B.
-  rows = listing_of(
-    "A1 08:00, A2 09:30, B1 09:30, B2 10:00, B3 11:00, B4 12:00, B5 13:00, C1 09:00, C2 10:00, C3 10:20, D1 09:00, D2 09:40, D3 09:50, D4 09:55"
-  )
-  (pairs, changes) = ("C1,D1 A2,C3 A1,C2 D2,C3 A2,B1", sheet_of("after", "C2"))
-  whole = shoot_of(rows, sheet_of("first,second", pairs), changes)
+  rows = """
+    A1 08:00, A2 09:30
+    B1 09:30, B2 10:00, B3 11:00, B4 12:00, B5 13:00
+    C1 09:00, C2 10:00, C3 10:20
+    D1 09:00, D2 09:40, D3 09:50, D4 09:55
+    """
+  (pairs, changes) = ("C1,D1 A2,C3 A1,C2 D2,C3 A2,B1", ",C2,")
+  whole = shoot_of(rows, pairs, changes)
   expect unused_lines(whole) == [5]
-  without = shoot_of(rows, sheet_of("first,second", pairs.replace("D2,C3", "")), changes)
+  without = shoot_of(rows, pairs.replace("D2,C3", ""), changes)
   expect whole.reference == without.reference and whole.placed == without.placed
 }

@@ -1,4 +1,4 @@
-import ./fixtures { catalog_of, wedding }
+import ./fixtures { catalog_of, listing_of, wedding }
 
 // The first file of each picture that's chosen, and each skipped line's number, text and count.
 fn read_with(listing: Str, text: Str) -> (List<Text>, List<(Size, Text, Size)>) {
@@ -38,17 +38,17 @@ test "a reused name chooses neither picture, even if a companion chooses one" {
 }
 
 test "a path that's listed for two pictures chooses neither" {
-  listing = "file,camera,time\n1.CR3,A,2026-06-13 14:00:00\n1.CR3,A,2026-09-01 10:00:00"
+  listing = listing_of("1.CR3 A 14:00, 1.CR3 A 09-01 10:00")
   expect read_with(listing, "1.CR3\n1.CR3") == ([], [(1, "1.CR3", 2), (2, "1.CR3", 2)])
 }
 
 test "a whole path is preferred to the end of another" {
-  listing = "file,camera,time\nb/1.CR3,A,2026-06-13 14:00:00\n1.CR3,A,2026-09-01 10:00:00"
+  listing = listing_of("b/1.CR3 A 14:00, 1.CR3 A 09-01 10:00")
   expect read_with(listing, "1.CR3") == (["1.CR3"], [])
 }
 
 test "one picture's copies in two folders don't make their name doubtful" {
-  listing = "file,camera,time\na/1.JPG,A,2026-06-13 14:00:00\nb/1.JPG,A,2026-06-13 14:00:00"
+  listing = listing_of("a/1.JPG A 14:00, b/1.JPG A 14:00")
   expect read_with(listing, "1.JPG") == (["a/1.JPG"], [])
 }
 

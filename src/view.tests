@@ -1,6 +1,8 @@
 // A Session runs the view with no terminal.
 import extra/tui { Frame }
-import ./fixtures { listing_of, sheet_of, shoot_of, wedding }
+import ./fixtures {
+  listing_of, pairs_of, sheet_of, shoot_from_csv, shoot_of, wedding, wedding_shoot,
+}
 import ./shoot { Shoot }
 import ./shortlist
 
@@ -19,12 +21,12 @@ fn frame_after(keys: Str, edit state: App) -> Frame {
 
 // The screen, with each run of spaces as one.
 fn screen_after(keys: Str) -> Text {
-  var state = App.new(shoot_of())
+  var state = App.new(wedding_shoot())
   frame_after(keys, edit state).text().lines().map(line => line.words().list().join(" ")).join("\n")
 }
 
 fn selected_after(keys: Str) -> Text {
-  var state = App.new(shoot_of())
+  var state = App.new(wedding_shoot())
   ui.highlighted_text(frame_after(keys, edit state)).words().list().join(" ")
 }
 
@@ -48,7 +50,7 @@ test "going back selects the group that was open" {
 }
 
 test "the timeline has a lane for each camera, and marks the selected row" {
-  var state = App.new(shoot_of())
+  var state = App.new(wedding_shoot())
   lines = frame_after("\r\r{down}", edit state).text().lines().map(line => Text(line.trim_end()))
   expect lines[1..5] == [
     "A R5          ▂                                                                ▁",
@@ -60,9 +62,8 @@ test "the timeline has a lane for each camera, and marks the selected row" {
 }
 
 test "cameras beyond the fourth share a lane" {
-  var text = "file,camera,time\n"
-  for camera in 0..30 { text.add("{camera}.jpg,c{camera},2026-06-13 14:00:00\n") }
-  var state = App.new(shoot_of(text, "first,second"))
+  rows = List.filled_by(30, camera => "{camera}.jpg c{camera} 14:00")
+  var state = App.new(shoot_of(rows.join(",")))
   expect frame_after("", edit state).text().contains("27 others     █")
 }
 
@@ -74,8 +75,7 @@ test "a picture shows its files, and how its time was corrected" {
 }
 
 test "a picture from another zone shows what its camera really said" {
-  rows = "1.jpg,Phone,2026-06-13 14:00:00+02:00\n2.jpg,Phone,2026-07-13 09:00:00-04:00"
-  var state = App.new(shoot_of("file,camera,time\n{rows}", "first,second"))
+  var state = App.new(shoot_of("1.jpg Phone 14:00+02:00, 2.jpg Phone 07-13 09:00-04:00"))
   expect frame_after("{down}\r\r", edit state)
     .text()
     .contains("The camera said 2026-07-13 09:00:00.000, corrected by +6h 00m.")
@@ -88,14 +88,8 @@ test "what a camera said is the listed time, and the correction leads from it to
   away: Hours,
   hours_fast: Hours,
 ) {
-  rows = """
-    file,camera,time
-    1.jpg,A,2026-06-13 10:00:00
-    2.jpg,B,2026-06-13 1{hours_fast}:00:00+0{home}:00
-    3.jpg,B,2026-07-13 12:00:00+0{away}:00
-    4.jpg,A,2026-08-13 10:00:00
-    """
-  var state = App.new(shoot_of(rows, "first,second\n1.jpg,2.jpg"))
+  rows = "A1 10:00, B1 1{hours_fast}:00+0{home}:00, B2 07-13 12:00+0{away}:00, A2 08-13 10:00"
+  var state = App.new(shoot_of(rows, "A1,B1"))
   hours = home - away - hours_fast
   correction = if hours == 0 { "" } else { ", corrected by {times.shift(hours * 3_600_000)}" }
   expect frame_after("{down}\r\r", edit state)
@@ -147,7 +141,8 @@ fn starting_from(text: Str, take whole: Shoot) -> App {
 
 test "a list gives the same screens as choosing its pictures with the keys" {
   keys = each("", "\r", "\r\r\r", "5", " ", "a", "c{down}\r", "q")
-  var listed = starting_from("july/IMG_0001.CR3", shoot_of()), pressed = App.new(shoot_of())
+  var listed = starting_from("july/IMG_0001.CR3", wedding_shoot())
+  var pressed = App.new(wedding_shoot())
   expect frame_after(keys, edit listed).text()
     == frame_after("{down} \x1b[H{keys}", edit pressed).text()
 }
@@ -155,7 +150,7 @@ test "a list gives the same screens as choosing its pictures with the keys" {
 test "the first screen says how many lines were skipped, even if it's small or has no pictures" {
   (text, said) =
     each(("gone", "1 line was skipped"), ("a\nb\nIMG_0001.CR3", "3 lines were skipped"))
-  whole = shoot_of(each(wedding, "file,camera,time"), "first,second")
+  whole = shoot_from_csv(each(wedding, listing_of("")), pairs_of(""))
   var state = starting_from(text, whole), session = ui.Session.new((each(21, 80), each(2..25)))
   expect render(edit session, edit state).text().contains(said)
 }
@@ -169,15 +164,11 @@ test "the cameras are listed with their corrections, and an unaligned one is alw
 
 // B's clock was set afresh for each of three weddings, and the last has no pair.
 fn three_weddings() -> App {
-  App.new(
-    shoot_of(
-      listing_of(
-        "A1 10:00, A2 18:00, A3 06-20 10:00, A4 06-20 11:00, A5 06-20 11:30, B1 10:02, B2 18:01, B3 06-20 09:55, B4 06-20 12:00, B5 06-27 10:00"
-      ),
-      sheet_of("first,second", "A1,B1 A3,B3"),
-      sheet_of("after", "B3 B5"),
-    )
-  )
+  rows = """
+    A1 10:00, A2 18:00, A3 06-20 10:00, A4 06-20 11:00, A5 06-20 11:30
+    B1 10:02, B2 18:01, B3 06-20 09:55, B4 06-20 12:00, B5 06-27 10:00
+    """
+  App.new(shoot_from_csv(listing_of(rows), pairs_of("A1,B1 A3,B3"), sheet_of("after", "B3 B5")))
 }
 
 fn weddings_after(keys: Str) -> Text {
@@ -214,9 +205,8 @@ test "the cameras' stretches are listed, and the reference is still picked by ca
 }
 
 test "the box says what was taken out of a stretch, and warns of moves and of clocks set back" {
-  rows = listing_of("A1 14:00, A2 14:50, A3 14:05, A4 16:00, A5 15:50, B1 12:00, B2 11:00")
-  var state =
-    App.new(shoot_of(rows, "first,second", sheet_of("before,after,by", "A2,A3,-1h A4,A5,")))
+  rows = "A1 14:00, A2 14:50, A3 14:05, A4 16:00, A5 15:50, B1 12:00, B2 11:00"
+  var state = App.new(shoot_of(rows, "", "A2,A3,-1h A4,A5,"))
   var session = ui.Session.new((80, 40))
   session.send_keys("c")
   screen = render(edit session, edit state).text()
@@ -232,12 +222,10 @@ fn with_many_stretches() -> App {
   var rows: List<Text> = ["B1 10:00", "C1 10:00", "D1 10:00"], lines = List<Text>()
   for at in 0..=30 {
     rows.push("A{2 * at} 12:00, A{2 * at + 1} 12:01")
-    if at > 0 { lines.push("A{2 * at - 1},A{2 * at}") }
+    if at > 0 { lines.push("A{2 * at - 1},A{2 * at},") }
   }
 
-  App.new(
-    shoot_of(listing_of(rows.join(",")), "first,second", sheet_of("before,after", lines.join(" ")))
-  )
+  App.new(shoot_of(rows.join(","), "", lines.join(" ")))
 }
 
 test "the last of many stretches can be reached, as can the last warning about them" {
@@ -260,39 +248,36 @@ test "a new reference goes back to the top, and the same one changes nothing" {
 }
 
 test "a clock's drift is listed after its first correction" {
-  var state = App.new(shoot_of(wedding, "{fixtures.wedding_pairs}IMG_0003.CR3,DSC_0002.NEF"))
+  var state = App.new(wedding_shoot("{fixtures.wedding_pair} IMG_0003.CR3,DSC_0002.NEF"))
   expect frame_after("c", edit state).text().contains("corrected by -1h 00m, then +1m 00s more")
 }
 
 test "the same pictures stay chosen when the order changes" {
   // The phone's picture moves from seventh to fourth.
-  var state = App.new(shoot_of())
+  var state = App.new(wedding_shoot())
   _ = frame_after("\r{down}\r{down} c{down}\r", edit state)
   expect state.chosen.positions(state.shoot.value) == [3]
   expect state.shoot.picture_at(3).camera == "Phone"
 }
 
 test "a pair that's set aside is pointed out" {
-  contradicting = "first,second\nIMG_0003.CR3,DSC_0001.NEF\nIMG_0002.CR3,DSC_0002.NEF"
-  var state = App.new(shoot_of(wedding, contradicting))
+  contradicting = "IMG_0003.CR3,DSC_0001.NEF IMG_0002.CR3,DSC_0002.NEF"
+  var state = App.new(wedding_shoot(contradicting))
   expect frame_after("", edit state).text().contains("Some pairs disagree.")
   expect frame_after("c", edit state).text().contains("The pair on line 3 contradicts")
 }
 
 test "a guessed zone is pointed out with the cameras" {
-  rows = "file,camera,time\n1.CR3,A,2026-06-13 14:00:00\n2.MP4,A,2026-06-13 18:05:00Z"
-  var state = App.new(shoot_of(rows, "first,second"))
+  var state = App.new(shoot_of("1.CR3 A 14:00, 2.MP4 A 18:05Z"))
   expect frame_after("c", edit state).text().contains("The zone of 1 picture from A is a guess")
 }
 
 // One wrong pair on line 2, and this many after it that it contradicts.
 fn with_doubts(count: Int) -> App {
-  var rows = "file,camera,time\n", pairs = "first,second\na0,b{count + 1}\n"
+  var rows = "", pairs = "A0,B{count + 1}"
   for at in 0..=count + 1 {
-    rows.add(
-      "a{at},A,2026-06-13 14:{at.zero_pad(2)}:00\nb{at},B,2026-06-13 14:{at.zero_pad(2)}:00\n"
-    )
-    if 1 <= at <= count { pairs.add("a{at},b{at}\n") }
+    rows.add("A{at} 14:{at.zero_pad(2)}, B{at} 14:{at.zero_pad(2)}\n")
+    if 1 <= at <= count { pairs.add(" A{at},B{at}") }
   }
 
   App.new(shoot_of(rows, pairs))
@@ -310,7 +295,7 @@ test "the last of many doubts can be reached, and they leave room for the camera
 test "? lists the keys" { expect screen_after("?").contains("u undo a choice") }
 
 test "a narrow screen leaves out two columns, and keeps the names whole" {
-  var state = App.new(shoot_of()), session = ui.Session.new((56, 20))
+  var state = App.new(wedding_shoot()), session = ui.Session.new((56, 20))
   session.send_keys("\r\r\r")
   screen = render(edit session, edit state).text()
   expect screen.contains("○ IMG_0001.CR3 +2") and not screen.contains("Lasts")
@@ -324,7 +309,7 @@ fn rows_listed(frame: Frame) -> Size {
 }
 
 test "a terminal of 12 rows lists three scenes, and End shows the last" {
-  var state = App.new(shoot_of(demo_listing, demo_pairs)), session = ui.Session.new((80, 12))
+  var state = App.new(shoot_from_csv(demo_listing, demo_pairs)), session = ui.Session.new((80, 12))
   session.send_keys("\r")
   expect rows_listed(render(edit session, edit state)) >= 3
   session.send_keys("\x1b[F")
@@ -333,14 +318,14 @@ test "a terminal of 12 rows lists three scenes, and End shows the last" {
 
 // Five cameras, with many scenes, bursts, frames and undated pictures, whose paths are long.
 fn crowded(folder: Str, list: Str) -> App {
-  var rows = "file,camera,time\n"
+  var rows = ""
   for at in 0..80 {
-    time = "2026-06-13 1{at / 16}:0{at / 4 % 4}:00"
-    for extension in ["CR3", "JPG"] { rows.add("{folder}/{at}.{extension},{at % 5},{time}\n") }
-    if at < 5 { rows.add("{folder}/lost{at}.JPG,,\n") }
+    time = "1{at / 16}:0{at / 4 % 4}"
+    for extension in ["CR3", "JPG"] { rows.add("{folder}/{at}.{extension} {at % 5} {time}\n") }
+    if at < 5 { rows.add("{folder}/lost{at}.JPG\n") }
   }
 
-  starting_from(list, shoot_of(rows, "first,second"))
+  starting_from(list, shoot_of(rows))
 }
 
 test "with 10 rows or more, there's room for three in the list, whatever is open" {
@@ -356,13 +341,14 @@ test "with 10 rows or more, there's room for three in the list, whatever is open
 
 test "the timeline only gives way if it has to" {
   (height, has_timeline) = each((14, false), (15, true))
-  var state = App.new(shoot_of(demo_listing, demo_pairs)), session = ui.Session.new((80, height))
+  var state = App.new(shoot_from_csv(demo_listing, demo_pairs))
+  var session = ui.Session.new((80, height))
   session.send_keys("\r")
   expect render(edit session, edit state).text().contains("A Canon R5") == has_timeline
 }
 
 test "an empty listing says so" {
-  var state = App.new(shoot_of("file,camera,time", "first,second"))
+  var state = App.new(shoot_of(""))
   expect frame_after("\r{left}ac\rq", edit state).text().contains("The listing has no files.")
 }
 
@@ -371,7 +357,7 @@ test "no keys or clicks break the screen, at any size" (
   columns: u8,
   height: u8,
 ) {
-  var state = App.new(shoot_of()), session = ui.Session.new((Int(columns), Int(height) % 40))
+  var state = App.new(wedding_shoot()), session = ui.Session.new((Int(columns), Int(height) % 40))
   _ = render(edit session, edit state)
   for choice in choices.first_items(60) {
     events = session.active_events()

@@ -1,76 +1,74 @@
 import random
-import ./fixtures { shoot_of }
+import ./fixtures { listing_of, shoot_of }
 import ./output
 
 fn times_of(rows: Str) -> List<Text> {
-  listing.parse("file,camera,time\n{rows}").filter_map(record => record.taken).map(times.of_day)
+  listing.parse(listing_of(rows)).filter_map(record => record.taken).map(times.of_day)
 }
 
 test "a picture with no zone is moved with the pictures around it" {
   expect times_of("""
-    1.JPG,R5,2026-06-13 12:00:00+02:00
-    2.CR3,R5,2026-06-13 12:05:00
-    3.CR3,R5,2026-12-01 13:55:00
-    4.JPG,R5,2026-12-01 14:00:00+01:00
-    5.CR3,R5,2026-12-01 14:05:00
-    6.CR3,R5,2026-06-13 11:55:00
-    7.CR3,Z6,2026-12-01 14:05:00
+    1.JPG R5 12:00+02:00
+    2.CR3 R5 12:05
+    3.CR3 R5 12-01 13:55
+    4.JPG R5 12-01 14:00+01:00
+    5.CR3 R5 12-01 14:05
+    6.CR3 R5 11:55
+    7.CR3 Z6 12-01 14:05
     """)
     == ["12:00:00", "12:05:00", "14:55:00", "15:00:00", "15:05:00", "11:55:00", "14:05:00"]
 }
 
 test "the zone changes in the longest pause, and not partway through an event" {
   expect times_of("""
-    1.JPG,R5,2026-06-01 12:00:00+02:00
-    2.CR3,R5,2026-06-04 11:59:00
-    3.CR3,R5,2026-06-04 12:01:00
-    4.CR3,R5,2026-06-05 12:00:00
-    5.JPG,R5,2026-06-07 12:00:00+01:00
+    1.JPG R5 06-01 12:00+02:00
+    2.CR3 R5 06-04 11:59
+    3.CR3 R5 06-04 12:01
+    4.CR3 R5 06-05 12:00
+    5.JPG R5 06-07 12:00+01:00
     """)
     == ["12:00:00", "12:59:00", "13:01:00", "13:00:00", "13:00:00"]
 }
 
 test "a movie in UTC doesn't move the pictures around it" {
   expect times_of("""
-    1.JPG,R5,2026-06-01 12:00:00+02:00
-    2.{each("MP4", "MOV")},R5,2026-06-13 12:00:00Z
-    3.CR3,R5,2026-06-13 14:01:00
+    1.JPG R5 06-01 12:00+02:00
+    2.{each("MP4", "MOV")} R5 12:00Z
+    3.CR3 R5 14:01
     """)
     == ["12:00:00", "14:00:00", "14:01:00"]
 }
 
 test "in the hour that comes twice, a raw file goes by its own JPEG" {
   expect times_of("""
-    1.JPG,R5,2026-10-25 02:10:00+02:00
-    2.CR3,R5,2026-10-25 02:10:00
-    2.JPG,R5,2026-10-25 02:10:02+01:00
-    1.CR3,R5,2026-10-25 02:10:03
+    1.JPG R5 10-25 02:10+02:00
+    2.CR3 R5 10-25 02:10
+    2.JPG R5 10-25 02:10:02+01:00
+    1.CR3 R5 10-25 02:10:03
     """)
     == ["02:10:00", "03:10:00", "03:10:02", "03:10:03"]
 }
 
 // Each picture's first file and its true time, in true order.
 fn placed(rows: Str) -> List<Text> {
-  whole = shoot_of("file,camera,time\n{rows}", "first,second")
+  whole = shoot_of(rows)
   whole.placed.map(
     entry => "{whole.catalog.pictures[entry.picture].files[0]} {times.of_day(entry.time)}"
   )
 }
 
 test "a picture is moved by its zone, though another of its files names the camera" {
-  picture = each(
-    "2.CR3,,2026-06-14 14:05:00+01:00\n2.xmp,R5,",
-    "2.CR3,R5,2026-06-14 14:05:00\n2.JPG,,2026-06-14 14:05:00+01:00",
-  )
-  expect placed("1.JPG,R5,2026-06-13 12:00:00+02:00\n{picture}\n3.JPG,R5,2026-12-01 14:00:00+01:00")
+  picture =
+    each("2.CR3 06-14 14:05+01:00, 2.xmp R5", "2.CR3 R5 06-14 14:05, 2.JPG 06-14 14:05+01:00")
+  expect placed("1.JPG R5 12:00+02:00, {picture}, 3.JPG R5 12-01 14:00+01:00")
     == ["1.JPG 12:00:00", "2.CR3 15:05:00", "3.JPG 15:00:00"]
 }
 
 test "a movie in UTC doesn't put its camera's pictures in UTC by being listed first" {
   expect placed("""
-    2.MP4,R5,2026-06-13 10:00:00Z
-    1.JPG,R5,2026-06-13 11:55:00+02:00
-    3.JPG,R5,2026-06-13 12:05:00+02:00
+    2.MP4 R5 10:00Z
+    1.JPG R5 11:55+02:00
+    3.JPG R5 12:05+02:00
     """)
     == ["1.JPG 11:55:00", "2.MP4 12:00:00", "3.JPG 12:05:00"]
 }
@@ -87,16 +85,16 @@ test "a camera that travels keeps its pictures in the order that they were taken
   var lines = List<Text>(), expected = List<Text>()
   for number, day in days.first_items(9) {
     for minute, format in day.before.first_items(9) + [Format.both] + day.after.first_items(9) {
-      (stem, time) = ("{number}-{minute}", "2026-06-1{number} 14:{minute.zero_pad(2)}:00")
-      if format is not :jpeg { lines.push("{stem}.CR3,R5,{time}") }
-      if format is not :raw { lines.push("{stem}.JPG,R5,{time}+0{day.zone}:00") }
+      (stem, time) = ("{number}-{minute}", "06-1{number} 14:{minute.zero_pad(2)}")
+      if format is not :jpeg { lines.push("{stem}.CR3 R5 {time}") }
+      if format is not :raw { lines.push("{stem}.JPG R5 {time}+0{day.zone}:00") }
       expected.push(stem)
     }
   }
 
   var rng = random.new(seed)
   rng.shuffle(edit lines)
-  whole = shoot_of("file,camera,time\n{lines.join("\n")}", "first,second")
+  whole = shoot_of(lines.join(","))
   expect List.filled_by(whole.size(), at => names.parse(whole.picture_at(at).files[0]).stem)
     == expected
 }
@@ -115,7 +113,7 @@ test "a picture has its time in the camera's first zone, however its files share
   for number, stay in stays.first_items(9) {
     hour = (14 + stays[0].zone - stay.zone).zero_pad(2)
     if stay.has_movie {
-      lines.push("{number}.MP4,R5,2026-06-1{number} {(14 - stay.zone).zero_pad(2)}:00:00Z")
+      lines.push("{number}.MP4 R5 06-1{number} {(14 - stay.zone).zero_pad(2)}:00Z")
       expected.push("{number}.MP4 {hour}:00:00")
     }
 
@@ -123,9 +121,9 @@ test "a picture has its time in the camera's first zone, however its files share
       (stem, rest) = ("{number}-{minute}", "{minute.zero_pad(2)}:30")
       for (giver, extension) in [(Giver.raw, "CR3"), (Giver.jpeg, "JPG"), (Giver.sidecar, "xmp")] {
         has_zone = spread.is_zoned and spread.has_zone_in_raw == (giver is :raw)
-        time = "2026-06-1{number} 14:{rest}{if has_zone { "+0{stay.zone}:00" } else { "" }}"
+        time = "06-1{number} 14:{rest}{if has_zone { "+0{stay.zone}:00" } else { "" }}"
         camera = if spread.camera == giver { "R5" } else { "" }
-        lines.push("{stem}.{extension},{camera},{if giver is :sidecar { "" } else { time }}")
+        lines.push("{stem}.{extension} {camera} {if giver is :sidecar { "" } else { time }}")
       }
 
       expected.push("{stem}.CR3 {hour}:{rest}")
@@ -134,12 +132,12 @@ test "a picture has its time in the camera's first zone, however its files share
 
   var rng = random.new(seed)
   rng.shuffle(edit lines)
-  expect placed(lines.join("\n")) == expected
+  expect placed(lines.join(",")) == expected
 }
 
 // The warnings about zones, when every picture is printed.
 fn warnings_for(rows: Str) -> List<Text> {
-  whole = shoot_of("file,camera,time\n{rows}", "first,second")
+  whole = shoot_of(rows)
   output.cautions(whole, List.filled_by(whole.size(), at => Size(at)))
     .filter(text => text.contains("zone"))
 }
@@ -147,7 +145,7 @@ fn warnings_for(rows: Str) -> List<Text> {
 const one_guess = "The zone of 1 picture from A is a guess, so it may be hours out."
 
 fn around_a_movie(zone: Str) -> Text {
-  "IMG_1.CR3,A,2026-06-13 14:00:00{zone}\nMVI_2.MP4,A,2026-06-13 18:05:00Z\nIMG_3.CR3,A,2026-06-13 14:10:00{zone}"
+  "IMG_1.CR3 A 14:00{zone}, MVI_2.MP4 A 18:05Z, IMG_3.CR3 A 14:10{zone}"
 }
 
 test "a movie that gives a zone is warned of, if its camera's stills give none" {
@@ -160,7 +158,7 @@ test "a movie that gives a zone is warned of, if its camera's stills give none" 
 }
 
 test "a picture with no zone is warned of, if it's between two different ones" {
-  rows = "IMG_1.JPG,A,2026-06-13 10:00:00+02:00\nIMG_2.JPG,A,2026-06-13 11:00:00\nIMG_3.JPG,A,2026-06-20 10:00:00"
+  rows = "IMG_1.JPG A 10:00+02:00, IMG_2.JPG A 11:00, IMG_3.JPG A 06-20 10:00"
   expect placed("{rows}-04:00")
     == ["IMG_1.JPG 10:00:00", "IMG_2.JPG 11:00:00", "IMG_3.JPG 16:00:00"]
   expect warnings_for("{rows}-04:00") == [one_guess]
@@ -178,18 +176,18 @@ fn Capture.camera(self) -> Str {
 
 // The rows of the capture that's this many hours after 10:00.
 fn Capture.rows(self, at: Size) -> List<Text> {
-  cells = "{@camera()},2026-06-13 {10 + at}:00:00"
+  cells = "{@camera()} {10 + at}:00"
   zone = @zone.map(is_east => if is_east { "+02:00" } else { "-04:00" }) else ""
-  if @medium is :still { return ["{at}.JPG,{cells}{zone}"] }
+  if @medium is :still { return ["{at}.JPG {cells}{zone}"] }
 
   format = ["MOV", "MP4", "M4V", "MTS", "M2TS", "AVI", "MXF", "LRV"][@format % 8]
-  var rows: List<Text> = ["{at}.{format},{cells}{zone}"]
-  if @medium is :live { rows.push("{at}.HEIC,{cells}") }
+  var rows: List<Text> = ["{at}.{format} {cells}{zone}"]
+  if @medium is :live { rows.push("{at}.HEIC {cells}") }
   match @extra {
     :nothing => {}
-    :subtitles => rows.push("{at}.SRT,,")
-    :bare_preview => rows.push("{at}.LRF,,")
-    :dated_preview => rows.push("{at}.LRF,{cells}{zone}")
+    :subtitles => rows.push("{at}.SRT")
+    :bare_preview => rows.push("{at}.LRF")
+    :dated_preview => rows.push("{at}.LRF {cells}{zone}")
   }
 
   rows
@@ -225,7 +223,7 @@ test "every guessed zone is counted in its camera's warning, and no other" (
 
   var rng = random.new(seed)
   rng.shuffle(edit lines)
-  expect warnings_for(lines.join("\n")).map(text => Text(text.cut_text(" is a guess").0)).sorted()
+  expect warnings_for(lines.join(",")).map(text => Text(text.cut_text(" is a guess").0)).sorted()
     == counts
       .map((camera, count) => "The zone of {count.with_noun("picture", "pictures")} from {camera}")
       .sorted()
@@ -237,7 +235,7 @@ fn true_times(all: [Capture], seed: u64) -> List<Int> {
   for at, capture in all { lines.append(capture.rows(at)) }
   var rng = random.new(seed)
   rng.shuffle(edit lines)
-  whole = shoot_of("file,camera,time\n{lines.join("\n")}", "first,second")
+  whole = shoot_of(lines.join(","))
   expect whole.size() == all.size
   whole.placed
     .sorted_by(entry => whole.catalog.number_of(entry.picture) else panic("each name is a number"))
@@ -294,29 +292,29 @@ test "a Live Photo places its camera's pictures just as a still with its zone wo
 
 test "a movie that's part of a still picture isn't warned of, but one with a sidecar is" {
   (other, warnings) = each(("MVI_2.HEIC", 0), ("MVI_2.THM", 1))
-  expect warnings_for("{around_a_movie("")}\n{other},,").size == warnings
+  expect warnings_for("{around_a_movie("")}, {other}").size == warnings
 }
 
 test "a guess is only warned of if its picture is printed, or sets a clock" {
-  rows = "file,camera,time\n{around_a_movie("")}\nB.NEF,B,2026-06-13 18:30:00"
+  rows = "{around_a_movie("")}, B.NEF B 18:30"
   (paired, warnings) = each(("IMG_3.CR3", 0), ("MVI_2.MP4", 1))
-  expect output.cautions(shoot_of(rows, "first,second\n{paired},B.NEF"), [0]).size == warnings
+  expect output.cautions(shoot_of(rows, "{paired},B.NEF"), [0]).size == warnings
 }
 
 fn live_photo(name: Str, time: Str, zone: Str) -> Text {
-  "{name}.HEIC,A,2026-06-{time}\n{name}.MOV,A,2026-06-{time}{zone}"
+  "{name}.HEIC A {time}, {name}.MOV A {time}{zone}"
 }
 
 test "Live Photos go by their own movies' zones, and the stills around them go along" {
-  journey = "{live_photo("1", "13 14:00:00", "+02:00")}\n{live_photo("3", "20 14:00:00", "-04:00")}"
-  expect placed("{journey}\n2.JPG,A,2026-06-13 15:00:00")
+  journey = "{live_photo("1", "14:00", "+02:00")}, {live_photo("3", "06-20 14:00", "-04:00")}"
+  expect placed("{journey}, 2.JPG A 15:00")
     == ["1.HEIC 14:00:00", "2.JPG 15:00:00", "3.HEIC 20:00:00"]
-  expect placed("{journey}\n4.JPG,A,2026-06-20 15:00:00")
+  expect placed("{journey}, 4.JPG A 06-20 15:00")
     == ["1.HEIC 14:00:00", "3.HEIC 20:00:00", "4.JPG 21:00:00"]
 }
 
 test "an early Live Photo's movie doesn't put the stills that give a zone in UTC" {
-  expect placed("{live_photo("1", "01 10:00:00", "Z")}\n2.JPG,A,2026-06-13 14:00:00+02:00")
+  expect placed("{live_photo("1", "06-01 10:00", "Z")}, 2.JPG A 14:00+02:00")
     == ["1.HEIC 12:00:00", "2.JPG 14:00:00"]
 }
 
@@ -332,16 +330,16 @@ test "a phone that travels has each picture at its time in the zone that it bega
     hour = (14 + legs[0].zone - leg.zone).zero_pad(2)
     for minute, medium in leg.before.first_items(9) + [Medium.live] + leg.after.first_items(9) {
       (stem, rest) = ("{number}-{minute}", "{minute.zero_pad(2)}:00")
-      cells = "A,2026-06-1{number} 14:{rest}"
-      if medium is not :movie { lines.push("{stem}.HEIC,{cells}") }
-      if medium is not :still { lines.push("{stem}.MOV,{cells}+0{leg.zone}:00") }
+      cells = "A 06-1{number} 14:{rest}"
+      if medium is not :movie { lines.push("{stem}.HEIC {cells}") }
+      if medium is not :still { lines.push("{stem}.MOV {cells}+0{leg.zone}:00") }
       expected.push("{stem}.{if medium is :movie { "MOV" } else { "HEIC" }} {hour}:{rest}")
     }
   }
 
   var rng = random.new(seed)
   rng.shuffle(edit lines)
-  expect placed(lines.join("\n")) == expected
+  expect placed(lines.join(",")) == expected
 }
 
 // The files have one name and one written time, and only the raw file never gives a zone.
@@ -353,10 +351,10 @@ test "a raw file goes with its JPEG, whatever zones its movies give and however 
 ) {
   var lines = List<Text>(), expected = List<Text>()
   for number, shot in drawn.first_items(9) {
-    cells = "A,2026-06-1{number} 14:00:00"
-    lines.append(["{number}.CR3,{cells}", "{number}.JPG,{cells}+0{shot.jpeg_zone}:00"])
+    cells = "A 06-1{number} 14:00"
+    lines.append(["{number}.CR3 {cells}", "{number}.JPG {cells}+0{shot.jpeg_zone}:00"])
     for at, zone in shot.movie_zones.first_items(2) {
-      lines.push("{number}.{["MOV", "MP4"][at]},{cells}+0{zone}:00")
+      lines.push("{number}.{["MOV", "MP4"][at]} {cells}+0{zone}:00")
     }
 
     expected.push("{number}.CR3 {(14 + drawn[0].jpeg_zone - shot.jpeg_zone).zero_pad(2)}:00:00")
@@ -364,5 +362,5 @@ test "a raw file goes with its JPEG, whatever zones its movies give and however 
 
   var rng = random.new(seed)
   rng.shuffle(edit lines)
-  expect placed(lines.join("\n")).filter(text => not text.contains(".M")) == expected
+  expect placed(lines.join(",")).filter(text => not text.contains(".M")) == expected
 }
