@@ -251,7 +251,7 @@ test "with changes too, all is as if the lines that aren't used had been deleted
   season = made_up(edit rng, has_wrong_pairs: true)
   whole = season.load(season.pairs)
   without = season.load(season.used_in(whole))
-  everything = List.filled_by(whole.size(), at => Size(at))
+  everything = fixtures.everything(whole)
   expect whole.reference == without.reference
   expect output.file_table(whole, everything) == output.file_table(without, everything)
   expect output.cautions(whole, everything).filter(text => not text.contains("isn't used"))

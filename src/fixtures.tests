@@ -1,6 +1,7 @@
 // What the tests of several modules share: a small shoot, and short ways to write others.
 import ./changes
 import ./listing
+import ./output
 import ./pairs
 import ./shoot { Catalog, Shoot }
 
@@ -89,4 +90,33 @@ pub fn sheet_of(header: Str, lines: Str) -> Text {
 fn with_extension(cell: Str) -> Text {
   is_short_name = cell.get(0) is some(byte) and byte.is_letter() and not cell.has('.')
   if is_short_name { "{cell}.CR3" } else { "{cell}" }
+}
+
+// The position of every picture, as when all are chosen.
+pub fn everything(whole: Shoot) -> List<Size> { List.filled_by(whole.size(), at => Size(at)) }
+
+// The whole shoot in true order, as `order_in` writes it.
+pub fn order_of(whole: Shoot) -> List<Text> {
+  order_in(output.file_table(whole, everything(whole)))
+}
+
+// Each picture in what `--csv` prints, as its files and its true time, with a ? if it's unaligned.
+// Names and times are as short as `listing_of` lets them be, as in "A1 A/A1.xmp 06-20 14:00?".
+pub fn order_in(printed: Str) -> List<Text> {
+  var files = Map<(Text, Text), List<Text>>()
+  for at, line in printed.lines() {
+    if at == 0 { continue }
+    [number, path, camera, time, clock] = line.split(',').list() else panic("it has five columns")
+    in_own_folder = path.strip_prefix("{camera}/") else ""
+    name = in_own_folder.strip_suffix(".CR3") else path
+    files.get_or_insert((number, short_time(time, clock)), []).push(name)
+  }
+
+  files.map((picture, paths) => "{paths.join(" ")} {picture.1}")
+}
+
+fn short_time(time: Str, clock: Str) -> Text {
+  if clock == "undated" { return "undated" }
+  short = time.trim_prefix("2026-").trim_prefix("06-13 ").trim_suffix(":00.000").trim_suffix(".000")
+  if clock == "aligned" { "{short}" } else { "{short}?" }
 }

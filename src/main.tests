@@ -2,8 +2,7 @@
 import sockets { FakeSignals }
 import system { FakeDisk, FakeEnv, FakeLog, FakeStdin, FakeStdout }
 import unix { FakeTerminal }
-import ./fixtures { changes_of, listing_of, pairs_of }
-import ./names
+import ./fixtures { changes_of, listing_of, order_in, pairs_of }
 
 fn disk_with_wedding() -> FakeDisk {
   var disk = FakeDisk.new()
@@ -219,72 +218,81 @@ test "captions with line breaks are accepted, and warned of together" {
   ]
 }
 
-fn load_changes(rows: Str, pairs: Str, changes: Str) {
+// The arguments are as `shoot_of` takes them, and a file with no lines isn't given at all.
+fn load_rows(rows: Str, pair_lines: Str = "", change_lines: Str = "") {
   run_as_written()
-  Env.arguments.append(["--changes", "changes.csv", "--csv"])
+  Env.arguments = ["listing.csv", "--csv"]
   Fs.files["listing.csv"] = listing_of(rows).into_bytes()
-  Fs.files["pairs.csv"] = pairs_of(pairs).into_bytes()
-  Fs.files["changes.csv"] = changes_of(changes).into_bytes()
+  if not pair_lines.is_empty() { give_file("pairs", pairs_of(pair_lines)) }
+  if not change_lines.is_empty() { give_file("changes", changes_of(change_lines)) }
 }
 
-// Prints everything, with the camera on this row of the box as the reference. Each file has its
-// true time, less the parts that are usual in these tests, and a ? if it's unaligned.
-fn times_with_reference(row: Size) -> Text {
-  lines = printed_after("c\x1b[H{"\x1b[B".repeat(row)}\rqap").lines().map(line => Text(line))
-  lines[1..]
-    .map(line => {
-      [_, path, _, time, clock] = line.split(',').list() else panic("there are five columns")
-      short = time.trim_prefix("2026-").trim_prefix("06-13 ").trim_suffix(":00.000")
-      "{names.file_name(path).trim_suffix(".CR3")} {short}{if clock == "aligned" { "" } else { "?" }}"
-    })
-    .join(", ")
+fn give_file(option: Str, text: Str) {
+  Env.arguments.append(["--{option}", "{option}.csv"])
+  Fs.files["{option}.csv"] = copy text.bytes
+}
+
+// What's printed after these keys. The usual ones choose everything.
+fn order_printed(keys: Str = "ap") -> List<Text> { order_in(printed_after(keys)) }
+
+// Prints everything, with the camera on this row of the box as the reference.
+fn order_with_reference(row: Size) -> List<Text> {
+  order_printed("c\x1b[H{"\x1b[B".repeat(row)}\rqap")
 }
 
 test "summer time is taken out, and the drift carries across it" {
-  load_changes(
+  load_rows(
     "A1 10-01 10:00, A2 10-31 10:00, B1 10-01 10:00, B2 10-11 10:00:10, B3 10-26 09:00:25, B4 10-31 09:00:30",
     "A1,B1 A2,B4",
     ",B3,-1h",
   )
-  expect times_with_reference(1)
-    == "B1 10-01 10:00, A1 10-01 10:00, B2 10-11 10:00, B3 10-26 10:00, B4 10-31 10:00, A2 10-31 10:00"
+  expect order_with_reference(1) == [
+    "B1 10-01 10:00", "A1 10-01 10:00", "B2 10-11 10:00", "B3 10-26 10:00", "B4 10-31 10:00",
+    "A2 10-31 10:00",
+  ]
   expect Log.lines.is_empty()
 }
 
 test "a clock that's set afresh for each wedding is corrected by that wedding's pairs" {
-  load_changes(
+  load_rows(
     "A1 10:00, A2 18:00, A3 06-20 10:00, B1 10:02, B2 18:01, B3 06-20 09:55, B4 06-20 12:00, B5 06-27 10:00",
     "A1,B1 A3,B3",
     ",B3, ,B5,",
   )
-  expect times_with_reference(1)
-    == "B1 10:00, A1 10:00, B2 17:59, A2 18:00, B3 06-20 10:00, A3 06-20 10:00, B4 06-20 12:05, B5 06-27 10:00?"
+  expect order_with_reference(1) == [
+    "B1 10:00", "A1 10:00", "B2 17:59", "A2 18:00", "B3 06-20 10:00", "A3 06-20 10:00",
+    "B4 06-20 12:05", "B5 06-27 10:00?",
+  ]
   expect Log.lines == ["shoot: Part of B is unaligned, so 1 picture may be out of place."]
 }
 
 const set_back = "A1 14:00, IMG_9997 B 14:00, IMG_9998 B 14:30, IMG_9999 B 14:50, IMG_0001 B 14:05, IMG_0002 B 14:40, IMG_0003 B 15:10"
-const before_set_back = "IMG_9997 14:00, A1 14:00, IMG_9998 14:30, IMG_9999 14:50"
+
+const before_set_back: List<Text> = [
+  "IMG_9997 14:00", "A1 14:00", "IMG_9998 14:30", "IMG_9999 14:50",
+]
 
 test "a clock that's set back mid-wedding keeps its pictures in order" {
-  load_changes(set_back, "A1,IMG_9997", "IMG_9999,IMG_0001,-1h")
-  expect times_with_reference(1)
-    == "{before_set_back}, IMG_0001 15:05, IMG_0002 15:40, IMG_0003 16:10"
+  load_rows(set_back, "A1,IMG_9997", "IMG_9999,IMG_0001,-1h")
+  expect order_with_reference(1)
+    == before_set_back + ["IMG_0001 15:05", "IMG_0002 15:40", "IMG_0003 16:10"]
   expect Log.lines.is_empty()
 }
 
 test "without the changes, a clock that was set back is warned of" {
-  load_changes(set_back, "A1,IMG_9997", "")
-  Env.arguments = ["listing.csv", "--pairs", "pairs.csv", "--csv"]
-  expect times_with_reference(1)
-    == "IMG_9997 14:00, A1 14:00, IMG_0001 14:05, IMG_9998 14:30, IMG_0002 14:40, IMG_9999 14:50, IMG_0003 15:10"
+  load_rows(set_back, "A1,IMG_9997")
+  expect order_with_reference(1) == [
+    "IMG_9997 14:00", "A1 14:00", "IMG_0001 14:05", "IMG_9998 14:30", "IMG_0002 14:40",
+    "IMG_9999 14:50", "IMG_0003 15:10",
+  ]
   expect Log.lines
     == ["shoot: B's clock seems to have been set back between B/IMG_9999.CR3 and B/IMG_0001.CR3."]
 }
 
 test "without by, the later stretch is moved just far enough" {
-  load_changes(set_back, "A1,IMG_9997", "IMG_9999,IMG_0001,")
-  expect times_with_reference(1)
-    == "{before_set_back}, IMG_0001 14:50?, IMG_0002 15:25?, IMG_0003 15:55?"
+  load_rows(set_back, "A1,IMG_9997", "IMG_9999,IMG_0001,")
+  expect order_with_reference(1)
+    == before_set_back + ["IMG_0001 14:50?", "IMG_0002 15:25?", "IMG_0003 15:55?"]
   expect Log.lines == [
     "shoot: B's stretch from B/IMG_0001.CR3 was moved by +45m 00s, to keep the stretches in order.",
     "shoot: Part of B is unaligned, so 3 pictures may be out of place.",
@@ -292,28 +300,41 @@ test "without by, the later stretch is moved just far enough" {
 }
 
 test "without by, a pair of its own sets the later stretch" {
-  load_changes("{set_back}, A2 15:40", "A1,IMG_9997 A2,IMG_0002", "IMG_9999,IMG_0001,")
-  expect times_with_reference(1)
-    == "{before_set_back}, IMG_0001 15:05, IMG_0002 15:40, A2 15:40, IMG_0003 16:10"
+  load_rows("{set_back}, A2 15:40", "A1,IMG_9997 A2,IMG_0002", "IMG_9999,IMG_0001,")
+  expect order_with_reference(1)
+    == before_set_back + ["IMG_0001 15:05", "IMG_0002 15:40", "A2 15:40", "IMG_0003 16:10"]
   expect Log.lines.is_empty()
 }
 
 test "the reference's later stretches are set by a chain, or keep their own time" {
-  load_changes(
+  load_rows(
     "A1 14:00, A2 14:50, A3 14:10, A4 06-20 10:00, B1 14:01, B2 15:11, B3 06-20 10:07",
     "A1,B1 A3,B2 A4,B3",
     "A2,A3, ,A4, ,B3,",
   )
   (row, expected) = each(
-    (0, "A1 14:00, B1 14:00, A2 14:50, A3 15:10, B2 15:10, A4 06-20 10:00, B3 06-20 10:00"),
-    (1, "A1 14:01, B1 14:01, A2 14:51, A3 15:11, B2 15:11, A4 06-20 10:07, B3 06-20 10:07"),
+    (
+      0,
+      [
+        "A1 14:00", "B1 14:00", "A2 14:50", "A3 15:10", "B2 15:10", "A4 06-20 10:00",
+        "B3 06-20 10:00",
+      ],
+    ),
+    (
+      1,
+      [
+        "A1 14:01", "B1 14:01", "A2 14:51", "A3 15:11", "B2 15:11", "A4 06-20 10:07",
+        "B3 06-20 10:07",
+      ],
+    ),
   )
-  expect times_with_reference(row) == expected and Log.lines.is_empty()
+  expect order_with_reference(row) == expected.map(picture => Text(picture))
+    and Log.lines.is_empty()
 }
 
 test "a pair that would reorder a camera's stretches isn't used" {
-  load_changes("A1 10:00, A2 10:20, B1 10:00, B2 10:30, B3 12:00", "A1,B1 A2,B3", ",B3,")
-  expect times_with_reference(1) == "B1 10:00, A1 10:00, A2 10:20, B2 10:30, B3 12:00?"
+  load_rows("A1 10:00, A2 10:20, B1 10:00, B2 10:30, B3 12:00", "A1,B1 A2,B3", ",B3,")
+  expect order_with_reference(1) == ["B1 10:00", "A1 10:00", "A2 10:20", "B2 10:30", "B3 12:00?"]
   expect Log.lines == [
     "shoot: The pair on line 3 contradicts the others, so it isn't used. Its pictures end up 1h 40m apart.",
     "shoot: Part of B is unaligned, so 1 picture may be out of place.",
@@ -321,12 +342,12 @@ test "a pair that would reorder a camera's stretches isn't used" {
 }
 
 test "the pictures after a flat battery stay in their event, with their companions" {
-  load_changes(
+  load_rows(
     "A1 14:00, A2 2000-01-01 00:00:10, A/A2.xmp, A3 2000-01-01 00:20:10, A4 16:00",
     "",
     "A1,A2, A3,A4,",
   )
-  expect times_with_reference(0) == "A1 14:00, A2 14:00, A2.xmp 14:00, A3 14:20, A4 16:00"
+  expect order_with_reference(0) == ["A1 14:00", "A2 A/A2.xmp 14:00", "A3 14:20", "A4 16:00"]
   expect Stdout.out.contains("Event 1") and not Stdout.out.contains("Event 2")
   expect Log.lines
     == ["shoot: A's stretch from A/A2.CR3 was moved by +9660d 13h, to keep the stretches in order."]
@@ -347,15 +368,15 @@ test "a change that can't be used stops the program, with its line" {
       "B/cake.CR3 could be before or after this change, and the pictures' numbers don't say which",
     ),
   )
-  load_changes("{set_back}{more_rows}", "A1,IMG_9997", change)
+  load_rows("{set_back}{more_rows}", "A1,IMG_9997", change)
   expect main() == 1 and Stdout.out.is_empty()
   expect Log.lines == ["shoot: changes.csv, line 2: {message}"]
 }
 
 test "a picture that fits one stretch needs no number" {
-  load_changes("{set_back}, cake B 15:00", "A1,IMG_9997", "IMG_9999,IMG_0001,-1h")
-  expect times_with_reference(1)
-    == "{before_set_back}, IMG_0001 15:05, IMG_0002 15:40, cake 16:00, IMG_0003 16:10"
+  load_rows("{set_back}, cake B 15:00", "A1,IMG_9997", "IMG_9999,IMG_0001,-1h")
+  expect order_with_reference(1)
+    == before_set_back + ["IMG_0001 15:05", "IMG_0002 15:40", "cake 16:00", "IMG_0003 16:10"]
   expect Log.lines.is_empty()
 }
 
@@ -460,39 +481,18 @@ test "a quote in a list is part of a name, and a warning escapes control charact
     == [`shoot: In chosen.txt, line 2 was skipped, since \x1b[2J isn't in the listing.`]
 }
 
-// Each picture that's printed, as its true time and its files.
-fn pictures_printed(rows: Str, keys: Str = "ap", pair: Str? = none) -> List<Text> {
-  run_as_written()
-  Env.arguments = ["listing.csv", "--csv"]
-  Fs.files["listing.csv"] = listing_of(rows).into_bytes()
-  if pair is some(line) {
-    Env.arguments.append(["--pairs", "pairs.csv"])
-    Fs.files["pairs.csv"] = pairs_of(line).into_bytes()
-  }
-
-  printed = printed_after(keys)
-  var found = Map<Text, Text>()
-  for at, line in printed.lines() {
-    if at == 0 { continue }
-    [number, path, _, time, _] = line.split(',').list() else panic("there are five columns")
-    found.get_or_insert(number, Text(time.slice(11, 16) else "undated")).add(" {path}")
-  }
-
-  found.values()
-}
-
 test "a sidecar that's named after a file is printed with it, whatever its extension" {
   extension = each("MOS", "DCR", "AVI", "QQQ")
   (raw, further) = ("L_0001.{extension}", "L_0001_01.{extension}.xmp")
-  expect pictures_printed("{raw} A 14:00, {raw}.xmp, {further}")
-    == ["14:00 {raw} {raw}.xmp {further}"]
+  load_rows("{raw} A 14:00, {raw}.xmp, {further}")
+  expect order_printed() == ["{raw} {raw}.xmp {further} 14:00"]
   expect Log.lines.is_empty()
 }
 
 test "a picture with two raw files has the sidecar of each" {
   (first, second) = each(("P1.ORF", "P1.ORI"), ("P1.3FR", "P1.FFF"))
-  expect pictures_printed("{first} A 14:00, {second} A 14:00, {first}.xmp, {second}.xmp")
-    == ["14:00 {first} {second} {first}.xmp {second}.xmp"]
+  load_rows("{first} A 14:00, {second} A 14:00, {first}.xmp, {second}.xmp")
+  expect order_printed() == ["{first} {second} {first}.xmp {second}.xmp 14:00"]
   expect Log.lines.is_empty()
 }
 
@@ -505,8 +505,8 @@ test "a sidecar stays beside its raw file, though it has a namesake's time" {
     ("b/IMG_1.CR3.xmp", "A", false),
   )
   (of_a, of_b) = if is_of_b { ("", " {path}") } else { (" {path}", "") }
-  expect pictures_printed("a/IMG_1.CR3 A 10:00, b/IMG_1.CR3 B 11:00, {path} {camera} 10:00")
-    == ["10:00 a/IMG_1.CR3{of_a}", "11:00 b/IMG_1.CR3{of_b}"]
+  load_rows("a/IMG_1.CR3 A 10:00, b/IMG_1.CR3 B 11:00, {path} {camera} 10:00")
+  expect order_printed() == ["a/IMG_1.CR3{of_a} 10:00", "b/IMG_1.CR3{of_b} 11:00?"]
   expect Log.lines == [b_unaligned]
 }
 
@@ -514,9 +514,11 @@ const one_guess = "shoot: The zone of 1 picture from A is a guess, so it may be 
 
 test "no kind of movie in UTC moves the stills around it" {
   clip = "clip.{each("MP4", "MOV", "M4V", "MTS", "M2TS", "AVI", "MXF", "LRF", "LRV")}"
-  expect pictures_printed(
+  load_rows(
     "IMG_0001.JPG A 09:00+02:00, IMG_0002.CR3 A 14:00, {clip} A 12:10Z, IMG_0003.CR3 A 14:20"
-  ) == ["09:00 IMG_0001.JPG", "14:00 IMG_0002.CR3", "14:10 {clip}", "14:20 IMG_0003.CR3"]
+  )
+  expect order_printed()
+    == ["IMG_0001.JPG 09:00", "IMG_0002.CR3 14:00", "{clip} 14:10", "IMG_0003.CR3 14:20"]
   expect Log.lines.is_empty()
 }
 
@@ -526,23 +528,20 @@ test "a drone's movie in UTC is warned of, whatever comes with it" {
     ("DJI_0002.LRF", "DJI_0002.LRF DJI_0002.MP4"),
     ("DJI_0002.LRF A 12:10Z", "DJI_0002.LRF DJI_0002.MP4"),
   )
-  expect pictures_printed(
-    "DJI_0001.JPG A 14:00, DJI_0002.MP4 A 12:10Z, {other}, DJI_0003.JPG A 14:20"
-  ) == ["12:10 {files}", "14:00 DJI_0001.JPG", "14:20 DJI_0003.JPG"]
+  load_rows("DJI_0001.JPG A 14:00, DJI_0002.MP4 A 12:10Z, {other}, DJI_0003.JPG A 14:20")
+  expect order_printed() == ["{files} 12:10", "DJI_0001.JPG 14:00", "DJI_0003.JPG 14:20"]
   expect Log.lines == [one_guess]
 }
 
 test "a Live Photo doesn't silence the warning about another movie" {
   live = "IMG_0001.JPG A 03-01 10:00, IMG_0001.MOV A 03-01 10:00Z"
-  expect pictures_printed(
-    "{live}, IMG_0002.JPG A 14:00, IMG_0003.MOV A 13:10Z, IMG_0004.JPG A 14:20"
-  )
-    == [
-      "10:00 IMG_0001.JPG IMG_0001.MOV",
-      "13:10 IMG_0003.MOV",
-      "14:00 IMG_0002.JPG",
-      "14:20 IMG_0004.JPG",
-    ]
+  load_rows("{live}, IMG_0002.JPG A 14:00, IMG_0003.MOV A 13:10Z, IMG_0004.JPG A 14:20")
+  expect order_printed() == [
+    "IMG_0001.JPG IMG_0001.MOV 03-01 10:00",
+    "IMG_0003.MOV 13:10",
+    "IMG_0002.JPG 14:00",
+    "IMG_0004.JPG 14:20",
+  ]
   expect Log.lines == [one_guess]
 }
 
@@ -560,12 +559,13 @@ test "after a journey, a phone's movie is in order among its Live Photos and sti
     "IMG_4.MOV A 06-20 13:30-04:00",
     live_photo("IMG_5", "06-20 14:00", "-04:00"),
   ]
-  expect pictures_printed(rows.join(",")) == [
-    if starts_live { "10:00 IMG_1.HEIC IMG_1.MOV" } else { "10:00 IMG_1.HEIC" },
-    "18:00 IMG_2.HEIC IMG_2.MOV",
-    "19:00 IMG_3.HEIC",
-    "19:30 IMG_4.MOV",
-    "20:00 IMG_5.HEIC IMG_5.MOV",
+  load_rows(rows.join(","))
+  expect order_printed() == [
+    if starts_live { "IMG_1.HEIC IMG_1.MOV 10:00" } else { "IMG_1.HEIC 10:00" },
+    "IMG_2.HEIC IMG_2.MOV 06-20 18:00",
+    "IMG_3.HEIC 06-20 19:00",
+    "IMG_4.MOV 06-20 19:30",
+    "IMG_5.HEIC IMG_5.MOV 06-20 20:00",
   ]
   expect Log.lines == if starts_live { [one_guess] } else { [] }
 }
@@ -578,12 +578,13 @@ test "when summer time ends, a phone's Live Photo and still stay lined up with a
     "IMG_3.HEIC A 10-31 14:20",
     "B_2.NEF B 10-31 15:10",
   ]
-  expect pictures_printed(rows.join(","), pair: "IMG_1.HEIC,B_1.NEF") == [
-    "10:00 IMG_1.HEIC IMG_1.MOV",
-    "10:00 B_1.NEF",
-    "15:00 IMG_2.HEIC IMG_2.MOV",
-    "15:10 B_2.NEF",
-    "15:20 IMG_3.HEIC",
+  load_rows(rows.join(","), "IMG_1.HEIC,B_1.NEF")
+  expect order_printed() == [
+    "IMG_1.HEIC IMG_1.MOV 10-17 10:00",
+    "B_1.NEF 10-17 10:00",
+    "IMG_2.HEIC IMG_2.MOV 10-31 15:00",
+    "B_2.NEF 10-31 15:10",
+    "IMG_3.HEIC 10-31 15:20",
   ]
   expect Log.lines.is_empty()
 }
@@ -594,46 +595,48 @@ test "a still between two Live Photos' zones changes at the longest pause, and i
     "IMG_2.HEIC A 06-20 11:00",
     live_photo("IMG_3", "06-20 12:00", "-04:00"),
   ]
-  expect pictures_printed(rows.join(","))
-    == ["10:00 IMG_1.HEIC IMG_1.MOV", "17:00 IMG_2.HEIC", "18:00 IMG_3.HEIC IMG_3.MOV"]
+  load_rows(rows.join(","))
+  expect order_printed()
+    == ["IMG_1.HEIC IMG_1.MOV 10:00", "IMG_2.HEIC 06-20 17:00", "IMG_3.HEIC IMG_3.MOV 06-20 18:00"]
   expect Log.lines == [one_guess]
 }
 
 test "a Live Photo's zone is believed, and moves the next still too" {
   live = live_photo("IMG_2", "14:00", "Z")
-  expect pictures_printed("IMG_1.HEIC A 09:00+02:00, {live}, IMG_3.HEIC A 14:20")
-    == ["09:00 IMG_1.HEIC", "16:00 IMG_2.HEIC IMG_2.MOV", "16:20 IMG_3.HEIC"]
+  load_rows("IMG_1.HEIC A 09:00+02:00, {live}, IMG_3.HEIC A 14:20")
+  expect order_printed() == ["IMG_1.HEIC 09:00", "IMG_2.HEIC IMG_2.MOV 16:00", "IMG_3.HEIC 16:20"]
   expect Log.lines.is_empty()
 }
 
 test "a movie by itself doesn't move a phone's next still" {
-  expect pictures_printed("IMG_1.HEIC A 09:00+02:00, IMG_2.MOV A 12:00Z, IMG_3.HEIC A 14:20")
-    == ["09:00 IMG_1.HEIC", "14:00 IMG_2.MOV", "14:20 IMG_3.HEIC"]
+  load_rows("IMG_1.HEIC A 09:00+02:00, IMG_2.MOV A 12:00Z, IMG_3.HEIC A 14:20")
+  expect order_printed() == ["IMG_1.HEIC 09:00", "IMG_2.MOV 14:00", "IMG_3.HEIC 14:20"]
   expect Log.lines.is_empty()
 }
 
 test "times are printed in a still's own zone, and not in an earlier Live Photo's" {
-  expect pictures_printed("{live_photo("IMG_1", "06-01 10:00", "Z")}, IMG_2.HEIC A 14:00+02:00")
-    == ["12:00 IMG_1.HEIC IMG_1.MOV", "14:00 IMG_2.HEIC"]
+  load_rows("{live_photo("IMG_1", "06-01 10:00", "Z")}, IMG_2.HEIC A 14:00+02:00")
+  expect order_printed() == ["IMG_1.HEIC IMG_1.MOV 06-01 12:00", "IMG_2.HEIC 14:00"]
   expect Log.lines.is_empty()
 }
 
 test "a raw file stays with its JPEG, though a movie in another zone is listed first" {
   namesakes = "1.MOV A 14:00Z, 1.CR3 A 14:00, 1.JPG A 14:00+02:00"
-  expect pictures_printed("0.JPG A 09:00+02:00, {namesakes}, 2.CR3 A 14:20")
-    == ["09:00 0.JPG", "14:00 1.CR3 1.JPG", "14:20 2.CR3", "16:00 1.MOV"]
+  load_rows("0.JPG A 09:00+02:00, {namesakes}, 2.CR3 A 14:20")
+  expect order_printed() == ["0.JPG 09:00", "1.CR3 1.JPG 14:00", "2.CR3 14:20", "1.MOV 16:00"]
   expect Log.lines.is_empty()
 }
 
 test "a file that's listed again with no time is the same file" {
   rows = "a/IMG_1.CR3 A 10:00, a/IMG_1.JPG A 10:00, a/IMG_1.xmp, a/IMG_1.CR3 *5"
-  expect pictures_printed(rows, each("ap", "5ap")) == ["10:00 a/IMG_1.CR3 a/IMG_1.JPG a/IMG_1.xmp"]
+  load_rows(rows)
+  expect order_printed(each("ap", "5ap")) == ["a/IMG_1.CR3 a/IMG_1.JPG a/IMG_1.xmp 10:00"]
   expect Log.lines.is_empty()
 }
 
 test "a row with no time stands alone if two dated pictures have its path" {
-  expect pictures_printed("IMG_1.CR3 A 10:00, IMG_1.CR3 A 12:00, IMG_1.CR3")
-    == ["10:00 IMG_1.CR3", "12:00 IMG_1.CR3", "undated IMG_1.CR3"]
+  load_rows("IMG_1.CR3 A 10:00, IMG_1.CR3 A 12:00, IMG_1.CR3")
+  expect order_printed() == ["IMG_1.CR3 10:00", "IMG_1.CR3 12:00", "IMG_1.CR3 undated"]
   expect Log.lines == ["shoot: The list ends with 1 undated picture."]
 }
 
@@ -645,9 +648,10 @@ test "a rating of 0 doesn't hide a companion's stars, unless a sidecar cleared t
     "I_4.CR3 A 10:03 *2, I_4.JPG A 10:03 *5",
   ]
 
+  load_rows(rows.join(","))
+
   // The last two keys quit if there's nothing to print.
-  expect pictures_printed(rows.join(","), "5apqq")
-    == ["10:00 I_1.CR3 I_1.JPG", "10:01 I_2.CR3 I_2.CR3.dop I_2.xmp"]
+  expect order_printed("5apqq") == ["I_1.CR3 I_1.JPG 10:00", "I_2.CR3 I_2.CR3.dop I_2.xmp 10:01"]
   expect Log.lines.is_empty()
 }
 
@@ -660,7 +664,7 @@ test "frames in one second are in order of their numbers, however their names st
     .words()
     .list()
   rows = frames.map(path => "{path} A 14:00")
-  expect pictures_printed((if each(true, false) { rows.reversed() } else { rows }).join(","))
-    == frames.map(path => "14:00 {path}")
+  load_rows((if each(true, false) { rows.reversed() } else { rows }).join(","))
+  expect order_printed() == frames.map(path => "{path} 14:00")
   expect Log.lines.is_empty()
 }

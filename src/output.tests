@@ -1,5 +1,5 @@
 import random
-import ./fixtures { shoot_of }
+import ./fixtures { everything, shoot_of }
 
 type Few = Int where 0 <= it <= 2
 
@@ -50,11 +50,8 @@ test "a raw file is printed with its companion, or else with a warning" (drawn: 
     expect not is_warned
   }
 
-  expect cautions(whole, List.filled_by(whole.size(), at => Size(at)))
-    .all(text => not text.contains("missing a companion"))
+  expect cautions(whole, everything(whole)).all(text => not text.contains("missing a companion"))
 }
-
-fn everything(whole: Shoot) -> List<Size> { List.filled_by(whole.size(), at => Size(at)) }
 
 const three_cameras = """
   A1.CR3 A 05-02 10:00

@@ -1,18 +1,17 @@
-import ./fixtures { shoot_of, wedding_shoot }
-import ./times
+import ./fixtures { order_of, shoot_of, wedding_shoot }
 
 test "the pictures are in true order, with the undated ones last" {
   whole = wedding_shoot()
-  expect List.filled_by(whole.size(), at => whole.picture_at(at).files[0]) == [
-    "r5/IMG_0001.CR3",
-    "z6/DSC_0001.NEF",
-    "r5/IMG_0002.CR3",
-    "z6/DSC_0002.NEF",
-    "r5/IMG_0003.CR3",
-    "r5/IMG_0004.CR3",
-    "phone/IMG_0002.HEIC",
-    "july/IMG_0001.CR3",
-    "lost/IMG_0009.xmp",
+  expect order_of(whole) == [
+    "r5/IMG_0001.CR3 r5/IMG_0001.JPG r5/IMG_0001.xmp 14:00",
+    "z6/DSC_0001.NEF 14:00",
+    "r5/IMG_0002.CR3 14:00:01",
+    "z6/DSC_0002.NEF 14:02",
+    "r5/IMG_0003.CR3 14:03",
+    "r5/IMG_0004.CR3 15:00",
+    "phone/IMG_0002.HEIC 15:01?",
+    "july/IMG_0001.CR3 07-04 09:00",
+    "lost/IMG_0009.xmp undated",
   ]
   expect whole.unaligned_cameras() == ["Phone"]
 }
@@ -45,8 +44,7 @@ test "a drifting clock is corrected by a pair with a camera that's paired with t
   (pair, expected) =
     each(("B3,C3", "A1 B1 B2 C2 A2 A3 B3 C3 A4"), ("B2,C2", "A1 B1 B2 C2 A2 A3 C3 B3 A4"))
   whole = shoot_of(rows, "A1,B1 A3,C3 {pair}")
-  expect List.filled_by(whole.size(), at => whole.picture_at(at).files[0][2..4]).join(" ")
-    == expected
+  expect order_of(whole).map(picture => Text(picture.cut(' ').0)).join(" ") == expected
   expect whole.clocks.set_aside.is_empty()
 }
 
@@ -58,14 +56,6 @@ fn changed(rows: Str, pairs: Str, changes: Str) -> Shoot {
   Shoot.new(copy whole.catalog, copy whole.pairs, reference)
 }
 
-fn true_times(whole: Shoot) -> Text {
-  whole.placed
-    .map(
-      placed => "{names.file_name(whole.catalog.path_of(placed.picture)).trim_suffix(".CR3")} {times.of_day(placed.time)[..5]}"
-    )
-    .join(", ")
-}
-
 fn unused_lines(whole: Shoot) -> List<Size> {
   whole.clocks.set_aside.map(pair => pair.line).sorted()
 }
@@ -73,12 +63,13 @@ fn unused_lines(whole: Shoot) -> List<Size> {
 test "a stretch is moved back from one that's linked to the reference, and its partners go with it" {
   whole =
     changed("A1 14:30, B1 14:00, B2 14:50, B3 14:05, C1 13:00, C2 13:10", "A1,B3 B1,C1", "B2,B3,")
-  expect true_times(whole) == "B1 13:40, C1 13:40, C2 13:50, B2 14:30, B3 14:30, A1 14:30"
+  expect order_of(whole)
+    == ["B1 13:40?", "C1 13:40?", "C2 13:50?", "B2 14:30?", "B3 14:30", "A1 14:30"]
 }
 
 test "a stretch that's linked to a later one of the reference can be moved with it" {
   whole = changed("A1 10:00, A2 11:00, B1 09:00, B2 12:00, B3 13:00", "A1,B1 A2,B3", ",A2, ,B3,")
-  expect true_times(whole) == "B1 10:00, A1 10:00, B2 13:00, B3 13:00, A2 13:00"
+  expect order_of(whole) == ["B1 10:00", "A1 10:00", "B2 13:00", "B3 13:00", "A2 13:00"]
   expect unused_lines(whole).is_empty()
 }
 
@@ -101,12 +92,13 @@ test "an overlap that a later line takes away is no contradiction" {
 
 test "a flat battery that resets the zone too leaves the first stretch its time" {
   rows = "A1 14:00:00+02:00, A2 2000-01-01 00:00:10+09:00, A3 16:00:00+02:00, A4 18:00:00+03:00"
-  expect true_times(changed(rows, "", "A1,A2, A2,A3,")) == "A1 14:00, A2 14:00, A3 16:00, A4 17:00"
+  expect order_of(changed(rows, "", "A1,A2, A2,A3,"))
+    == ["A1 14:00", "A2 14:00", "A3 16:00", "A4 17:00"]
 }
 
 test "by is taken out beyond the change of zone that the files give" {
   rows = "A1 14:00:00+02:00, A2 14:10:00+01:00"
-  expect true_times(changed(rows, "", ",A2,+10m")) == "A1 14:00, A2 15:00"
+  expect order_of(changed(rows, "", ",A2,+10m")) == ["A1 14:00", "A2 15:00"]
 }
 
 test "the reference keeps its only pair, so deleting the unused line doesn't pick another" {

@@ -1,5 +1,5 @@
 import random
-import ./fixtures { listing_of, shoot_of }
+import ./fixtures { everything, listing_of, order_of, shoot_of }
 import ./output
 
 fn times_of(rows: Str) -> List<Text> {
@@ -49,28 +49,18 @@ test "in the hour that comes twice, a raw file goes by its own JPEG" {
     == ["02:10:00", "03:10:00", "03:10:02", "03:10:03"]
 }
 
-// Each picture's first file and its true time, in true order.
-fn placed(rows: Str) -> List<Text> {
-  whole = shoot_of(rows)
-  whole.placed.map(
-    entry => "{whole.catalog.pictures[entry.picture].files[0]} {times.of_day(entry.time)}"
-  )
-}
-
 test "a picture is moved by its zone, though another of its files names the camera" {
-  picture =
-    each("2.CR3 06-14 14:05+01:00, 2.xmp R5", "2.CR3 R5 06-14 14:05, 2.JPG 06-14 14:05+01:00")
-  expect placed("1.JPG R5 12:00+02:00, {picture}, 3.JPG R5 12-01 14:00+01:00")
-    == ["1.JPG 12:00:00", "2.CR3 15:05:00", "3.JPG 15:00:00"]
+  (picture, other) = each(
+    ("2.CR3 06-14 14:05+01:00, 2.xmp R5", "2.xmp"),
+    ("2.CR3 R5 06-14 14:05, 2.JPG 06-14 14:05+01:00", "2.JPG"),
+  )
+  expect order_of(shoot_of("1.JPG R5 12:00+02:00, {picture}, 3.JPG R5 12-01 14:00+01:00"))
+    == ["1.JPG 12:00", "2.CR3 {other} 06-14 15:05", "3.JPG 12-01 15:00"]
 }
 
 test "a movie in UTC doesn't put its camera's pictures in UTC by being listed first" {
-  expect placed("""
-    2.MP4 R5 10:00Z
-    1.JPG R5 11:55+02:00
-    3.JPG R5 12:05+02:00
-    """)
-    == ["1.JPG 11:55:00", "2.MP4 12:00:00", "3.JPG 12:05:00"]
+  expect order_of(shoot_of("2.MP4 R5 10:00Z, 1.JPG R5 11:55+02:00, 3.JPG R5 12:05+02:00"))
+    == ["1.JPG 11:55", "2.MP4 12:00", "3.JPG 12:05"]
 }
 
 type Format = raw | jpeg | both
@@ -84,19 +74,27 @@ test "a camera that travels keeps its pictures in the order that they were taken
 ) {
   var lines = List<Text>(), expected = List<Text>()
   for number, day in days.first_items(9) {
+    hour = (14 + days[0].zone - day.zone).zero_pad(2)
     for minute, format in day.before.first_items(9) + [Format.both] + day.after.first_items(9) {
-      (stem, time) = ("{number}-{minute}", "06-1{number} 14:{minute.zero_pad(2)}")
-      if format is not :jpeg { lines.push("{stem}.CR3 R5 {time}") }
-      if format is not :raw { lines.push("{stem}.JPG R5 {time}+0{day.zone}:00") }
-      expected.push(stem)
+      (stem, rest) = ("{number}-{minute}", minute.zero_pad(2))
+      if format is not :jpeg { lines.push("{stem}.CR3 R5 06-2{number} 14:{rest}") }
+      if format is not :raw {
+        lines.push("{stem}.JPG R5 06-2{number} 14:{rest}+0{day.zone}:00")
+      }
+
+      files = match format {
+        :raw => "{stem}.CR3"
+        :jpeg => "{stem}.JPG"
+        :both => "{stem}.CR3 {stem}.JPG"
+      }
+
+      expected.push("{files} 06-2{number} {hour}:{rest}")
     }
   }
 
   var rng = random.new(seed)
   rng.shuffle(edit lines)
-  whole = shoot_of(lines.join(","))
-  expect List.filled_by(whole.size(), at => names.parse(whole.picture_at(at).files[0]).stem)
-    == expected
+  expect order_of(shoot_of(lines.join(","))) == expected
 }
 
 type Giver = raw | jpeg | sidecar
@@ -113,33 +111,32 @@ test "a picture has its time in the camera's first zone, however its files share
   for number, stay in stays.first_items(9) {
     hour = (14 + stays[0].zone - stay.zone).zero_pad(2)
     if stay.has_movie {
-      lines.push("{number}.MP4 R5 06-1{number} {(14 - stay.zone).zero_pad(2)}:00Z")
-      expected.push("{number}.MP4 {hour}:00:00")
+      lines.push("{number}.MP4 R5 06-2{number} {(14 - stay.zone).zero_pad(2)}:00Z")
+      expected.push("{number}.MP4 06-2{number} {hour}:00")
     }
 
     for minute, spread in [Spread { ..stay.first, is_zoned: true }] + stay.others.first_items(9) {
       (stem, rest) = ("{number}-{minute}", "{minute.zero_pad(2)}:30")
       for (giver, extension) in [(Giver.raw, "CR3"), (Giver.jpeg, "JPG"), (Giver.sidecar, "xmp")] {
         has_zone = spread.is_zoned and spread.has_zone_in_raw == (giver is :raw)
-        time = "06-1{number} 14:{rest}{if has_zone { "+0{stay.zone}:00" } else { "" }}"
+        time = "06-2{number} 14:{rest}{if has_zone { "+0{stay.zone}:00" } else { "" }}"
         camera = if spread.camera == giver { "R5" } else { "" }
         lines.push("{stem}.{extension} {camera} {if giver is :sidecar { "" } else { time }}")
       }
 
-      expected.push("{stem}.CR3 {hour}:{rest}")
+      expected.push("{stem}.CR3 {stem}.JPG {stem}.xmp 06-2{number} {hour}:{rest}")
     }
   }
 
   var rng = random.new(seed)
   rng.shuffle(edit lines)
-  expect placed(lines.join(",")) == expected
+  expect order_of(shoot_of(lines.join(","))) == expected
 }
 
 // The warnings about zones, when every picture is printed.
 fn warnings_for(rows: Str) -> List<Text> {
   whole = shoot_of(rows)
-  output.cautions(whole, List.filled_by(whole.size(), at => Size(at)))
-    .filter(text => text.contains("zone"))
+  output.cautions(whole, everything(whole)).filter(text => text.contains("zone"))
 }
 
 const one_guess = "The zone of 1 picture from A is a guess, so it may be hours out."
@@ -149,18 +146,18 @@ fn around_a_movie(zone: Str) -> Text {
 }
 
 test "a movie that gives a zone is warned of, if its camera's stills give none" {
-  expect placed(around_a_movie(""))
-    == ["IMG_1.CR3 14:00:00", "IMG_3.CR3 14:10:00", "MVI_2.MP4 18:05:00"]
+  expect order_of(shoot_of(around_a_movie("")))
+    == ["IMG_1.CR3 14:00", "IMG_3.CR3 14:10", "MVI_2.MP4 18:05"]
   expect warnings_for(around_a_movie("")) == [one_guess]
-  expect placed(around_a_movie("-04:00"))
-    == ["IMG_1.CR3 14:00:00", "MVI_2.MP4 14:05:00", "IMG_3.CR3 14:10:00"]
+  expect order_of(shoot_of(around_a_movie("-04:00")))
+    == ["IMG_1.CR3 14:00", "MVI_2.MP4 14:05", "IMG_3.CR3 14:10"]
   expect warnings_for(around_a_movie("-04:00")).is_empty()
 }
 
 test "a picture with no zone is warned of, if it's between two different ones" {
   rows = "IMG_1.JPG A 10:00+02:00, IMG_2.JPG A 11:00, IMG_3.JPG A 06-20 10:00"
-  expect placed("{rows}-04:00")
-    == ["IMG_1.JPG 10:00:00", "IMG_2.JPG 11:00:00", "IMG_3.JPG 16:00:00"]
+  expect order_of(shoot_of("{rows}-04:00"))
+    == ["IMG_1.JPG 10:00", "IMG_2.JPG 11:00", "IMG_3.JPG 06-20 16:00"]
   expect warnings_for("{rows}-04:00") == [one_guess]
   expect warnings_for("{rows}+02:00").is_empty()
 }
@@ -230,7 +227,7 @@ test "every guessed zone is counted in its camera's warning, and no other" (
 }
 
 // Each capture's true time. A picture's files are named for its capture's position.
-fn true_times(all: [Capture], seed: u64) -> List<Int> {
+fn times_by_capture(all: [Capture], seed: u64) -> List<Int> {
   var lines = List<Text>()
   for at, capture in all { lines.append(capture.rows(at)) }
   var rng = random.new(seed)
@@ -248,7 +245,7 @@ test "a camera's pictures that give a zone are as far apart as their instants" (
 ) {
   all = drawn.first_items(12)
   var ahead_of_instant = Map<Text, Int>()
-  for at, time in true_times(all, seed) {
+  for at, time in times_by_capture(all, seed) {
     is_east = all[at].zone else continue
     ahead = time - (1h * at - if is_east { 2h } else { -4h }).ms()
     expect ahead_of_instant.get_or_insert(all[at].camera(), ahead) == ahead
@@ -266,7 +263,7 @@ test "a still picture has the time that it would if no movie by itself gave a zo
     capture
   })
 
-  (found, expected) = (true_times(all, seed), true_times(without, seed))
+  (found, expected) = (times_by_capture(all, seed), times_by_capture(without, seed))
   for at, capture in all {
     if capture.medium is not :movie { expect found[at] == expected[at] }
   }
@@ -286,7 +283,7 @@ test "a Live Photo places its camera's pictures just as a still with its zone wo
     capture
   })
 
-  (found, expected) = (true_times(all, seed), true_times(as_stills, seed))
+  (found, expected) = (times_by_capture(all, seed), times_by_capture(as_stills, seed))
   expect found.map(time => time - found[0]) == expected.map(time => time - expected[0])
 }
 
@@ -307,15 +304,15 @@ fn live_photo(name: Str, time: Str, zone: Str) -> Text {
 
 test "Live Photos go by their own movies' zones, and the stills around them go along" {
   journey = "{live_photo("1", "14:00", "+02:00")}, {live_photo("3", "06-20 14:00", "-04:00")}"
-  expect placed("{journey}, 2.JPG A 15:00")
-    == ["1.HEIC 14:00:00", "2.JPG 15:00:00", "3.HEIC 20:00:00"]
-  expect placed("{journey}, 4.JPG A 06-20 15:00")
-    == ["1.HEIC 14:00:00", "3.HEIC 20:00:00", "4.JPG 21:00:00"]
+  expect order_of(shoot_of("{journey}, 2.JPG A 15:00"))
+    == ["1.HEIC 1.MOV 14:00", "2.JPG 15:00", "3.HEIC 3.MOV 06-20 20:00"]
+  expect order_of(shoot_of("{journey}, 4.JPG A 06-20 15:00"))
+    == ["1.HEIC 1.MOV 14:00", "3.HEIC 3.MOV 06-20 20:00", "4.JPG 06-20 21:00"]
 }
 
 test "an early Live Photo's movie doesn't put the stills that give a zone in UTC" {
-  expect placed("{live_photo("1", "06-01 10:00", "Z")}, 2.JPG A 14:00+02:00")
-    == ["1.HEIC 12:00:00", "2.JPG 14:00:00"]
+  expect order_of(shoot_of("{live_photo("1", "06-01 10:00", "Z")}, 2.JPG A 14:00+02:00"))
+    == ["1.HEIC 1.MOV 06-01 12:00", "2.JPG 14:00"]
 }
 
 type Leg { zone: Hours, before: List<Medium>, after: List<Medium> }
@@ -329,17 +326,23 @@ test "a phone that travels has each picture at its time in the zone that it bega
   for number, leg in legs.first_items(9) {
     hour = (14 + legs[0].zone - leg.zone).zero_pad(2)
     for minute, medium in leg.before.first_items(9) + [Medium.live] + leg.after.first_items(9) {
-      (stem, rest) = ("{number}-{minute}", "{minute.zero_pad(2)}:00")
-      cells = "A 06-1{number} 14:{rest}"
+      (stem, rest) = ("{number}-{minute}", minute.zero_pad(2))
+      cells = "A 06-2{number} 14:{rest}"
       if medium is not :movie { lines.push("{stem}.HEIC {cells}") }
       if medium is not :still { lines.push("{stem}.MOV {cells}+0{leg.zone}:00") }
-      expected.push("{stem}.{if medium is :movie { "MOV" } else { "HEIC" }} {hour}:{rest}")
+      files = match medium {
+        :still => "{stem}.HEIC"
+        :movie => "{stem}.MOV"
+        :live => "{stem}.HEIC {stem}.MOV"
+      }
+
+      expected.push("{files} 06-2{number} {hour}:{rest}")
     }
   }
 
   var rng = random.new(seed)
   rng.shuffle(edit lines)
-  expect placed(lines.join(",")) == expected
+  expect order_of(shoot_of(lines.join(","))) == expected
 }
 
 // The files have one name and one written time, and only the raw file never gives a zone.
@@ -351,16 +354,21 @@ test "a raw file goes with its JPEG, whatever zones its movies give and however 
 ) {
   var lines = List<Text>(), expected = List<Text>()
   for number, shot in drawn.first_items(9) {
-    cells = "A 06-1{number} 14:00"
+    cells = "A 06-2{number} 14:00"
     lines.append(["{number}.CR3 {cells}", "{number}.JPG {cells}+0{shot.jpeg_zone}:00"])
+    var files = "{number}.CR3 {number}.JPG"
     for at, zone in shot.movie_zones.first_items(2) {
-      lines.push("{number}.{["MOV", "MP4"][at]} {cells}+0{zone}:00")
+      movie = "{number}.{["MOV", "MP4"][at]}"
+      lines.push("{movie} {cells}+0{zone}:00")
+      if zone == shot.jpeg_zone { files.add(" {movie}") }
     }
 
-    expected.push("{number}.CR3 {(14 + drawn[0].jpeg_zone - shot.jpeg_zone).zero_pad(2)}:00:00")
+    hour = (14 + drawn[0].jpeg_zone - shot.jpeg_zone).zero_pad(2)
+    expected.push("{files} 06-2{number} {hour}:00")
   }
 
   var rng = random.new(seed)
   rng.shuffle(edit lines)
-  expect placed(lines.join(",")).filter(text => not text.contains(".M")) == expected
+  found = order_of(shoot_of(lines.join(",")))
+  expect found.filter(picture => picture.contains(".CR3") or picture.contains(".JPG")) == expected
 }
