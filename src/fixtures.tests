@@ -1,9 +1,18 @@
 // What the tests of several modules share: a small shoot, and short ways to write others.
+import random
 import ./changes
 import ./listing
 import ./output
 import ./pairs
 import ./shoot { Catalog, Shoot }
+
+// With only three values to draw from, things often coincide.
+pub type Few = Int where 0 <= it <= 2
+
+// One digit's worth, for a zone or for how fast a clock is.
+pub type Hours = Int where 0 <= it <= 9
+
+pub const one_guess = "The zone of 1 picture from A is a guess, so it may be hours out."
 
 // The Z6 is an hour fast, and nothing links the phone to the others.
 pub const wedding = """
@@ -73,6 +82,17 @@ pub fn listing_of(rows: Str) -> Text {
   }
 
   text
+}
+
+// The rows of a Live Photo from A, of which only the movie gives the zone.
+pub fn live_photo(name: Str, time: Str, zone: Str) -> Text {
+  "{name}.HEIC A {time}, {name}.MOV A {time}{zone}"
+}
+
+pub fn shuffled<T: Copy>(items: [T], seed: u64) -> List<T> {
+  var found = copy items, rng = random.new(seed)
+  rng.shuffle(edit found)
+  found
 }
 
 // A pairs file, from lines such as "A1,B1 A2,b/2.JPG".

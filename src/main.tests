@@ -2,7 +2,7 @@
 import sockets { FakeSignals }
 import system { FakeDisk, FakeEnv, FakeLog, FakeStdin, FakeStdout }
 import unix { FakeTerminal }
-import ./fixtures { changes_of, listing_of, order_in, pairs_of }
+import ./fixtures { changes_of, listing_of, live_photo, one_guess, order_in, pairs_of }
 
 fn disk_with_wedding() -> FakeDisk {
   var disk = FakeDisk.new()
@@ -510,8 +510,6 @@ test "a sidecar stays beside its raw file, though it has a namesake's time" {
   expect Log.lines == [b_unaligned]
 }
 
-const one_guess = "shoot: The zone of 1 picture from A is a guess, so it may be hours out."
-
 test "no kind of movie in UTC moves the stills around it" {
   clip = "clip.{each("MP4", "MOV", "M4V", "MTS", "M2TS", "AVI", "MXF", "LRF", "LRV")}"
   load_rows(
@@ -530,7 +528,7 @@ test "a drone's movie in UTC is warned of, whatever comes with it" {
   )
   load_rows("DJI_0001.JPG A 14:00, DJI_0002.MP4 A 12:10Z, {other}, DJI_0003.JPG A 14:20")
   expect order_printed() == ["{files} 12:10", "DJI_0001.JPG 14:00", "DJI_0003.JPG 14:20"]
-  expect Log.lines == [one_guess]
+  expect Log.lines == ["shoot: {one_guess}"]
 }
 
 test "a Live Photo doesn't silence the warning about another movie" {
@@ -542,12 +540,7 @@ test "a Live Photo doesn't silence the warning about another movie" {
     "IMG_0002.JPG 14:00",
     "IMG_0004.JPG 14:20",
   ]
-  expect Log.lines == [one_guess]
-}
-
-// The rows of a Live Photo from A, of which only the movie gives the zone.
-fn live_photo(name: Str, time: Str, zone: Str) -> Text {
-  "{name}.HEIC A {time}, {name}.MOV A {time}{zone}"
+  expect Log.lines == ["shoot: {one_guess}"]
 }
 
 test "after a journey, a phone's movie is in order among its Live Photos and stills" {
@@ -567,7 +560,7 @@ test "after a journey, a phone's movie is in order among its Live Photos and sti
     "IMG_4.MOV 06-20 19:30",
     "IMG_5.HEIC IMG_5.MOV 06-20 20:00",
   ]
-  expect Log.lines == if starts_live { [one_guess] } else { [] }
+  expect Log.lines == if starts_live { ["shoot: {one_guess}"] } else { [] }
 }
 
 test "when summer time ends, a phone's Live Photo and still stay lined up with another camera" {
@@ -598,7 +591,7 @@ test "a still between two Live Photos' zones changes at the longest pause, and i
   load_rows(rows.join(","))
   expect order_printed()
     == ["IMG_1.HEIC IMG_1.MOV 10:00", "IMG_2.HEIC 06-20 17:00", "IMG_3.HEIC IMG_3.MOV 06-20 18:00"]
-  expect Log.lines == [one_guess]
+  expect Log.lines == ["shoot: {one_guess}"]
 }
 
 test "a Live Photo's zone is believed, and moves the next still too" {

@@ -1,5 +1,5 @@
-import random
 import ./alignment { Pair }
+import ./fixtures { shuffled }
 import ./stretches { Marked }
 
 fn first_files(rows: [(Str, Time?)]) -> Text {
@@ -39,10 +39,8 @@ test "a burst is in the order that it was counted, whatever its frames are calle
     burst.push("{prefix}{((first + at - 1) % 9999 + 1).zero_pad(4)}.{["CR3", "MP4"][pick % 2]}")
   }
 
-  var rows = burst.map(path => (path[..], some(5)))
-  var rng = random.new(seed)
-  rng.shuffle(edit rows)
-  expect first_files(rows) == burst.join(" ")
+  rows = burst.map(path => (path[..], some(5)))
+  expect first_files(shuffled(rows, seed)) == burst.join(" ")
 }
 
 test "a name with no digit goes first, whatever its folder and its extension" {

@@ -1,7 +1,5 @@
 import random
-import ./fixtures { everything, shoot_of }
-
-type Few = Int where 0 <= it <= 2
+import ./fixtures { Few, everything, shoot_of }
 
 // The companions give no time, so some can be matched to their raw file and some can't.
 type Companion =

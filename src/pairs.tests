@@ -1,5 +1,5 @@
 import ./alignment { Reading }
-import ./fixtures { catalog_of, listing_of, wedding }
+import ./fixtures { Few, catalog_of, listing_of, wedding }
 import ./times
 
 test "a picture is named by any of its files, with as much of the folder as it takes" {
@@ -40,7 +40,6 @@ test "a pair that can't be used is refused" {
     and bad == BadLine { line: 2, message }
 }
 
-type Few = Int where 0 <= it <= 2
 type Shot { folder: Few, number: Few, camera: Few, day: Few }
 
 // The photographers are in another zone each day.

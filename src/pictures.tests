@@ -1,5 +1,4 @@
-import random
-import ./fixtures { listing_of }
+import ./fixtures { Few, listing_of, shuffled }
 
 fn shot(path: Str, camera: Str, second: Int) -> Record {
   Record { path, camera, taken: second * 1000 }
@@ -265,7 +264,6 @@ test "a raw file with no camera has its own time, moved as its JPEG's is" {
   expect pictures_in_winter(rows) == [("1.CR3 1.JPG", "15:00:00")]
 }
 
-type Few = Int where 0 <= it <= 2
 type Exposure { camera: Few, day: Few, number: Few, has_jpeg: Bool, sidecar: Few }
 
 // Each camera has a folder for each day, and with three numbers they're reused all the time.
@@ -287,9 +285,7 @@ test "the pictures that were taken are the ones that are found" (
     records.append(files)
   }
 
-  var rng = random.new(seed)
-  rng.shuffle(edit records)
-  expect grouped(records) == expected.sorted()
+  expect grouped(shuffled(records, seed)) == expected.sorted()
 }
 
 type Row { folder: Few, extension: Few, camera: Few, second: u8? }
@@ -338,9 +334,7 @@ test "the order of the rows doesn't matter, even if paths are listed more than o
   })
 
   expected = described(records)
-  var rng = random.new(seed)
-  rng.shuffle(edit records)
-  expect described(records) == expected
+  expect described(shuffled(records, seed)) == expected
 }
 
 // Where a sidecar is kept, and which time its row gives. An editor writes all of its at one moment.
@@ -427,9 +421,7 @@ test "the pictures that were taken are found from a listing's text" (
     expected.push(rows.map(((path, _)) => path).join(" "))
   }
 
-  var rng = random.new(seed)
-  rng.shuffle(edit lines)
-  expect grouped(listing.parse(listing_of(lines.join(",")))) == expected.sorted()
+  expect grouped(listing.parse(listing_of(shuffled(lines, seed).join(",")))) == expected.sorted()
 }
 
 fn rated(path: Str, rating: Rating) -> Record { Record { path, rating } }
@@ -485,9 +477,7 @@ test "each further edit is with its own picture, and only rates one that has no 
     records.append(files)
   }
 
-  var rng = random.new(seed)
-  rng.shuffle(edit records)
-  expect with_ratings(records) == expected.sorted()
+  expect with_ratings(shuffled(records, seed)) == expected.sorted()
 }
 
 test "only two digits, the very extension and the same folder make a further edit" {
@@ -707,9 +697,7 @@ test "listing any dated files again with no time changes no picture" (
     records.push(Record { path, camera: if gives_camera { dated[pick % 8].camera } else { "" } })
   }
 
-  var rng = random.new(seed)
-  rng.shuffle(edit records)
-  expect described(records) == expected
+  expect described(shuffled(records, seed)) == expected
 }
 
 // A picture's files, from the most trusted to the least within each group.

@@ -1,4 +1,4 @@
-import ./fixtures { catalog_of, listing_of, wedding }
+import ./fixtures { Few, catalog_of, listing_of, wedding }
 
 // The first file of each picture that's chosen, and each skipped line's number, text and count.
 fn read_with(listing: Str, text: Str) -> (List<Text>, List<(Size, Text, Size)>) {
@@ -59,7 +59,6 @@ test "blank lines are counted but not skipped, whatever ends them" {
   expect read_with(wedding, "{start}{each("", end)}") == ([], [])
 }
 
-type Few = Int where 0 <= it <= 2
 type Spelling { outer: Few, inner: Few, name: Few }
 
 fn Spelling.text(self) -> Text {

@@ -1,7 +1,7 @@
 // A Session runs the view with no terminal.
 import extra/tui { Frame }
 import ./fixtures {
-  listing_of, pairs_of, sheet_of, shoot_from_csv, shoot_of, wedding, wedding_shoot,
+  Hours, listing_of, pairs_of, sheet_of, shoot_from_csv, shoot_of, wedding, wedding_shoot,
 }
 import ./shoot { Shoot }
 import ./shortlist
@@ -20,8 +20,8 @@ fn frame_after(keys: Str, edit state: App) -> Frame {
 }
 
 // The screen, with each run of spaces as one.
-fn screen_after(keys: Str) -> Text {
-  var state = App.new(wedding_shoot())
+fn screen_after(keys: Str, take whole: Shoot = wedding_shoot()) -> Text {
+  var state = App.new(whole)
   frame_after(keys, edit state).text().lines().map(line => line.words().list().join(" ")).join("\n")
 }
 
@@ -80,8 +80,6 @@ test "a picture from another zone shows what its camera really said" {
     .text()
     .contains("The camera said 2026-07-13 09:00:00.000, corrected by +6h 00m.")
 }
-
-type Hours = Int where 0 <= it <= 9
 
 test "what a camera said is the listed time, and the correction leads from it to the true one" (
   home: Hours,
@@ -163,34 +161,29 @@ test "the cameras are listed with their corrections, and an unaligned one is alw
 }
 
 // B's clock was set afresh for each of three weddings, and the last has no pair.
-fn three_weddings() -> App {
+fn three_weddings() -> Shoot {
   rows = """
     A1 10:00, A2 18:00, A3 06-20 10:00, A4 06-20 11:00, A5 06-20 11:30
     B1 10:02, B2 18:01, B3 06-20 09:55, B4 06-20 12:00, B5 06-27 10:00
     """
-  App.new(shoot_from_csv(listing_of(rows), pairs_of("A1,B1 A3,B3"), sheet_of("after", "B3 B5")))
-}
-
-fn weddings_after(keys: Str) -> Text {
-  var state = three_weddings()
-  frame_after(keys, edit state).text().lines().map(line => line.words().list().join(" ")).join("\n")
+  shoot_from_csv(listing_of(rows), pairs_of("A1,B1 A3,B3"), sheet_of("after", "B3 B5"))
 }
 
 test "a camera keeps one letter and one lane, and is only marked where it's unaligned" {
-  season = weddings_after("")
+  season = screen_after("", three_weddings())
   expect season.contains("5 pictures A B\n") and season.contains("1 picture B?\n")
   expect season.count("\nB? B ") == 1 and not season.contains("\nB B ")
   expect season.contains("Unaligned: part of B. Press c")
 
-  first = weddings_after("\r\r\r{down}")
+  first = screen_after("\r\r\r{down}", three_weddings())
   expect first.contains("\nB B ") and not first.contains("B?")
   expect first.contains("\nThe camera said 2026-06-13 10:02:00.000, corrected by -2m 00s.")
-  last = weddings_after("\x1b[F\r\r")
+  last = screen_after("\x1b[F\r\r", three_weddings())
   expect last.contains("B5.CR3 10:00:00.000 B? B") and last.contains("Unaligned. The camera said")
 }
 
 test "the cameras' stretches are listed, and the reference is still picked by camera" {
-  screen = weddings_after("c")
+  screen = screen_after("c", three_weddings())
   expect screen.contains("A A 5 the reference")
     and screen.contains("B B 5 3 stretches, 1 unaligned")
   expect screen.contains("B from B/B1.CR3, 2 pictures: corrected by -2m 00s")
@@ -198,7 +191,7 @@ test "the cameras' stretches are listed, and the reference is still picked by ca
   expect screen.contains("B? from B/B5.CR3, 1 picture: unaligned: no chain to the reference")
   expect not screen.contains("A from")
 
-  picked = weddings_after("c{down}\r")
+  picked = screen_after("c{down}\r", three_weddings())
   expect picked.contains("B B 5 the reference, in 3 stretches")
   expect picked.contains("B from B/B3.CR3, 2 pictures: corrected by +7m 00s")
   expect picked.contains("B from B/B5.CR3, 1 picture: the reference")

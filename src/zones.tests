@@ -1,5 +1,6 @@
-import random
-import ./fixtures { everything, listing_of, order_of, shoot_of }
+import ./fixtures {
+  Hours, everything, listing_of, live_photo, one_guess, order_of, shoot_of, shuffled,
+}
 import ./output
 
 fn times_of(rows: Str) -> List<Text> {
@@ -65,7 +66,6 @@ test "a movie in UTC doesn't put its camera's pictures in UTC by being listed fi
 
 type Format = raw | jpeg | both
 type Day { zone: Hours, before: List<Format>, after: List<Format> }
-type Hours = Int where 0 <= it <= 9
 
 // Only JPEGs give their zone, and each day has at least one.
 test "a camera that travels keeps its pictures in the order that they were taken" (
@@ -92,9 +92,7 @@ test "a camera that travels keeps its pictures in the order that they were taken
     }
   }
 
-  var rng = random.new(seed)
-  rng.shuffle(edit lines)
-  expect order_of(shoot_of(lines.join(","))) == expected
+  expect order_of(shoot_of(shuffled(lines, seed).join(","))) == expected
 }
 
 type Giver = raw | jpeg | sidecar
@@ -128,9 +126,7 @@ test "a picture has its time in the camera's first zone, however its files share
     }
   }
 
-  var rng = random.new(seed)
-  rng.shuffle(edit lines)
-  expect order_of(shoot_of(lines.join(","))) == expected
+  expect order_of(shoot_of(shuffled(lines, seed).join(","))) == expected
 }
 
 // The warnings about zones, when every picture is printed.
@@ -138,8 +134,6 @@ fn warnings_for(rows: Str) -> List<Text> {
   whole = shoot_of(rows)
   output.cautions(whole, everything(whole)).filter(text => text.contains("zone"))
 }
-
-const one_guess = "The zone of 1 picture from A is a guess, so it may be hours out."
 
 fn around_a_movie(zone: Str) -> Text {
   "IMG_1.CR3 A 14:00{zone}, MVI_2.MP4 A 18:05Z, IMG_3.CR3 A 14:10{zone}"
@@ -218,9 +212,9 @@ test "every guessed zone is counted in its camera's warning, and no other" (
     if is_a_guess(all, at) { counts.increment(capture.camera()) }
   }
 
-  var rng = random.new(seed)
-  rng.shuffle(edit lines)
-  expect warnings_for(lines.join(",")).map(text => Text(text.cut_text(" is a guess").0)).sorted()
+  expect warnings_for(shuffled(lines, seed).join(","))
+      .map(text => Text(text.cut_text(" is a guess").0))
+      .sorted()
     == counts
       .map((camera, count) => "The zone of {count.with_noun("picture", "pictures")} from {camera}")
       .sorted()
@@ -230,9 +224,7 @@ test "every guessed zone is counted in its camera's warning, and no other" (
 fn times_by_capture(all: [Capture], seed: u64) -> List<Int> {
   var lines = List<Text>()
   for at, capture in all { lines.append(capture.rows(at)) }
-  var rng = random.new(seed)
-  rng.shuffle(edit lines)
-  whole = shoot_of(lines.join(","))
+  whole = shoot_of(shuffled(lines, seed).join(","))
   expect whole.size() == all.size
   whole.placed
     .sorted_by(entry => whole.catalog.number_of(entry.picture) else panic("each name is a number"))
@@ -298,10 +290,6 @@ test "a guess is only warned of if its picture is printed, or sets a clock" {
   expect output.cautions(shoot_of(rows, "{paired},B.NEF"), [0]).size == warnings
 }
 
-fn live_photo(name: Str, time: Str, zone: Str) -> Text {
-  "{name}.HEIC A {time}, {name}.MOV A {time}{zone}"
-}
-
 test "Live Photos go by their own movies' zones, and the stills around them go along" {
   journey = "{live_photo("1", "14:00", "+02:00")}, {live_photo("3", "06-20 14:00", "-04:00")}"
   expect order_of(shoot_of("{journey}, 2.JPG A 15:00"))
@@ -340,9 +328,7 @@ test "a phone that travels has each picture at its time in the zone that it bega
     }
   }
 
-  var rng = random.new(seed)
-  rng.shuffle(edit lines)
-  expect order_of(shoot_of(lines.join(","))) == expected
+  expect order_of(shoot_of(shuffled(lines, seed).join(","))) == expected
 }
 
 // The files have one name and one written time, and only the raw file never gives a zone.
@@ -367,8 +353,6 @@ test "a raw file goes with its JPEG, whatever zones its movies give and however 
     expected.push("{files} 06-2{number} {hour}:00")
   }
 
-  var rng = random.new(seed)
-  rng.shuffle(edit lines)
-  found = order_of(shoot_of(lines.join(",")))
+  found = order_of(shoot_of(shuffled(lines, seed).join(",")))
   expect found.filter(picture => picture.contains(".CR3") or picture.contains(".JPG")) == expected
 }
