@@ -288,22 +288,70 @@ test "the pictures that were taken are the ones that are found" (
   expect grouped(shuffled(records, seed)) == expected.sorted()
 }
 
-type Row { folder: Few, extension: Few, camera: Few, second: u8? }
+// A row for a file named 1. `group` and `pick` choose its extension.
+type Namesake { folder: Few, group: Few, pick: u8, camera: Few, time: u8? }
 
-test "whatever a listing says, each file is in one picture, and no picture mixes cameras" (
-  rows: List<Row>,
-) {
+// What namesakes are drawn from: three groups of extensions, and some evenly spaced times. An
+// extension that starts with + goes after the whole path of an earlier row, or else after one from
+// the first group.
+data Choices {
+  extensions: [Str; 3],
+  time_count: Int,
+  ms_apart: Int,
+  may_repeat_paths: Bool = false,
+}
+
+const plain_files = Choices { extensions: ["CR3", "JPG", "xmp"], time_count: 256, ms_apart: 1000 }
+
+const repeated_files = Choices {
+  ..plain_files,
+  time_count: 3,
+  ms_apart: 1500,
+  may_repeat_paths: true,
+}
+
+const raw_sidecars = Choices {
+  extensions: ["CR3 DNG JPG", "MOV CR3.jpg xmp", "CR3.xmp DNG.xmp NEF.pp3"],
+  time_count: 3,
+  ms_apart: 9000,
+}
+
+const named_sidecars = Choices {
+  ..raw_sidecars,
+  extensions: ["CR3 NEF JPG MOS QQQ CR3.tif.jpg", "xmp", "+xmp +out.pp3"],
+}
+
+fn Choices.extension(self, group: Few, pick: u8) -> Text {
+  all = @extensions[group].words().list()
+  all[pick % all.size]
+}
+
+fn Choices.records(self, drawn: [Namesake]) -> List<Record> {
   var records = List<Record>()
-  for row in rows {
-    path = "{["", "a/", "a/b/"][row.folder]}1.{["CR3", "JPG", "xmp"][row.extension]}"
-    if records.any(record => record.path == path) { continue }
+  for row in drawn {
+    (start, extension) = ("{["", "a/", "a/b/"][row.folder]}1", @extension(row.group, row.pick))
+    named = records.get(row.pick % 6)?.path else "{start}.{@extension(0, row.pick)}"
+    path = if extension.strip_prefix("+") is some(last) {
+      "{named}.{last}"
+    } else {
+      "{start}.{extension}"
+    }
+
+    if not @may_repeat_paths and records.any(record => record.path == path) { continue }
     records.push(Record {
       path,
       camera: ["", "R5", "Z6"][row.camera],
-      taken: row.second.map(second => Int(second) * 1000),
+      taken: row.time.map(time => time % @time_count * @ms_apart),
     })
   }
 
+  records
+}
+
+test "whatever a listing says, each file is in one picture, and no picture mixes cameras" (
+  drawn: List<Namesake>,
+) {
+  records = plain_files.records(drawn)
   found = gather(records)
   expect found.flat_map(picture => picture.files).sorted()
     == records.map(record => record.path).sorted()
@@ -315,8 +363,6 @@ test "whatever a listing says, each file is in one picture, and no picture mixes
   }
 }
 
-type Clue { folder: Few, extension: Few, camera: Few, time: Few? }
-
 fn described(records: [Record]) -> List<Text> {
   gather(records)
     .map(picture => "{picture.files} {picture.camera} {picture.taken else -1}")
@@ -324,17 +370,11 @@ fn described(records: [Record]) -> List<Text> {
 }
 
 test "the order of the rows doesn't matter, even if paths are listed more than once" (
-  clues: List<Clue>,
+  drawn: List<Namesake>,
   seed: u64,
 ) {
-  var records = clues.map(clue => Record {
-    path: "{["", "a/", "a/b/"][clue.folder]}1.{["CR3", "JPG", "xmp"][clue.extension]}",
-    camera: ["", "R5", "Z6"][clue.camera],
-    taken: clue.time.map(time => time * 1500),
-  })
-
-  expected = described(records)
-  expect described(shuffled(records, seed)) == expected
+  records = repeated_files.records(drawn)
+  expect described(shuffled(records, seed)) == described(records)
 }
 
 // Where a sidecar is kept, and which time its row gives. An editor writes all of its at one moment.
@@ -531,24 +571,10 @@ test "a raw file's sidecar doesn't join a phone's picture, unless it gives that 
     == [("phone/IMG_1.JPG phone/IMG_1.CR3.xmp", 5), ("raw/IMG_1.CR3", 0)]
 }
 
-const clue_extensions: [Str; 9] = [
-  "CR3", "DNG", "JPG", "MOV", "CR3.jpg", "xmp", "CR3.xmp", "DNG.xmp", "NEF.pp3",
-]
-
 test "whatever a listing says, a raw file's sidecar is only in a picture that shows it's its own" (
-  clues: List<(Clue, u8)>,
+  drawn: List<Namesake>,
 ) {
-  var records = List<Record>()
-  for (clue, pick) in clues.first_items(6) {
-    path = "{["", "a/", "a/b/"][clue.folder]}1.{clue_extensions[pick % clue_extensions.size]}"
-    if records.any(record => record.path == path) { continue }
-    records.push(Record {
-      path,
-      camera: ["", "R5", "Z6"][clue.camera],
-      taken: clue.time.map(time => time * 9000),
-    })
-  }
-
+  records = raw_sidecars.records(drawn.first_items(6))
   for picture in gather(records) {
     // A picture that has a raw file lists it first, and one that has only sidecars has no other
     // file.
@@ -566,26 +592,6 @@ test "whatever a listing says, a raw file's sidecar is only in a picture that sh
   }
 }
 
-// Any rows of one name, with each path once. A sidecar may keep any other file's whole name.
-fn namesakes_from(clues: [(Clue, u8)]) -> List<Record> {
-  extensions = [".CR3", ".NEF", ".JPG", ".MOS", ".QQQ", ".CR3.tif.jpg"]
-  var records = List<Record>()
-  for (clue, pick) in clues.first_items(8) {
-    start = "{["", "a/", "a/b/"][clue.folder]}1"
-    file = "{start}{extensions[pick % 6]}"
-    named = records.get(pick % 6)?.path else file
-    path = [file, "{start}.xmp", "{named}{[".xmp", ".out.pp3"][pick % 2]}"][clue.extension]
-    if records.any(record => record.path == path) { continue }
-    records.push(Record {
-      path,
-      camera: ["", "R5", "Z6"][clue.camera],
-      taken: clue.time.map(time => time * 9000),
-    })
-  }
-
-  records
-}
-
 fn holder_of(path: Str, all: [Picture]) -> Picture {
   [picture] = all.filter(picture => picture.files.any(file => file == path))
     else panic("{path} should be in one picture")
@@ -599,9 +605,9 @@ fn may_be_from(record: Record, picture: Picture) -> Bool {
 fn is_sidecar(path: Str) -> Bool { path.ends_with(".xmp") or path.ends_with(".pp3") }
 
 test "whatever a listing says, a sidecar is with the file that it's named after" (
-  clues: List<(Clue, u8)>,
+  drawn: List<Namesake>,
 ) {
-  records = namesakes_from(clues)
+  records = named_sidecars.records(drawn.first_items(8))
   found = gather(records)
   for file in records.filter(record => not is_sidecar(record.path)) {
     picture = holder_of(file.path, found)
@@ -613,9 +619,9 @@ test "whatever a listing says, a sidecar is with the file that it's named after"
 }
 
 test "whatever a listing says, a sidecar doesn't leave its raw file for another folder" (
-  clues: List<(Clue, u8)>,
+  drawn: List<Namesake>,
 ) {
-  records = namesakes_from(clues)
+  records = named_sidecars.records(drawn.first_items(8))
   found = gather(records)
   for sidecar in records {
     folder = sidecar.path.strip_suffix("1.xmp") else continue
@@ -673,11 +679,11 @@ test "a sidecar isn't drawn from its raw file by another sidecar, or by being li
 }
 
 test "listing any dated files again with no time changes no picture" (
-  clues: List<(Clue, u8)>,
+  drawn: List<Namesake>,
   again: List<(u8, Bool)>,
   seed: u64,
 ) {
-  var records = namesakes_from(clues)
+  var records = named_sidecars.records(drawn.first_items(8))
   found = gather(records)
   expected = described(records)
   dated = records.filter(record => record.taken is not none)
