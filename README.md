@@ -254,5 +254,5 @@ Generated listings whose pictures are known check the companions and the zones, 
 that drift or are changed check the corrections, a search of every small move checks the moves, and
 a plain model checks choosing, filtering and undoing. test/season.py runs a shuffled season of
 100,000 files through the built program, and checks the order against the one that it was shot in.
-test/changed.py does the same with 100 changes, and test/chosen.py starts from a list of 100,000
+It does the same with 100 changes, and test/chosen.py starts from a list of 100,000
 files. All of that data is made up.
