@@ -648,16 +648,78 @@ test "a rating of 0 doesn't hide a companion's stars, unless a sidecar cleared t
   expect Log.lines.is_empty()
 }
 
+// Lists these files with one time, forward or backward, and expects them to be printed as given.
+fn expect_order_in_one_second(paths: Str) {
+  rows = paths.words().map(path => "{path} A 14:00")
+  load_rows((if each(true, false) { rows.reversed() } else { rows }).join(","))
+  expect order_printed() == paths.words().map(path => "{path} 14:00")
+  expect Log.lines.is_empty()
+}
+
 test "frames in one second are in order of their numbers, however their names start" {
   frames = each(
     "cake.jpg MVI_0410.MOV IMG_0411.JPG IMG_E0411.JPG IMG_0411-2.jpg kiss_0412.CR3 IMG_0413.CR3",
     "MVI_9999.MOV IMG_0001.JPG",
     "IMG_0411.JPG IMG_0411-Edit.tif IMG_0412.JPG",
   )
-    .words()
-    .list()
-  rows = frames.map(path => "{path} A 14:00")
-  load_rows((if each(true, false) { rows.reversed() } else { rows }).join(","))
-  expect order_printed() == frames.map(path => "{path} 14:00")
+  expect_order_in_one_second(frames)
+}
+
+test "a rollover runs from the last hundred numbers to the first hundred, if they have four digits" {
+  frames = each(
+    "P1.JPG IMG_0100.JPG IMG_9900.JPG IMG_0099.JPG",
+    "IMG_0001.JPG IMG_9899.JPG",
+    "DSC09999.JPG DSC00001.JPG",
+  )
+  expect_order_in_one_second(frames)
+}
+
+const reused_by_b = "IMG_1.JPG A 09:00, A_2.JPG A 11:00, june/IMG_1.JPG B 10:00"
+
+test "a pair's camera counts before a whole path" {
+  load_rows(reused_by_b)
+  give_file("pairs", "first,first_camera,second\nIMG_1.JPG,B,A_2.JPG")
+  expect order_printed() == ["IMG_1.JPG 09:00", "A_2.JPG 11:00", "june/IMG_1.JPG 11:00"]
   expect Log.lines.is_empty()
+}
+
+test "with no camera, a pair means the picture that has the whole path" {
+  load_rows(reused_by_b, "IMG_1.JPG,A_2.JPG")
+  expect main() == 1 and Log.lines == ["shoot: pairs.csv, line 2: both pictures are from A"]
+}
+
+test "it's not a Live Photo if its still has no time, or another than its movie's" {
+  still = each("I_2.HEIC A", "I_2.HEIC A 14:00")
+  load_rows("I_1.HEIC A 09:00+02:00, {still}, I_2.MOV A 12:00Z, I_3.HEIC A 14:20")
+  expect order_printed() == ["I_1.HEIC 09:00", "I_2.HEIC I_2.MOV 14:00", "I_3.HEIC 14:20"]
+  expect Log.lines.is_empty()
+}
+
+test "after a flat battery, times are in the first Live Photo's zone, unless a still gives one" {
+  (last, last_files, start, end) = each(
+    (live_photo("I_3", "16:00", "+01:00"), "I_3.HEIC I_3.MOV", "14:00", "17:00"),
+    (Text("I_3.HEIC A 16:00+01:00"), "I_3.HEIC", "13:00", "16:00"),
+  )
+  (first, flat) =
+    (live_photo("I_1", "14:00", "+02:00"), live_photo("I_2", "2000-01-01 00:00:10", "+09:00"))
+  load_rows("{first}, {flat}, {last}", "", "I_1.HEIC,I_2.HEIC, I_2.HEIC,I_3.HEIC,")
+  expect order_printed()
+    == ["I_1.HEIC I_1.MOV {start}", "I_2.HEIC I_2.MOV {start}", "{last_files} {end}"]
+  expect Log.lines
+    == ["shoot: A's stretch from I_2.HEIC was moved by +9660d 20h, to keep the stretches in order."]
+}
+
+test "two rows with no time are two pictures, if only one gives the camera" {
+  load_rows("I_1.CR3 A, I_1.CR3")
+  expect printed_after("ap")
+    == "number,file,camera,time,clock\n1,I_1.CR3,,,undated\n2,I_1.CR3,A,,undated\n"
+  expect Log.lines == ["shoot: The list ends with 2 undated pictures."]
+}
+
+test "of several files that may have been left behind, printing names one and counts the rest" {
+  load_rows("a/I_1.CR3 A 14:00, b/I_1.xmp, c/I_1.JPG")
+  expect order_printed(" p") == ["a/I_1.CR3 14:00"]
+  expect Log.lines == [
+    "shoot: A chosen picture may be missing a companion. Left under Undated with such a name: b/I_1.xmp and 1 more.",
+  ]
 }
