@@ -19,6 +19,39 @@ with Env = FakeEnv { vars: Map(), arguments: ["listing.csv", "--pairs", "pairs.c
   Stdout, Console = FakeStdout.new(),
   Terminal = FakeTerminal.new()
 
+// What's printed after the screen has closed.
+fn printed_after(keys: Str) -> Text {
+  Stdin.after(1s, keys)
+  expect main() == 0
+  Stdout.out.utf8_lossy().split_text("\x1b[?1049l").last() else panic("there's always one part")
+}
+
+// The arguments are as `shoot_of` takes them, and a file with no lines isn't given at all.
+fn load_rows(rows: Str, pair_lines: Str = "", change_lines: Str = "") {
+  run_as_written()
+  Env.arguments = ["listing.csv", "--csv"]
+  Fs.files["listing.csv"] = listing_of(rows).into_bytes()
+  if not pair_lines.is_empty() { give_file("pairs", pairs_of(pair_lines)) }
+  if not change_lines.is_empty() { give_file("changes", changes_of(change_lines)) }
+}
+
+fn give_file(option: Str, text: Str) {
+  Env.arguments.append(["--{option}", "{option}.csv"])
+  Fs.files["{option}.csv"] = copy text.bytes
+}
+
+// What's printed after these keys. The usual ones choose everything.
+fn order_printed(keys: Str = "ap") -> List<Text> { order_in(printed_after(keys)) }
+
+// Prints everything, with the camera on this row of the box as the reference.
+fn order_with_reference(row: Size) -> List<Text> {
+  order_printed("c\x1b[H{"\x1b[B".repeat(row)}\rqap")
+}
+
+const b_unaligned = "shoot: B is unaligned, so 1 picture may be out of place."
+
+// ---- The terminal ----
+
 test "q quits, and the terminal is put back" {
   // If the q were lost, the program would rightly keep running.
   run_as_written()
@@ -45,17 +78,7 @@ test "it says so if there's no terminal" {
   expect main() == 1 and Log.lines.any(line => line.contains("can't use the terminal"))
 }
 
-test "a mistake in an input is reported with its file and line" {
-  run_as_written()
-  Fs.files["pairs.csv"] = pairs_of("none.jpg,DSC_0001.NEF").into_bytes()
-  expect main() == 1 and Log.lines == ["shoot: pairs.csv, line 2: none.jpg isn't in the listing"]
-}
-
-test "a missing listing is reported" {
-  run_as_written()
-  Env.arguments = ["other.csv"]
-  expect main() == 1 and Log.lines.any(line => line.contains("no such file"))
-}
+// ---- Options, and mistakes in the files ----
 
 test "the pauses can be set" {
   run_as_written()
@@ -77,87 +100,16 @@ test "pauses that make no sense are refused" {
   expect main() == 2
 }
 
-// What's printed after the screen has closed.
-fn printed_after(keys: Str) -> Text {
-  Stdin.after(1s, keys)
-  expect main() == 0
-  Stdout.out.utf8_lossy().split_text("\x1b[?1049l").last() else panic("there's always one part")
+test "a missing listing is reported" {
+  run_as_written()
+  Env.arguments = ["other.csv"]
+  expect main() == 1 and Log.lines.any(line => line.contains("no such file"))
 }
 
-test "p prints the chosen files in true order, whatever order they were chosen in" {
+test "a mistake in an input is reported with its file and line" {
   run_as_written()
-  expect printed_after("\x1b[B \x1b[A5 p")
-    == "r5/IMG_0001.CR3\nr5/IMG_0001.JPG\nr5/IMG_0001.xmp\nz6/DSC_0002.NEF\njuly/IMG_0001.CR3\n"
-  expect Log.lines.is_empty()
-}
-
-test "with --csv, companions share a number and each clock's standing is given" {
-  run_as_written()
-  Env.arguments.push("--csv")
-  lines = printed_after("ap").lines().map(line => Text(line))
-  expect lines[0] == "number,file,camera,time,clock"
-  expect lines[3] == "1,r5/IMG_0001.xmp,R5,2026-06-13 14:00:00.000,aligned"
-  expect lines[4] == "2,z6/DSC_0001.NEF,Z6,2026-06-13 14:00:00.000,aligned"
-  expect lines[9] == "7,phone/IMG_0002.HEIC,Phone,2026-06-13 15:01:00.000,unaligned"
-  expect lines[11] == "9,lost/IMG_0009.xmp,,,undated"
-}
-
-test "printing warns of unaligned and undated pictures" {
-  run_as_written()
-  expect printed_after("ap").lines().size == 11
-  expect Log.lines == [
-    "shoot: Phone is unaligned, so 1 picture may be out of place.",
-    "shoot: The list ends with 1 undated picture.",
-  ]
-}
-
-test "printing warns of a pair that was set aside, and of a correction that jumps" {
-  run_as_written()
-  (second_pair, warning) = each(
-    (
-      "IMG_0002.CR3,DSC_0002.NEF",
-      "The pair on line 3 contradicts the others, so it isn't used. Its pictures end up 4m 59s apart.",
-    ),
-    ("IMG_0004.CR3,DSC_0002.NEF", "Z6's correction changes by +55m 00s between"),
-  )
-  Fs.files["pairs.csv"] = pairs_of("IMG_0003.CR3,DSC_0001.NEF {second_pair}").into_bytes()
-
-  // The one picture that's chosen is in neither pair.
-  expect printed_after("\x1b[B p") == "july/IMG_0001.CR3\n"
-  expect Log.lines.size == 1 and Log.lines[0].starts_with("shoot: {warning}")
-}
-
-test "printing warns of a sidecar that may have been left behind" {
-  run_as_written()
-  Env.arguments = ["listing.csv"]
-  Fs.files["listing.csv"] = listing_of("1.CR3 R5 14:00, 1.CR3 R5 09-01 10:00, 1.xmp").into_bytes()
-  expect printed_after(" p") == "1.CR3\n"
-  expect Log.lines == [
-    "shoot: A chosen picture may be missing a companion. Left under Undated with such a name: 1.xmp.",
-  ]
-}
-
-test "a file that's listed twice, with two ratings, is printed once" {
-  run_as_written()
-  again = each(
-    "r5/IMG_0001.CR3,R5,2026-06-13 14:00:00,50mm,1",
-    "r5/IMG_0001.xmp,,,,1",
-    "lost/IMG_0009.xmp,,,,1",
-  )
-  Fs.files["listing.csv"] = copy "{fixtures.wedding}\n{again}".bytes
-  lines = printed_after("ap").lines().map(line => Text(line))
-  expect lines.size == 11 and Set.of(lines).size == 11
-}
-
-test "quitting with a choice asks first" {
-  run_as_written()
-  (keys, line_count) = each(("aqy", 0), ("aqp", 11), ("aqqp", 11))
-  expect printed_after(keys).lines().size == line_count
-}
-
-test "p with nothing chosen doesn't quit" {
-  run_as_written()
-  expect printed_after("pqap").lines().size == 11
+  Fs.files["pairs.csv"] = pairs_of("none.jpg,DSC_0001.NEF").into_bytes()
+  expect main() == 1 and Log.lines == ["shoot: pairs.csv, line 2: none.jpg isn't in the listing"]
 }
 
 test "printing warns of stray quotes in a column that isn't read" {
@@ -218,27 +170,342 @@ test "captions with line breaks are accepted, and warned of together" {
   ]
 }
 
-// The arguments are as `shoot_of` takes them, and a file with no lines isn't given at all.
-fn load_rows(rows: Str, pair_lines: Str = "", change_lines: Str = "") {
+// ---- Printing and quitting ----
+
+test "p prints the chosen files in true order, whatever order they were chosen in" {
   run_as_written()
-  Env.arguments = ["listing.csv", "--csv"]
-  Fs.files["listing.csv"] = listing_of(rows).into_bytes()
-  if not pair_lines.is_empty() { give_file("pairs", pairs_of(pair_lines)) }
-  if not change_lines.is_empty() { give_file("changes", changes_of(change_lines)) }
+  expect printed_after("\x1b[B \x1b[A5 p")
+    == "r5/IMG_0001.CR3\nr5/IMG_0001.JPG\nr5/IMG_0001.xmp\nz6/DSC_0002.NEF\njuly/IMG_0001.CR3\n"
+  expect Log.lines.is_empty()
 }
 
-fn give_file(option: Str, text: Str) {
-  Env.arguments.append(["--{option}", "{option}.csv"])
-  Fs.files["{option}.csv"] = copy text.bytes
+test "with --csv, companions share a number and each clock's standing is given" {
+  run_as_written()
+  Env.arguments.push("--csv")
+  lines = printed_after("ap").lines().map(line => Text(line))
+  expect lines[0] == "number,file,camera,time,clock"
+  expect lines[3] == "1,r5/IMG_0001.xmp,R5,2026-06-13 14:00:00.000,aligned"
+  expect lines[4] == "2,z6/DSC_0001.NEF,Z6,2026-06-13 14:00:00.000,aligned"
+  expect lines[9] == "7,phone/IMG_0002.HEIC,Phone,2026-06-13 15:01:00.000,unaligned"
+  expect lines[11] == "9,lost/IMG_0009.xmp,,,undated"
 }
 
-// What's printed after these keys. The usual ones choose everything.
-fn order_printed(keys: Str = "ap") -> List<Text> { order_in(printed_after(keys)) }
-
-// Prints everything, with the camera on this row of the box as the reference.
-fn order_with_reference(row: Size) -> List<Text> {
-  order_printed("c\x1b[H{"\x1b[B".repeat(row)}\rqap")
+test "printing warns of unaligned and undated pictures" {
+  run_as_written()
+  expect printed_after("ap").lines().size == 11
+  expect Log.lines == [
+    "shoot: Phone is unaligned, so 1 picture may be out of place.",
+    "shoot: The list ends with 1 undated picture.",
+  ]
 }
+
+test "quitting with a choice asks first" {
+  run_as_written()
+  (keys, line_count) = each(("aqy", 0), ("aqp", 11), ("aqqp", 11))
+  expect printed_after(keys).lines().size == line_count
+}
+
+test "p with nothing chosen doesn't quit" {
+  run_as_written()
+  expect printed_after("pqap").lines().size == 11
+}
+
+// ---- Sidecars, and companions that are left behind ----
+
+test "a sidecar that's named after a file is printed with it, whatever its extension" {
+  extension = each("MOS", "DCR", "AVI", "QQQ")
+  (raw, further) = ("L_0001.{extension}", "L_0001_01.{extension}.xmp")
+  load_rows("{raw} A 14:00, {raw}.xmp, {further}")
+  expect order_printed() == ["{raw} {raw}.xmp {further} 14:00"]
+  expect Log.lines.is_empty()
+}
+
+test "a picture with two raw files has the sidecar of each" {
+  (first, second) = each(("P1.ORF", "P1.ORI"), ("P1.3FR", "P1.FFF"))
+  load_rows("{first} A 14:00, {second} A 14:00, {first}.xmp, {second}.xmp")
+  expect order_printed() == ["{first} {second} {first}.xmp {second}.xmp 14:00"]
+  expect Log.lines.is_empty()
+}
+
+test "a sidecar stays beside its raw file, though it has a namesake's time" {
+  (path, camera, is_of_b) = each(
+    ("b/IMG_1.CR3.xmp", "", true),
+    ("b/IMG_1.xmp", "", true),
+    ("xmp/IMG_1.xmp", "", false),
+    ("b/IMG_1.xmp", "A", false),
+    ("b/IMG_1.CR3.xmp", "A", false),
+  )
+  (of_a, of_b) = if is_of_b { ("", " {path}") } else { (" {path}", "") }
+  load_rows("a/IMG_1.CR3 A 10:00, b/IMG_1.CR3 B 11:00, {path} {camera} 10:00")
+  expect order_printed() == ["a/IMG_1.CR3{of_a} 10:00", "b/IMG_1.CR3{of_b} 11:00?"]
+  expect Log.lines == [b_unaligned]
+}
+
+test "printing warns of a sidecar that may have been left behind" {
+  run_as_written()
+  Env.arguments = ["listing.csv"]
+  Fs.files["listing.csv"] = listing_of("1.CR3 R5 14:00, 1.CR3 R5 09-01 10:00, 1.xmp").into_bytes()
+  expect printed_after(" p") == "1.CR3\n"
+  expect Log.lines == [
+    "shoot: A chosen picture may be missing a companion. Left under Undated with such a name: 1.xmp.",
+  ]
+}
+
+test "of several files that may have been left behind, printing names one and counts the rest" {
+  load_rows("a/I_1.CR3 A 14:00, b/I_1.xmp, c/I_1.JPG")
+  expect order_printed(" p") == ["a/I_1.CR3 14:00"]
+  expect Log.lines == [
+    "shoot: A chosen picture may be missing a companion. Left under Undated with such a name: b/I_1.xmp and 1 more.",
+  ]
+}
+
+// ---- Repeated rows ----
+
+test "a file that's listed twice, with two ratings, is printed once" {
+  run_as_written()
+  again = each(
+    "r5/IMG_0001.CR3,R5,2026-06-13 14:00:00,50mm,1",
+    "r5/IMG_0001.xmp,,,,1",
+    "lost/IMG_0009.xmp,,,,1",
+  )
+  Fs.files["listing.csv"] = copy "{fixtures.wedding}\n{again}".bytes
+  lines = printed_after("ap").lines().map(line => Text(line))
+  expect lines.size == 11 and Set.of(lines).size == 11
+}
+
+test "a file that's listed again with no time is the same file" {
+  rows = "a/IMG_1.CR3 A 10:00, a/IMG_1.JPG A 10:00, a/IMG_1.xmp, a/IMG_1.CR3 *5"
+  load_rows(rows)
+  expect order_printed(each("ap", "5ap")) == ["a/IMG_1.CR3 a/IMG_1.JPG a/IMG_1.xmp 10:00"]
+  expect Log.lines.is_empty()
+}
+
+test "a row with no time stands alone if two dated pictures have its path" {
+  load_rows("IMG_1.CR3 A 10:00, IMG_1.CR3 A 12:00, IMG_1.CR3")
+  expect order_printed() == ["IMG_1.CR3 10:00", "IMG_1.CR3 12:00", "IMG_1.CR3 undated"]
+  expect Log.lines == ["shoot: The list ends with 1 undated picture."]
+}
+
+test "two rows with no time are two pictures, if only one gives the camera" {
+  load_rows("I_1.CR3 A, I_1.CR3")
+  expect printed_after("ap")
+    == "number,file,camera,time,clock\n1,I_1.CR3,,,undated\n2,I_1.CR3,A,,undated\n"
+  expect Log.lines == ["shoot: The list ends with 2 undated pictures."]
+}
+
+// ---- Ratings ----
+
+test "a rating of 0 doesn't hide a companion's stars, unless a sidecar cleared them" {
+  rows = [
+    "I_1.CR3 A 10:00 *0, I_1.JPG A 10:00 *5",
+    "I_2.CR3 A 10:01, I_2.CR3.dop *0, I_2.xmp *5",
+    "I_3.CR3 A 10:02 *5, I_3.xmp *0",
+    "I_4.CR3 A 10:03 *2, I_4.JPG A 10:03 *5",
+  ]
+
+  load_rows(rows.join(","))
+
+  // The last two keys quit if there's nothing to print.
+  expect order_printed("5apqq") == ["I_1.CR3 I_1.JPG 10:00", "I_2.CR3 I_2.CR3.dop I_2.xmp 10:01"]
+  expect Log.lines.is_empty()
+}
+
+// ---- Frames with the same time ----
+
+// Lists these files with one time, forward or backward, and expects them to be printed as given.
+fn expect_order_in_one_second(paths: Str) {
+  rows = paths.words().map(path => "{path} A 14:00")
+  load_rows((if each(true, false) { rows.reversed() } else { rows }).join(","))
+  expect order_printed() == paths.words().map(path => "{path} 14:00")
+  expect Log.lines.is_empty()
+}
+
+test "frames in one second are in order of their numbers, however their names start" {
+  frames = each(
+    "cake.jpg MVI_0410.MOV IMG_0411.JPG IMG_E0411.JPG IMG_0411-2.jpg kiss_0412.CR3 IMG_0413.CR3",
+    "MVI_9999.MOV IMG_0001.JPG",
+    "IMG_0411.JPG IMG_0411-Edit.tif IMG_0412.JPG",
+  )
+  expect_order_in_one_second(frames)
+}
+
+test "a rollover runs from the last hundred numbers to the first hundred, if they have four digits" {
+  frames = each(
+    "P1.JPG IMG_0100.JPG IMG_9900.JPG IMG_0099.JPG",
+    "IMG_0001.JPG IMG_9899.JPG",
+    "DSC09999.JPG DSC00001.JPG",
+  )
+  expect_order_in_one_second(frames)
+}
+
+// ---- Movies in another zone ----
+
+test "no kind of movie in UTC moves the stills around it" {
+  clip = "clip.{each("MP4", "MOV", "M4V", "MTS", "M2TS", "AVI", "MXF", "LRF", "LRV")}"
+  load_rows(
+    "IMG_0001.JPG A 09:00+02:00, IMG_0002.CR3 A 14:00, {clip} A 12:10Z, IMG_0003.CR3 A 14:20"
+  )
+  expect order_printed()
+    == ["IMG_0001.JPG 09:00", "IMG_0002.CR3 14:00", "{clip} 14:10", "IMG_0003.CR3 14:20"]
+  expect Log.lines.is_empty()
+}
+
+test "a movie by itself doesn't move a phone's next still" {
+  load_rows("IMG_1.HEIC A 09:00+02:00, IMG_2.MOV A 12:00Z, IMG_3.HEIC A 14:20")
+  expect order_printed() == ["IMG_1.HEIC 09:00", "IMG_2.MOV 14:00", "IMG_3.HEIC 14:20"]
+  expect Log.lines.is_empty()
+}
+
+test "a raw file stays with its JPEG, though a movie in another zone is listed first" {
+  namesakes = "1.MOV A 14:00Z, 1.CR3 A 14:00, 1.JPG A 14:00+02:00"
+  load_rows("0.JPG A 09:00+02:00, {namesakes}, 2.CR3 A 14:20")
+  expect order_printed() == ["0.JPG 09:00", "1.CR3 1.JPG 14:00", "2.CR3 14:20", "1.MOV 16:00"]
+  expect Log.lines.is_empty()
+}
+
+test "a drone's movie in UTC is warned of, whatever comes with it" {
+  (other, files) = each(
+    ("DJI_0002.SRT", "DJI_0002.MP4 DJI_0002.SRT"),
+    ("DJI_0002.LRF", "DJI_0002.LRF DJI_0002.MP4"),
+    ("DJI_0002.LRF A 12:10Z", "DJI_0002.LRF DJI_0002.MP4"),
+  )
+  load_rows("DJI_0001.JPG A 14:00, DJI_0002.MP4 A 12:10Z, {other}, DJI_0003.JPG A 14:20")
+  expect order_printed() == ["{files} 12:10", "DJI_0001.JPG 14:00", "DJI_0003.JPG 14:20"]
+  expect Log.lines == ["shoot: {one_guess}"]
+}
+
+// ---- Live Photos ----
+
+test "a Live Photo's zone is believed, and moves the next still too" {
+  live = live_photo("IMG_2", "14:00", "Z")
+  load_rows("IMG_1.HEIC A 09:00+02:00, {live}, IMG_3.HEIC A 14:20")
+  expect order_printed() == ["IMG_1.HEIC 09:00", "IMG_2.HEIC IMG_2.MOV 16:00", "IMG_3.HEIC 16:20"]
+  expect Log.lines.is_empty()
+}
+
+test "it's not a Live Photo if its still has no time, or another than its movie's" {
+  still = each("I_2.HEIC A", "I_2.HEIC A 14:00")
+  load_rows("I_1.HEIC A 09:00+02:00, {still}, I_2.MOV A 12:00Z, I_3.HEIC A 14:20")
+  expect order_printed() == ["I_1.HEIC 09:00", "I_2.HEIC I_2.MOV 14:00", "I_3.HEIC 14:20"]
+  expect Log.lines.is_empty()
+}
+
+test "after a journey, a phone's movie is in order among its Live Photos and stills" {
+  starts_live = each(true, false)
+  rows = [
+    if starts_live { live_photo("IMG_1", "10:00", "+02:00") } else { "IMG_1.HEIC A 10:00+02:00" },
+    live_photo("IMG_2", "06-20 12:00", "-04:00"),
+    "IMG_3.HEIC A 06-20 13:00",
+    "IMG_4.MOV A 06-20 13:30-04:00",
+    live_photo("IMG_5", "06-20 14:00", "-04:00"),
+  ]
+  load_rows(rows.join(","))
+  expect order_printed() == [
+    if starts_live { "IMG_1.HEIC IMG_1.MOV 10:00" } else { "IMG_1.HEIC 10:00" },
+    "IMG_2.HEIC IMG_2.MOV 06-20 18:00",
+    "IMG_3.HEIC 06-20 19:00",
+    "IMG_4.MOV 06-20 19:30",
+    "IMG_5.HEIC IMG_5.MOV 06-20 20:00",
+  ]
+  expect Log.lines == if starts_live { ["shoot: {one_guess}"] } else { [] }
+}
+
+test "when summer time ends, a phone's Live Photo and still stay lined up with another camera" {
+  rows = [
+    live_photo("IMG_1", "10-17 10:00", "+02:00"),
+    "B_1.NEF B 10-17 10:00",
+    live_photo("IMG_2", "10-31 14:00", "+01:00"),
+    "IMG_3.HEIC A 10-31 14:20",
+    "B_2.NEF B 10-31 15:10",
+  ]
+  load_rows(rows.join(","), "IMG_1.HEIC,B_1.NEF")
+  expect order_printed() == [
+    "IMG_1.HEIC IMG_1.MOV 10-17 10:00",
+    "B_1.NEF 10-17 10:00",
+    "IMG_2.HEIC IMG_2.MOV 10-31 15:00",
+    "B_2.NEF 10-31 15:10",
+    "IMG_3.HEIC 10-31 15:20",
+  ]
+  expect Log.lines.is_empty()
+}
+
+test "a still between two Live Photos' zones changes at the longest pause, and is warned of" {
+  rows = [
+    live_photo("IMG_1", "10:00", "+02:00"),
+    "IMG_2.HEIC A 06-20 11:00",
+    live_photo("IMG_3", "06-20 12:00", "-04:00"),
+  ]
+  load_rows(rows.join(","))
+  expect order_printed()
+    == ["IMG_1.HEIC IMG_1.MOV 10:00", "IMG_2.HEIC 06-20 17:00", "IMG_3.HEIC IMG_3.MOV 06-20 18:00"]
+  expect Log.lines == ["shoot: {one_guess}"]
+}
+
+test "times are printed in a still's own zone, and not in an earlier Live Photo's" {
+  load_rows("{live_photo("IMG_1", "06-01 10:00", "Z")}, IMG_2.HEIC A 14:00+02:00")
+  expect order_printed() == ["IMG_1.HEIC IMG_1.MOV 06-01 12:00", "IMG_2.HEIC 14:00"]
+  expect Log.lines.is_empty()
+}
+
+test "after a flat battery, times are in the first Live Photo's zone, unless a still gives one" {
+  (last, last_files, start, end) = each(
+    (live_photo("I_3", "16:00", "+01:00"), "I_3.HEIC I_3.MOV", "14:00", "17:00"),
+    (Text("I_3.HEIC A 16:00+01:00"), "I_3.HEIC", "13:00", "16:00"),
+  )
+  (first, flat) =
+    (live_photo("I_1", "14:00", "+02:00"), live_photo("I_2", "2000-01-01 00:00:10", "+09:00"))
+  load_rows("{first}, {flat}, {last}", "", "I_1.HEIC,I_2.HEIC, I_2.HEIC,I_3.HEIC,")
+  expect order_printed()
+    == ["I_1.HEIC I_1.MOV {start}", "I_2.HEIC I_2.MOV {start}", "{last_files} {end}"]
+  expect Log.lines
+    == ["shoot: A's stretch from I_2.HEIC was moved by +9660d 20h, to keep the stretches in order."]
+}
+
+test "a Live Photo doesn't silence the warning about another movie" {
+  live = "IMG_0001.JPG A 03-01 10:00, IMG_0001.MOV A 03-01 10:00Z"
+  load_rows("{live}, IMG_0002.JPG A 14:00, IMG_0003.MOV A 13:10Z, IMG_0004.JPG A 14:20")
+  expect order_printed() == [
+    "IMG_0001.JPG IMG_0001.MOV 03-01 10:00",
+    "IMG_0003.MOV 13:10",
+    "IMG_0002.JPG 14:00",
+    "IMG_0004.JPG 14:20",
+  ]
+  expect Log.lines == ["shoot: {one_guess}"]
+}
+
+// ---- Pairs ----
+
+const reused_by_b = "IMG_1.JPG A 09:00, A_2.JPG A 11:00, june/IMG_1.JPG B 10:00"
+
+test "a pair's camera counts before a whole path" {
+  load_rows(reused_by_b)
+  give_file("pairs", "first,first_camera,second\nIMG_1.JPG,B,A_2.JPG")
+  expect order_printed() == ["IMG_1.JPG 09:00", "A_2.JPG 11:00", "june/IMG_1.JPG 11:00"]
+  expect Log.lines.is_empty()
+}
+
+test "with no camera, a pair means the picture that has the whole path" {
+  load_rows(reused_by_b, "IMG_1.JPG,A_2.JPG")
+  expect main() == 1 and Log.lines == ["shoot: pairs.csv, line 2: both pictures are from A"]
+}
+
+test "printing warns of a pair that was set aside, and of a correction that jumps" {
+  run_as_written()
+  (second_pair, warning) = each(
+    (
+      "IMG_0002.CR3,DSC_0002.NEF",
+      "The pair on line 3 contradicts the others, so it isn't used. Its pictures end up 4m 59s apart.",
+    ),
+    ("IMG_0004.CR3,DSC_0002.NEF", "Z6's correction changes by +55m 00s between"),
+  )
+  Fs.files["pairs.csv"] = pairs_of("IMG_0003.CR3,DSC_0001.NEF {second_pair}").into_bytes()
+
+  // The one picture that's chosen is in neither pair.
+  expect printed_after("\x1b[B p") == "july/IMG_0001.CR3\n"
+  expect Log.lines.size == 1 and Log.lines[0].starts_with("shoot: {warning}")
+}
+
+// ---- Clocks that were changed ----
 
 test "summer time is taken out, and the drift carries across it" {
   load_rows(
@@ -380,6 +647,8 @@ test "a picture that fits one stretch needs no number" {
   expect Log.lines.is_empty()
 }
 
+// ---- Starting from a list ----
+
 const four_pictures = """
   file,camera,time,rating
   a/IMG_0001.CR3,A,2026-06-13 14:00:00,
@@ -391,7 +660,6 @@ const four_pictures = """
   """
 
 const two_printed = "a/IMG_0001.CR3\na/IMG_0001.JPG\na/IMG_0001.xmp\nb/DSC_0007.NEF\n"
-const b_unaligned = "shoot: B is unaligned, so 1 picture may be out of place."
 
 fn load_list(list: [u8], listing_text: Str = four_pictures) {
   run_as_written()
@@ -479,247 +747,4 @@ test "a quote in a list is part of a name, and a warning escapes control charact
   expect printed_after("p") == "\"12 cake.CR3\n"
   expect Log.lines
     == [`shoot: In chosen.txt, line 2 was skipped, since \x1b[2J isn't in the listing.`]
-}
-
-test "a sidecar that's named after a file is printed with it, whatever its extension" {
-  extension = each("MOS", "DCR", "AVI", "QQQ")
-  (raw, further) = ("L_0001.{extension}", "L_0001_01.{extension}.xmp")
-  load_rows("{raw} A 14:00, {raw}.xmp, {further}")
-  expect order_printed() == ["{raw} {raw}.xmp {further} 14:00"]
-  expect Log.lines.is_empty()
-}
-
-test "a picture with two raw files has the sidecar of each" {
-  (first, second) = each(("P1.ORF", "P1.ORI"), ("P1.3FR", "P1.FFF"))
-  load_rows("{first} A 14:00, {second} A 14:00, {first}.xmp, {second}.xmp")
-  expect order_printed() == ["{first} {second} {first}.xmp {second}.xmp 14:00"]
-  expect Log.lines.is_empty()
-}
-
-test "a sidecar stays beside its raw file, though it has a namesake's time" {
-  (path, camera, is_of_b) = each(
-    ("b/IMG_1.CR3.xmp", "", true),
-    ("b/IMG_1.xmp", "", true),
-    ("xmp/IMG_1.xmp", "", false),
-    ("b/IMG_1.xmp", "A", false),
-    ("b/IMG_1.CR3.xmp", "A", false),
-  )
-  (of_a, of_b) = if is_of_b { ("", " {path}") } else { (" {path}", "") }
-  load_rows("a/IMG_1.CR3 A 10:00, b/IMG_1.CR3 B 11:00, {path} {camera} 10:00")
-  expect order_printed() == ["a/IMG_1.CR3{of_a} 10:00", "b/IMG_1.CR3{of_b} 11:00?"]
-  expect Log.lines == [b_unaligned]
-}
-
-test "no kind of movie in UTC moves the stills around it" {
-  clip = "clip.{each("MP4", "MOV", "M4V", "MTS", "M2TS", "AVI", "MXF", "LRF", "LRV")}"
-  load_rows(
-    "IMG_0001.JPG A 09:00+02:00, IMG_0002.CR3 A 14:00, {clip} A 12:10Z, IMG_0003.CR3 A 14:20"
-  )
-  expect order_printed()
-    == ["IMG_0001.JPG 09:00", "IMG_0002.CR3 14:00", "{clip} 14:10", "IMG_0003.CR3 14:20"]
-  expect Log.lines.is_empty()
-}
-
-test "a drone's movie in UTC is warned of, whatever comes with it" {
-  (other, files) = each(
-    ("DJI_0002.SRT", "DJI_0002.MP4 DJI_0002.SRT"),
-    ("DJI_0002.LRF", "DJI_0002.LRF DJI_0002.MP4"),
-    ("DJI_0002.LRF A 12:10Z", "DJI_0002.LRF DJI_0002.MP4"),
-  )
-  load_rows("DJI_0001.JPG A 14:00, DJI_0002.MP4 A 12:10Z, {other}, DJI_0003.JPG A 14:20")
-  expect order_printed() == ["{files} 12:10", "DJI_0001.JPG 14:00", "DJI_0003.JPG 14:20"]
-  expect Log.lines == ["shoot: {one_guess}"]
-}
-
-test "a Live Photo doesn't silence the warning about another movie" {
-  live = "IMG_0001.JPG A 03-01 10:00, IMG_0001.MOV A 03-01 10:00Z"
-  load_rows("{live}, IMG_0002.JPG A 14:00, IMG_0003.MOV A 13:10Z, IMG_0004.JPG A 14:20")
-  expect order_printed() == [
-    "IMG_0001.JPG IMG_0001.MOV 03-01 10:00",
-    "IMG_0003.MOV 13:10",
-    "IMG_0002.JPG 14:00",
-    "IMG_0004.JPG 14:20",
-  ]
-  expect Log.lines == ["shoot: {one_guess}"]
-}
-
-test "after a journey, a phone's movie is in order among its Live Photos and stills" {
-  starts_live = each(true, false)
-  rows = [
-    if starts_live { live_photo("IMG_1", "10:00", "+02:00") } else { "IMG_1.HEIC A 10:00+02:00" },
-    live_photo("IMG_2", "06-20 12:00", "-04:00"),
-    "IMG_3.HEIC A 06-20 13:00",
-    "IMG_4.MOV A 06-20 13:30-04:00",
-    live_photo("IMG_5", "06-20 14:00", "-04:00"),
-  ]
-  load_rows(rows.join(","))
-  expect order_printed() == [
-    if starts_live { "IMG_1.HEIC IMG_1.MOV 10:00" } else { "IMG_1.HEIC 10:00" },
-    "IMG_2.HEIC IMG_2.MOV 06-20 18:00",
-    "IMG_3.HEIC 06-20 19:00",
-    "IMG_4.MOV 06-20 19:30",
-    "IMG_5.HEIC IMG_5.MOV 06-20 20:00",
-  ]
-  expect Log.lines == if starts_live { ["shoot: {one_guess}"] } else { [] }
-}
-
-test "when summer time ends, a phone's Live Photo and still stay lined up with another camera" {
-  rows = [
-    live_photo("IMG_1", "10-17 10:00", "+02:00"),
-    "B_1.NEF B 10-17 10:00",
-    live_photo("IMG_2", "10-31 14:00", "+01:00"),
-    "IMG_3.HEIC A 10-31 14:20",
-    "B_2.NEF B 10-31 15:10",
-  ]
-  load_rows(rows.join(","), "IMG_1.HEIC,B_1.NEF")
-  expect order_printed() == [
-    "IMG_1.HEIC IMG_1.MOV 10-17 10:00",
-    "B_1.NEF 10-17 10:00",
-    "IMG_2.HEIC IMG_2.MOV 10-31 15:00",
-    "B_2.NEF 10-31 15:10",
-    "IMG_3.HEIC 10-31 15:20",
-  ]
-  expect Log.lines.is_empty()
-}
-
-test "a still between two Live Photos' zones changes at the longest pause, and is warned of" {
-  rows = [
-    live_photo("IMG_1", "10:00", "+02:00"),
-    "IMG_2.HEIC A 06-20 11:00",
-    live_photo("IMG_3", "06-20 12:00", "-04:00"),
-  ]
-  load_rows(rows.join(","))
-  expect order_printed()
-    == ["IMG_1.HEIC IMG_1.MOV 10:00", "IMG_2.HEIC 06-20 17:00", "IMG_3.HEIC IMG_3.MOV 06-20 18:00"]
-  expect Log.lines == ["shoot: {one_guess}"]
-}
-
-test "a Live Photo's zone is believed, and moves the next still too" {
-  live = live_photo("IMG_2", "14:00", "Z")
-  load_rows("IMG_1.HEIC A 09:00+02:00, {live}, IMG_3.HEIC A 14:20")
-  expect order_printed() == ["IMG_1.HEIC 09:00", "IMG_2.HEIC IMG_2.MOV 16:00", "IMG_3.HEIC 16:20"]
-  expect Log.lines.is_empty()
-}
-
-test "a movie by itself doesn't move a phone's next still" {
-  load_rows("IMG_1.HEIC A 09:00+02:00, IMG_2.MOV A 12:00Z, IMG_3.HEIC A 14:20")
-  expect order_printed() == ["IMG_1.HEIC 09:00", "IMG_2.MOV 14:00", "IMG_3.HEIC 14:20"]
-  expect Log.lines.is_empty()
-}
-
-test "times are printed in a still's own zone, and not in an earlier Live Photo's" {
-  load_rows("{live_photo("IMG_1", "06-01 10:00", "Z")}, IMG_2.HEIC A 14:00+02:00")
-  expect order_printed() == ["IMG_1.HEIC IMG_1.MOV 06-01 12:00", "IMG_2.HEIC 14:00"]
-  expect Log.lines.is_empty()
-}
-
-test "a raw file stays with its JPEG, though a movie in another zone is listed first" {
-  namesakes = "1.MOV A 14:00Z, 1.CR3 A 14:00, 1.JPG A 14:00+02:00"
-  load_rows("0.JPG A 09:00+02:00, {namesakes}, 2.CR3 A 14:20")
-  expect order_printed() == ["0.JPG 09:00", "1.CR3 1.JPG 14:00", "2.CR3 14:20", "1.MOV 16:00"]
-  expect Log.lines.is_empty()
-}
-
-test "a file that's listed again with no time is the same file" {
-  rows = "a/IMG_1.CR3 A 10:00, a/IMG_1.JPG A 10:00, a/IMG_1.xmp, a/IMG_1.CR3 *5"
-  load_rows(rows)
-  expect order_printed(each("ap", "5ap")) == ["a/IMG_1.CR3 a/IMG_1.JPG a/IMG_1.xmp 10:00"]
-  expect Log.lines.is_empty()
-}
-
-test "a row with no time stands alone if two dated pictures have its path" {
-  load_rows("IMG_1.CR3 A 10:00, IMG_1.CR3 A 12:00, IMG_1.CR3")
-  expect order_printed() == ["IMG_1.CR3 10:00", "IMG_1.CR3 12:00", "IMG_1.CR3 undated"]
-  expect Log.lines == ["shoot: The list ends with 1 undated picture."]
-}
-
-test "a rating of 0 doesn't hide a companion's stars, unless a sidecar cleared them" {
-  rows = [
-    "I_1.CR3 A 10:00 *0, I_1.JPG A 10:00 *5",
-    "I_2.CR3 A 10:01, I_2.CR3.dop *0, I_2.xmp *5",
-    "I_3.CR3 A 10:02 *5, I_3.xmp *0",
-    "I_4.CR3 A 10:03 *2, I_4.JPG A 10:03 *5",
-  ]
-
-  load_rows(rows.join(","))
-
-  // The last two keys quit if there's nothing to print.
-  expect order_printed("5apqq") == ["I_1.CR3 I_1.JPG 10:00", "I_2.CR3 I_2.CR3.dop I_2.xmp 10:01"]
-  expect Log.lines.is_empty()
-}
-
-// Lists these files with one time, forward or backward, and expects them to be printed as given.
-fn expect_order_in_one_second(paths: Str) {
-  rows = paths.words().map(path => "{path} A 14:00")
-  load_rows((if each(true, false) { rows.reversed() } else { rows }).join(","))
-  expect order_printed() == paths.words().map(path => "{path} 14:00")
-  expect Log.lines.is_empty()
-}
-
-test "frames in one second are in order of their numbers, however their names start" {
-  frames = each(
-    "cake.jpg MVI_0410.MOV IMG_0411.JPG IMG_E0411.JPG IMG_0411-2.jpg kiss_0412.CR3 IMG_0413.CR3",
-    "MVI_9999.MOV IMG_0001.JPG",
-    "IMG_0411.JPG IMG_0411-Edit.tif IMG_0412.JPG",
-  )
-  expect_order_in_one_second(frames)
-}
-
-test "a rollover runs from the last hundred numbers to the first hundred, if they have four digits" {
-  frames = each(
-    "P1.JPG IMG_0100.JPG IMG_9900.JPG IMG_0099.JPG",
-    "IMG_0001.JPG IMG_9899.JPG",
-    "DSC09999.JPG DSC00001.JPG",
-  )
-  expect_order_in_one_second(frames)
-}
-
-const reused_by_b = "IMG_1.JPG A 09:00, A_2.JPG A 11:00, june/IMG_1.JPG B 10:00"
-
-test "a pair's camera counts before a whole path" {
-  load_rows(reused_by_b)
-  give_file("pairs", "first,first_camera,second\nIMG_1.JPG,B,A_2.JPG")
-  expect order_printed() == ["IMG_1.JPG 09:00", "A_2.JPG 11:00", "june/IMG_1.JPG 11:00"]
-  expect Log.lines.is_empty()
-}
-
-test "with no camera, a pair means the picture that has the whole path" {
-  load_rows(reused_by_b, "IMG_1.JPG,A_2.JPG")
-  expect main() == 1 and Log.lines == ["shoot: pairs.csv, line 2: both pictures are from A"]
-}
-
-test "it's not a Live Photo if its still has no time, or another than its movie's" {
-  still = each("I_2.HEIC A", "I_2.HEIC A 14:00")
-  load_rows("I_1.HEIC A 09:00+02:00, {still}, I_2.MOV A 12:00Z, I_3.HEIC A 14:20")
-  expect order_printed() == ["I_1.HEIC 09:00", "I_2.HEIC I_2.MOV 14:00", "I_3.HEIC 14:20"]
-  expect Log.lines.is_empty()
-}
-
-test "after a flat battery, times are in the first Live Photo's zone, unless a still gives one" {
-  (last, last_files, start, end) = each(
-    (live_photo("I_3", "16:00", "+01:00"), "I_3.HEIC I_3.MOV", "14:00", "17:00"),
-    (Text("I_3.HEIC A 16:00+01:00"), "I_3.HEIC", "13:00", "16:00"),
-  )
-  (first, flat) =
-    (live_photo("I_1", "14:00", "+02:00"), live_photo("I_2", "2000-01-01 00:00:10", "+09:00"))
-  load_rows("{first}, {flat}, {last}", "", "I_1.HEIC,I_2.HEIC, I_2.HEIC,I_3.HEIC,")
-  expect order_printed()
-    == ["I_1.HEIC I_1.MOV {start}", "I_2.HEIC I_2.MOV {start}", "{last_files} {end}"]
-  expect Log.lines
-    == ["shoot: A's stretch from I_2.HEIC was moved by +9660d 20h, to keep the stretches in order."]
-}
-
-test "two rows with no time are two pictures, if only one gives the camera" {
-  load_rows("I_1.CR3 A, I_1.CR3")
-  expect printed_after("ap")
-    == "number,file,camera,time,clock\n1,I_1.CR3,,,undated\n2,I_1.CR3,A,,undated\n"
-  expect Log.lines == ["shoot: The list ends with 2 undated pictures."]
-}
-
-test "of several files that may have been left behind, printing names one and counts the rest" {
-  load_rows("a/I_1.CR3 A 14:00, b/I_1.xmp, c/I_1.JPG")
-  expect order_printed(" p") == ["a/I_1.CR3 14:00"]
-  expect Log.lines == [
-    "shoot: A chosen picture may be missing a companion. Left under Undated with such a name: b/I_1.xmp and 1 more.",
-  ]
 }
