@@ -1,4 +1,5 @@
 import random
+import ./indexes
 import ./sifting
 import ./stretches { Marked, Stretch, Stretches }
 
@@ -100,7 +101,7 @@ fn Quartz.shows(self, truth: Time) -> Time { truth + @offset + truth * @drift * 
 
 // Enough pairs to link every camera, in any pattern, made `step` apart.
 fn session(clocks: [Quartz], start: Time, step: Int, edit rng: random.Rng) -> List<Pair> {
-  var cameras = List.filled_by(clocks.size, at => Size(at))
+  var cameras = indexes.below(clocks.size)
   rng.shuffle(edit cameras)
   var rows = List<(Size, Time, Size, Time)>()
   for at in 1..cameras.size {

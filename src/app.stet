@@ -1,6 +1,7 @@
 // Where the user is in the shoot, and what she can do there. Nothing here knows about the screen.
 import ./choice { Choice }
 import ./groups { Group, Pauses }
+import ./indexes
 import ./pictures { Picture }
 import ./shoot { Shoot }
 import ./shortlist { Shortlist }
@@ -91,8 +92,7 @@ pub fn App.go_back(edit self) { _ = @opened.pop() }
 
 // The positions of the group's pictures that pass the filter.
 pub fn App.shown_in(self, group: Group) -> List<Size> {
-  List
-    .filled_by(group.span.size(), at => Size(group.span.start + at))
+  indexes.between(group.span.start, group.span.end)
     .filter(position => @filter.shows(@shoot.picture_at(position)))
 }
 

@@ -1,5 +1,6 @@
 import random
 import ./fixtures { catalog_of, changes_of, listing_of, shoot_of }
+import ./indexes
 import ./names
 import ./output
 import ./shoot { Shoot }
@@ -148,7 +149,7 @@ fn made_up(edit rng: random.Rng, has_wrong_pairs: Bool) -> Season {
   for _ in 0..rng.below(16) {
     first = rng.below(season.frames.size)
     (frame, is_wrong) = (season.frames[first], has_wrong_pairs and rng.below(3) == 0)
-    others = List.filled_by(season.frames.size, at => Size(at)).filter(at => {
+    others = indexes.below(season.frames.size).filter(at => {
       season.frames[at].camera != frame.camera
         and (is_wrong or season.frames[at].truth == frame.truth)
     })

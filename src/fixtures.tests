@@ -1,6 +1,7 @@
 // What the tests of several modules share: a small shoot, and short ways to write others.
 import random
 import ./changes
+import ./indexes
 import ./listing
 import ./output
 import ./pairs
@@ -113,7 +114,7 @@ fn with_extension(cell: Str) -> Text {
 }
 
 // The position of every picture, as when all are chosen.
-pub fn everything(whole: Shoot) -> List<Size> { List.filled_by(whole.size(), at => Size(at)) }
+pub fn everything(whole: Shoot) -> List<Size> { indexes.below(whole.size()) }
 
 // The whole shoot in true order, as `order_in` writes it.
 pub fn order_of(whole: Shoot) -> List<Text> {

@@ -1,4 +1,5 @@
 import ./fixtures { wedding_shoot }
+import ./indexes
 import ./listing { Record }
 import ./shoot { Catalog }
 
@@ -46,5 +47,5 @@ fn pictures_in(group: Group, whole: Shoot, pauses: Pauses) -> List<Size> {
 test "opening every group reaches each picture once, in order" (gaps: List<u8>, limits: [u8; 3]) {
   whole = shoot_with_gaps(gaps.map(gap => 1s * gap))
   pauses = Pauses { event: 1s * limits[0], scene: 1s * limits[1], burst: 1s * limits[2] }
-  expect pictures_in(season(whole), whole, pauses) == List.filled_by(gaps.size + 1, at => Size(at))
+  expect pictures_in(season(whole), whole, pauses) == indexes.below(gaps.size + 1)
 }

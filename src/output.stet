@@ -1,6 +1,7 @@
 // What's printed once the screen has closed, for the pictures at these positions.
 import csv
 import ./doubts
+import ./indexes
 import ./names
 import ./order { Placed }
 import ./shoot { Shoot }
@@ -104,9 +105,7 @@ fn relied_on(whole: Shoot, positions: [Size]) -> List<Placed> {
 // its companions.
 fn left_behind(whole: Shoot, positions: [Size]) -> List<Text> {
   printed = Set.of(positions)
-  left = List
-    .filled_by(whole.size(), at => Size(at))[whole.placed.size..]
-    .filter(at => not printed.has(at))
+  left = indexes.between(whole.placed.size, whole.size()).filter(at => not printed.has(at))
   if left.is_empty() { return [] }
 
   printed_names =

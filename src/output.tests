@@ -1,5 +1,6 @@
 import random
 import ./fixtures { Few, everything, shoot_of }
+import ./indexes
 
 // The companions give no time, so some can be matched to their raw file and some can't.
 type Companion =
@@ -35,7 +36,7 @@ test "a raw file is printed with its companion, or else with a warning" (drawn: 
   }
 
   whole = shoot_of(rows)
-  chosen = List.filled_by(shots.size, at => Size(at)).filter(at => shots[at].is_chosen)
+  chosen = indexes.below(shots.size).filter(at => shots[at].is_chosen)
   printed = file_list(whole, chosen)
   is_warned = cautions(whole, chosen).any(text => text.contains("missing a companion"))
   for at in chosen {

@@ -1,5 +1,6 @@
 // Decides which of its camera's stretches each picture is in. Ids are compared in place of times,
 // since they go up with a camera's clock, and also put frames with the same time in order.
+import ./indexes
 import ./names
 import ./sheet { BadLine }
 import ./shoot { Catalog }
@@ -10,7 +11,7 @@ pub fn latest_changes(listed: [Change], catalog: Catalog) -> List<Change?> {
   shots = catalog.stretches.shots
   var latest: List<Change?> = List.filled(shots.size, none)
   for camera, changes in listed.group_by(change => shots[change.after].camera) {
-    ids = List.filled_by(shots.size, id => Size(id)).filter(id => shots[id].camera == camera)
+    ids = indexes.below(shots.size).filter(id => shots[id].camera == camera)
     cuts = Cuts.new(changes, catalog)
     ends = List.filled_by(changes.size, at => Ends {
       last: catalog.number_of(cuts.last_of(at, ids)),
@@ -66,7 +67,7 @@ fn Cuts.spans(self, stretch: Size, id: Size) -> Bool {
 // The stretches that the picture could be in.
 fn Cuts.fitting(self, id: Size) -> List<Size> {
   if @named.get(id) is some(stretch) { return [stretch] }
-  List.filled_by(@changes.size + 1, at => Size(at)).filter(stretch => @spans(stretch, id))
+  indexes.below(@changes.size + 1).filter(stretch => @spans(stretch, id))
 }
 
 // The stretch's last picture, or if that isn't known, the one that follows it.

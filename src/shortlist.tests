@@ -1,4 +1,5 @@
 import ./fixtures { Few, catalog_of, listing_of, wedding }
+import ./indexes
 
 // The first file of each picture that's chosen, and each skipped line's number, text and count.
 fn read_with(listing: Str, text: Str) -> (List<Text>, List<(Size, Text, Size)>) {
@@ -85,7 +86,7 @@ test "a list is read as a search of every picture would read it" (
   texts = lines.map(line => line.text())
   var expected = Shortlist {}
   for at, text in texts {
-    var found = List.filled_by(all.size, id => Size(id))
+    var found = indexes.below(all.size)
     found.retain(id => all[id].files.any(path => ends_of(path).has(text)))
     if found.any(id => all[id].files.has(text)) { found.retain(id => all[id].files.has(text)) }
     if found.size == 1 {

@@ -1,5 +1,6 @@
 // A camera's pictures are cut into stretches wherever its clock was changed.
 import ./alignment { Reading }
+import ./indexes
 import ./times { Time }
 
 // A line of the changes file, with the pictures on each side of it. The clock was moved by `by_ms`.
@@ -88,7 +89,7 @@ pub fn Stretches.new(pictures: [Marked]) -> Stretches {
     stretch: keys.find(key_of(picture)) else panic("every picture's key was added"),
   })
 
-  members = List.filled_by(shots.size, id => Size(id)).group_by(id => shots[id].stretch)
+  members = indexes.below(shots.size).group_by(id => shots[id].stretch)
   first_zones = moves_from_first_zones(pictures)
   var all = List<Stretch>()
   for at, (camera, _) in keys {
@@ -147,5 +148,5 @@ pub fn Stretches.of_camera(self, camera: Size) -> List<Size> {
   claim every at, stretch in @all { result.has(at) == (stretch.camera == camera) }
   claim result.is_sorted()
 
-  List.filled_by(@all.size, at => Size(at)).filter(at => @all[at].camera == camera)
+  indexes.below(@all.size).filter(at => @all[at].camera == camera)
 }

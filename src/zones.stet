@@ -4,6 +4,7 @@
 // from different files, so each picture is then moved afresh, from the time that was written.
 part zone_rules
 
+import ./indexes
 import ./listing { Record }
 import ./names
 import ./pictures { Picture }
@@ -66,7 +67,7 @@ fn dated_pictures(positions: [Size], all: [Picture]) -> List<Dated> {
 // The positions of the pictures that may be hours out, since the listing doesn't settle their zone.
 pub fn guessed(all: [Picture]) -> Set<Size> {
   var found = Set<Size>()
-  for _, positions in List.filled_by(all.size, at => Size(at)).group_by(at => all[at].camera[..]) {
+  for _, positions in indexes.below(all.size).group_by(at => all[at].camera[..]) {
     items = dated_pictures(positions, all).sorted_by(item => item.stamp.time)
     stills = items.filter(item => not item.is_movie)
     found.extend(between_zones(items))
@@ -115,7 +116,7 @@ fn positions_of_travelers(given: [(Str, Duration?)]) -> List<List<Size>> {
     }
   }
 
-  all = List.filled_by(given.size, at => Size(at))
+  all = indexes.below(given.size)
   prove all.all_distinct(at => at)
   cameras = all.group_by(at => given[at].0).values()
   prove every positions in cameras {
@@ -208,9 +209,7 @@ fn likely_zones(items: [Dated]) -> List<Duration?> {
   }
 
   var zones = items.map(item => item.stamp.zone)
-  sources = List
-    .filled_by(items.size, at => Size(at))
-    .filter(at => zones[at] is not none and not items[at].is_movie)
+  sources = indexes.below(items.size).filter(at => zones[at] is not none and not items[at].is_movie)
   var start = 0
   for number, source in sources {
     end = if sources.get(number + 1) is some(next) {
