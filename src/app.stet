@@ -31,7 +31,7 @@ pub type App {
   pub dialog: Dialog? = none,
   pub readonly chosen: Frozen<Choice>,
   // The pictures that each press chose or let go, so that it can be undone.
-  changes: List<Frozen<List<Size>>> = [],
+  undo_list: List<Frozen<List<Size>>> = [],
   // How many lines couldn't be used, of the list that she started from.
   pub readonly skipped_lines: Size,
   pub wants_printing: Bool = false,
@@ -47,7 +47,7 @@ pub fn App.new(
   // groups.
   claim identical(result.shoot.value, whole) and result.pauses == pauses
   claim every id: Size { result.chosen.has(id) == list.ids.has(id) }
-  claim result.changes.is_empty() and result.skipped_lines == list.skipped.size
+  claim result.undo_list.is_empty() and result.skipped_lines == list.skipped.size
 
   var chosen = Choice.new()
   chosen.toggle(list.ids)
@@ -107,13 +107,15 @@ pub fn App.toggle(edit self, group: Group) {
 
   // Toggling just those that change has the same effect, and toggling them again undoes it.
   unchosen = ids.filter(id => not @chosen.has(id))
-  changed = if unchosen.is_empty() { ids } else { unchosen }
-  @chosen.edit_value(chosen => chosen.toggle(changed))
-  @changes.push(Frozen.of(changed))
+  toggled = if unchosen.is_empty() { ids } else { unchosen }
+  @chosen.edit_value(chosen => chosen.toggle(toggled))
+  @undo_list.push(Frozen.of(toggled))
 }
 
 pub fn App.undo(edit self) {
-  if @changes.pop() is some(changed) { @chosen.edit_value(chosen => chosen.toggle(changed.value)) }
+  if @undo_list.pop() is some(toggled) {
+    @chosen.edit_value(chosen => chosen.toggle(toggled.value))
+  }
 }
 
 pub fn App.chosen_count_in(self, group: Group) -> Size {

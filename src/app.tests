@@ -85,18 +85,18 @@ test "whatever the user does, what's printed is the files that she chose, in tru
     expect output.file_list(state.shoot.value, state.chosen.positions(state.shoot.value))
       == orders[reference].filter(at => chosen.has(at)).map(at => known[at].files).join("")
 
-    // Undoing needs no more memory than there have been changes.
+    // Undoing needs no more memory than for the pictures that were toggled.
     history = earlier + [chosen]
-    changes = List.filled_by(earlier.size, at => {
+    toggled_counts = List.filled_by(earlier.size, at => {
       history[at].difference(history[at + 1]).size + history[at + 1].difference(history[at]).size
     })
 
-    expect state.kept_for_undo() <= changes.sum()
+    expect state.kept_for_undo() <= toggled_counts.sum()
   }
 }
 
 // How many pictures' ids are stored so that choices can be undone.
-fn App.kept_for_undo(self) -> Int { @changes.sum(ids => ids.size) }
+fn App.kept_for_undo(self) -> Int { @undo_list.sum(ids => ids.size) }
 
 test "letting go of one picture doesn't store the whole choice again" {
   var state = App.new(wedding_shoot())
