@@ -102,20 +102,6 @@ pub fn Name.raw_format(self) -> Str {
   if kind_of(extension) is some(:raw) and extension != "dng" { extension } else { "" }
 }
 
-// The digits that end the name.
-pub fn Name.number(self) -> Int? {
-  start = (@stem.bytes.find_last_where(byte => not byte.is_digit()) else -1) + 1
-  @stem[start..].to_int()
-}
-
-// How far a camera counts from one number to the other, in four digits, with 0001 after 9999.
-pub fn steps_between(from: Int, to: Int) -> Int { (to % 10_000 - from % 10_000).floor_mod(9999) }
-
-// The numbers that this one may directly follow.
-pub fn numbers_before(number: Int) -> List<Int> {
-  if number % 10_000 == 1 { [number - 1, number + 9998] } else { [number - 1] }
-}
-
 // A key by which stems sort as people expect, with P9 before P10. Each run of digits or of other
 // characters comes after its count of digits, and ends with a zero byte, which no listed name has.
 pub fn sort_key(stem: Str) -> List<u8> {
@@ -138,10 +124,3 @@ expect parse(`a\IMG_1.CR3.xmp`)
 
 expect parse("IMG_1.CR3.unheard-of").kind == :sidecar and parse("IMG_1.bmp").kind == :developed
 expect parse("2026.06.13-1.jpg").stem == "2026.06.13-1" and parse("v1.2/scan").stem == "scan"
-
-expect ["a/5D3_0012.CR3.xmp", "7.jpg", "é9", "1a.jpg"].map(path => parse(path).number())
-  == [some(12), 7, 9, none]
-
-expect steps_between(9999, 1) == 1
-  and steps_between(1, 9999) == 9998
-  and steps_between(1_019_999, 1_020_002) == 2

@@ -2,6 +2,7 @@
 import ./alignment { Alignment }
 import ./moving
 import ./names
+import ./numbers
 import ./pictures { Picture }
 import ./stretches { Shot, Stretches }
 import ./times { Time }
@@ -19,7 +20,7 @@ pub fn by_own_clock(unsorted: [Picture]) -> List<Picture> {
 
   var rollovers = Set<(Text, Time?)>()
   for picture in unsorted {
-    if counter(stem_of(picture)) is some(9900..=9999) {
+    if numbers.is_near_last_count(stem_of(picture)) {
       rollovers.add((picture.camera, picture.taken))
     }
   }
@@ -27,7 +28,7 @@ pub fn by_own_clock(unsorted: [Picture]) -> List<Picture> {
   unsorted.sorted_by(picture => {
     stem = stem_of(picture)
     has_rolled_over =
-      counter(stem) is some(0..=99) and rollovers.has((picture.camera, picture.taken))
+      numbers.is_near_first_count(stem) and rollovers.has((picture.camera, picture.taken))
     (
       picture.taken is none,
       picture.taken else 0,
@@ -44,16 +45,6 @@ fn stem_of(picture: Picture) -> Text { names.parse(picture.files[0]).stem }
 
 fn from_first_digit(stem: Str) -> Str {
   stem[(stem.bytes.find_where(byte => byte.is_digit()) else stem.size)..]
-}
-
-// The four digits that end the name. After 9999, a camera starts again at 0001.
-fn counter(stem: Str) -> Int? {
-  digits = stem.last_bytes(4)
-  if digits.size == 4 and digits.bytes.all(byte => byte.is_digit()) {
-    digits.to_int()
-  } else {
-    none
-  }
 }
 
 // A picture, by its position among the shots, with its camera's time and the true one.

@@ -1,7 +1,7 @@
 // Decides which of its camera's stretches each picture is in. Ids are compared in place of times,
 // since they go up with a camera's clock, and also put frames with the same time in order.
 import ./indexes
-import ./names
+import ./numbers
 import ./sheet { BadLine }
 import ./shoot { Catalog }
 import ./stretches { Change }
@@ -115,7 +115,7 @@ fn likeliest(number: Int, fitting: [Size], ends: [Ends]) -> Size? {
 
 // There's no answer if a picture that's counted from has no number.
 fn likelier(number: Int, earlier: Size, later: Size, ends: [Ends]) -> Size? {
-  counted_on = names.steps_between(try ends[later - 1].first, number)
-  counted_back = names.steps_between(number, try ends[earlier].last)
+  counted_on = numbers.steps_between(try ends[later - 1].first, number)
+  counted_back = numbers.steps_between(number, try ends[earlier].last)
   if counted_on < counted_back { later } else { earlier }
 }

@@ -1,5 +1,6 @@
 // Finds where a clock seems to have been set back: the next frame has an earlier time.
 import ./names
+import ./numbers
 import ./pictures { Picture }
 import ./stretches { Shot }
 
@@ -17,7 +18,7 @@ pub fn among(pictures: [Picture], shots: [Shot]) -> List<Setback> {
   for id, shot in shots {
     if pictures[id].camera.is_empty() { continue }
     name = names.parse(pictures[id].files[0])
-    number = name.number() else continue
+    number = numbers.of(name.stem) else continue
     edit numbered = places.get_or_insert((shot.stretch, name.folder), Map())
     numbered[number] = if numbered.has(number) { none } else { id }
   }
@@ -26,7 +27,7 @@ pub fn among(pictures: [Picture], shots: [Shot]) -> List<Setback> {
   for _, numbered in places {
     for number, picture in numbered {
       after = picture else continue
-      for previous in names.numbers_before(number) {
+      for previous in numbers.just_before(number) {
         some(some(before)) = numbered.get(previous) else continue
         are_stills = not pictures[before].is_movie and not pictures[after].is_movie
         if are_stills and least_ms < shots[before].taken - shots[after].taken < most_ms {

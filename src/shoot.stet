@@ -3,6 +3,7 @@ import ./alignment { Alignment, Pair, Reading }
 import ./listing { Record }
 import ./moving
 import ./names
+import ./numbers
 import ./order { Placed }
 import ./pictures { Picture }
 import ./setbacks { Setback }
@@ -99,7 +100,7 @@ pub fn Catalog.cut(edit self, latest: [Change?]) {
 
 pub fn Catalog.path_of(self, id: Size) -> Str { @pictures[id].files[0] }
 
-pub fn Catalog.number_of(self, id: Size) -> Int? { names.parse(@path_of(id)).number() }
+pub fn Catalog.number_of(self, id: Size) -> Int? { numbers.of(names.parse(@path_of(id)).stem) }
 
 // The most used comes first.
 fn lenses_of(all: [Picture]) -> List<Lens> {
