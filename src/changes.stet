@@ -1,7 +1,7 @@
 // Reads the changes file, each of whose rows says where a camera's clock was changed.
 import csv
 import time
-import ./pairs
+import ./lookup
 import ./placing
 import ./sheet { BadLine }
 import ./shoot { Catalog }
@@ -17,10 +17,10 @@ pub fn apply(text: Str, edit catalog: Catalog) {
 }
 
 fn read_change(row: csv.Reader, catalog: Catalog) -> Change {
-  after = pairs.find(row, "after", catalog)
+  after = lookup.find(row, "after", catalog)
   var before: Size? = none
   if not sheet.cell(row, "before").is_empty() or not sheet.cell(row, "before_time").is_empty() {
-    id = pairs.find(row, "before", catalog)
+    id = lookup.find(row, "before", catalog)
     (first, second) = (catalog.pictures[id].camera, catalog.pictures[after].camera)
     if first != second {
       fail BadLine { line: row.line, message: "before is from {first}, and after is from {second}" }
