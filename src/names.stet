@@ -61,33 +61,6 @@ pub fn parse(path: Str) -> Name {
   Name { folder, stem, extension, kind, describes, developed_as }
 }
 
-// darktable keeps a further edit of IMG_1.CR3 in IMG_1_01.CR3.xmp. This is the name of the file
-// that such a path would be an edit of, unless a picture's stem really is img_1_01.
-pub fn original_of(path: Str, picture_stems: Set<Text>) -> Name? {
-  (described, last) = path.cut_last('.')
-  if not (try last).equals_no_case_ascii("xmp") { return none }
-
-  (numbered, some(extension)) = described.cut_last('.') else return none
-  (start, some(number)) = numbered.cut_last('_') else return none
-  if number.size != 2 or not number.bytes.all(byte => byte.is_digit()) { return none }
-  if picture_stems.has(parse(described).stem) { return none }
-  parse("{start}.{extension}")
-}
-
-// The start of a sidecar's path that names a listed file, extension and all, such as L_1.MOS for
-// L_1.MOS.xmp. For L_1.MOS.xmp.bak that's L_1.MOS too, or failing that L_1.MOS.xmp.
-pub fn subject_of(sidecar: Str, listed: Set<Name>) -> Str? {
-  var rest = sidecar, found: Str? = none
-  while rest.cut_last('.') is (before, some(_)) and file_name(before).has('.') {
-    name = parse(before)
-    if listed.has(name) { found = before }
-    if name.kind is not :sidecar { break }
-    rest = before
-  }
-
-  found
-}
-
 pub fn Name.is_movie(self) -> Bool { is_movie_extension(@extension) }
 
 // Here a DNG counts as raw.

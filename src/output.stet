@@ -6,6 +6,7 @@ import ./names
 import ./order { Placed }
 import ./shoot { Shoot }
 import ./sifting
+import ./subjects
 import ./times
 
 // A line for each file, with each picture's files together.
@@ -121,9 +122,9 @@ fn left_behind(whole: Shoot, positions: [Size]) -> List<Text> {
     files = whole.picture_at(position).files
     name = names.parse(files[0])
     if stems.has(name.stem)
-        or (names.original_of(files[0], picture_stems) is some(original)
+        or (subjects.original_of(files[0], picture_stems) is some(original)
           and stems.has(original.stem))
-        or (name.kind is :sidecar and names.subject_of(files[0], printed_names) is not none) {
+        or (name.kind is :sidecar and subjects.subject_of(files[0], printed_names) is not none) {
       found.extend(files)
     }
   }

@@ -2,7 +2,7 @@
 part picture_rules
 
 import ./listing { Rating, Record }
-import ./names { Name }
+import ./subjects { File }
 import ./times { Stamp, Time }
 import ./zones
 
@@ -32,26 +32,6 @@ pub fn Picture.move_by(edit self, ms: Int) {
 // Companions' times can differ a little, as when one is rounded to FAT's two seconds.
 pub const companion_tolerance_ms = 2000
 
-// `row` is the record's position in the listing. `home_size` is the length of the nearest folder
-// that holds both this file and any dated picture.
-//
-// A sidecar's `subject` is the listed file that it's named after. One that would have another stem
-// than its file, as a further edit or L_1.MOS.xmp would, has that file as its `original`. It takes
-// that one's stem, and fits no other picture. Those two are Frozen to keep a File small.
-type File {
-  row: Size,
-  record: Record,
-  name: Name,
-  home_size: Size = 0,
-  subject: Frozen<Name>? = none,
-  original: Frozen<Name>? = none,
-}
-  claim names.parse(@record.path) returns _
-    and @name == Name {
-      ..names.parse(@record.path),
-      stem: @original?.stem else names.parse(@record.path).stem,
-    }
-
 // The files that have been found to belong to one picture.
 type Family = List<File>
 
@@ -63,7 +43,7 @@ pub fn gather(records: [Record]) -> List<Picture> {
 
   claim zones.follow_their_zones(result)
 
-  var pictures = pictures_of(files_of(records))
+  var pictures = pictures_of(subjects.files_of(records))
   zones.move_pictures(edit pictures)
   pictures
 }
@@ -133,87 +113,6 @@ fn pictures_among(namesakes: [File]) -> List<Picture> {
   }
 
   found
-}
-
-fn files_of(records: [Record]) -> List<File> {
-  claim result.size == records.size
-  claim every at, file in result { file.record == records[at] }
-
-  var files = List.filled_by(records.size, row => File {
-    row,
-    record: records[row],
-    name: names.parse(records[row].path),
-  })
-
-  var homes = Set<Text>(), listed = Set<Name>(), picture_stems = Set<Text>()
-  for file in files {
-    _ = listed.add(file.name)
-    if file.is_sidecar() { continue }
-    if file.record.taken is not none { _ = homes.add(file.name.folder) }
-    _ = picture_stems.add(file.name.stem)
-  }
-
-  for edit file in files {
-    file.home_size = nearest_home(file.name.folder, homes)
-    if not file.is_sidecar() { continue }
-
-    named = names.subject_of(file.record.path, listed)
-    edited = names.original_of(named else file.record.path, picture_stems)
-    file.subject = named.map(path => Frozen.of(names.parse(path)))
-    if edited is some(original) and original.kind is not :sidecar and listed.has(original) {
-      file = file.belonging_to(original)
-    } else if file.subject is some(subject) and subject.stem != file.name.stem {
-      file = file.belonging_to(subject.value)
-    }
-  }
-
-  files
-}
-
-fn File.belonging_to(self, original: Name) -> File {
-  File { ..self, name: Name { ..@name, stem: original.stem }, original: Frozen.of(original) }
-}
-
-fn nearest_home(folder: Str, homes: Set<Text>) -> Size {
-  for at in reverse 0..folder.size {
-    if folder[at] == '/' and homes.has(folder[..at + 1]) { return at + 1 }
-  }
-
-  0
-}
-
-fn File.is_sidecar(self) -> Bool { @name.kind is :sidecar }
-
-fn File.is_further_edit(self) -> Bool { @original is not none and @original != @subject }
-
-fn File.is_fully_known(self) -> Bool {
-  not @is_sidecar() and not @record.camera.is_empty() and @record.taken is not none
-}
-
-// A file that's not fully known hasn't been moved to its camera's zone, so this goes by the times
-// as they were written.
-fn File.is_taken_with(self, other: File) -> Bool {
-  @record.stamp() is some(mine)
-    and other.record.stamp() is some(theirs)
-    and mine.since(theirs).abs() <= companion_tolerance_ms
-}
-
-fn File.time(self) -> Time { @record.taken else 0 }
-
-// A sidecar's time may be when it was written, and an editor writes many at once. So it can be
-// matched to a picture's time, but nothing is matched to it.
-fn File.has_time_of(self, other: File) -> Bool { not other.is_sidecar() and @is_taken_with(other) }
-
-// Two rows that differ in no more than the lens or the rating are one file.
-fn File.repeats(self, other: File) -> Bool {
-  @record.path == other.record.path
-    and @record.camera == other.record.camera
-    and @record.stamp() == other.record.stamp()
-}
-
-// A row with no time may list a dated file again, as to give it a rating.
-fn File.may_relist(self, other: File) -> Bool {
-  @record.taken is none and other.record.taken is not none and @record.path == other.record.path
 }
 
 // Files that give their camera and time are settled first, and the vaguer ones then join them.

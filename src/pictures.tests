@@ -1,5 +1,6 @@
 // These tests go from rows to pictures, so they cover matching and rating the files too.
 import ./fixtures { Few, listing_of, shuffled }
+import ./names
 
 fn shot(path: Str, camera: Str, second: Int) -> Record {
   Record { path, camera, taken: second * 1000 }

@@ -1,0 +1,135 @@
+// Makes a File of each row, and finds the listed file that each sidecar is named after.
+import ./listing { Record }
+import ./names { Name }
+import ./pictures { companion_tolerance_ms }
+import ./times { Time }
+
+// `row` is the record's position in the listing. `home_size` is the length of the nearest folder
+// that holds both this file and any dated picture.
+//
+// A sidecar's `subject` is the listed file that it's named after. One that would have another stem
+// than its file, as a further edit or L_1.MOS.xmp would, has that file as its `original`. It takes
+// that one's stem, and fits no other picture. Those two are Frozen to keep a File small.
+pub type File {
+  pub readonly row: Size,
+  pub readonly record: Record,
+  pub readonly name: Name,
+  pub readonly home_size: Size = 0,
+  pub readonly subject: Frozen<Name>? = none,
+  pub readonly original: Frozen<Name>? = none,
+}
+  claim names.parse(@record.path) returns _
+    and @name == Name {
+      ..names.parse(@record.path),
+      stem: @original?.stem else names.parse(@record.path).stem,
+    }
+
+pub fn files_of(records: [Record]) -> List<File> {
+  claim result.size == records.size
+  claim every at, file in result { file.record == records[at] }
+
+  var files = List.filled_by(records.size, row => File {
+    row,
+    record: records[row],
+    name: names.parse(records[row].path),
+  })
+
+  var homes = Set<Text>(), listed = Set<Name>(), picture_stems = Set<Text>()
+  for file in files {
+    _ = listed.add(file.name)
+    if file.is_sidecar() { continue }
+    if file.record.taken is not none { _ = homes.add(file.name.folder) }
+    _ = picture_stems.add(file.name.stem)
+  }
+
+  for edit file in files {
+    file.home_size = nearest_home(file.name.folder, homes)
+    if not file.is_sidecar() { continue }
+
+    named = subject_of(file.record.path, listed)
+    edited = original_of(named else file.record.path, picture_stems)
+    file.subject = named.map(path => Frozen.of(names.parse(path)))
+    if edited is some(original) and original.kind is not :sidecar and listed.has(original) {
+      file = file.belonging_to(original)
+    } else if file.subject is some(subject) and subject.stem != file.name.stem {
+      file = file.belonging_to(subject.value)
+    }
+  }
+
+  files
+}
+
+fn File.belonging_to(self, original: Name) -> File {
+  File { ..self, name: Name { ..@name, stem: original.stem }, original: Frozen.of(original) }
+}
+
+// darktable keeps a further edit of IMG_1.CR3 in IMG_1_01.CR3.xmp. This is the name of the file
+// that such a path would be an edit of, unless a picture's stem really is img_1_01.
+pub fn original_of(path: Str, picture_stems: Set<Text>) -> Name? {
+  (described, last) = path.cut_last('.')
+  if not (try last).equals_no_case_ascii("xmp") { return none }
+
+  (numbered, some(extension)) = described.cut_last('.') else return none
+  (start, some(number)) = numbered.cut_last('_') else return none
+  if number.size != 2 or not number.bytes.all(byte => byte.is_digit()) { return none }
+  if picture_stems.has(names.parse(described).stem) { return none }
+  names.parse("{start}.{extension}")
+}
+
+// The start of a sidecar's path that names a listed file, extension and all, such as L_1.MOS for
+// L_1.MOS.xmp. For L_1.MOS.xmp.bak that's L_1.MOS too, or failing that L_1.MOS.xmp.
+pub fn subject_of(sidecar: Str, listed: Set<Name>) -> Str? {
+  var rest = sidecar, found: Str? = none
+  while rest.cut_last('.') is (before, some(_)) and names.file_name(before).has('.') {
+    name = names.parse(before)
+    if listed.has(name) { found = before }
+    if name.kind is not :sidecar { break }
+    rest = before
+  }
+
+  found
+}
+
+fn nearest_home(folder: Str, homes: Set<Text>) -> Size {
+  for at in reverse 0..folder.size {
+    if folder[at] == '/' and homes.has(folder[..at + 1]) { return at + 1 }
+  }
+
+  0
+}
+
+pub fn File.is_sidecar(self) -> Bool { @name.kind is :sidecar }
+
+pub fn File.is_further_edit(self) -> Bool { @original is not none and @original != @subject }
+
+pub fn File.is_fully_known(self) -> Bool {
+  not @is_sidecar() and not @record.camera.is_empty() and @record.taken is not none
+}
+
+// A file that's not fully known hasn't been moved to its camera's zone, so this goes by the times
+// as they were written.
+fn File.is_taken_with(self, other: File) -> Bool {
+  @record.stamp() is some(mine)
+    and other.record.stamp() is some(theirs)
+    and mine.since(theirs).abs() <= companion_tolerance_ms
+}
+
+pub fn File.time(self) -> Time { @record.taken else 0 }
+
+// A sidecar's time may be when it was written, and an editor writes many at once. So it can be
+// matched to a picture's time, but nothing is matched to it.
+pub fn File.has_time_of(self, other: File) -> Bool {
+  not other.is_sidecar() and @is_taken_with(other)
+}
+
+// Two rows that differ in no more than the lens or the rating are one file.
+pub fn File.repeats(self, other: File) -> Bool {
+  @record.path == other.record.path
+    and @record.camera == other.record.camera
+    and @record.stamp() == other.record.stamp()
+}
+
+// A row with no time may list a dated file again, as to give it a rating.
+pub fn File.may_relist(self, other: File) -> Bool {
+  @record.taken is none and other.record.taken is not none and @record.path == other.record.path
+}
