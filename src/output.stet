@@ -6,7 +6,7 @@ import ./names
 import ./order { Placed }
 import ./shoot { Shoot }
 import ./sifting
-import ./subjects
+import ./subjects { PictureStems }
 import ./times
 
 // A line for each file, with each picture's files together.
@@ -112,18 +112,15 @@ fn left_behind(whole: Shoot, positions: [Size]) -> List<Text> {
   printed_names =
     Set.of(positions.flat_map(position => whole.picture_at(position).files.map(names.parse)))
   stems = Set.of(positions.map(position => names.parse(whole.picture_at(position).files[0]).stem))
-  picture_stems = Set.of(whole.catalog.pictures.filter_map(picture => {
-    name = names.parse(picture.files[0])
-    if name.kind is :sidecar { none } else { name.stem }
-  }))
+  var listed = PictureStems.new()
+  for picture in whole.catalog.pictures { listed.add(names.parse(picture.files[0])) }
 
   var found = List<Text>()
   for position in left {
     files = whole.picture_at(position).files
     name = names.parse(files[0])
     if stems.has(name.stem)
-        or (subjects.original_of(files[0], picture_stems) is some(original)
-          and stems.has(original.stem))
+        or (listed.original_of(files[0]) is some(original) and stems.has(original.stem))
         or (name.kind is :sidecar and subjects.subject_of(files[0], printed_names) is not none) {
       found.extend(files)
     }

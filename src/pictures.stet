@@ -151,10 +151,10 @@ fn rating_of(files: [File]) -> Rating {
 
   // No 0 hides a file's stars, except that a sidecar may have cleared those of the other files.
   claim every file in files {
-    if (file.record.rating else 0) != 0 and not file.is_further_edit() {
+    if (file.record.rating else 0) != 0 and not file.is_further_edit {
       result != 0
         or (file.name.kind is not :sidecar and any other in files {
-          other.name.kind is :sidecar and not other.is_further_edit() and other.record.rating == 0
+          other.name.kind is :sidecar and not other.is_further_edit and other.record.rating == 0
         })
     }
   }
@@ -162,9 +162,9 @@ fn rating_of(files: [File]) -> Rating {
   trusted = files.min_by(
     file => (
       file.record.rating is none,
-      file.is_further_edit(),
+      file.is_further_edit,
       not file.is_sidecar(),
-      file.record.rating == 0 and not file.is_further_edit(),
+      file.record.rating == 0 and not file.is_further_edit,
     )
   ) else return 0
 

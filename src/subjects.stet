@@ -4,19 +4,21 @@ import ./names { Name }
 import ./pictures { companion_tolerance_ms }
 import ./times { Time }
 
-// `row` is the record's position in the listing. `home_size` is the length of the nearest folder
-// that holds both this file and any dated picture.
-//
-// A sidecar's `subject` is the listed file that it's named after. One that would have another stem
-// than its file, as a further edit or L_1.MOS.xmp would, has that file as its `original`. It takes
-// that one's stem, and fits no other picture. Those two are Frozen to keep a File small.
+// A row of the listing, with what its path says. Names are Frozen to keep a File small.
 pub type File {
+  // The record's position in the listing.
   pub readonly row: Size,
   pub readonly record: Record,
   pub readonly name: Name,
+  // The length of the nearest folder that holds both this file and any dated picture.
   pub readonly home_size: Size = 0,
+  // The listed file that a sidecar is named after, extension and all.
   pub readonly subject: Frozen<Name>? = none,
+  // The file that a sidecar belongs to though it would have another stem, as L_1.MOS.xmp and a
+  // further edit would. The sidecar takes that file's stem, and fits no other picture.
   pub readonly original: Frozen<Name>? = none,
+  // Whether it's darktable's further edit of its original, like IMG_1_01.CR3.xmp.
+  pub readonly is_further_edit: Bool = false,
 }
   claim names.parse(@record.path) returns _
     and @name == Name {
@@ -34,12 +36,11 @@ pub fn files_of(records: [Record]) -> List<File> {
     name: names.parse(records[row].path),
   })
 
-  var homes = Set<Text>(), listed = Set<Name>(), picture_stems = Set<Text>()
+  var homes = Set<Text>(), listed = Set<Name>(), stems = PictureStems.new()
   for file in files {
     _ = listed.add(file.name)
-    if file.is_sidecar() { continue }
-    if file.record.taken is not none { _ = homes.add(file.name.folder) }
-    _ = picture_stems.add(file.name.stem)
+    stems.add(file.name)
+    if not file.is_sidecar() and file.record.taken is not none { _ = homes.add(file.name.folder) }
   }
 
   for edit file in files {
@@ -47,32 +48,42 @@ pub fn files_of(records: [Record]) -> List<File> {
     if not file.is_sidecar() { continue }
 
     named = subject_of(file.record.path, listed)
-    edited = original_of(named else file.record.path, picture_stems)
+    edited = stems.original_of(named else file.record.path)
     file.subject = named.map(path => Frozen.of(names.parse(path)))
     if edited is some(original) and original.kind is not :sidecar and listed.has(original) {
-      file = file.belonging_to(original)
+      file = file.belonging_to(original, is_further_edit: true)
     } else if file.subject is some(subject) and subject.stem != file.name.stem {
-      file = file.belonging_to(subject.value)
+      file = file.belonging_to(subject.value, is_further_edit: false)
     }
   }
 
   files
 }
 
-fn File.belonging_to(self, original: Name) -> File {
-  File { ..self, name: Name { ..@name, stem: original.stem }, original: Frozen.of(original) }
+fn File.belonging_to(self, original: Name, is_further_edit: Bool) -> File {
+  name = Name { ..@name, stem: original.stem }
+  File { ..self, name, original: Frozen.of(original), is_further_edit }
+}
+
+// The stems of the listed files that aren't sidecars.
+pub type PictureStems { stems: Set<Text> = Set() }
+
+pub fn PictureStems.new() -> PictureStems { PictureStems {} }
+
+pub fn PictureStems.add(edit self, name: Name) {
+  if name.kind is not :sidecar { _ = @stems.add(name.stem) }
 }
 
 // darktable keeps a further edit of IMG_1.CR3 in IMG_1_01.CR3.xmp. This is the name of the file
 // that such a path would be an edit of, unless a picture's stem really is img_1_01.
-pub fn original_of(path: Str, picture_stems: Set<Text>) -> Name? {
+pub fn PictureStems.original_of(self, path: Str) -> Name? {
   (described, last) = path.cut_last('.')
   if not (try last).equals_no_case_ascii("xmp") { return none }
 
   (numbered, some(extension)) = described.cut_last('.') else return none
   (start, some(number)) = numbered.cut_last('_') else return none
   if number.size != 2 or not number.bytes.all(byte => byte.is_digit()) { return none }
-  if picture_stems.has(names.parse(described).stem) { return none }
+  if @stems.has(names.parse(described).stem) { return none }
   names.parse("{start}.{extension}")
 }
 
@@ -99,8 +110,6 @@ fn nearest_home(folder: Str, homes: Set<Text>) -> Size {
 }
 
 pub fn File.is_sidecar(self) -> Bool { @name.kind is :sidecar }
-
-pub fn File.is_further_edit(self) -> Bool { @original is not none and @original != @subject }
 
 pub fn File.is_fully_known(self) -> Bool {
   not @is_sidecar() and not @record.camera.is_empty() and @record.taken is not none
