@@ -6,6 +6,7 @@ import ./families {
   is_tied_together, nothing_tells_apart,
 }
 import ./listing { Rating, Record }
+import ./ratings
 import ./subjects { File }
 import ./times { Stamp, Time }
 import ./zones
@@ -137,47 +138,11 @@ fn picture_of(family: Family) -> Picture {
     camera: files.first_where(file => not file.record.camera.is_empty())?.record.camera else "",
     taken: stamp?.time,
     lens: files.first_where(file => not file.record.lens.is_empty())?.record.lens else "",
-    rating: rating_of(files),
+    rating: ratings.of(files),
     zone: stamp?.zone,
     is_movie: stills.is_empty() and not movies.is_empty(),
     has_movie_zone: stamp?.zone is not none and (stills.is_empty() or own?.zone is none),
   }
-}
-
-// A sidecar has the latest rating, and a further edit's is only that version's. Cameras write 0 for
-// unrated, so that gives way.
-fn rating_of(files: [File]) -> Rating {
-  claim result == 0 or any file in files { file.record.rating == result }
-
-  // No 0 hides a file's stars, except that a sidecar may have cleared those of the other files.
-  claim every file in files {
-    if (file.record.rating else 0) != 0 and not file.is_further_edit {
-      result != 0
-        or (file.name.kind is not :sidecar and any other in files {
-          other.name.kind is :sidecar and not other.is_further_edit and other.record.rating == 0
-        })
-    }
-  }
-
-  trusted = files.min_by(
-    file => (
-      file.record.rating is none,
-      file.is_further_edit,
-      not file.is_sidecar(),
-      file.record.rating == 0 and not file.is_further_edit,
-    )
-  ) else return 0
-
-  // Of that file's rows the first listed counts, though those with no time were placed last.
-  files.min_by(
-    file => (
-      file.record.rating is none,
-      file.record.path != trusted.record.path,
-      file.record.rating == 0,
-      file.record.taken is not none and not file.repeats(trusted),
-      file.row,
-    )
-  )?.record.rating else 0
 }
 
 fn stamps_of(files: [File], are_movies: Bool) -> List<Stamp> {
