@@ -3,9 +3,28 @@ part evidence, family_rules
 
 import ./pictures { companion_tolerance_ms }
 import ./subjects { File }
+import ./times { Time }
 
 // The files that have been found to belong to one picture.
 pub type Family = List<File>
+
+// When a file that isn't fully known is placed. The surer its match, the sooner that is, and false
+// comes before true.
+type Turn {
+  // A sidecar comes after all the files that it could describe.
+  is_sidecar: Bool,
+  // A further edit, or any other that has an original, comes after the other sidecars.
+  has_original: Bool,
+  // A file that has a namesake's time comes before one that only has its folder to go by.
+  lacks_matching_time: Bool,
+  // The rest keep a path's rows together, and make the order of the listing's rows not matter.
+  path: Str,
+  waits_for_dated_row: Bool,
+  camera: Str,
+  time: Time,
+}
+
+Turn is Ordered
 
 // Files that give their camera and time are settled first, and the vaguer ones then join them.
 pub fn families_among(namesakes: [File]) -> List<Family> {
@@ -38,20 +57,17 @@ pub fn families_among(namesakes: [File]) -> List<Family> {
 
   dated_sidecars = namesakes.filter(file => file.is_sidecar() and file.record.taken is not none)
 
-  // The surer a file's match, the sooner it's placed.
-  vague = namesakes
-    .filter(file => not file.is_fully_known())
-    .sorted_by(
-      file => (
-        file.is_sidecar(),
-        file.original is not none,
-        file.record.taken is none or not namesakes.any(other => file.has_time_of(other)),
-        file.record.path[..],
-        waits_for_dated_row(file, dated_sidecars, families),
-        file.record.camera[..],
-        file.record.taken else Int.max_value(),
-      )
-    )
+  vague = namesakes.filter(file => not file.is_fully_known()).sorted_by(file => Turn {
+    is_sidecar: file.is_sidecar(),
+    has_original: file.original is not none,
+    lacks_matching_time: file.record.taken is none
+      or not namesakes.any(other => file.has_time_of(other)),
+    path: file.record.path,
+    waits_for_dated_row: waits_for_dated_row(file, dated_sidecars, families),
+    camera: file.record.camera,
+    time: file.record.taken else Int.max_value(),
+  })
+
   for done, file in vague {
     invariant every each: File {
       places_of(each, families)
