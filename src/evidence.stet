@@ -1,20 +1,27 @@
 // Picks the family for a sidecar, or for a file that gives no time or no camera.
 part of families
 
-// Why a file may belong to a family, with the weightiest reason first. `folder_size` is the length
-// of the nearest folder that holds both the file and one of the family's pictures, or -1 if none
-// does. The folders of its sidecars don't count, since other pictures' sidecars are kept there too.
+// Why a file may belong to a family, with the weightiest reason first.
 type Evidence {
+  // The family has a row with the file's path, camera and time.
   is_repeat: Bool = false,
+  // It has the file that the sidecar is named after.
   has_subject: Bool = false,
   has_same_time: Bool = false,
-  folder_size: Int = -1,
+  // One of its pictures is in the file's folder, or for a sidecar in one above. The folders of its
+  // sidecars don't count, since other pictures' sidecars are kept there too.
+  has_picture_near: Bool = false,
+  // The length of the nearest such folder.
+  folder_size: Size = 0,
+  // It has a file of the format that the name describes, as IMG_1.JPG.xmp does a JPEG.
   is_described: Bool = false,
 }
 
 Evidence is Ordered
 
-// A file that fits two families equally well joins neither, since a wrong guess would go unnoticed.
+// A family that the file may join, by its position.
+type Candidate { at: Size, evidence: Evidence }
+
 fn likeliest_family(file: File, families: [Family]) -> Size? {
   claim if result is some(at) {
     at < families.size
@@ -44,49 +51,38 @@ fn likeliest_family(file: File, families: [Family]) -> Size? {
     }
   }
 
-  // Thousands of pictures may share a name, so a second pass over them is only made if it's needed.
-  var is_beside_raw: Bool? = none, has_dated_row = false
-  var best: Evidence? = none, found: Size? = none
-  for at, family in families {
-    invariant is_beside_raw is none or is_beside_raw == is_beside_its_raw_file(file, families)
-    invariant has_dated_row == any i in 0..at { has_dated_row_of(file, families[i]) }
-    invariant (best is none) == every i in 0..at { not may_join(file, families[i], families) }
-    invariant every i in 0..at {
-      if may_join(file, families[i], families) and fits_no_other(file, i, families) { found == i }
-    }
+  nearby = within_reach(file, families)
+  candidates = candidates_among(nearby, file, families)
+  best = candidates.max_by(candidate => candidate.evidence)
 
-    invariant every i in 0..families.size {
-      if is_named_after_only(file, i, families) {
-        if i < at {
-          found == i and best is some(known) and known.has_subject
-        } else {
-          best is not some(known) or not (known.has_subject or known.is_repeat)
-        }
-      }
-    }
-
-    if not is_within_reach(file, family) { continue }
-    if family.any(member => file.may_relist(member)) { has_dated_row = true }
-    evidence = evidence_for(file, family) else continue
-    if file.is_sidecar()
-        and not evidence.has_subject
-        and not is_in_folder(family, file.name.folder) {
-      is_beside_raw = is_beside_raw else families.any(other => has_raw_beside(file, other))
-      if is_beside_raw == true { continue }
-    }
-
-    if best == evidence {
-      found = none
-    } else if best is not some(other) or other < evidence {
-      (best, found) = (evidence, at)
-    }
+  // First, a row that lists a file again goes to that file.
+  if not may_be_another_pictures(file, best?.evidence)
+      and relisted_family(nearby, file, families) is some(at) {
+    return at
   }
 
-  // A sidecar's path is reused along with its picture's, so its row may be another picture's.
-  // Merely following another sidecar isn't enough for that.
-  fits_a_picture = best is some(evidence) and (evidence.is_repeat or evidence.folder_size >= 0)
-  if not has_dated_row or (file.is_sidecar() and fits_a_picture) { return found }
-  relisted_family(file, families) else found
+  // Otherwise the best evidence wins. A file that fits two families equally well joins neither,
+  // since a wrong guess would go unnoticed.
+  winner = try best
+  is_tie = candidates.any(other => other.at != winner.at and other.evidence == winner.evidence)
+  if is_tie { none } else { winner.at }
+}
+
+// A sidecar's path is reused along with its picture's, so its row may be another picture's. Merely
+// following another sidecar isn't enough for that.
+fn may_be_another_pictures(file: File, best: Evidence?) -> Bool {
+  file.is_sidecar() and best is some(evidence) and (evidence.is_repeat or evidence.has_picture_near)
+}
+
+// Thousands of pictures may share a name, so the rules only look at the families at these
+// positions.
+fn within_reach(file: File, families: [Family]) -> List<Size> {
+  var nearby = List<Size>()
+  for at, family in families {
+    if is_within_reach(file, family) { nearby.push(at) }
+  }
+
+  nearby
 }
 
 // A quick test that rules out most namesakes.
@@ -101,23 +97,30 @@ fn is_within_reach(file: File, family: Family) -> Bool {
 }
 
 // The only family that has a dated row with this undated one's path, unless it's another camera's.
-fn relisted_family(file: File, families: [Family]) -> Size? {
+fn relisted_family(nearby: [Size], file: File, families: [Family]) -> Size? {
   claim every at in 0..families.size { (result == at) == is_listed_again(file, at, families) }
   claim if result is some(at) { at < families.size }
 
-  var found: Size? = none
-  for at, family in families {
-    invariant if found is some(i) { i < at }
-    invariant every i in 0..at { (found == i) == has_dated_row_of(file, families[i]) }
+  [at] =
+    nearby.filter(each => families[each].any(member => file.may_relist(member))) else return none
+  if has_other_camera(file, families[at]) { none } else { at }
+}
 
-    if not family.any(member => file.may_relist(member)) { continue }
-    if found is not none { return none }
-    found = at
+// The families that the file fits, less those that would take a sidecar from beside its raw file.
+fn candidates_among(nearby: [Size], file: File, families: [Family]) -> List<Candidate> {
+  var found =
+    nearby.filter_map(at => Candidate { at, evidence: try evidence_for(file, families[at]) })
+  if file.is_sidecar()
+      and found.any(candidate => is_elsewhere(candidate, file, families))
+      and nearby.any(at => has_raw_beside(file, families[at])) {
+    found.retain(candidate => not is_elsewhere(candidate, file, families))
   }
 
-  has_other_camera =
-    families[try found].any(member => disagree(file.record.camera, member.record.camera))
-  if has_other_camera { none } else { found }
+  found
+}
+
+fn is_elsewhere(candidate: Candidate, file: File, families: [Family]) -> Bool {
+  not candidate.evidence.has_subject and not is_in_folder(families[candidate.at], file.name.folder)
 }
 
 // Whether the family has a raw file in the sidecar's folder, and nothing that rules the sidecar
@@ -126,10 +129,8 @@ fn has_raw_beside(sidecar: File, family: Family) -> Bool {
   claim result == has_its_raw_file(sidecar, family)
 
   family.any(member => member.name.kind is :raw and member.name.folder == sidecar.name.folder)
-    and not family.any(member => {
-      disagree(sidecar.record.camera, member.record.camera)
-        or disagree(sidecar.name.raw_format(), member.name.raw_format())
-    })
+    and not has_other_camera(sidecar, family)
+    and not has_other_format(sidecar, family)
 }
 
 // Sidecars only count if the family has nothing else, so that one doesn't draw another away.
@@ -142,65 +143,69 @@ fn is_in_folder(family: Family, folder: Str) -> Bool {
   )
 }
 
+// There's none if the file doesn't fit the family. The first rule that applies decides.
 fn evidence_for(file: File, family: Family) -> Evidence? {
   claim (result is not none) == fits(file, family)
   claim if result is some(found) { found.has_subject == fits_by_name(file, family) }
   claim if result is some(found) and found.is_repeat { has_path_of(file, family) }
 
-  var evidence = Evidence {}, is_near = false, has_same_path = false, has_time = false
+  // No file fits another camera's picture.
+  if has_other_camera(file, family) { return none }
+
+  evidence = weigh(file, family)
+  has_clue =
+    evidence.is_repeat or fits_by_time(file, family, evidence) or fits_by_place(file, family)
+
+  // A sidecar fits the file that it's named after, whatever the formats. But if that's all there is
+  // to go by, another picture that has the same file comes first.
+  if evidence.has_subject {
+    return if has_clue { evidence } else { Evidence { has_subject: true } }
+  }
+
+  // Any other file needs a clue, and a format that suits the picture.
+  if has_clue and suits_format(file, family) { evidence } else { none }
+}
+
+fn weigh(file: File, family: Family) -> Evidence {
+  var evidence = Evidence {}
   for at, member in family {
-    invariant every each in family[..at] { not differ(file.record.camera, each.record.camera) }
-    invariant is_near == any each in family[..at] { is_kept_near(file, each) }
-    invariant has_same_path == any each in family[..at] { each.record.path == file.record.path }
-    invariant has_time == any each in family[..at] { is_dated_picture(each) }
     invariant evidence.is_repeat == any each in family[..at] { is_same_file(file, each) }
     invariant evidence.has_subject == any each in family[..at] { is_named_after(file, each) }
     invariant evidence.has_same_time == any each in family[..at] { gives_time_of(file, each) }
 
-    if disagree(file.record.camera, member.record.camera) { return none }
-    if is_stored_with(file, member) {
-      is_near = true
-      if not member.is_sidecar() {
-        evidence.folder_size = max(evidence.folder_size, member.name.folder.size)
-      }
-    }
-
+    if file.repeats(member) { evidence.is_repeat = true }
     if file.subject?.value == member.name and file.name.folder == member.name.folder {
       evidence.has_subject = true
     }
 
     if file.has_time_of(member) { evidence.has_same_time = true }
-    if file.name.describes == member.name.extension { evidence.is_described = true }
-    if file.record.path == member.record.path {
-      has_same_path = true
-      if file.repeats(member) { evidence.is_repeat = true }
+    if not member.is_sidecar() and is_stored_with(file, member) {
+      evidence.has_picture_near = true
+      evidence.folder_size = max(evidence.folder_size, member.name.folder.size)
     }
 
-    if not member.is_sidecar() and member.record.taken is not none { has_time = true }
-  }
-
-  // A sidecar's time may be when it was written, so only a picture's own time can rule it out.
-  has_other_time = has_time and file.record.taken is not none and not file.is_sidecar()
-  fits_by_place = is_near and not has_other_time and not has_same_path
-  fits_by_time = evidence.has_same_time and (is_near or file.original is none)
-  if not (evidence.is_repeat or fits_by_time or fits_by_place) {
-    // The subject is then all there is to go by, so another picture that has it comes first.
-    return if evidence.has_subject { Evidence { has_subject: true } } else { none }
-  }
-
-  if evidence.has_subject { return evidence }
-
-  // This is slower, and few families get so far.
-  if family.any(member => disagree(file.name.raw_format(), member.name.raw_format())) {
-    return none
-  }
-
-  if file.name.is_raw_sidecar()
-      and not (evidence.has_same_time or suits_raw_sidecar(file, family)) {
-    return none
+    if file.name.describes == member.name.extension { evidence.is_described = true }
   }
 
   evidence
+}
+
+// A file that has an original needs that to be in the family too.
+fn fits_by_time(file: File, family: Family, evidence: Evidence) -> Bool {
+  evidence.has_same_time
+    and (file.original is none or family.any(member => is_stored_with(file, member)))
+}
+
+// Its place isn't enough if both have a time of their own, or if the family has its path already.
+fn fits_by_place(file: File, family: Family) -> Bool {
+  not (file.is_dated_picture() and family.any(member => member.is_dated_picture()))
+    and family.any(member => is_stored_with(file, member))
+    and not family.any(member => member.record.path == file.record.path)
+}
+
+fn suits_format(file: File, family: Family) -> Bool {
+  not has_other_format(file, family)
+    and (not file.name.is_raw_sidecar() or suits_raw_sidecar(file, family))
 }
 
 // A JPEG with no raw file may be a phone's, so its place alone doesn't give it a raw file's
@@ -209,10 +214,20 @@ fn evidence_for(file: File, family: Family) -> Evidence? {
 fn suits_raw_sidecar(file: File, family: Family) -> Bool {
   family.all(member => member.is_sidecar()) or family.any(member => {
     member.name.kind is :raw
+      or file.has_time_of(member)
       or (not file.record.camera.is_empty() and file.record.camera == member.record.camera)
       or (file.name.developed_as == member.name.extension
         and file.name.describes == member.name.describes)
   })
+}
+
+fn has_other_camera(file: File, family: Family) -> Bool {
+  family.any(member => disagree(file.record.camera, member.record.camera))
+}
+
+fn has_other_format(file: File, family: Family) -> Bool {
+  format = file.name.raw_format()
+  not format.is_empty() and family.any(member => disagree(format, member.name.raw_format()))
 }
 
 // What's blank isn't known, so it agrees with anything.

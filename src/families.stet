@@ -1,9 +1,8 @@
 // Decides which files are one picture. A shared name is never enough, since cameras reuse numbers.
 part evidence, family_rules
 
-import ./pictures { companion_tolerance_ms }
 import ./subjects { File }
-import ./times { Time }
+import ./times { Time, companion_tolerance_ms }
 
 // The files that have been found to belong to one picture.
 pub type Family = List<File>
@@ -65,7 +64,7 @@ pub fn families_among(namesakes: [File]) -> List<Family> {
     path: file.record.path,
     waits_for_dated_row: waits_for_dated_row(file, dated_sidecars, families),
     camera: file.record.camera,
-    time: file.record.taken else Int.max_value(),
+    time: file.record.taken?.time else Int.max_value(),
   })
 
   for done, file in vague {

@@ -16,7 +16,9 @@ spec fn is_dated_picture(file: File) -> Bool {
 
 spec fn is_known(file: File) -> Bool { is_dated_picture(file) and file.record.camera.size > 0 }
 
-spec fn ms_after(a: File, b: File) -> Int { (a.record.taken else 0) - (b.record.taken else 0) }
+spec fn ms_after(a: File, b: File) -> Int {
+  (a.record.taken?.time else 0) - (b.record.taken?.time else 0)
+}
 
 pub spec fn are_one_exposure(a: File, b: File) -> Bool {
   is_known(a)
@@ -27,17 +29,17 @@ pub spec fn are_one_exposure(a: File, b: File) -> Bool {
 
 // The rows' own times are compared, as instants if both have a zone.
 spec fn gives_time_of(file: File, picture: File) -> Bool {
-  (mine, theirs) = (file.record, picture.record)
+  (some(mine), some(theirs)) = (file.record.taken, picture.record.taken) else return false
   ahead = if mine.zone is some(a) and theirs.zone is some(b) { (a - b).ms() } else { 0 }
   apart = ms_after(file, picture) - mine.moved_ms + theirs.moved_ms - ahead
-  mine.taken is not none and is_dated_picture(picture) and -2000 <= apart <= 2000
+  is_dated_picture(picture) and -2000 <= apart <= 2000
 }
 
 spec fn is_same_file(a: File, b: File) -> Bool {
   a.record.path == b.record.path
     and a.record.camera == b.record.camera
     and if a.record.taken is some(mine) and b.record.taken is some(theirs) {
-      mine - a.record.moved_ms == theirs - b.record.moved_ms and a.record.zone == b.record.zone
+      mine.time - mine.moved_ms == theirs.time - theirs.moved_ms and mine.zone == theirs.zone
     } else {
       a.record.taken == b.record.taken
     }

@@ -6,6 +6,7 @@ import ./listing
 import ./output
 import ./pairs
 import ./shoot { Catalog, Shoot }
+import ./times { CaptureTime, Time }
 
 // With only three values to draw from, things often coincide.
 pub type Few = Int where 0 <= it <= 2
@@ -89,6 +90,9 @@ pub fn listing_of(rows: Str) -> Text {
 pub fn live_photo(name: Str, time: Str, zone: Str) -> Text {
   "{name}.HEIC A {time}, {name}.MOV A {time}{zone}"
 }
+
+// A time with no zone, for a record or a picture that's made by hand.
+pub fn at_ms(time: Time) -> CaptureTime { CaptureTime { time } }
 
 pub fn shuffled<T: Copy>(items: [T], seed: u64) -> List<T> {
   var found = copy items, rng = random.new(seed)

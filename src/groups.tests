@@ -1,4 +1,4 @@
-import ./fixtures { wedding_shoot }
+import ./fixtures { at_ms, wedding_shoot }
 import ./indexes
 import ./listing { Record }
 import ./shoot { Catalog }
@@ -11,10 +11,10 @@ fn outline(group: Group, whole: Shoot, pauses: Pauses = Pauses {}) -> Text {
 }
 
 fn shoot_with_gaps(gaps: [Duration]) -> Shoot {
-  var records: List<Record> = [Record { path: "first", camera: "R5", taken: 0 }], taken = 0
+  var records: List<Record> = [Record { path: "first", camera: "R5", taken: at_ms(0) }], taken = 0
   for at, gap in gaps {
     taken += gap.ms()
-    records.push(Record { path: "{at}", camera: "R5", taken })
+    records.push(Record { path: "{at}", camera: "R5", taken: at_ms(taken) })
   }
 
   Shoot.new(Catalog.new(records), [], 0)

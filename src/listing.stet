@@ -1,30 +1,19 @@
 // Reads the listing, which has a row for each file.
 import csv
 import ./sheet { BadLine }
-import ./times { Stamp, Time }
+import ./times { CaptureTime }
 import ./zones
 
 // Stars, as photo editors write them: 0 is unrated and -1 is rejected.
 pub type Rating = Int where -1 <= it <= 5
 
-// A camera or a lens that isn't known is blank. `zone` is the one that the row gives, and `taken`
-// is the row's time plus `moved_ms`, which puts it in its camera's first zone.
+// A camera or a lens that isn't known is blank.
 pub data Record {
   path: Text,
   camera: Text = "",
-  taken: Time? = none,
+  taken: CaptureTime? = none,
   lens: Text = "",
   rating: Rating? = none,
-  zone: Duration? = none,
-  moved_ms: Int = 0,
-}
-
-// The time as the row gives it.
-pub fn Record.stamp(self) -> Stamp? { Stamp { time: (try @taken) - @moved_ms, zone: @zone } }
-
-pub fn Record.move_by(edit self, ms: Int) {
-  @taken = @taken.map(time => time + ms)
-  @moved_ms += ms
 }
 
 // A row that repeats an earlier one is left out, so that its file isn't printed twice.
@@ -35,10 +24,9 @@ pub fn parse(text: Str) -> List<Record> {
     rows.add(Record {
       path,
       camera: sheet.cell(row, "camera"),
-      taken: stamp?.time,
+      taken: stamp.map(CaptureTime.as_written),
       lens: sheet.cell(row, "lens"),
       rating: read_rating(row),
-      zone: stamp?.zone,
     })
   })
 

@@ -1,15 +1,17 @@
+import ./fixtures { at_ms }
+
 const header = "file,camera,time,lens,rating\n"
 
 test "a row gives a file, and what's known about it" {
   expect parse("{header}a/1.CR3, R5 ,1970:01:01 00:00:02,\"50mm, f/1.2\",4\na/1.xmp,,,,\n") == [
-    Record { path: "a/1.CR3", camera: "R5", taken: 2000, lens: "50mm, f/1.2", rating: 4 },
+    Record { path: "a/1.CR3", camera: "R5", taken: at_ms(2000), lens: "50mm, f/1.2", rating: 4 },
     Record { path: "a/1.xmp" },
   ]
 }
 
 test "columns are found by name, and lens and rating may be left out" {
   expect parse("\u{feff}Time;ISO;Camera; File\r\n1970-01-01 00:00:01;100;Z6;1.NEF\r\n")
-    == [Record { path: "1.NEF", camera: "Z6", taken: 1000 }]
+    == [Record { path: "1.NEF", camera: "Z6", taken: at_ms(1000) }]
 }
 
 test "a clock that was never set gives no time" {
@@ -25,7 +27,8 @@ test "a phone's pictures stay in order when summer time ends" {
   records = parse(
     "{header}1.jpg,Phone,2026-10-25 02:50:00+02:00,,\n2.jpg,Phone,2026-10-25 02:10:00+01:00,,\n"
   )
-  expect records.filter_map(record => record.taken).map(times.of_day) == ["02:50:00", "03:10:00"]
+  expect records.filter_map(record => record.taken?.time).map(times.of_day)
+    == ["02:50:00", "03:10:00"]
 }
 
 test "each camera keeps its own first zone" {
@@ -36,14 +39,14 @@ test "each camera keeps its own first zone" {
     3.jpg,Phone,2026-06-13 10:00:00-04:00
     4.jpg,R5,2026-06-13 17:00:00+02:00
     """)
-  expect records.filter_map(record => record.taken).map(times.of_day)
+  expect records.filter_map(record => record.taken?.time).map(times.of_day)
     == ["14:00:00", "09:00:00", "16:00:00", "11:00:00"]
 }
 
 test "a sidecar's zone isn't its camera's, since it may be the editor's" {
   records =
     parse("{header}1.xmp,R5,2026-09-01 20:00:00+09:00,,\n1.CR3,R5,2026-06-13 14:00:00+02:00,,\n")
-  expect records[1].taken.map(times.of_day) == "14:00:00"
+  expect (records[1].taken?.time).map(times.of_day) == "14:00:00"
 }
 
 test "a mistake is reported with its line" {

@@ -51,5 +51,5 @@ fn pictures_named(name: Str, camera: Str, time: Stamp?, all: [Picture]) -> List<
 
 // The time may have been copied from a companion's row.
 fn was_taken_at(picture: Picture, time: Stamp) -> Bool {
-  picture.stamp() is some(own) and own.since(time).abs() <= pictures.companion_tolerance_ms
+  picture.taken is some(taken) and taken.stamp().is_close_to(time)
 }

@@ -14,24 +14,26 @@ pub fn by_own_clock(unsorted: [Picture]) -> List<Picture> {
   claim is_permutation(result, unsorted)
   claim every j in 0..result.size {
     every i in 0..j {
-      if result[j].taken is some(later) { result[i].taken is some(earlier) and earlier <= later }
+      if result[j].taken?.time is some(later) {
+        result[i].taken?.time is some(earlier) and earlier <= later
+      }
     }
   }
 
   var rollovers = Set<(Text, Time?)>()
   for picture in unsorted {
     if numbers.is_near_last_count(stem_of(picture)) {
-      rollovers.add((picture.camera, picture.taken))
+      rollovers.add((picture.camera, picture.taken?.time))
     }
   }
 
   unsorted.sorted_by(picture => {
     stem = stem_of(picture)
     has_rolled_over =
-      numbers.is_near_first_count(stem) and rollovers.has((picture.camera, picture.taken))
+      numbers.is_near_first_count(stem) and rollovers.has((picture.camera, picture.taken?.time))
     (
       picture.taken is none,
-      picture.taken else 0,
+      picture.taken?.time else 0,
       picture.camera[..],
       has_rolled_over,
       names.sort_key(if picture.taken is none { "" } else { from_first_digit(stem) }),

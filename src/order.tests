@@ -1,9 +1,10 @@
 import ./alignment { Pair }
-import ./fixtures { shuffled }
+import ./fixtures { at_ms, shuffled }
 import ./stretches { Marked }
 
 fn first_files(rows: [(Str, Time?)]) -> Text {
-  unsorted = rows.map(((path, taken)) => Picture { files: [path], camera: "R5", taken })
+  unsorted =
+    rows.map(((path, taken)) => Picture { files: [path], camera: "R5", taken: taken.map(at_ms) })
   by_own_clock(unsorted).map(picture => picture.files[0]).join(" ")
 }
 

@@ -56,14 +56,14 @@ test "any picture can be named by copying the file, camera and time from its row
     [pair] = parse("first,first_camera,first_time,second\n{row},x.NEF", catalog)
       else panic("there's one row")
     picture = catalog.pictures.first_where(picture => {
-      written = picture.stamp()?.time else panic("every row has a time")
+      written = (picture.taken else panic("every row has a time")).stamp().time
       row.starts_with(
         "{picture.files[0]},{picture.camera},{times.date(written)} {times.of_day(written)}"
       )
     }) else panic("every row is a picture")
 
     expect catalog.cameras[pair.first.clock].name == picture.camera
-      and picture.taken == pair.first.own
+      and picture.taken?.time == pair.first.own
   }
 }
 

@@ -8,34 +8,21 @@ import ./families {
 import ./listing { Rating, Record }
 import ./ratings
 import ./subjects { File }
-import ./times { Stamp, Time }
+import ./times { CaptureTime, Stamp }
 import ./zones
 
 // A raw file comes first in `files`, and sidecars come last. `taken` is the time that one of them
-// gives plus `moved_ms`, as in a Record, and `is_movie` says whether that file is a movie.
+// gives, and `is_movie` says whether that file is a movie.
 // `has_movie_zone` says that only a movie gives the zone, as it often does for a Live Photo.
 pub data Picture {
   files: List<Text>,
   camera: Text = "",
-  taken: Time? = none,
+  taken: CaptureTime? = none,
   lens: Text = "",
   rating: Rating = 0,
-  zone: Duration? = none,
-  moved_ms: Int = 0,
   is_movie: Bool = false,
   has_movie_zone: Bool = false,
 } where files.size > 0
-
-// The time as the listing gives it.
-pub fn Picture.stamp(self) -> Stamp? { Stamp { time: (try @taken) - @moved_ms, zone: @zone } }
-
-pub fn Picture.move_by(edit self, ms: Int) {
-  @taken = @taken.map(time => time + ms)
-  @moved_ms += ms
-}
-
-// Companions' times can differ a little, as when one is rounded to FAT's two seconds.
-pub const companion_tolerance_ms = 2000
 
 // Which files go together doesn't depend on the order of the rows.
 pub fn gather(records: [Record]) -> List<Picture> {
@@ -136,10 +123,9 @@ fn picture_of(family: Family) -> Picture {
   Picture {
     files: paths,
     camera: files.first_where(file => not file.record.camera.is_empty())?.record.camera else "",
-    taken: stamp?.time,
+    taken: stamp.map(CaptureTime.as_written),
     lens: files.first_where(file => not file.record.lens.is_empty())?.record.lens else "",
     rating: ratings.of(files),
-    zone: stamp?.zone,
     is_movie: stills.is_empty() and not movies.is_empty(),
     has_movie_zone: stamp?.zone is not none and (stills.is_empty() or own?.zone is none),
   }
@@ -149,6 +135,6 @@ fn stamps_of(files: [File], are_movies: Bool) -> List<Stamp> {
   files.filter_map(file => if file.is_sidecar() or file.name.is_movie() != are_movies {
     none
   } else {
-    file.record.stamp()
+    file.stamp()
   })
 }

@@ -1,9 +1,9 @@
 // These tests go from rows to pictures, so they cover matching and rating the files too.
-import ./fixtures { Few, listing_of, shuffled }
+import ./fixtures { Few, at_ms, listing_of, shuffled }
 import ./names
 
 fn shot(path: Str, camera: Str, second: Int) -> Record {
-  Record { path, camera, taken: second * 1000 }
+  Record { path, camera, taken: at_ms(second * 1000) }
 }
 
 fn bare(path: Str) -> Record { Record { path } }
@@ -23,7 +23,7 @@ fn with_ratings(records: [Record]) -> List<(Text, Rating)> {
 // Each picture's files, camera and time.
 fn described(records: [Record]) -> List<Text> {
   gather(records)
-    .map(picture => "{picture.files} {picture.camera} {picture.taken else -1}")
+    .map(picture => "{picture.files} {picture.camera} {picture.taken?.time else -1}")
     .sorted()
 }
 
@@ -80,7 +80,7 @@ fn Choices.records(self, drawn: [Namesake]) -> List<Record> {
     records.push(Record {
       path,
       camera: ["", "R5", "Z6"][row.camera],
-      taken: row.time.map(time => time % @time_count * @ms_apart),
+      taken: row.time.map(time => at_ms(time % @time_count * @ms_apart)),
     })
   }
 
@@ -123,7 +123,7 @@ test "a companion may keep the raw file's extension, or have several of its own"
 
 test "companions' times may be 2 seconds apart, and no more" {
   (apart, count) = each((2000, 1), (-2000, 1), (2001, 2), (-2001, 2))
-  jpeg = Record { path: "j/1.JPG", camera: each("R5", ""), taken: apart }
+  jpeg = Record { path: "j/1.JPG", camera: each("R5", ""), taken: at_ms(apart) }
   expect gather([shot("1.CR3", "R5", 0), jpeg]).size == count
 }
 
@@ -207,7 +207,7 @@ test "the order of the rows doesn't matter, even if paths are listed more than o
 // The first row fixes the R5's zone, and its clock has been put back an hour since.
 fn pictures_in_winter(rows: Str) -> List<(Text, Text)> {
   gather(listing.parse(listing_of("0.JPG R5 12:00+02:00, {rows}")))[1..]
-    .map(picture => (picture.files.join(" "), times.of_day(picture.taken else 0)))
+    .map(picture => (picture.files.join(" "), times.of_day(picture.taken?.time else 0)))
 }
 
 test "companions stay together, whichever give the camera or the zone" {
@@ -441,7 +441,7 @@ test "each further edit is with its own picture, and only rates one that has no 
       file = Record {
         path: "{stem}_0{at + 1}.{if further.is_of_jpeg { "jpg" } else { "CR3" }}.xmp",
         camera: ["", "R5", "Z6"][further.camera],
-        taken: further.second.map(time => Int(time) % 3 * 10_000),
+        taken: further.second.map(time => at_ms(Int(time) % 3 * 10_000)),
         rating: further.rating,
       }
 
@@ -477,8 +477,8 @@ test "a sidecar that could be either picture's is left by itself" {
 test "of two sidecars with one name, the picture gets the one that has its time" {
   records = [
     shot("1.CR3", "R5", 10),
-    Record { path: "1.xmp", taken: 0, rating: 1 },
-    Record { path: "1.xmp", taken: 10_000, rating: 5 },
+    Record { path: "1.xmp", taken: at_ms(0), rating: 1 },
+    Record { path: "1.xmp", taken: at_ms(10_000), rating: 5 },
   ]
   found = gather(if each(true, false) { records.reversed() } else { copy records })
   expect found.map(picture => (picture.files.join(" "), picture.rating))
@@ -690,15 +690,15 @@ test "listing any dated files again with no time changes no picture" (
 
 test "a picture has its raw file's time and lens, and its sidecar's rating" {
   expect gather([
-    Record { path: "1.xmp", taken: 900_000, rating: 5 },
-    Record { path: "1.JPG", camera: "R5", taken: 1000, lens: "50", rating: 1 },
-    Record { path: "1.CR3", camera: "R5", taken: 1250, lens: "50mm", rating: 2 },
+    Record { path: "1.xmp", taken: at_ms(900_000), rating: 5 },
+    Record { path: "1.JPG", camera: "R5", taken: at_ms(1000), lens: "50", rating: 1 },
+    Record { path: "1.CR3", camera: "R5", taken: at_ms(1250), lens: "50mm", rating: 2 },
   ])
     == [
       Picture {
         files: ["1.CR3", "1.JPG", "1.xmp"],
         camera: "R5",
-        taken: 1250,
+        taken: at_ms(1250),
         lens: "50mm",
         rating: 5,
       },

@@ -30,7 +30,7 @@ pub type Catalog {
   claim @stretches.shots.size <= @pictures.size and every id, shot in @stretches.shots {
     shot.camera < @cameras.size
       and @cameras[shot.camera].name == @pictures[id].camera
-      and @pictures[id].taken == shot.taken
+      and @pictures[id].taken?.time == shot.taken
   }
   claim every id, picture in @pictures { (picture.taken is none) == (id >= @stretches.shots.size) }
 
@@ -61,7 +61,7 @@ pub fn Catalog.new(records: [Record]) -> Catalog {
 
   var dated = List<Marked>()
   for picture in sorted {
-    taken = picture.taken else break
+    taken = picture.taken?.time else break
     camera = positions.get(picture.camera) else panic("every dated picture's camera was counted")
     dated.push(Marked { camera, taken })
   }
@@ -84,7 +84,12 @@ pub fn Catalog.cut(edit self, latest: [Change?]) {
   var marked = List<Marked>()
   for id, shot in @stretches.shots {
     picture = @pictures[id]
-    moved_ms = if picture.zone is none or picture.is_movie { none } else { some(picture.moved_ms) }
+    moved_ms = if picture.taken?.zone is none or picture.is_movie {
+      none
+    } else {
+      picture.taken?.moved_ms
+    }
+
     marked.push(Marked {
       camera: shot.camera,
       taken: shot.taken,

@@ -1,8 +1,7 @@
 // Makes a File of each row, and finds the listed file that each sidecar is named after.
 import ./listing { Record }
 import ./names { Name }
-import ./pictures { companion_tolerance_ms }
-import ./times { Time }
+import ./times { Stamp, Time }
 
 // A row of the listing, with what its path says. Names are Frozen to keep a File small.
 pub type File {
@@ -40,7 +39,7 @@ pub fn files_of(records: [Record]) -> List<File> {
   for file in files {
     _ = listed.add(file.name)
     stems.add(file.name)
-    if not file.is_sidecar() and file.record.taken is not none { _ = homes.add(file.name.folder) }
+    if file.is_dated_picture() { _ = homes.add(file.name.folder) }
   }
 
   for edit file in files {
@@ -111,31 +110,32 @@ fn nearest_home(folder: Str, homes: Set<Text>) -> Size {
 
 pub fn File.is_sidecar(self) -> Bool { @name.kind is :sidecar }
 
-pub fn File.is_fully_known(self) -> Bool {
-  not @is_sidecar() and not @record.camera.is_empty() and @record.taken is not none
-}
+// A sidecar's time may be when it was written, so it doesn't date a picture.
+pub fn File.is_dated_picture(self) -> Bool { not @is_sidecar() and @record.taken is not none }
 
-// A file that's not fully known hasn't been moved to its camera's zone, so this goes by the times
-// as they were written.
-fn File.is_taken_with(self, other: File) -> Bool {
-  @record.stamp() is some(mine)
-    and other.record.stamp() is some(theirs)
-    and mine.since(theirs).abs() <= companion_tolerance_ms
-}
+pub fn File.is_fully_known(self) -> Bool { @is_dated_picture() and not @record.camera.is_empty() }
 
-pub fn File.time(self) -> Time { @record.taken else 0 }
+// The time as the row gives it.
+pub fn File.stamp(self) -> Stamp? { @record.taken.map(taken => taken.stamp()) }
+
+// The time in its camera's first zone, for a file that has one.
+pub fn File.time(self) -> Time { @record.taken?.time else 0 }
 
 // A sidecar's time may be when it was written, and an editor writes many at once. So it can be
-// matched to a picture's time, but nothing is matched to it.
+// matched to a picture's time, but nothing is matched to it. A file that's not fully known hasn't
+// been moved to its camera's zone, so this goes by the times as they were written.
 pub fn File.has_time_of(self, other: File) -> Bool {
-  not other.is_sidecar() and @is_taken_with(other)
+  not other.is_sidecar()
+    and @record.taken is some(mine)
+    and other.record.taken is some(theirs)
+    and mine.stamp().is_close_to(theirs.stamp())
 }
 
 // Two rows that differ in no more than the lens or the rating are one file.
 pub fn File.repeats(self, other: File) -> Bool {
   @record.path == other.record.path
     and @record.camera == other.record.camera
-    and @record.stamp() == other.record.stamp()
+    and @stamp() == other.stamp()
 }
 
 // A row with no time may list a dated file again, as to give it a rating.

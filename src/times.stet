@@ -14,6 +14,30 @@ pub fn Stamp.since(self, other: Stamp) -> Int {
   @time - other.time - ahead
 }
 
+// Companions' times can differ a little, as when one is rounded to FAT's two seconds.
+pub const companion_tolerance_ms = 2000
+
+// Whether two files with these times could be of one picture.
+pub fn Stamp.is_close_to(self, other: Stamp) -> Bool {
+  @since(other).abs() <= companion_tolerance_ms
+}
+
+// When a row or a picture was taken. `time` is the written one plus `moved_ms`, which puts it in
+// its camera's first zone, and `zone` is still the one that it was written in.
+pub data CaptureTime { time: Time, zone: Duration? = none, moved_ms: Int = 0 }
+
+pub fn CaptureTime.as_written(stamp: Stamp) -> CaptureTime {
+  CaptureTime { time: stamp.time, zone: stamp.zone }
+}
+
+// The time as the listing gives it.
+pub fn CaptureTime.stamp(self) -> Stamp { Stamp { time: @time - @moved_ms, zone: @zone } }
+
+pub fn CaptureTime.move_by(edit self, ms: Int) {
+  @time += ms
+  @moved_ms += ms
+}
+
 const weekdays: [Str; 7] = ["Mon", "Tue", "Wed", "Thu", "Fri", "Sat", "Sun"]
 
 // Reads 2026-06-13 14:02:11 or Exif's 2026:06:13 14:02:11, with any fraction and zone.

@@ -145,7 +145,7 @@ fn details(state: App, position: Size, room: Int) {
     style: look.warning,
   )
 
-  own = placed.shot.taken - picture.moved_ms
+  own = (picture.taken else panic("a picture that's placed has a time")).stamp().time
   said = "The camera said {times.date(own)} {times.of_day_exactly(own)}"
   moved = if placed.time == own { "" } else { ", corrected by {times.shift(placed.time - own)}" }
   if state.shoot.is_aligned(placed.shot.stretch) {

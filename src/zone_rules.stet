@@ -11,36 +11,34 @@ pub spec fn follow_their_zones(all: [Picture]) -> Bool {
 // Two of a camera's pictures that give a zone are as far apart as their instants, whatever they
 // are.
 spec fn are_in_one_zone(a: Picture, b: Picture) -> Bool {
-  if a.camera == b.camera
-      and a.taken is not none
-      and b.taken is not none
-      and a.zone is some(mine)
-      and b.zone is some(theirs) {
-    mine.ms() + a.moved_ms == theirs.ms() + b.moved_ms
+  if a.camera == b.camera and a.taken?.zone is some(mine) and b.taken?.zone is some(theirs) {
+    mine.ms() + moved_by(a) == theirs.ms() + moved_by(b)
   }
 }
 
 // A picture with no zone stays as it's listed, or goes with a still picture of its camera that has
 // one.
 spec fn takes_no_movies_zone(picture: Picture, all: [Picture]) -> Bool {
-  picture.zone is not none or picture.moved_ms == 0 or any still in all {
+  picture.taken?.zone is not none or moved_by(picture) == 0 or any still in all {
     still.camera == picture.camera
       and not still.is_movie
-      and still.zone is not none
-      and still.moved_ms == picture.moved_ms
+      and still.taken?.zone is not none
+      and moved_by(still) == moved_by(picture)
   }
 }
 
 // Nothing changes but the times, and `moved_ms` says by how much.
 spec fn are_only_moved(before: [Picture], after: [Picture]) -> Bool {
   after.size == before.size and every at, picture in after {
-    picture == Picture { ..before[at], taken: picture.taken, moved_ms: picture.moved_ms }
+    picture == Picture { ..before[at], taken: picture.taken }
       and (picture.taken is none) == (before[at].taken is none)
       and if before[at].taken is some(from) and picture.taken is some(to) {
-        to - from == picture.moved_ms - before[at].moved_ms
+        to.zone == from.zone and to.time - from.time == to.moved_ms - from.moved_ms
       }
   }
 }
+
+spec fn moved_by(picture: Picture) -> Int { picture.taken?.moved_ms else 0 }
 
 // These are all of one camera's positions, once each.
 spec fn is_one_camera(positions: [Size], given: [(Str, Duration?)]) -> Bool {

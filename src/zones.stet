@@ -15,22 +15,27 @@ type Dated { at: Size, stamp: Stamp, is_movie: Bool, has_movie_zone: Bool = fals
 
 // Sidecars are left as they are, since their zone may be that of the computer that wrote them.
 pub fn move_rows(edit records: List<Record>) {
-  for positions in positions_of_travelers(records.map(record => (record.camera[..], record.zone))) {
-    for (at, ms) in moves(dated_rows(positions, records)) { records[at].move_by(ms) }
+  for positions in positions_of_travelers(
+    records.map(record => (record.camera[..], record.taken?.zone))
+  ) {
+    for (at, ms) in moves(dated_rows(positions, records)) {
+      edit taken = records[at].taken else panic("only dated rows are moved")
+      taken.move_by(ms)
+    }
   }
 }
 
 pub fn move_pictures(edit all: List<Picture>) {
-  proved require every picture in all { picture.moved_ms == 0 }
+  proved require every picture in all { moved_by(picture) == 0 }
 
   claim are_only_moved(old all, all)
   claim follow_their_zones(all)
 
-  travelers = positions_of_travelers(all.map(picture => (picture.camera[..], picture.zone)))
+  travelers = positions_of_travelers(all.map(picture => (picture.camera[..], picture.taken?.zone)))
   for done, positions in travelers {
     invariant are_only_moved(old all, all)
     invariant every at, picture in all {
-      picture.moved_ms == 0 or any i in 0..done { travelers[i].has(at) }
+      moved_by(picture) == 0 or any i in 0..done { travelers[i].has(at) }
     }
 
     invariant every i in 0..done {
@@ -45,12 +50,13 @@ pub fn move_pictures(edit all: List<Picture>) {
     found = moves(dated_pictures(positions, all))
     for number, (at, ms) in found {
       invariant are_only_moved(before, all)
-      invariant every j in 0..number { all[found[j].0].moved_ms == found[j].1 }
+      invariant every j in 0..number { moved_by(all[found[j].0]) == found[j].1 }
       invariant every i, picture in all {
-        picture.moved_ms == before[i].moved_ms or any j in 0..number { found[j].0 == i }
+        moved_by(picture) == moved_by(before[i]) or any j in 0..number { found[j].0 == i }
       }
 
-      all[at].move_by(ms)
+      edit taken = all[at].taken else panic("only dated pictures are moved")
+      taken.move_by(ms)
     }
   }
 }
@@ -58,7 +64,7 @@ pub fn move_pictures(edit all: List<Picture>) {
 fn dated_pictures(positions: [Size], all: [Picture]) -> List<Dated> {
   positions.filter_map(at => Dated {
     at,
-    stamp: try all[at].stamp(),
+    stamp: (try all[at].taken).stamp(),
     is_movie: all[at].is_movie,
     has_movie_zone: all[at].has_movie_zone,
   })
@@ -133,7 +139,7 @@ fn positions_of_travelers(given: [(Str, Duration?)]) -> List<List<Size>> {
 // A raw file often leaves out the zone that its JPEG gives, and the two have to be moved alike.
 fn dated_rows(positions: [Size], records: [Record]) -> List<Dated> {
   files = positions
-    .filter_map(at => (at, names.parse(records[at].path), try records[at].stamp()))
+    .filter_map(at => (at, names.parse(records[at].path), (try records[at].taken).stamp()))
     .filter(((_, name, _)) => name.kind is not :sidecar)
 
   // A movie may be stamped in UTC, so the stills' zones come first.
@@ -153,9 +159,7 @@ fn dated_rows(positions: [Size], records: [Record]) -> List<Dated> {
 // A time that gives no zone has that of the first of these to be written with the same time.
 pub fn with_companions_zone(stamp: Stamp, others: [Stamp]) -> Stamp {
   if stamp.zone is not none { return stamp }
-  companion = others.first_where(
-    other => other.zone is not none and other.since(stamp).abs() <= pictures.companion_tolerance_ms
-  )
+  companion = others.first_where(other => other.zone is not none and other.is_close_to(stamp))
   Stamp { ..stamp, zone: companion?.zone }
 }
 

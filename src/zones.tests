@@ -5,7 +5,7 @@ import ./output
 
 // The time of day of each row, in the order listed, once the rows have been moved.
 fn times_of(rows: Str) -> List<Text> {
-  listing.parse(listing_of(rows)).filter_map(record => record.taken).map(times.of_day)
+  listing.parse(listing_of(rows)).filter_map(record => record.taken?.time).map(times.of_day)
 }
 
 // The warnings about zones, when every picture is printed.
