@@ -9,19 +9,16 @@ import ./listing { Rating, Record }
 import ./ratings
 import ./subjects { File }
 import ./times { CaptureTime, Stamp }
-import ./zones
+import ./zones { Source }
 
-// A raw file comes first in `files`, and sidecars come last. `taken` is the time that one of them
-// gives, and `is_movie` says whether that file is a movie.
-// `has_movie_zone` says that only a movie gives the zone, as it often does for a Live Photo.
+// A raw file comes first in `files`, and sidecars come last.
 pub data Picture {
   files: List<Text>,
   camera: Text = "",
   taken: CaptureTime? = none,
+  source: Source = :still,
   lens: Text = "",
   rating: Rating = 0,
-  is_movie: Bool = false,
-  has_movie_zone: Bool = false,
 } where files.size > 0
 
 // Which files go together doesn't depend on the order of the rows.
@@ -116,19 +113,32 @@ fn picture_of(family: Family) -> Picture {
   proof dedup_leaves_one_of_each(paths)
   paths.dedup()
 
-  // A movie may be stamped in UTC, so a still picture's time and zone are preferred.
-  (stills, movies) = (stamps_of(files, are_movies: false), stamps_of(files, are_movies: true))
-  own = (stills.first() else movies.first()).map(first => zones.with_companions_zone(first, stills))
-  stamp = own.map(known => zones.with_companions_zone(known, movies))
+  (stamp, source) = stamp_and_source(files)
   Picture {
     files: paths,
     camera: files.first_where(file => not file.record.camera.is_empty())?.record.camera else "",
     taken: stamp.map(CaptureTime.as_written),
+    source,
     lens: files.first_where(file => not file.record.lens.is_empty())?.record.lens else "",
     rating: ratings.of(files),
-    is_movie: stills.is_empty() and not movies.is_empty(),
-    has_movie_zone: stamp?.zone is not none and (stills.is_empty() or own?.zone is none),
   }
+}
+
+// A movie may be stamped in UTC, so a still picture's time and zone are preferred.
+fn stamp_and_source(files: [File]) -> (Stamp?, Source) {
+  (stills, movies) = (stamps_of(files, are_movies: false), stamps_of(files, are_movies: true))
+  if stills.first() is some(first) {
+    own = zones.with_companions_zone(first, stills)
+    stamp = zones.with_companions_zone(own, movies)
+    return (stamp, if stamp.zone == own.zone { :still } else { :live_photo })
+  }
+
+  first = movies.first() else return (none, :still)
+  has_still = files.any(file => not file.is_sidecar() and not file.name.is_movie())
+  (
+    zones.with_companions_zone(first, movies),
+    if has_still { :movie_of_undated_still } else { :lone_movie },
+  )
 }
 
 fn stamps_of(files: [File], are_movies: Bool) -> List<Stamp> {

@@ -29,7 +29,7 @@ pub fn among(pictures: [Picture], shots: [Shot]) -> List<Setback> {
       after = picture else continue
       for previous in numbers.just_before(number) {
         some(some(before)) = numbered.get(previous) else continue
-        are_stills = not pictures[before].is_movie and not pictures[after].is_movie
+        are_stills = pictures[before].source.is_still and pictures[after].source.is_still
         if are_stills and least_ms < shots[before].taken - shots[after].taken < most_ms {
           found.push(Setback { before, after })
         }

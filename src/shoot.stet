@@ -1,5 +1,6 @@
 // A whole shoot: its pictures and cameras, and their true order.
 import ./alignment { Alignment, Pair, Reading }
+import ./indexes
 import ./listing { Record }
 import ./moving
 import ./names
@@ -83,23 +84,15 @@ pub fn Catalog.cut(edit self, latest: [Change?]) {
 
   var marked = List<Marked>()
   for id, shot in @stretches.shots {
-    picture = @pictures[id]
-    moved_ms = if picture.taken?.zone is none or picture.is_movie {
-      none
-    } else {
-      picture.taken?.moved_ms
-    }
-
-    marked.push(Marked {
-      camera: shot.camera,
-      taken: shot.taken,
-      change: latest[id],
-      moved_ms,
-      has_movie_zone: picture.has_movie_zone,
-    })
+    marked.push(Marked { camera: shot.camera, taken: shot.taken, change: latest[id] })
   }
 
-  @stretches = Stretches.new(marked)
+  var zone_moves = Map<Size, Int>()
+  for camera, ids in indexes.below(marked.size).group_by(id => marked[id].camera) {
+    zone_moves[camera] = zones.move_of_first_still(ids, @pictures, id => latest[id]?.line else 0)
+  }
+
+  @stretches = Stretches.new(marked, zone_moves)
   @setbacks = setbacks.among(@pictures, @stretches.shots)
 }
 

@@ -6,15 +6,8 @@ import ./times { Time }
 // A line of the changes file, with the pictures on each side of it. The clock was moved by `by_ms`.
 pub data Change { line: Size, before: Size?, after: Size, by_ms: Int? }
 
-// A dated picture, with the last of its camera's changes that came before it. A still that gives a
-// zone has `moved_ms` and `has_movie_zone`, as in a Picture.
-pub data Marked {
-  camera: Size,
-  taken: Time,
-  change: Change? = none,
-  moved_ms: Int? = none,
-  has_movie_zone: Bool = false,
-}
+// A dated picture, with the last of its camera's changes that came before it.
+pub data Marked { camera: Size, taken: Time, change: Change? = none }
 
 // A dated picture, with the position of its stretch.
 pub data Shot { camera: Size, taken: Time, stretch: Size }
@@ -62,7 +55,8 @@ spec fn holds(stretch: Stretch, shot: Shot) -> Bool {
 }
 
 // The pictures are in order of their listed times. A stretch that would be empty is left out.
-pub fn Stretches.new(pictures: [Marked]) -> Stretches {
+// `zone_moves` has how far a camera was moved from its first zone, which is taken out again.
+pub fn Stretches.new(pictures: [Marked], zone_moves: Map<Size, Int> = Map()) -> Stretches {
   claim result.shots.size == pictures.size
   claim every id, shot in result.shots {
     shot.camera == pictures[id].camera and shot.taken == pictures[id].taken
@@ -90,7 +84,6 @@ pub fn Stretches.new(pictures: [Marked]) -> Stretches {
   })
 
   members = indexes.below(shots.size).group_by(id => shots[id].stretch)
-  first_zones = moves_from_first_zones(pictures)
   var all = List<Stretch>()
   for at, (camera, _) in keys {
     invariant all.size == at and every i, stretch in all { stretch.camera == keys[i].0 }
@@ -102,7 +95,7 @@ pub fn Stretches.new(pictures: [Marked]) -> Stretches {
       shot.stretch != at or (ids.has(id) and taken.has(shot.taken))
     }
 
-    var clock = at, taken_out = first_zones.get(camera) else 0
+    var clock = at, taken_out = zone_moves.get(camera) else 0
     if change?.by_ms is some(ms) {
       if all.last() is some(previous) and previous.camera == camera {
         (clock, taken_out) = (previous.clock, previous.taken_out)
@@ -124,18 +117,6 @@ pub fn Stretches.new(pictures: [Marked]) -> Stretches {
   }
 
   Stretches { all, shots }
-}
-
-// Times were moved to the zone of each camera's earliest still, but after a flat battery that isn't
-// its first. This is how far the first was moved, which is taken out again.
-fn moves_from_first_zones(pictures: [Marked]) -> Map<Size, Int> {
-  var found = Map<Size, Int>()
-  zoned = pictures.filter(picture => picture.moved_ms is not none)
-  for picture in zoned.sorted_by(picture => (picture.has_movie_zone, key_of(picture))) {
-    if picture.moved_ms is some(ms) { _ = found.get_or_insert(picture.camera, ms) }
-  }
-
-  found
 }
 
 fn key_of(picture: Marked) -> (Size, Size) { (picture.camera, picture.change?.line else 0) }

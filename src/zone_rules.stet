@@ -21,7 +21,7 @@ spec fn are_in_one_zone(a: Picture, b: Picture) -> Bool {
 spec fn takes_no_movies_zone(picture: Picture, all: [Picture]) -> Bool {
   picture.taken?.zone is not none or moved_by(picture) == 0 or any still in all {
     still.camera == picture.camera
-      and not still.is_movie
+      and is_from_a_still(still.source)
       and still.taken?.zone is not none
       and moved_by(still) == moved_by(picture)
   }
@@ -37,6 +37,8 @@ spec fn are_only_moved(before: [Picture], after: [Picture]) -> Bool {
       }
   }
 }
+
+spec fn is_from_a_still(source: Source) -> Bool { source is :still | :live_photo }
 
 spec fn moved_by(picture: Picture) -> Int { picture.taken?.moved_ms else 0 }
 
@@ -64,7 +66,9 @@ spec fn has_a_source(move: (Size, Int), items: [Dated], found: [(Size, Int)]) ->
   any item in items {
     item.at == move.0
       and (item.stamp.zone is not none or any still in items {
-        not still.is_movie and still.stamp.zone is not none and found.has((still.at, move.1))
+        is_from_a_still(still.source)
+          and still.stamp.zone is not none
+          and found.has((still.at, move.1))
       })
   }
 }

@@ -10,8 +10,18 @@ import ./names
 import ./pictures { Picture }
 import ./times { Stamp }
 
+// Which kind of file gives a picture its time and its zone. A movie may be stamped in UTC wherever
+// it was made, so only a still picture's zone spreads to other pictures. The lowest `rank` gives a
+// camera its first zone.
+pub table Source         | is_still: Bool | rank: Int {
+  still                  | true           | 0  // A still gives the time, and the zone if there is one.
+  live_photo             | true           | 1  // A still gives the time, and only its movie gives the zone.
+  movie_of_undated_still | false          | 2  // A movie gives both, since the picture's still has no time.
+  lone_movie             | false          | 2  // A movie gives both, and the picture has no still.
+}
+
 // The row or the picture at this position, with the time that's written for it.
-type Dated { at: Size, stamp: Stamp, is_movie: Bool, has_movie_zone: Bool = false }
+type Dated { at: Size, stamp: Stamp, source: Source }
 
 // Sidecars are left as they are, since their zone may be that of the computer that wrote them.
 pub fn move_rows(edit records: List<Record>) {
@@ -65,8 +75,7 @@ fn dated_pictures(positions: [Size], all: [Picture]) -> List<Dated> {
   positions.filter_map(at => Dated {
     at,
     stamp: (try all[at].taken).stamp(),
-    is_movie: all[at].is_movie,
-    has_movie_zone: all[at].has_movie_zone,
+    source: all[at].source,
   })
 }
 
@@ -75,23 +84,23 @@ pub fn guessed(all: [Picture]) -> Set<Size> {
   var found = Set<Size>()
   for _, positions in indexes.below(all.size).group_by(at => all[at].camera[..]) {
     items = dated_pictures(positions, all).sorted_by(item => item.stamp.time)
-    stills = items.filter(item => not item.is_movie)
     found.extend(between_zones(items))
-    if not stills.is_empty()
-        and stills.all(still => still.stamp.zone is none or still.has_movie_zone) {
-      found.extend(
-        items
-          .filter(item => item.is_movie and item.has_movie_zone and is_only_a_movie(all[item.at]))
-          .map(item => item.at)
-      )
-    }
+    found.extend(movies_among_unzoned_stills(items))
   }
 
   found
 }
 
-fn is_only_a_movie(picture: Picture) -> Bool {
-  picture.files.map(names.parse).all(name => name.is_movie() or name.kind is :sidecar)
+// Of one camera's pictures, the movies by themselves that give a zone, if no still file gives one.
+fn movies_among_unzoned_stills(items: [Dated]) -> List<Size> {
+  if not items.any(item => item.source.is_still)
+      or items.any(item => item.source is :still and item.stamp.zone is not none) {
+    return []
+  }
+
+  items
+    .filter(item => item.source is :lone_movie and item.stamp.zone is not none)
+    .map(item => item.at)
 }
 
 // Of one camera's pictures in order, those with no zone whose nearest stills give different ones.
@@ -100,7 +109,7 @@ fn between_zones(items: [Dated]) -> List<Size> {
   for item in items {
     if item.stamp.zone is none {
       waiting.push(item.at)
-    } else if not item.is_movie {
+    } else if item.source.is_still {
       if before is not none and before != item.stamp.zone { found.extend(waiting) }
       waiting.clear()
       before = item.stamp.zone
@@ -137,6 +146,7 @@ fn positions_of_travelers(given: [(Str, Duration?)]) -> List<List<Size>> {
 }
 
 // A raw file often leaves out the zone that its JPEG gives, and the two have to be moved alike.
+// The rows aren't pictures yet, so each counts as a still or a movie by itself.
 fn dated_rows(positions: [Size], records: [Record]) -> List<Dated> {
   files = positions
     .filter_map(at => (at, names.parse(records[at].path), (try records[at].taken).stamp()))
@@ -152,7 +162,8 @@ fn dated_rows(positions: [Size], records: [Record]) -> List<Dated> {
 
   files.map(((at, name, stamp)) => {
     others = namesakes.get(name.stem) else panic("every file's name was added")
-    Dated { at, stamp: with_companions_zone(stamp, others), is_movie: name.is_movie() }
+    source = if name.is_movie() { Source.lone_movie } else { Source.still }
+    Dated { at, stamp: with_companions_zone(stamp, others), source }
   })
 }
 
@@ -172,15 +183,10 @@ fn moves(unsorted: [Dated]) -> List<(Size, Int)> {
 
   claim every move in result { has_a_source(move, unsorted, result) }
 
-  // The first zone is that of the earliest instant, and a movie's only if no still gives its own.
-  (_, _, _, first) = unsorted
-      .filter_map(item => {
-        zone = try item.stamp.zone
-        (item.is_movie, item.has_movie_zone, item.stamp.time - zone.ms(), zone)
-      })
-      .min()
-    else return []
-
+  // Before any change of the clock is known, the first picture is the one with the earliest
+  // instant.
+  earliest = first_with_zone(unsorted, (item, zone) => (item.stamp.time - zone.ms(), zone))
+  first = earliest?.stamp.zone else return []
   items = unsorted.sorted_by(item => item.stamp.time)
   var found = List<(Size, Int)>()
   zones = likely_zones(items)
@@ -201,6 +207,25 @@ fn moves(unsorted: [Dated]) -> List<(Size, Int)> {
   found
 }
 
+// Of one camera's items, the one that gives it its first zone. That's the first still to give one,
+// or else the first Live Photo, or else the first movie. `turn` says which of two comes first.
+fn first_with_zone<K: Ordered>(items: [Dated], turn: fn(Dated, Duration) -> K) -> Dated? {
+  zoned = items.filter_map(item => (item, try item.stamp.zone))
+  zoned.min_by(((item, zone)) => (item.source.rank, turn(item, zone)))?.0
+}
+
+// A camera's pictures were moved to the zone of its earliest, but after a flat battery that isn't
+// its first. This is how far its first still was moved, given the order of each position's stretch.
+pub fn move_of_first_still(
+  positions: [Size],
+  all: [Picture],
+  stretch_turn: fn(Size) -> Size,
+) -> Int {
+  stills = dated_pictures(positions, all).filter(item => item.source.is_still)
+  first = first_with_zone(stills, (item, _) => (stretch_turn(item.at), item.at)) else return 0
+  (all[first.at].taken else panic("it's a dated picture")).moved_ms
+}
+
 // A picture with no zone has to be moved with those around it, or it would change places with them.
 // So each still picture's zone, even a Live Photo's, spreads as far as the longest pause before the
 // next. That of a movie by itself doesn't, since it may be stamped in UTC wherever it was made.
@@ -208,12 +233,14 @@ fn likely_zones(items: [Dated]) -> List<Duration?> {
   claim result.size == items.size
   claim every at, item in items {
     result[at] == item.stamp.zone
-      or (item.stamp.zone is none
-        and any still in items { not still.is_movie and still.stamp.zone == result[at] })
+      or (item.stamp.zone is none and any still in items {
+        is_from_a_still(still.source) and still.stamp.zone == result[at]
+      })
   }
 
   var zones = items.map(item => item.stamp.zone)
-  sources = indexes.below(items.size).filter(at => zones[at] is not none and not items[at].is_movie)
+  sources =
+    indexes.below(items.size).filter(at => zones[at] is not none and items[at].source.is_still)
   var start = 0
   for number, source in sources {
     end = if sources.get(number + 1) is some(next) {
