@@ -77,6 +77,8 @@ fn may_be_another_pictures(file: File, best: Evidence?) -> Bool {
 // Thousands of pictures may share a name, so the rules only look at the families at these
 // positions.
 fn within_reach(file: File, families: [Family]) -> List<Size> {
+  claim has_all_within_reach(result, file, families)
+
   var nearby = List<Size>()
   for at, family in families {
     if is_within_reach(file, family) { nearby.push(at) }
@@ -87,7 +89,7 @@ fn within_reach(file: File, families: [Family]) -> List<Size> {
 
 // A quick test that rules out most namesakes.
 fn is_within_reach(file: File, family: Family) -> Bool {
-  claim result or not (fits(file, family) or has_dated_row_of(file, family))
+  claim result or is_unrelated(file, family)
 
   family.any(member => {
     file.name.folder == member.name.folder
@@ -98,6 +100,8 @@ fn is_within_reach(file: File, family: Family) -> Bool {
 
 // The only family that has a dated row with this undated one's path, unless it's another camera's.
 fn relisted_family(nearby: [Size], file: File, families: [Family]) -> Size? {
+  proved require has_all_within_reach(nearby, file, families)
+
   claim every at in 0..families.size { (result == at) == is_listed_again(file, at, families) }
   claim if result is some(at) { at < families.size }
 
@@ -108,23 +112,55 @@ fn relisted_family(nearby: [Size], file: File, families: [Family]) -> Size? {
 
 // The families that the file fits, less those that would take a sidecar from beside its raw file.
 fn candidates_among(nearby: [Size], file: File, families: [Family]) -> List<Candidate> {
-  var found =
-    nearby.filter_map(at => Candidate { at, evidence: try evidence_for(file, families[at]) })
+  proved require has_all_within_reach(nearby, file, families)
+
+  claim every candidate in result {
+    is_fitting(candidate, file, families) and may_join(file, families[candidate.at], families)
+  }
+
+  claim every at, family in families {
+    if may_join(file, family, families) {
+      any candidate in result { candidate.at == at }
+    }
+  }
+
+  var found = fitting_among(nearby, file, families)
   if file.is_sidecar()
       and found.any(candidate => is_elsewhere(candidate, file, families))
-      and nearby.any(at => has_raw_beside(file, families[at])) {
+      and is_beside_a_raw_file(nearby, file, families) {
     found.retain(candidate => not is_elsewhere(candidate, file, families))
   }
 
   found
 }
 
+fn fitting_among(nearby: [Size], file: File, families: [Family]) -> List<Candidate> {
+  proved require has_all_within_reach(nearby, file, families)
+
+  claim every candidate in result { is_fitting(candidate, file, families) }
+  claim every at, family in families {
+    if fits(file, family) {
+      any candidate in result { candidate.at == at }
+    }
+  }
+
+  nearby.filter_map(at => Candidate { at, evidence: try evidence_for(file, families[at]) })
+}
+
 fn is_elsewhere(candidate: Candidate, file: File, families: [Family]) -> Bool {
   not candidate.evidence.has_subject and not is_in_folder(families[candidate.at], file.name.folder)
 }
 
-// Whether the family has a raw file in the sidecar's folder, and nothing that rules the sidecar
+// Whether any family has a raw file in the sidecar's folder, and nothing that rules the sidecar
 // out.
+fn is_beside_a_raw_file(nearby: [Size], sidecar: File, families: [Family]) -> Bool {
+  proved require has_all_within_reach(nearby, sidecar, families)
+
+  claim result == any family in families { has_its_raw_file(sidecar, family) }
+
+  nearby.any(at => has_raw_beside(sidecar, families[at]))
+}
+
 fn has_raw_beside(sidecar: File, family: Family) -> Bool {
   claim result == has_its_raw_file(sidecar, family)
 
@@ -153,8 +189,9 @@ fn evidence_for(file: File, family: Family) -> Evidence? {
   if has_other_camera(file, family) { return none }
 
   evidence = weigh(file, family)
-  has_clue =
-    evidence.is_repeat or fits_by_time(file, family, evidence) or fits_by_place(file, family)
+  is_near = evidence.has_picture_near or family.any(member => is_stored_with(file, member))
+  fits_by_time = evidence.has_same_time and (is_near or file.original is none)
+  has_clue = evidence.is_repeat or fits_by_time or (is_near and has_room_for(file, family))
 
   // A sidecar fits the file that it's named after, whatever the formats. But if that's all there is
   // to go by, another picture that has the same file comes first.
@@ -167,6 +204,13 @@ fn evidence_for(file: File, family: Family) -> Evidence? {
 }
 
 fn weigh(file: File, family: Family) -> Evidence {
+  claim result.is_repeat == any member in family { is_same_file(file, member) }
+  claim result.has_subject == any member in family { is_named_after(file, member) }
+  claim result.has_same_time == any member in family { gives_time_of(file, member) }
+  claim if result.has_picture_near {
+    any member in family { is_kept_near(file, member) }
+  }
+
   var evidence = Evidence {}
   for at, member in family {
     invariant evidence.is_repeat == any each in family[..at] { is_same_file(file, each) }
@@ -190,17 +234,12 @@ fn weigh(file: File, family: Family) -> Evidence {
   evidence
 }
 
-// A file that has an original needs that to be in the family too.
-fn fits_by_time(file: File, family: Family, evidence: Evidence) -> Bool {
-  evidence.has_same_time
-    and (file.original is none or family.any(member => is_stored_with(file, member)))
-}
-
-// Its place isn't enough if both have a time of their own, or if the family has its path already.
-fn fits_by_place(file: File, family: Family) -> Bool {
-  not (file.is_dated_picture() and family.any(member => member.is_dated_picture()))
-    and family.any(member => is_stored_with(file, member))
-    and not family.any(member => member.record.path == file.record.path)
+// A file's place isn't enough if both have a time of their own, or the family has its path already.
+fn has_room_for(file: File, family: Family) -> Bool {
+  not family.any(member => {
+    (file.is_dated_picture() and member.is_dated_picture())
+      or member.record.path == file.record.path
+  })
 }
 
 fn suits_format(file: File, family: Family) -> Bool {

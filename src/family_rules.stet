@@ -144,6 +144,24 @@ spec fn fits_no_other(file: File, at: Int, families: [Family]) -> Bool {
   every other in 0..families.size { other == at or not fits(file, families[other]) }
 }
 
+// Each of these positions is there once, and the file has nothing to do with the other families.
+spec fn has_all_within_reach(nearby: [Size], file: File, families: [Family]) -> Bool {
+  nearby.all_distinct(at => at)
+    and (every at in nearby { at < families.size })
+    and every at, family in families { nearby.has(at) or is_unrelated(file, family) }
+}
+
+spec fn is_unrelated(file: File, family: [File]) -> Bool {
+  not (fits(file, family) or has_dated_row_of(file, family) or has_its_raw_file(file, family))
+}
+
+spec fn is_fitting(candidate: Candidate, file: File, families: [Family]) -> Bool {
+  candidate.at < families.size
+    and fits(file, families[candidate.at])
+    and candidate.evidence.has_subject == fits_by_name(file, families[candidate.at])
+    and (not candidate.evidence.is_repeat or has_path_of(file, families[candidate.at]))
+}
+
 spec fn has_its_raw_file(file: File, family: [File]) -> Bool {
   (any raw in family {
     raw.name.kind is :raw and raw.name.folder == file.name.folder

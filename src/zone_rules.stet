@@ -50,6 +50,10 @@ spec fn is_one_camera(positions: [Size], given: [(Str, Duration?)]) -> Bool {
     and every at, (camera, _) in given { positions.has(at) == (camera == given[positions[0]].0) }
 }
 
+spec fn stands_for(item: Dated, picture: Picture) -> Bool {
+  picture.taken is some(taken) and item.stamp.zone == taken.zone and item.source == picture.source
+}
+
 // If both give a zone, both have a move, and those bring them to the same zone.
 spec fn go_to_one_zone(a: Dated, b: Dated, found: [(Size, Int)]) -> Bool {
   if a.stamp.zone is some(mine) and b.stamp.zone is some(theirs) {

@@ -65,13 +65,31 @@ pub fn move_pictures(edit all: List<Picture>) {
         moved_by(picture) == moved_by(before[i]) or any j in 0..number { found[j].0 == i }
       }
 
+      prove every j in 0..number { found[j].0 != at }
+      prove moved_by(all[at]) == 0
       edit taken = all[at].taken else panic("only dated pictures are moved")
       taken.move_by(ms)
     }
+
+    prove every a in positions {
+      every b in positions { are_in_one_zone(all[a], all[b]) }
+    }
+
+    prove every at, picture in all { positions.has(at) or picture == before[at] }
+    prove every at in positions { takes_no_movies_zone(all[at], all) }
   }
 }
 
 fn dated_pictures(positions: [Size], all: [Picture]) -> List<Dated> {
+  claim if positions.all_distinct(at => at) { result.all_distinct(item => item.at) }
+  claim every item in result {
+    positions.has(item.at) and item.at < all.size and stands_for(item, all[item.at])
+  }
+
+  claim every at in positions {
+    at < all.size and (all[at].taken is none or any item in result { item.at == at })
+  }
+
   positions.filter_map(at => Dated {
     at,
     stamp: (try all[at].taken).stamp(),
