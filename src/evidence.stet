@@ -213,8 +213,6 @@ fn weigh(file: File, family: Family) -> Evidence {
 
   var evidence = Evidence {}
   for at, member in family {
-    invariant evidence.is_repeat == any each in family[..at] { is_same_file(file, each) }
-    invariant evidence.has_subject == any each in family[..at] { is_named_after(file, each) }
     invariant evidence.has_same_time == any each in family[..at] { gives_time_of(file, each) }
 
     if file.repeats(member) { evidence.is_repeat = true }

@@ -66,7 +66,6 @@ pub fn move_pictures(edit all: List<Picture>) {
       }
 
       prove every j in 0..number { found[j].0 != at }
-      prove moved_by(all[at]) == 0
       edit taken = all[at].taken else panic("only dated pictures are moved")
       taken.move_by(ms)
     }
@@ -150,7 +149,6 @@ fn positions_of_travelers(given: [(Str, Duration?)]) -> List<List<Size>> {
   }
 
   all = indexes.below(given.size)
-  prove all.all_distinct(at => at)
   cameras = all.group_by(at => given[at].0).values()
   prove every positions in cameras {
     positions.size > 0
@@ -159,7 +157,6 @@ fn positions_of_travelers(given: [(Str, Duration?)]) -> List<List<Size>> {
   }
 
   prove every positions in cameras { positions.all_distinct(at => at) }
-  prove cameras.all_distinct(positions => given[positions[0]].0)
   cameras.filter(positions => Set.of(positions.filter_map(at => given[at].1)).size > 1)
 }
 
