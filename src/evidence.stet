@@ -105,6 +105,7 @@ fn relisted_family(nearby: [Size], file: File, families: [Family]) -> Size? {
   claim every at in 0..families.size { (result == at) == is_listed_again(file, at, families) }
   claim if result is some(at) { at < families.size }
 
+  if file.record.taken is not none { return none }
   [at] =
     nearby.filter(each => families[each].any(member => file.may_relist(member))) else return none
   if has_other_camera(file, families[at]) { none } else { at }
