@@ -29,7 +29,8 @@ pub fn among(pictures: [Picture], shots: [Shot]) -> List<Setback> {
       after = picture else continue
       for previous in numbers.just_before(number) {
         some(some(before)) = numbered.get(previous) else continue
-        are_stills = pictures[before].source.is_still and pictures[after].source.is_still
+        are_stills =
+          pictures[before].source.is_still_picture and pictures[after].source.is_still_picture
         if are_stills and least_ms < shots[before].taken - shots[after].taken < most_ms {
           found.push(Setback { before, after })
         }

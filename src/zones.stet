@@ -11,13 +11,17 @@ import ./pictures { Picture }
 import ./times { Stamp }
 
 // Which kind of file gives a picture its time and its zone. A movie may be stamped in UTC wherever
-// it was made, so only a still picture's zone spreads to other pictures. The lowest `rank` gives a
-// camera its first zone.
-pub table Source         | is_still: Bool | rank: Int {
-  still                  | true           | 0  // A still gives the time, and the zone if there is one.
-  live_photo             | true           | 1  // A still gives the time, and only its movie gives the zone.
-  movie_of_undated_still | false          | 2  // A movie gives both, since the picture's still has no time.
-  lone_movie             | false          | 2  // A movie gives both, and the picture has no still.
+// it was made, so only a still picture's zone spreads to other pictures, and the lowest `rank`
+// gives a camera its first zone.
+pub table Source         | is_still_picture: Bool | rank: Int {
+  // A still gives the time, and the zone if there is one.
+  still                  | true                   | 0
+  // A still gives the time, and only its movie gives the zone.
+  live_photo             | true                   | 1
+  // A movie gives both, since the picture's still has no time.
+  movie_of_undated_still | false                  | 2
+  // A movie gives both, and the picture has no still.
+  lone_movie             | false                  | 2
 }
 
 // The row or the picture at this position, with the time that's written for it.
@@ -25,9 +29,8 @@ type Dated { at: Size, stamp: Stamp, source: Source }
 
 // Sidecars are left as they are, since their zone may be that of the computer that wrote them.
 pub fn move_rows(edit records: List<Record>) {
-  for positions in positions_of_travelers(
-    records.map(record => (record.camera[..], record.taken?.zone))
-  ) {
+  travelers = positions_of_travelers(records.map(row => (row.camera[..], row.taken?.zone)))
+  for positions in travelers {
     for (at, ms) in moves(dated_rows(positions, records)) {
       edit taken = records[at].taken else panic("only dated rows are moved")
       taken.move_by(ms)
@@ -110,7 +113,7 @@ pub fn guessed(all: [Picture]) -> Set<Size> {
 
 // Of one camera's pictures, the movies by themselves that give a zone, if no still file gives one.
 fn movies_among_unzoned_stills(items: [Dated]) -> List<Size> {
-  if not items.any(item => item.source.is_still)
+  if not items.any(item => item.source.is_still_picture)
       or items.any(item => item.source is :still and item.stamp.zone is not none) {
     return []
   }
@@ -126,7 +129,7 @@ fn between_zones(items: [Dated]) -> List<Size> {
   for item in items {
     if item.stamp.zone is none {
       waiting.push(item.at)
-    } else if item.source.is_still {
+    } else if item.source.is_still_picture {
       if before is not none and before != item.stamp.zone { found.extend(waiting) }
       waiting.clear()
       before = item.stamp.zone
@@ -236,7 +239,7 @@ pub fn move_of_first_still(
   all: [Picture],
   stretch_turn: fn(Size) -> Size,
 ) -> Int {
-  stills = dated_pictures(positions, all).filter(item => item.source.is_still)
+  stills = dated_pictures(positions, all).filter(item => item.source.is_still_picture)
   first = first_with_zone(stills, (item, _) => (stretch_turn(item.at), item.at)) else return 0
   (all[first.at].taken else panic("it's a dated picture")).moved_ms
 }
@@ -254,8 +257,8 @@ fn likely_zones(items: [Dated]) -> List<Duration?> {
   }
 
   var zones = items.map(item => item.stamp.zone)
-  sources =
-    indexes.below(items.size).filter(at => zones[at] is not none and items[at].source.is_still)
+  sources = indexes.below(items.size)
+    .filter(at => zones[at] is not none and items[at].source.is_still_picture)
   var start = 0
   for number, source in sources {
     end = if sources.get(number + 1) is some(next) {
