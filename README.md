@@ -124,36 +124,68 @@ was reused, give its folder too. The first screen says how many lines were skipp
 warns of each. A list that can't be read stops the program with exit code 1.
 
 ## Limits
-- The reference is never marked as unaligned, even if it's in no pair, and all true times are only
-  as right as its clock.
-- Groups are cut by fixed pauses alone, so a burst can hold frames from several cameras.
-- A lost picture's bare sidecar joins a namesake when the listing can't tell them apart, as does
-  one that only gives another time, and its rating then wins, with no warning.
+There's no warning of these unless it says so.
+
+**Companions**
 - Files stay apart if their times are over 2 seconds apart, their camera is spelled two ways, or
   their names differ by more than case, extensions or darktable's `_01`. An extension that isn't
-  known is part of the name if another follows it, so L_1.MOS.jpg is a picture of its own, and
-  L_1.MOS.xmp is left under Undated with no warning if it isn't in L_1.MOS's folder.
+  known is part of the name if another follows it. So L_1.MOS.jpg is a picture of its own, and
+  L_1.MOS.xmp is left under Undated if it isn't in L_1.MOS's folder.
+- Files with one name, camera and time are one picture, even if the clock had restarted.
+- A lost picture's sidecar joins a namesake when the listing can't tell them apart, even if it gives
+  another time, and its rating then wins.
+- A file that names another format can join the wrong namesake in its own folder. IMG_1.HEIC.xmp
+  joins IMG_1.CR3 there, and an undated IMG_1.CR3.jpg joins a phone's IMG_1.HEIC.
+- Once darktable's second edit is exported and listed as IMG_1_01.jpg, IMG_1.CR3 is printed without
+  IMG_1_01.CR3.xmp. You're only warned if you chose that JPEG too.
 - A row with no time is another picture if two dated pictures have its path, or if it differs in its
   camera from the only other row, which has no time either.
-- Files with one name, camera and time are one picture, even if the clock had restarted.
+
+**Order and groups**
 - A frame with no fraction of a second goes first in its second, even if it was taken later.
 - Frames with the same time go by their names from the first digit. That can be wrong where names
   start differently and a start has digits of its own, as in 5D3_0413.
-- A Live Photo whose still gives no zone has its movie's, and the stills around it that give none go
-  along. So a wrong zone on a Live Photo's movie moves the stills around it too, and there may be no
-  warning. A picture only counts as a Live Photo if its still and its movie are written with times
-  within 2 seconds.
-- A picture whose time fits two stretches goes by the digits that end its name. It's in the later if
-  counting on from that one's first picture reaches it sooner than counting back from the earlier
-  one's last. That's a guess, and can be wrong with no warning if the numbers were reset, aren't a
-  counter, or run for some 5,000 frames from the change. With no number, the picture is refused. One
-  that fits three stretches or more, as after a second flat battery, goes to the one that wins that
-  count against each of the others, and is refused if none does.
-- A path that's listed for two pictures can't choose either from a list, even a printed one. Unless
-  the list has another of that picture's files, choose it with the keys.
-- A clock that went back by a day or more, as after a flat battery, isn't warned of.
+- Groups are cut by fixed pauses alone, so a burst can hold frames from several cameras.
+
+**Zones**
+- A movie that's written in UTC but gives no zone is taken for local time, and can be hours out.
+- A wrong zone on a Live Photo's movie moves the stills around it too, and there may be no warning.
+- In the hour that comes twice, a still with no zone can go with the wrong Live Photo.
+- A raw file with no zone takes its JPEG's, even if an editor wrote that when it exported the JPEG.
+  If two such JPEGs give different zones, the raw file stays with the one that's listed first.
+
+**Pairs**
+- The reference is never marked as unaligned, even if it's in no pair, and all true times are only
+  as right as its clock.
+- A wrong pair near the top of the file can get the true ones below it set aside. You're warned of
+  those, and not given the wrong one's line. In a very large season it's also slow: with 60,000
+  files, 495 changes and 1,000 pairs, opening took about two minutes in place of a few seconds.
 - Deleting all the pairs that aren't used changes nothing. Deleting only some of them can, very
   rarely, change which of the rest are used.
+
+**Clocks that were changed**
+- A clock that went back and isn't listed reorders its camera's pictures. That isn't noticed if a
+  frame at the change was deleted, or if it went back by a day or more, as after a flat battery.
+- If the reference was changed with no `by`, and no chain of pairs leads back across the change, its
+  later pictures can be out by the whole change, though they count as aligned.
+- An unaligned stretch whose clock is far ahead can push later stretches on, even the reference's.
+  You're told that they were moved, but they still count as aligned.
+- A picture whose time fits two stretches goes by the digits that end its name. It's in the later if
+  counting on from that one's first picture reaches it sooner than counting back from the earlier
+  one's last. Among three or more, it goes to the one that wins against each of the others.
+- That count is a guess. It can be wrong if the numbers were reset, run for some 5,000 frames from
+  the change, or aren't a counter, as in IMG_0413-2.jpg, or where P1010001 follows P1000999. If no
+  stretch wins, or there's no number, as in IMG_0413-Edit.tif, the program stops and says so.
+- An edit of the picture that's named as `before`, like IMG_0412-Edit.tif, lands after the change.
+
+**Lists and options**
+- A path that's listed for two pictures can't choose either from a list, even a printed one, and
+  the line is skipped with a warning. Unless the list has another of its files, use the keys.
+- A line can choose the wrong picture if its own has left the listing. 100CANON/IMG_0001.CR3 then
+  chooses card2/100CANON/IMG_0001.CR3.
+- The list can't come on standard input, since the keys do, so use a file or `<(…)`.
+- If an option is given twice, as in `--chosen a.txt --chosen b.txt`, only the last counts.
+- An optional column that's misspelled, such as `moved by` for `by`, is ignored.
 
 ## What's proved
 The proofs start from the listing's rows once they've been read, and say what holds if the program
