@@ -1,12 +1,20 @@
 # One Shoot, Several Cameras
 
-A full-screen terminal program that puts a season's photographs in the order they happened. It
-corrects the cameras' clocks from a few pairs of pictures, keeps companion files together, and
-splits the season into events, scenes and bursts. You choose pictures, and it prints their files in
-true order. It only reads the files that you name, and never touches a photograph.
+This is a full-screen terminal program for a photographer who needs a season's pictures in the order
+that they happened, as before renaming them. You give it a listing of the files, and a few pairs of
+pictures that show the same moment. It corrects the cameras' clocks from those, keeps each raw file
+with its companions, and splits the season into events, scenes and bursts. You choose pictures, and
+it prints their files in true order. It only reads the files that you name, and never touches a
+photograph.
+
+## A first run
+Build the program, and open the made-up season in demo/:
 
     stet build
     tmp/main demo/listing.csv --pairs demo/pairs.csv > chosen.txt
+
+Press Enter to open the first event, ↓ to move to its second scene, and Space to choose that scene.
+The top of the screen then has a timeline with a lane for each camera, above the event's scenes:
 
 ```
 Season › Event 1  87 pictures                                          20 chosen
@@ -23,6 +31,15 @@ D? iPhone        ▂                                        ▁
 ○ Scene 3 ▸         12:03:10     0.0s     1 picture          D?
 ```
 
+Press `p` to print and quit. chosen.txt now has the scene's 39 files in true order, starting with:
+
+    2026-05-02/R5/IMG_9999.CR3
+    2026-05-02/R5/IMG_9999.JPG
+    2026-05-02/X-T5/DSCF0412.RAF
+
+With `--csv`, each file also has its picture's number, camera and true time. Companions share a
+number, which suits a renaming script. Any warnings go to standard error.
+
 | Key | What it does |
 |-|-|
 | ↑ ↓, Page Up, Page Down, Home, End | Move |
@@ -31,9 +48,6 @@ D? iPhone        ▂                                        ▁
 | `l`, `0` to `5`, `f` | Filter by lens, filter by least stars, and clear the filter |
 | `c` | See how each clock was set, and pick the reference camera |
 | `p`, `q`, `?` | Print the chosen files and quit, just quit, and list the keys |
-
-It prints a file on each line. With `--csv`, each also has its picture's number, camera and true
-time, and companions share a number, which suits a renaming script.
 
 A pause of over 3 hours starts an event, over 5 minutes starts a scene, and over 2 seconds ends a
 burst. To change those, pass `--event-pause 6h`, `--scene-pause 90s` or `--burst-pause 500ms`.
@@ -73,10 +87,13 @@ that the listing gives.
     IMG_0001.CR3,DSC_0001.NEF
 
 One pair corrects how far off a clock is, and a second one also corrects its drift in between. A
-camera with no chain of pairs to the reference is *unaligned*, and is marked with a `?`.
+camera with no chain of pairs to the *reference*, the camera that the others are set by, is
+*unaligned*, and is marked with a `?`.
 
-A time may end with its zone, as in `+02:00` or `Z`. If a picture's zone has to be guessed, as on a
-journey or for a movie in UTC among stills with no zone, the Cameras box and printing warn of it.
+A time may end with its zone, as in `+02:00` or `Z`. A still that gives none has its own movie's if
+it's a *Live Photo*, which means that the two are written with times within 2 seconds. If a
+picture's zone has to be guessed, as on a journey or for a movie in UTC among stills with no zone,
+printing warns of it. So does the Cameras box, which `c` opens.
 
 ## Clocks that were changed
 If a clock was changed, for summer time, after a flat battery or afresh before a wedding, say where
@@ -124,7 +141,7 @@ was reused, give its folder too. The first screen says how many lines were skipp
 warns of each. A list that can't be read stops the program with exit code 1.
 
 ## Limits
-There's no warning of these unless it says so.
+Don't count on a warning of any of these, except where one is mentioned.
 
 **Companions**
 - Files stay apart if their times are over 2 seconds apart, their camera is spelled two ways, or
@@ -160,6 +177,7 @@ There's no warning of these unless it says so.
 - A wrong pair near the top of the file can get the true ones below it set aside. You're warned of
   those, and not given the wrong one's line. In a very large season it's also slow: with 60,000
   files, 495 changes and 1,000 pairs, opening took about two minutes in place of a few seconds.
+- A true pair can be set aside too, with a warning, as when a clock drifted before it was changed.
 - Deleting all the pairs that aren't used changes nothing. Deleting only some of them can, very
   rarely, change which of the rest are used.
 
@@ -181,110 +199,70 @@ There's no warning of these unless it says so.
 **Lists and options**
 - A path that's listed for two pictures can't choose either from a list, even a printed one, and
   the line is skipped with a warning. Unless the list has another of its files, use the keys.
+- A whole path is preferred to the end of another. So if IMG_1.JPG and june/IMG_1.JPG are two
+  pictures, the name IMG_1.JPG alone means the first, on a list or in a pair.
 - A line can choose the wrong picture if its own has left the listing. 100CANON/IMG_0001.CR3 then
   chooses card2/100CANON/IMG_0001.CR3.
 - The list can't come on standard input, since the keys do, so use a file or `<(…)`.
 - If an option is given twice, as in `--chosen a.txt --chosen b.txt`, only the last counts.
 - An optional column that's misspelled, such as `moved by` for `by`, is ignored.
 
-## What's proved
-The proofs start from the listing's rows once they've been read, and say what holds if the program
-doesn't stop with an error. Indexes and arithmetic are checked as it runs. *Three jobs that many of
-these rules rely on are only tested:*
-- *Telling from a path what a file's name is, and whether it's a raw file, a movie or a sidecar.*
-  That goes by a fixed list of extensions, and also covers darktable's further edits and which file
-  a sidecar is named after.
-- *Moving rows between zones so that companions can be found.*
-- *Finding the pictures and times that a pair or a change names, and which stretch a picture is in.*
+## What's proved, and what's only tested
+A rule that's proved holds for every input, and one that's tested holds for the inputs that were
+tried. The proofs start from the listing's rows once they've been read, and say what holds if the
+program doesn't stop with an error. Indexes and arithmetic are checked as it runs. These are the
+main results, and `stet prove --list-claims` gives them all exactly.
 
+### Proved
 **Companions**
 - Every listed file is in a picture, and no picture names a file twice.
 - Files other than sidecars that have the same name and camera, and times within 2 seconds, are one
-  picture, in any folders. If all the files with one name are in one folder, and no camera, time,
-  raw format or reused path tells them apart, they're one picture, sidecars included.
-- A raw file's sidecar, like IMG_1.CR3.xmp, stays out of a picture that has no raw file. It may only
-  join one if it gives that picture's camera or time, or names one of its files, or if there are
-  only other sidecars there.
+  picture in any folders.
+- If all the files with one name are in one folder, and no camera, time, raw format or reused path
+  tells them apart, they're one picture, sidecars included.
 - A picture never mixes two names or two cameras, and each of its files is tied to another by its
-  time or its folder. Files that give a camera and a time, other than sidecars, are no further apart
-  than 2 seconds in a picture of two files, 4 in one of three, and so on.
-- A sidecar, or a file with no time or no camera, has one of the pictures found so far picked for it
-  by these rules. *Adding the file there, the order in which files are placed, choosing among
-  several that fit in other ways, and how many folders up a sidecar may look are only tested.*
-  - If just one has the file that a sidecar is named after and no other camera, that one is picked,
-    unless another already has a row of the sidecar.
-  - If just one has a dated row with an undated row's path, and it has no other camera, that one is
-    picked. For a sidecar, that's proved where no other picture fits it.
-  - A sidecar beside a raw file of no other camera or format only gets a picture that has a file in
-    that folder.
-  - Otherwise, if it fits just one, that one is picked. A further edit only fits the picture that
-    has its original.
-- The rating that's picked from a picture's files is one that they give, or 0. It's only 0 despite a
-  file's stars if a sidecar's 0 cleared those of the other files, or they're a further edit's.
+  time or its folder.
+- The rating that's picked from a picture's files is one that they give, or 0. A 0 only hides stars
+  if a sidecar cleared those of the other files, or if they're a further edit's.
 
-**Zones,** before any clock is corrected
-- A camera's pictures that have a zone, Live Photos and movies included, are exactly as far apart as
-  their instants. *Which file gives a picture its zone, as a Live Photo's movie does, and which zone
-  the times are moved to are only tested.*
-- A picture with no zone keeps its listed time, or is moved by just as much as one of its camera's
-  still pictures that has a zone. So no movie by itself moves it. *Telling a still picture from a
-  movie by itself, and which still it goes with, if any, are only tested.*
+**Zones, before any clock is corrected**
+- A camera's pictures that have a zone are exactly as far apart as their instants.
+- A picture with no zone keeps its listed time, or moves just as one of its camera's still pictures
+  with a zone does. So a movie by itself never moves it.
 
 **Clocks**
 - The true order has every picture once, with the undated ones last.
-- Whatever the pairs say and whichever camera is the reference, a camera's stretches stay in order,
-  and each one's pictures stay in the order of their own times. That isn't the order taken if the
-  clock went back and you didn't list it. The stretches' order is checked each time that the clocks
-  are set, and a pair is set aside if it can't be kept. *Ordering frames that have the same time is
-  only tested.*
-- A change that you list is never spread as drift. With no `by`, the stretch is a clock of its own.
-  With a `by`, it stays on the same clock, with just that much more taken out.
-- The two pictures of a pair get the same time, or else the pair is set aside and there's a warning
-  for it. *The warning's wording, showing it and the other warnings are only tested.*
-- A pair is only set aside if it clashed with earlier lines while the clocks were being set, and
-  putting it back would bring back a clash. That means that one clock can't meet them all, or that
-  no moves were found to keep the stretches in order. **A pair that's set aside may still be true,**
-  as when a clock drifted before it was changed. *That true pairs give the right corrections is only
-  tested.*
-- For the same reference, deleting all the pairs that are set aside gives the same clocks, and no
-  other pair is then set aside. *That the reference, the moves, the printed list and the other
-  warnings stay the same too is only tested.*
-- Clocks that used pairs link are moved together. Those linked to the reference's first stretch
-  aren't moved, and with no changes nothing is. *That a move is found whenever one helps, which
-  stretch moves, and that it goes no further than it must, are only tested.*
-- A clock's correction only changes course at one of its own pairs. There, before any move, it takes
-  its time from the pair's other clock, which was set first. *If pairs link three clocks or more in
-  a loop, the time that it takes there is only tested.*
+- Whatever the pairs say, each stretch's pictures stay in the order of their own times. A camera's
+  stretches stay in order too, which is checked each time that the clocks are set.
+- The two pictures of a pair get the same time, or else the pair is set aside with a warning.
+- A pair is only set aside if it clashed with earlier lines while the clocks were being set. For the
+  same reference, deleting all such pairs gives the same clocks.
+- A change that you list is never spread as drift.
 - A stretch counts as aligned exactly when it's the reference's, or a chain of used pairs links its
-  clock to one of the reference's. With no changes, the pairs that aren't used would link nothing
-  more. **Two aligned pictures may have no chain between them,** since a later stretch of the
-  reference counts even if nothing links it to the first. They can then be out by the whole change.
+  clock to one of the reference's.
 
-**Groups and printing**
+**Groups, choosing and printing**
 - A group's parts cover all of it. Events, scenes and bursts are cut at every pause that's too long
   for them, and nowhere else.
-- Choosing some pictures changes no others, and the list for printing has just the chosen pictures,
-  once each, in true order. The plain text for that list is a line for each of their files, and
-  nothing else. *Which pictures a key chooses, writing the text out and `--csv` are only tested.*
+- Choosing some pictures changes no others. The plain list has a line for each file of the chosen
+  pictures, with each picture once, in true order, and nothing else.
+- On a list for `--chosen`, a line that names just one picture chooses it, and every other line that
+  isn't blank is recorded as skipped. Browsing starts with just those pictures chosen.
 
-**Starting from a list**
-- A line that names just one picture chooses it, and nothing else is chosen. A line names the
-  pictures that have it as a whole path, or if none does, those that have it after some folders. So
-  if IMG_1.JPG and june/IMG_1.JPG are two pictures, the line IMG_1.JPG chooses the first, with no
-  warning.
-- Every other line that isn't blank is recorded as skipped, with its number and text. *Showing the
-  count, and the warnings with their reasons, are only tested.*
-- Browsing starts with just those pictures chosen and nothing to undo. *That loading the list leaves
-  the times, the order and the groups alone is only tested.*
+### Only tested
+All the rest is only tested, including these jobs, some of which the proved rules rely on.
 
-## What's only tested
-Besides what's named above: reading the files, finding clocks that seem to have been set back,
-picking the reference, which file gives a picture its camera, time and lens, which of two ratings
-wins, which zones are guesses, which rows run over several lines, filtering, undoing and the screen.
+| Subject | What the tests check |
+|-|-|
+| Reading | The files are read rightly. A path gives the right name and kind of file, and a sidecar's gives the file that it's named after. |
+| Companions | Rows are moved between zones so that companions can be found. A sidecar or an undated file ends up in the right one of several pictures. A picture takes its camera, time, lens and rating from the right file. |
+| Zones | A still picture is told from a movie by itself. Each picture gets the right zone, and guesses are noticed. |
+| Clocks | A pair or a change finds the pictures that it names, and each picture is in the right stretch. The right camera is the reference, and true pairs give the right corrections. Stretches move no further than they must. Frames with the same time are in order, and clocks that were set back are noticed. |
+| Browsing | The screen, the keys, filtering and undoing work as described. Starting from a list leaves the times, the order and the groups alone. |
+| Printing | The list is written out, with or without `--csv`, and the warnings are worded and shown rightly. |
 
-Generated listings whose pictures are known check the companions and the zones, generated clocks
-that drift or are changed check the corrections, a search of every small move checks the moves, and
-a plain model checks choosing, filtering and undoing. test/season.py runs a shuffled season of
-100,000 files through the built program, and checks the order against the one that it was shot in.
-It does the same with 100 changes, and test/chosen.py starts from a list of 100,000
-files. All of that data is made up.
+The tests use generated listings whose pictures are known, and generated clocks that drift or are
+changed. They compare the moves with a search of every small move, and browsing with a plain model.
+test/season.py runs two shuffled seasons of 100,000 files through the built program, one of them
+with 100 changes, and checks the order against the one that they were shot in. test/chosen.py starts
+from a list of 100,000 files. All of that data is made up.
