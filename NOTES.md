@@ -31,6 +31,8 @@ These are the ones that neither SPEC.md nor README.md gives.
 **Companions**
 - Two files' times are compared as instants if both give a zone, and otherwise as they're written. A
   sidecar's time may match it to a picture, but never rules one out, and no file is matched to it.
+- Files with one name and camera are companions through a third whose time is between theirs, so
+  three files can span 4 seconds.
 - A file with no time or no camera joins a picture with the same time, or else one in its own
   folder, unless the picture is in another raw format than the one that the file has or names. So
   IMG_1.NEF.xmp isn't IMG_1.CR3's. A DNG goes with any format.
@@ -116,8 +118,8 @@ These are the ones that neither SPEC.md nor README.md gives.
   day. Pictures with no camera are left out, since no line could name them.
 
 **Reading the files**
-- In a pair, a change or a list, a file's whole path is preferred to the end of another's, and
-  folders end at `/` or `\`. A camera or a time that's given with the name counts before that.
+- In a pair, a change or a list, folders end at `/` or `\`. A camera or a time that's given with a
+  name rules pictures out before a whole path is preferred to the end of another.
 - These stop the program with the line's number and exit code 1: a bad row, a line break in a cell
   that the program reads, a pair that doesn't name two dated pictures from two cameras, a change
   that names two cameras, a `by` that leaves `after` earlier than the picture before it, and a
